@@ -1,0 +1,34 @@
+# Notes
+
+## Open questions
+- **Is fuel that arrives on the day that it runs out in time?** We say yes. A supervisor who wants a day to spare adds one to the delivery time.
+- **Does each fuel need its own delivery time?** There's one for the whole office, so that ranking by the day that fuel runs out and by the last useful date always agree.
+- **Should a household that's already too late go ahead of one that can still be reached in time?** It does, since it will be cold first, even if that costs the other its last slot in time.
+- **How long may a closed case be kept?** Nothing is erased today.
+
+## Rules that must always hold
+Nobody can join by themselves. A supervisor invites each person, in one of two roles.
+
+| | Visitor | Intake worker | Supervisor |
+|-|-|-|-|
+| See households, the lists, the book and the weather | no | yes | yes |
+| Open, update, close and reopen cases, and record calls and notes | no | yes | yes |
+| Book, move and cancel interviews | no | yes | yes |
+| Release an emergency slot, or give one to a household | no | no | yes |
+| Open, hold and remove slots | no | no | yes |
+| Set the weather, the delivery time and the time zone | no | no | yes |
+| Invite and disable people, give roles, and see their email addresses | no | no | yes |
+
+1. Colder weather never makes a household's last useful date later.
+2. Every open case appears exactly once, either booked or on the ranked list.
+3. Two workers can never give away the same slot.
+4. Only the supervisor may release a slot that's held for emergencies.
+5. A household that's interviewed by its last useful date has fuel until the day of its delivery.
+6. Nobody is ranked behind a household whose fuel will last longer.
+7. A household has at most one booking, and a closed case has none.
+8. A slot that a household has been given is never removed or moved to another time.
+9. No two slots at one desk overlap, and nobody is booked into a slot that's over.
+10. The weather of a day that has passed never changes, so fuel that was burned stays burned.
+11. A case is never deleted, and its history is never rewritten.
+
+## Other rules
