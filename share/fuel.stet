@@ -1,0 +1,20 @@
+// What a household tells the office about its fuel.
+import time { Date }
+
+pub table Fuel | label: Str     | unit: Str {
+  oil          | "Heating oil"  | "gal"
+  propane      | "Propane"      | "gal"
+  kerosene     | "Kerosene"     | "gal"
+  pellets      | "Wood pellets" | "bags"
+  firewood     | "Firewood"     | "cords"
+  coal         | "Coal"         | "lb"
+}
+
+// An amount of fuel, in that fuel's unit.
+pub type Quantity = Decimal(2)
+
+pub type FuelLeft = Quantity where 0 <= it <= 99_999, "Enter an amount from 0 to 99,999."
+pub type DailyUse = Quantity where 0 < it <= 9_999, "Enter an amount above 0, up to 9,999."
+
+// `left` is what there was on the day `read_on`. `daily_use` is for ordinary winter weather.
+pub data Reading { fuel: Fuel = :oil, left: FuelLeft, daily_use: DailyUse, read_on: Date }
