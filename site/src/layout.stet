@@ -30,7 +30,7 @@ pub view Entrance(children: view()) in Layout {
 
 // Goes around the office's screens.
 pub view Shell(children: view()) in Layout {
-  live name = await Server.account.my_name()
+  live me = await Server.account.me()
 
   task live { await Server.follow_changes() }
 
@@ -39,11 +39,14 @@ pub view Shell(children: view()) in Layout {
       <a class="brand" href="/"><Icon name={icons.flame}/>"Heating Aid"</a>
       <nav>
         <NavLink section=""><Icon name={icons.list_ordered}/>"Waiting"</NavLink>
+        if @me.is_supervisor {
+          <NavLink section="people"><Icon name={icons.users}/>"People"</NavLink>
+        }
       </nav>
       <div class="row">
         <a class="me" href="/account" aria-label="Your account">
-          <Avatar name={@name}/>
-          <span class="wide-only">{@name}</span>
+          <Avatar name={@me.name}/>
+          <span class="wide-only">{@me.name}</span>
         </a>
         <button
           class="ghost icon end"
