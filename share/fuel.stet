@@ -16,5 +16,7 @@ pub type Quantity = Decimal(2)
 pub type FuelLeft = Quantity where 0 <= it <= 99_999, "Enter an amount from 0 to 99,999."
 pub type DailyUse = Quantity where 0 < it <= 9_999, "Enter an amount above 0, up to 9,999."
 
+pub type ReadingDate = Date where 2000 <= it.year <= 2999, "Check the year."
+
 // `left` is what there was on the day `read_on`. `daily_use` is for ordinary winter weather.
-pub data Reading { fuel: Fuel = :oil, left: FuelLeft, daily_use: DailyUse, read_on: Date }
+pub data Reading { fuel: Fuel = :oil, left: FuelLeft, daily_use: DailyUse, read_on: ReadingDate }

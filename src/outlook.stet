@@ -1,0 +1,103 @@
+// Works out when a household's fuel runs out, and the last date on which an interview can help.
+import time { Date }
+import ../share/forecast { DeliveryDays, ExtraBurn }
+import ../share/fuel { Reading }
+
+// Each cold day's extra burn, by its day number. Any other day burns the usual amount.
+pub type Weather = Map<Int, ExtraBurn>
+
+// Fuel that would last for more days than this is treated as running out then.
+const horizon = 365
+
+type DayCount = Int where 0 <= it <= horizon
+
+// `runs_out` is the first day that the fuel won't last through.
+pub data Outlook { runs_out: Date, last_useful: Date }
+
+pub fn Outlook.new(reading: Reading, weather: Weather, delivery_days: DeliveryDays) -> Outlook {
+  spec days = result.runs_out.day_number() - reading.read_on.day_number()
+
+  // The fuel lasts until `runs_out`, and not a day longer.
+  claim 0 <= days <= horizon and lasts(reading, weather, days)
+  claim days == horizon or not lasts(reading, weather, days + 1)
+
+  // A delivery that follows an interview on the last useful date comes on that very day.
+  claim result.last_useful.day_number() + delivery_days == result.runs_out.day_number()
+
+  runs_out = reading.read_on.day_number() + days_of_fuel(reading, weather)
+  Outlook {
+    runs_out: Date.from_day_number(runs_out),
+    last_useful: Date.from_day_number(runs_out - delivery_days),
+  }
+}
+
+// The day of the reading counts as a whole day's burn. Amounts are scaled by 100, so that a
+// percentage needs no rounding.
+fn days_of_fuel(reading: Reading, weather: Weather) -> DayCount {
+  claim lasts(reading, weather, result)
+  claim result == horizon or not lasts(reading, weather, result + 1)
+
+  first_day = reading.read_on.day_number()
+  var left = reading.left.units * 100
+  for days in 0..horizon {
+    invariant 0 <= left and left == reading.left.units * 100 - burned(reading, weather, days)
+
+    needed = reading.daily_use.units * (100 + (weather.get(first_day + days) else 0))
+    if needed > left { return days }
+    left -= needed
+  }
+
+  horizon
+}
+
+// ## Proofs
+
+// What's burned in the first `days` days from the reading, scaled by 100.
+spec fn burned(reading: Reading, weather: Weather, days: Int) -> Int {
+  if days <= 0 { return 0 }
+  extra = weather.get(reading.read_on.day_number() + days - 1) else 0
+  burned(reading, weather, days - 1) + reading.daily_use.units * (100 + extra)
+}
+
+spec fn lasts(reading: Reading, weather: Weather, days: Int) -> Bool {
+  burned(reading, weather, days) <= reading.left.units * 100
+}
+
+spec fn is_at_least_as_cold(cold: Weather, mild: Weather) -> Bool {
+  every day: Int { (cold.get(day) else 0) >= (mild.get(day) else 0) }
+}
+
+pub proof fn colder_is_never_later(
+  reading: Reading,
+  mild: Weather,
+  cold: Weather,
+  delivery_days: DeliveryDays,
+) {
+  require is_at_least_as_cold(cold, mild)
+  claim Outlook(reading, cold, delivery_days).last_useful
+    <= Outlook(reading, mild, delivery_days).last_useful
+
+  first_day = reading.read_on.day_number()
+  mild_days = Outlook(reading, mild, delivery_days).runs_out.day_number() - first_day
+  cold_days = Outlook(reading, cold, delivery_days).runs_out.day_number() - first_day
+
+  // Fuel that lasted longer in the cold would have lasted another day in the mild weather too.
+  if cold_days > mild_days {
+    more_cold_burns_more(reading, mild, mild_days + 1, cold, cold_days)
+  }
+}
+
+proof fn more_cold_burns_more(
+  reading: Reading,
+  mild: Weather,
+  mild_days: Int,
+  cold: Weather,
+  cold_days: Int,
+) {
+  require is_at_least_as_cold(cold, mild), 0 <= mild_days <= cold_days
+  claim burned(reading, mild, mild_days) <= burned(reading, cold, cold_days)
+
+  if cold_days > 0 {
+    more_cold_burns_more(reading, mild, min(mild_days, cold_days - 1), cold, cold_days - 1)
+  }
+}

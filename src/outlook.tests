@@ -1,0 +1,37 @@
+import ../share/fuel { DailyUse, FuelLeft }
+
+pub fn march(day: Int) -> Date { Date { year: 2027, month: 3, day } }
+
+fn read_on_march_1(left: FuelLeft, daily_use: DailyUse) -> Reading {
+  Reading { left, daily_use, read_on: march(1) }
+}
+
+fn cold_spell(from: Int, through: Int, extra: ExtraBurn) -> Weather {
+  Map.of(march(from).through(march(through)), day => (Int(day.day_number()), extra))
+}
+
+test "fuel runs out on the first day that it can't last through" {
+  expect Outlook(read_on_march_1(50, 5), Map(), 2)
+    == Outlook { runs_out: march(11), last_useful: march(9) }
+  expect Outlook(read_on_march_1(49.99, 5), Map(), 2).runs_out == march(10)
+  expect Outlook(read_on_march_1(0.25, 0.03), Map(), 0).last_useful == march(9)
+}
+
+test "cold burns extra only on the days that it lasts" {
+  // Two days burn 5 each and four burn 7.5 each, which leaves 10 for two more.
+  expect Outlook(read_on_march_1(50, 5), cold_spell(3, 6, 50), 2).runs_out == march(9)
+  expect Outlook(read_on_march_1(50, 5), cold_spell(11, 20, 200), 2).runs_out == march(11)
+
+  read_afterward = Reading { left: 50, daily_use: 5, read_on: march(7) }
+  expect Outlook(read_afterward, cold_spell(3, 6, 50), 2).runs_out == march(17)
+}
+
+test "an empty tank's last useful date has already passed" {
+  outlook = Outlook(read_on_march_1(0, 5), Map(), 2)
+  expect outlook.runs_out == march(1) and "{outlook.last_useful}" == "2027-02-27"
+}
+
+test "the extremes fit" {
+  expect "{Outlook(read_on_march_1(99_999, 0.01), Map(), 30).runs_out}" == "2028-02-29"
+  expect Outlook(read_on_march_1(99_999, 9_999), cold_spell(1, 31, 200), 0).runs_out == march(4)
+}
