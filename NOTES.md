@@ -32,3 +32,5 @@ Nobody can join by themselves. A supervisor invites each person, in one of two r
 11. A case is never deleted, and its history is never rewritten.
 
 ## Other rules
+- Dates and times are the office's. A new office is in America/New_York, and allows 2 calendar days for delivery.
+- The day of a reading counts as a whole day's burn. Fuel that would last over 365 days is treated as running out then.

@@ -16,3 +16,4 @@ fieldset[name=code] { display: contents }
 .entrance .brand { display: flex; gap: .5rem; align-items: center; justify-content: center; font-size: 1.25rem; font-weight: 600 }
 .me { display: flex; flex: 1; gap: .5rem; align-items: center; min-width: 0; color: inherit; text-decoration: none }
 .short-form { max-width: 28rem }
+.hint { display: block; margin-block-start: .25rem; color: var(--muted-foreground) }

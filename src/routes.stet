@@ -1,6 +1,7 @@
 // The server's routes.
 import server/backend
 import server/http
+import ./office
 import ./account
 import ./account_mail
 import ./board
@@ -19,6 +20,7 @@ pub fn config() -> http.Config {
 pub fn add(edit router: backend.Router) {
   account.add_routes(edit router)
   board.add_routes(edit router)
+  office.add_routes(edit router)
   people.add_routes(edit router)
   reset.add_routes(edit router)
   backend.add_sign_out(edit router, database)

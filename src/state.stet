@@ -3,6 +3,7 @@
 import server/members
 import server/saved_state
 import server/store
+import ../share/forecast { DeliveryDays }
 import ../share/fuel { Reading }
 import ../share/roles { Role }
 
@@ -16,6 +17,8 @@ pub data Case { reading: Reading }
 pub type State {
   // By user id. Show these to others, and not email addresses.
   pub names: store.Table<Text, UserName> = store.Table(),
+  pub delivery_days: DeliveryDays = 2,
+  pub time_zone: Text = "America/New_York",
   pub cases: store.Table<Int, Case> = store.Table(),  // by number, counting from 1
 }
 
@@ -42,13 +45,14 @@ pub State is saved_state.Stored {
   // nothing is saved.
   fn rules(before: State, after: State, edit tx: saved_state.Tx) {
     // A new table won't compile until it's listed here. Give it a rule, or write `name: _`.
-    State { names, cases } = after
+    State { names, delivery_days, time_zone, cases } = after
+    is_supervisor = tx.role >= Role.supervisor.rank()
 
     only_own_name = names.all_changes(before.names, (member_id, _, _) => member_id == tx.user_id)
-    tx.guard_rule(
-      "only a supervisor can set someone else's name",
-      only_own_name or tx.role >= Role.supervisor.rank(),
-    )
+    tx.guard_rule("only a supervisor can set someone else's name", only_own_name or is_supervisor)
+
+    same_settings = delivery_days == before.delivery_days and time_zone == before.time_zone
+    tx.guard_rule("only a supervisor changes the settings", is_supervisor or same_settings)
 
     cases_stay = cases.all_changes(before.cases, (_, _, case) => case is not none)
     tx.guard_rule("a case is never deleted", cases_stay)

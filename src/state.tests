@@ -25,3 +25,11 @@ test "a case is never deleted" {
   expect is_allowed("ann", current => current.cases.put(2, open_case))
   expect not is_allowed("ann", current => current.cases.remove(1))
 }
+
+fn needs_supervisor(make_edit: fn(edit State)) -> Bool {
+  is_allowed("sue", Role.supervisor.rank(), make_edit) and not is_allowed("ann", make_edit)
+}
+
+test "only a supervisor changes the settings" {
+  expect needs_supervisor(current => { current.delivery_days = 5 })
+}

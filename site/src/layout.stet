@@ -41,6 +41,7 @@ pub view Shell(children: view()) in Layout {
         <NavLink section=""><Icon name={icons.list_ordered}/>"Waiting"</NavLink>
         if @me.is_supervisor {
           <NavLink section="people"><Icon name={icons.users}/>"People"</NavLink>
+          <NavLink section="settings"><Icon name={icons.settings}/>"Settings"</NavLink>
         }
       </nav>
       <div class="row">
@@ -75,12 +76,9 @@ view NavLink(section: Str, children: view()) {
 
 // An input and its label. If what's typed is refused, Stet puts the reason after the label, inside
 // the div.
-pub view Field(label: Str, hint: Str = "", ...input) {
+pub view Field(label: Str, hint: Str? = none, ...input) {
   <div>
-    <label>
-      {label}
-      <input .../>
-      if not hint.is_empty() { <small>{hint}</small> }
-    </label>
+    <label>{label} <input aria-description={hint} .../></label>
+    if hint is some(text) { <small class="hint">{text}</small> }
   </div>
 }
