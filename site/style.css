@@ -3,6 +3,8 @@
 /* The build works out the page's colors from this one. `stet doc PAGE-PARTS.look` has the other settings, and the classes. */
 @palette { color: #1f5f8b; gray: cool }
 
+:root { --cold: #3b9ae1; --fuel: #e2620f }
+
 .sign-in { width: 100%; max-width: 24rem; margin-inline: auto }
 .signed-out { visibility: hidden }
 .sign-in-again { width: 26rem; border: 0; background: none; box-shadow: none }
@@ -11,9 +13,10 @@
 .sign-in-again::backdrop { background: var(--background) }
 fieldset[name=code] { display: contents }
 
-.brand svg { color: #e2620f; fill: #fbbf24 }
+.brand svg { color: var(--fuel); fill: #fbbf24 }
 .entrance { padding-block-start: 12vh }
 .entrance .brand { display: flex; gap: .5rem; align-items: center; justify-content: center; font-size: 1.25rem; font-weight: 600 }
 .me { display: flex; flex: 1; gap: .5rem; align-items: center; min-width: 0; color: inherit; text-decoration: none }
 .short-form { max-width: 28rem }
 .hint { display: block; margin-block-start: .25rem; color: var(--muted-foreground) }
+.fields { display: grid; grid-template-columns: repeat(auto-fit, minmax(9rem, 1fr)); gap: 1rem; align-items: start }

@@ -1,5 +1,6 @@
 // The office's settings, and its clock.
 import calls { Edit }
+import time { Date }
 import tzdata
 import zone { LocalTime }
 import server/backend { Staff }
@@ -16,6 +17,25 @@ fn Settings.new(db: State) -> Settings {
 pub fn clock(db: State, now: Moment) -> LocalTime {
   office_zone = tzdata.load(db.time_zone) else panic("only a known zone is saved")
   office_zone.to_local(now)
+}
+
+const max_days_ahead = 180
+
+// Checks a range of days that the supervisor has entered, and lists them.
+pub fn days_to_plan(today: Date, first_day: Date, last_day: Date) -> List<Date> {
+  if first_day < today {
+    fail calls.invalid("That day has passed.", field: "first_day")
+  }
+
+  if last_day < first_day {
+    fail calls.invalid("The last day can't be before the first.", field: "last_day")
+  }
+
+  if time.days_between(today, last_day) > max_days_ahead {
+    fail calls.invalid("Choose a day within the next {max_days_ahead} days.", field: "last_day")
+  }
+
+  first_day.through(last_day)
 }
 
 export query settings(_: Staff, db: State) -> Settings { Settings(db) }

@@ -1,6 +1,7 @@
 // The server's routes.
 import server/backend
 import server/http
+import ./weather
 import ./office
 import ./account
 import ./account_mail
@@ -23,6 +24,7 @@ pub fn add(edit router: backend.Router) {
   office.add_routes(edit router)
   people.add_routes(edit router)
   reset.add_routes(edit router)
+  weather.add_routes(edit router)
   backend.add_sign_out(edit router, database)
   router.background(() => account_mail.send_links(database))
 }

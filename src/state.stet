@@ -1,9 +1,11 @@
 // What the server saves, and the rules that it follows. Rows are held in memory, and each change is
 // synced to a log on disk before the reply is sent.
+import time { Date }
 import server/members
 import server/saved_state
 import server/store
-import ../share/forecast { DeliveryDays }
+import ./office
+import ../share/forecast { DeliveryDays, ExtraBurn }
 import ../share/fuel { Reading }
 import ../share/roles { Role }
 
@@ -19,7 +21,8 @@ pub type State {
   pub names: store.Table<Text, UserName> = store.Table(),
   pub delivery_days: DeliveryDays = 2,
   pub time_zone: Text = "America/New_York",
-  pub cases: store.Table<Int, Case> = store.Table(),  // by number, counting from 1
+  pub weather: store.Table<Date, ExtraBurn> = store.Table(),  // only the cold days
+  pub cases: store.Table<Int, Case> = store.Table(),          // by number, counting from 1
 }
 
 pub State is store.Tables
@@ -45,7 +48,8 @@ pub State is saved_state.Stored {
   // nothing is saved.
   fn rules(before: State, after: State, edit tx: saved_state.Tx) {
     // A new table won't compile until it's listed here. Give it a rule, or write `name: _`.
-    State { names, delivery_days, time_zone, cases } = after
+    State { names, delivery_days, time_zone, weather, cases } = after
+    clock = office.clock(before, tx.now)
     is_supervisor = tx.role >= Role.supervisor.rank()
 
     only_own_name = names.all_changes(before.names, (member_id, _, _) => member_id == tx.user_id)
@@ -53,6 +57,12 @@ pub State is saved_state.Stored {
 
     same_settings = delivery_days == before.delivery_days and time_zone == before.time_zone
     tx.guard_rule("only a supervisor changes the settings", is_supervisor or same_settings)
+
+    same_weather = weather.all_changes(before.weather, (_, _, _) => false)
+    tx.guard_rule("only a supervisor sets the weather", is_supervisor or same_weather)
+
+    past_is_fixed = weather.all_changes(before.weather, (day, _, _) => day >= clock.date)
+    tx.guard_rule("the weather of a day that has passed never changes", past_is_fixed)
 
     cases_stay = cases.all_changes(before.cases, (_, _, case) => case is not none)
     tx.guard_rule("a case is never deleted", cases_stay)

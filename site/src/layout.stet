@@ -39,6 +39,7 @@ pub view Shell(children: view()) in Layout {
       <a class="brand" href="/"><Icon name={icons.flame}/>"Heating Aid"</a>
       <nav>
         <NavLink section=""><Icon name={icons.list_ordered}/>"Waiting"</NavLink>
+        <NavLink section="weather"><Icon name={icons.snowflake}/>"Weather"</NavLink>
         if @me.is_supervisor {
           <NavLink section="people"><Icon name={icons.users}/>"People"</NavLink>
           <NavLink section="settings"><Icon name={icons.settings}/>"Settings"</NavLink>

@@ -1,0 +1,70 @@
+// The extra fuel that each day will burn. Everyone can read it, and the supervisor sets it.
+import icons { Icon }
+import time { Date }
+import widgets/toasts
+import ../../share/dates
+import ../../src/account
+import ../../src/weather
+import ./layout { Field, Shell }
+
+view WeatherScreen() at "/weather" in Shell {
+  live me = await Server.account.me()
+  live calendar = await Server.weather.calendar()
+
+  <title>"Weather"</title>
+  <header>
+    <hgroup>
+      <h1>"Weather"</h1>
+      <p>"How much more fuel than usual every household burns on each day."</p>
+    </hgroup>
+  </header>
+  if @me.is_supervisor { <WeatherForm today={@calendar.today}/> }
+  <ol class="calendar" aria-label="Extra burn by day">
+    for day in @calendar.days { <DayTile day={day} today={@calendar.today}/> }
+  </ol>
+}
+
+view DayTile(day: weather.Day, today: Date) {
+  <li
+    class.past={day.date < today}
+    class.cold={day.extra > 0}
+    aria-current={if day.date == today { "date" }}
+  >
+    <small>"{dates.weekday(day.date)} " <span>{dates.month_and_day(day.date)}</span></small>
+    if day.extra > 0 {
+      <strong><Icon name={icons.snowflake} class="wide-only"/>"+{day.extra}%"</strong>
+      <div class="frost" style.height="{min(day.extra, 100)}%"></div>
+    } else {
+      <span class="muted">"Usual"</span>
+    }
+  </li>
+}
+
+view WeatherForm(today: Date) {
+  <form
+    class="card"
+    on.submit={
+      await Server.weather.set(form)
+      toasts.show("The weather is saved, and every household's dates follow it.", kind: :success)
+    }
+  >
+    <div class="fields">
+      <Field
+        label="Extra fuel burned (%)"
+        hint="At 40, a home that uses 5 gallons burns 7."
+        name="extra"
+        inputmode="numeric"
+        required
+      />
+      <Field label="First day" name="first_day" type="date" value={today} required/>
+      <Field
+        label="Last day"
+        name="last_day"
+        type="date"
+        value={dates.days_after(today, 6)}
+        required
+      />
+    </div>
+    <footer><button class="primary">"Set the weather"</button></footer>
+  </form>
+}
