@@ -35,3 +35,5 @@ Nobody can join by themselves. A supervisor invites each person, in one of two r
 - Dates and times are the office's. A new office is in America/New_York, and allows 2 calendar days for delivery.
 - The day of a reading counts as a whole day's burn. Fuel that would last over 365 days is treated as running out then.
 - The weather is set for a range of days, up to 180 days ahead, from 0% to 200% extra. The latest setting for a day wins, and a day with none burns the usual amount.
+- A reading is from today or the 60 days before. A household needs a name, but no phone or address.
+- Two open cases can't have both the same name and the same phone number.

@@ -1,5 +1,7 @@
 // What a household tells the office about its fuel.
+import json { Json }
 import time { Date }
+import ./dates
 
 pub table Fuel | label: Str     | unit: Str {
   oil          | "Heating oil"  | "gal"
@@ -20,3 +22,16 @@ pub type ReadingDate = Date where 2000 <= it.year <= 2999, "Check the year."
 
 // `left` is what there was on the day `read_on`. `daily_use` is for ordinary winter weather.
 pub data Reading { fuel: Fuel = :oil, left: FuelLeft, daily_use: DailyUse, read_on: ReadingDate }
+
+pub Reading is Json
+
+pub fn Reading.amounts_text(self) -> Text {
+  "{quantity_text(@left)} {@fuel.unit} on {dates.month_and_day(@read_on)}, using {quantity_text(@daily_use)} a day"
+}
+
+pub fn quantity_text(amount: Quantity) -> Text {
+  written = amount.text()
+  written.strip_suffix(".00") else written.strip_suffix("0") else written
+}
+
+expect quantity_text(40) == "40" and quantity_text(4.5) == "4.5" and quantity_text(0.03) == "0.03"

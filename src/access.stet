@@ -1,10 +1,40 @@
 // Who may see and do what. Queries and mutations get their rows from these functions, and don't
-// test the user themselves. Everyone in the office works on the same cases.
+// test the user themselves. Everyone who has an account works on the same cases, and an export
+// that takes `Staff` is for supervisors alone.
+import calls
 import server/backend { User }
+import server/private_rows { Private }
+import ../share/household { Household }
 import ../share/roles
-import ./state { Case, State }
+import ./state { Case, Event, State }
 
 pub fn is_supervisor(user: User) -> Bool { roles.with_rank(user.role) is :supervisor }
 
+// ## Private rows
+
+const owner = "office"
+
+pub fn seal<T>(take row: T) -> Private<T> { Private(owner, row) }
+
+// Only the server's sign-in can make a User, so no query for visitors can call this.
+pub fn unseal<T: Copy + Owned>(_user: User, stored: Private<T>) -> T {
+  stored.read(private_rows.read_as(owner)) else panic("every private row is the office's")
+}
+
+// ## Cases
+
+pub fn case(db: State, _user: User, number: Int) -> Case {
+  db.cases.get(number) else fail calls.not_found("There's no case with that number.")
+}
+
 // The cases with their numbers, in the order that they were opened.
 pub fn open_cases(db: State, _user: User) -> List<(Int, Case)> { db.cases.all().to_list() }
+
+pub fn household_of(db: State, user: User, number: Int) -> Household {
+  unseal(user, db.households.get(number) else panic("every case has a household"))
+}
+
+// The newest event comes first.
+pub fn history_of(db: State, user: User, number: Int) -> List<Event> {
+  db.history.all().under(number).reversed().map(row => unseal(user, row.value()))
+}

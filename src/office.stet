@@ -4,6 +4,8 @@ import time { Date }
 import tzdata
 import zone { LocalTime }
 import server/backend { Staff }
+import ../share/fuel { Reading }
+import ./outlook { Outlook, Weather }
 import ../share/forecast { DeliveryDays }
 import ./state { State }
 
@@ -17,6 +19,18 @@ fn Settings.new(db: State) -> Settings {
 pub fn clock(db: State, now: Moment) -> LocalTime {
   office_zone = tzdata.load(db.time_zone) else panic("only a known zone is saved")
   office_zone.to_local(now)
+}
+
+// All that a case's dates depend on besides its fuel, read once for each request.
+pub data Conditions { clock: LocalTime, weather: Weather, delivery_days: DeliveryDays }
+
+pub fn Conditions.new(db: State, now: Moment) -> Conditions {
+  weather = Map.of(db.weather.all().to_list(), ((day, extra)) => (Int(day.day_number()), extra))
+  Conditions { clock: clock(db, now), weather, delivery_days: db.delivery_days }
+}
+
+pub fn Conditions.outlook(self, reading: Reading) -> Outlook {
+  Outlook(reading, @weather, @delivery_days)
 }
 
 const max_days_ahead = 180

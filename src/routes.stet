@@ -1,6 +1,8 @@
 // The server's routes.
 import server/backend
 import server/http
+import ./cases
+import ./history
 import ./weather
 import ./office
 import ./account
@@ -21,6 +23,8 @@ pub fn config() -> http.Config {
 pub fn add(edit router: backend.Router) {
   account.add_routes(edit router)
   board.add_routes(edit router)
+  cases.add_routes(edit router)
+  history.add_routes(edit router)
   office.add_routes(edit router)
   people.add_routes(edit router)
   reset.add_routes(edit router)

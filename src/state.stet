@@ -2,8 +2,10 @@
 // synced to a log on disk before the reply is sent.
 import time { Date }
 import server/members
+import server/private_rows { Private }
 import server/saved_state
 import server/store
+import ../share/household { Household }
 import ./office
 import ../share/forecast { DeliveryDays, ExtraBurn }
 import ../share/fuel { Reading }
@@ -16,6 +18,9 @@ pub type UserName = Text
 // One household's request for help.
 pub data Case { reading: Reading }
 
+pub type EventKind = change | note
+pub data Event { at: Moment, author_id: Text, kind: EventKind, text: Text }
+
 pub type State {
   // By user id. Show these to others, and not email addresses.
   pub names: store.Table<Text, UserName> = store.Table(),
@@ -23,6 +28,10 @@ pub type State {
   pub time_zone: Text = "America/New_York",
   pub weather: store.Table<Date, ExtraBurn> = store.Table(),  // only the cold days
   pub cases: store.Table<Int, Case> = store.Table(),          // by number, counting from 1
+
+  // These say who the households are, so they're private. Their keys start with a case's number.
+  pub households: store.Table<Int, Private<Household>> = store.Table(),
+  pub history: store.Table<(Int, Text), Private<Event>> = store.Table(),
 }
 
 pub State is store.Tables
@@ -48,7 +57,7 @@ pub State is saved_state.Stored {
   // nothing is saved.
   fn rules(before: State, after: State, edit tx: saved_state.Tx) {
     // A new table won't compile until it's listed here. Give it a rule, or write `name: _`.
-    State { names, delivery_days, time_zone, weather, cases } = after
+    State { names, delivery_days, time_zone, weather, cases, households: _, history } = after
     clock = office.clock(before, tx.now)
     is_supervisor = tx.role >= Role.supervisor.rank()
 
@@ -66,5 +75,8 @@ pub State is saved_state.Stored {
 
     cases_stay = cases.all_changes(before.cases, (_, _, case) => case is not none)
     tx.guard_rule("a case is never deleted", cases_stay)
+
+    history_is_fixed = history.all_old_rows(before.history, _ => false)
+    tx.guard_rule("a case's history is never rewritten", history_is_fixed)
   }
 }

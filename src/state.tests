@@ -1,15 +1,21 @@
 // These tests break each rule in `State.rules` on purpose. The mutations never do, so nothing else
 // would notice if a rule were weakened or removed.
 import time { Date }
+import ./access
 
 const today = Date { year: 2027, month: 3, day: 1 }
 const yesterday = Date { year: 2027, month: 2, day: 28 }
 const open_case = Case { reading: Reading { left: 40, daily_use: 5, read_on: today } }
 
+fn note(text: Str) -> Private<Event> {
+  access.seal(Event { at: Moment.epoch(), author_id: "ann", kind: :note, text })
+}
+
 // Returns whether the rules let `user_id` make this edit at noon, in an office that has one case.
 fn is_allowed(user_id: Str, role: Int = 0, make_edit: fn(edit State)) -> Bool {
   var before = State {}
   before.cases.insert(1, open_case)
+  before.history.insert((1, "a"), note("Has a dog."))
   var after = copy before, tx = saved_state.fake_tx(user_id, today.start_of_day() + 17h, role)
   make_edit(edit after)
   saved_state.run_rules(before, after, edit tx)
@@ -42,4 +48,10 @@ test "only a supervisor changes the settings" {
 test "only a supervisor sets the weather, and not for a day that has passed" {
   expect needs_supervisor(current => current.weather.put(today, 20))
   expect is_refused_to_all(current => current.weather.put(yesterday, 20))
+}
+
+test "a case's history is never rewritten" {
+  expect is_allowed("ann", current => current.history.put((1, "b"), note("Has a cat.")))
+  expect is_refused_to_all(current => current.history.put((1, "a"), note("Has a cat.")))
+  expect is_refused_to_all(current => current.history.remove((1, "a")))
 }

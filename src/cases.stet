@@ -1,0 +1,101 @@
+// Opening a case, and keeping it up to date.
+import calls { Edit, Seen }
+import time { Date }
+import unicode
+import server/backend { Now, Tx, User }
+import ../share/fuel { Reading }
+import ../share/household { Household, is_same_phone }
+import ./access
+import ./history
+import ./office { Conditions }
+import ./state { Case, State }
+import ./summary { Summary }
+
+// An older reading says little about today's tank, and its date is probably a slip.
+const max_reading_age_days = 60
+
+export query get(user: User, db: State, now: Now, number: Int) -> Summary {
+  Summary(db, user, Conditions(db, now), number, access.case(db, user, number))
+}
+
+// Returns the new case's number.
+// allow(mass-assignment): Every field of a Household or a Reading is the worker's to enter.
+export mutation open(
+  user: User,
+  edit db: State,
+  edit tx: Tx,
+  household: Household,
+  reading: Reading,
+) -> Int {
+  check_is_recent(reading, office.clock(db, tx.now).date)
+  number = db.cases.size() + 1
+  check_has_no_other_case(db, user, number, household)
+  db.cases.insert(number, Case { reading })
+  db.households.insert(number, access.seal(household))
+  history.record(edit db, edit tx, number, "Opened the case. {describe(reading)}")
+  number
+}
+
+// allow(mass-assignment): Every field of a Household is the worker's to enter.
+export mutation change_household(
+  user: User,
+  edit db: State,
+  edit tx: Tx,
+  number: Int,
+  change: Edit<Household>,
+) -> Household {
+  _ = access.case(db, user, number)
+  saved = access.household_of(db, user, number)
+  changed = change.over(saved)
+  if changed == saved { return changed }
+
+  check_has_no_other_case(db, user, number, changed)
+  db.households.put(number, access.seal(changed))
+  history.record(edit db, edit tx, number, "Changed the household's details.")
+  changed
+}
+
+export mutation add_reading(
+  user: User,
+  edit db: State,
+  edit tx: Tx,
+  number: Int,
+  replaces: Seen<Reading>,
+  reading: Reading,
+) {
+  case = access.case(db, user, number)
+  replaces.check_unchanged(
+    case.reading,
+    message: "Someone else has just entered a reading. Check theirs, and save again to replace it.",
+  )
+  check_is_recent(reading, office.clock(db, tx.now).date)
+  db.cases.put(number, Case { ..case, reading })
+  history.record(edit db, edit tx, number, "Took a new reading. {describe(reading)}")
+}
+
+fn describe(reading: Reading) -> Text { "{reading.fuel.label}: {reading.amounts_text()}." }
+
+fn check_is_recent(reading: Reading, today: Date) {
+  if reading.read_on > today {
+    fail calls.invalid("A reading can't be from the future.", field: "reading.read_on")
+  }
+
+  if time.days_between(reading.read_on, today) > max_reading_age_days {
+    fail calls.invalid(
+      "Ask for a reading from the last {max_reading_age_days} days.",
+      field: "reading.read_on",
+    )
+  }
+}
+
+// Neighbors may share a phone, and strangers a name, so it takes both to be the same household.
+fn check_has_no_other_case(db: State, user: User, number: Int, caller: Household) {
+  for (other_number, _) in access.open_cases(db, user) {
+    other = access.household_of(db, user, other_number)
+    if other_number != number
+        and is_same_phone(other.phone, caller.phone)
+        and unicode.name_key(other.name) == unicode.name_key(caller.name) {
+      fail calls.invalid("{other.name} already has an open case, number {other_number}.")
+    }
+  }
+}

@@ -1,0 +1,33 @@
+// Each case's record of who did what.
+import zone { LocalTime }
+import server/backend { Tx, User }
+import ../share/household { Note }
+import ./access
+import ./account
+import ./office
+import ./state { Event, EventKind, State }
+
+pub data Entry { at: LocalTime, author: Text, text: Text, is_note: Bool }
+
+pub fn record(edit db: State, edit tx: Tx, number: Int, text: Str, kind: EventKind = :change) {
+  event = Event { at: tx.now, author_id: tx.user_id, kind, text }
+  db.history.insert((number, tx.new_id()), access.seal(event))
+}
+
+fn Entry.new(db: State, event: Event) -> Entry {
+  Entry {
+    at: office.clock(db, event.at),
+    author: account.name_of(db, event.author_id),
+    text: event.text,
+    is_note: event.kind is :note,
+  }
+}
+
+export query of_case(user: User, db: State, number: Int) -> List<Entry> {
+  access.history_of(db, user, number).map(event => Entry(db, event))
+}
+
+export mutation add_note(user: User, edit db: State, edit tx: Tx, number: Int, note: Note) {
+  _ = access.case(db, user, number)
+  record(edit db, edit tx, number, note, kind: :note)
+}

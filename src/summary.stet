@@ -1,0 +1,29 @@
+// A case as the screens show it, with the dates that are worked out from today's forecast.
+import server/backend { User }
+import ../share/fuel { Reading }
+import ../share/household { Household }
+import ./access
+import ./office { Conditions }
+import ./outlook { Outlook }
+import ./state { Case, State }
+
+pub data Summary { key number: Int, household: Household, reading: Reading, outlook: Outlook }
+
+pub fn Summary.new(
+  db: State,
+  user: User,
+  conditions: Conditions,
+  number: Int,
+  case: Case,
+) -> Summary {
+  Summary {
+    number,
+    household: access.household_of(db, user, number),
+    reading: case.reading,
+    outlook: conditions.outlook(case.reading),
+  }
+}
+
+pub fn of_open_cases(db: State, user: User, conditions: Conditions) -> List<Summary> {
+  access.open_cases(db, user).map(((number, case)) => Summary(db, user, conditions, number, case))
+}
