@@ -20,3 +20,10 @@ fieldset[name=code] { display: contents }
 .short-form { max-width: 28rem }
 .hint { display: block; margin-block-start: .25rem; color: var(--muted-foreground) }
 .fields { display: grid; grid-template-columns: repeat(auto-fit, minmax(9rem, 1fr)); gap: 1rem; align-items: start }
+
+.case-columns { display: grid; grid-template-columns: minmax(0, 3fr) minmax(0, 2fr); gap: 1.25rem; align-items: start }
+@media (width < 64rem) { .case-columns { grid-template-columns: minmax(0, 1fr) } }
+.facts { display: flex; flex-wrap: wrap; gap: .25rem 1rem; align-items: center }
+.phone { color: inherit; font-variant-numeric: tabular-nums; text-decoration: none; white-space: nowrap }
+.history p { margin: 0; overflow-wrap: anywhere; white-space: pre-line }
+.history .note p { padding-inline-start: .6rem; border-inline-start: 3px solid var(--primary) }

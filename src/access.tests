@@ -34,7 +34,11 @@ fn set_up_users(name: Str) -> Customer {
   Customer {
     people: [user],
     staff: [copy sue],
-    staff_only: ["/_calls/people/*", "/_calls/office/*", "/_calls/weather/set"],
+    staff_only: [
+      "/_calls/people/*",
+      "/_calls/office/* except /_calls/office/today",
+      "/_calls/weather/set",
+    ],
     refused: [(signed_out, "/_calls/account/me")],
     leavers: [(leaver, sue.new_call(Server.people.set_disabled(leaver_id, true)))],
   }

@@ -1,3 +1,4 @@
+import test_tabs { css }
 import server/scenarios { kill, start, wait }
 import ../share/dates
 import ./account { supervisor, worker }
@@ -62,5 +63,45 @@ test "cold brings the last useful date forward, and a thaw doesn't give back wha
     wait(48h)
     sue.send(Server.weather.set(0, march(3), march(31)))
     expect sue.send(get_ames).outlook.last_useful == march(7)
+  })
+}
+
+// ## Through the page
+
+test "a case's screen shows its dates, and draws them on the next two weeks" with test_tabs {
+  play(() => {
+    ann = worker("ann")
+    tab = ann.open_tab("/cases/{open_case(ann, "Ames", 4)}")
+    expect tab.is_visible("20 gal on Mar 1, using 5 a day") and tab.is_visible("in 2 days")
+    expect tab.texts(css(".dates b")) == ["Wed, Mar 3", "Fri, Mar 5"]
+    expect tab.texts(css("li .stage-useful")) == ["1", "2", "3"]
+    expect tab.texts(css("li .stage-late")) == ["4"]
+    expect tab.count(css("li .stage-unheated")) == 10
+  })
+}
+
+test "an edit doesn't undo a colleague's, and the history says who did what" with test_tabs {
+  play(() => {
+    (ann, bo) = (worker("ann"), worker("bo"))
+    ames = open_case(ann, "Ames", 4)
+    (first, second) = (ann.open_tab("/cases/1"), bo.open_tab("/cases/1"))
+    first.click("Edit details")
+    first.type("Address", "1 Elm St")
+    second.click("Edit details")
+    second.type("Address", "2 Oak St")
+    first.click("Save")
+    second.click("Save")
+    expect second.has_text(css("dialog"), "This changed to “1 Elm St” while you were editing")
+    expect ann.send(Server.cases.get(ames)).household.address == "1 Elm St"
+
+    second.click("Cancel")
+    second.type("Note", "Needs a ride.")
+    second.click("Add note")
+    expect second.texts(css(".history li p")) == [
+      "Needs a ride.",
+      "Changed the household's details.",
+      "Opened the case. Heating oil: 20 gal on Mar 1, using 5 a day.",
+    ]
+    expect second.texts(css(".history li small"))[0] == "bo · Mon, Mar 1 at 4:00 AM"
   })
 }

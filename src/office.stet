@@ -3,7 +3,7 @@ import calls { Edit }
 import time { Date }
 import tzdata
 import zone { LocalTime }
-import server/backend { Staff }
+import server/backend { Now, Staff, User }
 import ../share/fuel { Reading }
 import ./outlook { Outlook, Weather }
 import ../share/forecast { DeliveryDays }
@@ -51,6 +51,8 @@ pub fn days_to_plan(today: Date, first_day: Date, last_day: Date) -> List<Date> 
 
   first_day.through(last_day)
 }
+
+export query today(_user: User, db: State, now: Now) -> Date { clock(db, now).date }
 
 export query settings(_: Staff, db: State) -> Settings { Settings(db) }
 

@@ -60,7 +60,8 @@ pub view Shell(children: view()) in Layout {
         </button>
       </div>
     </header>
-    <main class="flow">children()</main>
+    // Office computers are shared, so what's typed about a household isn't kept on them.
+    <main class="flow" data-never-store="">children()</main>
   </div>
   <dialog.ConfirmDialog/>
   <toasts.ToastList/>

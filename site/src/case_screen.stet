@@ -1,0 +1,78 @@
+// Everything about one case.
+import icons { Icon }
+import ../../share/dates
+import ../../src/cases
+import ../../src/history
+import ../../src/office
+import ./case_forms { HouseholdDialog }
+import ./case_parts { AtRiskBadge, PhoneLink }
+import ./layout { Shell }
+import ./runway { Runway }
+
+type Editor = | household
+
+view CaseScreen(number: Int) at "/cases/{number}" in Shell {
+  live today = await Server.office.today()
+  live case = await Server.cases.get(number)
+  live entries = await Server.history.of_case(number)
+  var editor: Editor? = none
+
+  <title>"{@case.household.name}, case {number}"</title>
+  <header>
+    <hgroup>
+      <h1>{@case.household.name}</h1>
+      <p class="facts">
+        <span>"Case {number}"</span>
+        <span><PhoneLink phone={@case.household.phone}/></span>
+        if not @case.household.address.is_blank() { <span>{@case.household.address}</span> }
+        <AtRiskBadge household={@case.household}/>
+      </p>
+    </hgroup>
+    <button on.click={@editor = :household}><Icon name={icons.pencil}/>"Edit details"</button>
+  </header>
+  <div class="case-columns">
+    <div class="stack">
+      <section class="card stack">
+        <header class="row">
+          <hgroup><h2>{@case.reading.fuel.label}</h2><p>{@case.reading.amounts_text()}</p></hgroup>
+        </header>
+        <Runway outlook={@case.outlook} today={@today}/>
+      </section>
+    </div>
+    <History number={number} entries={@entries}/>
+  </div>
+  match @editor {
+    some(:household) => <HouseholdDialog case={@case} on.close={@editor = none}/>
+    none => {}
+  }
+}
+
+view History(number: Int, entries: List<history.Entry>) {
+  <section class="card stack history">
+    <h2>"History"</h2>
+    <form
+      key={number}
+      on.submit={
+        await Server.history.add_note(number, form)
+        form.reset()
+      }
+    >
+      <textarea
+        name="note"
+        aria-label="Note"
+        placeholder="A note for whoever picks this up next"
+        required
+      ></textarea>
+      <footer><button>"Add note"</button></footer>
+    </form>
+    <ul class="list">
+      for i, entry in entries key entries.size - i {
+        <li class.note={entry.is_note}>
+          <div>
+            <p>{entry.text}</p><small>"{entry.author} · {dates.day_and_time(entry.at)}"</small>
+          </div>
+        </li>
+      }
+    </ul>
+  </section>
+}
