@@ -27,3 +27,7 @@ fieldset[name=code] { display: contents }
 .phone { color: inherit; font-variant-numeric: tabular-nums; text-decoration: none; white-space: nowrap }
 .history p { margin: 0; overflow-wrap: anywhere; white-space: pre-line }
 .history .note p { padding-inline-start: .6rem; border-inline-start: 3px solid var(--primary) }
+.gauge { align-items: end; padding: .75rem; border-radius: var(--radius); background: var(--muted) }
+.gauge label { width: 7rem }
+.gauge .row { --gap: .25rem; margin-block-start: .35rem }
+.gauge button { font-size: 1.1rem }

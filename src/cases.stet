@@ -3,8 +3,9 @@ import calls { Edit, Seen }
 import time { Date }
 import unicode
 import server/backend { Now, Tx, User }
+import ./outlook { Outlook }
 import ../share/fuel { Reading }
-import ../share/household { Household, is_same_phone }
+import ../share/household { Household, Phone, is_same_phone }
 import ./access
 import ./history
 import ./office { Conditions }
@@ -16,6 +17,16 @@ const max_reading_age_days = 60
 
 export query get(user: User, db: State, now: Now, number: Int) -> Summary {
   Summary(db, user, Conditions(db, now), number, access.case(db, user, number))
+}
+
+// Gives the dates for a reading that hasn't been saved yet.
+export query estimate(_user: User, db: State, now: Now, reading: Reading) -> Outlook {
+  Conditions(db, now).outlook(reading)
+}
+
+export query open_with_phone(user: User, db: State, now: Now, phone: Phone) -> List<Summary> {
+  open_cases = summary.of_open_cases(db, user, Conditions(db, now))
+  open_cases.filter(case => is_same_phone(case.household.phone, phone))
 }
 
 // Returns the new case's number.
@@ -76,15 +87,10 @@ export mutation add_reading(
 fn describe(reading: Reading) -> Text { "{reading.fuel.label}: {reading.amounts_text()}." }
 
 fn check_is_recent(reading: Reading, today: Date) {
-  if reading.read_on > today {
-    fail calls.invalid("A reading can't be from the future.", field: "reading.read_on")
-  }
+  if reading.read_on > today { fail calls.invalid("A reading can't be from the future.") }
 
   if time.days_between(reading.read_on, today) > max_reading_age_days {
-    fail calls.invalid(
-      "Ask for a reading from the last {max_reading_age_days} days.",
-      field: "reading.read_on",
-    )
+    fail calls.invalid("Ask for a reading from the last {max_reading_age_days} days.")
   }
 }
 

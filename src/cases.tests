@@ -105,3 +105,58 @@ test "an edit doesn't undo a colleague's, and the history says who did what" wit
     expect second.texts(css(".history li small"))[0] == "bo · Mon, Mar 1 at 4:00 AM"
   })
 }
+
+test "intake shows the dates before saving, and saves once whatever the network does"
+    with test_tabs {
+  play(() => {
+    ann = worker("ann")
+    tab = ann.open_tab("/")
+    tab.click("New case")
+    tab.type("Name", "Ames")
+    tab.click("⅛")
+    tab.type("Daily use (gal)", "5")
+    expect tab.value("Fuel left (gal)") == "34.37"
+    expect tab.texts(css(".dates b")) == ["Fri, Mar 5", "Sun, Mar 7"]
+
+    tab.set_network(each(:ok, :lost_request(1), :lost_reply(1), :repeat(5s)))
+    tab.click("Open the case")
+    wait(20s)
+    expect tab.address() == "/cases/1" and refusal(ann, Server.cases.get(2)) is not none
+  })
+}
+
+test "intake explains each mistake, and points to a case with the same phone" with test_tabs {
+  play(() => {
+    ann = worker("ann")
+    _ = open_case(ann, "Ames", 4)
+    tab = ann.open_tab("/intake")
+    tab.type("Name", "Ames")
+    tab.type("Phone", "555")
+    tab.type("Fuel", "Wood pellets")
+    tab.type("Fuel left (bags)", "12")
+    tab.type("Daily use (bags)", "0")
+    tab.click("Open the case")
+    expect tab.texts(css(".field-error"))
+      == ["Enter a whole phone number, or leave it blank.", "Enter an amount above 0, up to 9,999."]
+
+    tab.type("Phone", "5550100")
+    tab.type("Daily use (bags)", "1.5")
+    expect tab.is_visible("Ames already has an open case with this phone number.")
+    tab.click("Open the case")
+    expect tab.is_visible("Ames already has an open case, number 1.")
+  })
+}
+
+test "a new reading is dated today, and moves the dates" with test_tabs {
+  play(() => {
+    ann = worker("ann")
+    _ = open_case(ann, "Ames", 4)
+    wait(24h)
+    tab = ann.open_tab("/cases/1")
+    tab.click("New reading")
+    expect tab.value("Fuel left (gal)") == ""
+    tab.type("Fuel left (gal)", "50")
+    tab.click("Save")
+    expect tab.texts(css(".dates b")) == ["Wed, Mar 10", "Fri, Mar 12"]
+  })
+}

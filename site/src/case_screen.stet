@@ -1,5 +1,6 @@
 // Everything about one case.
 import icons { Icon }
+import ./reading_forms { ReadingDialog }
 import ../../share/dates
 import ../../src/cases
 import ../../src/history
@@ -9,7 +10,7 @@ import ./case_parts { AtRiskBadge, PhoneLink }
 import ./layout { Shell }
 import ./runway { Runway }
 
-type Editor = | household
+type Editor = household | reading
 
 view CaseScreen(number: Int) at "/cases/{number}" in Shell {
   live today = await Server.office.today()
@@ -35,6 +36,9 @@ view CaseScreen(number: Int) at "/cases/{number}" in Shell {
       <section class="card stack">
         <header class="row">
           <hgroup><h2>{@case.reading.fuel.label}</h2><p>{@case.reading.amounts_text()}</p></hgroup>
+          <button class="end" on.click={@editor = :reading}>
+            <Icon name={icons.gauge}/>"New reading"
+          </button>
         </header>
         <Runway outlook={@case.outlook} today={@today}/>
       </section>
@@ -43,6 +47,7 @@ view CaseScreen(number: Int) at "/cases/{number}" in Shell {
   </div>
   match @editor {
     some(:household) => <HouseholdDialog case={@case} on.close={@editor = none}/>
+    some(:reading) => <ReadingDialog case={@case} today={@today} on.close={@editor = none}/>
     none => {}
   }
 }

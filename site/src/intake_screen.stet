@@ -1,0 +1,66 @@
+// The form that a worker fills in while a household is on the phone.
+import editing { Draft }
+import router
+import time { Date }
+import ../../share/fuel { Reading }
+import ../../share/household { Household, Phone }
+import ../../src/cases
+import ../../src/office
+import ./case_forms { HouseholdFields }
+import ./layout { Shell }
+import ./reading_forms { ReadingFields }
+import ./runway { Runway }
+
+data Intake { household: Household, reading: Reading }
+
+view IntakeScreen() at "/intake" in Shell {
+  live today = await Server.office.today()
+  var draft = Draft<Intake>.blank().preset((edit new) => new.reading.read_on.set(@today))
+
+  fn open_case(intake: Intake) {
+    number = await Server.cases.open(intake.household, intake.reading)
+    router.push("/cases/{number}")
+  }
+
+  <title>"New case"</title>
+  <h1>"New case"</h1>
+  <div class="case-columns">
+    <form class="card" edits={edit @draft} key={1} on.submit={await open_case(form)}>
+      <h2>"Who is calling?"</h2>
+      <HouseholdFields household={edit @draft.household}/>
+      if @draft.household.phone.value() is some(phone) { <SamePhone phone={phone}/> }
+      <h2>"How much fuel do they have?"</h2>
+      <ReadingFields reading={edit @draft.reading}/>
+      <footer><button class="primary">"Open the case"</button></footer>
+    </form>
+    <aside class="card stack" aria-live="polite">
+      <h2>"How long it will last"</h2>
+      if @draft.reading.value() is some(reading) {
+        <Estimate reading={reading} today={@today}/>
+      } else {
+        <p class="muted">
+          "Enter the fuel left and the daily use, and their dates will show here."
+        </p>
+      }
+    </aside>
+  </div>
+}
+
+view Estimate(reading: Reading, today: Date) {
+  live estimate = Server.cases.estimate(reading)
+
+  if @estimate is some(outlook) { <Runway outlook={outlook} today={today}/> }
+}
+
+view SamePhone(phone: Phone) {
+  live matches = Server.cases.open_with_phone(phone)
+
+  for case in @matches else [] {
+    <p class="alert warning">
+      <span>
+        <a href="/cases/{case.number}">{case.household.name}</a>
+        " already has an open case with this phone number."
+      </span>
+    </p>
+  }
+}

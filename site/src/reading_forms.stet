@@ -1,0 +1,97 @@
+// The fields for a fuel reading, and the dialog that takes a new one.
+import calls
+import editing { Draft }
+import time { Date }
+import widgets/dialog
+import ../../share/fuel { Fuel, FuelLeft, Quantity, Reading }
+import ../../src/cases
+import ../../src/summary { Summary }
+import ./layout { Field }
+
+pub view ReadingFields(edit reading: Draft<Reading>) {
+  live fuel = @reading.fuel.value() else Fuel.oil
+
+  <div class="fields">
+    <label>
+      "Fuel"
+      <select value={edit @reading.fuel}>
+        for choice in Fuel.all { <option value={choice.name}>{choice.label}</option> }
+      </select>
+    </label>
+    <Field label="Checked on" type="date" value={edit @reading.read_on} required/>
+  </div>
+  <div class="fields">
+    <Field
+      label="Fuel left ({@fuel.unit})"
+      inputmode="decimal"
+      value={edit @reading.left}
+      required
+    />
+    <Field
+      label="Daily use ({@fuel.unit})"
+      hint="In ordinary winter weather."
+      inputmode="decimal"
+      value={edit @reading.daily_use}
+      required
+    />
+  </div>
+  if @fuel is :oil | :propane | :kerosene { <Gauge on.read={@reading.left.set(value)}/> }
+}
+
+type TankSize = Int where 1 <= it <= 9_999
+
+const gauge_marks: [(Str, Int); 5] = [("⅛", 1), ("¼", 2), ("⅜", 3), ("½", 4), ("¾", 6)]
+
+// Most callers know what their gauge says, and not how many gallons that is.
+view Gauge(on.read: FuelLeft) {
+  var typed_size = "275"
+  live tank_size = TankSize.of(@typed_size.trim().to_int() else 0)
+
+  fn read_mark(eighths: Int) {
+    gallons = @tank_size else return
+    on.read(Quantity(gallons * eighths).div(8, :down))
+  }
+
+  <div class="row gauge" role="group" aria-label="Work out the fuel left from a gauge">
+    <label>"Tank size (gal)" <input inputmode="numeric" value={edit @typed_size}/></label>
+    <div>
+      <small class="hint">"Only know the gauge? Press its mark."</small>
+      <div class="row">
+        for (mark, eighths) in gauge_marks key eighths {
+          <button type="button" disabled={@tank_size is none} on.click={read_mark(eighths)}>
+            {mark}
+          </button>
+        }
+      </div>
+    </div>
+  </div>
+}
+
+// The amount starts blank, so that an old one can't be saved again under today's date.
+pub view ReadingDialog(case: Summary, today: Date, on.close) {
+  live decision = calls.deciding_on(case.reading)
+  var draft = Draft<Reading>.blank().preset((edit new) => {
+    new.fuel.set(case.reading.fuel)
+    new.daily_use.set(case.reading.daily_use)
+    new.read_on.set(today)
+  })
+
+  <dialog.Dialog aria-label="New fuel reading" on.close={on.close()}>
+    <form
+      edits={edit @draft}
+      key={case.number}
+      on.submit={
+        await Server.cases.add_reading(case.number, @decision.seen, form)
+        on.close()
+      }
+    >
+      <h2>"New fuel reading"</h2>
+      <p class="muted">"The last one was {case.reading.amounts_text()}."</p>
+      <ReadingFields reading={edit @draft}/>
+      <footer>
+        <button type="button" on.click={on.close()}>"Cancel"</button>
+        <button class="primary">"Save"</button>
+      </footer>
+    </form>
+  </dialog.Dialog>
+}
