@@ -37,3 +37,4 @@ Nobody can join by themselves. A supervisor invites each person, in one of two r
 - The weather is set for a range of days, up to 180 days ahead, from 0% to 200% extra. The latest setting for a day wins, and a day with none burns the usual amount.
 - A reading is from today or the 60 days before. A household needs a name, but no phone or address.
 - Two open cases can't have both the same name and the same phone number.
+- Slots are opened up to 180 days ahead and 2,000 at a time. Times that are over, or that overlap a slot at the same desk, are skipped. The last new slots of each day are the held ones.

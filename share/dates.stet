@@ -9,6 +9,8 @@ pub fn days_after(day: Date, count: Int) -> Date { Date.from_day_number(day.day_
 
 pub fn weekday(day: Date) -> Str { weekday_names[time.days_between(day.monday(), day)] }
 
+pub fn is_weekend(day: Date) -> Bool { time.days_between(day.monday(), day) >= 5 }
+
 pub fn month_and_day(day: Date) -> Text {
   "{time.month_names[day.month - 1].first_bytes(3)} {day.day}"
 }

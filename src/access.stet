@@ -6,7 +6,7 @@ import server/backend { User }
 import server/private_rows { Private }
 import ../share/household { Household }
 import ../share/roles
-import ./state { Case, Event, State }
+import ./state { Case, Event, Slot, State }
 
 pub fn is_supervisor(user: User) -> Bool { roles.with_rank(user.role) is :supervisor }
 
@@ -37,4 +37,10 @@ pub fn household_of(db: State, user: User, number: Int) -> Household {
 // The newest event comes first.
 pub fn history_of(db: State, user: User, number: Int) -> List<Event> {
   db.history.all().under(number).reversed().map(row => unseal(user, row.value()))
+}
+
+// ## Slots
+
+pub fn slot(db: State, _user: User, id: Str) -> Slot {
+  db.slots.get(id) else fail calls.not_found("That slot has been removed.")
 }

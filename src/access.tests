@@ -37,6 +37,7 @@ fn set_up_users(name: Str) -> Customer {
     staff_only: [
       "/_calls/people/*",
       "/_calls/office/* except /_calls/office/today",
+      "/_calls/slots/*",
       "/_calls/weather/set",
     ],
     refused: [(signed_out, "/_calls/account/me")],

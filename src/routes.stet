@@ -1,6 +1,7 @@
 // The server's routes.
 import server/backend
 import server/http
+import ./slots
 import ./cases
 import ./history
 import ./weather
@@ -28,6 +29,7 @@ pub fn add(edit router: backend.Router) {
   office.add_routes(edit router)
   people.add_routes(edit router)
   reset.add_routes(edit router)
+  slots.add_routes(edit router)
   weather.add_routes(edit router)
   backend.add_sign_out(edit router, database)
   router.background(() => account_mail.send_links(database))

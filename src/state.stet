@@ -5,6 +5,7 @@ import server/members
 import server/private_rows { Private }
 import server/saved_state
 import server/store
+import ../share/slot_time { SlotTime }
 import ../share/household { Household }
 import ./office
 import ../share/forecast { DeliveryDays, ExtraBurn }
@@ -21,13 +22,38 @@ pub data Case { reading: Reading }
 pub type EventKind = change | note
 pub data Event { at: Moment, author_id: Text, kind: EventKind, text: Text }
 
+// Each case but `free` has the number of the case that the slot was given to.
+pub type SlotUse = free | booked(Int) | attended(Int) | missed(Int)
+
+// An emergency slot stays held while it's booked, so that canceling doesn't release it.
+pub data Slot { at: SlotTime, is_held: Bool = false, use: SlotUse = :free }
+
+pub fn Slot.given_to(self) -> Int? {
+  match @use {
+    :free => none
+    :booked(number) | :attended(number) | :missed(number) => number
+  }
+}
+
+pub data SlotIndexes { day: store.Index<Date>, booked_case: store.Index<Int> }
+
+pub SlotIndexes is store.Indexes<Text, Slot> {
+  fn add_keys(edit self, _id: Text, slot: Slot) {
+    @day.add(slot.at.day)
+
+    // Since this is unique, no change can give a case a second booking.
+    if slot.use is :booked(number) { @booked_case.add_unique(number) }
+  }
+}
+
 pub type State {
   // By user id. Show these to others, and not email addresses.
   pub names: store.Table<Text, UserName> = store.Table(),
   pub delivery_days: DeliveryDays = 2,
   pub time_zone: Text = "America/New_York",
   pub weather: store.Table<Date, ExtraBurn> = store.Table(),  // only the cold days
-  pub cases: store.Table<Int, Case> = store.Table(),          // by number, counting from 1
+  pub cases: store.Table<Int, Case> = store.Table(),  // by number, counting from 1
+  pub slots: store.Table<Text, Slot, store.InMemory, SlotIndexes> = store.Table(),  // by id
 
   // These say who the households are, so they're private. Their keys start with a case's number.
   pub households: store.Table<Int, Private<Household>> = store.Table(),
@@ -35,6 +61,10 @@ pub type State {
 }
 
 pub State is store.Tables
+
+pub fn State.count_overlapping(self, at: SlotTime) -> Int {
+  @slots.all_with_key(it => it.day, at.day).values().count(slot => slot.at.overlaps(at))
+}
 
 pub const database = saved_state.Database<State>.new()
 
@@ -57,7 +87,7 @@ pub State is saved_state.Stored {
   // nothing is saved.
   fn rules(before: State, after: State, edit tx: saved_state.Tx) {
     // A new table won't compile until it's listed here. Give it a rule, or write `name: _`.
-    State { names, delivery_days, time_zone, weather, cases, households: _, history } = after
+    State { names, delivery_days, time_zone, weather, cases, slots, households: _, history } = after
     clock = office.clock(before, tx.now)
     is_supervisor = tx.role >= Role.supervisor.rank()
 
@@ -72,6 +102,42 @@ pub State is saved_state.Stored {
 
     past_is_fixed = weather.all_changes(before.weather, (day, _, _) => day >= clock.date)
     tx.guard_rule("the weather of a day that has passed never changes", past_is_fixed)
+
+    same_schedule = slots.all_changes(before.slots, (_, was, slot) => {
+      was?.at == slot?.at and was?.is_held == slot?.is_held
+    })
+
+    tx.guard_rule(
+      "only a supervisor opens, holds, releases or removes a slot",
+      is_supervisor or same_schedule,
+    )
+
+    no_held_slot_given = slots.all_changes(before.slots, (_, was, slot) => {
+      was?.is_held != true or slot?.given_to() is none or slot?.given_to() == was?.given_to()
+    })
+
+    tx.guard_rule(
+      "only a supervisor gives away an emergency slot",
+      is_supervisor or no_held_slot_given,
+    )
+
+    given_once = slots.all_changes(before.slots, (_, was, slot) => {
+      number = was?.given_to() else return true
+      slot?.at == was?.at and (slot?.given_to() is none or slot?.given_to() == number)
+    })
+
+    tx.guard_rule("a household's slot is never given to another, moved or removed", given_once)
+
+    not_over = slots.all_new_values(
+      before.slots,
+      slot => (slot.use, slot.at),
+      ((use, at)) => { use is not :booked(_) or not at.is_over(clock) },
+    )
+    tx.guard_rule("nobody is booked into a slot that's over", not_over)
+
+    are_apart =
+      slots.all_new_values(before.slots, slot => slot.at, at => after.count_overlapping(at) == 1)
+    tx.guard_rule("no two slots at one desk overlap", are_apart)
 
     cases_stay = cases.all_changes(before.cases, (_, _, case) => case is not none)
     tx.guard_rule("a case is never deleted", cases_stay)
