@@ -38,3 +38,5 @@ Nobody can join by themselves. A supervisor invites each person, in one of two r
 - A reading is from today or the 60 days before. A household needs a name, but no phone or address.
 - Two open cases can't have both the same name and the same phone number.
 - Slots are opened up to 180 days ahead and 2,000 at a time. Times that are over, or that overlap a slot at the same desk, are skipped. The last new slots of each day are the held ones.
+- A slot can be booked until it ends, for someone who walks in. An interview can be marked as missed once it has begun.
+- An emergency slot whose booking is canceled or moved is still held.

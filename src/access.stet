@@ -2,7 +2,8 @@
 // test the user themselves. Everyone who has an account works on the same cases, and an export
 // that takes `Staff` is for supervisors alone.
 import calls
-import server/backend { User }
+import time { Date }
+import server/backend { Tx, User }
 import server/private_rows { Private }
 import ../share/household { Household }
 import ../share/roles
@@ -43,4 +44,25 @@ pub fn history_of(db: State, user: User, number: Int) -> List<Event> {
 
 pub fn slot(db: State, _user: User, id: Str) -> Slot {
   db.slots.get(id) else fail calls.not_found("That slot has been removed.")
+}
+
+pub fn booked_slot(db: State, _user: User, number: Int) -> (Text, Slot)? {
+  db.slots.find(it => it.booked_case, number)
+}
+
+// The slots with their ids, soonest first.
+pub fn slots_from(
+  db: State,
+  _user: User,
+  first_day: Date,
+  before: Date? = none,
+) -> List<(Text, Slot)> {
+  found = db.slots.all_by(it => it.day).from(first_day).before(before).to_list()
+  found.sorted_by(((_, slot)) => (slot.at.day, slot.at.start, slot.at.desk))
+}
+
+pub fn check_may_give(tx: Tx, wanted: Slot) {
+  if wanted.is_held and roles.with_rank(tx.role) is not :supervisor {
+    fail calls.forbidden("That slot is held for emergencies. Ask the supervisor to release it.")
+  }
 }

@@ -1,8 +1,9 @@
 // What the scenes share. Each starts at 4:00 AM, office time, on Monday, March 1, 2027.
-import calls { ExportCall }
+import calls { ExportCall, Seen }
 import time { TimeOfDay }
 import server/scenarios { TestClient }
-import ./slots { Hours }
+import ./bookings
+import ./slots { Hours, ShownSlot }
 import ../share/fuel { Quantity, Reading }
 import ../share/household { Household }
 import ./cases
@@ -36,4 +37,27 @@ pub fn mornings(first: Int, last: Int, held: Int = 0) -> Hours {
     minutes: 60,
     held_each_day: held,
   }
+}
+
+pub fn open_slots(supervisor: TestClient, hours: Hours) {
+  _ = supervisor.send(Server.slots.open(hours))
+}
+
+pub fn free_at(staff: TestClient, day: Int, hour: Int) -> ShownSlot {
+  free = staff.send(Server.bookings.free_slots())
+  free.first_where(slot => slot.at.day == march(day) and slot.at.start == o_clock(hour))
+    else panic("no slot is free then")
+}
+
+pub fn seen_booking(staff: TestClient, number: Int) -> Seen<ShownSlot?> {
+  Seen.of(staff.send(Server.cases.get(number)).booking)
+}
+
+// The call that a screen would send to book this time, if it were drawn now.
+pub fn booking(staff: TestClient, number: Int, day: Int, hour: Int) -> ExportCall<()> {
+  Server.bookings.book(number, seen_booking(staff, number), free_at(staff, day, hour).id)
+}
+
+pub fn booked_at(staff: TestClient, number: Int) -> Text? {
+  staff.send(Server.cases.get(number)).booking.map(slot => slot.at.when())
 }

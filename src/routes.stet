@@ -1,6 +1,7 @@
 // The server's routes.
 import server/backend
 import server/http
+import ./bookings
 import ./slots
 import ./cases
 import ./history
@@ -24,6 +25,7 @@ pub fn config() -> http.Config {
 pub fn add(edit router: backend.Router) {
   account.add_routes(edit router)
   board.add_routes(edit router)
+  bookings.add_routes(edit router)
   cases.add_routes(edit router)
   history.add_routes(edit router)
   office.add_routes(edit router)

@@ -97,6 +97,26 @@ export mutation remove(staff: Staff, edit db: State, now: Now, ids: List<Text>) 
   }
 }
 
+// ## Finding slots
+
+pub data ShownSlot { key id: Text, at: SlotTime, is_held: Bool }
+
+pub fn ShownSlot.new(id: Str, slot: Slot) -> ShownSlot {
+  ShownSlot { id, at: slot.at, is_held: slot.is_held }
+}
+
+pub fn booking_of(db: State, user: User, number: Int) -> ShownSlot? {
+  (id, slot) = try access.booked_slot(db, user, number)
+  ShownSlot(id, slot)
+}
+
+// The soonest comes first, and emergency slots are included.
+pub fn all_free(db: State, user: User, clock: LocalTime) -> List<ShownSlot> {
+  access.slots_from(db, user, clock.date)
+    .filter(((_, slot)) => slot.use is :free and not slot.at.is_over(clock))
+    .map(((id, slot)) => ShownSlot(id, slot))
+}
+
 // Returns the slot if it can still be used, and otherwise says why it can't.
 pub fn free_slot(db: State, user: User, clock: LocalTime, id: Str) -> Slot {
   slot = access.slot(db, user, id)

@@ -1,5 +1,6 @@
 // A case as the screens show it, with the dates that are worked out from today's forecast.
 import server/backend { User }
+import ./slots { ShownSlot }
 import ../share/fuel { Reading }
 import ../share/household { Household }
 import ./access
@@ -7,7 +8,13 @@ import ./office { Conditions }
 import ./outlook { Outlook }
 import ./state { Case, State }
 
-pub data Summary { key number: Int, household: Household, reading: Reading, outlook: Outlook }
+pub data Summary {
+  key number: Int,
+  household: Household,
+  reading: Reading,
+  outlook: Outlook,
+  booking: ShownSlot?,
+}
 
 pub fn Summary.new(
   db: State,
@@ -21,6 +28,7 @@ pub fn Summary.new(
     household: access.household_of(db, user, number),
     reading: case.reading,
     outlook: conditions.outlook(case.reading),
+    booking: slots.booking_of(db, user, number),
   }
 }
 

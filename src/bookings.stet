@@ -1,0 +1,86 @@
+// Booking, moving and canceling interviews. Each mutation is given the booking that the worker saw,
+// so that a screen that's out of date can't undo what a colleague has told a household.
+import calls { Seen }
+import zone { LocalTime }
+import server/backend { Now, Tx, User }
+import ./access
+import ./history
+import ./office
+import ./slots { ShownSlot }
+import ./state { Slot, SlotUse, State }
+
+// Every slot that can still be booked, soonest first.
+export query free_slots(user: User, db: State, now: Now) -> List<ShownSlot> {
+  slots.all_free(db, user, office.clock(db, now))
+}
+
+// If the household already has a booking, this moves it.
+export mutation book(
+  user: User,
+  edit db: State,
+  edit tx: Tx,
+  number: Int,
+  seen: Seen<ShownSlot?>,
+  slot_id: Text,
+) {
+  clock = office.clock(db, tx.now)
+  earlier = booking_as_seen(db, user, number, seen)
+  slot = slots.free_slot(db, user, clock, slot_id)
+  access.check_may_give(tx, slot)
+
+  if earlier is some(booking) { give_up(edit db, number, booking, clock) }
+  db.slots.put(slot_id, Slot { ..slot, use: :booked(number) })
+
+  kind = if slot.is_held { "the emergency slot on " } else { "" }
+  instead = earlier.map(booking => ", in place of {booking.at.when()}") else ""
+  history.record(edit db, edit tx, number, "Booked {kind}{slot.at.when_and_where()}{instead}.")
+}
+
+export mutation cancel(
+  user: User,
+  edit db: State,
+  edit tx: Tx,
+  number: Int,
+  seen: Seen<ShownSlot?>,
+) {
+  booking = booking_as_seen(db, user, number, seen) else fail calls.invalid(not_booked)
+  give_up(edit db, number, booking, office.clock(db, tx.now))
+  history.record(edit db, edit tx, number, "Canceled the interview on {booking.at.when()}.")
+}
+
+export mutation mark_missed(
+  user: User,
+  edit db: State,
+  edit tx: Tx,
+  number: Int,
+  seen: Seen<ShownSlot?>,
+) {
+  booking = booking_as_seen(db, user, number, seen) else fail calls.invalid(not_booked)
+  if not booking.at.has_begun(office.clock(db, tx.now)) {
+    fail calls.invalid("That interview hasn't begun. If they aren't coming, cancel it.")
+  }
+
+  set_use(edit db, booking.id, :missed(number))
+  history.record(edit db, edit tx, number, "Missed the interview on {booking.at.when()}.")
+}
+
+const not_booked = "This household has no interview booked."
+
+fn booking_as_seen(db: State, user: User, number: Int, seen: Seen<ShownSlot?>) -> ShownSlot? {
+  _ = access.case(db, user, number)
+  booking = slots.booking_of(db, user, number)
+  seen.check_unchanged(
+    booking,
+    message: "Someone else has just changed this household's interview. Check it, and try again.",
+  )
+  booking
+}
+
+// A slot that's over is no use to anyone else, so the book keeps whose it was.
+fn give_up(edit db: State, number: Int, booking: ShownSlot, clock: LocalTime) {
+  set_use(edit db, booking.id, if booking.at.is_over(clock) { :missed(number) } else { :free })
+}
+
+fn set_use(edit db: State, slot_id: Str, use: SlotUse) {
+  _ = db.slots.update(slot_id, slot => { slot.use = use })
+}

@@ -1,0 +1,126 @@
+import tasks
+import server/scenarios { wait }
+import ./account { supervisor, worker }
+import ./helpers {
+  booked_at, booking, free_at, mornings, open_case, open_slots, refusal, seen_booking,
+}
+import ./main { play }
+
+with scenarios
+
+test "when five workers book one slot at once, one gets it and the rest are told" {
+  play(() => {
+    sue = supervisor()
+    open_slots(sue, mornings(1, 1))
+    workers = ["ann", "bo", "cy", "di", "ed"].map(name => worker(name))
+    attempts = List.filled_by(5, i => booking(sue, open_case(sue, "Caller {i}", 5), 1, 9))
+    simulate(only: [], () => {
+      told = tasks.map_index(5, i => refusal(workers[i], attempts[i]))
+      expect told.count(it => it == "Someone has just booked Mon, Mar 1 at 9:00 AM, desk 1.") == 4
+      for i in 0..5 {
+        expect (told[i] is none) == (booked_at(sue, i + 1) is not none)
+      }
+
+      expect told.count(it => it is none) == 1
+    })
+  })
+}
+
+test "two workers who both see a household as waiting don't both book it" {
+  play(() => {
+    (sue, ann) = (supervisor(), worker("ann"))
+    open_slots(sue, mornings(1, 1))
+    ames = open_case(ann, "Ames", 5)
+    (first, second) = (booking(sue, ames, 1, 9), booking(ann, ames, 1, 10))
+    sue.send(first)
+    expect ann.send(second) fails e and e.message.starts_with("Someone else has just changed")
+    expect booked_at(ann, ames) == "Mon, Mar 1 at 9:00 AM"
+  })
+}
+
+test "a move frees the old slot, and a late cancel doesn't undo it" {
+  play(() => {
+    sue = supervisor()
+    open_slots(sue, mornings(1, 2))
+    ames = open_case(sue, "Ames", 5)
+    sue.send(booking(sue, ames, 2, 9))
+    late_cancel = Server.bookings.cancel(ames, seen_booking(sue, ames))
+    sue.send(booking(sue, ames, 1, 9))
+    expect sue.send(late_cancel) fails e and e.code == "changed_elsewhere"
+    expect booked_at(sue, ames) == "Mon, Mar 1 at 9:00 AM"
+    sue.send(booking(sue, open_case(sue, "Bell", 5), 2, 9))
+  })
+}
+
+test "a move is made whole or not at all, even if the server crashes or its disk fails" {
+  play(() => {
+    sue = supervisor()
+    open_slots(sue, mornings(1, 1))
+    ames = open_case(sue, "Ames", 5)
+    sue.send(booking(sue, ames, 1, 11))
+    (same_call, move) = (sue.with_header("idempotency-key", "move"), booking(sue, ames, 1, 9))
+    _ = simulate(() => same_call.post_call(move))
+    expect booked_at(sue, ames) is not none and sue.send(Server.bookings.free_slots()).size == 2
+    same_call.send(move)
+    expect booked_at(sue, ames) == "Mon, Mar 1 at 9:00 AM"
+  })
+}
+
+test "a worker gets an emergency slot only once the supervisor has released it" {
+  play(() => {
+    (sue, ann) = (supervisor(), worker("ann"))
+    open_slots(sue, mornings(1, 1, held: 1))
+    (held, attempt) = (free_at(ann, 1, 11), booking(ann, open_case(ann, "Ames", 1), 1, 11))
+    expect refusal(ann, attempt)
+      == "That slot is held for emergencies. Ask the supervisor to release it."
+    expect ann.send(Server.slots.set_held(held.id, false)) fails e and e.kind is :forbidden
+    expect ann.send(Server.slots.remove([held.id])) fails e and e.kind is :forbidden
+
+    sue.send(Server.slots.set_held(held.id, false))
+    ann.send(attempt)
+  })
+}
+
+test "canceling or moving an emergency booking leaves its slot held" {
+  play(() => {
+    (sue, ann) = (supervisor(), worker("ann"))
+    open_slots(sue, mornings(1, 1, held: 1))
+    ames = open_case(ann, "Ames", 1)
+    sue.send(booking(sue, ames, 1, 11))
+    ann.send(each(Server.bookings.cancel(ames, seen_booking(ann, ames)), booking(ann, ames, 1, 9)))
+    expect free_at(ann, 1, 11).is_held
+  })
+}
+
+test "a booked slot can't be held or removed, and one that's removed or over can't be booked" {
+  play(() => {
+    sue = supervisor()
+    open_slots(sue, mornings(1, 1))
+    (ames, bell) = (open_case(sue, "Ames", 5), open_case(sue, "Bell", 5))
+    (at_ten, at_eleven) = (free_at(sue, 1, 10), free_at(sue, 1, 11))
+    (too_late, removed) = (booking(sue, bell, 1, 9), booking(sue, bell, 1, 10))
+    sue.send(booking(sue, ames, 1, 11))
+
+    taken = "Someone has just booked Mon, Mar 1 at 11:00 AM, desk 1."
+    expect refusal(sue, Server.slots.set_held(at_eleven.id, true)) == taken
+    expect refusal(sue, Server.slots.remove([at_ten.id, at_eleven.id])) == taken
+    sue.send(Server.slots.remove([at_ten.id]))
+    expect refusal(sue, removed) == "That slot has been removed."
+    wait(6h)
+    expect refusal(sue, too_late) == "Mon, Mar 1 at 9:00 AM has passed."
+  })
+}
+
+test "an interview can't be missed before it begins" {
+  play(() => {
+    sue = supervisor()
+    open_slots(sue, mornings(1, 1))
+    ames = open_case(sue, "Ames", 5)
+    sue.send(booking(sue, ames, 1, 9))
+    no_show = Server.bookings.mark_missed(ames, seen_booking(sue, ames))
+    expect sue.send(no_show) fails e and e.message.starts_with("That interview hasn't begun.")
+    wait(5h)
+    sue.send(no_show)
+    expect booked_at(sue, ames) is none
+  })
+}
