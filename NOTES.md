@@ -40,3 +40,5 @@ Nobody can join by themselves. A supervisor invites each person, in one of two r
 - Slots are opened up to 180 days ahead and 2,000 at a time. Times that are over, or that overlap a slot at the same desk, are skipped. The last new slots of each day are the held ones.
 - A slot can be booked until it ends, for someone who walks in. An interview can be marked as missed once it has begun.
 - An emergency slot whose booking is canceled or moved is still held.
+- If two households run out on the same day, one with someone elderly, very young or ill ranks first, and then the one that called first.
+- If an interview's day ends and its case is still open, the household goes back on the waiting list.

@@ -31,3 +31,11 @@ fieldset[name=code] { display: contents }
 .gauge label { width: 7rem }
 .gauge .row { --gap: .25rem; margin-block-start: .35rem }
 .gauge button { font-size: 1.1rem }
+
+.two-lines { display: grid; gap: 2px; justify-items: start; padding-block: .25rem }
+.two-lines > span:not(.badge) { display: flex; flex-wrap: wrap; gap: 0 .5rem; align-items: center }
+.two-lines small { color: var(--muted-foreground); font-weight: 400 }
+.name { color: inherit; font-weight: 600; text-decoration: none; overflow-wrap: anywhere }
+.name:hover { text-decoration: underline }
+.ranked { display: flex; gap: .75rem; align-items: center }
+.rank { min-width: 1.5rem; color: var(--muted-foreground); font-size: 1.1rem; font-variant-numeric: tabular-nums; text-align: center }

@@ -1,10 +1,30 @@
-// The lists that the office works from.
-import server/backend { User }
-import ./access
+// The lists that the office works from. Nothing here is saved, so none of it can fall behind the
+// weather, the book or the clock.
+import fields
+import time { Date }
+import server/backend { Now, User }
+import ./office { Conditions }
+import ./ranking
+import ./slots
 import ./state { State }
+import ./summary { Summary }
 
-pub data Counts { open: Int }
+pub data Row { rank: Int, case: Summary }
 
-export query counts(user: User, db: State) -> Counts {
-  Counts { open: access.open_cases(db, user).size }
+pub Row is fields.Fields
+
+pub data Board { today: Date, waiting: List<Row>, booked: Int, open_slots: Int, held_slots: Int }
+
+export query get(user: User, db: State, now: Now) -> Board {
+  conditions = Conditions(db, now)
+  today = conditions.clock.date
+  lists = ranking.split(summary.of_open_cases(db, user, conditions), today)
+  free = slots.all_free(db, user, conditions.clock)
+  Board {
+    today,
+    waiting: List.filled_by(lists.waiting.size, i => Row { rank: i + 1, case: lists.waiting[i] }),
+    booked: lists.booked.size,
+    open_slots: free.count(slot => not slot.is_held),
+    held_slots: free.count(slot => slot.is_held),
+  }
 }

@@ -1,16 +1,56 @@
-import test_tabs { css }
-import server/scenarios
-import ./account { worker }
+import test_tabs { BrowserTab, css }
+import server/scenarios { wait }
+import ./helpers { booking, mornings, open_case, open_slots }
+import ./account { supervisor, worker }
 import ./main { play }
 
 with scenarios, test_tabs
+
+fn totals(tab: BrowserTab) -> List<Text> { tab.texts(css(".stats dt + dd")) }
 
 test "a new office has no cases, and a sign-out clears every tab" {
   play(() => {
     ann = worker("ann")
     tab = ann.open_tab("/")
-    expect tab.texts(css(".stats dd")) == ["0"]
+    expect totals(tab) == ["0", "0", "0"] and tab.has_text(css(".empty"), "Nobody is waiting.")
     ann.open_tab("/").click("Sign out")
-    expect tab.is_visible("Sign in") and not tab.is_visible("Open cases")
+    expect tab.is_visible("Sign in") and not tab.is_visible("Waiting list")
+  })
+}
+
+test "the list ranks the unbooked, and follows what colleagues do" {
+  play(() => {
+    (sue, tab) = (supervisor(), worker("ann").open_tab("/"))
+    open_slots(sue, mornings(1, 3, held: 1))
+    for (name, days) in [("Ames", 9), ("Bell", 0), ("Cole", 4)] { _ = open_case(sue, name, days) }
+    sue.send(booking(sue, open_case(sue, "Dunn", 3), 1, 9))
+    wait(3s)
+    expect tab.texts(css(".name")) == ["Bell", "Cole", "Ames"]
+    expect tab.texts(css(".runs-out")) == ["Mon, Mar 1", "Fri, Mar 5", "Wed, Mar 10"]
+    expect tab.texts(css(".last-useful")) == ["Sat, Feb 27", "Wed, Mar 3", "Mon, Mar 8"]
+    expect tab.is_visible("2 days ago") and tab.is_visible("1 out of fuel by tonight")
+    expect totals(tab) == ["3", "1", "5"] and tab.is_visible("3 more held for emergencies")
+
+    tab.type("Find a name or phone", "ames")
+    wait(1s)
+    expect tab.texts(css(".rank")) == ["3"]
+  })
+}
+
+test "a household goes back on the list when its interview's day ends with nothing recorded" {
+  play(() => {
+    sue = supervisor()
+    open_slots(sue, mornings(1, 2))
+    ames = open_case(sue, "Ames", 9)
+    sue.send(booking(sue, ames, 1, 9))
+    wait(19h + 59m)
+    tab = sue.open_tab("/")
+    expect totals(tab)[..2] == ["0", "1"]
+    wait(70s)
+    expect totals(tab)[..2] == ["1", "0"] and tab.texts(css(".name")) == ["Ames"]
+
+    sue.send(booking(sue, ames, 2, 9))
+    wait(3s)
+    expect totals(tab)[..2] == ["0", "1"]
   })
 }

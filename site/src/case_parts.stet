@@ -1,6 +1,7 @@
 // The pieces of a case that several screens show.
 import icons { Icon }
 import time { Date }
+import ../../src/summary { Summary }
 import ../../share/dates
 import ../../share/household { Household, digits }
 
@@ -27,4 +28,21 @@ pub view TimeLeft(last_useful: Date, today: Date) {
   <span class="badge" class.danger={@days <= 0} class.warning={1 <= @days <= 3}>
     {dates.relative_text(last_useful, today)}
   </span>
+}
+
+pub view HouseholdCell(case: Summary) {
+  <div class="two-lines">
+    <span>
+      <a class="name" href="/cases/{case.number}">{case.household.name}</a>
+      <AtRiskBadge household={case.household}/>
+    </span>
+    <small><PhoneLink phone={case.household.phone}/></small>
+  </div>
+}
+
+pub view LastUsefulCell(case: Summary, today: Date) {
+  <div class="two-lines">
+    <span class="last-useful">{dates.day_text(case.outlook.last_useful)}</span>
+    <TimeLeft last_useful={case.outlook.last_useful} today={today}/>
+  </div>
 }

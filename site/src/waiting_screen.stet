@@ -1,17 +1,90 @@
 // The first screen ranks the households that have no interview yet.
 import icons { Icon }
-import ../../src/board
+import extra/data_table
+import ../../share/dates
+import ../../share/fuel { quantity_text }
+import ../../src/board { Board }
+import ../../src/summary { Summary }
+import ./case_parts { HouseholdCell, LastUsefulCell }
 import ./layout { Shell }
 
 view WaitingScreen() at "/" in Shell {
-  live counts = await Server.board.counts()
+  live lists = await Server.board.get()
 
   <title>"Waiting list"</title>
   <header>
-    <h1>"Waiting list"</h1>
+    <hgroup>
+      <h1>"Waiting list"</h1>
+      <p>"{dates.day_text(@lists.today)}. Whoever will run out of fuel first is at the top."</p>
+    </hgroup>
     <a class="button primary" href="/intake"><Icon name={icons.plus}/>"New case"</a>
   </header>
+  <Totals lists={@lists}/>
+  if @lists.waiting.is_empty() {
+    <p class="empty">"Nobody is waiting. When a household calls, press New case."</p>
+  } else {
+    <WaitingTable lists={@lists}/>
+  }
+}
+
+view Totals(lists: Board) {
+  live unheated = lists.waiting.count(row => row.case.outlook.runs_out <= lists.today)
+
   <dl class="stats">
-    <div><dt>"Open cases"</dt><dd>"{@counts.open}"</dd></div>
+    <div>
+      <dt>"Waiting"</dt>
+      <dd>"{lists.waiting.size}"</dd>
+      <dd class.danger={@unheated > 0}>"{@unheated} out of fuel by tonight"</dd>
+    </div>
+    <div>
+      <dt>"Booked"</dt>
+      <dd>"{lists.booked}"</dd>
+    </div>
+    <div>
+      <dt>"Open slots"</dt>
+      <dd>"{lists.open_slots}"</dd>
+      <dd>"{lists.held_slots} more held for emergencies"</dd>
+    </div>
   </dl>
+}
+
+view WaitingTable(lists: Board) {
+  // The order is the point of this list, so no column sorts it.
+  live columns = [
+    data_table.column(
+      "case.household.name",
+      "Household",
+      sortable: false,
+      cell_class: "wrap",
+      also_shows: ["case.household.phone"],
+    ),
+    data_table.column("case.outlook.runs_out", "Fuel runs out", sortable: false),
+    data_table.column("case.outlook.last_useful", "Last useful date", sortable: false),
+  ]
+  live table = data_table.table(lists.waiting, row => "{row.case.number}", @columns)
+
+  <data_table.Search table={@table} label="Find a name or phone"/>
+  <data_table.Table table={@table} label="Waiting list">
+    view cell(row, field) {
+      match field {
+        "case.household.name" => <div class="ranked">
+          <span class="rank">"{row.rank}"</span><HouseholdCell case={row.case}/>
+        </div>
+        "case.outlook.runs_out" => <FuelCell case={row.case}/>
+        else => <LastUsefulCell case={row.case} today={lists.today}/>
+      }
+    }
+  </data_table.Table>
+  <data_table.Footer table={@table}/>
+}
+
+view FuelCell(case: Summary) {
+  live reading = case.reading
+
+  <div class="two-lines">
+    <span class="runs-out">{dates.day_text(case.outlook.runs_out)}</span>
+    <small>
+      "{@reading.fuel.label}, {quantity_text(@reading.left)} {@reading.fuel.unit} on {dates.month_and_day(@reading.read_on)}"
+    </small>
+  </div>
 }

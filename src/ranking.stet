@@ -1,0 +1,39 @@
+// Puts each open case on one of two lists, with the most urgent first.
+import time { Date }
+import ./summary { Summary }
+
+pub data Lists { waiting: List<Summary>, booked: List<Summary> }
+
+pub fn split(open_cases: [Summary], today: Date) -> Lists {
+  // Every open case appears exactly once.
+  claim is_permutation(result.waiting + result.booked, open_cases)
+
+  // It's on the waiting list just when it has no interview today or later.
+  claim every case in result.booked { case.booking is some(slot) and slot.at.day >= today }
+  claim every case in result.waiting {
+    if case.booking is some(slot) { slot.at.day < today }
+  }
+
+  // Nobody is behind a household whose fuel will last longer.
+  claim every behind in 0..result.waiting.size {
+    every ahead in 0..behind {
+      result.waiting[ahead].outlook.runs_out <= result.waiting[behind].outlook.runs_out
+    }
+  }
+
+  Lists {
+    waiting: by_urgency(open_cases.filter(case => not is_booked(case, today))),
+    booked: by_urgency(open_cases.filter(case => is_booked(case, today))),
+  }
+}
+
+// A booking lapses at the end of its day, so that a household isn't forgotten if nobody records
+// that they didn't come.
+fn is_booked(case: Summary, today: Date) -> Bool {
+  case.booking is some(slot) and slot.at.day >= today
+}
+
+// A tie goes to a household that's at risk, and then to the one that called first.
+pub fn by_urgency(cases: [Summary]) -> List<Summary> {
+  cases.sorted_by(case => (case.outlook.runs_out, not case.household.is_vulnerable, case.number))
+}
