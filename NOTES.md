@@ -42,3 +42,6 @@ Nobody can join by themselves. A supervisor invites each person, in one of two r
 - An emergency slot whose booking is canceled or moved is still held.
 - If two households run out on the same day, one with someone elderly, very young or ill ranks first, and then the one that called first.
 - If an interview's day ends and its case is still open, the household goes back on the waiting list.
+- Slots are suggested in order of rank, each to one household, and at least 30 minutes ahead. A suggestion reserves nothing.
+- A household gets the soonest slot, unless its last useful date is a week or more away. It then leaves today and the next two days free, if a later slot is in time.
+- If no open slot is in time, the soonest is still suggested, along with an emergency slot if there's one on an earlier day and the last useful date is less than a week away.

@@ -3,13 +3,14 @@
 import fields
 import time { Date }
 import server/backend { Now, User }
+import ./offers { Offer }
 import ./office { Conditions }
 import ./ranking
 import ./slots
 import ./state { State }
 import ./summary { Summary }
 
-pub data Row { rank: Int, case: Summary }
+pub data Row { rank: Int, case: Summary, offer: Offer }
 
 pub Row is fields.Fields
 
@@ -20,11 +21,20 @@ export query get(user: User, db: State, now: Now) -> Board {
   today = conditions.clock.date
   lists = ranking.split(summary.of_open_cases(db, user, conditions), today)
   free = slots.all_free(db, user, conditions.clock)
+  planned = offers.plan(lists.waiting, free, conditions.clock)
   Board {
     today,
-    waiting: List.filled_by(lists.waiting.size, i => Row { rank: i + 1, case: lists.waiting[i] }),
+    waiting: rows(lists.waiting, planned),
     booked: lists.booked.size,
     open_slots: free.count(slot => not slot.is_held),
     held_slots: free.count(slot => slot.is_held),
   }
+}
+
+fn rows(cases: [Summary], planned: Map<Int, Offer>) -> List<Row> {
+  List.filled_by(cases.size, i => Row {
+    rank: i + 1,
+    case: cases[i],
+    offer: planned.get(cases[i].number) else Offer {},
+  })
 }

@@ -2,7 +2,7 @@ import ../share/household { Household }
 import ./helpers { fuel_for }
 import ./outlook { Outlook, march }
 
-fn waiting(number: Int, days: Int, is_vulnerable: Bool = false) -> Summary {
+pub fn waiting(number: Int, days: Int, is_vulnerable: Bool = false) -> Summary {
   Summary {
     number,
     household: Household { name: "Caller", is_vulnerable },
