@@ -39,3 +39,14 @@ fieldset[name=code] { display: contents }
 .name:hover { text-decoration: underline }
 .ranked { display: flex; gap: .75rem; align-items: center }
 .rank { min-width: 1.5rem; color: var(--muted-foreground); font-size: 1.1rem; font-variant-numeric: tabular-nums; text-align: center }
+
+.suggestions { display: grid; gap: .25rem; width: 100% }
+.suggestion { display: flex; gap: 1rem; align-items: center; justify-content: space-between }
+.suggestion .status { font-size: .8rem }
+.ask { max-width: 4.5rem; line-height: 1.2; text-align: end; white-space: normal }
+.offer { padding: .75rem 1rem; border-radius: var(--radius); background: var(--muted) }
+.offer h3 { margin: 0; color: var(--muted-foreground); font-size: .8rem; font-weight: 500 }
+.offer .when, .booked-time { font-size: 1.1rem; font-weight: 600 }
+dialog.picker { width: 46rem }
+.picker-day { display: grid; grid-template-columns: 7rem 1fr; gap: .5rem; align-items: center; padding-block: .5rem; border-block-start: 1px solid var(--border) }
+.picker-day .row { --gap: .35rem }

@@ -16,7 +16,14 @@ pub Row is fields.Fields
 
 pub data Board { today: Date, waiting: List<Row>, booked: Int, open_slots: Int, held_slots: Int }
 
-export query get(user: User, db: State, now: Now) -> Board {
+export query get(user: User, db: State, now: Now) -> Board { Board(db, user, now) }
+
+// Returns none for a case that doesn't need a slot.
+export query offer_for(user: User, db: State, now: Now, number: Int) -> Offer? {
+  Board(db, user, now).waiting.first_where(row => row.case.number == number)?.offer
+}
+
+fn Board.new(db: State, user: User, now: Moment) -> Board {
   conditions = Conditions(db, now)
   today = conditions.clock.date
   lists = ranking.split(summary.of_open_cases(db, user, conditions), today)

@@ -1,4 +1,5 @@
 import tasks
+import test_tabs { css }
 import server/scenarios { wait }
 import ./account { supervisor, worker }
 import ./helpers {
@@ -122,5 +123,68 @@ test "an interview can't be missed before it begins" {
     wait(5h)
     sue.send(no_show)
     expect booked_at(sue, ames) is none
+  })
+}
+
+// ## Through the page
+
+test "of two workers who confirm the same slot, the second is told and offered the next"
+    with test_tabs {
+  play(() => {
+    sue = supervisor()
+    open_slots(sue, mornings(1, 1))
+    (ames, bell) = (open_case(sue, "Ames", 3), open_case(sue, "Bell", 5))
+    (ann, bo) = (worker("ann").open_tab("/"), worker("bo").open_tab("/cases/{bell}"))
+    expect ann.texts(css(".when")) == ["Mon, Mar 1 at 9:00 AM", "Mon, Mar 1 at 10:00 AM"]
+
+    ann.click("Book Ames for Mon, Mar 1 at 9:00 AM")
+    bo.click("Choose another time")
+    bo.click("9:00 AM")
+    bo.click("Book it")
+    wait(3s)
+    ann.click("Book it")
+    expect bo.is_visible("Mon, Mar 1 at 9:00 AM, desk 1") and not bo.is_visible("Choose a time")
+    expect ann.has_text(css("body"), "Someone has just booked Mon, Mar 1 at 9:00 AM, desk 1.")
+    expect booked_at(sue, ames) is none
+
+    ann.click("Book Ames for Mon, Mar 1 at 10:00 AM")
+    ann.set_network(:lost_reply(1))
+    ann.click("Book it")
+    wait(4s)
+    expect ann.has_text(css("body"), "Ames is booked for Mon, Mar 1 at 10:00 AM, desk 1.")
+  })
+}
+
+test "a worker is told if a colleague books the household while they're confirming" with test_tabs {
+  play(() => {
+    sue = supervisor()
+    open_slots(sue, mornings(1, 1))
+    ames = open_case(sue, "Ames", 3)
+    tab = worker("ann").open_tab("/")
+    tab.click("Book Ames for Mon, Mar 1 at 9:00 AM")
+    sue.send(booking(sue, ames, 1, 11))
+    wait(3s)
+    expect not tab.is_visible("Book it")
+    expect tab.has_text(css("body"), "This page changed before you could answer")
+    expect booked_at(sue, ames) == "Mon, Mar 1 at 11:00 AM"
+  })
+}
+
+test "both roles see an emergency suggestion, and only the supervisor can book it" with test_tabs {
+  play(() => {
+    sue = supervisor()
+    open_slots(sue, mornings(1, 1, held: 3))
+    open_slots(sue, mornings(3, 3))
+    _ = open_case(sue, "Ames", 2)
+    (office, ann) = (sue.open_tab("/"), worker("ann").open_tab("/cases/1"))
+    expect ann.texts(css(".suggestion .status")) == ["In time", "2 days late"]
+    expect ann.is_visible("Ask the supervisor") and ann.count(css(".suggestion button")) == 1
+
+    office.click("Book Ames for Mon, Mar 1 at 9:00 AM")
+    office.click("Book it")
+    wait(3s)
+    ann.click("Cancel the interview")
+    ann.click("Cancel it")
+    expect ann.is_visible("They aren't booked yet.") and ann.is_visible("Ask the supervisor")
   })
 }

@@ -1,5 +1,8 @@
 // Everything about one case.
 import icons { Icon }
+import ../../src/account
+import ../../src/board
+import ./interview_card { InterviewCard }
 import ./reading_forms { ReadingDialog }
 import ../../share/dates
 import ../../src/cases
@@ -16,6 +19,8 @@ view CaseScreen(number: Int) at "/cases/{number}" in Shell {
   live today = await Server.office.today()
   live case = await Server.cases.get(number)
   live entries = await Server.history.of_case(number)
+  live offer = await Server.board.offer_for(number)
+  live me = await Server.account.me()
   var editor: Editor? = none
 
   <title>"{@case.household.name}, case {number}"</title>
@@ -42,6 +47,7 @@ view CaseScreen(number: Int) at "/cases/{number}" in Shell {
         </header>
         <Runway outlook={@case.outlook} today={@today}/>
       </section>
+      <InterviewCard case={@case} offer={@offer} today={@today} is_supervisor={@me.is_supervisor}/>
     </div>
     <History number={number} entries={@entries}/>
   </div>

@@ -1,6 +1,8 @@
 // The first screen ranks the households that have no interview yet.
 import icons { Icon }
 import extra/data_table
+import ../../src/account
+import ./booking { Suggestions }
 import ../../share/dates
 import ../../share/fuel { quantity_text }
 import ../../src/board { Board }
@@ -10,6 +12,7 @@ import ./layout { Shell }
 
 view WaitingScreen() at "/" in Shell {
   live lists = await Server.board.get()
+  live me = await Server.account.me()
 
   <title>"Waiting list"</title>
   <header>
@@ -23,7 +26,7 @@ view WaitingScreen() at "/" in Shell {
   if @lists.waiting.is_empty() {
     <p class="empty">"Nobody is waiting. When a household calls, press New case."</p>
   } else {
-    <WaitingTable lists={@lists}/>
+    <WaitingTable lists={@lists} is_supervisor={@me.is_supervisor}/>
   }
 }
 
@@ -48,7 +51,7 @@ view Totals(lists: Board) {
   </dl>
 }
 
-view WaitingTable(lists: Board) {
+view WaitingTable(lists: Board, is_supervisor: Bool) {
   // The order is the point of this list, so no column sorts it.
   live columns = [
     data_table.column(
@@ -60,6 +63,7 @@ view WaitingTable(lists: Board) {
     ),
     data_table.column("case.outlook.runs_out", "Fuel runs out", sortable: false),
     data_table.column("case.outlook.last_useful", "Last useful date", sortable: false),
+    data_table.column("offer", "Suggested", has_data: false),
   ]
   live table = data_table.table(lists.waiting, row => "{row.case.number}", @columns)
 
@@ -69,8 +73,12 @@ view WaitingTable(lists: Board) {
       match field {
         "case.household.name" => <div class="ranked">
           <span class="rank">"{row.rank}"</span><HouseholdCell case={row.case}/>
+          if row.case.booking is some(slot) {
+            <span class="badge warning">"Was due {dates.month_and_day(slot.at.day)}"</span>
+          }
         </div>
         "case.outlook.runs_out" => <FuelCell case={row.case}/>
+        "offer" => <Suggestions case={row.case} offer={row.offer} is_supervisor={is_supervisor}/>
         else => <LastUsefulCell case={row.case} today={lists.today}/>
       }
     }

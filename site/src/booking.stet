@@ -1,0 +1,89 @@
+// Booking a slot, from a suggestion or from all that are free.
+import calls { Seen }
+import icons { Icon }
+import time
+import widgets/dialog
+import widgets/toasts
+import ../../share/dates
+import ../../src/bookings
+import ../../src/offers { Offer }
+import ../../src/slots { ShownSlot }
+import ../../src/summary { Summary }
+
+// This takes its own copies, since suggestions change as colleagues book. What's sent is then just
+// what the worker has read out and confirmed.
+pub fn confirm_and_book(take case: Summary, take slot: ShownSlot) -> Bool {
+  question = "Book {case.household.name} for {slot.at.when()}?"
+  if not await dialog.confirm(question, detail: booking_details(case, slot), accept: "Book it") {
+    return false
+  }
+
+  await Server.bookings.book(case.number, Seen.of(case.booking), slot.id)
+  toasts.show("{case.household.name} is booked for {slot.at.when_and_where()}.", kind: :success)
+  true
+}
+
+fn booking_details(case: Summary, slot: ShownSlot) -> Text {
+  var details: Text = "Desk {slot.at.desk}, for {slot.at.minutes} minutes."
+  if case.booking is some(earlier) { details += " This replaces {earlier.at.when()}." }
+  if slot.is_held { details += " It's held for emergencies." }
+  if slot.at.day > case.outlook.last_useful {
+    details += " It's after their last useful date, {dates.day_text(case.outlook.last_useful)}."
+  }
+
+  details
+}
+
+pub view Timeliness(case: Summary, slot: ShownSlot) {
+  live days_late = time.days_between(case.outlook.last_useful, slot.at.day)
+
+  if @days_late > 0 {
+    <span class="status danger">"{@days_late.with_noun("day", "days")} late"</span>
+  } else {
+    <span class="status success">"In time"</span>
+  }
+}
+
+pub view Suggestions(
+  case: Summary,
+  offer: Offer,
+  is_supervisor: Bool,
+  nothing: Str = "No slot is free",
+) {
+  <div class="suggestions">
+    if offer.emergency is some(slot) {
+      <Suggestion case={case} slot={slot} may_book={is_supervisor}/>
+    }
+    if offer.open is some(slot) { <Suggestion case={case} slot={slot} may_book={true}/> }
+    if offer.open is none and offer.emergency is none {
+      <span class="status warning">{nothing}</span>
+    }
+  </div>
+}
+
+view Suggestion(case: Summary, slot: ShownSlot, may_book: Bool) {
+  <div class="suggestion">
+    <div class="two-lines">
+      <span class="when">{slot.at.when()}</span>
+      <span>
+        <Timeliness case={case} slot={slot}/>
+        if slot.is_held { <EmergencyBadge/> }
+      </span>
+    </div>
+    if may_book {
+      <button
+        class="small"
+        aria-label="Book {case.household.name} for {slot.at.when()}"
+        on.click={_ = await confirm_and_book(case, slot)}
+      >
+        "Book"
+      </button>
+    } else {
+      <small class="muted ask">"Ask the supervisor"</small>
+    }
+  </div>
+}
+
+pub view EmergencyBadge() {
+  <span class="badge warning"><Icon name={icons.lock}/>"Emergency"</span>
+}
