@@ -45,3 +45,5 @@ Nobody can join by themselves. A supervisor invites each person, in one of two r
 - Slots are suggested in order of rank, each to one household, and at least 30 minutes ahead. A suggestion reserves nothing.
 - A household gets the soonest slot, unless its last useful date is a week or more away. It then leaves today and the next two days free, if a later slot is in time.
 - If no open slot is in time, the soonest is still suggested, along with an emergency slot if there's one on an earlier day and the last useful date is less than a week away.
+- The phone list has each household that's booked for after its last useful date, unless it's coming today. It shares the suggestions with the waiting list, by the same ranking.
+- A household that can't come sooner stays on the phone list, but gets no suggestion until it's phoned again or its case changes.

@@ -3,6 +3,7 @@
 import fields
 import time { Date }
 import server/backend { Now, User }
+import ./history { Call }
 import ./offers { Offer }
 import ./office { Conditions }
 import ./ranking
@@ -10,38 +11,77 @@ import ./slots
 import ./state { State }
 import ./summary { Summary }
 
-pub data Row { rank: Int, case: Summary, offer: Offer }
+pub data Row { rank: Int, case: Summary, last_call: Call?, offer: Offer = Offer {} }
 
 pub Row is fields.Fields
 
-pub data Board { today: Date, waiting: List<Row>, booked: Int, open_slots: Int, held_slots: Int }
+// Those in `to_phone` are also counted in `booked`.
+pub data Board {
+  today: Date,
+  waiting: List<Row>,
+  booked: Int,
+  to_phone: List<Row>,
+  open_slots: Int,
+  held_slots: Int,
+}
 
-export query get(user: User, db: State, now: Now) -> Board { Board(db, user, now) }
+pub data Counts { waiting: Int, to_phone: Int }
+
+export query get(user: User, db: State, now: Now) -> Board { Board(db, user, Conditions(db, now)) }
+
+export query counts(user: User, db: State, now: Now) -> Counts {
+  conditions = Conditions(db, now)
+  lists = ranked_cases(db, user, conditions)
+  Counts {
+    waiting: lists.waiting.size,
+    to_phone: ranking.to_phone(lists.booked, conditions.clock.date).size,
+  }
+}
 
 // Returns none for a case that doesn't need a slot.
 export query offer_for(user: User, db: State, now: Now, number: Int) -> Offer? {
-  Board(db, user, now).waiting.first_where(row => row.case.number == number)?.offer
+  Board { waiting, to_phone, .. } = Board(db, user, Conditions(db, now))
+  in_need(waiting, to_phone).first_where(row => row.case.number == number)?.offer
 }
 
-fn Board.new(db: State, user: User, now: Moment) -> Board {
-  conditions = Conditions(db, now)
+fn Board.new(db: State, user: User, conditions: Conditions) -> Board {
   today = conditions.clock.date
-  lists = ranking.split(summary.of_open_cases(db, user, conditions), today)
+  lists = ranked_cases(db, user, conditions)
+  waiting = rows(db, user, lists.waiting)
+  to_phone = rows(db, user, ranking.to_phone(lists.booked, today))
+
+  // Both lists want the same slots, so one plan serves them together.
   free = slots.all_free(db, user, conditions.clock)
-  planned = offers.plan(lists.waiting, free, conditions.clock)
+  queue = ranking.by_urgency(in_need(waiting, to_phone).map(row => row.case))
+  planned = offers.plan(queue, free, conditions.clock)
+
   Board {
     today,
-    waiting: rows(lists.waiting, planned),
+    waiting: with_offers(waiting, planned),
     booked: lists.booked.size,
+    to_phone: with_offers(to_phone, planned),
     open_slots: free.count(slot => not slot.is_held),
     held_slots: free.count(slot => slot.is_held),
   }
 }
 
-fn rows(cases: [Summary], planned: Map<Int, Offer>) -> List<Row> {
+fn ranked_cases(db: State, user: User, conditions: Conditions) -> ranking.Lists {
+  ranking.split(summary.of_open_cases(db, user, conditions), conditions.clock.date)
+}
+
+fn rows(db: State, user: User, cases: [Summary]) -> List<Row> {
   List.filled_by(cases.size, i => Row {
     rank: i + 1,
     case: cases[i],
-    offer: planned.get(cases[i].number) else Offer {},
+    last_call: history.last_call(db, user, cases[i].number),
   })
+}
+
+// A slot would be wasted on a household that has said that it can't come sooner.
+fn in_need(waiting: [Row], to_phone: [Row]) -> List<Row> {
+  waiting + to_phone.filter(row => row.last_call?.outcome != :declined)
+}
+
+fn with_offers(listed: [Row], planned: Map<Int, Offer>) -> List<Row> {
+  listed.map(row => Row { ..row, offer: planned.get(row.case.number) else Offer {} })
 }

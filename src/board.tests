@@ -1,5 +1,7 @@
 import test_tabs { BrowserTab, css }
 import server/scenarios { wait }
+import ./outlook { march }
+import ./weather
 import ./helpers { booking, mornings, open_case, open_slots }
 import ./account { supervisor, worker }
 import ./main { play }
@@ -52,5 +54,50 @@ test "a household goes back on the list when its interview's day ends with nothi
     sue.send(booking(sue, ames, 2, 9))
     wait(3s)
     expect totals(tab)[..2] == ["0", "1"]
+  })
+}
+
+test "cold weather puts a booked household on the phone list, and a move takes it off" {
+  play(() => {
+    (sue, tab) = (supervisor(), worker("ann").open_tab("/phone"))
+    open_slots(sue, mornings(1, 9))
+    for (name, days, day) in [("Ames", 10, 9), ("Bell", 20, 8), ("Cole", 0, 1)] {
+      sue.send(booking(sue, open_case(sue, name, days), day, 9))
+    }
+
+    wait(3s)
+    expect tab.has_text(css(".empty"), "Nobody needs to come sooner.")
+    sue.send(Server.weather.set(100, march(1), march(31)))
+    wait(3s)
+    expect tab.texts(css(".name")) == ["Ames"] and tab.texts(css("nav .badge")) == ["1"]
+    expect tab.texts(css(".last-useful")) == ["Thu, Mar 4"]
+    expect tab.texts(css(".booked-for span")) == ["Tue, Mar 9", "5 days late"]
+    expect sue.open_tab("/").is_visible("1 to phone about coming sooner")
+    expect sue.open_tab("/weather").is_visible("1 booked household")
+
+    tab.click("Book Ames for Mon, Mar 1 at 10:00 AM")
+    tab.click("Book it")
+    expect tab.count(css(".name")) == 0
+  })
+}
+
+test "both lists share the slots by urgency, and someone who can't come sooner passes theirs on" {
+  play(() => {
+    (sue, ann) = (supervisor(), worker("ann"))
+    open_slots(sue, mornings(1, 5))
+    _ = open_case(sue, "Ames", 6)
+    sue.send(booking(sue, open_case(sue, "Bell", 3), 5, 9))
+    (phone, list) = (ann.open_tab("/phone"), sue.open_tab("/"))
+    expect phone.texts(css(".when")) == ["Mon, Mar 1 at 9:00 AM"]
+    expect list.texts(css(".when")) == ["Mon, Mar 1 at 10:00 AM"]
+
+    for (outcome, for_ames) in [("No answer", "10:00"), ("Can't come sooner", "9:00")] {
+      phone.click("Record a call to Bell")
+      phone.click(outcome)
+      wait(3s)
+      expect phone.texts(css(".last-call button")) == [outcome]
+        and phone.has_text(css(".last-call"), "ann, ")
+      expect list.texts(css(".when")) == ["Mon, Mar 1 at {for_ames} AM"]
+    }
   })
 }

@@ -1,6 +1,7 @@
 // Each case's record of who did what.
 import zone { LocalTime }
 import server/backend { Tx, User }
+import ../share/outcomes { CallResult }
 import ../share/household { Note }
 import ./access
 import ./account
@@ -30,4 +31,26 @@ export query of_case(user: User, db: State, number: Int) -> List<Entry> {
 export mutation add_note(user: User, edit db: State, edit tx: Tx, number: Int, note: Note) {
   _ = access.case(db, user, number)
   record(edit db, edit tx, number, note, kind: :note)
+}
+
+// ## Phone calls
+
+pub data Call { at: Moment, author: Text, outcome: CallResult }
+
+export mutation add_call(
+  user: User,
+  edit db: State,
+  edit tx: Tx,
+  number: Int,
+  outcome: CallResult,
+) {
+  _ = access.case(db, user, number)
+  record(edit db, edit tx, number, "Phoned. {outcome.label}.", kind: :call(outcome))
+}
+
+// A call stops counting once the case changes, since there's then something new to ask.
+pub fn last_call(db: State, user: User, number: Int) -> Call? {
+  event = try access.history_of(db, user, number).first_where(it => it.kind is not :note)
+  :call(outcome) = event.kind else return none
+  Call { at: event.at, author: account.name_of(db, event.author_id), outcome }
 }

@@ -37,3 +37,17 @@ fn is_booked(case: Summary, today: Date) -> Bool {
 pub fn by_urgency(cases: [Summary]) -> List<Summary> {
   cases.sorted_by(case => (case.outlook.runs_out, not case.household.is_vulnerable, case.number))
 }
+
+// Those who are booked for after their last useful date, unless they're already coming today.
+pub fn to_phone(booked: [Summary], today: Date) -> List<Summary> {
+  claim every case in booked {
+    result.has(case)
+      == (case.booking is some(slot)
+        and slot.at.day > case.outlook.last_useful
+        and slot.at.day > today)
+  }
+
+  booked.filter(
+    case => case.booking is some(slot) and slot.at.day > max(case.outlook.last_useful, today)
+  )
+}

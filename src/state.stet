@@ -5,6 +5,7 @@ import server/members
 import server/private_rows { Private }
 import server/saved_state
 import server/store
+import ../share/outcomes { CallResult }
 import ../share/slot_time { SlotTime }
 import ../share/household { Household }
 import ./office
@@ -19,7 +20,7 @@ pub type UserName = Text
 // One household's request for help.
 pub data Case { reading: Reading }
 
-pub type EventKind = change | note
+pub type EventKind = change | note | call(CallResult)
 pub data Event { at: Moment, author_id: Text, kind: EventKind, text: Text }
 
 // Each case but `free` has the number of the case that the slot was given to.

@@ -2,6 +2,7 @@
 // import that file here.
 import calls { CallError }
 import site
+import ./phone_screen
 import ./intake_screen
 import ./case_screen
 import ./weather_screen

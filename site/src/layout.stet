@@ -5,6 +5,7 @@ import router
 import widgets/dialog
 import widgets/toasts
 import widgets/tooltips
+import ../../src/board
 import ../../src/account
 import ./sign_in { SignInAgain }
 
@@ -31,6 +32,7 @@ pub view Entrance(children: view()) in Layout {
 // Goes around the office's screens.
 pub view Shell(children: view()) in Layout {
   live me = await Server.account.me()
+  live counts = await Server.board.counts()
 
   task live { await Server.follow_changes() }
 
@@ -38,7 +40,12 @@ pub view Shell(children: view()) in Layout {
     <header>
       <a class="brand" href="/"><Icon name={icons.flame}/>"Heating Aid"</a>
       <nav>
-        <NavLink section=""><Icon name={icons.list_ordered}/>"Waiting"</NavLink>
+        <NavLink section="" count={@counts.waiting}>
+          <Icon name={icons.list_ordered}/>"Waiting"
+        </NavLink>
+        <NavLink section="phone" count={@counts.to_phone}>
+          <Icon name={icons.phone}/>"To phone"
+        </NavLink>
         <NavLink section="weather"><Icon name={icons.snowflake}/>"Weather"</NavLink>
         if @me.is_supervisor {
           <NavLink section="people"><Icon name={icons.users}/>"People"</NavLink>
@@ -68,11 +75,12 @@ pub view Shell(children: view()) in Layout {
   <tooltips.Tooltips/>
 }
 
-view NavLink(section: Str, children: view()) {
+view NavLink(section: Str, count: Int = 0, children: view()) {
   live is_current = (router.segments().first() else "") == section
 
   <a href="/{section}" aria-current={if @is_current { "page" }}>
     children()
+    if count > 0 { <span class="badge end">"{count}"</span> }
   </a>
 }
 

@@ -42,6 +42,9 @@ view Totals(lists: Board) {
     <div>
       <dt>"Booked"</dt>
       <dd>"{lists.booked}"</dd>
+      <dd class.warning={not lists.to_phone.is_empty()}>
+        "{lists.to_phone.size} to phone about coming sooner"
+      </dd>
     </div>
     <div>
       <dt>"Open slots"</dt>

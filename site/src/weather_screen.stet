@@ -2,6 +2,7 @@
 import icons { Icon }
 import time { Date }
 import widgets/toasts
+import ../../src/board
 import ../../share/dates
 import ../../src/account
 import ../../src/weather
@@ -10,6 +11,7 @@ import ./layout { Field, Shell }
 view WeatherScreen() at "/weather" in Shell {
   live me = await Server.account.me()
   live calendar = await Server.weather.calendar()
+  live counts = await Server.board.counts()
 
   <title>"Weather"</title>
   <header>
@@ -19,6 +21,15 @@ view WeatherScreen() at "/weather" in Shell {
     </hgroup>
   </header>
   if @me.is_supervisor { <WeatherForm today={@calendar.today}/> }
+  if @counts.to_phone > 0 {
+    <p class="alert warning">
+      <span>
+        "In this weather, "
+        <a href="/phone">{@counts.to_phone.with_noun("booked household", "booked households")}</a>
+        " should come sooner."
+      </span>
+    </p>
+  }
   <ol class="calendar" aria-label="Extra burn by day">
     for day in @calendar.days { <DayTile day={day} today={@calendar.today}/> }
   </ol>
