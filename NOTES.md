@@ -47,3 +47,4 @@ Nobody can join by themselves. A supervisor invites each person, in one of two r
 - If no open slot is in time, the soonest is still suggested, along with an emergency slot if there's one on an earlier day and the last useful date is less than a week away.
 - The phone list has each household that's booked for after its last useful date, unless it's coming today. It shares the suggestions with the waiting list, by the same ranking.
 - A household that can't come sooner stays on the phone list, but gets no suggestion until it's phoned again or its case changes.
+- Closing a case frees its slot, unless that's over or the interview took place in it. A reopened case keeps its number, and so its place in a tie.

@@ -5,3 +5,11 @@ pub table CallResult | label: Str {
   left_message       | "Left a message"
   declined           | "Can't come sooner"
 }
+
+pub table Outcome | label: Str {
+  interviewed     | "Interviewed"
+  supplied        | "Got fuel elsewhere"
+  withdrew        | "Withdrew"
+  unreachable     | "Couldn't be reached"
+  mistaken        | "Opened by mistake"
+}

@@ -28,8 +28,16 @@ pub fn case(db: State, _user: User, number: Int) -> Case {
   db.cases.get(number) else fail calls.not_found("There's no case with that number.")
 }
 
-// The cases with their numbers, in the order that they were opened.
-pub fn open_cases(db: State, _user: User) -> List<(Int, Case)> { db.cases.all().to_list() }
+pub fn open_case(db: State, user: User, number: Int) -> Case {
+  found = case(db, user, number)
+  if found.outcome is not none { fail calls.invalid("This case has been closed.") }
+  found
+}
+
+// The open cases with their numbers, in the order that they were opened.
+pub fn open_cases(db: State, _user: User) -> List<(Int, Case)> {
+  db.cases.all().to_list().filter(((_, found)) => found.outcome is none)
+}
 
 pub fn household_of(db: State, user: User, number: Int) -> Household {
   unseal(user, db.households.get(number) else panic("every case has a household"))
@@ -39,6 +47,9 @@ pub fn household_of(db: State, user: User, number: Int) -> Household {
 pub fn history_of(db: State, user: User, number: Int) -> List<Event> {
   db.history.all().under(number).reversed().map(row => unseal(user, row.value()))
 }
+
+// Whatever is done to a case adds to its history, so this goes up each time.
+pub fn revision_of(db: State, _user: User, number: Int) -> Int { db.history.count_under(number) }
 
 // ## Slots
 

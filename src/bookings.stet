@@ -67,7 +67,7 @@ export mutation mark_missed(
 const not_booked = "This household has no interview booked."
 
 fn booking_as_seen(db: State, user: User, number: Int, seen: Seen<ShownSlot?>) -> ShownSlot? {
-  _ = access.case(db, user, number)
+  _ = access.open_case(db, user, number)
   booking = slots.booking_of(db, user, number)
   seen.check_unchanged(
     booking,
@@ -77,10 +77,10 @@ fn booking_as_seen(db: State, user: User, number: Int, seen: Seen<ShownSlot?>) -
 }
 
 // A slot that's over is no use to anyone else, so the book keeps whose it was.
-fn give_up(edit db: State, number: Int, booking: ShownSlot, clock: LocalTime) {
+pub fn give_up(edit db: State, number: Int, booking: ShownSlot, clock: LocalTime) {
   set_use(edit db, booking.id, if booking.at.is_over(clock) { :missed(number) } else { :free })
 }
 
-fn set_use(edit db: State, slot_id: Str, use: SlotUse) {
+pub fn set_use(edit db: State, slot_id: Str, use: SlotUse) {
   _ = db.slots.update(slot_id, slot => { slot.use = use })
 }

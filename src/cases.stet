@@ -55,12 +55,12 @@ export mutation change_household(
   number: Int,
   change: Edit<Household>,
 ) -> Household {
-  _ = access.case(db, user, number)
+  case = access.case(db, user, number)
   saved = access.household_of(db, user, number)
   changed = change.over(saved)
   if changed == saved { return changed }
 
-  check_has_no_other_case(db, user, number, changed)
+  if case.outcome is none { check_has_no_other_case(db, user, number, changed) }
   db.households.put(number, access.seal(changed))
   history.record(edit db, edit tx, number, "Changed the household's details.")
   changed
@@ -95,7 +95,7 @@ fn check_is_recent(reading: Reading, today: Date) {
 }
 
 // Neighbors may share a phone, and strangers a name, so it takes both to be the same household.
-fn check_has_no_other_case(db: State, user: User, number: Int, caller: Household) {
+pub fn check_has_no_other_case(db: State, user: User, number: Int, caller: Household) {
   for (other_number, _) in access.open_cases(db, user) {
     other = access.household_of(db, user, other_number)
     if other_number != number

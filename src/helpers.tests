@@ -2,6 +2,8 @@
 import calls { ExportCall, Seen }
 import time { TimeOfDay }
 import server/scenarios { TestClient }
+import ../share/outcomes { Outcome }
+import ./closing
 import ./bookings
 import ./slots { Hours, ShownSlot }
 import ../share/fuel { Quantity, Reading }
@@ -60,4 +62,12 @@ pub fn booking(staff: TestClient, number: Int, day: Int, hour: Int) -> ExportCal
 
 pub fn booked_at(staff: TestClient, number: Int) -> Text? {
   staff.send(Server.cases.get(number)).booking.map(slot => slot.at.when())
+}
+
+pub fn seen_revision(staff: TestClient, number: Int) -> Seen<Int> {
+  Seen.of(staff.send(Server.cases.get(number)).revision)
+}
+
+pub fn closing_of(staff: TestClient, number: Int, outcome: Outcome) -> ExportCall<()> {
+  Server.closing.close(number, seen_revision(staff, number), outcome)
 }

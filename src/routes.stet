@@ -1,6 +1,7 @@
 // The server's routes.
 import server/backend
 import server/http
+import ./closing
 import ./bookings
 import ./slots
 import ./cases
@@ -27,6 +28,7 @@ pub fn add(edit router: backend.Router) {
   board.add_routes(edit router)
   bookings.add_routes(edit router)
   cases.add_routes(edit router)
+  closing.add_routes(edit router)
   history.add_routes(edit router)
   office.add_routes(edit router)
   people.add_routes(edit router)

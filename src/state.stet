@@ -5,7 +5,7 @@ import server/members
 import server/private_rows { Private }
 import server/saved_state
 import server/store
-import ../share/outcomes { CallResult }
+import ../share/outcomes { CallResult, Outcome }
 import ../share/slot_time { SlotTime }
 import ../share/household { Household }
 import ./office
@@ -17,8 +17,8 @@ import ../share/roles { Role }
 pub type UserName = Text
   where not it.is_blank() and it.char_count() <= 100, "Enter a name of up to 100 characters."
 
-// One household's request for help.
-pub data Case { reading: Reading }
+// One household's request for help. It's open until it has an outcome.
+pub data Case { reading: Reading, outcome: Outcome? = none }
 
 pub type EventKind = change | note | call(CallResult)
 pub data Event { at: Moment, author_id: Text, kind: EventKind, text: Text }
@@ -62,6 +62,10 @@ pub type State {
 }
 
 pub State is store.Tables
+
+fn State.is_open(self, number: Int) -> Bool {
+  @cases.get(number) is some(case) and case.outcome is none
+}
 
 pub fn State.count_overlapping(self, at: SlotTime) -> Int {
   @slots.all_with_key(it => it.day, at.day).values().count(slot => slot.at.overlaps(at))
@@ -145,5 +149,25 @@ pub State is saved_state.Stored {
 
     history_is_fixed = history.all_old_rows(before.history, _ => false)
     tx.guard_rule("a case's history is never rewritten", history_is_fixed)
+  }
+
+  // These run after every change too, and a new release tests them on the rows that it starts with.
+  fn invariants(before: State, after: State, edit checks: saved_state.Checks) {
+    State { cases, slots, .. } = after
+
+    bookings_are_open = slots.all_new_values(
+      before.slots,
+      slot => slot.use,
+      use => {
+        if use is :booked(number) { after.is_open(number) } else { true }
+      },
+    )
+    checks.guard_rule("only an open case is booked", bookings_are_open)
+
+    closed_are_unbooked = cases.all_changes(before.cases, (number, _, _) => {
+      after.is_open(number) or slots.find(it => it.booked_case, number) is none
+    })
+
+    checks.guard_rule("a closed case has no booking", closed_are_unbooked)
   }
 }

@@ -112,3 +112,10 @@ test "nobody is booked into a slot that's over" {
 test "no two slots at one desk overlap" {
   expect is_refused_to_all(current => current.slots.put("new", slot_at(12)))
 }
+
+test "a closed case has no booking" {
+  closed = Case { ..open_case, outcome: :withdrew }
+  expect is_allowed("ann", current => current.cases.put(1, closed))
+  expect is_refused_to_all(current => current.cases.put(2, closed))
+  expect is_refused_to_all(current => set_use(edit current, "free", :booked(9)))
+}

@@ -1,5 +1,6 @@
 // A case as the screens show it, with the dates that are worked out from today's forecast.
 import server/backend { User }
+import ../share/outcomes { Outcome }
 import ./slots { ShownSlot }
 import ../share/fuel { Reading }
 import ../share/household { Household }
@@ -14,6 +15,8 @@ pub data Summary {
   reading: Reading,
   outlook: Outlook,
   booking: ShownSlot?,
+  outcome: Outcome? = none,
+  revision: Int = 1,
 }
 
 pub fn Summary.new(
@@ -29,6 +32,8 @@ pub fn Summary.new(
     reading: case.reading,
     outlook: conditions.outlook(case.reading),
     booking: slots.booking_of(db, user, number),
+    outcome: case.outcome,
+    revision: access.revision_of(db, user, number),
   }
 }
 

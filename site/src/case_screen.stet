@@ -1,5 +1,6 @@
 // Everything about one case.
 import icons { Icon }
+import ./case_closing { CloseOrReopen }
 import ../../src/account
 import ../../src/board
 import ./interview_card { InterviewCard }
@@ -35,7 +36,9 @@ view CaseScreen(number: Int) at "/cases/{number}" in Shell {
       </p>
     </hgroup>
     <button on.click={@editor = :household}><Icon name={icons.pencil}/>"Edit details"</button>
+    <CloseOrReopen case={@case}/>
   </header>
+  if @case.outcome is some(outcome) { <p class="alert">"This case is closed. {outcome.label}."</p> }
   <div class="case-columns">
     <div class="stack">
       <section class="card stack">
@@ -47,7 +50,14 @@ view CaseScreen(number: Int) at "/cases/{number}" in Shell {
         </header>
         <Runway outlook={@case.outlook} today={@today}/>
       </section>
-      <InterviewCard case={@case} offer={@offer} today={@today} is_supervisor={@me.is_supervisor}/>
+      if @case.outcome is none {
+        <InterviewCard
+          case={@case}
+          offer={@offer}
+          today={@today}
+          is_supervisor={@me.is_supervisor}
+        />
+      }
     </div>
     <History number={number} entries={@entries}/>
   </div>

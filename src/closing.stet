@@ -1,0 +1,54 @@
+// Closing a case, and opening it again. A closed case is on no list, so each of these is refused if
+// anything has happened to the case since the worker saw it.
+import calls { Seen }
+import server/backend { Tx, User }
+import ../share/outcomes { Outcome }
+import ./access
+import ./bookings
+import ./cases
+import ./history
+import ./office
+import ./slots
+import ./state { Case, State }
+
+export mutation close(
+  user: User,
+  edit db: State,
+  edit tx: Tx,
+  number: Int,
+  revision: Seen<Int>,
+  outcome: Outcome,
+) {
+  case = access.open_case(db, user, number)
+  check_revision(db, user, number, revision)
+
+  if slots.booking_of(db, user, number) is some(booking) {
+    clock = office.clock(db, tx.now)
+
+    // Someone who was seen early doesn't need their slot, so it goes back in the book.
+    if outcome is :interviewed and booking.at.has_begun(clock) {
+      bookings.set_use(edit db, booking.id, :attended(number))
+    } else {
+      bookings.give_up(edit db, number, booking, clock)
+    }
+  }
+
+  db.cases.put(number, Case { ..case, outcome })
+  history.record(edit db, edit tx, number, "Closed the case. {outcome.label}.")
+}
+
+export mutation reopen(user: User, edit db: State, edit tx: Tx, number: Int, revision: Seen<Int>) {
+  case = access.case(db, user, number)
+  if case.outcome is none { fail calls.invalid("This case is already open.") }
+  check_revision(db, user, number, revision)
+  cases.check_has_no_other_case(db, user, number, access.household_of(db, user, number))
+  db.cases.put(number, Case { ..case, outcome: none })
+  history.record(edit db, edit tx, number, "Reopened the case.")
+}
+
+fn check_revision(db: State, user: User, number: Int, seen: Seen<Int>) {
+  seen.check_unchanged(
+    access.revision_of(db, user, number),
+    message: "Someone else has just updated this case. Read its history, and try again.",
+  )
+}
