@@ -50,3 +50,14 @@ fieldset[name=code] { display: contents }
 dialog.picker { width: 46rem }
 .picker-day { display: grid; grid-template-columns: 7rem 1fr; gap: .5rem; align-items: center; padding-block: .5rem; border-block-start: 1px solid var(--border) }
 .picker-day .row { --gap: .35rem }
+
+.week { display: grid; grid-template-columns: repeat(7, minmax(0, 1fr)); gap: .5rem }
+.week [role=tab] { display: grid; grid-template-columns: minmax(0, 1fr); gap: .35rem; align-content: start; height: auto; padding: .6rem .5rem; text-align: start; white-space: normal }
+.week [aria-selected=true] { background: var(--muted) }
+.week small { color: var(--muted-foreground); font-weight: 400 }
+.today { color: var(--primary-text); font-weight: 700 }
+.load { display: flex; height: 6px; overflow: hidden; border-radius: 3px; background: var(--border) }
+.load-booked { background: var(--primary) }
+.load-held { background: #f0b429 }
+.slot-actions { justify-content: end }
+@media print { .screen-only { display: none } }

@@ -1,6 +1,7 @@
 // The server's routes.
 import server/backend
 import server/http
+import ./diary
 import ./closing
 import ./bookings
 import ./slots
@@ -29,6 +30,7 @@ pub fn add(edit router: backend.Router) {
   bookings.add_routes(edit router)
   cases.add_routes(edit router)
   closing.add_routes(edit router)
+  diary.add_routes(edit router)
   history.add_routes(edit router)
   office.add_routes(edit router)
   people.add_routes(edit router)

@@ -46,6 +46,7 @@ pub view Shell(children: view()) in Layout {
         <NavLink section="phone" count={@counts.to_phone}>
           <Icon name={icons.phone}/>"To phone"
         </NavLink>
+        <NavLink section="book"><Icon name={icons.calendar_days}/>"Book"</NavLink>
         <NavLink section="weather"><Icon name={icons.snowflake}/>"Weather"</NavLink>
         if @me.is_supervisor {
           <NavLink section="people"><Icon name={icons.users}/>"People"</NavLink>

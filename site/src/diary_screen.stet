@@ -1,0 +1,71 @@
+// The appointment book: a week of days to choose from, and the chosen day's slots.
+import icons { Icon }
+import router
+import time { Date }
+import widgets/tabs
+import ../../share/dates
+import ../../src/diary { DayTotals, DiaryPage }
+import ./diary_table { DiaryTable }
+import ./layout { Shell }
+
+view DiaryScreen(day: Date? = none) at "/book" in Shell {
+  live page = await Server.diary.page(day)
+
+  <title>"Appointment book"</title>
+  <header>
+    <h1>"Appointment book"</h1>
+    <div class="row screen-only">
+      <a
+        class="button ghost icon"
+        href="/book?day={dates.days_after(@page.day, -7)}"
+        aria-label="Previous week"
+      >
+        <Icon name={icons.chevron_left}/>
+      </a>
+      <a class="button ghost" href="/book">"Today"</a>
+      <a
+        class="button ghost icon"
+        href="/book?day={dates.days_after(@page.day, 7)}"
+        aria-label="Next week"
+      >
+        <Icon name={icons.chevron_right}/>
+      </a>
+    </div>
+  </header>
+  <Week page={@page}/>
+  <tabs.Panel id="week" class="stack">
+    <h2>{dates.day_text(@page.day)}</h2>
+    if @page.lines.is_empty() {
+      <p class="empty">"No slots have been opened on this day."</p>
+    } else {
+      <DiaryTable key={@page.day} page={@page}/>
+    }
+  </tabs.Panel>
+}
+
+view Week(page: DiaryPage) {
+  <tabs.Tabs
+    id="week"
+    class="week screen-only"
+    aria-label="Days of the week"
+    items={page.week.map(totals => totals.date)}
+    selected={page.day}
+    on.select={router.replace("/book?day={value}")}
+  >
+    view label(date) {
+      <span class.today={date == page.today}>"{dates.weekday(date)} {date.day}"</span>
+      if page.week.first_where(totals => totals.date == date) is some(totals) {
+        <Load totals={totals}/>
+      }
+    }
+  </tabs.Tabs>
+}
+
+view Load(totals: DayTotals) {
+  <span class="load" aria-hidden="true">
+    <i class="load-booked" style.flex-grow="{totals.booked}"></i>
+    <i style.flex-grow="{totals.open}"></i>
+    <i class="load-held" style.flex-grow="{totals.held}"></i>
+  </span>
+  <small class="wide-only">"{totals.booked} booked, {totals.open} open"</small>
+}

@@ -1,0 +1,48 @@
+import test_tabs { BrowserTab, css }
+import server/scenarios { wait }
+import ./account { supervisor, worker }
+import ./helpers { booking, mornings, open_case, open_slots }
+import ./main { play }
+
+with scenarios, test_tabs
+
+fn statuses(tab: BrowserTab) -> List<Text> { tab.texts(css(".slot-status > span")) }
+
+test "the book shows each day's totals and slots" {
+  play(() => {
+    sue = supervisor()
+    open_slots(sue, mornings(2, 9, held: 1))
+    sue.send(booking(sue, open_case(sue, "Ames", 2), 2, 10))
+    tab = worker("ann").open_tab("/book")
+    expect tab.is_visible("No slots have been opened on this day.")
+    expect tab.texts(css(".week small"))[..3]
+      == ["0 booked, 0 open", "1 booked, 1 open", "0 booked, 2 open"]
+
+    tab.click(css("[role=tab]", showing: "Tue 2"))
+    expect tab.texts(css(".start")) == ["9:00 AM", "10:00 AM", "11:00 AM"]
+    expect statuses(tab) == ["Open", "Booked", "1 day late", "Held", "Emergency"]
+    expect tab.texts(css(".name")) == ["Ames"] and tab.count(css(".slot-actions button")) == 0
+
+    tab.click("Next week")
+    expect tab.is_visible("Tue, Mar 9") and statuses(tab) == ["Open", "Open", "Held", "Emergency"]
+    tab.visit("/book?day=9999-12-31")
+    expect tab.is_visible("The book doesn't go that far.")
+  })
+}
+
+test "an interview closes its case, and a missed one puts the household back on the list" {
+  play(() => {
+    sue = supervisor()
+    open_slots(sue, mornings(1, 1))
+    sue.send(booking(sue, open_case(sue, "Ames", 5), 1, 10))
+    sue.send(booking(sue, open_case(sue, "Bell", 5), 1, 11))
+    wait(7h)
+    tab = worker("ann").open_tab("/book")
+    tab.click("Ames was interviewed")
+    wait(1s)
+    tab.click("Bell didn't come")
+    expect statuses(tab) == ["Not used", "Interviewed", "Missed"]
+    tab.visit("/")
+    expect tab.texts(css(".name")) == ["Bell"]
+  })
+}
