@@ -46,3 +46,28 @@ test "an interview closes its case, and a missed one puts the household back on 
     expect tab.texts(css(".name")) == ["Bell"]
   })
 }
+
+test "the supervisor opens a morning, releases, holds and removes slots, and clears the day" {
+  play(() => {
+    sue = supervisor()
+    tab = sue.open_tab("/book")
+    tab.click("Open slots")
+    tab.type("Minutes each", "60")
+    tab.click("Open them")
+    expect tab.has_text(css("body"), "Opened 3 slots.")
+    expect statuses(tab) == ["Open", "Open", "Held", "Emergency"]
+
+    wait(6s)
+    tab.click("Release 11:00 AM, desk 1")
+    tab.click("Hold 9:00 AM, desk 1")
+    tab.click("Remove 10:00 AM, desk 1")
+    tab.click(css("dialog .danger"))
+    expect statuses(tab) == ["Held", "Emergency", "Open"]
+
+    sue.send(booking(sue, open_case(sue, "Ames", 2), 1, 11))
+    wait(3s)
+    tab.click("Remove the day's free slots")
+    tab.click(css("dialog .danger"))
+    expect statuses(tab) == ["Booked", "In time"]
+  })
+}

@@ -3,6 +3,8 @@ import icons { Icon }
 import router
 import time { Date }
 import widgets/tabs
+import ../../src/account
+import ./slot_controls { ClearDayButton, OpenSlotsDialog }
 import ../../share/dates
 import ../../src/diary { DayTotals, DiaryPage }
 import ./diary_table { DiaryTable }
@@ -10,6 +12,9 @@ import ./layout { Shell }
 
 view DiaryScreen(day: Date? = none) at "/book" in Shell {
   live page = await Server.diary.page(day)
+  live me = await Server.account.me()
+  live free_ids = @page.lines.filter(line => line.status is :open | :held).map(line => line.slot.id)
+  var is_opening = false
 
   <title>"Appointment book"</title>
   <header>
@@ -31,16 +36,27 @@ view DiaryScreen(day: Date? = none) at "/book" in Shell {
         <Icon name={icons.chevron_right}/>
       </a>
     </div>
+    if @me.is_supervisor {
+      <button class="primary screen-only" on.click={@is_opening = true}>
+        <Icon name={icons.plus}/>"Open slots"
+      </button>
+    }
   </header>
   <Week page={@page}/>
   <tabs.Panel id="week" class="stack">
-    <h2>{dates.day_text(@page.day)}</h2>
+    <div class="row">
+      <h2>{dates.day_text(@page.day)}</h2>
+      if @me.is_supervisor { <ClearDayButton day={@page.day} free_ids={@free_ids}/> }
+    </div>
     if @page.lines.is_empty() {
       <p class="empty">"No slots have been opened on this day."</p>
     } else {
-      <DiaryTable key={@page.day} page={@page}/>
+      <DiaryTable key={@page.day} page={@page} is_supervisor={@me.is_supervisor}/>
     }
   </tabs.Panel>
+  if @is_opening {
+    <OpenSlotsDialog day={max(@page.day, @page.today)} on.close={@is_opening = false}/>
+  }
 }
 
 view Week(page: DiaryPage) {

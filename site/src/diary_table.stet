@@ -1,6 +1,7 @@
 // One day's slots, with what can be done to each.
 import calls { Seen }
 import extra/data_table
+import ./slot_controls { FreeSlotButtons }
 import ../../share/dates
 import ../../src/bookings
 import ../../src/closing
@@ -9,7 +10,7 @@ import ../../src/summary { Summary }
 import ./booking { EmergencyBadge, Timeliness }
 import ./case_parts { HouseholdCell }
 
-pub view DiaryTable(page: DiaryPage) {
+pub view DiaryTable(page: DiaryPage, is_supervisor: Bool) {
   live columns = [
     data_table.column("time", "Time", width: 120, has_data: false),
     data_table.column("household", "Household", cell_class: "wrap", has_data: false),
@@ -28,6 +29,7 @@ pub view DiaryTable(page: DiaryPage) {
         "household" => if line.case is some(case) { <HouseholdCell case={case}/> }
         "status" => <StatusCell line={line}/>
         else => <div class="row slot-actions screen-only">
+          if is_supervisor and line.status is :open | :held { <FreeSlotButtons slot={line.slot}/> }
           if line.status is :booked and line.has_begun and line.case is some(case) {
             <Attendance key={case.number} case={case}/>
           }
