@@ -5,6 +5,7 @@ import calls
 import time { Date }
 import server/backend { Tx, User }
 import server/private_rows { Private }
+import ../share/outcomes { Outcome }
 import ../share/household { Household }
 import ../share/roles
 import ./state { Case, Event, Slot, State }
@@ -37,6 +38,12 @@ pub fn open_case(db: State, user: User, number: Int) -> Case {
 // The open cases with their numbers, in the order that they were opened.
 pub fn open_cases(db: State, _user: User) -> List<(Int, Case)> {
   db.cases.all().to_list().filter(((_, found)) => found.outcome is none)
+}
+
+pub fn closed_cases(db: State, _user: User) -> List<(Int, Outcome)> {
+  db.cases.all()
+    .to_list()
+    .filter_map(((number, found)) => found.outcome.map(outcome => (number, outcome)))
 }
 
 pub fn household_of(db: State, user: User, number: Int) -> Household {

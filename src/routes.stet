@@ -1,6 +1,7 @@
 // The server's routes.
 import server/backend
 import server/http
+import ./directory
 import ./diary
 import ./closing
 import ./bookings
@@ -31,6 +32,7 @@ pub fn add(edit router: backend.Router) {
   cases.add_routes(edit router)
   closing.add_routes(edit router)
   diary.add_routes(edit router)
+  directory.add_routes(edit router)
   history.add_routes(edit router)
   office.add_routes(edit router)
   people.add_routes(edit router)

@@ -2,6 +2,7 @@
 // import that file here.
 import calls { CallError }
 import site
+import ./directory_screen
 import ./diary_screen
 import ./phone_screen
 import ./intake_screen

@@ -47,6 +47,7 @@ pub view Shell(children: view()) in Layout {
           <Icon name={icons.phone}/>"To phone"
         </NavLink>
         <NavLink section="book"><Icon name={icons.calendar_days}/>"Book"</NavLink>
+        <NavLink section="cases"><Icon name={icons.search}/>"Cases"</NavLink>
         <NavLink section="weather"><Icon name={icons.snowflake}/>"Weather"</NavLink>
         if @me.is_supervisor {
           <NavLink section="people"><Icon name={icons.users}/>"People"</NavLink>

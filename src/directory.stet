@@ -1,0 +1,62 @@
+// Finds any case, open or closed, as when a household calls back.
+import fields
+import text_search
+import extra/data_table { Query, ServerPage }
+import extra/text_order
+import server/backend { Now, User }
+import ../share/household { Household, digits }
+import ./access
+import ./office { Conditions }
+import ./ranking
+import ./state { State }
+import ./summary
+
+pub type Standing = waiting | booked | closed
+pub data Listing { number: Int, household: Household, standing: Standing, detail: Text }
+
+pub Listing is fields.Fields
+
+export query search(user: User, db: State, now: Now, query: Query) -> ServerPage<Listing> {
+  (words, standings) = (query.search_words(), query.filter_values("standing"))
+  var found = all_listings(db, user, Conditions(db, now))
+  found.retain(listing => standings.is_empty() or standings.has(listing.standing.name))
+  found.retain(listing => words.all(word => listing.matches(word)))
+
+  order = query.order("-number")
+  if order.field == "household.name" {
+    text_order.sort_by(edit found, listing => listing.household.name)
+  } else {
+    found.sort_by(listing => listing.number)
+  }
+
+  if order.is_descending { found.reverse() }
+  query.page_of(found)
+}
+
+fn Listing.matches(self, word: Str) -> Bool {
+  Household { name, phone, address, .. } = @household
+  word == "{@number}" or text_search.contains("{name} {address} {phone} {digits(phone)}", word)
+}
+
+fn all_listings(db: State, user: User, conditions: Conditions) -> List<Listing> {
+  lists = ranking.split(summary.of_open_cases(db, user, conditions), conditions.clock.date)
+  var all = List<Listing>()
+  for i, case in lists.waiting {
+    all.push(Listing(case.number, case.household, :waiting, "Ranked {i + 1}"))
+  }
+
+  for case in lists.booked {
+    when = case.booking.map(slot => slot.at.when()) else panic("a booked case has a booking")
+    all.push(Listing(case.number, case.household, :booked, when))
+  }
+
+  for (number, outcome) in access.closed_cases(db, user) {
+    all.push(Listing(number, access.household_of(db, user, number), :closed, outcome.label))
+  }
+
+  all
+}
+
+fn Listing.new(number: Int, household: Household, standing: Standing, detail: Str) -> Listing {
+  Listing { number, household, standing, detail }
+}

@@ -1,0 +1,45 @@
+import test_tabs { css }
+import server/scenarios { TestClient, wait }
+import ./account { supervisor }
+import ./helpers { booking, closing_of, mornings, open_case, open_slots }
+import ./main { play }
+
+with scenarios
+
+fn add_one_of_each(sue: TestClient) {
+  open_slots(sue, mornings(1, 1))
+  sue.send(booking(sue, open_case(sue, "Côté", 5), 1, 9))
+  sue.send(closing_of(sue, open_case(sue, "ames", 5), :withdrew))
+  _ = open_case(sue, "Bell", 5)
+}
+
+test "every case is listed with where it stands, and can be found by name" with test_tabs {
+  play(() => {
+    sue = supervisor()
+    tab = sue.open_tab("/cases")
+    expect tab.is_visible("No case has been opened yet.")
+    add_one_of_each(sue)
+    wait(3s)
+    expect tab.texts(css(".name")) == ["Bell", "ames", "Côté"]
+    expect tab.texts(css(".standing .badge")) == ["Waiting", "Closed", "Booked"]
+    expect tab.texts(css(".standing small")) == ["Ranked 1", "Withdrew", "Mon, Mar 1 at 9:00 AM"]
+    tab.type("Search", "cote")
+    wait(1s)
+    expect tab.texts(css(".name")) == ["Côté"]
+  })
+}
+
+test "cases can be filtered, sorted by name, and found by a phone's digits" {
+  play(() => {
+    sue = supervisor()
+    add_one_of_each(sue)
+    searches: List<(Query, List<Int>)> = [
+      (Query { filter: "standing:booked,standing:closed" }, [2, 1]),
+      (Query { sort: "household.name" }, [2, 3, 1]),
+      (Query { search: "5550100 bell" }, [3]),
+    ]
+    for (query, numbers) in searches {
+      expect sue.send(Server.directory.search(query)).rows.map(row => row.number) == numbers
+    }
+  })
+}
