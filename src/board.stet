@@ -65,7 +65,13 @@ fn Board.new(db: State, user: User, conditions: Conditions) -> Board {
   }
 }
 
-fn ranked_cases(db: State, user: User, conditions: Conditions) -> ranking.Lists {
+pub fn ranked_cases(db: State, user: User, conditions: Conditions) -> ranking.Lists {
+  // The two lists hold just the open cases that are saved, each of them once.
+  claim is_permutation(
+    (result.waiting + result.booked).map(case => case.number),
+    summary.open_numbers(db),
+  )
+
   ranking.split(summary.of_open_cases(db, user, conditions), conditions.clock.date)
 }
 

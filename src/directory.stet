@@ -7,9 +7,8 @@ import server/backend { Now, User }
 import ../share/household { Household, digits }
 import ./access
 import ./office { Conditions }
-import ./ranking
+import ./board
 import ./state { State }
-import ./summary
 
 pub type Standing = waiting | booked | closed
 pub data Listing { number: Int, household: Household, standing: Standing, detail: Text }
@@ -39,7 +38,7 @@ fn Listing.matches(self, word: Str) -> Bool {
 }
 
 fn all_listings(db: State, user: User, conditions: Conditions) -> List<Listing> {
-  lists = ranking.split(summary.of_open_cases(db, user, conditions), conditions.clock.date)
+  lists = board.ranked_cases(db, user, conditions)
   var all = List<Listing>()
   for i, case in lists.waiting {
     all.push(Listing(case.number, case.household, :waiting, "Ranked {i + 1}"))

@@ -36,7 +36,7 @@ pub fn assign(needs: [Need], days: [Date], today: Date) -> List<Size?> {
   // Nobody is left too late while a slot that's in time for them is spare, or goes to someone less
   // urgent.
   claim every i in 0..needs.size {
-    (result[i] is some(own) and days[own] <= needs[i].last_useful) or every slot in 0..days.size {
+    is_in_time(result[i], needs[i], days) or every slot in 0..days.size {
       if needs[i].is_met_by(days[slot]) {
         any j in 0..i { result[j] == slot }
       }
@@ -44,7 +44,28 @@ pub fn assign(needs: [Need], days: [Date], today: Date) -> List<Size?> {
   }
 
   var chosen = List<Size?>(), taken = Set<Size>()
-  for need in needs {
+  for done, need in needs {
+    invariant chosen.size == done
+    invariant every slot in taken {
+      any j in 0..done { chosen[j] == slot }
+    }
+
+    invariant every i in 0..done {
+      if chosen[i] is some(slot) { taken.has(slot) }
+    }
+
+    invariant every i in 0..done {
+      every j in 0..i { chosen[i] is none or chosen[i] != chosen[j] }
+    }
+
+    invariant every i in 0..done {
+      is_in_time(chosen[i], needs[i], days) or every slot in 0..days.size {
+        if needs[i].is_met_by(days[slot]) {
+          any j in 0..i { chosen[j] == slot }
+        }
+      }
+    }
+
     choice = choose(need, days, taken, today)
     if choice is some(slot) { taken.add(slot) }
     chosen.push(choice)
@@ -54,6 +75,14 @@ pub fn assign(needs: [Need], days: [Date], today: Date) -> List<Size?> {
 }
 
 fn choose(need: Need, days: [Date], taken: Set<Size>, today: Date) -> Size? {
+  claim if result is some(slot) {
+    slot < days.size and not taken.has(slot) and need.is_helped_by(days[slot])
+  }
+
+  claim is_in_time(result, need, days) or every slot in 0..days.size {
+    if need.is_met_by(days[slot]) { taken.has(slot) }
+  }
+
   if need.can_wait(today) {
     unhurried = first_free(
       days,
@@ -74,4 +103,8 @@ fn first_free(days: [Date], taken: Set<Size>, suits: fn(Date) -> Bool) -> Size? 
   }
 
   none
+}
+
+spec fn is_in_time(choice: Size?, need: Need, days: [Date]) -> Bool {
+  choice is some(slot) and slot < days.size and days[slot] <= need.last_useful
 }

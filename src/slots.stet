@@ -91,10 +91,8 @@ export mutation set_held(staff: Staff, edit db: State, now: Now, id: Text, is_he
 // If any of them has been booked meanwhile, none is removed.
 export mutation remove(staff: Staff, edit db: State, now: Now, ids: List<Text>) {
   clock = office.clock(db, now)
-  for id in ids {
-    _ = free_slot(db, User.of_staff(staff), clock, id)
-    db.slots.remove(id)
-  }
+  for id in ids { _ = free_slot(db, User.of_staff(staff), clock, id) }
+  for id in ids { db.slots.remove(id) }
 }
 
 // ## Finding slots

@@ -8,7 +8,7 @@ import server/store
 import ../share/outcomes { CallResult, Outcome }
 import ../share/slot_time { SlotTime }
 import ../share/household { Household }
-import ./office
+import ./rules
 import ../share/forecast { DeliveryDays, ExtraBurn }
 import ../share/fuel { Reading }
 import ../share/roles { Role }
@@ -23,7 +23,7 @@ pub data Case { reading: Reading, outcome: Outcome? = none }
 pub type EventKind = change | note | call(CallResult)
 pub data Event { at: Moment, author_id: Text, kind: EventKind, text: Text }
 
-// Each case but `free` has the number of the case that the slot was given to.
+// The number is that of the case that the slot was given to.
 pub type SlotUse = free | booked(Int) | attended(Int) | missed(Int)
 
 // An emergency slot stays held while it's booked, so that canceling doesn't release it.
@@ -63,10 +63,6 @@ pub type State {
 
 pub State is store.Tables
 
-fn State.is_open(self, number: Int) -> Bool {
-  @cases.get(number) is some(case) and case.outcome is none
-}
-
 pub fn State.count_overlapping(self, at: SlotTime) -> Int {
   @slots.all_with_key(it => it.day, at.day).values().count(slot => slot.at.overlaps(at))
 }
@@ -89,85 +85,66 @@ pub State is saved_state.Stored {
   staff_role = Role.supervisor.rank()  // The lowest rank for an export that takes `Staff`.
 
   // This runs after every change, whichever mutation, job or sign-up made it. If a rule is broken,
-  // nothing is saved.
+  // nothing is saved. Those with a `proved require` are also proved never to be broken.
   fn rules(before: State, after: State, edit tx: saved_state.Tx) {
-    // A new table won't compile until it's listed here. Give it a rule, or write `name: _`.
-    State { names, delivery_days, time_zone, weather, cases, slots, households: _, history } = after
-    clock = office.clock(before, tx.now)
     is_supervisor = tx.role >= Role.supervisor.rank()
 
-    only_own_name = names.all_changes(before.names, (member_id, _, _) => member_id == tx.user_id)
-    tx.guard_rule("only a supervisor can set someone else's name", only_own_name or is_supervisor)
+    kept_given_once = tx.keeps_rule(
+      "a household's slot is never given to another, moved or removed",
+      rules.no_slot_taken_away(before, after),
+    )
+    proved require kept_given_once
 
-    same_settings = delivery_days == before.delivery_days and time_zone == before.time_zone
-    tx.guard_rule("only a supervisor changes the settings", is_supervisor or same_settings)
-
-    same_weather = weather.all_changes(before.weather, (_, _, _) => false)
-    tx.guard_rule("only a supervisor sets the weather", is_supervisor or same_weather)
-
-    past_is_fixed = weather.all_changes(before.weather, (day, _, _) => day >= clock.date)
-    tx.guard_rule("the weather of a day that has passed never changes", past_is_fixed)
-
-    same_schedule = slots.all_changes(before.slots, (_, was, slot) => {
-      was?.at == slot?.at and was?.is_held == slot?.is_held
-    })
-
-    tx.guard_rule(
+    kept_schedule = tx.keeps_rule(
       "only a supervisor opens, holds, releases or removes a slot",
-      is_supervisor or same_schedule,
+      is_supervisor or rules.same_schedule(before, after),
     )
+    proved require kept_schedule
 
-    no_held_slot_given = slots.all_changes(before.slots, (_, was, slot) => {
-      was?.is_held != true or slot?.given_to() is none or slot?.given_to() == was?.given_to()
-    })
-
-    tx.guard_rule(
+    kept_held = tx.keeps_rule(
       "only a supervisor gives away an emergency slot",
-      is_supervisor or no_held_slot_given,
+      is_supervisor or rules.no_held_slot_given(before, after),
     )
+    proved require kept_held
 
-    given_once = slots.all_changes(before.slots, (_, was, slot) => {
-      number = was?.given_to() else return true
-      slot?.at == was?.at and (slot?.given_to() is none or slot?.given_to() == number)
-    })
-
-    tx.guard_rule("a household's slot is never given to another, moved or removed", given_once)
-
-    not_over = slots.all_new_values(
-      before.slots,
-      slot => (slot.use, slot.at),
-      ((use, at)) => { use is not :booked(_) or not at.is_over(clock) },
+    kept_settings = tx.keeps_rule(
+      "only a supervisor changes the settings",
+      is_supervisor or rules.same_settings(before, after),
     )
-    tx.guard_rule("nobody is booked into a slot that's over", not_over)
+    proved require kept_settings
 
-    are_apart =
-      slots.all_new_values(before.slots, slot => slot.at, at => after.count_overlapping(at) == 1)
-    tx.guard_rule("no two slots at one desk overlap", are_apart)
+    kept_weather = tx.keeps_rule(
+      "only a supervisor sets the weather",
+      is_supervisor or rules.same_weather(before, after),
+    )
+    proved require kept_weather
 
-    cases_stay = cases.all_changes(before.cases, (_, _, case) => case is not none)
-    tx.guard_rule("a case is never deleted", cases_stay)
+    kept_past = tx.keeps_rule(
+      "the weather of a day that has passed never changes",
+      rules.same_past_weather(before, after, tx.now),
+    )
+    proved require kept_past
 
-    history_is_fixed = history.all_old_rows(before.history, _ => false)
-    tx.guard_rule("a case's history is never rewritten", history_is_fixed)
+    kept_records = tx.keeps_rule(
+      "a case is never deleted, and its history is never rewritten",
+      rules.records_are_kept(before, after),
+    )
+    proved require kept_records
+
+    kept_in_time = tx.keeps_rule(
+      "nobody is booked into a slot that's over",
+      rules.no_past_slot_booked(before, after, tx.now),
+    )
+    proved require kept_in_time
+
+    tx.guard_rule("no two slots at one desk overlap", rules.slots_are_apart(before, after))
+
+    only_own_name = after.names.all_changes(before.names, (id, _, _) => id == tx.user_id)
+    tx.guard_rule("only a supervisor can set someone else's name", only_own_name or is_supervisor)
   }
 
-  // These run after every change too, and a new release tests them on the rows that it starts with.
+  // This runs after every change too, and a new release tests it on the rows that it starts with.
   fn invariants(before: State, after: State, edit checks: saved_state.Checks) {
-    State { cases, slots, .. } = after
-
-    bookings_are_open = slots.all_new_values(
-      before.slots,
-      slot => slot.use,
-      use => {
-        if use is :booked(number) { after.is_open(number) } else { true }
-      },
-    )
-    checks.guard_rule("only an open case is booked", bookings_are_open)
-
-    closed_are_unbooked = cases.all_changes(before.cases, (number, _, _) => {
-      after.is_open(number) or slots.find(it => it.booked_case, number) is none
-    })
-
-    checks.guard_rule("a closed case has no booking", closed_are_unbooked)
+    checks.guard_rule("only an open case is booked", rules.only_open_cases_booked(before, after))
   }
 }

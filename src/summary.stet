@@ -38,5 +38,11 @@ pub fn Summary.new(
 }
 
 pub fn of_open_cases(db: State, user: User, conditions: Conditions) -> List<Summary> {
+  claim result.map(case => case.number) == open_numbers(db)
+
   access.open_cases(db, user).map(((number, case)) => Summary(db, user, conditions, number, case))
+}
+
+pub spec fn open_numbers(db: State) -> List<Int> {
+  db.cases.entries().filter(entry => entry.1.outcome is none).map(entry => entry.0)
 }

@@ -18,6 +18,7 @@ pub fn confirm_and_book(take case: Summary, take slot: ShownSlot) -> Bool {
     return false
   }
 
+  // allow(unchecked-edit): The question has just named this copy of the booking.
   await Server.bookings.book(case.number, Seen.of(case.booking), slot.id)
   toasts.show("{case.household.name} is booked for {slot.at.when_and_where()}.", kind: :success)
   true

@@ -1,5 +1,5 @@
 // One day's slots, with what can be done to each.
-import calls { Seen }
+import calls
 import extra/data_table
 import ./slot_controls { FreeSlotButtons }
 import ../../share/dates
@@ -58,6 +58,7 @@ view StatusCell(line: Line) {
 
 view Attendance(case: Summary) {
   live decision = calls.deciding_on(case.revision)
+  live booking_decision = calls.deciding_on(case.booking)
 
   <button
     class="small"
@@ -71,7 +72,7 @@ view Attendance(case: Summary) {
     class="small ghost"
     aria-label="{case.household.name} didn't come"
     data-tip="Puts them back on the waiting list"
-    on.click={await Server.bookings.mark_missed(case.number, Seen.of(case.booking))}
+    on.click={await Server.bookings.mark_missed(case.number, @booking_decision.seen)}
   >
     "Didn't come"
   </button>

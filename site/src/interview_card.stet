@@ -67,5 +67,7 @@ fn confirm_and_cancel(number: Int, take slot: ShownSlot) {
     decline: "Keep it",
     is_destructive: true,
   )
+
+  // allow(unchecked-edit): The question has just named this copy of the booking.
   if is_sure { await Server.bookings.cancel(number, Seen.of(some(slot))) }
 }

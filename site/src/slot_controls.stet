@@ -23,6 +23,7 @@ pub view OpenSlotsDialog(day: Date, on.close) {
   }
 
   <dialog.Dialog aria-label="Open interview slots" on.close={on.close()}>
+    // allow(unchecked-edit): This only adds slots, and its dates are suggestions.
     <form key={1} on.submit={await open_slots(form)}>
       <h2>"Open interview slots"</h2>
       <div class="fields">

@@ -55,6 +55,7 @@ view WeatherForm(today: Date) {
   <form
     class="card"
     on.submit={
+      // allow(unchecked-edit): The percentage starts blank, and the dates are only suggestions.
       await Server.weather.set(form)
       toasts.show("The weather is saved, and every household's dates follow it.", kind: :success)
     }

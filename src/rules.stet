@@ -1,0 +1,79 @@
+// The tests that `State.rules` and `State.invariants` make of every change. Each compares the State
+// before the change with the State after it. A row is none before it's added and once it's removed.
+import ./office
+import ./state { State }
+
+// ## Settings and weather
+
+pub fn same_settings(before: State, after: State) -> Bool {
+  after.delivery_days == before.delivery_days and after.time_zone == before.time_zone
+}
+
+pub fn same_weather(before: State, after: State) -> Bool {
+  after.weather.all_changes(before.weather, (_, _, _) => false)
+}
+
+pub fn same_past_weather(before: State, after: State, now: Moment) -> Bool {
+  today = office.clock(before, now).date
+  after.weather.all_changes(before.weather, (day, _, _) => day >= today)
+}
+
+// ## Slots
+
+pub fn same_schedule(before: State, after: State) -> Bool {
+  after.slots.all_changes(before.slots, (_, was, slot) => {
+    was?.at == slot?.at and was?.is_held == slot?.is_held
+  })
+}
+
+pub fn no_held_slot_given(before: State, after: State) -> Bool {
+  after.slots.all_changes(before.slots, (_, was, slot) => {
+    was?.is_held != true or slot?.given_to() is none or slot?.given_to() == was?.given_to()
+  })
+}
+
+pub fn no_slot_taken_away(before: State, after: State) -> Bool {
+  after.slots.all_changes(before.slots, (_, was, slot) => {
+    number = was?.given_to() else return true
+    slot?.at == was?.at and (slot?.given_to() is none or slot?.given_to() == number)
+  })
+}
+
+pub fn no_past_slot_booked(before: State, after: State, now: Moment) -> Bool {
+  clock = office.clock(before, now)
+  after.slots.all_new_values(
+    before.slots,
+    slot => (slot.use, slot.at),
+    ((use, at)) => use is not :booked(_) or not at.is_over(clock),
+  )
+}
+
+pub fn slots_are_apart(before: State, after: State) -> Bool {
+  // A slot overlaps itself.
+  after.slots.all_new_values(before.slots, slot => slot.at, at => after.count_overlapping(at) == 1)
+}
+
+// ## Cases
+
+pub fn records_are_kept(before: State, after: State) -> Bool {
+  after.cases.all_changes(before.cases, (_, _, case) => case is not none)
+    and after.history.all_old_rows(before.history, _ => false)
+}
+
+// This can be broken from either side, by booking a slot or by closing a case.
+pub fn only_open_cases_booked(before: State, after: State) -> Bool {
+  bookings_are_open = after.slots.all_new_values(
+    before.slots,
+    slot => slot.use,
+    use => if use is :booked(number) { is_open(after, number) } else { true },
+  )
+  closed_are_unbooked = after.cases.all_changes(before.cases, (number, _, _) => {
+    is_open(after, number) or after.slots.find(it => it.booked_case, number) is none
+  })
+
+  bookings_are_open and closed_are_unbooked
+}
+
+fn is_open(db: State, number: Int) -> Bool {
+  db.cases.get(number) is some(case) and case.outcome is none
+}
