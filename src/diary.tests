@@ -15,8 +15,9 @@ test "the book shows each day's totals and slots" {
     sue.send(booking(sue, open_case(sue, "Ames", 2), 2, 10))
     tab = worker("ann").open_tab("/book")
     expect tab.is_visible("No slots have been opened on this day.")
-    expect tab.texts(css(".week small"))[..3]
-      == ["0 booked, 0 open", "1 booked, 1 open", "0 booked, 2 open"]
+    untouched = "0 booked, 2 open, 1 held"
+    expect tab.texts(css(".week small"))
+      == ["1 booked, 1 open, 1 held", untouched, untouched, untouched]
 
     tab.click(css("[role=tab]", showing: "Tue 2"))
     expect tab.texts(css(".start")) == ["9:00 AM", "10:00 AM", "11:00 AM"]

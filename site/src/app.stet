@@ -8,7 +8,7 @@ import ./phone_screen
 import ./intake_screen
 import ./case_screen
 import ./weather_screen
-import ./layout { Entrance }
+import ./layout { Entrance, Layout }
 import ./account_screen
 import ./waiting_screen
 import ./people_screen
@@ -16,17 +16,19 @@ import ./reset_screens
 import ./settings_screen
 import ./sign_in { SignInForm }
 
-// The page's settings, which an ordinary app leaves as they are.
-const config = site.Config {}
+// Office computers are shared, so nothing that's unsent outlasts a sign-out.
+const config = site.Config { erase_unsent_at_sign_out: true }
 
 // This takes a screen's place if there's no such address, or if a query that the screen awaits is
 // refused.
-view ErrorPage(error: CallError) at else in Entrance {
-  // If a session has just ended, the layout is already offering a sign-in.
-  if error.kind is :signed_out and not Server.session_ended {
-    <SignInForm/>
-  } else {
-    <h1>{error.message}</h1>
-    <a href="/">"Go to the waiting list"</a>
-  }
+view ErrorPage(error: CallError) at else in Layout {
+  <Entrance>
+    // If a session has just ended, the layout is already offering a sign-in.
+    if error.kind is :signed_out and not Server.session_ended {
+      <SignInForm/>
+    } else {
+      <h1>{error.message}</h1>
+      <a href="/">"Go to the waiting list"</a>
+    }
+  </Entrance>
 }

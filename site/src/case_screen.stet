@@ -84,7 +84,7 @@ view History(number: Int, entries: List<history.Entry>) {
         placeholder="A note for whoever picks this up next"
         required
       ></textarea>
-      <footer><button>"Add note"</button></footer>
+      <div class="row"><button class="end">"Add note"</button></div>
     </form>
     <ul class="list">
       for i, entry in entries key entries.size - i {

@@ -69,8 +69,11 @@ view Week(page: DiaryPage) {
     on.select={router.replace("/book?day={value}")}
   >
     view label(date) {
-      <span class.today={date == page.today}>"{dates.weekday(date)} {date.day}"</span>
-      if page.week.first_where(totals => totals.date == date) is some(totals) {
+      <span class.today={date == page.today}>
+        "{dates.weekday(date)} "<span class="day-number">"{date.day}"</span>
+      </span>
+      if page.week.first_where(totals => totals.date == date) is some(totals)
+          and totals.booked + totals.open + totals.held > 0 {
         <Load totals={totals}/>
       }
     }
@@ -83,5 +86,5 @@ view Load(totals: DayTotals) {
     <i style.flex-grow="{totals.open}"></i>
     <i class="load-held" style.flex-grow="{totals.held}"></i>
   </span>
-  <small class="wide-only">"{totals.booked} booked, {totals.open} open"</small>
+  <small class="wide-only">"{totals.booked} booked, {totals.open} open, {totals.held} held"</small>
 }

@@ -22,7 +22,9 @@ pub view Layout(children: view()) {
 }
 
 // Goes around the screens that need no account.
-pub view Entrance(children: view()) in Layout {
+pub view Lobby(children: view()) in Layout { <Entrance>children()</Entrance> }
+
+pub view Entrance(children: view()) {
   <main class="flow narrow entrance">
     <p class="brand"><Icon name={icons.flame}/>"Heating Aid Appointments"</p>
     children()
@@ -46,7 +48,7 @@ pub view Shell(children: view()) in Layout {
         <NavLink section="phone" count={@counts.to_phone}>
           <Icon name={icons.phone}/>"To phone"
         </NavLink>
-        <NavLink section="book"><Icon name={icons.calendar_days}/>"Book"</NavLink>
+        <NavLink section="book"><Icon name={icons.calendar_days}/>"Interviews"</NavLink>
         <NavLink section="cases"><Icon name={icons.search}/>"Cases"</NavLink>
         <NavLink section="weather"><Icon name={icons.snowflake}/>"Weather"</NavLink>
         if @me.is_supervisor {

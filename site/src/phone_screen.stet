@@ -38,7 +38,7 @@ view PhoneTable(lists: Board, is_supervisor: Bool) {
     data_table.column("case.household.name", "Household", sortable: false, cell_class: "wrap"),
     data_table.column("last_useful", "Last useful date", has_data: false),
     data_table.column("booking", "Booked for", has_data: false),
-    data_table.column("offer", "Could come", has_data: false),
+    data_table.column("offer", "Could come", cell_class: "offer-cell", has_data: false),
     data_table.column("last_call", "Last call", has_data: false),
   ]
   live table = data_table.table(lists.to_phone, row => "{row.case.number}", @columns)

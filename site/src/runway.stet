@@ -23,6 +23,8 @@ fn stage_on(day: Date, outlook: Outlook) -> Stage {
 }
 
 pub view Runway(outlook: Outlook, today: Date) {
+  live delivery_days = time.days_between(outlook.last_useful, outlook.runs_out)
+
   <dl class="dates">
     <div>
       <dt>"Last useful date"</dt>
@@ -48,4 +50,7 @@ pub view Runway(outlook: Outlook, today: Date) {
       }
     </figcaption>
   </figure>
+  <small>
+    "This allows for the weather, and {@delivery_days.with_noun("day", "days")} for delivery."
+  </small>
 }

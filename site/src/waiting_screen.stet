@@ -23,6 +23,13 @@ view WaitingScreen() at "/" in Shell {
     <a class="button primary" href="/intake"><Icon name={icons.plus}/>"New case"</a>
   </header>
   <Totals lists={@lists}/>
+  if @lists.open_slots == 0 and @me.is_supervisor {
+    <p class="alert warning">
+      <span>
+        "Workers have no slots to offer. "<a href="/book">"Open some in the appointment book."</a>
+      </span>
+    </p>
+  }
   if @lists.waiting.is_empty() {
     <p class="empty">"Nobody is waiting. When a household calls, press New case."</p>
   } else {
@@ -66,7 +73,7 @@ view WaitingTable(lists: Board, is_supervisor: Bool) {
     ),
     data_table.column("case.outlook.runs_out", "Fuel runs out", sortable: false),
     data_table.column("case.outlook.last_useful", "Last useful date", sortable: false),
-    data_table.column("offer", "Suggested", has_data: false),
+    data_table.column("offer", "Suggested", cell_class: "offer-cell", has_data: false),
   ]
   live table = data_table.table(lists.waiting, row => "{row.case.number}", @columns)
 

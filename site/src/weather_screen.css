@@ -1,3 +1,6 @@
+.weather-form { max-width: none; gap: .5rem }
+.weather-form button { margin-block-start: 1.6rem }
+
 .calendar { display: grid; grid-template-columns: repeat(7, minmax(0, 1fr)); gap: .5rem; padding: 0; list-style: none }
 
 li {

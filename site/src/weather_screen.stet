@@ -53,7 +53,7 @@ view DayTile(day: weather.Day, today: Date) {
 
 view WeatherForm(today: Date) {
   <form
-    class="card"
+    class="card weather-form"
     on.submit={
       // allow(unchecked-edit): The percentage starts blank, and the dates are only suggestions.
       await Server.weather.set(form)
@@ -61,13 +61,7 @@ view WeatherForm(today: Date) {
     }
   >
     <div class="fields">
-      <Field
-        label="Extra fuel burned (%)"
-        hint="At 40, a home that uses 5 gallons burns 7."
-        name="extra"
-        inputmode="numeric"
-        required
-      />
+      <Field label="Extra fuel burned (%)" name="extra" inputmode="numeric" required/>
       <Field label="First day" name="first_day" type="date" value={today} required/>
       <Field
         label="Last day"
@@ -76,7 +70,10 @@ view WeatherForm(today: Date) {
         value={dates.days_after(today, 6)}
         required
       />
+      <button class="primary">"Set the weather"</button>
     </div>
-    <footer><button class="primary">"Set the weather"</button></footer>
+    <small class="muted">
+      "At 40, a home that uses 5 gallons a day burns 7. Enter 0 to go back to the usual."
+    </small>
   </form>
 }
