@@ -50,6 +50,8 @@ test "a household goes back on the list when its interview's day ends with nothi
     expect totals(tab)[..2] == ["0", "1"]
     wait(70s)
     expect totals(tab)[..2] == ["1", "0"] and tab.texts(css(".name")) == ["Ames"]
+    expect tab.is_visible("Was due Mar 1") and tab.texts(css(".when")) == ["Tue, Mar 2 at 9:00 AM"]
+    expect sue.open_tab("/cases/{ames}").has_text(css(".alert"), "back on the waiting list")
 
     sue.send(booking(sue, ames, 2, 9))
     wait(3s)

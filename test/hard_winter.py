@@ -1,0 +1,73 @@
+#!/usr/bin/env python3
+"""Runs the built server with 1,500 open cases, and the most slots that can be opened at once."""
+import datetime
+import http.cookiejar
+import json
+import os
+import subprocess
+import time
+import urllib.request
+import uuid
+
+CASES = 1_500
+URL = os.environ["URL"].rstrip("/")
+browser = urllib.request.build_opener(
+    urllib.request.ProxyHandler({}), urllib.request.HTTPCookieProcessor(http.cookiejar.CookieJar())
+)
+
+
+def call(export, **arguments):
+    headers = {"Content-Type": "application/json", "Idempotency-Key": str(uuid.uuid4()), "Origin": URL}
+    request = urllib.request.Request(f"{URL}/_calls/{export}", json.dumps(arguments).encode(), headers)
+    with browser.open(request, timeout=30) as reply:
+        return json.loads(reply.read() or "null")
+
+
+def timed(export, **arguments):
+    began = time.monotonic()
+    result = call(export, **arguments)
+    print(f"{export} took {(time.monotonic() - began) * 1000:.0f} ms")
+    return result
+
+
+def wait_until_serving():
+    for _ in range(300):
+        try:
+            return browser.open(f"{URL}/healthz", timeout=5).close()
+        except OSError:
+            time.sleep(0.1)
+    raise TimeoutError("the server didn't start")
+
+
+def fill_the_office():
+    today = call("office/today")
+    tomorrow, far_off = (str(datetime.date.fromisoformat(today) + datetime.timedelta(n)) for n in (1, 180))
+    call("weather/set", extra=35, first_day=tomorrow, last_day=far_off)
+    hours = dict(first_day=tomorrow, last_day=tomorrow, includes_weekends=True, opens="06:00:00",
+                 closes="22:40:00", minutes=10, desks=20, held_each_day=99)
+    assert timed("slots/open", hours=hours)["count"] == 2_000
+    for n in range(CASES):
+        reading = dict(fuel="oil", left=n * 37 % 275, daily_use=1 + n % 7, read_on=today)
+        call("cases/open", household=dict(name=f"Caller {n}", phone=f"555-{n:04}"), reading=reading)
+
+
+def check_the_lists():
+    waiting = timed("board/get")["waiting"]
+    assert sorted(row["case"]["number"] for row in waiting) == list(range(1, CASES + 1))
+    dates = [row["case"]["outlook"]["runs_out"] for row in waiting]
+    assert dates == sorted(dates)
+    assert len({row["offer"]["open"]["id"] for row in waiting}) == CASES
+    assert timed("board/counts")["waiting"] == CASES
+    assert timed("directory/search", query=dict(search="caller"))["total"] == CASES
+
+
+settings = dict(os.environ, ADMIN_EMAIL="sue@example.com", ADMIN_PASSWORD="a-long-winter-password")
+server = subprocess.Popen([os.environ["PROGRAM"]], env=settings, stderr=subprocess.DEVNULL)
+try:
+    wait_until_serving()
+    call("account/sign_in", email=settings["ADMIN_EMAIL"], password=settings["ADMIN_PASSWORD"])
+    fill_the_office()
+    check_the_lists()
+finally:
+    server.terminate()
+    server.wait()
