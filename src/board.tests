@@ -32,6 +32,7 @@ test "the list ranks the unbooked, and follows what colleagues do" {
     expect tab.texts(css(".last-useful")) == ["Sat, Feb 27", "Wed, Mar 3", "Mon, Mar 8"]
     expect tab.is_visible("2 days ago") and tab.is_visible("1 out of fuel by tonight")
     expect totals(tab) == ["3", "1", "5"] and tab.is_visible("3 more held for emergencies")
+    expect tab.texts(css("nav .badge")) == ["3"]
 
     tab.type("Find a name or phone", "ames")
     wait(1s)
@@ -101,5 +102,19 @@ test "both lists share the slots by urgency, and someone who can't come sooner p
         and phone.has_text(css(".last-call"), "ann, ")
       expect list.texts(css(".when")) == ["Mon, Mar 1 at {for_ames} AM"]
     }
+  })
+}
+
+test "a call still shows after a note, but not once the booking has changed" {
+  play(() => {
+    sue = supervisor()
+    open_slots(sue, mornings(4, 5))
+    ames = open_case(sue, "Ames", 3)
+    sue.send(booking(sue, ames, 5, 9))
+    sue.send(Server.history.add_call(ames, :declined))
+    sue.send(Server.history.add_note(ames, "Works until Thursday."))
+    expect sue.send(Server.board.get()).to_phone[0].last_call?.outcome == :declined
+    sue.send(booking(sue, ames, 4, 9))
+    expect sue.send(Server.board.get()).to_phone[0].last_call is none
   })
 }

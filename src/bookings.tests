@@ -188,3 +188,15 @@ test "both roles see an emergency suggestion, and only the supervisor can book i
     expect ann.is_visible("They aren't booked yet.") and ann.is_visible("Ask the supervisor")
   })
 }
+
+test "the picker locks held times for a worker, and warns of one that's too late" with test_tabs {
+  play(() => {
+    sue = supervisor()
+    open_slots(sue, slots.Hours { ..mornings(2, 2, held: 2), desks: 2 })
+    tab = worker("ann").open_tab("/cases/{open_case(sue, "Ames", 2)}")
+    tab.click("Choose another time")
+    expect tab.texts(css(".picker-day button:not([disabled])")) == ["9:00 AM", "10:00 AM"]
+    tab.click("10:00 AM")
+    expect tab.is_visible("Desk 1, for 60 minutes. It's after their last useful date, Mon, Mar 1.")
+  })
+}

@@ -66,6 +66,17 @@ test "cold brings the last useful date forward, and a thaw doesn't give back wha
   })
 }
 
+test "a longer delivery time brings the last useful date forward" {
+  play(() => {
+    sue = supervisor()
+    (ames, settings) = (open_case(sue, "Ames", 10), sue.send(Server.office.settings()))
+    slower = office.Settings { ..settings, delivery_days: 5 }
+    _ = sue.send(Server.office.change_settings(Edit.of(settings, slower)))
+    expect sue.send(Server.cases.get(ames)).outlook
+      == Outlook { runs_out: march(11), last_useful: march(6) }
+  })
+}
+
 // ## Through the page
 
 test "a case's screen shows its dates, and draws them on the next two weeks" with test_tabs {
@@ -113,6 +124,7 @@ test "intake shows the dates before saving, and saves once whatever the network 
     tab = ann.open_tab("/")
     tab.click("New case")
     tab.type("Name", "Ames")
+    tab.click("Someone here is elderly, very young or ill")
     tab.click("⅛")
     tab.type("Daily use (gal)", "5")
     expect tab.value("Fuel left (gal)") == "34.37"
@@ -122,6 +134,7 @@ test "intake shows the dates before saving, and saves once whatever the network 
     tab.click("Open the case")
     wait(20s)
     expect tab.address() == "/cases/1" and refusal(ann, Server.cases.get(2)) is not none
+    expect tab.is_visible("At risk")
   })
 }
 

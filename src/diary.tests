@@ -1,7 +1,8 @@
 import test_tabs { BrowserTab, css }
 import server/scenarios { wait }
+import ./bookings
 import ./account { supervisor, worker }
-import ./helpers { booking, mornings, open_case, open_slots }
+import ./helpers { booking, closing_of, mornings, open_case, open_slots, seen_booking }
 import ./main { play }
 
 with scenarios, test_tabs
@@ -70,5 +71,33 @@ test "the supervisor opens a morning, releases, holds and removes slots, and cle
     tab.click("Remove the day's free slots")
     tab.click(css("dialog .danger"))
     expect statuses(tab) == ["Booked", "In time"]
+  })
+}
+
+test "a slot that isn't over goes back in the book if it's canceled, or its household came early" {
+  play(() => {
+    sue = supervisor()
+    open_slots(sue, mornings(1, 1))
+    for hour in 9..=11 {
+      sue.send(booking(sue, open_case(sue, "Caller {hour}", 5), 1, hour))
+    }
+
+    wait(6h + 10m)
+    for number in [1, 2] {
+      sue.send(Server.bookings.cancel(number, seen_booking(sue, number)))
+    }
+
+    sue.send(closing_of(sue, 3, :interviewed))
+    expect statuses(sue.open_tab("/book")) == ["Missed", "Open", "Open"]
+  })
+}
+
+test "a day's bar is in proportion to its booked, open and held slots" {
+  play(() => {
+    sue = supervisor()
+    open_slots(sue, slots.Hours { ..mornings(1, 1, held: 2), desks: 2 })
+    sue.send(booking(sue, open_case(sue, "Ames", 5), 1, 9))
+    widths = sue.open_tab("/book").bounding_boxes(css(".load i")).map(part => part.width)
+    expect widths.map(width => (width / widths[0]).round()) == [1.0, 3.0, 2.0]
   })
 }
