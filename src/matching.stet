@@ -37,7 +37,7 @@ pub fn assign(needs: [Need], days: [Date], today: Date) -> List<Size?> {
   // urgent.
   claim every i in 0..needs.size {
     is_in_time(result[i], needs[i], days) or every slot in 0..days.size {
-      if needs[i].is_met_by(days[slot]) {
+      if would_do(days[slot], needs[i]) {
         any j in 0..i { result[j] == slot }
       }
     }
@@ -60,7 +60,7 @@ pub fn assign(needs: [Need], days: [Date], today: Date) -> List<Size?> {
 
     invariant every i in 0..done {
       is_in_time(chosen[i], needs[i], days) or every slot in 0..days.size {
-        if needs[i].is_met_by(days[slot]) {
+        if would_do(days[slot], needs[i]) {
           any j in 0..i { chosen[j] == slot }
         }
       }
@@ -80,7 +80,7 @@ fn choose(need: Need, days: [Date], taken: Set<Size>, today: Date) -> Size? {
   }
 
   claim is_in_time(result, need, days) or every slot in 0..days.size {
-    if need.is_met_by(days[slot]) { taken.has(slot) }
+    if would_do(days[slot], need) { taken.has(slot) }
   }
 
   if need.can_wait(today) {
@@ -103,6 +103,13 @@ fn first_free(days: [Date], taken: Set<Size>, suits: fn(Date) -> Bool) -> Size? 
   }
 
   none
+}
+
+// ## Proofs
+
+// This is kept apart from `is_met_by`, so that a slip there can't change the claims too.
+spec fn would_do(day: Date, need: Need) -> Bool {
+  day <= need.last_useful and (need.before is not some(limit) or day < limit)
 }
 
 spec fn is_in_time(choice: Size?, need: Need, days: [Date]) -> Bool {
