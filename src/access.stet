@@ -5,8 +5,8 @@ import calls
 import time { Date }
 import server/backend { Tx, User }
 import server/private_rows { Private }
-import ../share/outcomes { Outcome }
 import ../share/household { Household }
+import ../share/outcomes { Outcome }
 import ../share/roles
 import ./state { Case, Event, Slot, State }
 

@@ -2,11 +2,11 @@ import server/access_test { Customer }
 import server/scenarios { anonymous }
 import server/two_worlds
 import ../share/household { Household }
-import ./helpers { booking, fuel_for, mornings }
 import ./account { supervisor, worker }
+import ./cases
+import ./helpers { booking, fuel_for, mornings }
 import ./main { play }
 import ./people { invited }
-import ./cases
 import ./slots
 
 // This finds each export by itself. Workers share the office's cases, so what it tests is that

@@ -1,10 +1,10 @@
 import test_tabs { BrowserTab, css }
 import server/scenarios { wait }
+import ./account { supervisor, worker }
+import ./helpers { booking, mornings, open_case, open_slots }
+import ./main { play }
 import ./outlook { march }
 import ./weather
-import ./helpers { booking, mornings, open_case, open_slots }
-import ./account { supervisor, worker }
-import ./main { play }
 
 with scenarios, test_tabs
 

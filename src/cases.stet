@@ -3,12 +3,12 @@ import calls { Edit, Seen }
 import time { Date }
 import unicode
 import server/backend { Now, Tx, User }
-import ./outlook { Outlook }
 import ../share/fuel { Reading }
 import ../share/household { Household, Phone, is_same_phone }
 import ./access
 import ./history
 import ./office { Conditions }
+import ./outlook { Outlook }
 import ./state { Case, State }
 import ./summary { Summary }
 

@@ -1,7 +1,7 @@
 import test_tabs { BrowserTab, css }
 import server/scenarios { wait }
-import ./bookings
 import ./account { supervisor, worker }
+import ./bookings
 import ./helpers { booking, closing_of, mornings, open_case, open_slots, seen_booking }
 import ./main { play }
 

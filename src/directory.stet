@@ -6,8 +6,8 @@ import extra/text_order
 import server/backend { Now, User }
 import ../share/household { Household, digits }
 import ./access
-import ./office { Conditions }
 import ./board
+import ./office { Conditions }
 import ./state { State }
 
 pub type Standing = waiting | booked | closed

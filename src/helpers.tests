@@ -2,14 +2,14 @@
 import calls { ExportCall, Seen }
 import time { TimeOfDay }
 import server/scenarios { TestClient }
-import ../share/outcomes { Outcome }
-import ./closing
-import ./bookings
-import ./slots { Hours, ShownSlot }
 import ../share/fuel { Quantity, Reading }
 import ../share/household { Household }
+import ../share/outcomes { Outcome }
+import ./bookings
 import ./cases
+import ./closing
 import ./outlook { march }
+import ./slots { Hours, ShownSlot }
 
 // In the usual weather, this runs out on March `days + 1`, and its last useful date is March
 // `days - 1`.

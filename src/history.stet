@@ -1,8 +1,8 @@
 // Each case's record of who did what.
 import zone { LocalTime }
 import server/backend { Tx, User }
-import ../share/outcomes { CallResult }
 import ../share/household { Note }
+import ../share/outcomes { CallResult }
 import ./access
 import ./account
 import ./office

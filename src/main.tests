@@ -1,13 +1,13 @@
 // Scenes run the real main on a simulated network, disk and clock.
 import server/scenarios { TestClient, kill, start, wait }
+import ./account { supervisor, worker }
 import ./board
 import ./bookings
 import ./closing
 import ./diary
-import ./weather
-import ./outlook { march }
 import ./helpers { closing_of, mornings, open_case, open_slots, seen_booking, seen_revision }
-import ./account { supervisor, worker }
+import ./outlook { march }
+import ./weather
 
 // Starts the server and runs a scene.
 pub fn play(scene: fn()) {

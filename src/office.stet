@@ -4,9 +4,9 @@ import time { Date }
 import tzdata
 import zone { LocalTime }
 import server/backend { Now, Staff, User }
+import ../share/forecast { DeliveryDays }
 import ../share/fuel { Reading }
 import ./outlook { Outlook, Weather }
-import ../share/forecast { DeliveryDays }
 import ./state { State }
 
 pub data Settings { delivery_days: DeliveryDays, time_zone: Text }

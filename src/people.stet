@@ -7,11 +7,11 @@ import fields
 import server/backend { After, Staff, Tx }
 import server/members
 import server/password_reset
+import ../share/roles
+import ../share/roles { Role }
 import ./account
 import ./account { UserName }
 import ./account_mail
-import ../share/roles
-import ../share/roles { Role }
 import ./state { database, State }
 
 // The first supervisor comes from the settings, so that a stranger can't take over a new server. If

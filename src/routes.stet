@@ -1,21 +1,21 @@
 // The server's routes.
 import server/backend
 import server/http
-import ./directory
-import ./diary
-import ./closing
-import ./bookings
-import ./slots
-import ./cases
-import ./history
-import ./weather
-import ./office
 import ./account
 import ./account_mail
 import ./board
+import ./bookings
+import ./cases
+import ./closing
+import ./diary
+import ./directory
+import ./history
+import ./office
 import ./people
 import ./reset
+import ./slots
 import ./state { database }
+import ./weather
 
 // To keep one user from filling the server, add `calls_per_tenant` (`stet doc OVERLOAD`).
 pub fn config() -> http.Config {

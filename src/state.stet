@@ -5,13 +5,13 @@ import server/members
 import server/private_rows { Private }
 import server/saved_state
 import server/store
-import ../share/outcomes { CallResult, Outcome }
-import ../share/slot_time { SlotTime }
-import ../share/household { Household }
-import ./rules
 import ../share/forecast { DeliveryDays, ExtraBurn }
 import ../share/fuel { Reading }
+import ../share/household { Household }
+import ../share/outcomes { CallResult, Outcome }
 import ../share/roles { Role }
+import ../share/slot_time { SlotTime }
+import ./rules
 
 // A form shows the message that follows each `where`.
 pub type UserName = Text

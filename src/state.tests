@@ -1,8 +1,8 @@
 // These tests break each rule in `State.rules` on purpose. The mutations never do, so nothing else
 // would notice if a rule were weakened or removed.
 import time { Date }
-import ./helpers { o_clock }
 import ./access
+import ./helpers { o_clock }
 
 const today = Date { year: 2027, month: 3, day: 1 }
 const yesterday = Date { year: 2027, month: 2, day: 28 }

@@ -1,12 +1,12 @@
 // A case as the screens show it, with the dates that are worked out from today's forecast.
 import server/backend { User }
-import ../share/outcomes { Outcome }
-import ./slots { ShownSlot }
 import ../share/fuel { Reading }
 import ../share/household { Household }
+import ../share/outcomes { Outcome }
 import ./access
 import ./office { Conditions }
 import ./outlook { Outlook }
+import ./slots { ShownSlot }
 import ./state { Case, State }
 
 pub data Summary {

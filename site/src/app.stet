@@ -2,19 +2,19 @@
 // import that file here.
 import calls { CallError }
 import site
-import ./directory_screen
-import ./diary_screen
-import ./phone_screen
-import ./intake_screen
-import ./case_screen
-import ./weather_screen
-import ./layout { Entrance, Layout }
 import ./account_screen
-import ./waiting_screen
+import ./case_screen
+import ./diary_screen
+import ./directory_screen
+import ./intake_screen
+import ./layout { Entrance, Layout }
 import ./people_screen
+import ./phone_screen
 import ./reset_screens
 import ./settings_screen
 import ./sign_in { SignInForm }
+import ./waiting_screen
+import ./weather_screen
 
 // Office computers are shared, so nothing that's unsent outlasts a sign-out.
 const config = site.Config { erase_unsent_at_sign_out: true }

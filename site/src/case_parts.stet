@@ -1,9 +1,9 @@
 // The pieces of a case that several screens show.
 import icons { Icon }
 import time { Date }
-import ../../src/summary { Summary }
 import ../../share/dates
 import ../../share/household { Household, digits }
+import ../../src/summary { Summary }
 
 pub view PhoneLink(phone: Str) {
   if phone.is_blank() {

@@ -1,17 +1,17 @@
 // Everything about one case.
 import icons { Icon }
-import ./case_closing { CloseOrReopen }
+import ../../share/dates
 import ../../src/account
 import ../../src/board
-import ./interview_card { InterviewCard }
-import ./reading_forms { ReadingDialog }
-import ../../share/dates
 import ../../src/cases
 import ../../src/history
 import ../../src/office
+import ./case_closing { CloseOrReopen }
 import ./case_forms { HouseholdDialog }
 import ./case_parts { AtRiskBadge, PhoneLink }
+import ./interview_card { InterviewCard }
 import ./layout { Shell }
+import ./reading_forms { ReadingDialog }
 import ./runway { Runway }
 
 type Editor = household | reading

@@ -3,12 +3,12 @@ import icons { Icon }
 import router
 import time { Date }
 import widgets/tabs
-import ../../src/account
-import ./slot_controls { ClearDayButton, OpenSlotsDialog }
 import ../../share/dates
+import ../../src/account
 import ../../src/diary { DayTotals, DiaryPage }
 import ./diary_table { DiaryTable }
 import ./layout { Shell }
+import ./slot_controls { ClearDayButton, OpenSlotsDialog }
 
 view DiaryScreen(day: Date? = none) at "/book" in Shell {
   live page = await Server.diary.page(day)

@@ -1,7 +1,6 @@
 // One day's slots, with what can be done to each.
 import calls
 import extra/data_table
-import ./slot_controls { FreeSlotButtons }
 import ../../share/dates
 import ../../src/bookings
 import ../../src/closing
@@ -9,6 +8,7 @@ import ../../src/diary { DiaryPage, Line }
 import ../../src/summary { Summary }
 import ./booking { EmergencyBadge, Timeliness }
 import ./case_parts { HouseholdCell }
+import ./slot_controls { FreeSlotButtons }
 
 pub view DiaryTable(page: DiaryPage, is_supervisor: Bool) {
   live columns = [

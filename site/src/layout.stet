@@ -5,8 +5,8 @@ import router
 import widgets/dialog
 import widgets/toasts
 import widgets/tooltips
-import ../../src/board
 import ../../src/account
+import ../../src/board
 import ./sign_in { SignInAgain }
 
 // Goes around every screen.

@@ -1,12 +1,12 @@
 // The first screen ranks the households that have no interview yet.
 import icons { Icon }
 import extra/data_table
-import ../../src/account
-import ./booking { Suggestions }
 import ../../share/dates
 import ../../share/fuel { quantity_text }
+import ../../src/account
 import ../../src/board { Board }
 import ../../src/summary { Summary }
+import ./booking { Suggestions }
 import ./case_parts { HouseholdCell, LastUsefulCell }
 import ./layout { Shell }
 

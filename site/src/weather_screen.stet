@@ -2,9 +2,9 @@
 import icons { Icon }
 import time { Date }
 import widgets/toasts
-import ../../src/board
 import ../../share/dates
 import ../../src/account
+import ../../src/board
 import ../../src/weather
 import ./layout { Field, Shell }
 
