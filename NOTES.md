@@ -26,7 +26,7 @@ Nobody can join by themselves. A supervisor invites each person, in one of two r
 5. A household that's interviewed by its last useful date has fuel until the day of its delivery.
 6. Nobody is ranked behind a household whose fuel will last longer.
 7. A household has at most one booking, and a closed case has none.
-8. A slot that a household has been given is never removed or moved to another time.
+8. While a household has a slot, it's never removed or moved to another time.
 9. No two slots at one desk overlap, and nobody is booked into a slot that's over.
 10. The weather of a day that has passed never changes, so fuel that was burned stays burned.
 11. A case is never deleted, and its history is never rewritten.
@@ -48,3 +48,5 @@ Nobody can join by themselves. A supervisor invites each person, in one of two r
 - The phone list has each household that's booked for after its last useful date, unless it's coming today. It shares the suggestions with the waiting list, by the same ranking.
 - A household that can't come sooner stays on the phone list, but gets no suggestion until it's phoned again or its case changes.
 - Closing a case frees its slot, unless that's over or the interview took place in it. A reopened case keeps its number, and so its place in a tie.
+- Closing or reopening a case is refused if anything was added to its history since the worker saw it. They can then try again.
+- What's typed isn't kept on the device, so a reload loses a form that hasn't been saved.
