@@ -30,6 +30,7 @@ Nobody can join by themselves. A supervisor invites each person, in one of two r
 9. No two slots at one desk overlap, and nobody is booked into a slot that's over.
 10. The weather of a day that has passed never changes, so fuel that was burned stays burned.
 11. A case is never deleted, and its history is never rewritten.
+12. Every change to a case, its household or its slot adds to that case's history.
 
 ## Other rules
 - Dates and times are the office's. A new office is in America/New_York, and allows 2 calendar days for delivery.

@@ -57,7 +57,39 @@ pub fn slots_are_apart(before: State, after: State) -> Bool {
 
 pub fn records_are_kept(before: State, after: State) -> Bool {
   after.cases.all_changes(before.cases, (_, _, case) => case is not none)
+    and after.households.all_changes(before.households, (_, _, household) => household is not none)
     and after.history.all_old_rows(before.history, _ => false)
+}
+
+// Closing a case relies on this and the next to notice a screen that's out of date.
+pub fn case_changes_are_recorded(before: State, after: State) -> Bool {
+  after.cases.all_changes(before.cases, (number, _, _) => history_grew(before, after, number))
+    and after.households.all_changes(
+      before.households,
+      (number, _, _) => history_grew(before, after, number),
+    )
+}
+
+pub fn slot_changes_are_recorded(before: State, after: State) -> Bool {
+  for_who_had_it = after.slots.all_old_rows(before.slots, was => {
+    number = was.given_to() else return true
+    history_grew(before, after, number)
+  })
+
+  for_who_gets_it = after.slots.all_new_values(
+    before.slots,
+    slot => slot.given_to(),
+    given_to => {
+      number = given_to else return true
+      history_grew(before, after, number)
+    },
+  )
+
+  for_who_had_it and for_who_gets_it
+}
+
+fn history_grew(before: State, after: State, number: Int) -> Bool {
+  after.history.count_under(number) > before.history.count_under(number)
 }
 
 // This can be broken from either side, by booking a slot or by closing a case.

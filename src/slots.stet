@@ -31,6 +31,8 @@ export mutation open(_: Staff, edit db: State, edit tx: Tx, hours: Hours) -> Ope
   clock = office.clock(db, tx.now)
   var opened = Opened {}
   for day in hours.days(clock.date) {
+    invariant only_free_slots_differ(old db, db)
+
     wanted = hours.times_on(day)
     times = wanted.filter(at => not at.is_over(clock) and db.count_overlapping(at) == 0)
     opened.count += times.size
@@ -43,6 +45,8 @@ export mutation open(_: Staff, edit db: State, edit tx: Tx, hours: Hours) -> Ope
 
     // The day's last slots are the held ones, so that someone who calls that morning can get there.
     for position, at in times {
+      invariant only_free_slots_differ(old db, db)
+
       db.slots.insert(tx.new_id(), Slot {
         at,
         is_held: position >= times.size - hours.held_each_day,
@@ -91,8 +95,24 @@ export mutation set_held(staff: Staff, edit db: State, now: Now, id: Text, is_he
 // If any of them has been booked meanwhile, none is removed.
 export mutation remove(staff: Staff, edit db: State, now: Now, ids: List<Text>) {
   clock = office.clock(db, now)
-  for id in ids { _ = free_slot(db, User.of_staff(staff), clock, id) }
-  for id in ids { db.slots.remove(id) }
+  for done, id in ids {
+    invariant every i in 0..done { db.slots.row(ids[i])?.given_to() is none }
+
+    _ = free_slot(db, User.of_staff(staff), clock, id)
+  }
+
+  for id in ids {
+    invariant only_free_slots_differ(old db, db)
+
+    db.slots.remove(id)
+  }
+}
+
+spec fn only_free_slots_differ(before: State, after: State) -> Bool {
+  every id: Text {
+    identical(after.slots.row(id), before.slots.row(id))
+      or (before.slots.row(id)?.given_to() is none and after.slots.row(id)?.given_to() is none)
+  }
 }
 
 // ## Finding slots

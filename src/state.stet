@@ -131,6 +131,18 @@ pub State is saved_state.Stored {
     )
     proved require kept_records
 
+    kept_case_history = tx.keeps_rule(
+      "a change to a case or its household adds to its history",
+      rules.case_changes_are_recorded(before, after),
+    )
+    proved require kept_case_history
+
+    kept_slot_history = tx.keeps_rule(
+      "a change to a household's slot adds to its history",
+      rules.slot_changes_are_recorded(before, after),
+    )
+    proved require kept_slot_history
+
     kept_in_time = tx.keeps_rule(
       "nobody is booked into a slot that's over",
       rules.no_past_slot_booked(before, after, tx.now),

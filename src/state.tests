@@ -16,10 +16,15 @@ fn slot_at(hour: Int) -> Slot {
   Slot { at: SlotTime { day: today, start: o_clock(hour), minutes: 60, desk: 1 } }
 }
 
+fn add_case(edit current: State, number: Int) {
+  current.cases.insert(number, open_case)
+  current.households.insert(number, access.seal(Household { name: "Ames" }))
+}
+
 // Case 1 is waiting, case 2 is booked, and case 3 is booked in an emergency slot.
 fn sample_state() -> State {
   var sample = State {}
-  for number in 1..=3 { sample.cases.insert(number, open_case) }
+  for number in 1..=3 { add_case(edit sample, number) }
   sample.history.insert((1, "a"), note("Has a dog."))
   sample.slots.insert("over", slot_at(11))
   sample.slots.insert("free", slot_at(12))
@@ -37,85 +42,121 @@ fn set_held(edit current: State, id: Str, is_held: Bool) {
   expect current.slots.update(id, slot => { slot.is_held = is_held })
 }
 
-// Returns whether the rules let `user_id` make this edit to the sample, at noon.
-fn is_allowed(user_id: Str, role: Int = 0, make_edit: fn(edit State)) -> Bool {
+// Returns the name of the rule that stops `user_id` from making this edit to the sample, at noon.
+// The change also adds to the history of every case but `unrecorded`.
+fn broken_rule(user_id: Str, make_edit: fn(edit State), unrecorded: Int? = none) -> Text? {
+  role = if user_id == "sue" { Role.supervisor } else { Role.worker }
   before = sample_state()
-  var after = copy before, tx = saved_state.fake_tx(user_id, today.start_of_day() + 17h, role)
+  var after = copy before
+  var tx = saved_state.fake_tx(user_id, today.start_of_day() + 17h, role.rank())
   make_edit(edit after)
+  for number in 1..=9 {
+    if unrecorded != number { after.history.insert((number, "z"), note("Changed.")) }
+  }
+
   saved_state.run_rules(before, after, edit tx)
-  tx.broken_rule is none  // It's an Error, whose text() is the rule's message, or else its name.
+  tx.broken_rule.map(rule => "{rule.text()}")
+}
+
+fn is_allowed(make_edit: fn(edit State)) -> Bool { broken_rule("ann", make_edit) is none }
+
+// These name the rule, since an edit that another rule refused would say nothing about this one.
+fn is_refused_to_all(rule: Str, make_edit: fn(edit State)) -> Bool {
+  broken_rule("sue", make_edit) == rule and broken_rule("ann", make_edit) is not none
+}
+
+fn needs_supervisor(rule: Str, make_edit: fn(edit State)) -> Bool {
+  broken_rule("sue", make_edit) is none and broken_rule("ann", make_edit) == rule
+}
+
+fn needs_history(rule: Str, number: Int, make_edit: fn(edit State)) -> Bool {
+  is_allowed(make_edit) and broken_rule("sue", make_edit, unrecorded: number) == rule
 }
 
 test "only a supervisor can set someone else's name" {
-  expect is_allowed("ann", current => current.names.put("ann", "Ann"))
-  expect not is_allowed("bo", current => current.names.put("ann", "Ann"))
-  expect is_allowed("bo", Role.supervisor.rank(), current => current.names.put("ann", "Ann"))
+  rule = "only a supervisor can set someone else's name"
+  expect is_allowed(current => current.names.put("ann", "Ann"))
+  expect needs_supervisor(rule, current => current.names.put("bo", "Bo"))
 }
 
-test "a case is never deleted" {
-  expect is_allowed("ann", current => current.cases.put(4, open_case))
-  expect not is_allowed("ann", current => current.cases.remove(1))
+test "a case is never deleted, and its history is never rewritten" {
+  rule = "a case is never deleted, and its history is never rewritten"
+  expect is_allowed(current => add_case(edit current, 4))
+  expect is_refused_to_all(rule, current => current.cases.remove(1))
+  expect is_refused_to_all(rule, current => current.households.remove(1))
+
+  expect is_allowed(current => current.history.put((1, "b"), note("Has a cat.")))
+  expect is_refused_to_all(rule, current => current.history.put((1, "a"), note("Has a cat.")))
+  expect is_refused_to_all(rule, current => current.history.remove((1, "a")))
 }
 
-fn is_refused_to_all(make_edit: fn(edit State)) -> Bool {
-  not is_allowed("sue", Role.supervisor.rank(), make_edit) and not is_allowed("ann", make_edit)
+test "a change to a case or its household adds to its history" {
+  rule = "a change to a case or its household adds to its history"
+  (closed, renamed) = (Case { ..open_case, outcome: :withdrew }, Household { name: "Bell" })
+  expect needs_history(rule, 4, current => add_case(edit current, 4))
+  expect needs_history(rule, 1, current => current.cases.put(1, closed))
+  expect needs_history(rule, 1, current => current.households.put(1, access.seal(renamed)))
 }
 
-fn needs_supervisor(make_edit: fn(edit State)) -> Bool {
-  is_allowed("sue", Role.supervisor.rank(), make_edit) and not is_allowed("ann", make_edit)
+test "a change to a household's slot adds to its history" {
+  rule = "a change to a household's slot adds to its history"
+  expect needs_history(rule, 1, current => set_use(edit current, "free", :booked(1)))
+  expect needs_history(rule, 2, current => set_use(edit current, "booked", :free))
 }
 
 test "only a supervisor changes the settings" {
-  expect needs_supervisor(current => { current.delivery_days = 5 })
+  rule = "only a supervisor changes the settings"
+  expect needs_supervisor(rule, current => { current.delivery_days = 5 })
+  expect needs_supervisor(rule, current => { current.time_zone = "UTC" })
 }
 
 test "only a supervisor sets the weather, and not for a day that has passed" {
-  expect needs_supervisor(current => current.weather.put(today, 20))
-  expect is_refused_to_all(current => current.weather.put(yesterday, 20))
-}
-
-test "a case's history is never rewritten" {
-  expect is_allowed("ann", current => current.history.put((1, "b"), note("Has a cat.")))
-  expect is_refused_to_all(current => current.history.put((1, "a"), note("Has a cat.")))
-  expect is_refused_to_all(current => current.history.remove((1, "a")))
+  expect needs_supervisor(
+    "only a supervisor sets the weather",
+    current => current.weather.put(today, 20),
+  )
+  rule = "the weather of a day that has passed never changes"
+  expect is_refused_to_all(rule, current => current.weather.put(yesterday, 20))
 }
 
 test "only a supervisor opens, holds, releases or removes a slot" {
-  expect needs_supervisor(current => current.slots.put("new", slot_at(16)))
-  expect needs_supervisor(current => set_held(edit current, "free", true))
-  expect needs_supervisor(current => set_held(edit current, "held", false))
-  expect needs_supervisor(current => set_held(edit current, "emergency", false))
-  expect needs_supervisor(current => current.slots.remove("held"))
+  rule = "only a supervisor opens, holds, releases or removes a slot"
+  expect needs_supervisor(rule, current => current.slots.put("new", slot_at(16)))
+  expect needs_supervisor(rule, current => set_held(edit current, "free", true))
+  expect needs_supervisor(rule, current => set_held(edit current, "held", false))
+  expect needs_supervisor(rule, current => set_held(edit current, "emergency", false))
+  expect needs_supervisor(rule, current => current.slots.remove("held"))
 }
 
 test "only a supervisor gives away an emergency slot" {
-  expect needs_supervisor(current => set_use(edit current, "held", :booked(1)))
-  expect is_allowed("ann", current => set_use(edit current, "emergency", :free))
+  rule = "only a supervisor gives away an emergency slot"
+  expect needs_supervisor(rule, current => set_use(edit current, "held", :booked(1)))
+  expect is_allowed(current => set_use(edit current, "emergency", :free))
 }
 
 test "a household's slot is never given to another, moved or removed" {
-  expect is_allowed("ann", current => set_use(edit current, "booked", :free))
-  expect is_refused_to_all(current => set_use(edit current, "booked", :booked(1)))
-  expect is_refused_to_all(current => current.slots.put("booked", Slot {
-    ..slot_at(16),
-    use: :booked(2),
-  }))
-
-  expect is_refused_to_all(current => current.slots.remove("booked"))
+  rule = "a household's slot is never given to another, moved or removed"
+  moved = Slot { ..slot_at(16), use: :booked(2) }
+  expect is_allowed(current => set_use(edit current, "booked", :free))
+  expect is_refused_to_all(rule, current => set_use(edit current, "booked", :booked(1)))
+  expect is_refused_to_all(rule, current => current.slots.put("booked", moved))
+  expect is_refused_to_all(rule, current => current.slots.remove("booked"))
 }
 
 test "nobody is booked into a slot that's over" {
-  expect is_allowed("ann", current => set_use(edit current, "free", :booked(1)))
-  expect is_refused_to_all(current => set_use(edit current, "over", :booked(1)))
+  rule = "nobody is booked into a slot that's over"
+  expect is_allowed(current => set_use(edit current, "free", :booked(1)))
+  expect is_refused_to_all(rule, current => set_use(edit current, "over", :booked(1)))
 }
 
 test "no two slots at one desk overlap" {
-  expect is_refused_to_all(current => current.slots.put("new", slot_at(12)))
+  rule = "no two slots at one desk overlap"
+  expect is_refused_to_all(rule, current => current.slots.put("new", slot_at(12)))
 }
 
 test "a closed case has no booking" {
-  closed = Case { ..open_case, outcome: :withdrew }
-  expect is_allowed("ann", current => current.cases.put(1, closed))
-  expect is_refused_to_all(current => current.cases.put(2, closed))
-  expect is_refused_to_all(current => set_use(edit current, "free", :booked(9)))
+  (rule, closed) = ("only an open case is booked", Case { ..open_case, outcome: :withdrew })
+  expect is_allowed(current => current.cases.put(1, closed))
+  expect is_refused_to_all(rule, current => current.cases.put(2, closed))
+  expect is_refused_to_all(rule, current => set_use(edit current, "free", :booked(9)))
 }
