@@ -31,6 +31,8 @@ Nobody can join by themselves. A supervisor invites each person, in one of two r
 10. The weather of a day that has passed never changes, so fuel that was burned stays burned.
 11. A case is never deleted, and its history is never rewritten.
 12. Every change to a case, its household or its slot adds to that case's history.
+13. Booking one household never ends another's booking.
+14. Only a booked interview that has begun is marked as attended or missed, and it then stays so. A slot that's over is never set free.
 
 ## Other rules
 - Dates and times are the office's. A new office is in America/New_York, and allows 2 calendar days for delivery.

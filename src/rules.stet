@@ -39,6 +39,41 @@ pub fn no_slot_taken_away(before: State, after: State) -> Bool {
   })
 }
 
+// Moving a household frees its own slot, so the only one that may be booked is the one that lost
+// it.
+pub fn nobody_is_bumped(before: State, after: State) -> Bool {
+  after.slots.all_changes(before.slots, (_, was, slot) => {
+    some(:booked(loser)) = was?.use else return true
+    slot?.use == was?.use
+      or after.slots.all_new_values(
+        before.slots,
+        other => other.use,
+        use => use is not :booked(winner) or winner == loser,
+      )
+  })
+}
+
+pub fn attendance_is_kept(before: State, after: State) -> Bool {
+  after.slots.all_old_rows(before.slots, was => was.use is :free | :booked(_))
+}
+
+pub fn attendance_follows_booking(before: State, after: State, now: Moment) -> Bool {
+  clock = office.clock(before, now)
+  after.slots.all_changes(before.slots, (_, was, slot) => match slot?.use {
+    some(:attended(number)) | some(:missed(number)) =>
+      was is some(booking) and booking.use == :booked(number) and booking.at.has_begun(clock)
+    else => true
+  })
+}
+
+pub fn no_past_slot_freed(before: State, after: State, now: Moment) -> Bool {
+  clock = office.clock(before, now)
+  after.slots.all_changes(before.slots, (_, was, slot) => {
+    earlier = was else return true
+    earlier.use is :free or slot?.use != :free or not earlier.at.is_over(clock)
+  })
+}
+
 pub fn no_past_slot_booked(before: State, after: State, now: Moment) -> Bool {
   clock = office.clock(before, now)
   after.slots.all_new_values(
@@ -99,8 +134,11 @@ pub fn only_open_cases_booked(before: State, after: State) -> Bool {
     slot => slot.use,
     use => if use is :booked(number) { is_open(after, number) } else { true },
   )
-  closed_are_unbooked = after.cases.all_changes(before.cases, (number, _, _) => {
-    is_open(after, number) or after.slots.find(it => it.booked_case, number) is none
+  closed_are_unbooked = after.cases.all_changes(before.cases, (number, was, _) => {
+    was_closed_already = was?.outcome is not none
+    was_closed_already
+      or is_open(after, number)
+      or after.slots.find(it => it.booked_case, number) is none
   })
 
   bookings_are_open and closed_are_unbooked

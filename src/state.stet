@@ -95,6 +95,30 @@ pub State is saved_state.Stored {
     )
     proved require kept_given_once
 
+    kept_unbumped = tx.keeps_rule(
+      "booking one household never ends another's booking",
+      rules.nobody_is_bumped(before, after),
+    )
+    proved require kept_unbumped
+
+    kept_attendance = tx.keeps_rule(
+      "an interview that was attended or missed stays in the book as it is",
+      rules.attendance_is_kept(before, after),
+    )
+    proved require kept_attendance
+
+    kept_begun = tx.keeps_rule(
+      "only a booked interview that has begun is attended or missed",
+      rules.attendance_follows_booking(before, after, tx.now),
+    )
+    proved require kept_begun
+
+    kept_past_bookings = tx.keeps_rule(
+      "a slot that's over is never set free",
+      rules.no_past_slot_freed(before, after, tx.now),
+    )
+    proved require kept_past_bookings
+
     kept_schedule = tx.keeps_rule(
       "only a supervisor opens, holds, releases or removes a slot",
       is_supervisor or rules.same_schedule(before, after),
@@ -157,6 +181,8 @@ pub State is saved_state.Stored {
 
   // This runs after every change too, and a new release tests it on the rows that it starts with.
   fn invariants(before: State, after: State, edit checks: saved_state.Checks) {
-    checks.guard_rule("only an open case is booked", rules.only_open_cases_booked(before, after))
+    kept =
+      checks.keeps_rule("only an open case is booked", rules.only_open_cases_booked(before, after))
+    proved require kept
   }
 }

@@ -21,11 +21,15 @@ fn add_case(edit current: State, number: Int) {
   current.households.insert(number, access.seal(Household { name: "Ames" }))
 }
 
-// Case 1 is waiting, case 2 is booked, and case 3 is booked in an emergency slot.
+// Case 1 is waiting, after two earlier interviews. Case 2 is booked, case 3 is booked in an
+// emergency slot, and case 4 in one that's over.
 fn sample_state() -> State {
   var sample = State {}
-  for number in 1..=3 { add_case(edit sample, number) }
+  for number in 1..=4 { add_case(edit sample, number) }
   sample.history.insert((1, "a"), note("Has a dog."))
+  sample.slots.insert("missed", Slot { ..slot_at(8), use: :missed(1) })
+  sample.slots.insert("attended", Slot { ..slot_at(9), use: :attended(1) })
+  sample.slots.insert("lapsed", Slot { ..slot_at(10), use: :booked(4) })
   sample.slots.insert("over", slot_at(11))
   sample.slots.insert("free", slot_at(12))
   sample.slots.insert("held", Slot { ..slot_at(13), is_held: true })
@@ -81,7 +85,7 @@ test "only a supervisor can set someone else's name" {
 
 test "a case is never deleted, and its history is never rewritten" {
   rule = "a case is never deleted, and its history is never rewritten"
-  expect is_allowed(current => add_case(edit current, 4))
+  expect is_allowed(current => add_case(edit current, 5))
   expect is_refused_to_all(rule, current => current.cases.remove(1))
   expect is_refused_to_all(rule, current => current.households.remove(1))
 
@@ -93,7 +97,7 @@ test "a case is never deleted, and its history is never rewritten" {
 test "a change to a case or its household adds to its history" {
   rule = "a change to a case or its household adds to its history"
   (closed, renamed) = (Case { ..open_case, outcome: :withdrew }, Household { name: "Bell" })
-  expect needs_history(rule, 4, current => add_case(edit current, 4))
+  expect needs_history(rule, 5, current => add_case(edit current, 5))
   expect needs_history(rule, 1, current => current.cases.put(1, closed))
   expect needs_history(rule, 1, current => current.households.put(1, access.seal(renamed)))
 }
@@ -141,6 +145,39 @@ test "a household's slot is never given to another, moved or removed" {
   expect is_refused_to_all(rule, current => set_use(edit current, "booked", :booked(1)))
   expect is_refused_to_all(rule, current => current.slots.put("booked", moved))
   expect is_refused_to_all(rule, current => current.slots.remove("booked"))
+}
+
+test "booking one household never ends another's booking" {
+  expect is_allowed(current => {
+    set_use(edit current, "booked", :free)
+    set_use(edit current, "free", :booked(2))
+  })
+
+  expect is_refused_to_all("booking one household never ends another's booking", current => {
+    set_use(edit current, "booked", :free)
+    set_use(edit current, "free", :booked(1))
+  })
+}
+
+test "an interview that was attended or missed stays in the book as it is" {
+  rule = "an interview that was attended or missed stays in the book as it is"
+  (id, use) = (each("attended", "missed"), each(SlotUse.free, SlotUse.booked(1)))
+  expect is_refused_to_all(rule, current => set_use(edit current, id, use))
+  expect is_refused_to_all(rule, current => set_use(edit current, "attended", :missed(1)))
+}
+
+test "only a booked interview that has begun is attended or missed" {
+  rule = "only a booked interview that has begun is attended or missed"
+  expect is_allowed(current => set_use(edit current, "lapsed", :attended(4)))
+  expect is_allowed(current => set_use(edit current, "lapsed", :missed(4)))
+  expect is_refused_to_all(rule, current => set_use(edit current, "booked", :attended(2)))
+  expect is_refused_to_all(rule, current => set_use(edit current, "booked", :missed(2)))
+  expect is_refused_to_all(rule, current => set_use(edit current, "over", :attended(1)))
+}
+
+test "a slot that's over is never set free" {
+  rule = "a slot that's over is never set free"
+  expect is_refused_to_all(rule, current => set_use(edit current, "lapsed", :free))
 }
 
 test "nobody is booked into a slot that's over" {
