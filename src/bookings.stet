@@ -3,6 +3,7 @@
 import calls { Seen }
 import zone { LocalTime }
 import server/backend { Now, Tx, User }
+import ../share/roles { Role }
 import ./access
 import ./history
 import ./office
@@ -23,6 +24,28 @@ export mutation book(
   seen: Seen<ShownSlot?>,
   slot_id: Text,
 ) {
+  spec is_available = (old db).slots.row(slot_id) is some(wanted)
+    and wanted.use is :free
+    and not wanted.at.is_over(office.clock(old db, old tx.now))
+    and (not wanted.is_held or old tx.role >= Role.supervisor.rank())
+  spec is_open = (old db).cases.row(number) is some(case) and case.outcome is none
+
+  // It's refused only if the slot can't be had, the case isn't open or the screen is out of date.
+  claim succeeds
+    == (is_available and is_open and seen.value == slots.booking_of(old db, user, number))
+
+  // The household then has that slot, and no other.
+  claim if succeeds {
+    every id: Text {
+      (db.slots.row(id)?.use == :booked(number)) == (id == slot_id)
+    }
+  }
+
+  claim leaves_others_alone(old db, db, number)
+  claim if succeeds {
+    db.history.count_in(:under(number)) > (old db).history.count_in(:under(number))
+  }
+
   clock = office.clock(db, tx.now)
   earlier = booking_as_seen(db, user, number, seen)
   slot = slots.free_slot(db, user, clock, slot_id)
@@ -43,6 +66,12 @@ export mutation cancel(
   number: Int,
   seen: Seen<ShownSlot?>,
 ) {
+  claim if succeeds {
+    every id: Text { db.slots.row(id)?.use != :booked(number) }
+  }
+
+  claim leaves_others_alone(old db, db, number)
+
   booking = booking_as_seen(db, user, number, seen) else fail calls.invalid(not_booked)
   give_up(edit db, number, booking, office.clock(db, tx.now))
   history.record(edit db, edit tx, number, "Canceled the interview on {booking.at.when()}.")
@@ -55,6 +84,8 @@ export mutation mark_missed(
   number: Int,
   seen: Seen<ShownSlot?>,
 ) {
+  claim leaves_others_alone(old db, db, number)
+
   booking = booking_as_seen(db, user, number, seen) else fail calls.invalid(not_booked)
   if not booking.at.has_begun(office.clock(db, tx.now)) {
     fail calls.invalid("That interview hasn't begun. If they aren't coming, cancel it.")
@@ -83,4 +114,15 @@ pub fn give_up(edit db: State, number: Int, booking: ShownSlot, clock: LocalTime
 
 pub fn set_use(edit db: State, slot_id: Str, use: SlotUse) {
   _ = db.slots.update(slot_id, slot => { slot.use = use })
+}
+
+// ## Proofs
+
+// No slot is taken from another household or given to one, and theirs are just as they were.
+pub spec fn leaves_others_alone(before: State, after: State, number: Int) -> Bool {
+  every id: Text {
+    identical(after.slots.row(id), before.slots.row(id))
+      or ((before.slots.row(id)?.given_to() else number) == number
+        and (after.slots.row(id)?.given_to() else number) == number)
+  }
 }

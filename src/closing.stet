@@ -19,6 +19,14 @@ export mutation close(
   revision: Seen<Int>,
   outcome: Outcome,
 ) {
+  // A case is only closed by someone who has seen all of its history.
+  claim if succeeds {
+    revision.value == (old db).history.count_in(:under(number))
+      and db.cases.row(number)?.outcome == outcome
+  }
+
+  claim bookings.leaves_others_alone(old db, db, number)
+
   case = access.open_case(db, user, number)
   check_revision(db, user, number, revision)
 

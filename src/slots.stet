@@ -7,7 +7,7 @@ import ../share/dates
 import ../share/slot_time { Desk, Minutes, SlotTime, minute_of_day }
 import ./access
 import ./office
-import ./state { Slot, State }
+import ./state { Slot, SlotUse, State }
 
 pub type HeldCount = Int where 0 <= it <= 99, "Enter a number from 0 to 99."
 
@@ -108,13 +108,6 @@ export mutation remove(staff: Staff, edit db: State, now: Now, ids: List<Text>) 
   }
 }
 
-spec fn only_free_slots_differ(before: State, after: State) -> Bool {
-  every id: Text {
-    identical(after.slots.row(id), before.slots.row(id))
-      or (before.slots.row(id)?.given_to() is none and after.slots.row(id)?.given_to() is none)
-  }
-}
-
 // ## Finding slots
 
 pub data ShownSlot { key id: Text, at: SlotTime, is_held: Bool }
@@ -124,6 +117,8 @@ pub fn ShownSlot.new(id: Str, slot: Slot) -> ShownSlot {
 }
 
 pub fn booking_of(db: State, user: User, number: Int) -> ShownSlot? {
+  claim is_booking_of(db, number, result)
+
   (id, slot) = try access.booked_slot(db, user, number)
   ShownSlot(id, slot)
 }
@@ -144,4 +139,24 @@ pub fn free_slot(db: State, user: User, clock: LocalTime, id: Str) -> Slot {
 
   if slot.at.is_over(clock) { fail calls.invalid("{slot.at.when()} has passed.") }
   slot
+}
+
+// ## Proofs
+
+spec fn only_free_slots_differ(before: State, after: State) -> Bool {
+  every id: Text {
+    identical(after.slots.row(id), before.slots.row(id))
+      or (before.slots.row(id)?.given_to() is none and after.slots.row(id)?.given_to() is none)
+  }
+}
+
+pub spec fn is_in_book(db: State, shown: ShownSlot, use: SlotUse) -> Bool {
+  db.slots.row(shown.id) == Slot { at: shown.at, is_held: shown.is_held, use }
+}
+
+// `booking` is the one slot in the book that's booked for this case, or none if there isn't one.
+pub spec fn is_booking_of(db: State, number: Int, booking: ShownSlot?) -> Bool {
+  (booking is not some(shown) or is_in_book(db, shown, :booked(number))) and every id: Text {
+    if db.slots.row(id)?.use == :booked(number) { booking?.id == id }
+  }
 }

@@ -181,8 +181,8 @@ pub State is saved_state.Stored {
 
   // This runs after every change too, and a new release tests it on the rows that it starts with.
   fn invariants(before: State, after: State, edit checks: saved_state.Checks) {
-    kept =
+    kept_open =
       checks.keeps_rule("only an open case is booked", rules.only_open_cases_booked(before, after))
-    proved require kept
+    proved require kept_open
   }
 }
