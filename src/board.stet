@@ -45,6 +45,8 @@ export query offer_for(user: User, db: State, now: Now, number: Int) -> Offer? {
 }
 
 fn Board.new(db: State, user: User, conditions: Conditions) -> Board {
+  proved require conditions.are_saved_in(db)
+
   today = conditions.clock.date
   lists = ranked_cases(db, user, conditions)
   waiting = rows(db, user, lists.waiting)
@@ -66,6 +68,8 @@ fn Board.new(db: State, user: User, conditions: Conditions) -> Board {
 }
 
 pub fn ranked_cases(db: State, user: User, conditions: Conditions) -> ranking.Lists {
+  proved require conditions.are_saved_in(db)
+
   // The two lists hold just the open cases that are saved, each of them once.
   claim is_permutation(
     (result.waiting + result.booked).map(case => case.number),

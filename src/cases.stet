@@ -9,6 +9,7 @@ import ./access
 import ./history
 import ./office { Conditions }
 import ./outlook { Outlook }
+import ./saved_dates
 import ./state { Case, State }
 import ./summary { Summary }
 
@@ -16,12 +17,19 @@ import ./summary { Summary }
 const max_reading_age_days = 60
 
 export query get(user: User, db: State, now: Now, number: Int) -> Summary {
+  claim succeeds == (db.cases.row(number) is not none)
+  claim if succeeds { result.number == number and result.is_true_to(db) }
+
   Summary(db, user, Conditions(db, now), number, access.case(db, user, number))
 }
 
 // Gives the dates for a reading that hasn't been saved yet.
 export query estimate(_user: User, db: State, now: Now, reading: Reading) -> Outlook {
-  Conditions(db, now).outlook(reading)
+  claim succeeds and saved_dates.are_right(db, reading, result)
+
+  conditions = Conditions(db, now)
+  proof saved_dates.are_worked_out(db, conditions, reading)
+  conditions.outlook(reading)
 }
 
 export query open_with_phone(user: User, db: State, now: Now, phone: Phone) -> List<Summary> {

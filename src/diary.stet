@@ -52,6 +52,8 @@ fn DayTotals.new(db: State, user: User, clock: LocalTime, date: Date) -> DayTota
 }
 
 fn Line.new(db: State, user: User, conditions: Conditions, id: Str, slot: Slot) -> Line {
+  proved require conditions.are_saved_in(db)
+
   Line {
     slot: ShownSlot(id, slot),
     status: status_of(slot, conditions.clock),

@@ -38,6 +38,8 @@ fn Listing.matches(self, word: Str) -> Bool {
 }
 
 fn all_listings(db: State, user: User, conditions: Conditions) -> List<Listing> {
+  proved require conditions.are_saved_in(db)
+
   lists = board.ranked_cases(db, user, conditions)
   var all = List<Listing>()
   for i, case in lists.waiting {

@@ -25,6 +25,8 @@ pub fn clock(db: State, now: Moment) -> LocalTime {
 pub data Conditions { clock: LocalTime, weather: Weather, delivery_days: DeliveryDays }
 
 pub fn Conditions.new(db: State, now: Moment) -> Conditions {
+  claim result.are_saved_in(db) and result.clock == clock(db, now)
+
   weather = Map.of(db.weather.all().to_list(), ((day, extra)) => (Int(day.day_number()), extra))
   Conditions { clock: clock(db, now), weather, delivery_days: db.delivery_days }
 }
@@ -68,3 +70,10 @@ export mutation change_settings(_: Staff, edit db: State, change: Edit<Settings>
 }
 
 export query time_zones(_: Staff, _db: State) -> List<Text> { tzdata.names() }
+
+// ## Proofs
+
+pub spec fn Conditions.are_saved_in(self, db: State) -> Bool {
+  @delivery_days == db.delivery_days
+    and every day: Date { @weather.get(day.day_number()) == db.weather.row(day) }
+}

@@ -53,7 +53,7 @@ fn days_of_fuel(reading: Reading, weather: Weather) -> DayCount {
 // ## Proofs
 
 // What's burned in the first `days` days from the reading, scaled by 100.
-spec fn burned(reading: Reading, weather: Weather, days: Int) -> Int {
+pub spec fn burned(reading: Reading, weather: Weather, days: Int) -> Int {
   if days <= 0 { return 0 }
   extra = weather.get(reading.read_on.day_number() + days - 1) else 0
   burned(reading, weather, days - 1) + reading.daily_use.units * (100 + extra)

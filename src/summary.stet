@@ -6,6 +6,7 @@ import ../share/outcomes { Outcome }
 import ./access
 import ./office { Conditions }
 import ./outlook { Outlook }
+import ./saved_dates
 import ./slots { ShownSlot }
 import ./state { Case, State }
 
@@ -26,6 +27,10 @@ pub fn Summary.new(
   number: Int,
   case: Case,
 ) -> Summary {
+  proved require conditions.are_saved_in(db) and db.cases.row(number) == case
+  claim result.number == number and result.is_true_to(db)
+
+  proof saved_dates.are_worked_out(db, conditions, case.reading)
   Summary {
     number,
     household: access.household_of(db, user, number),
@@ -38,9 +43,20 @@ pub fn Summary.new(
 }
 
 pub fn of_open_cases(db: State, user: User, conditions: Conditions) -> List<Summary> {
+  proved require conditions.are_saved_in(db)
   claim result.map(case => case.number) == open_numbers(db)
+  claim every case in result { case.is_true_to(db) }
 
   access.open_cases(db, user).map(((number, case)) => Summary(db, user, conditions, number, case))
+}
+
+// ## Proofs
+
+// It has its case's saved reading and outcome, the dates that follow, and its slot in the book.
+pub spec fn Summary.is_true_to(self, db: State) -> Bool {
+  db.cases.row(@number) == Case { reading: @reading, outcome: @outcome }
+    and saved_dates.are_right(db, @reading, @outlook)
+    and slots.is_booking_of(db, @number, @booking)
 }
 
 pub spec fn open_numbers(db: State) -> List<Int> {
