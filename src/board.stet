@@ -3,6 +3,7 @@
 import fields
 import time { Date }
 import server/backend { Now, User }
+import ./board_rules { are_ranked, has_each_case_once, has_interview }
 import ./history { Call }
 import ./offers { Offer }
 import ./office { Conditions }
@@ -27,7 +28,12 @@ pub data Board {
 
 pub data Counts { waiting: Int, to_phone: Int }
 
-export query get(user: User, db: State, now: Now) -> Board { Board(db, user, Conditions(db, now)) }
+export query get(user: User, db: State, now: Now) -> Board {
+  claim succeeds and result.today == office.clock(db, now).date
+  claim succeeds and has_each_case_once(result, db) and are_ranked(result.waiting, db)
+
+  Board(db, user, Conditions(db, now))
+}
 
 export query counts(user: User, db: State, now: Now) -> Counts {
   conditions = Conditions(db, now)
@@ -46,6 +52,9 @@ export query offer_for(user: User, db: State, now: Now, number: Int) -> Offer? {
 
 fn Board.new(db: State, user: User, conditions: Conditions) -> Board {
   proved require conditions.are_saved_in(db)
+  claim result.today == conditions.clock.date
+  claim has_each_case_once(result, db)
+  claim are_ranked(result.waiting, db)
 
   today = conditions.clock.date
   lists = ranked_cases(db, user, conditions)
@@ -76,10 +85,36 @@ pub fn ranked_cases(db: State, user: User, conditions: Conditions) -> ranking.Li
     summary.open_numbers(db),
   )
 
-  ranking.split(summary.of_open_cases(db, user, conditions), conditions.clock.date)
+  // Which list a case is on depends only on whether it has a slot in the book.
+  spec today = conditions.clock.date
+  claim result.booked.size
+    == summary.open_numbers(db).count(number => has_interview(db, number, today))
+  claim is_permutation(
+    result.waiting.map(case => case.number),
+    summary.open_numbers(db).filter(number => not has_interview(db, number, today)),
+  )
+
+  claim every case in result.waiting { case.is_true_to(db) }
+  claim every case in result.booked { case.is_true_to(db) }
+  claim ranking.is_in_order(result.waiting) and ranking.is_in_order(result.booked)
+
+  cases = summary.of_open_cases(db, user, conditions)
+  lists = ranking.split(cases, conditions.clock.date)
+  prove every case in lists.waiting { not has_interview(db, case.number, today) }
+  prove every case in lists.booked { has_interview(db, case.number, today) }
+  proof board_rules.splits_by(
+    lists.waiting.map(case => case.number),
+    lists.booked.map(case => case.number),
+    summary.open_numbers(db),
+    number => has_interview(db, number, today),
+  )
+  lists
 }
 
 fn rows(db: State, user: User, cases: [Summary]) -> List<Row> {
+  claim result.size == cases.size
+  claim every i, row in result { row.rank == i + 1 and row.case == cases[i] }
+
   List.filled_by(cases.size, i => Row {
     rank: i + 1,
     case: cases[i],

@@ -21,6 +21,8 @@ pub fn split(open_cases: [Summary], today: Date) -> Lists {
     }
   }
 
+  claim is_in_order(result.waiting) and is_in_order(result.booked)
+
   Lists {
     waiting: by_urgency(open_cases.filter(case => not is_booked(case, today))),
     booked: by_urgency(open_cases.filter(case => is_booked(case, today))),
@@ -35,6 +37,8 @@ fn is_booked(case: Summary, today: Date) -> Bool {
 
 // A tie goes to a household that's at risk, and then to the one that called first.
 pub fn by_urgency(cases: [Summary]) -> List<Summary> {
+  claim is_permutation(result, cases) and is_in_order(result)
+
   cases.sorted_by(case => (case.outlook.runs_out, not case.household.is_vulnerable, case.number))
 }
 
@@ -50,4 +54,24 @@ pub fn to_phone(booked: [Summary], today: Date) -> List<Summary> {
   booked.filter(
     case => case.booking is some(slot) and slot.at.day > max(case.outlook.last_useful, today)
   )
+}
+
+// ## Proofs
+
+pub spec fn is_more_urgent(case: Summary, other: Summary) -> Bool {
+  if case.outlook.runs_out != other.outlook.runs_out {
+    return case.outlook.runs_out < other.outlook.runs_out
+  }
+
+  if case.household.is_vulnerable != other.household.is_vulnerable {
+    return case.household.is_vulnerable
+  }
+
+  case.number < other.number
+}
+
+pub spec fn is_in_order(cases: [Summary]) -> Bool {
+  every behind in 0..cases.size {
+    every ahead in 0..behind { not is_more_urgent(cases[behind], cases[ahead]) }
+  }
 }
