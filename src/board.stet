@@ -3,7 +3,10 @@
 import fields
 import time { Date }
 import server/backend { Now, User }
-import ./board_rules { are_ranked, has_each_case_once, has_interview }
+import ./board_rules {
+  are_ranked, has_each_case_once, has_interview, late_numbers, phones_each_late_case_once,
+  waiting_numbers,
+}
 import ./history { Call }
 import ./offers { Offer }
 import ./office { Conditions }
@@ -31,13 +34,19 @@ pub data Counts { waiting: Int, to_phone: Int }
 export query get(user: User, db: State, now: Now) -> Board {
   claim succeeds and result.today == office.clock(db, now).date
   claim succeeds and has_each_case_once(result, db) and are_ranked(result.waiting, db)
+  claim succeeds and phones_each_late_case_once(result, db) and are_ranked(result.to_phone, db)
 
   Board(db, user, Conditions(db, now))
 }
 
 export query counts(user: User, db: State, now: Now) -> Counts {
+  spec today = office.clock(db, now).date
+  claim succeeds and result.waiting == waiting_numbers(db, today).size
+  claim succeeds and result.to_phone == late_numbers(db, today).size
+
   conditions = Conditions(db, now)
   lists = ranked_cases(db, user, conditions)
+  proof board_rules.late_cases_are_booked(db, lists, today)
   Counts {
     waiting: lists.waiting.size,
     to_phone: ranking.to_phone(lists.booked, conditions.clock.date).size,
@@ -54,12 +63,14 @@ fn Board.new(db: State, user: User, conditions: Conditions) -> Board {
   proved require conditions.are_saved_in(db)
   claim result.today == conditions.clock.date
   claim has_each_case_once(result, db)
-  claim are_ranked(result.waiting, db)
+  claim phones_each_late_case_once(result, db)
+  claim are_ranked(result.waiting, db) and are_ranked(result.to_phone, db)
 
   today = conditions.clock.date
   lists = ranked_cases(db, user, conditions)
   waiting = rows(db, user, lists.waiting)
   to_phone = rows(db, user, ranking.to_phone(lists.booked, today))
+  proof board_rules.late_cases_are_booked(db, lists, today)
 
   // Both lists want the same slots, so one plan serves them together.
   free = slots.all_free(db, user, conditions.clock)
@@ -89,12 +100,12 @@ pub fn ranked_cases(db: State, user: User, conditions: Conditions) -> ranking.Li
   spec today = conditions.clock.date
   claim result.booked.size
     == summary.open_numbers(db).count(number => has_interview(db, number, today))
-  claim is_permutation(
-    result.waiting.map(case => case.number),
-    summary.open_numbers(db).filter(number => not has_interview(db, number, today)),
-  )
+  claim is_permutation(result.waiting.map(case => case.number), waiting_numbers(db, today))
 
-  claim every case in result.waiting { case.is_true_to(db) }
+  claim every case in result.waiting {
+    case.is_true_to(db) and not has_interview(db, case.number, today)
+  }
+
   claim every case in result.booked { case.is_true_to(db) }
   claim ranking.is_in_order(result.waiting) and ranking.is_in_order(result.booked)
 

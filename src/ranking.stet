@@ -44,12 +44,8 @@ pub fn by_urgency(cases: [Summary]) -> List<Summary> {
 
 // Those who are booked for after their last useful date, unless they're already coming today.
 pub fn to_phone(booked: [Summary], today: Date) -> List<Summary> {
-  claim every case in booked {
-    result.has(case)
-      == (case.booking is some(slot)
-        and slot.at.day > case.outlook.last_useful
-        and slot.at.day > today)
-  }
+  claim result == booked.filter(case => is_late(case, today))
+  claim if is_in_order(booked) { is_in_order(result) }
 
   booked.filter(
     case => case.booking is some(slot) and slot.at.day > max(case.outlook.last_useful, today)
@@ -74,4 +70,8 @@ pub spec fn is_in_order(cases: [Summary]) -> Bool {
   every behind in 0..cases.size {
     every ahead in 0..behind { not is_more_urgent(cases[behind], cases[ahead]) }
   }
+}
+
+pub spec fn is_late(case: Summary, today: Date) -> Bool {
+  case.booking is some(slot) and slot.at.day > case.outlook.last_useful and slot.at.day > today
 }
