@@ -75,8 +75,14 @@ pub fn slots_from(
   first_day: Date,
   before: Date? = none,
 ) -> List<(Text, Slot)> {
-  found = db.slots.all_by(it => it.day).from(first_day).before(before).to_list()
-  found.sorted_by(((_, slot)) => (slot.at.day, slot.at.start, slot.at.desk))
+  claim every (id, found) in result { db.slots.row(id) == found }
+  claim result.all_distinct(entry => entry.0)
+
+  // A proof knows that a Map has no id twice, which it can't tell of a walk by an index.
+  found = db.slots.all_by(it => it.day).from(first_day).before(before).to_map()
+  found
+    .map((id, slot) => (id, slot))
+    .sorted_by(((_, slot)) => (slot.at.day, slot.at.start, slot.at.desk))
 }
 
 pub fn check_may_give(tx: Tx, wanted: Slot) {

@@ -4,8 +4,8 @@ import fields
 import time { Date }
 import server/backend { Now, User }
 import ./board_rules {
-  are_ranked, has_each_case_once, has_interview, late_numbers, phones_each_late_case_once,
-  waiting_numbers,
+  are_ranked, can_be_booked, has_each_case_once, has_interview, has_sound_offers, late_numbers,
+  phones_each_late_case_once, waiting_numbers,
 }
 import ./history { Call }
 import ./offers { Offer }
@@ -35,6 +35,7 @@ export query get(user: User, db: State, now: Now) -> Board {
   claim succeeds and result.today == office.clock(db, now).date
   claim succeeds and has_each_case_once(result, db) and are_ranked(result.waiting, db)
   claim succeeds and phones_each_late_case_once(result, db) and are_ranked(result.to_phone, db)
+  claim succeeds and has_sound_offers(result, db)
 
   Board(db, user, Conditions(db, now))
 }
@@ -55,6 +56,8 @@ export query counts(user: User, db: State, now: Now) -> Counts {
 
 // Returns none for a case that doesn't need a slot.
 export query offer_for(user: User, db: State, now: Now, number: Int) -> Offer? {
+  claim succeeds and (result is not some(offer) or can_be_booked(offer, db))
+
   Board { waiting, to_phone, .. } = Board(db, user, Conditions(db, now))
   in_need(waiting, to_phone).first_where(row => row.case.number == number)?.offer
 }
@@ -65,6 +68,7 @@ fn Board.new(db: State, user: User, conditions: Conditions) -> Board {
   claim has_each_case_once(result, db)
   claim phones_each_late_case_once(result, db)
   claim are_ranked(result.waiting, db) and are_ranked(result.to_phone, db)
+  claim has_sound_offers(result, db)
 
   today = conditions.clock.date
   lists = ranked_cases(db, user, conditions)
@@ -76,6 +80,7 @@ fn Board.new(db: State, user: User, conditions: Conditions) -> Board {
   free = slots.all_free(db, user, conditions.clock)
   queue = ranking.by_urgency(in_need(waiting, to_phone).map(row => row.case))
   planned = offers.plan(queue, free, conditions.clock)
+  prove every _, offer in planned { can_be_booked(offer, db) }
 
   Board {
     today,
@@ -139,5 +144,10 @@ fn in_need(waiting: [Row], to_phone: [Row]) -> List<Row> {
 }
 
 fn with_offers(listed: [Row], planned: Map<Int, Offer>) -> List<Row> {
+  claim result.size == listed.size
+  claim every i, row in result {
+    row == Row { ..listed[i], offer: planned.get(row.case.number) else Offer {} }
+  }
+
   listed.map(row => Row { ..row, offer: planned.get(row.case.number) else Offer {} })
 }

@@ -1,9 +1,11 @@
 // What the lists have to hold, given what's saved. board.stet claims these of each reply.
 import time { Date }
 import ./board { Board, Row }
+import ./offers { Offer }
 import ./outlook { Outlook }
 import ./ranking
 import ./saved_dates
+import ./slots
 import ./state { State }
 import ./summary { Summary }
 
@@ -55,6 +57,23 @@ pub spec fn late_numbers(db: State, today: Date) -> List<Int> {
 
 pub spec fn phones_each_late_case_once(lists: Board, db: State) -> Bool {
   is_permutation(lists.to_phone.map(row => row.case.number), late_numbers(db, lists.today))
+}
+
+// ## Suggestions
+
+// Each suggestion is free in the book, and only the emergency one is held.
+pub spec fn can_be_booked(offer: Offer, db: State) -> Bool {
+  (offer.open is not some(open) or (slots.is_in_book(db, open, :free) and not open.is_held))
+    and (offer.emergency is not some(held) or (slots.is_in_book(db, held, :free) and held.is_held))
+}
+
+// No slot is suggested to two households, even if they're on different lists.
+pub spec fn has_sound_offers(lists: Board, db: State) -> Bool {
+  every row in lists.waiting + lists.to_phone {
+    can_be_booked(row.offer, db) and every other in lists.waiting + lists.to_phone {
+      other.case.number == row.case.number or row.offer.is_apart_from(other.offer)
+    }
+  }
 }
 
 // ## Lemmas

@@ -108,7 +108,7 @@ fn first_free(days: [Date], taken: Set<Size>, suits: fn(Date) -> Bool) -> Size? 
 // ## Proofs
 
 // This is kept apart from `is_met_by`, so that a slip there can't change the claims too.
-spec fn would_do(day: Date, need: Need) -> Bool {
+pub spec fn would_do(day: Date, need: Need) -> Bool {
   day <= need.last_useful and (need.before is not some(limit) or day < limit)
 }
 

@@ -13,6 +13,25 @@ const minutes_of_notice = 30
 
 // Returns an offer for each case, by its number. The most urgent case comes first.
 pub fn plan(cases: [Summary], free: [ShownSlot], clock: LocalTime) -> Map<Int, Offer> {
+  claim every _, offer in result { offer.is_drawn_from(free, clock) }
+  claim if free.all_distinct(slot => slot.id) {
+    every number, offer in result {
+      every other_number, other in result { number == other_number or offer.is_apart_from(other) }
+    }
+  }
+
+  // Nobody is left too late while an ordinary slot that would do is spare, or goes to someone less
+  // urgent.
+  claim if cases.all_distinct(case => case.number) {
+    every i, case in cases {
+      is_in_time(result.get(case.number)?.open, case.outlook.last_useful) or every slot in free {
+        if would_do(slot, case, clock) {
+          any j in 0..i { result.get(cases[j].number)?.open == slot }
+        }
+      }
+    }
+  }
+
   reachable = free.filter(slot => slot.at.minutes_away(clock) >= minutes_of_notice)
   needs = cases.map(case => Need {
     last_useful: case.outlook.last_useful,
@@ -21,14 +40,44 @@ pub fn plan(cases: [Summary], free: [ShownSlot], clock: LocalTime) -> Map<Int, O
 
   open = share_out(needs, reachable.filter(slot => not slot.is_held), clock)
 
+  spec are_distinct = free.all_distinct(slot => slot.id)
+  prove if are_distinct { has_no_repeats(open) }
+
   var offers = Map<Int, Offer>(), unmet = Map<Int, Need>()
   for i, case in cases {
+    invariant every number, offer in offers {
+      offer.emergency is none
+        and any j in 0..i { cases[j].number == number and offer.open == open[j] }
+    }
+
+    invariant if cases.all_distinct(it => it.number) {
+      every j in 0..i { offers.get(cases[j].number)?.open == open[j] }
+    }
+
     offers[case.number] = Offer { open: open[i] }
     if emergency_need(needs[i], open[i], clock.date) is some(need) { unmet[case.number] = need }
   }
 
   held = share_out(unmet.values(), reachable.filter(slot => slot.is_held), clock)
-  for i, number in unmet.keys() { offers.get_or_insert(number, Offer {}).emergency = held[i] }
+  prove if are_distinct { has_no_repeats(held) }
+  for i, number in unmet.keys() {
+    invariant every given_to, offer in offers {
+      offer.open is none
+        or any j in 0..cases.size { cases[j].number == given_to and offer.open == open[j] }
+    }
+
+    invariant every given_to, offer in offers {
+      offer.emergency is none
+        or any j in 0..i { unmet.keys()[j] == given_to and offer.emergency == held[j] }
+    }
+
+    invariant if cases.all_distinct(it => it.number) {
+      every j, case in cases { offers.get(case.number)?.open == open[j] }
+    }
+
+    offers.get_or_insert(number, Offer {}).emergency = held[i]
+  }
+
   offers
 }
 
@@ -45,6 +94,54 @@ fn emergency_need(need: Need, open: ShownSlot?, today: Date) -> Need? {
 }
 
 fn share_out(needs: [Need], free: [ShownSlot], clock: LocalTime) -> List<ShownSlot?> {
+  claim result.size == needs.size
+  claim every choice in result { choice is not some(slot) or free.has(slot) }
+  claim if free.all_distinct(slot => slot.id) { has_no_repeats(result) }
+  claim every i, need in needs {
+    is_in_time(result[i], need.last_useful) or every slot in free {
+      if matching.would_do(slot.at.day, need) {
+        any j in 0..i { result[j] == slot }
+      }
+    }
+  }
+
   choices = matching.assign(needs, free.map(slot => slot.at.day), clock.date)
   choices.map(choice => choice.map(position => copy free[position]))
+}
+
+// ## Proofs
+
+// The ordinary suggestion isn't held, the emergency one is, and each is at least 30 minutes ahead.
+pub spec fn Offer.is_drawn_from(self, free: [ShownSlot], clock: LocalTime) -> Bool {
+  (@open is not some(open)
+      or (free.has(open) and not open.is_held and open.at.minutes_away(clock) >= 30))
+    and (@emergency is not some(held)
+      or (free.has(held) and held.is_held and held.at.minutes_away(clock) >= 30))
+}
+
+pub spec fn Offer.is_apart_from(self, other: Offer) -> Bool {
+  (@open is none or @open?.id != other.open?.id)
+    and (@emergency is none or @emergency?.id != other.emergency?.id)
+}
+
+spec fn has_no_repeats(choices: [ShownSlot?]) -> Bool {
+  every i in 0..choices.size {
+    every j in 0..choices.size {
+      i == j or choices[i] is none or choices[i]?.id != choices[j]?.id
+    }
+  }
+}
+
+pub spec fn is_in_time(choice: ShownSlot?, last_useful: Date) -> Bool {
+  choice is some(slot) and slot.at.day <= last_useful
+}
+
+// It's an ordinary slot that's in time, and is sooner than any interview that they still have.
+pub spec fn would_do(slot: ShownSlot, case: Summary, clock: LocalTime) -> Bool {
+  not slot.is_held
+    and slot.at.minutes_away(clock) >= 30
+    and slot.at.day <= case.outlook.last_useful
+    and (case.booking is not some(booked)
+      or booked.at.day < clock.date
+      or slot.at.day < booked.at.day)
 }

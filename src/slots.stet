@@ -125,6 +125,9 @@ pub fn booking_of(db: State, user: User, number: Int) -> ShownSlot? {
 
 // The soonest comes first, and emergency slots are included.
 pub fn all_free(db: State, user: User, clock: LocalTime) -> List<ShownSlot> {
+  claim every shown in result { is_in_book(db, shown, :free) and not shown.at.is_over(clock) }
+  claim result.all_distinct(shown => shown.id)
+
   access.slots_from(db, user, clock.date)
     .filter(((_, slot)) => slot.use is :free and not slot.at.is_over(clock))
     .map(((id, slot)) => ShownSlot(id, slot))
