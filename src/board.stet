@@ -2,16 +2,17 @@
 // weather, the book or the clock.
 import fields
 import time { Date }
+import zone { LocalTime }
 import server/backend { Now, User }
 import ./board_rules {
-  are_ranked, can_be_booked, has_each_case_once, has_interview, has_sound_offers, late_numbers,
-  phones_each_late_case_once, waiting_numbers,
+  are_ranked, can_be_booked, has_each_case_once, has_fair_offers, has_interview, has_sound_offers,
+  late_numbers, phones_each_late_case_once, waiting_numbers,
 }
 import ./history { Call }
 import ./offers { Offer }
 import ./office { Conditions }
 import ./ranking
-import ./slots
+import ./slots { ShownSlot }
 import ./state { State }
 import ./summary { Summary }
 
@@ -32,10 +33,12 @@ pub data Board {
 pub data Counts { waiting: Int, to_phone: Int }
 
 export query get(user: User, db: State, now: Now) -> Board {
-  claim succeeds and result.today == office.clock(db, now).date
+  spec clock = office.clock(db, now)
+  claim succeeds and result.today == clock.date
   claim succeeds and has_each_case_once(result, db) and are_ranked(result.waiting, db)
   claim succeeds and phones_each_late_case_once(result, db) and are_ranked(result.to_phone, db)
   claim succeeds and has_sound_offers(result, db)
+  claim succeeds and has_fair_offers(result, slots.all_free(db, user, clock), clock)
 
   Board(db, user, Conditions(db, now))
 }
@@ -59,6 +62,14 @@ export query offer_for(user: User, db: State, now: Now, number: Int) -> Offer? {
   claim succeeds and (result is not some(offer) or can_be_booked(offer, db))
 
   Board { waiting, to_phone, .. } = Board(db, user, Conditions(db, now))
+  prove every i, row in waiting {
+    row == (waiting + to_phone)[i] and can_be_booked(row.offer, db)
+  }
+
+  prove every i, row in to_phone {
+    row == (waiting + to_phone)[waiting.size + i] and can_be_booked(row.offer, db)
+  }
+
   in_need(waiting, to_phone).first_where(row => row.case.number == number)?.offer
 }
 
@@ -69,20 +80,20 @@ fn Board.new(db: State, user: User, conditions: Conditions) -> Board {
   claim phones_each_late_case_once(result, db)
   claim are_ranked(result.waiting, db) and are_ranked(result.to_phone, db)
   claim has_sound_offers(result, db)
+  claim has_fair_offers(result, slots.all_free(db, user, conditions.clock), conditions.clock)
 
   today = conditions.clock.date
   lists = ranked_cases(db, user, conditions)
   waiting = rows(db, user, lists.waiting)
   to_phone = rows(db, user, ranking.to_phone(lists.booked, today))
   proof board_rules.late_cases_are_booked(db, lists, today)
+  proof board_rules.lists_are_apart(db, today, waiting, to_phone)
 
-  // Both lists want the same slots, so one plan serves them together.
   free = slots.all_free(db, user, conditions.clock)
-  queue = ranking.by_urgency(in_need(waiting, to_phone).map(row => row.case))
-  planned = offers.plan(queue, free, conditions.clock)
+  planned = plan_by_urgency(in_need(waiting, to_phone), free, conditions.clock)
   prove every _, offer in planned { can_be_booked(offer, db) }
 
-  Board {
+  board = Board {
     today,
     waiting: with_offers(waiting, planned),
     booked: lists.booked.size,
@@ -90,6 +101,9 @@ fn Board.new(db: State, user: User, conditions: Conditions) -> Board {
     open_slots: free.count(slot => not slot.is_held),
     held_slots: free.count(slot => slot.is_held),
   }
+
+  proof board_rules.fair_plan_is_shown(board, waiting, to_phone, planned, free, conditions.clock)
+  board
 }
 
 pub fn ranked_cases(db: State, user: User, conditions: Conditions) -> ranking.Lists {
@@ -128,8 +142,9 @@ pub fn ranked_cases(db: State, user: User, conditions: Conditions) -> ranking.Li
 }
 
 fn rows(db: State, user: User, cases: [Summary]) -> List<Row> {
-  claim result.size == cases.size
-  claim every i, row in result { row.rank == i + 1 and row.case == cases[i] }
+  proved require ranking.is_in_order(cases) and every case in cases { case.is_true_to(db) }
+  claim result.map(row => row.case.number) == cases.map(case => case.number)
+  claim are_ranked(result, db)
 
   List.filled_by(cases.size, i => Row {
     rank: i + 1,
@@ -140,14 +155,40 @@ fn rows(db: State, user: User, cases: [Summary]) -> List<Row> {
 
 // A slot would be wasted on a household that has said that it can't come sooner.
 fn in_need(waiting: [Row], to_phone: [Row]) -> List<Row> {
+  claim if (waiting + to_phone).all_distinct(row => row.case.number) {
+    result.all_distinct(row => row.case.number)
+  }
+
+  claim result == waiting + to_phone.filter(row => row.last_call?.outcome != :declined)
+
   waiting + to_phone.filter(row => row.last_call?.outcome != :declined)
 }
 
-fn with_offers(listed: [Row], planned: Map<Int, Offer>) -> List<Row> {
-  claim result.size == listed.size
-  claim every i, row in result {
-    row == Row { ..listed[i], offer: planned.get(row.case.number) else Offer {} }
+// Both lists want the same slots, so one plan serves them together.
+fn plan_by_urgency(needy: [Row], free: [ShownSlot], clock: LocalTime) -> Map<Int, Offer> {
+  proved require needy.all_distinct(row => row.case.number)
+  claim every _, offer in result { offer.is_drawn_from(free, clock) }
+  claim if free.all_distinct(slot => slot.id) { offers.are_apart(result) }
+  claim board_rules.is_fair_plan(result, needy, free, clock)
+
+  queue = ranking.by_urgency(needy.map(row => row.case))
+  proof permutation_distinct(queue, needy.map(row => row.case), case => case.number)
+  proof permutation_has_same_items(queue, needy.map(row => row.case))
+  prove queue.all_distinct(case => case.number)
+  prove every row in needy {
+    any case in queue { case == row.case }
   }
+
+  prove every case in queue {
+    any row in needy { case == row.case }
+  }
+
+  offers.plan(queue, free, clock)
+}
+
+fn with_offers(listed: [Row], planned: Map<Int, Offer>) -> List<Row> {
+  claim board_rules.shows_plan(result, listed, planned)
+  claim result.map(row => row.case.number) == listed.map(row => row.case.number)
 
   listed.map(row => Row { ..row, offer: planned.get(row.case.number) else Offer {} })
 }

@@ -1,11 +1,12 @@
 // What the lists have to hold, given what's saved. board.stet claims these of each reply.
 import time { Date }
+import zone { LocalTime }
 import ./board { Board, Row }
 import ./offers { Offer }
 import ./outlook { Outlook }
 import ./ranking
 import ./saved_dates
-import ./slots
+import ./slots { ShownSlot }
 import ./state { State }
 import ./summary { Summary }
 
@@ -76,7 +77,123 @@ pub spec fn has_sound_offers(lists: Board, db: State) -> Bool {
   }
 }
 
+// Nobody is left too late while one of `free` that would do is spare, or goes to someone less
+// urgent. This leaves out a booked household that has said that it can't come sooner.
+pub spec fn has_fair_offers(lists: Board, free: [ShownSlot], clock: LocalTime) -> Bool {
+  opaque
+
+  rows = lists.waiting + lists.to_phone
+  every row in lists.waiting { is_served(row, rows, free, clock) } and every row in lists.to_phone {
+    row.last_call?.outcome == :declined or is_served(row, rows, free, clock)
+  }
+}
+
+pub spec fn is_served(row: Row, rows: [Row], free: [ShownSlot], clock: LocalTime) -> Bool {
+  offers.is_in_time(row.offer.open, row.case.outlook.last_useful) or every slot in free {
+    if offers.would_do(slot, row.case, clock) {
+      any other in rows {
+        other.offer.open == slot and not ranking.is_more_urgent(row.case, other.case)
+      }
+    }
+  }
+}
+
 // ## Lemmas
+
+pub spec fn is_fair_plan(
+  planned: Map<Int, Offer>,
+  needy: [Row],
+  free: [ShownSlot],
+  clock: LocalTime,
+) -> Bool {
+  opaque
+
+  every row in needy {
+    offers.is_in_time(planned.get(row.case.number)?.open, row.case.outlook.last_useful)
+      or every slot in free {
+        if offers.would_do(slot, row.case, clock) {
+          any other in needy {
+            planned.get(other.case.number)?.open == slot
+              and not ranking.is_more_urgent(row.case, other.case)
+          }
+        }
+      }
+  }
+}
+
+pub spec fn shows_plan(shown: [Row], listed: [Row], planned: Map<Int, Offer>) -> Bool {
+  shown.size == listed.size and every i, row in shown {
+    row == Row { ..listed[i], offer: planned.get(row.case.number) else Offer {} }
+  }
+}
+
+pub proof fn fair_plan_is_shown(
+  lists: Board,
+  waiting: [Row],
+  to_phone: [Row],
+  planned: Map<Int, Offer>,
+  free: [ShownSlot],
+  clock: LocalTime,
+) {
+  require is_fair_plan(
+    planned,
+    waiting + to_phone.filter(row => row.last_call?.outcome != :declined),
+    free,
+    clock,
+  )
+  require shows_plan(lists.waiting, waiting, planned), shows_plan(lists.to_phone, to_phone, planned)
+  claim has_fair_offers(lists, free, clock)
+
+  needy = waiting + to_phone.filter(row => row.last_call?.outcome != :declined)
+  rows = lists.waiting + lists.to_phone
+  prove every i, row in waiting { rows[i].case == row.case }
+  prove every i, row in to_phone { rows[waiting.size + i].case == row.case }
+  prove every row in rows { row.offer.open == planned.get(row.case.number)?.open }
+  prove every row in needy {
+    any shown in rows { shown.case == row.case }
+  }
+
+  prove every i, shown in lists.waiting { needy[i].case == shown.case }
+  prove every shown in lists.to_phone {
+    shown.last_call?.outcome == :declined or any row in needy { shown.case == row.case }
+  }
+}
+
+pub proof fn lists_are_apart(db: State, today: Date, waiting: [Row], to_phone: [Row]) {
+  require is_permutation(waiting.map(row => row.case.number), waiting_numbers(db, today))
+  require is_permutation(to_phone.map(row => row.case.number), late_numbers(db, today))
+  claim (waiting + to_phone).all_distinct(row => row.case.number)
+
+  prove db.cases.entries().all_distinct(entry => entry.0)
+  prove summary.open_numbers(db).all_distinct(number => number)
+  prove waiting_numbers(db, today).all_distinct(number => number)
+  prove late_numbers(db, today).all_distinct(number => number)
+
+  permutation_distinct(
+    waiting.map(row => row.case.number),
+    waiting_numbers(db, today),
+    number => number,
+  )
+  permutation_distinct(
+    to_phone.map(row => row.case.number),
+    late_numbers(db, today),
+    number => number,
+  )
+  permutation_all(
+    waiting.map(row => row.case.number),
+    waiting_numbers(db, today),
+    number => not has_interview(db, number, today),
+  )
+  permutation_all(
+    to_phone.map(row => row.case.number),
+    late_numbers(db, today),
+    number => has_interview(db, number, today),
+  )
+  prove waiting.all_distinct(row => row.case.number)
+  prove to_phone.all_distinct(row => row.case.number)
+  prove every row in waiting { not has_interview(db, row.case.number, today) }
+  prove every row in to_phone { has_interview(db, row.case.number, today) }
+}
 
 pub proof fn summary_tells_if_late(db: State, case: Summary, today: Date) {
   require case.is_true_to(db)

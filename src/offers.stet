@@ -14,11 +14,7 @@ const minutes_of_notice = 30
 // Returns an offer for each case, by its number. The most urgent case comes first.
 pub fn plan(cases: [Summary], free: [ShownSlot], clock: LocalTime) -> Map<Int, Offer> {
   claim every _, offer in result { offer.is_drawn_from(free, clock) }
-  claim if free.all_distinct(slot => slot.id) {
-    every number, offer in result {
-      every other_number, other in result { number == other_number or offer.is_apart_from(other) }
-    }
-  }
+  claim if free.all_distinct(slot => slot.id) { are_apart(result) }
 
   // Nobody is left too late while an ordinary slot that would do is spare, or goes to someone less
   // urgent.
@@ -122,6 +118,12 @@ pub spec fn Offer.is_drawn_from(self, free: [ShownSlot], clock: LocalTime) -> Bo
 pub spec fn Offer.is_apart_from(self, other: Offer) -> Bool {
   (@open is none or @open?.id != other.open?.id)
     and (@emergency is none or @emergency?.id != other.emergency?.id)
+}
+
+pub spec fn are_apart(planned: Map<Int, Offer>) -> Bool {
+  every number, offer in planned {
+    every other_number, other in planned { number == other_number or offer.is_apart_from(other) }
+  }
 }
 
 spec fn has_no_repeats(choices: [ShownSlot?]) -> Bool {
