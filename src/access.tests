@@ -1,13 +1,16 @@
+import calls { Edit, Seen }
 import server/access_test { Customer }
-import server/scenarios { anonymous }
+import server/scenarios { TestClient, anonymous, wait }
 import server/two_worlds
 import ../share/household { Household }
 import ./account { supervisor, worker }
+import ./bookings
 import ./cases
-import ./helpers { booking, fuel_for, mornings }
+import ./closing
+import ./helpers { booking, free_at, fuel_for, mornings, open_slots }
 import ./main { play }
 import ./people { invited }
-import ./slots
+import ./slots { ShownSlot }
 
 // This finds each export by itself. Workers share the office's cases, so what it tests is that
 // visitors, leavers and workers are each kept to what their role allows.
@@ -22,12 +25,14 @@ test "only a supervisor can tell what a worker's email address is" with scenario
   set_time_limit(5m)
   two_worlds.run(play, worlds => {
     (sue, bo) = (supervisor(), worker("bo"))
+    slot = start_the_day(sue)
     _ = worlds.secretly_either(
       owner: sue,
       outsiders: [bo, anonymous()],
       () => sue.post_call(Server.people.invite("Ann", "ann@example.com", :worker)),
       () => sue.post_call(Server.people.invite("Ann", "amy@example.com", :worker)),
     )
+    for outsider in [anonymous(), bo] { _ = probe(outsider, slot, known_case, "Ann") }
   })
 }
 
@@ -35,10 +40,51 @@ test "nobody outside the office can tell that a household has called" with scena
   set_time_limit(5m)
   two_worlds.run(play, worlds => {
     (sue, (leaver, leaver_id)) = (supervisor(), invited("bo"))
+    slot = start_the_day(sue)
     sue.send(Server.people.set_disabled(leaver_id, true))
     _ = worlds.secretly(owner: sue, outsiders: [leaver, anonymous()], () => {
-      sue.post_call(Server.cases.open(Household { name: "Ames" }, fuel_for(3)))
+      sue.post_call(Server.cases.open(Household { name: "Ames", phone: "555-0100" }, fuel_for(3)))
     })
+
+    for outsider in [anonymous(), leaver] { _ = probe(outsider, slot, known_case + 1, "Ames") }
+  })
+}
+
+const known_case = 1
+
+// Adds a case that's in both worlds, and returns a slot that has just begun.
+fn start_the_day(sue: TestClient) -> ShownSlot {
+  open_slots(sue, mornings(1, 1))
+  expect helpers.open_case(sue, "Bell", 5) == known_case
+  wait(5h)
+  free_at(sue, 1, 9)
+}
+
+// Sends the calls whose arguments have to agree, which two_worlds can't make up. They're aimed at
+// the case `number` and a household called `name`. Returns each reply's status.
+fn probe(outsider: TestClient, slot: ShownSlot, number: Int, name: Str) -> List<Int> {
+  (unbooked, booked) = (Seen<ShownSlot?>.of(none), Seen.of(some(slot)))
+  (known, sought) =
+    (Household { name: "Bell", phone: "555-0100" }, Household { name, phone: "555-0100" })
+  [
+    outsider.post_call(Server.bookings.book(number, unbooked, slot.id)),
+    outsider.post_call(Server.bookings.cancel(number, booked)),
+    outsider.post_call(Server.bookings.book(number, unbooked, slot.id)),
+    outsider.post_call(Server.bookings.mark_missed(number, booked)),
+    outsider.post_call(Server.closing.close(number, Seen.of(5), :withdrew)),
+    outsider.post_call(Server.closing.reopen(number, Seen.of(6))),
+    outsider.post_call(Server.slots.open(mornings(2, 2))),
+    outsider.post_call(Server.cases.change_household(known_case, Edit.of(known, sought))),
+    outsider.post_call(Server.cases.change_household(known_case, Edit.of(sought, known))),
+    outsider.post_call(Server.cases.open(sought, fuel_for(3))),
+    outsider.post_call(Server.cases.estimate(fuel_for(3))),
+  ].map(reply => Int(reply.status()))
+}
+
+test "the leak tests' calls work for someone who may make them" with scenarios {
+  play(() => {
+    sue = supervisor()
+    expect probe(sue, start_the_day(sue), known_case, "Ann").all(status => status is 200 | 204)
   })
 }
 
@@ -48,6 +94,13 @@ fn set_up_users(name: Str) -> Customer {
   (user, signed_out, sue) = (worker(name), worker("old-{name}"), supervisor())
   expect signed_out.post("/_calls/sign_out", "").status() == 204
   (leaver, leaver_id) = invited("left-{name}")
+
+  // `leavers` may use whatever is shared, so only `refused` shows that someone is shut out.
+  ((disabled, disabled_id), (demoted, demoted_id)) =
+    (invited("gone-{name}"), invited("was-{name}", :supervisor))
+  sue.send(Server.people.set_disabled(disabled_id, true))
+  sue.send(Server.people.set_role(demoted_id, :worker))
+
   day = if name == access_test.names[0] { 1 } else { 2 }
   _ = sue.send(Server.slots.open(mornings(day, day, held: 1)))
   user.send(booking(user, helpers.open_case(leaver, name, 5), day, 9))
@@ -60,7 +113,14 @@ fn set_up_users(name: Str) -> Customer {
       "/_calls/slots/*",
       "/_calls/weather/set",
     ],
-    refused: [(signed_out, "/_calls/* except {for_visitors}")],
+    refused: [
+      (signed_out, "/_calls/* except {for_visitors}"),
+      (disabled, "/_calls/* except {for_visitors}"),
+      (
+        demoted,
+        "/_calls/people/* /_calls/slots/* /_calls/weather/set /_calls/office/change_settings",
+      ),
+    ],
     leavers: [(leaver, sue.new_call(Server.people.set_disabled(leaver_id, true)))],
   }
 }

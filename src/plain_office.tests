@@ -1,0 +1,181 @@
+// The office as NOTES.md describes it, in plain lists and whole numbers, for any_week.tests to
+// compare the server with. It shares no code with the server, so that one slip can't be in both.
+// Day 1 is Monday, March 1, and a time is the minutes since the start of day 0.
+const whole_day = 24 * 60
+
+pub data Caller {
+  number: Int,
+  left: Int,
+  daily_use: Int,
+  read_on: Int,
+  is_vulnerable: Bool = false,
+  is_open: Bool = true,
+  has_declined: Bool = false,
+  events: Int = 1,
+}
+
+pub type Mark = free | booked | attended | missed
+
+// Each lasts an hour. `number` is 0 while it's free.
+pub data Place { begins: Int, desk: Int, is_held: Bool, mark: Mark = :free, number: Int = 0 }
+
+pub fn Place.day(self) -> Int { @begins / whole_day }
+
+pub data Office {
+  now: Int = whole_day + 4 * 60,
+  delivery_days: Int = 2,
+  extra_burn: Map<Int, Int> = Map(),
+  callers: List<Caller> = [],
+  book: List<Place> = [],  // soonest first
+}
+
+pub fn Office.today(self) -> Int { @now / whole_day }
+
+pub fn Office.is_over(self, place: Place) -> Bool { place.begins + 60 <= @now }
+
+pub fn Office.is_available(self, place: Place) -> Bool { place.mark is :free and not @is_over(place) }
+
+pub fn Office.booking(self, number: Int) -> Place? {
+  @book.first_where(place => place.mark is :booked and place.number == number)
+}
+
+// ## Dates and lists
+
+pub fn Office.runs_out(self, caller: Caller) -> Int {
+  var day = caller.read_on, burned = 0
+  loop {
+    burned += caller.daily_use * (100 + (@extra_burn.get(day) else 0))
+    if burned > caller.left * 100 { return day }
+    day += 1
+  }
+}
+
+pub fn Office.last_useful(self, caller: Caller) -> Int { @runs_out(caller) - @delivery_days }
+
+pub fn Office.coming_on(self, caller: Caller) -> Int? {
+  day = (try @booking(caller.number)).day()
+  if day < @today() { none } else { day }
+}
+
+pub fn Office.ranked(self) -> List<Caller> {
+  open = @callers.filter(caller => caller.is_open)
+  open.sorted_by(caller => (@runs_out(caller), if caller.is_vulnerable { 0 } else { 1 }))
+}
+
+pub fn Office.is_waiting(self, caller: Caller) -> Bool { @coming_on(caller) is none }
+
+pub fn Office.needs_call(self, caller: Caller) -> Bool {
+  @coming_on(caller) is some(day) and day != @today() and day > @last_useful(caller)
+}
+
+// ## Suggestions
+
+pub data Suggested { open: Place? = none, emergency: Place? = none }
+
+pub fn Office.suggestions(self) -> Map<Int, Suggested> {
+  var spare = @book.filter(place => place.mark is :free and place.begins >= @now + 30)
+  var suggested = Map<Int, Suggested>()
+  for caller in @ranked() {
+    if not @is_waiting(caller) and (caller.has_declined or not @needs_call(caller)) { continue }
+
+    (deadline, coming) = (@last_useful(caller), @coming_on(caller) else Int.max_value())
+    can_wait = deadline >= @today() + 7
+    ordinary = spare.filter(place => not place.is_held and place.day() < coming)
+    unhurried = ordinary.filter(place => can_wait and @today() + 3 <= place.day() <= deadline)
+    open: Place? = (unhurried + ordinary).first()
+
+    best_day = open.map(place => place.day()) else coming
+    is_emergency = not can_wait and best_day > deadline
+    emergency: Place? = spare.first_where(place => is_emergency and place.is_held and place.day() < best_day)
+
+    spare.retain(place => open != place and emergency != place)
+    suggested[caller.number] = Suggested { open, emergency }
+  }
+
+  suggested
+}
+
+// ## Changes
+// Those that can be refused return whether they were accepted.
+
+pub fn Office.record(edit self, number: Int) {
+  @callers[number - 1].events += 1
+  @callers[number - 1].has_declined = false
+}
+
+// Opens two hours at each desk.
+pub fn Office.open_slots(edit self, day: Int, minute: Int, desks: Int, held: Int) -> Bool {
+  var added = List<Place>()
+  for hour in 0..2 {
+    for desk in 1..=desks {
+      new = Place { begins: day * whole_day + minute + hour * 60, desk, is_held: false }
+      clashes = @book.any(other => other.desk == desk and (other.begins - new.begins).abs() < 60)
+      if not clashes and not @is_over(new) { added.push(new) }
+    }
+  }
+
+  for i, new in added.reversed() { @book.push(Place { ..new, is_held: i < held }) }
+  @book.sort_by(place => (place.begins, place.desk))
+  not added.is_empty()
+}
+
+pub fn Office.set_held(edit self, position: Int, is_held: Bool) -> Bool {
+  if not @is_available(@book[position]) { return false }
+  @book[position].is_held = is_held
+  true
+}
+
+pub fn Office.remove(edit self, position: Int) -> Bool {
+  if not @is_available(@book[position]) { return false }
+  _ = @book.remove(position)
+  true
+}
+
+pub fn Office.give(edit self, number: Int, position: Int, is_supervisor: Bool) -> Bool {
+  wanted = copy @book[position]
+  if not @callers[number - 1].is_open or not @is_available(wanted) { return false }
+  if wanted.is_held and not is_supervisor { return false }
+  @end_booking(number)
+  @book[position] = Place { ..wanted, mark: :booked, number }
+  true
+}
+
+pub fn Office.cancel(edit self, number: Int) -> Bool {
+  if @booking(number) is none { return false }
+  @end_booking(number)
+  true
+}
+
+pub fn Office.miss(edit self, number: Int) -> Bool {
+  if not (@booking(number) is some(place) and place.begins <= @now) { return false }
+  @end_booking(number, if_begun: :missed)
+  true
+}
+
+pub fn Office.close(edit self, number: Int, was_interviewed: Bool) -> Bool {
+  if not @callers[number - 1].is_open { return false }
+  @end_booking(number, if_begun: if was_interviewed { :attended } else { none })
+  @callers[number - 1].is_open = false
+  true
+}
+
+pub fn Office.reopen(edit self, number: Int) -> Bool {
+  if @callers[number - 1].is_open { return false }
+  @callers[number - 1].is_open = true
+  @record(number)
+  true
+}
+
+// Ends any booking that they have, and adds to their history either way.
+fn Office.end_booking(edit self, number: Int, if_begun: Mark? = none) {
+  @record(number)
+  position = @book.find_where(it => it.mark is :booked and it.number == number) else return
+  place = copy @book[position]
+  @book[position] = if if_begun is some(mark) and place.begins <= @now {
+    Place { ..place, mark }
+  } else if @is_over(place) {
+    Place { ..place, mark: :missed }
+  } else {
+    Place { ..place, mark: :free, number: 0 }
+  }
+}
