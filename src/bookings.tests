@@ -3,7 +3,7 @@ import test_tabs { css }
 import server/scenarios { wait }
 import ./account { supervisor, worker }
 import ./helpers {
-  booked_at, booking, free_at, mornings, open_case, open_slots, refusal, seen_booking,
+  booked_at, booking, closing_of, free_at, mornings, open_case, open_slots, refusal, seen_booking,
 }
 import ./main { play }
 
@@ -23,6 +23,26 @@ test "when five workers book one slot at once, one gets it and the rest are told
       }
 
       expect told.count(it => it is none) == 1
+    })
+  })
+}
+
+test "of a booking and a change that rules it out, sent at once, just one is made" {
+  play(() => {
+    (sue, ann) = (supervisor(), worker("ann"))
+    open_slots(sue, mornings(1, 1))
+    (ames, slot) = (open_case(sue, "Ames", 5), free_at(sue, 1, 9))
+    rival = each(
+      Server.slots.set_held(slot.id, true),
+      Server.slots.remove([slot.id]),
+      closing_of(sue, ames, :unreachable),
+      booking(sue, ames, 1, 10),
+    )
+    attempts = [(ann, booking(ann, ames, 1, 9)), (sue, rival)]
+    simulate(only: [], () => {
+      was_made = tasks.map_index(2, i => refusal(attempts[i].0, attempts[i].1) is none)
+      expect was_made[0] != was_made[1]
+      expect was_made[0] == (booked_at(sue, ames) == "Mon, Mar 1 at 9:00 AM")
     })
   })
 }

@@ -33,7 +33,9 @@ pub fn Office.today(self) -> Int { @now / whole_day }
 
 pub fn Office.is_over(self, place: Place) -> Bool { place.begins + 60 <= @now }
 
-pub fn Office.is_available(self, place: Place) -> Bool { place.mark is :free and not @is_over(place) }
+pub fn Office.is_available(self, place: Place) -> Bool {
+  place.mark is :free and not @is_over(place)
+}
 
 pub fn Office.booking(self, number: Int) -> Place? {
   @book.first_where(place => place.mark is :booked and place.number == number)
@@ -86,7 +88,8 @@ pub fn Office.suggestions(self) -> Map<Int, Suggested> {
 
     best_day = open.map(place => place.day()) else coming
     is_emergency = not can_wait and best_day > deadline
-    emergency: Place? = spare.first_where(place => is_emergency and place.is_held and place.day() < best_day)
+    emergency: Place? =
+      spare.first_where(place => is_emergency and place.is_held and place.day() < best_day)
 
     spare.retain(place => open != place and emergency != place)
     suggested[caller.number] = Suggested { open, emergency }

@@ -6,6 +6,7 @@ import ./helpers { o_clock }
 
 const today = Date { year: 2027, month: 3, day: 1 }
 const yesterday = Date { year: 2027, month: 2, day: 28 }
+const last_week = Date { year: 2027, month: 2, day: 22 }
 const open_case = Case { reading: Reading { left: 40, daily_use: 5, read_on: today } }
 
 fn note(text: Str) -> Private<Event> {
@@ -26,6 +27,7 @@ fn add_case(edit current: State, number: Int) {
 fn sample_state() -> State {
   var sample = State {}
   for number in 1..=4 { add_case(edit sample, number) }
+  sample.weather.insert(last_week, 50)
   sample.history.insert((1, "a"), note("Has a dog."))
   sample.slots.insert("missed", Slot { ..slot_at(8), use: :missed(1) })
   sample.slots.insert("attended", Slot { ..slot_at(9), use: :attended(1) })
@@ -121,6 +123,8 @@ test "only a supervisor sets the weather, and not for a day that has passed" {
   )
   rule = "the weather of a day that has passed never changes"
   expect is_refused_to_all(rule, current => current.weather.put(yesterday, 20))
+  expect is_refused_to_all(rule, current => current.weather.put(last_week, 20))
+  expect is_refused_to_all(rule, current => current.weather.remove(last_week))
 }
 
 test "only a supervisor opens, holds, releases or removes a slot" {
@@ -189,6 +193,12 @@ test "nobody is booked into a slot that's over" {
 test "no two slots at one desk overlap" {
   rule = "no two slots at one desk overlap"
   expect is_refused_to_all(rule, current => current.slots.put("new", slot_at(12)))
+
+  runs_over = Slot { at: SlotTime { ..slot_at(7).at, minutes: 61 } }
+  next_desk = Slot { at: SlotTime { ..slot_at(12).at, desk: 2 } }
+  expect is_refused_to_all(rule, current => current.slots.put("new", runs_over))
+  expect is_refused_to_all(rule, current => current.slots.put("free", slot_at(13)))
+  expect broken_rule("sue", current => current.slots.put("new", next_desk)) is none
 }
 
 test "a closed case has no booking" {

@@ -10,6 +10,7 @@ import urllib.request
 import uuid
 
 CASES = 1_500
+BOOKED = 500
 URL = os.environ["URL"].rstrip("/")
 browser = urllib.request.build_opener(
     urllib.request.ProxyHandler({}), urllib.request.HTTPCookieProcessor(http.cookiejar.CookieJar())
@@ -61,6 +62,20 @@ def check_the_lists():
     assert timed("directory/search", query=dict(search="caller"))["total"] == CASES
 
 
+def book_the_most_urgent():
+    """Those whose last useful date is before their slot then have to be phoned, unless they come today."""
+    urgent = call("board/get")["waiting"][:BOOKED]
+    for row in urgent:
+        call("bookings/book", number=row["case"]["number"], seen=None, slot_id=row["offer"]["open"]["id"])
+
+    lists, day = timed("board/get"), urgent[0]["offer"]["open"]["at"]["day"]
+    in_book = [line["case"]["number"] for line in timed("diary/page", wanted=day)["lines"] if line.get("case")]
+    assert lists["booked"] == len(in_book) == BOOKED
+    assert sorted(in_book + [row["case"]["number"] for row in lists["waiting"]]) == list(range(1, CASES + 1))
+    late = [row for row in urgent if day > max(row["case"]["outlook"]["last_useful"], lists["today"])]
+    assert [row["case"]["number"] for row in lists["to_phone"]] == [row["case"]["number"] for row in late]
+
+
 settings = dict(os.environ, ADMIN_EMAIL="sue@example.com", ADMIN_PASSWORD="a-long-winter-password")
 server = subprocess.Popen([os.environ["PROGRAM"]], env=settings, stderr=subprocess.DEVNULL)
 try:
@@ -68,6 +83,7 @@ try:
     call("account/sign_in", email=settings["ADMIN_EMAIL"], password=settings["ADMIN_PASSWORD"])
     fill_the_office()
     check_the_lists()
+    book_the_most_urgent()
 finally:
     server.terminate()
     server.wait()
