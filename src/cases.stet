@@ -46,6 +46,10 @@ export mutation open(
   household: Household,
   reading: Reading,
 ) -> Int {
+  claim if succeeds {
+    (old db).cases.row(result) is none and db.cases.row(result) == Case { reading }
+  }
+
   check_is_recent(reading, office.clock(db, tx.now).date)
   number = db.cases.size() + 1
   check_has_no_other_case(db, user, number, household)
@@ -82,6 +86,10 @@ export mutation add_reading(
   replaces: Seen<Reading>,
   reading: Reading,
 ) {
+  claim if succeeds {
+    db.cases.row(number) == Case { reading, outcome: (old db).cases.row(number)?.outcome }
+  }
+
   case = access.case(db, user, number)
   replaces.check_unchanged(
     case.reading,

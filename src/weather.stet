@@ -30,7 +30,20 @@ export mutation set(
   first_day: Date,
   last_day: Date,
 ) {
-  for day in office.days_to_plan(office.clock(db, now).date, first_day, last_day) {
+  spec row = if extra == 0 { none } else { some(extra) }
+  claim if succeeds { first_day >= office.clock(old db, now).date }
+  claim every day: Date {
+    db.weather.row(day)
+      == if succeeds and first_day <= day <= last_day { row } else { (old db).weather.row(day) }
+  }
+
+  days = office.days_to_plan(office.clock(db, now).date, first_day, last_day)
+  for done, day in days {
+    invariant every other: Date {
+      db.weather.row(other)
+        == if days[..done].has(other) { row } else { (old db).weather.row(other) }
+    }
+
     if extra == 0 { db.weather.remove(day) } else { db.weather.put(day, extra) }
   }
 }
