@@ -11,7 +11,7 @@ import ./board { Counts, Row }
 import ./bookings
 import ./cases
 import ./closing
-import ./diary
+import ./diary { DayTotals }
 import ./helpers { closing_of, seen_booking, seen_revision }
 import ./history
 import ./main { play }
@@ -105,6 +105,24 @@ test "the server agrees with a plain office through a week in which every kind o
       :cancel(1),
       :take_suggestion(:ann, 4),
       :close(0, false),
+    ]
+    for step in steps { expect week.take_step(step) }
+  })
+}
+
+test "the server agrees with a plain office when one household walks out, and another is forgotten" {
+  play(() => {
+    var week = Week([Tank { left: 9 }, Tank { left: 6 }])
+    steps: List<Step> = [
+      :book(:ann, 0, 0),
+      :book(:sue, 1, 1),
+      :switch_risk(1),
+      :pass_time(:morning),
+      :pass_time(:short),
+      :close(0, false),
+      :pass_time(:long),
+      :pass_time(:long),
+      :take_suggestion(:ann, 1),
     ]
     for step in steps { expect week.take_step(step) }
   })
@@ -346,11 +364,18 @@ fn Week.compare_lists(self) {
 
 fn Week.compare_book(self) {
   for day in Set.of(@plain.book.map(place => place.day())) {
-    lines = @ann.send(Server.diary.page(date(day))).lines
-    shown = lines.map(
+    page = @ann.send(Server.diary.page(date(day)))
+    places = @plain.book.filter(place => place.day() == day)
+    shown = page.lines.map(
       line => "{slot_text(line.slot)} {line.status.name} {line.case.map(case_text) else ""}"
     )
-    expect shown == @plain.book.filter(place => place.day() == day).map(place => @plain_line(place))
+    expect shown == places.map(place => @plain_line(place))
+    expect page.week.has(DayTotals {
+      date: date(day),
+      booked: places.count(place => place.mark is not :free),
+      open: places.count(place => @plain.is_available(place) and not place.is_held),
+      held: places.count(place => @plain.is_available(place) and place.is_held),
+    })
   }
 }
 
@@ -400,5 +425,6 @@ fn slot_text(slot: ShownSlot?) -> Text {
 
 fn place_text(found: Place?) -> Text {
   place = found else return "none"
-  "{date(place.day())} {place.begins / 60 % 24}:{place.begins % 60} desk {place.desk} held {place.is_held}"
+  (hour, minute) = (place.begins / 60 % 24, place.begins % 60)
+  "{date(place.day())} {hour}:{minute} desk {place.desk} held {place.is_held}"
 }
