@@ -4,6 +4,7 @@
 - **Is fuel that arrives on the day that it runs out in time?** We say yes. A supervisor who wants a day to spare adds one to the delivery time.
 - **Does each fuel need its own delivery time?** There's one for the whole office, so that ranking by the day that fuel runs out and by the last useful date always agree.
 - **Should a household that's already too late go ahead of one that can still be reached in time?** It does, since it will be cold first, even if that costs the other its last slot in time.
+- **May a change of time zone turn the office's clock back?** It may, so that a wrong zone can be corrected. Rules 9, 10 and 14 go by the zone that's set at the time, so a move west can make yesterday today again, and its weather can then be changed.
 - **How long may a closed case be kept?** Nothing is erased today.
 
 ## Rules that must always hold

@@ -7,25 +7,44 @@ An appointment book for a winter assistance office. Intake workers enter each ca
 Open http://127.0.0.1:8081 and sign in as that supervisor. Check the time zone and the delivery time under Settings, open slots under Interviews, and invite workers under People. `stet run` prints the invitations that it would mail. It and `stet test` need Node 22.15 or later.
 
 ## What's proved and what's tested
+These are about what the server's queries return, whatever is saved.
+
 | Proved | Only tested |
 |-|-|
-| Weather that's at least as cold on every day never gives a later last useful date. | Passing the saved weather and delivery time to that calculation. |
-| The run-out date is the first day that the fuel can't last through, up to 365 days from the reading. The last useful date is the delivery time before it. | The same. |
-| The waiting and booked lists together hold each saved open case exactly once. Nobody waits behind a household whose fuel lasts longer. | Finding each case's booking, breaking ties, and drawing the lists and the book. |
-| A booked household is on the phone list just when its interview is after both today and its last useful date. | Recording calls, and what they change. |
-| Sharing out a set of slots never gives one to two households, or leaves a household late while a slot that would do is spare or goes to someone further down. | Which slots and households go in, their order, and which of several slots is picked. |
-| No change passes a household's slot straight to another, moves it or removes it. | That booking works at all, and that a worker who loses a race is told. |
-| Only a supervisor opens, holds, releases or removes a slot, gives away an emergency one, or changes the weather or the settings. | Signing in, and giving out roles. |
-| No change books a slot that's over, or alters a past day's weather. | Working out the office's time, and when a slot ends. |
-| No case is deleted, and no line of its history is changed or removed. | That actions are written to the history. |
+| The dates on a case, on both lists and at intake follow from the reading and the saved weather and delivery time. The run-out date is the first day that the fuel can't last through, up to 365 days from the reading, and the last useful date is the delivery time before it. | That a case is shown with the right household's name, phone and risk. |
+| So saved weather that's at least as cold on every day never gives a later last useful date, and a household that's interviewed by that date has fuel until the day of its delivery, if the forecast is right. | |
+| An open case is counted as booked just when it has a slot in the book today or later. Every other open case has one row on the waiting list, and nothing else does. | Working out the office's date and time. The book's pages, and the search of all cases. |
+| The phone list has one row for each open case whose slot is after both today and its last useful date, and no others. The menu counts both lists rightly. | Recording calls, and finding the last one. |
+| Both lists are numbered from 1, by the day that fuel runs out, then by risk, and then by who called first. | |
+| Each suggestion on the lists is free in the book, and goes to one household. The ordinary one is never held, and the emergency one always is. | Who gets an emergency suggestion, and that a case's screen has the same suggestions as its row. |
+| Of the free slots that were found, no ordinary one that's in time for a listed household, and 30 minutes ahead, is left spare or suggested to someone less urgent while that household is left late. This leaves out a booked household that can't come sooner. | Finding every free slot, which of several is picked, and what's suggested if none is in time. |
 
-The proofs about saved data take Stet's store on trust. Three rules are checked on every change instead: slots at one desk don't overlap, a case has at most one booking, and a closed case has none. That visitors and former workers see no cases is tested, and the compiler checks that households and histories are only opened by one function, which takes a signed-in user. Nothing about the page is proved.
+These are about changes. "No change" covers every route, even one that's added later.
+
+| Proved | Only tested |
+|-|-|
+| A booking is accepted just when the case is open, the worker has seen its present booking, and the slot is free, isn't over, and isn't held unless a supervisor gives it. The household then has that slot and no other. | That a worker who loses a race is told, and that other valid changes are accepted. |
+| No change passes a household's slot straight to another, moves it or removes it, or books one household while ending another's booking. Booking, canceling, marking as missed and closing leave every other household's slots alone. | |
+| No change marks an interview as attended or missed unless it was booked and has begun, alters it afterward, or books or frees a slot that's over. | Whether closing a case marks its slot as attended or missed, or frees it. |
+| Only a supervisor opens, holds, releases or removes a slot, gives away an emergency one, or changes the weather or the settings. | Signing in, and giving out roles. |
+| A reading and a spell of weather are saved as they were entered, and no change alters a past day's weather. | That households, slots and settings are saved as they were entered. |
+| No change deletes a case or its household, or alters or removes a line of its history. Each change to a case, its household or its slot adds a line, and a case is only closed by someone whose screen had counted them all. | What the lines say. |
+| No change gives a closed case a booking, or closes one and leaves it booked. | |
+
+The proofs take Stet's store on trust, and say nothing of a request that panics. They stop at each query's result, so nothing about the page is proved.
+
+Three rules are checked on every change, and aren't proved of every route: slots at one desk don't overlap, a case has at most one booking, and only a supervisor sets someone else's name.
+
+That visitors and former workers learn nothing of the cases is tested, and so is that workers can't learn each other's email addresses. The compiler checks that households and histories are only opened by one function, which takes a signed-in user.
+
+src/any_week.tests compares the server with a plain model of NOTES.md, through generated weeks of bookings, readings, calls, weather, settings and restarts. None of those weeks crosses a change to or from daylight saving time.
 
     stet prove --thorough
     stet test --thorough --scripts   # also runs the built server with 1,500 open cases
 
 ## The code
 - src/ is the server. Start with state.stet for the data and its rules, and then outlook.stet, ranking.stet and matching.stet for the dates, the lists and the suggestions.
+- saved_dates.stet and board_rules.stet define what the dates and the lists have to be. Only claims use them.
 - site/ is the page, and share/ has what both sides use.
 - Run `stet accept` after changing a saved type, and commit saved/.
 
