@@ -153,10 +153,37 @@ pub proof fn fair_plan_is_shown(
     any shown in rows { shown.case == row.case }
   }
 
-  prove every i, shown in lists.waiting { needy[i].case == shown.case }
-  prove every shown in lists.to_phone {
-    shown.last_call?.outcome == :declined or any row in needy { shown.case == row.case }
+  prove every i, shown in lists.waiting { is_served(shown, rows, free, clock) } by {
+    prove needy[i].case == shown.case
+    row_is_served(shown, rows, needy, planned, free, clock)
   }
+
+  prove every i, shown in lists.to_phone {
+    if shown.last_call?.outcome != :declined { is_served(shown, rows, free, clock) }
+  } by {
+    prove needy.has(to_phone[i])
+    row_is_served(shown, rows, needy, planned, free, clock)
+  }
+}
+
+proof fn row_is_served(
+  shown: Row,
+  rows: [Row],
+  needy: [Row],
+  planned: Map<Int, Offer>,
+  free: [ShownSlot],
+  clock: LocalTime,
+) {
+  require is_fair_plan(planned, needy, free, clock)
+  require every row in needy {
+    any other in rows {
+      other.case == row.case and other.offer.open == planned.get(row.case.number)?.open
+    }
+  }
+
+  require shown.offer.open == planned.get(shown.case.number)?.open
+  require any row in needy { row.case == shown.case }
+  claim is_served(shown, rows, free, clock)
 }
 
 pub proof fn lists_are_apart(db: State, today: Date, waiting: [Row], to_phone: [Row]) {
