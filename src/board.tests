@@ -118,3 +118,21 @@ test "a call still shows after a note, but not once the booking has changed" {
     expect sue.send(Server.board.get()).to_phone[0].last_call is none
   })
 }
+
+test "a household that couldn't come sooner is offered a slot again when a cold snap comes" {
+  play(() => {
+    sue = supervisor()
+    open_slots(sue, mornings(1, 12))
+    sue.send(booking(sue, open_case(sue, "Ames", 12), 12, 9))
+    tab = worker("ann").open_tab("/phone")
+    tab.click("Record a call to Ames")
+    tab.click("Can't come sooner")
+    expect tab.is_visible("1 day late") and tab.is_visible("Keeping their time")
+
+    sue.send(Server.weather.set(100, march(1), march(31)))
+    wait(3s)
+    expect tab.is_visible("7 days late")
+    expect tab.texts(css(".when")) == ["Mon, Mar 1 at 9:00 AM"]
+    expect tab.texts(css(".last-call button")) == ["Record a call"]
+  })
+}
