@@ -128,6 +128,24 @@ test "the server agrees with a plain office when one household walks out, and an
   })
 }
 
+// Few generated weeks move a household's dates just after it has declined, so these all do.
+test "the server agrees with a plain office when dates move after households can't come sooner" (
+  changes: [(Few, Few); 3],
+) {
+  set_time_limit(5m)
+  play(() => {
+    var week = Week([Tank { left: 5 }, Tank { left: 6 }])
+    for step in [Step.set_weather(0, 4, 1), :phone(0, true), :phone(1, true)] {
+      expect week.take_step(step)
+    }
+
+    for (halves_extra, delivery_days) in changes {
+      expect week.take_step(:set_weather(0, 4, halves_extra))
+      expect week.take_step(:change_settings(delivery_days, :east))
+    }
+  })
+}
+
 // `zone` is the office's, and `moment` is the scene's time when the plain office's last moved.
 type Week { sue: TestClient, ann: TestClient, plain: Office, zone: Zone, moment: Moment }
 
@@ -187,8 +205,7 @@ fn Week.send(edit self, step: Step) -> Bool {
     :switch_risk(case) => @switch_risk(@number(case))
     :phone(case, declines) => {
       number = @number(case)
-      @plain.record(number)
-      @plain.callers[number - 1].has_declined = declines
+      @plain.phone(number, declines)
       agree(
         true,
         @ann,

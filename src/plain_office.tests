@@ -10,7 +10,7 @@ pub data Caller {
   read_on: Int,
   is_vulnerable: Bool = false,
   is_open: Bool = true,
-  has_declined: Bool = false,
+  declined_deadline: Int? = none,  // their last useful day when they said that they couldn't come
   events: Int = 1,
 }
 
@@ -70,6 +70,11 @@ pub fn Office.needs_call(self, caller: Caller) -> Bool {
   @coming_on(caller) is some(day) and day != @today() and day > @last_useful(caller)
 }
 
+// Nobody has agreed to be without heat for longer than they were told.
+fn Office.has_declined(self, caller: Caller) -> Bool {
+  caller.declined_deadline is some(day) and day <= @last_useful(caller)
+}
+
 // ## Suggestions
 
 pub data Suggested { open: Place? = none, emergency: Place? = none }
@@ -78,7 +83,7 @@ pub fn Office.suggestions(self) -> Map<Int, Suggested> {
   var spare = @book.filter(place => place.mark is :free and place.begins >= @now + 30)
   var suggested = Map<Int, Suggested>()
   for caller in @ranked() {
-    if not @is_waiting(caller) and (caller.has_declined or not @needs_call(caller)) { continue }
+    if not @is_waiting(caller) and (@has_declined(caller) or not @needs_call(caller)) { continue }
 
     (deadline, coming) = (@last_useful(caller), @coming_on(caller) else Int.max_value())
     can_wait = deadline >= @today() + 7
@@ -103,7 +108,12 @@ pub fn Office.suggestions(self) -> Map<Int, Suggested> {
 
 pub fn Office.record(edit self, number: Int) {
   @callers[number - 1].events += 1
-  @callers[number - 1].has_declined = false
+  @callers[number - 1].declined_deadline = none
+}
+
+pub fn Office.phone(edit self, number: Int, declines: Bool) {
+  @record(number)
+  if declines { @callers[number - 1].declined_deadline = @last_useful(@callers[number - 1]) }
 }
 
 // Opens two hours at each desk.
