@@ -5,8 +5,9 @@ import time { Date }
 import zone { LocalTime }
 import server/backend { Now, User }
 import ./board_rules {
-  are_ranked, can_be_booked, has_each_case_once, has_fair_offers, has_interview, has_sound_offers,
-  late_numbers, phones_each_late_case_once, waiting_numbers,
+  are_ranked, can_be_booked, has_each_case_once, has_fair_offers, has_interview,
+  has_no_outdated_answer, has_sound_offers, late_numbers, phones_each_late_case_once,
+  waiting_numbers,
 }
 import ./history { Call }
 import ./offers { Offer }
@@ -39,6 +40,7 @@ export query get(user: User, db: State, now: Now) -> Board {
   claim succeeds and phones_each_late_case_once(result, db) and are_ranked(result.to_phone, db)
   claim succeeds and has_sound_offers(result, db)
   claim succeeds and has_fair_offers(result, slots.all_free(db, user, clock), clock)
+  claim succeeds and has_no_outdated_answer(result.to_phone)
 
   Board(db, user, Conditions(db, now))
 }
@@ -81,6 +83,7 @@ fn Board.new(db: State, user: User, conditions: Conditions) -> Board {
   claim are_ranked(result.waiting, db) and are_ranked(result.to_phone, db)
   claim has_sound_offers(result, db)
   claim has_fair_offers(result, slots.all_free(db, user, conditions.clock), conditions.clock)
+  claim has_no_outdated_answer(result.to_phone)
 
   today = conditions.clock.date
   lists = ranked_cases(db, user, conditions)
@@ -144,12 +147,12 @@ pub fn ranked_cases(db: State, user: User, conditions: Conditions) -> ranking.Li
 fn rows(db: State, user: User, cases: [Summary]) -> List<Row> {
   proved require ranking.is_in_order(cases) and every case in cases { case.is_true_to(db) }
   claim result.map(row => row.case.number) == cases.map(case => case.number)
-  claim are_ranked(result, db)
+  claim are_ranked(result, db) and has_no_outdated_answer(result)
 
   List.filled_by(cases.size, i => Row {
     rank: i + 1,
     case: cases[i],
-    last_call: history.last_call(db, user, cases[i].number),
+    last_call: history.last_call(db, user, cases[i]),
   })
 }
 

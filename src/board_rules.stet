@@ -60,6 +60,15 @@ pub spec fn phones_each_late_case_once(lists: Board, db: State) -> Bool {
   is_permutation(lists.to_phone.map(row => row.case.number), late_numbers(db, lists.today))
 }
 
+// Nobody is taken to be keeping their time if they have less time left than when they said so.
+pub spec fn has_no_outdated_answer(rows: [Row]) -> Bool {
+  every row in rows {
+    if row.last_call is some(call) and call.outcome is :declined {
+      call.last_useful is some(told) and told <= row.case.outlook.last_useful
+    }
+  }
+}
+
 // ## Suggestions
 
 // Each suggestion is free in the book, and only the emergency one is held.

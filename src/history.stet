@@ -1,17 +1,19 @@
 // Each case's record of who did what.
+import time { Date }
 import zone { LocalTime }
 import server/backend { Tx, User }
 import ../share/household { Note }
 import ../share/outcomes { CallResult }
 import ./access
 import ./account
-import ./office
+import ./office { Conditions }
 import ./state { Event, EventKind, State }
+import ./summary { Summary }
 
 pub data Entry { at: LocalTime, author: Text, text: Text, is_note: Bool }
 
-pub fn record(edit db: State, edit tx: Tx, number: Int, text: Str, kind: EventKind = :change) {
-  event = Event { at: tx.now, author_id: tx.user_id, kind, text }
+pub fn record(edit db: State, edit tx: Tx, number: Int, text: Str, kind: EventKind = :change, last_useful: Date? = none) {
+  event = Event { at: tx.now, author_id: tx.user_id, kind, text, last_useful }
   db.history.insert((number, tx.new_id()), access.seal(event))
 }
 
@@ -35,7 +37,7 @@ export mutation add_note(user: User, edit db: State, edit tx: Tx, number: Int, n
 
 // ## Phone calls
 
-pub data Call { at: Moment, author: Text, outcome: CallResult }
+pub data Call { at: Moment, author: Text, outcome: CallResult, last_useful: Date? }
 
 export mutation add_call(
   user: User,
@@ -44,13 +46,18 @@ export mutation add_call(
   number: Int,
   outcome: CallResult,
 ) {
-  _ = access.case(db, user, number)
-  record(edit db, edit tx, number, "Phoned. {outcome.label}.", kind: :call(outcome))
+  reading = access.case(db, user, number).reading
+  last_useful = Conditions(db, tx.now).outlook(reading).last_useful
+  record(edit db, edit tx, number, "Phoned. {outcome.label}.", :call(outcome), last_useful)
 }
 
-// A call stops counting once the case changes, since there's then something new to ask.
-pub fn last_call(db: State, user: User, number: Int) -> Call? {
-  event = try access.history_of(db, user, number).first_where(it => it.kind is not :note)
+// A call stops counting once the case changes, since there's then something new to ask. So does
+// "Can't come sooner" while the last useful date is earlier than it was when they said that.
+pub fn last_call(db: State, user: User, case: Summary) -> Call? {
+  event = try access.history_of(db, user, case.number).first_where(it => it.kind is not :note)
   :call(outcome) = event.kind else return none
-  Call { at: event.at, author: account.name_of(db, event.author_id), outcome }
+  if outcome is :declined and case.outlook.last_useful < (try event.last_useful) { return none }
+
+  author = account.name_of(db, event.author_id)
+  Call { at: event.at, author, outcome, last_useful: event.last_useful }
 }
