@@ -1,7 +1,9 @@
+import calls { Seen }
 import test_tabs { BrowserTab, css }
 import server/scenarios { wait }
 import ./account { supervisor, worker }
-import ./helpers { booking, mornings, open_case, open_slots }
+import ./cases
+import ./helpers { booking, fuel_for, mornings, open_case, open_slots }
 import ./main { play }
 import ./outlook { march }
 import ./weather
@@ -134,5 +136,31 @@ test "a household that couldn't come sooner is offered a slot again when a cold 
     expect tab.is_visible("7 days late")
     expect tab.texts(css(".when")) == ["Mon, Mar 1 at 9:00 AM"]
     expect tab.texts(css(".last-call button")) == ["Record a call"]
+  })
+}
+
+test "a worker is told if the dates or the booking changed while they were on the phone" {
+  play(() => {
+    sue = supervisor()
+    open_slots(sue, mornings(1, 15))
+    ames = open_case(sue, "Ames", 12)
+    sue.send(booking(sue, ames, 12, 9))
+    tab = worker("ann").open_tab("/phone")
+    tab.click("Record a call to Ames")
+    sue.send(
+      each(
+        Server.weather.set(100, march(1), march(31)),
+        Server.cases.add_reading(ames, Seen.of(fuel_for(12)), fuel_for(4)),
+        booking(sue, ames, 15, 9),
+      )
+    )
+    wait(each(0s, 3s))
+    tab.click("Can't come sooner")
+    expect sue.send(Server.board.get()).to_phone[0].offer.open?.at.day == march(1)
+
+    wait(3s)
+    tab.click("Record a call to Ames")
+    tab.click("Can't come sooner")
+    expect tab.is_visible("Keeping their time")
   })
 }
