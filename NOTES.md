@@ -51,6 +51,7 @@ Nobody can join by themselves. A supervisor invites each person, in one of two r
 - If no open slot is in time, the soonest is still suggested, along with an emergency slot if there's one on an earlier day and the last useful date is less than a week away.
 - The phone list has each household that's booked for after its last useful date, unless it's coming today. It shares the suggestions with the waiting list, by the same ranking.
 - A household that can't come sooner stays on the phone list, but gets no suggestion until it's phoned again or its case changes. That answer is also set aside while the weather or the delivery time makes its last useful date earlier than it was at the call, or if the call was saved without that date.
+- Recording a call is refused if the booking or the last useful date has changed since the worker saw it. They can then try again.
 - Closing a case frees its slot, unless that's over or the interview took place in it. A reopened case keeps its number, and so its place in a tie.
 - Closing or reopening a case is refused if anything was added to its history since the worker saw it. They can then try again.
 - What's typed isn't kept on the device, so a reload loses a form that hasn't been saved.

@@ -8,7 +8,9 @@ import ./bookings
 import ./cases
 import ./closing
 import ./helpers { booking, free_at, fuel_for, mornings, open_slots }
+import ./history { Situation }
 import ./main { play }
+import ./outlook { march }
 import ./people { invited }
 import ./slots { ShownSlot }
 
@@ -66,6 +68,7 @@ fn probe(outsider: TestClient, slot: ShownSlot, number: Int, name: Str) -> List<
   (unbooked, booked) = (Seen<ShownSlot?>.of(none), Seen.of(some(slot)))
   (known, sought) =
     (Household { name: "Bell", phone: "555-0100" }, Household { name, phone: "555-0100" })
+  told = Seen.of(Situation { booking: none, last_useful: march(4) })
   [
     outsider.post_call(Server.bookings.book(number, unbooked, slot.id)),
     outsider.post_call(Server.bookings.cancel(number, booked)),
@@ -73,6 +76,7 @@ fn probe(outsider: TestClient, slot: ShownSlot, number: Int, name: Str) -> List<
     outsider.post_call(Server.bookings.mark_missed(number, booked)),
     outsider.post_call(Server.closing.close(number, Seen.of(5), :withdrew)),
     outsider.post_call(Server.closing.reopen(number, Seen.of(6))),
+    outsider.post_call(Server.history.add_call(number, told, :no_answer)),
     outsider.post_call(Server.slots.open(mornings(2, 2))),
     outsider.post_call(Server.cases.change_household(known_case, Edit.of(known, sought))),
     outsider.post_call(Server.cases.change_household(known_case, Edit.of(sought, known))),

@@ -12,7 +12,7 @@ import ./bookings
 import ./cases
 import ./closing
 import ./diary { DayTotals }
-import ./helpers { closing_of, seen_booking, seen_revision }
+import ./helpers { call_to, closing_of, seen_booking, seen_revision }
 import ./history
 import ./main { play }
 import ./offers { Offer }
@@ -206,11 +206,7 @@ fn Week.send(edit self, step: Step) -> Bool {
     :phone(case, declines) => {
       number = @number(case)
       @plain.phone(number, declines)
-      agree(
-        true,
-        @ann,
-        Server.history.add_call(number, if declines { :declined } else { :no_answer }),
-      )
+      agree(true, @ann, call_to(@ann, number, if declines { :declined } else { :no_answer }))
     }
     :add_note(case) => {
       number = @number(case)

@@ -3,7 +3,7 @@ import test_tabs { BrowserTab, css }
 import server/scenarios { wait }
 import ./account { supervisor, worker }
 import ./cases
-import ./helpers { booking, fuel_for, mornings, open_case, open_slots }
+import ./helpers { booking, call_to, fuel_for, mornings, open_case, open_slots }
 import ./main { play }
 import ./outlook { march }
 import ./weather
@@ -113,7 +113,7 @@ test "a call still shows after a note, but not once the booking has changed" {
     open_slots(sue, mornings(4, 5))
     ames = open_case(sue, "Ames", 3)
     sue.send(booking(sue, ames, 5, 9))
-    sue.send(Server.history.add_call(ames, :declined))
+    sue.send(call_to(sue, ames, :declined))
     sue.send(Server.history.add_note(ames, "Works until Thursday."))
     expect sue.send(Server.board.get()).to_phone[0].last_call?.outcome == :declined
     sue.send(booking(sue, ames, 4, 9))
@@ -143,20 +143,21 @@ test "a worker is told if the dates or the booking changed while they were on th
   play(() => {
     sue = supervisor()
     open_slots(sue, mornings(1, 15))
-    ames = open_case(sue, "Ames", 12)
+    ames = open_case(sue, "Ames", 8)
     sue.send(booking(sue, ames, 12, 9))
     tab = worker("ann").open_tab("/phone")
     tab.click("Record a call to Ames")
     sue.send(
       each(
         Server.weather.set(100, march(1), march(31)),
-        Server.cases.add_reading(ames, Seen.of(fuel_for(12)), fuel_for(4)),
+        Server.cases.add_reading(ames, Seen.of(fuel_for(8)), fuel_for(4)),
         booking(sue, ames, 15, 9),
       )
     )
     wait(each(0s, 3s))
     tab.click("Can't come sooner")
     expect sue.send(Server.board.get()).to_phone[0].offer.open?.at.day == march(1)
+    expect tab.has_text(css("body"), "changed")
 
     wait(3s)
     tab.click("Record a call to Ames")

@@ -4,10 +4,11 @@ import time { TimeOfDay }
 import server/scenarios { TestClient }
 import ../share/fuel { Quantity, Reading }
 import ../share/household { Household }
-import ../share/outcomes { Outcome }
+import ../share/outcomes { CallResult, Outcome }
 import ./bookings
 import ./cases
 import ./closing
+import ./history { Situation }
 import ./outlook { march }
 import ./slots { Hours, ShownSlot }
 
@@ -70,4 +71,10 @@ pub fn seen_revision(staff: TestClient, number: Int) -> Seen<Int> {
 
 pub fn closing_of(staff: TestClient, number: Int, outcome: Outcome) -> ExportCall<()> {
   Server.closing.close(number, seen_revision(staff, number), outcome)
+}
+
+pub fn call_to(staff: TestClient, number: Int, outcome: CallResult) -> ExportCall<()> {
+  case = staff.send(Server.cases.get(number))
+  seen = Seen.of(Situation { booking: case.booking, last_useful: case.outlook.last_useful })
+  Server.history.add_call(number, seen, outcome)
 }

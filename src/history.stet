@@ -1,4 +1,5 @@
 // Each case's record of who did what.
+import calls { Seen }
 import time { Date }
 import zone { LocalTime }
 import server/backend { Tx, User }
@@ -7,6 +8,7 @@ import ../share/outcomes { CallResult }
 import ./access
 import ./account
 import ./office { Conditions }
+import ./slots { ShownSlot }
 import ./state { Event, EventKind, State }
 import ./summary { Summary }
 
@@ -39,15 +41,23 @@ export mutation add_note(user: User, edit db: State, edit tx: Tx, number: Int, n
 
 pub data Call { at: Moment, author: Text, outcome: CallResult, last_useful: Date? }
 
+// What a worker tells a household when asking it to come sooner.
+pub data Situation { booking: ShownSlot?, last_useful: Date }
+
 export mutation add_call(
   user: User,
   edit db: State,
   edit tx: Tx,
   number: Int,
+  seen: Seen<Situation>,
   outcome: CallResult,
 ) {
   reading = access.case(db, user, number).reading
   last_useful = Conditions(db, tx.now).outlook(reading).last_useful
+  seen.check_unchanged(
+    Situation { booking: slots.booking_of(db, user, number), last_useful },
+    message: "This household's dates or interview have just changed. Check them, and try again.",
+  )
   record(edit db, edit tx, number, "Phoned. {outcome.label}.", :call(outcome), last_useful)
 }
 

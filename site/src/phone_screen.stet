@@ -1,4 +1,5 @@
 // The booked households whose fuel won't last until their interview and a delivery.
+import calls
 import extra/data_table
 import widgets/menus
 import widgets/relative_time { RelativeTime }
@@ -6,7 +7,7 @@ import ../../share/dates
 import ../../share/outcomes { CallResult }
 import ../../src/account
 import ../../src/board { Board, Row }
-import ../../src/history
+import ../../src/history { Situation }
 import ./booking { Suggestions, Timeliness }
 import ./case_parts { HouseholdCell, LastUsefulCell }
 import ./layout { Shell }
@@ -75,11 +76,13 @@ view BookingCell(row: Row) {
 }
 
 view CallCell(row: Row) {
+  live decision = calls.deciding_on(Situation { booking: row.case.booking, last_useful: row.case.outlook.last_useful })
+
   <div class="two-lines last-call">
     <menus.Menu class="small" aria-label="Record a call to {row.case.household.name}">
       view label() { {row.last_call?.outcome.label else "Record a call"} }
       for outcome in CallResult.all {
-        <menus.MenuItem on.click={await Server.history.add_call(row.case.number, outcome)}>
+        <menus.MenuItem on.click={await Server.history.add_call(row.case.number, @decision.seen, outcome)}>
           {outcome.label}
         </menus.MenuItem>
       }
