@@ -77,6 +77,17 @@ test "a longer delivery time brings the last useful date forward" {
   })
 }
 
+test "a household's details can still be read after they've been typed over" {
+  play(() => {
+    ann = worker("ann")
+    ames = open_case(ann, "Ames", 4)
+    change = Edit.of(ann.send(Server.cases.get(ames)).household, Household { name: "Bell" })
+    _ = ann.send(Server.cases.change_household(ames, change))
+    expect ann.send(Server.history.of_case(ames))[0].text
+      == "Changed the name from “Ames” to “Bell”. Removed the phone, “555-0100”."
+  })
+}
+
 // ## Through the page
 
 test "a case's screen shows its dates, and draws them on the next two weeks" with test_tabs {
