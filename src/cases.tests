@@ -88,6 +88,37 @@ test "a household's details can still be read after they've been typed over" {
   })
 }
 
+type Choice = Int where 0 <= it <= 2
+
+test "no edits lose anything that was once saved about a household" (
+  edits: [(Choice, Choice, Choice, Bool); 5],
+) {
+  households = edits.map(((name, phone, address, is_vulnerable)) => Household {
+    name: ["Ames", "Bell", "Cole"][name],
+    phone: ["", "555-0101", "555-0102"][phone],
+    address: ["", "1 Elm St", "2 Oak St"][address],
+    is_vulnerable,
+  })
+
+  play(() => {
+    ann = worker("ann")
+    number = ann.send(Server.cases.open(households[0], fuel_for(4)))
+    for i in 1..households.size {
+      now = ann.send(
+        Server.cases.change_household(number, Edit.of(households[i - 1], households[i]))
+      )
+      line = ann.send(Server.history.of_case(number))[0].text
+
+      // A new field won't compile until it's listed here.
+      Household { name, phone, address, is_vulnerable } = households[i - 1]
+      expect name == now.name or line.contains(name)
+      expect phone == now.phone or line.contains(phone)
+      expect address == now.address or line.contains(address)
+      expect (is_vulnerable and not now.is_vulnerable) == line.contains("no longer at risk")
+    }
+  })
+}
+
 // ## Through the page
 
 test "a case's screen shows its dates, and draws them on the next two weeks" with test_tabs {
