@@ -30,7 +30,7 @@ Nobody can join by themselves. A supervisor invites each person, in one of two r
 8. While a household has a slot, it's never removed or moved to another time.
 9. No two slots at one desk overlap, and nobody is booked into a slot that's over.
 10. The weather of a day that has passed never changes, so fuel that was burned stays burned.
-11. A case is never deleted, and its history is never rewritten.
+11. A case is never deleted, and its history is never rewritten. It keeps the details that an edit replaces.
 12. Every change to a case, its household or its slot adds to that case's history.
 13. Booking one household never ends another's booking.
 14. Only a booked interview that has begun is marked as attended or missed, and it then stays so. A slot that's over is never set free.

@@ -74,8 +74,30 @@ export mutation change_household(
 
   if case.outcome is none { check_has_no_other_case(db, user, number, changed) }
   db.households.put(number, access.seal(changed))
-  history.record(edit db, edit tx, number, "Changed the household's details.")
+  history.record(edit db, edit tx, number, describe_edit(saved, changed))
   changed
+}
+
+// An edit overwrites the household's row, so the history is the only record of what it held.
+fn describe_edit(saved: Household, changed: Household) -> Text {
+  var sentences = [
+    ("name", saved.name, changed.name),
+    ("phone", saved.phone, changed.phone),
+    ("address", saved.address, changed.address),
+  ].filter_map(((label, before, after)) => describe_field(label, before, after))
+
+  if changed.is_vulnerable != saved.is_vulnerable {
+    sentences.push("They're {if changed.is_vulnerable { "now" } else { "no longer" }} at risk.")
+  }
+
+  sentences.join(" ")
+}
+
+fn describe_field(label: Str, before: Str, after: Str) -> Text? {
+  if after == before { return none }
+  if before.is_blank() { return "Added the {label}, “{after}”." }
+  if after.is_blank() { return "Removed the {label}, “{before}”." }
+  "Changed the {label} from “{before}” to “{after}”."
 }
 
 export mutation add_reading(

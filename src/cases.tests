@@ -152,7 +152,7 @@ test "an edit doesn't undo a colleague's, and the history says who did what" wit
     second.click("Add note")
     expect second.texts(css(".history li p")) == [
       "Needs a ride.",
-      "Changed the household's details.",
+      "Added the address, “1 Elm St”.",
       "Opened the case. Heating oil: 20 gal on Mar 1, using 5 a day.",
     ]
     expect second.texts(css(".history li small"))[0] == "bo · Mon, Mar 1 at 4:00 AM"
