@@ -133,6 +133,14 @@ test "a case's screen shows its dates, and draws them on the next two weeks" wit
   })
 }
 
+test "a case's title, which the browser's history keeps, doesn't name the household"
+    with test_tabs {
+  play(() => {
+    ann = worker("ann")
+    expect ann.open_tab("/cases/{open_case(ann, "Ames", 4)}").title() == "Case 1"
+  })
+}
+
 test "an edit doesn't undo a colleague's, and the history says who did what" with test_tabs {
   play(() => {
     (ann, bo) = (worker("ann"), worker("bo"))
