@@ -1,4 +1,5 @@
 import calls { Edit, Seen }
+import test_tabs { BrowserTab, TabStorageArea, css }
 import server/access_test { Customer }
 import server/scenarios { TestClient, anonymous, wait }
 import server/two_worlds
@@ -50,6 +51,41 @@ test "nobody outside the office can tell that a household has called" with scena
 
     for outsider in [anonymous(), leaver] { _ = probe(outsider, slot, known_case + 1, "Ames") }
   })
+}
+
+test "no screen leaves a household's details in the browser's history or storage"
+    with scenarios, test_tabs {
+  play(() => {
+    sue = supervisor()
+    open_slots(sue, mornings(1, 5))
+    caller = Household { name: "Zwick", phone: "555-0100", address: "Quarry Rd" }
+    sue.send(booking(sue, sue.send(Server.cases.open(caller, fuel_for(3))), 5, 9))
+
+    tab = sue.open_tab("/cases/1")
+    tab.type("Note", "Zwick needs a ride.")
+    expect keeps_nothing(tab)
+    tab.visit("/intake")
+    tab.type("Name", "Zwick")
+    expect keeps_nothing(tab)
+
+    // This follows the menu, so that it finds any screen that's added there.
+    for position in 1..=tab.count(css("header nav a")) {
+      tab.click(css("header nav a:nth-child({position})"))
+      search = css("input[type=search]")
+      if tab.is_visible(search) { tab.type(search, "Zwick") }
+      expect keeps_nothing(tab)
+    }
+  })
+}
+
+fn keeps_nothing(tab: BrowserTab) -> Bool {
+  wait(3s)
+  var kept: Text = "{tab.title()} {tab.address()}"
+  for area in TabStorageArea.all {
+    for key in tab.stored_keys(area) { kept += tab.stored(area, key) else "" }
+  }
+
+  not ["Zwick", "555-0100", "Quarry"].any(detail => kept.contains(detail))
 }
 
 const known_case = 1
