@@ -54,4 +54,5 @@ Nobody can join by themselves. A supervisor invites each person, in one of two r
 - Recording a call is refused if the booking or the last useful date has changed since the worker saw it. They can then try again.
 - Closing a case frees its slot, unless that's over or the interview took place in it. A reopened case keeps its number, and so its place in a tie.
 - Closing or reopening a case is refused if anything was added to its history since the worker saw it. They can then try again.
+- No screen's title or address names a household, since a shared computer's history would keep it.
 - What's typed isn't kept on the device, so a reload loses a form that hasn't been saved.

@@ -24,7 +24,8 @@ view CaseScreen(number: Int) at "/cases/{number}" in Shell {
   live me = await Server.account.me()
   var editor: Editor? = none
 
-  <title>"{@case.household.name}, case {number}"</title>
+  // A name here would stay in the browser's history after a sign-out.
+  <title>"Case {number}"</title>
   <header>
     <hgroup>
       <h1>{@case.household.name}</h1>
