@@ -22,6 +22,14 @@ test "a new office has no cases, and a sign-out clears every tab" {
   })
 }
 
+test "the menu leads back to the waiting list" {
+  play(() => {
+    tab = worker("ann").open_tab("/phone")
+    tab.click("Waiting")
+    expect tab.address() == "/" and tab.title() == "Waiting list"
+  })
+}
+
 test "the list ranks the unbooked, and follows what colleagues do" {
   play(() => {
     (sue, tab) = (supervisor(), worker("ann").open_tab("/"))
