@@ -1,11 +1,14 @@
 // Scenes run the real main on a simulated network, disk and clock.
+import test_tabs { css }
 import server/scenarios { TestClient, kill, start, wait }
 import ./account { supervisor, worker }
 import ./board
 import ./bookings
 import ./closing
 import ./diary
-import ./helpers { closing_of, mornings, open_case, open_slots, seen_booking, seen_revision }
+import ./helpers {
+  booking, closing_of, mornings, open_case, open_slots, seen_booking, seen_revision,
+}
 import ./outlook { march }
 import ./weather
 
@@ -20,6 +23,26 @@ pub fn play(scene: fn()) {
   ]
 
   scenarios.run(main, settings: settings, scene)
+}
+
+test "each item in the menu leads to its screen, and every link there has an address"
+    with scenarios, test_tabs {
+  play(() => {
+    sue = supervisor()
+    open_slots(sue, mornings(1, 5))
+    _ = open_case(sue, "Ames", 3)
+    for (name, day) in [("Bell", 1), ("Cole", 5)] {
+      sue.send(booking(sue, open_case(sue, name, 3), day, 9))
+    }
+
+    (tab, dead_link) = (sue.open_tab(each("/cases/1", "/intake", "/account")), css("a:not([href])"))
+    expect tab.texts(dead_link) == []
+    for position in 1..=tab.count(css("header nav a")) {
+      item = css("header nav a:nth-child({position})")
+      tab.click(item)
+      expect tab.attribute(item, "aria-current") == "page" and tab.texts(dead_link) == []
+    }
+  })
 }
 
 // ## Any week at the office
