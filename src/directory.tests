@@ -43,3 +43,16 @@ test "cases can be filtered, sorted by name, and found by a phone's digits" {
     }
   })
 }
+
+test "a household that calls back is found by its phone, however that's typed" with test_tabs {
+  play(() => {
+    sue = supervisor()
+    _ = open_case(sue, "Ames", 5)
+    (address, field, typed) =
+      each(("/cases", "Search", "(207) 555-0100"), ("/", "Find a name or phone", "5550100"))
+    tab = sue.open_tab(address)
+    tab.type(field, typed)
+    wait(1s)
+    expect tab.texts(css(".name")) == ["Ames"]
+  })
+}
