@@ -1,7 +1,8 @@
 import test_tabs { css }
 import server/scenarios { TestClient, wait }
 import ./account { supervisor }
-import ./helpers { booking, closing_of, mornings, open_case, open_slots }
+import ./cases
+import ./helpers { booking, closing_of, fuel_for, mornings, open_case, open_slots, refusal }
 import ./main { play }
 
 with scenarios
@@ -54,5 +55,41 @@ test "a household that calls back is found by its phone, however that's typed" w
     tab.type(field, typed)
     wait(1s)
     expect tab.texts(css(".name")) == ["Ames"]
+  })
+}
+
+type Choice = Int where 0 <= it <= 5
+data Spelling { start: Choice, gap: Choice, end: Choice }
+
+fn Spelling.phone(self, line: u8) -> Text {
+  start = ["", "207", "(207) ", "+1 207-", "207/", "apt 2, cell "][@start]
+  gap = ["", "-", " ", ".", " - ", "/"][@gap]
+  end = ["", " x123", " ext. 4", " or 555-9999", " / 555-9999", " (9 to 5)"][@end]
+  "{start}555{gap}{line.zero_pad(4)}{end}"
+}
+
+test "a phone is known by its number, however it was saved and however it's typed" (
+  line: u8,
+  saved: Spelling,
+  gap: Choice,
+) {
+  play(() => {
+    sue = supervisor()
+    _ = sue.send(
+      Server.cases.open(Household { name: "Ames", phone: saved.phone(line) }, fuel_for(5))
+    )
+    for start in 0..5 {
+      for typed_line in [line, line +% 1] {
+        (phone, is_theirs) = (Spelling { start, gap, end: 0 }.phone(typed_line), typed_line == line)
+        expect (sue.send(Server.directory.search(Query { search: "ames {phone}" })).total == 1)
+          == is_theirs
+        expect sue.send(Server.directory.search(Query { search: "bell {phone}" })).total == 0
+        expect (sue.send(Server.cases.open_with_phone(phone)).size == 1) == is_theirs
+        if is_theirs {
+          expect refusal(sue, Server.cases.open(Household { name: "Ames", phone }, fuel_for(5)))
+            == "Ames already has an open case, number 1."
+        }
+      }
+    }
   })
 }
