@@ -48,7 +48,7 @@ src/any_week.tests compares the server with a plain model of NOTES.md, through g
 - site/ is the page, and share/ has what both sides use.
 - Run `stet accept` after changing a saved type, and commit saved/.
 
-The page uses Stet's look, data tables, icons, dialogs, toasts, tabs, menus, tooltips and combobox. It leaves out extra/sortable because fuel decides the order and nobody should drag it, extra/panes because no screen needs resizing, and shortcuts because every screen is one click away. The weather's calendar and the strip of fuel days are drawn by hand, since there's no part for charts.
+The page uses Stet's look, data tables, icons, dialogs, toasts, tabs, menus, tooltips and combobox. It leaves out extra/sortable because fuel decides the order and nobody should drag it, extra/panes because no screen needs resizing, and shortcuts because every screen is one click away. The waiting list has its own search box, since the table's only finds a phone as it was punctuated. The weather's calendar and the strip of fuel days are drawn by hand, since there's no part for charts.
 
 ## Putting it online
 Stet's pages are experimental, and `stet doc KNOWN.pages` lists their known bugs.

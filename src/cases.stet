@@ -138,8 +138,10 @@ pub fn check_has_no_other_case(db: State, user: User, number: Int, caller: House
     other = access.household_of(db, user, other_number)
     if other_number != number
         and is_same_phone(other.phone, caller.phone)
-        and unicode.name_key(other.name) == unicode.name_key(caller.name) {
+        and name_key(other.name) == name_key(caller.name) {
       fail calls.invalid("{other.name} already has an open case, number {other_number}.")
     }
   }
 }
+
+fn name_key(name: Str) -> Text { unicode.name_key(name.words().list().join(" ")) }

@@ -1,10 +1,9 @@
 // Finds any case, open or closed, as when a household calls back.
 import fields
-import text_search
 import extra/data_table { Query, ServerPage }
 import extra/text_order
 import server/backend { Now, User }
-import ../share/household { Household, digits }
+import ../share/household { Household }
 import ./access
 import ./board
 import ./office { Conditions }
@@ -19,7 +18,7 @@ export query search(user: User, db: State, now: Now, query: Query) -> ServerPage
   (words, standings) = (query.search_words(), query.filter_values("standing"))
   var found = all_listings(db, user, Conditions(db, now))
   found.retain(listing => standings.is_empty() or standings.has(listing.standing.name))
-  found.retain(listing => words.all(word => listing.matches(word)))
+  found.retain(listing => listing.matches(words))
 
   order = query.order("-number")
   if order.field == "household.name" {
@@ -32,9 +31,8 @@ export query search(user: User, db: State, now: Now, query: Query) -> ServerPage
   query.page_of(found)
 }
 
-fn Listing.matches(self, word: Str) -> Bool {
-  Household { name, phone, address, .. } = @household
-  word == "{@number}" or text_search.contains("{name} {address} {phone} {digits(phone)}", word)
+fn Listing.matches(self, words: [Text]) -> Bool {
+  @household.matches(words) or @household.matches(words.filter(word => word != "{@number}"))
 }
 
 fn all_listings(db: State, user: User, conditions: Conditions) -> List<Listing> {

@@ -2,14 +2,16 @@
 import icons { Icon }
 import time { Date }
 import ../../share/dates
-import ../../share/household { Household, digits }
+import ../../share/household { Household, phone_numbers }
 import ../../src/summary { Summary }
 
 pub view PhoneLink(phone: Str) {
   if phone.is_blank() {
     "No phone"
+  } else if phone_numbers(phone).first() is some(number) {
+    <a class="phone" href="tel:{number}">{phone}</a>
   } else {
-    <a class="phone" href="tel:{digits(phone)}">{phone}</a>
+    {phone}
   }
 }
 

@@ -62,23 +62,22 @@ view Totals(lists: Board) {
 }
 
 view WaitingTable(lists: Board, is_supervisor: Bool) {
+  // The table's own search would only find a phone as it was punctuated.
+  var search = ""
+  live words = @search.words().list().map(word => Text(word))
+  live found = lists.waiting.filter(row => row.case.household.matches(@words))
+
   // The order is the point of this list, so no column sorts it.
   live columns = [
-    data_table.column(
-      "case.household.name",
-      "Household",
-      sortable: false,
-      cell_class: "wrap",
-      also_shows: ["case.household.phone"],
-    ),
+    data_table.column("case.household.name", "Household", sortable: false, cell_class: "wrap"),
     data_table.column("case.outlook.runs_out", "Fuel runs out", sortable: false),
     data_table.column("case.outlook.last_useful", "Last useful date", sortable: false),
     data_table.column("offer", "Suggested", cell_class: "offer-cell", has_data: false),
   ]
-  live table = data_table.table(lists.waiting, row => "{row.case.number}", @columns)
+  live table = data_table.table(@found, row => "{row.case.number}", @columns)
 
-  <data_table.Search table={@table} label="Find a name or phone"/>
-  <data_table.Table table={@table} label="Waiting list">
+  <input type="search" aria-label="Find a name or phone" placeholder="Find a name or phone" autocomplete="off" value={edit @search}/>
+  <data_table.Table table={@table} label="Waiting list" empty="Nobody who is waiting matches that.">
     view cell(row, field) {
       match field {
         "case.household.name" => <div class="ranked">
