@@ -241,3 +241,22 @@ test "a new reading is dated today, and moves the dates" with test_tabs {
     expect tab.texts(css(".dates b")) == ["Wed, Mar 10", "Fri, Mar 12"]
   })
 }
+
+test "the fuel left follows a tank size that's entered after the gauge's mark" with test_tabs {
+  play(() => {
+    tab = worker("ann").open_tab("/intake")
+    tab.click("¼")
+    tab.type("Tank size (gal)", "100")
+    expect tab.value("Fuel left (gal)") == "25.00"
+  })
+}
+
+test "a daily use in gallons isn't carried over as pounds of coal" with test_tabs {
+  play(() => {
+    ann = worker("ann")
+    tab = ann.open_tab("/cases/{open_case(ann, "Ames", 4)}")
+    tab.click("New reading")
+    tab.type("Fuel", "Coal")
+    expect tab.value("Daily use (lb)") == ""
+  })
+}
