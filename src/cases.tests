@@ -1,6 +1,7 @@
 import test_tabs { css }
 import server/scenarios { kill, start, wait }
 import ../share/dates
+import ../share/fuel { Fuel }
 import ./account { supervisor, worker }
 import ./helpers { fuel_for, open_case, refusal }
 import ./main { play }
@@ -258,5 +259,48 @@ test "a daily use in gallons isn't carried over as pounds of coal" with test_tab
     tab.click("New reading")
     tab.type("Fuel", "Coal")
     expect tab.value("Daily use (lb)") == ""
+  })
+}
+
+type FormStep = press_mark(Choice) | type_size(Choice) | type_amounts | choose(Fuel)
+
+test "in whatever order a reading is entered, its amounts are for the tank and the unit shown" (
+  steps: [FormStep; 10],
+) with test_tabs {
+  play(() => {
+    tab = worker("ann").open_tab("/intake")
+    var unit = Fuel.oil.unit, tank = 275, quarters: Int? = none, left = "", daily_use = ""
+    for step in steps {
+      match step {
+        :press_mark(_) | :type_size(_) if unit != "gal" => continue
+        :press_mark(_) if tank == 0 => continue
+        :press_mark(choice) => {
+          tab.click(["¼", "½", "¾"][choice])
+          quarters = choice + 1
+        }
+        :type_size(choice) => {
+          tank = 100 * choice
+          tab.type("Tank size (gal)", "{tank}")
+        }
+        :type_amounts => {
+          (left, daily_use, quarters) = ("7", "3", none)
+          tab.type("Fuel left ({unit})", left)
+          tab.type("Daily use ({unit})", daily_use)
+        }
+        :choose(fuel) => {
+          tab.type("Fuel", fuel.label)
+          if fuel.unit != unit {
+            (unit, tank, quarters, left, daily_use) = (fuel.unit, 275, none, "", "")
+          }
+        }
+      }
+
+      if quarters is some(count) {
+        left = if tank == 0 { "" } else { (F64(tank * count) / 4).to_fixed(2) }
+      }
+
+      expect tab.value("Fuel left ({unit})") == left
+      expect tab.value("Daily use ({unit})") == daily_use
+    }
   })
 }
