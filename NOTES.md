@@ -40,6 +40,7 @@ Nobody can join by themselves. A supervisor invites each person, in one of two r
 - The day of a reading counts as a whole day's burn. Fuel that would last over 365 days is treated as running out then.
 - The weather is set for a range of days, up to 180 days ahead, from 0% to 200% extra. The latest setting for a day wins, and a day with none burns the usual amount.
 - A reading is from today or the 60 days before. A household needs a name, but no phone or address.
+- An amount that came from the gauge follows the tank's size until it's typed over. Choosing a fuel that has another unit clears both amounts.
 - Two open cases can't have both the same name and the same phone number. Capitals and extra spaces in a name don't count.
 - A phone is the same, there and in a search, whatever its punctuation or extension, and with or without its area code. If it lists two numbers, either matches, and its link dials the first.
 - Slots are opened up to 180 days ahead and 2,000 at a time. Times that are over, or that overlap a slot at the same desk, are skipped. The last new slots of each day are the held ones.

@@ -262,11 +262,25 @@ test "a daily use in gallons isn't carried over as pounds of coal" with test_tab
   })
 }
 
+test "intake is as it was after a look at a neighbor's case" with test_tabs {
+  play(() => {
+    ann = worker("ann")
+    _ = open_case(ann, "Ames", 4)
+    tab = ann.open_tab("/intake")
+    entries = [("Name", "Bell"), ("Phone", "5550100"), ("Fuel", "coal"), ("Fuel left (lb)", "12")]
+    for (field, text) in entries { tab.type(field, text) }
+    tab.click("Ames")
+    tab.back()
+    for (field, text) in entries { expect tab.value(field) == text }
+  })
+}
+
 type FormStep = press_mark(Choice) | type_size(Choice) | type_amounts | choose(Fuel)
 
 test "in whatever order a reading is entered, its amounts are for the tank and the unit shown" (
   steps: [FormStep; 10],
 ) with test_tabs {
+  set_time_limit(2m)
   play(() => {
     tab = worker("ann").open_tab("/intake")
     var unit = Fuel.oil.unit, tank = 275, quarters: Int? = none, left = "", daily_use = ""

@@ -10,11 +10,22 @@ import ./layout { Field }
 
 pub view ReadingFields(edit reading: Draft<Reading>) {
   live fuel = @reading.fuel.value() else Fuel.oil
+  var amounts_unit: Text = @fuel.unit
+
+  // An amount means nothing in another unit, so it has to be asked for again.
+  fn follow_unit() {
+    if @fuel.unit == @amounts_unit { return }
+    @amounts_unit = @fuel.unit
+
+    // Back can't refill a form once a handler has edited its draft, so blanks are left alone.
+    if @reading.left.text() != "" { editing.enter(edit @reading.left, "") }
+    if @reading.daily_use.text() != "" { editing.enter(edit @reading.daily_use, "") }
+  }
 
   <div class="fields">
     <label>
       "Fuel"
-      <select value={edit @reading.fuel}>
+      <select value={edit @reading.fuel} on.change={follow_unit()}>
         for choice in Fuel.all { <option value={choice.name}>{choice.label}</option> }
       </select>
     </label>
@@ -35,7 +46,7 @@ pub view ReadingFields(edit reading: Draft<Reading>) {
       required
     />
   </div>
-  if @fuel is :oil | :propane | :kerosene { <Gauge on.read={@reading.left.set(value)}/> }
+  if @fuel is :oil | :propane | :kerosene { <Gauge left={edit @reading.left}/> }
 }
 
 type TankSize = Int where 1 <= it <= 9_999
@@ -43,17 +54,25 @@ type TankSize = Int where 1 <= it <= 9_999
 const gauge_marks: [(Str, Int); 5] = [("⅛", 1), ("¼", 2), ("⅜", 3), ("½", 4), ("¾", 6)]
 
 // Most callers know what their gauge says, and not how many gallons that is.
-view Gauge(on.read: FuelLeft) {
+view Gauge(edit left: Draft<FuelLeft>) {
   var typed_size = "275"
   live tank_size = TankSize.of(@typed_size.trim().to_int() else 0)
+  var last_read: (Int, Text)? = none  // the mark's eighths, and the amount that it gave
 
   fn read_mark(eighths: Int) {
-    gallons = @tank_size else return
-    on.read(Quantity(gallons * eighths).div(8, :down))
+    amount = @tank_size.map(gallons => Quantity(gallons * eighths).div(8, :down).text()) else ""
+    editing.enter(edit @left, amount)
+    @last_read = (eighths, amount)
+  }
+
+  // The amount follows the tank's size, unless the worker has typed over it.
+  fn resize(typed: Str) {
+    @typed_size = typed
+    if @last_read is some((eighths, amount)) and @left.text() == amount { read_mark(eighths) }
   }
 
   <div class="row gauge" role="group" aria-label="Work out the fuel left from a gauge">
-    <label>"Tank size (gal)" <input inputmode="numeric" value={edit @typed_size}/></label>
+    <label>"Tank size (gal)" <input inputmode="numeric" value={@typed_size} on.input={resize(value)}/></label>
     <div>
       <small class="hint">"Only know the gauge? Press its mark."</small>
       <div class="row">
