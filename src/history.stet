@@ -14,7 +14,14 @@ import ./summary { Summary }
 
 pub data Entry { at: LocalTime, author: Text, text: Text, is_note: Bool }
 
-pub fn record(edit db: State, edit tx: Tx, number: Int, text: Str, kind: EventKind = :change, last_useful: Date? = none) {
+pub fn record(
+  edit db: State,
+  edit tx: Tx,
+  number: Int,
+  text: Str,
+  kind: EventKind = :change,
+  last_useful: Date? = none,
+) {
   event = Event { at: tx.now, author_id: tx.user_id, kind, text, last_useful }
   db.history.insert((number, tx.new_id()), access.seal(event))
 }

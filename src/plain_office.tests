@@ -113,7 +113,9 @@ pub fn Office.record(edit self, number: Int) {
 
 pub fn Office.phone(edit self, number: Int, declines: Bool) {
   @record(number)
-  if declines { @callers[number - 1].declined_deadline = @last_useful(@callers[number - 1]) }
+  if declines {
+    @callers[number - 1].declined_deadline = @last_useful(@callers[number - 1])
+  }
 }
 
 // Opens two hours at each desk.

@@ -23,7 +23,13 @@ pub data Case { reading: Reading, outcome: Outcome? = none }
 pub type EventKind = change | note | call(CallResult)
 
 // A call has the household's last useful date as it was then.
-pub data Event { at: Moment, author_id: Text, kind: EventKind, text: Text, last_useful: Date? = none }
+pub data Event {
+  at: Moment,
+  author_id: Text,
+  kind: EventKind,
+  text: Text,
+  last_useful: Date? = none,
+}
 
 // The number is that of the case that the slot was given to.
 pub type SlotUse = free | booked(Int) | attended(Int) | missed(Int)

@@ -82,7 +82,10 @@ pub view Shell(children: view()) in Layout {
 view NavLink(section: Str, count: Int = 0, children: view()) {
   live is_current = (router.segments().first() else "") == section
 
-  <a href={if section.is_empty() { "/" } else { "/{section}" }} aria-current={if @is_current { "page" }}>
+  <a
+    href={if section.is_empty() { "/" } else { "/{section}" }}
+    aria-current={if @is_current { "page" }}
+  >
     children()
     if count > 0 { <span class="badge end">"{count}"</span> }
   </a>

@@ -76,13 +76,18 @@ view BookingCell(row: Row) {
 }
 
 view CallCell(row: Row) {
-  live decision = calls.deciding_on(Situation { booking: row.case.booking, last_useful: row.case.outlook.last_useful })
+  live decision = calls.deciding_on(Situation {
+    booking: row.case.booking,
+    last_useful: row.case.outlook.last_useful,
+  })
 
   <div class="two-lines last-call">
     <menus.Menu class="small" aria-label="Record a call to {row.case.household.name}">
       view label() { {row.last_call?.outcome.label else "Record a call"} }
       for outcome in CallResult.all {
-        <menus.MenuItem on.click={await Server.history.add_call(row.case.number, @decision.seen, outcome)}>
+        <menus.MenuItem
+          on.click={await Server.history.add_call(row.case.number, @decision.seen, outcome)}
+        >
           {outcome.label}
         </menus.MenuItem>
       }

@@ -72,7 +72,9 @@ view Gauge(edit left: Draft<FuelLeft>) {
   }
 
   <div class="row gauge" role="group" aria-label="Work out the fuel left from a gauge">
-    <label>"Tank size (gal)" <input inputmode="numeric" value={@typed_size} on.input={resize(value)}/></label>
+    <label>
+      "Tank size (gal)" <input inputmode="numeric" value={@typed_size} on.input={resize(value)}/>
+    </label>
     <div>
       <small class="hint">"Only know the gauge? Press its mark."</small>
       <div class="row">

@@ -76,7 +76,13 @@ view WaitingTable(lists: Board, is_supervisor: Bool) {
   ]
   live table = data_table.table(@found, row => "{row.case.number}", @columns)
 
-  <input type="search" aria-label="Find a name or phone" placeholder="Find a name or phone" autocomplete="off" value={edit @search}/>
+  <input
+    type="search"
+    aria-label="Find a name or phone"
+    placeholder="Find a name or phone"
+    autocomplete="off"
+    value={edit @search}
+  />
   <data_table.Table table={@table} label="Waiting list" empty="Nobody who is waiting matches that.">
     view cell(row, field) {
       match field {
