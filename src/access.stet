@@ -77,9 +77,16 @@ pub fn slots_from(
 ) -> List<(Text, Slot)> {
   claim every (id, found) in result { db.slots.row(id) == found }
   claim result.all_distinct(entry => entry.0)
+  claim every id: Text {
+    if db.slots.row(id) is some(saved) and saved.at.day >= first_day and before is none {
+      result.has((id, saved))
+    }
+  }
+
+  (start, end) = (Int(first_day.day_number()), before.map(day => Int(day.day_number())))
 
   // A proof knows that a Map has no id twice, which it can't tell of a walk by an index.
-  found = db.slots.all_by(it => it.day).from(first_day).before(before).to_map()
+  found = db.slots.all_by(it => it.day).from(start).before(end).to_map()
   found
     .map((id, slot) => (id, slot))
     .sorted_by(((_, slot)) => (slot.at.day, slot.at.start, slot.at.desk))

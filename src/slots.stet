@@ -128,6 +128,16 @@ pub fn all_free(db: State, user: User, clock: LocalTime) -> List<ShownSlot> {
   claim every shown in result { is_in_book(db, shown, :free) and not shown.at.is_over(clock) }
   claim result.all_distinct(shown => shown.id)
 
+  // Without this, suggestions could be fair by finding nothing to suggest.
+  claim every id: Text {
+    if db.slots.row(id) is some(slot)
+        and slot.use is :free
+        and slot.at.day >= clock.date
+        and not slot.at.is_over(clock) {
+      result.has(ShownSlot { id, at: slot.at, is_held: slot.is_held })
+    }
+  }
+
   access.slots_from(db, user, clock.date)
     .filter(((_, slot)) => slot.use is :free and not slot.at.is_over(clock))
     .map(((id, slot)) => ShownSlot(id, slot))

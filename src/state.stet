@@ -44,11 +44,12 @@ pub fn Slot.given_to(self) -> Int? {
   }
 }
 
-pub data SlotIndexes { day: store.Index<Date>, booked_case: store.Index<Int> }
+// A day is indexed by its number, since a proof can't follow a range of dates.
+pub data SlotIndexes { day: store.Index<Int>, booked_case: store.Index<Int> }
 
 pub SlotIndexes is store.Indexes<Text, Slot> {
   fn add_keys(edit self, _id: Text, slot: Slot) {
-    @day.add(slot.at.day)
+    @day.add(slot.at.day.day_number())
 
     // Since this is unique, no change can give a case a second booking.
     if slot.use is :booked(number) { @booked_case.add_unique(number) }
@@ -72,7 +73,10 @@ pub type State {
 pub State is store.Tables
 
 pub fn State.count_overlapping(self, at: SlotTime) -> Int {
-  @slots.all_with_key(it => it.day, at.day).values().count(slot => slot.at.overlaps(at))
+  @slots
+    .all_with_key(it => it.day, Int(at.day.day_number()))
+    .values()
+    .count(slot => slot.at.overlaps(at))
 }
 
 pub const database = saved_state.Database<State>.new()
