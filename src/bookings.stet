@@ -66,6 +66,7 @@ export mutation cancel(
   number: Int,
   seen: Seen<ShownSlot?>,
 ) {
+  claim succeeds == has_this_booking(old db, user, number, seen.value)
   claim if succeeds {
     every id: Text { db.slots.row(id)?.use != :booked(number) }
   }
@@ -84,6 +85,13 @@ export mutation mark_missed(
   number: Int,
   seen: Seen<ShownSlot?>,
 ) {
+  spec has_begun =
+    seen.value is some(shown) and shown.at.has_begun(office.clock(old db, old tx.now))
+  claim succeeds == (has_this_booking(old db, user, number, seen.value) and has_begun)
+  claim if succeeds {
+    seen.value is some(shown) and db.slots.row(shown.id)?.use == :missed(number)
+  }
+
   claim leaves_others_alone(old db, db, number)
 
   booking = booking_as_seen(db, user, number, seen) else fail calls.invalid(not_booked)
@@ -117,6 +125,13 @@ pub fn set_use(edit db: State, slot_id: Str, use: SlotUse) {
 }
 
 // ## Proofs
+
+spec fn has_this_booking(db: State, user: User, number: Int, shown: ShownSlot?) -> Bool {
+  db.cases.row(number) is some(case)
+    and case.outcome is none
+    and shown is not none
+    and shown == slots.booking_of(db, user, number)
+}
 
 // No slot is taken from another household or given to one, and theirs are just as they were.
 pub spec fn leaves_others_alone(before: State, after: State, number: Int) -> Bool {

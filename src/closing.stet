@@ -19,10 +19,14 @@ export mutation close(
   revision: Seen<Int>,
   outcome: Outcome,
 ) {
-  // A case is only closed by someone who has seen all of its history.
+  // An open case is closed just when the worker has seen all of its history.
+  spec was = (old db).cases.row(number)
+  claim succeeds
+    == (was is some(case)
+      and case.outcome is none
+      and revision.value == (old db).history.count_in(:under(number)))
   claim if succeeds {
-    revision.value == (old db).history.count_in(:under(number))
-      and db.cases.row(number)?.outcome == outcome
+    was is some(case) and db.cases.row(number) == Case { reading: case.reading, outcome }
   }
 
   claim bookings.leaves_others_alone(old db, db, number)
@@ -46,6 +50,12 @@ export mutation close(
 }
 
 export mutation reopen(user: User, edit db: State, edit tx: Tx, number: Int, revision: Seen<Int>) {
+  spec was = (old db).cases.row(number)
+  claim if succeeds { revision.value == (old db).history.count_in(:under(number)) }
+  claim if succeeds {
+    was is some(case) and db.cases.row(number) == Case { reading: case.reading }
+  }
+
   case = access.case(db, user, number)
   if case.outcome is none { fail calls.invalid("This case is already open.") }
   check_revision(db, user, number, revision)
