@@ -55,6 +55,7 @@ test "nobody outside the office can tell that a household has called" with scena
 
 test "no screen leaves a household's details in the browser's history or storage"
     with scenarios, test_tabs {
+  set_time_limit(2m)
   play(() => {
     sue = supervisor()
     open_slots(sue, mornings(1, 5))

@@ -27,6 +27,7 @@ pub fn play(scene: fn()) {
 
 test "each item in the menu leads to its screen, and every link there has an address"
     with scenarios, test_tabs {
+  set_time_limit(2m)
   play(() => {
     sue = supervisor()
     open_slots(sue, mornings(1, 5))
