@@ -45,6 +45,29 @@ test "cases can be filtered, sorted by name, and found by a phone's digits" {
   })
 }
 
+test "a search may have all of a household's details, but no part of it may be far longer"
+    with test_tabs {
+  play(() => {
+    sue = supervisor()
+    longest = Household { name: "é".repeat(100), phone: "5".repeat(40), address: "ü".repeat(200) }
+    _ = sue.send(Server.cases.open(longest, fuel_for(5)))
+    search: Text = "1 {longest.name} {longest.phone} {longest.address}"
+    (long, told) = ("5".repeat(501), "Keep the search to 500 characters.")
+    for query in [Query { search: long }, Query { filter: long }, Query { sort: long }] {
+      expect refusal(sue, Server.directory.search(query)) == told
+    }
+
+    tab = sue.open_tab("/cases")
+    for typed in [long, search] {
+      tab.type("Search", typed)
+      wait(1s)
+      expect tab.has_text(css("body"), told) == (typed == long)
+    }
+
+    expect tab.texts(css(".name")) == [longest.name]
+  })
+}
+
 test "a household that calls back is found by its phone, however that's typed" with test_tabs {
   play(() => {
     sue = supervisor()
