@@ -6,6 +6,7 @@ import json
 import os
 import subprocess
 import time
+import urllib.error
 import urllib.request
 import uuid
 
@@ -76,6 +77,19 @@ def book_the_most_urgent():
     assert [row["case"]["number"] for row in lists["to_phone"]] == [row["case"]["number"] for row in late]
 
 
+def send_huge_texts():
+    """These have no limit in their types, and mustn't keep the server busy."""
+    for huge in ("5" * 1_500_000, ",".join(f"standing:{n}" for n in range(100_000))):
+        requests = [("directory/search", dict(query={part: huge})) for part in ("filter", "sort", "search")]
+        for export, arguments in requests + [("bookings/book", dict(number=1, seen=None, slot_id=huge))]:
+            began = time.monotonic()
+            try:
+                call(export, **arguments)
+            except urllib.error.HTTPError as refusal:
+                assert refusal.code < 500
+            assert time.monotonic() - began < 5, f"{export} was slow"
+
+
 settings = dict(os.environ, ADMIN_EMAIL="sue@example.com", ADMIN_PASSWORD="a-long-winter-password")
 server = subprocess.Popen([os.environ["PROGRAM"]], env=settings, stderr=subprocess.DEVNULL)
 try:
@@ -83,6 +97,7 @@ try:
     call("account/sign_in", email=settings["ADMIN_EMAIL"], password=settings["ADMIN_PASSWORD"])
     fill_the_office()
     check_the_lists()
+    send_huge_texts()
     book_the_most_urgent()
 finally:
     server.terminate()
