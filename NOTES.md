@@ -43,6 +43,7 @@ Nobody can join by themselves. A supervisor invites each person, in one of two r
 - An amount that came from the gauge follows the tank's size until it's typed over. Choosing a fuel that has another unit clears both amounts.
 - Two open cases can't have both the same name and the same phone number. Capitals and extra spaces in a name don't count.
 - A phone is the same, there and in a search, whatever its punctuation or extension, and with or without its area code. If it lists two numbers, either matches, and its link dials the first.
+- A search of all cases is up to 500 characters.
 - Slots are opened up to 180 days ahead and 2,000 at a time. Times that are over, or that overlap a slot at the same desk, are skipped. The last new slots of each day are the held ones.
 - A slot can be booked until it ends, for someone who walks in. An interview can be marked as missed once it has begun.
 - An emergency slot whose booking is canceled or moved is still held.

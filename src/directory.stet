@@ -1,4 +1,5 @@
 // Finds any case, open or closed, as when a household calls back.
+import calls
 import fields
 import extra/data_table { Query, ServerPage }
 import extra/text_order
@@ -14,7 +15,14 @@ pub data Listing { number: Int, household: Household, standing: Standing, detail
 
 pub Listing is fields.Fields
 
+// This is more than all of a household's details. A huge query would keep the server busy.
+const max_query_chars = 500
+
 export query search(user: User, db: State, now: Now, query: Query) -> ServerPage<Listing> {
+  if [query.search, query.filter, query.sort].any(part => part.char_count() > max_query_chars) {
+    fail calls.invalid("Keep the search to {max_query_chars} characters.")
+  }
+
   (words, standings) = (query.search_words(), query.filter_values("standing"))
   var found = all_listings(db, user, Conditions(db, now))
   found.retain(listing => standings.is_empty() or standings.has(listing.standing.name))
