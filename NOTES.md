@@ -4,7 +4,14 @@
 - **Is fuel that arrives on the day that it runs out in time?** We say yes. A supervisor who wants a day to spare adds one to the delivery time.
 - **Does each fuel need its own delivery time?** There's one for the whole office, so that ranking by the day that fuel runs out and by the last useful date always agree.
 - **Should a household that's already too late go ahead of one that can still be reached in time?** It does, since it will be cold first, even if that costs the other its last slot in time.
-- **May a change of time zone turn the office's clock back?** It may, so that a wrong zone can be corrected. Rules 9, 10 and 14 go by the zone that's set at the time, so a move west can make yesterday today again, and its weather can then be changed.
+- **May a change of time zone turn the office's clock back?** It may, so that a wrong zone can be corrected. Rules 9, 10 and 14 go by the zone that's set at the time, so a move west can make yesterday today again, and its weather can then be changed. The alternative is to refuse a move west that would bring back a day or a slot that's over.
+- **May a worker rename a household that has an emergency booking?** They may, to correct a slip, and the history keeps the old details. But it lets them pass the slot to another household, against rule 4. The alternative is to leave that edit to a supervisor.
+- **May a worker cancel or move a booking that the supervisor made in an emergency slot?** They may, and the slot stays held. Only a supervisor can give it back.
+- **Should a new reading on a closed case reopen it?** It's saved, and the screen says that the case is closed, so the household is on no list however low its fuel. The alternatives are to reopen the case or to refuse the reading.
+- **Should reopening a case ask for a new reading?** It keeps the old one, so a household that has had a delivery since can rank first until someone enters another.
+- **How should a household with no phone be recognized?** It isn't, so it can have two open cases, and a booking for each. The alternative is to go by its name and address.
+- **Should disabling a supervisor withdraw their invitations?** Those still work for their week, even for another supervisor's account. People lists them, to withdraw by hand.
+- **Should the page ask before a reload loses a form?** It doesn't. It would then have to ask at each link too, and Back would no longer refill the form.
 - **How long may a closed case be kept?** Nothing is erased today.
 
 ## Rules that must always hold

@@ -14,30 +14,31 @@ These are about what the server's queries return, whatever is saved.
 | The dates on a case, on both lists and at intake follow from the reading and the saved weather and delivery time. The run-out date is the first day that the fuel can't last through, up to 365 days from the reading, and the last useful date is the delivery time before it. | That a case is shown with the right household's name, phone and risk. |
 | So saved weather that's at least as cold on every day never gives a later last useful date, and a household that's interviewed by that date has fuel until the day of its delivery, if the forecast is right. | |
 | An open case is counted as booked just when it has a slot in the book today or later. Every other open case has one row on the waiting list, and nothing else does. | Working out the office's date and time. The book's pages, and the search of all cases. |
-| The phone list has one row for each open case whose slot is after both today and its last useful date, and no others. The menu counts both lists rightly. | Recording calls, and finding the last one. |
+| The phone list has one row for each open case whose slot is after both today and its last useful date, and no others. The menu counts both lists rightly. A row only says "Can't come sooner" if its last useful date is no earlier than its call's. | Recording a call with the date that the worker saw, and finding the last one. |
 | Both lists are numbered from 1, by the day that fuel runs out, then by risk, and then by who called first. | |
 | Each suggestion on the lists is free in the book, and goes to one household. The ordinary one is never held, and the emergency one always is. | Who gets an emergency suggestion, and that a case's screen has the same suggestions as its row. |
-| Of the free slots that were found, no ordinary one that's in time for a listed household, and 30 minutes ahead, is left spare or suggested to someone less urgent while that household is left late. This leaves out a booked household that can't come sooner. | Finding every free slot, which of several is picked, and what's suggested if none is in time. |
+| Every free slot from today on that isn't over is found, and no ordinary one that's in time for a listed household, and 30 minutes ahead, is left spare or suggested to someone less urgent while that household is left late. This leaves out a booked household that can't come sooner. | Which of several slots is picked, and what's suggested if none is in time. |
 
 These are about changes. "No change" covers every route, even one that's added later.
 
 | Proved | Only tested |
 |-|-|
-| A booking is accepted just when the case is open, the worker has seen its present booking, and the slot is free, isn't over, and isn't held unless a supervisor gives it. The household then has that slot and no other. | That a worker who loses a race is told, and that other valid changes are accepted. |
+| A booking is accepted just when the case is open, the worker has seen its present booking, and the slot is free, isn't over, and isn't held unless a supervisor gives it. The household then has that slot and no other. | That a worker who loses a race is told. |
+| Canceling is accepted just when the case is open and has the booking that the worker saw, and so is marking it as missed, once it has begun. Closing is accepted just when the case is open and the worker's screen had counted all of its history. Reopening needs that count too, and neither alters the reading. | That other valid changes are accepted, including reopening. |
 | No change passes a household's slot straight to another, moves it or removes it, or books one household while ending another's booking. Booking, canceling, marking as missed and closing leave every other household's slots alone. | |
 | No change marks an interview as attended or missed unless it was booked and has begun, alters it afterward, or books or frees a slot that's over. | Whether closing a case marks its slot as attended or missed, or frees it. |
-| Only a supervisor opens, holds, releases or removes a slot, gives away an emergency one, or changes the weather or the settings. | Signing in, and giving out roles. |
+| Only a supervisor opens, holds, releases or removes a slot, gives an emergency one to a case, or changes the weather or the settings. Any worker can still edit that case's household (see NOTES.md). | Signing in, and giving out roles. |
 | A reading and a spell of weather are saved as they were entered, and no change alters a past day's weather. | That households, slots and settings are saved as they were entered. |
-| No change deletes a case or its household, or alters or removes a line of its history. Each change to a case, its household or its slot adds a line, and a case is only closed by someone whose screen had counted them all. | What the lines say. |
+| No change deletes a case or its household, or alters or removes a line of its history. Each change to a case, its household or its slot adds a line. | What the lines say, such as the details that an edit replaced. |
 | No change gives a closed case a booking, or closes one and leaves it booked. | |
 
 The proofs take Stet's store on trust, and say nothing of a request that panics. They stop at each query's result, so nothing about the page is proved.
 
 Three rules are checked on every change, and aren't proved of every route: slots at one desk don't overlap, a case has at most one booking, and only a supervisor sets someone else's name.
 
-That visitors and former workers learn nothing of the cases is tested, and so is that workers can't learn each other's email addresses. The compiler checks that households and histories are only opened by one function, which takes a signed-in user.
+That visitors and former workers learn nothing of the cases is tested, and so is that workers can't learn each other's email addresses, and that looking at a screen or typing in it leaves no household's details in the browser. The compiler checks that households and histories are only opened by one function, which takes a signed-in user.
 
-src/any_week.tests compares the server with a plain model of NOTES.md, through generated weeks of bookings, readings, calls, weather, settings and restarts. None of those weeks crosses a change to or from daylight saving time.
+src/any_week.tests compares the server with a plain model of NOTES.md, through generated weeks of bookings, readings, calls, weather, settings and restarts. None of those weeks crosses a change to or from daylight saving time, though one scene in src/office.tests crosses the one in March.
 
     stet prove --thorough
     stet test --thorough --scripts   # also runs the built server with 1,500 open cases
