@@ -115,10 +115,14 @@ test "no edits lose anything that was once saved about a household" (
     ann = worker("ann")
     number = ann.send(Server.cases.open(households[0], fuel_for(4)))
     for i in 1..households.size {
+      earlier_lines = ann.send(Server.history.of_case(number)).size
       now = ann.send(
         Server.cases.change_household(number, Edit.of(households[i - 1], households[i]))
       )
-      line = ann.send(Server.history.of_case(number))[0].text
+      added =
+        ann.send(Server.history.of_case(number)).reversed()[earlier_lines..].map(it => copy it.text)
+      expect added.is_empty() == (now == households[i - 1])
+      line = added.join(" ")
 
       // A new field won't compile until it's listed here.
       Household { name, phone, address, is_vulnerable } = households[i - 1]
