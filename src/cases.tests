@@ -3,7 +3,9 @@ import server/scenarios { kill, start, wait }
 import ../share/dates
 import ../share/fuel { Fuel }
 import ./account { supervisor, worker }
-import ./helpers { fuel_for, open_case, refusal }
+import ./helpers {
+  booked_at, booking, edit_to, free_at, fuel_for, mornings, open_case, open_slots, refusal,
+}
 import ./main { play }
 import ./outlook { march }
 import ./weather
@@ -99,6 +101,30 @@ test "a household's details can still be read after they've been typed over" {
   })
 }
 
+const ask_the_supervisor =
+  "This household has an emergency slot. Ask the supervisor to change its name."
+
+test "only a supervisor can rename a household that has an emergency slot" {
+  play(() => {
+    (sue, ann) = (supervisor(), worker("ann"))
+    open_slots(sue, mornings(2, 2, held: 1))
+    ida = open_case(ann, "Ida Ames", 2)
+    sue.send(booking(sue, ida, 2, 11))
+
+    (case, lines) = (ann.send(Server.cases.get(ida)), ann.send(Server.history.of_case(ida)))
+    bo = Household { name: "Bo Carr", phone: "555-0199" }
+    expect refusal(ann, edit_to(ann, ida, bo)) == ask_the_supervisor
+    expect ann.send(Server.cases.get(ida)) == case
+    expect ann.send(Server.history.of_case(ida)) == lines
+
+    _ = ann.send(edit_to(ann, ida, Household { ..bo, name: "Ida Ames" }))
+    expect ann.send(Server.cases.get(ida)).household.phone == "555-0199"
+    _ = sue.send(edit_to(sue, ida, Household { ..bo, name: "Ida Eames" }))
+    expect ann.send(Server.cases.get(ida)).household.name == "Ida Eames"
+    expect booked_at(ann, ida) == "Tue, Mar 2 at 11:00 AM"
+  })
+}
+
 type Choice = Int where 0 <= it <= 2
 
 test "no edits lose anything that was once saved about a household" (
@@ -187,6 +213,26 @@ test "an edit doesn't undo a colleague's, and the history says who did what" wit
       "Opened the case. Heating oil: 20 gal on Mar 1, using 5 a day.",
     ]
     expect second.texts(css(".history li small"))[0] == "bo · Mon, Mar 1 at 4:00 AM"
+  })
+}
+
+test "a form that was open before an emergency booking can't rename the household until it's moved"
+    with test_tabs {
+  play(() => {
+    (sue, ann) = (supervisor(), worker("ann"))
+    open_slots(sue, mornings(2, 2, held: 1))
+    ida = open_case(ann, "Ida Ames", 2)
+    tab = ann.open_tab("/cases/1")
+    tab.click("Edit details")
+    sue.send(booking(sue, ida, 2, 11))
+    tab.type("Name", "Bo Carr")
+    tab.click("Save")
+    expect tab.has_text(css("dialog"), ask_the_supervisor)
+    expect ann.send(Server.cases.get(ida)).household.name == "Ida Ames"
+
+    ann.send(booking(ann, ida, 2, 9))
+    tab.click("Save")
+    expect tab.texts(css("h1")) == ["Bo Carr"] and free_at(ann, 2, 11).is_held
   })
 }
 

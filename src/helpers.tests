@@ -1,5 +1,5 @@
 // What the scenes share. Each starts at 4:00 AM, office time, on Monday, March 1, 2027.
-import calls { ExportCall, Seen }
+import calls { Edit, ExportCall, Seen }
 import time { TimeOfDay }
 import server/scenarios { TestClient }
 import ../share/fuel { Quantity, Reading }
@@ -63,6 +63,11 @@ pub fn booking(staff: TestClient, number: Int, day: Int, hour: Int) -> ExportCal
 
 pub fn booked_at(staff: TestClient, number: Int) -> Text? {
   staff.send(Server.cases.get(number)).booking.map(slot => slot.at.when())
+}
+
+pub fn edit_to(staff: TestClient, number: Int, changed: Household) -> ExportCall<Household> {
+  saved = staff.send(Server.cases.get(number)).household
+  Server.cases.change_household(number, Edit.of(saved, changed))
 }
 
 pub fn seen_revision(staff: TestClient, number: Int) -> Seen<Int> {
