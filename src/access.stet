@@ -14,7 +14,7 @@ pub fn is_supervisor(user: User) -> Bool { roles.with_rank(user.role) is :superv
 
 // ## Private rows
 
-const owner = "office"
+pub const owner = "office"
 
 pub fn seal<T>(take row: T) -> Private<T> { Private(owner, row) }
 

@@ -1,6 +1,7 @@
 // Takes generated steps on both the server and the plain office. They have to accept the same ones,
 // and then show the same cases, lists, suggestions and book.
 import calls { Edit, ExportCall, Seen }
+import json
 import time { Date, TimeOfDay }
 import server/scenarios { TestClient, kill, start, wait }
 import ../share/dates
@@ -12,13 +13,13 @@ import ./bookings
 import ./cases
 import ./closing
 import ./diary { DayTotals }
-import ./helpers { call_to, closing_of, seen_booking, seen_revision }
+import ./helpers { call_to, closing_of, edit_to, seen_booking, seen_revision }
 import ./history
 import ./main { play }
 import ./offers { Offer }
 import ./office { Settings }
 import ./outlook { march }
-import ./plain_office { Caller, Office, Place, Suggested }
+import ./plain_office { Caller, Details, Office, Place, Suggested }
 import ./slots { Hours, ShownSlot }
 import ./summary { Summary }
 import ./weather
@@ -56,6 +57,7 @@ type Step =
   | open_case(Tank)
   | take_reading(case: Pick, Tank)
   | switch_risk(case: Pick)
+  | edit_details(Who, case: Pick, Details)
   | phone(case: Pick, declines: Bool)
   | add_note(case: Pick)
   | open_slots(day: Few, half_hours_after_nine: Few, has_two_desks: Bool, held: Few)
@@ -88,6 +90,7 @@ test "the server agrees with a plain office through a week in which every kind o
       :add_note(0),
       :open_case(Tank { fuel: :coal, left: 14, extra_use: 2, days_ago: 2 }),
       :switch_risk(4),
+      :edit_details(:ann, 4, Details { name: 1, phone: 1, address: 1 }),
       :switch_held(:sue, 0),
       :take_suggestion(:sue, 4),
       :switch_held(:sue, 1),
@@ -142,6 +145,24 @@ test "the server agrees with a plain office when dates move after households can
     for (halves_extra, delivery_days) in changes {
       expect week.take_step(:set_weather(0, 4, halves_extra))
       expect week.take_step(:change_settings(delivery_days, :east))
+    }
+  })
+}
+
+// Few generated weeks edit a household that has an emergency slot, so these all do.
+test "the server agrees with a plain office when households with emergency slots are edited" (
+  rounds: [(Who, Details, Step); 5],
+) {
+  set_time_limit(5m)
+  play(() => {
+    var week = Week([Tank { left: 5 }, Tank { left: 6 }])
+    for step in [Step.book(:sue, 0, 1), :book(:sue, 1, 3), :pass_time(:morning)] {
+      expect week.take_step(step)
+    }
+
+    for (who, details, step) in rounds {
+      for case in 0..2 { _ = week.take_step(:edit_details(who, case, details)) }
+      _ = week.take_step(step)
     }
   })
 }
@@ -203,6 +224,12 @@ fn Week.send(edit self, step: Step) -> Bool {
     :open_case(tank) => @open_case(tank)
     :take_reading(case, tank) => @take_reading(@number(case), tank)
     :switch_risk(case) => @switch_risk(@number(case))
+    :edit_details(who, case, details) => {
+      number = @number(case)
+      is_accepted = @plain.edit_details(number, details, who is :sue)
+      changed = household(Caller { ..@plain.callers[number - 1], details })
+      agree(is_accepted, @client(who), edit_to(@ann, number, changed))
+    }
     :phone(case, declines) => {
       number = @number(case)
       @plain.phone(number, declines)
@@ -276,8 +303,9 @@ fn Week.book(edit self, who: Who, number: Int, wanted: Int?) -> Bool {
 
 fn Week.open_case(edit self, tank: Tank) -> Bool {
   (number, read_on) = (@plain.callers.size + 1, @plain.today() - tank.days_ago)
-  @plain.callers.push(Caller { number, left: tank.left, daily_use: 1 + tank.extra_use, read_on })
-  agree(true, @ann, Server.cases.open(Household { name: "Caller {number}" }, @reading(tank)))
+  caller = Caller { number, left: tank.left, daily_use: 1 + tank.extra_use, read_on }
+  @plain.callers.push(caller)
+  agree(true, @ann, Server.cases.open(household(caller), @reading(tank)))
 }
 
 fn Week.take_reading(edit self, number: Int, tank: Tank) -> Bool {
@@ -325,6 +353,16 @@ fn Week.reading(self, tank: Tank) -> Reading {
     left: Quantity(tank.left),
     daily_use: Quantity(1 + tank.extra_use),
     read_on: date(@plain.today() - tank.days_ago),
+  }
+}
+
+fn household(caller: Caller) -> Household {
+  Details { name, phone, address } = caller.details
+  Household {
+    name: if name == 0 { "Caller {caller.number}" } else { ["Al Dunn", "Bea Dunn"][name - 1] },
+    phone: ["", "555-0101", "555-0102"][phone],
+    address: ["", "4 Pine Rd", "6 Pine Rd"][address],
+    is_vulnerable: caller.is_vulnerable,
   }
 }
 
@@ -415,13 +453,13 @@ fn Week.plain_rows(self, callers: [Caller]) -> List<Text> {
 }
 
 fn case_text(case: Summary) -> Text {
-  "{case.household.name}: open {case.outcome is none}, {case.revision} events, "
+  "{case.number} {json.encode(case.household)}: open {case.outcome is none}, {case.revision} events, "
     + "{case.outlook.last_useful} to {case.outlook.runs_out}, has {slot_text(case.booking)}"
 }
 
 fn Week.caller_text(self, caller: Caller) -> Text {
   (last_useful, runs_out) = (date(@plain.last_useful(caller)), date(@plain.runs_out(caller)))
-  "Caller {caller.number}: open {caller.is_open}, {caller.events} events, "
+  "{caller.number} {json.encode(household(caller))}: open {caller.is_open}, {caller.events} events, "
     + "{last_useful} to {runs_out}, has {place_text(@plain.booking(caller.number))}"
 }
 

@@ -17,8 +17,9 @@ import ./people
 import ./routes
 import ./state { database }
 
-// Only someone who is signed in can look inside a saved household or its history.
-claim never uses private_rows.read_as except [access.unseal]
+// Only someone who is signed in can look inside a saved household or its history. So can the rules,
+// which have no way to show anyone what they see.
+claim never uses private_rows.read_as except [access.unseal, state.State.rules]
 
 fn main() {
   system.private_file_modes()  // so that this machine's other users can't read what it saves

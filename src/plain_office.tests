@@ -3,8 +3,14 @@
 // Day 1 is Monday, March 1, and a time is the minutes since the start of day 0.
 const whole_day = 24 * 60
 
+pub type Choice = Int where 0 <= it <= 2
+
+// Each number stands for a text. Name 0 is one that nobody else has, and the other 0s are blanks.
+pub data Details { name: Choice = 0, phone: Choice = 0, address: Choice = 0 }
+
 pub data Caller {
   number: Int,
+  details: Details = Details {},
   left: Int,
   daily_use: Int,
   read_on: Int,
@@ -118,6 +124,27 @@ pub fn Office.phone(edit self, number: Int, declines: Bool) {
   }
 }
 
+pub fn Office.edit_details(edit self, number: Int, details: Details, is_supervisor: Bool) -> Bool {
+  caller = copy @callers[number - 1]
+  if details == caller.details { return true }
+  if caller.is_open and @has_other_case(number, details) { return false }
+
+  has_emergency_slot = @booking(number) is some(place) and place.is_held and not @is_over(place)
+  if has_emergency_slot and details.name != caller.details.name and not is_supervisor {
+    return false
+  }
+
+  @callers[number - 1].details = details
+  @record(number)
+  true
+}
+
+fn Office.has_other_case(self, number: Int, details: Details) -> Bool {
+  others = @callers.filter(it => it.is_open and it.number != number).map(it => it.details)
+  namesakes = others.filter(other => details.name != 0 and other.name == details.name)
+  namesakes.any(other => details.phone != 0 and other.phone == details.phone)
+}
+
 // Opens two hours at each desk.
 pub fn Office.open_slots(edit self, day: Int, minute: Int, desks: Int, held: Int) -> Bool {
   var added = List<Place>()
@@ -176,6 +203,7 @@ pub fn Office.close(edit self, number: Int, was_interviewed: Bool) -> Bool {
 
 pub fn Office.reopen(edit self, number: Int) -> Bool {
   if @callers[number - 1].is_open { return false }
+  if @has_other_case(number, @callers[number - 1].details) { return false }
   @callers[number - 1].is_open = true
   @record(number)
   true

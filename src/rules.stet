@@ -1,5 +1,6 @@
 // The tests that `State.rules` and `State.invariants` make of every change. Each compares the State
 // before the change with the State after it. A row is none before it's added and once it's removed.
+import server/private_rows { Reader }
 import ./office
 import ./state { State }
 
@@ -29,6 +30,17 @@ pub fn same_schedule(before: State, after: State) -> Bool {
 pub fn no_held_slot_given(before: State, after: State) -> Bool {
   after.slots.all_changes(before.slots, (_, was, slot) => {
     was?.is_held != true or slot?.given_to() is none or slot?.given_to() == was?.given_to()
+  })
+}
+
+// A slot is given to a case, so a new name on that case would pass it to another household.
+pub fn no_held_slot_renamed(before: State, after: State, now: Moment, reader: Reader) -> Bool {
+  after.households.all_changes(before.households, (number, was, household) => {
+    earlier = was else return true
+    (_, slot) = after.slots.find(it => it.booked_case, number) else return true
+    not slot.is_held
+      or slot.at.is_over(office.clock(before, now))
+      or household?.read(reader)?.name == earlier.read(reader)?.name
   })
 }
 

@@ -11,6 +11,7 @@ import ../share/household { Household }
 import ../share/outcomes { CallResult, Outcome }
 import ../share/roles { Role }
 import ../share/slot_time { SlotTime }
+import ./access
 import ./rules
 
 // A form shows the message that follows each `where`.
@@ -142,6 +143,13 @@ pub State is saved_state.Stored {
       is_supervisor or rules.no_held_slot_given(before, after),
     )
     proved require kept_held
+
+    kept_held_name = tx.keeps_rule(
+      "only a supervisor renames a household that has an emergency slot",
+      is_supervisor
+        or rules.no_held_slot_renamed(before, after, tx.now, private_rows.read_as(access.owner)),
+    )
+    proved require kept_held_name
 
     kept_settings = tx.keeps_rule(
       "only a supervisor changes the settings",

@@ -31,7 +31,7 @@ fn sample_state() -> State {
   sample.history.insert((1, "a"), note("Has a dog."))
   sample.slots.insert("missed", Slot { ..slot_at(8), use: :missed(1) })
   sample.slots.insert("attended", Slot { ..slot_at(9), use: :attended(1) })
-  sample.slots.insert("lapsed", Slot { ..slot_at(10), use: :booked(4) })
+  sample.slots.insert("lapsed", Slot { ..slot_at(10), is_held: true, use: :booked(4) })
   sample.slots.insert("over", slot_at(11))
   sample.slots.insert("free", slot_at(12))
   sample.slots.insert("held", Slot { ..slot_at(13), is_held: true })
@@ -140,6 +140,23 @@ test "only a supervisor gives away an emergency slot" {
   rule = "only a supervisor gives away an emergency slot"
   expect needs_supervisor(rule, current => set_use(edit current, "held", :booked(1)))
   expect is_allowed(current => set_use(edit current, "emergency", :free))
+}
+
+test "only a supervisor renames a household that has an emergency slot" {
+  rule = "only a supervisor renames a household that has an emergency slot"
+  renamed = access.seal(Household { name: each("Bell", "AMES") })
+  moved = access.seal(Household {
+    name: "Ames",
+    phone: "555-0199",
+    address: "1 Elm St",
+    is_vulnerable: true,
+  })
+
+  expect needs_supervisor(rule, current => current.households.put(3, renamed))
+  expect is_allowed(current => current.households.put(3, moved))
+  for number in [1, 2, 4] {
+    expect is_allowed(current => current.households.put(number, renamed))
+  }
 }
 
 test "a household's slot is never given to another, moved or removed" {
