@@ -5,8 +5,6 @@
 - **Does each fuel need its own delivery time?** There's one for the whole office, so that ranking by the day that fuel runs out and by the last useful date always agree.
 - **Should a household that's already too late go ahead of one that can still be reached in time?** It does, since it will be cold first, even if that costs the other its last slot in time.
 - **May a change of time zone turn the office's clock back?** It may, so that a wrong zone can be corrected. Rules 9, 10 and 14 go by the zone that's set at the time, so a move west can make yesterday today again, and its weather can then be changed. The alternative is to refuse a move west that would bring back a day or a slot that's over.
-- **May a worker rename a household that has an emergency booking?** They may, to correct a slip, and the history keeps the old details. But it lets them pass the slot to another household, against rule 4. The alternative is to leave that edit to a supervisor.
-- **May a worker cancel or move a booking that the supervisor made in an emergency slot?** They may, and the slot stays held. Only a supervisor can give it back.
 - **Should a new reading on a closed case reopen it?** It's saved, and the screen says that the case is closed, so the household is on no list however low its fuel. The alternatives are to reopen the case or to refuse the reading.
 - **Should reopening a case ask for a new reading?** It keeps the old one, so a household that has had a delivery since can rank first until someone enters another.
 - **How should a household with no phone be recognized?** It isn't, so it can have two open cases, and a booking for each. The alternative is to go by its name and address.
@@ -23,6 +21,7 @@ Nobody can join by themselves. A supervisor invites each person, in one of two r
 | Open, update, close and reopen cases, and record calls and notes | no | yes | yes |
 | Book, move and cancel interviews | no | yes | yes |
 | Release an emergency slot, or give one to a household | no | no | yes |
+| Rename a household that's booked in an emergency slot that isn't over | no | no | yes |
 | Open, hold and remove slots | no | no | yes |
 | Set the weather, the delivery time and the time zone | no | no | yes |
 | Invite and disable people, give roles, and see their email addresses | no | no | yes |
@@ -30,7 +29,7 @@ Nobody can join by themselves. A supervisor invites each person, in one of two r
 1. Colder weather never makes a household's last useful date later.
 2. Every open case appears exactly once, either booked or on the ranked list.
 3. Two workers can never give away the same slot.
-4. Only the supervisor may release a slot that's held for emergencies.
+4. Only a supervisor can release a slot that's held for emergencies, or give one to a household.
 5. A household that's interviewed by its last useful date has fuel until the day of its delivery.
 6. Nobody is ranked behind a household whose fuel will last longer.
 7. A household has at most one booking, and a closed case has none.
@@ -53,7 +52,8 @@ Nobody can join by themselves. A supervisor invites each person, in one of two r
 - A search of all cases is up to 500 characters.
 - Slots are opened up to 180 days ahead and 2,000 at a time. Times that are over, or that overlap a slot at the same desk, are skipped. The last new slots of each day are the held ones.
 - A slot can be booked until it ends, for someone who walks in. An interview can be marked as missed once it has begun.
-- An emergency slot whose booking is canceled or moved is still held.
+- A worker may cancel or move a booking in an emergency slot, which is then still held.
+- While a case is booked in an emergency slot that isn't over, a worker's edit that changes its name at all is refused whole. They may still change its phone, address and risk.
 - If two households run out on the same day, one with someone elderly, very young or ill ranks first, and then the one that called first.
 - If an interview's day ends and its case is still open, the household goes back on the waiting list.
 - Slots are suggested in order of rank, each to one household, and at least 30 minutes ahead. A suggestion reserves nothing.

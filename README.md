@@ -27,7 +27,7 @@ These are about changes. "No change" covers every route, even one that's added l
 | Canceling is accepted just when the case is open and has the booking that the worker saw, and so is marking it as missed, once it has begun. Closing is accepted just when the case is open and the worker's screen had counted all of its history. Reopening needs that count too, and neither alters the reading. | That other valid changes are accepted, including reopening. |
 | No change passes a household's slot straight to another, moves it or removes it, or books one household while ending another's booking. Booking, canceling, marking as missed and closing leave every other household's slots alone. | |
 | No change marks an interview as attended or missed unless it was booked and has begun, alters it afterward, or books or frees a slot that's over. | Whether closing a case marks its slot as attended or missed, or frees it. |
-| Only a supervisor opens, holds, releases or removes a slot, gives an emergency one to a case, or changes the weather or the settings. Any worker can still edit that case's household (see NOTES.md). | Signing in, and giving out roles. |
+| Only a supervisor opens, holds, releases or removes a slot, gives an emergency one to a case, renames that case's household while it's booked there and the slot isn't over, or changes the weather or the settings. | That a worker can still change that household's other details. Signing in, and giving out roles. |
 | A reading and a spell of weather are saved as they were entered, and no change alters a past day's weather. | That households, slots and settings are saved as they were entered. |
 | No change deletes a case or its household, or alters or removes a line of its history. Each change to a case, its household or its slot adds a line. | What the lines say, such as the details that an edit replaced. |
 | No change gives a closed case a booking, or closes one and leaves it booked. | |
@@ -36,7 +36,7 @@ The proofs take Stet's store on trust, and say nothing of a request that panics.
 
 Three rules are checked on every change, and aren't proved of every route: slots at one desk don't overlap, a case has at most one booking, and only a supervisor sets someone else's name.
 
-That visitors and former workers learn nothing of the cases is tested, and so is that workers can't learn each other's email addresses, and that looking at a screen or typing in it leaves no household's details in the browser. The compiler checks that households and histories are only opened by one function, which takes a signed-in user.
+That visitors and former workers learn nothing of the cases is tested, and so is that workers can't learn each other's email addresses, and that looking at a screen or typing in it leaves no household's details in the browser. The compiler checks that households and histories are only opened by one function that takes a signed-in user, and by the store's rules, which show nobody anything.
 
 src/any_week.tests compares the server with a plain model of NOTES.md, through generated weeks of bookings, readings, calls, weather, settings and restarts. None of those weeks crosses a change to or from daylight saving time, though one scene in src/office.tests crosses the one in March.
 

@@ -8,6 +8,7 @@ import server/private_rows { Private }
 import ../share/household { Household }
 import ../share/outcomes { Outcome }
 import ../share/roles
+import ./office
 import ./state { Case, Event, Slot, State }
 
 pub fn is_supervisor(user: User) -> Bool { roles.with_rank(user.role) is :supervisor }
@@ -95,5 +96,17 @@ pub fn slots_from(
 pub fn check_may_give(tx: Tx, wanted: Slot) {
   if wanted.is_held and roles.with_rank(tx.role) is not :supervisor {
     fail calls.forbidden("That slot is held for emergencies. Ask the supervisor to release it.")
+  }
+}
+
+// A new name would pass the household's emergency slot to someone else.
+pub fn check_may_rename(db: State, user: User, tx: Tx, number: Int) {
+  (_, booked) = booked_slot(db, user, number) else return
+  if booked.is_held
+      and not booked.at.is_over(office.clock(db, tx.now))
+      and roles.with_rank(tx.role) is not :supervisor {
+    fail calls.forbidden(
+      "This household has an emergency slot. Ask the supervisor to change its name."
+    )
   }
 }

@@ -72,6 +72,7 @@ export mutation change_household(
   changed = change.over(saved)
   if changed == saved { return changed }
 
+  if changed.name != saved.name { access.check_may_rename(db, user, tx, number) }
   if case.outcome is none { check_has_no_other_case(db, user, number, changed) }
   db.households.put(number, access.seal(changed))
   history.record(edit db, edit tx, number, describe_edit(saved, changed))
