@@ -1,5 +1,5 @@
 import test_tabs { open_tab }
-import server/scenarios { TestClient, anonymous, checkpoint }
+import server/scenarios { TestClient, anonymous, checkpoint, kill, start }
 import ../share/roles { Role }
 import ./account { mailed_code, signed_in, supervisor }
 import ./main { play }
@@ -8,10 +8,26 @@ import ./reset
 
 // Returns someone whom the supervisor has invited, and their account's id.
 pub fn invited(name: Str, role: Role = :worker) -> (TestClient, Text) {
-  (sue, since) = (supervisor(), checkpoint())
-  sue.send(Server.people.invite(name, "{name}@example.com", role))
-  anonymous().send(Server.reset.set_password(mailed_code(name, since), "a-password"))
+  sue = supervisor()
+  expect link_works(send_invitation(sue, name, role))
   (signed_in(name), id_of(sue, name))
+}
+
+// Returns the code in their link.
+pub fn send_invitation(sender: TestClient, name: Str, role: Role = :worker) -> Text {
+  since = checkpoint()
+  sender.send(Server.people.invite(name, "{name}@example.com", role))
+  mailed_code(name, since)
+}
+
+// If it does, this uses it.
+pub fn link_works(code: Str) -> Bool {
+  anonymous().send(Server.reset.set_password(code, "a-password")) catch refusal {
+    expect refusal.code == "bad-link"
+    return false
+  }
+
+  true
 }
 
 fn id_of(staff: TestClient, name: Str) -> Text {
@@ -58,5 +74,31 @@ test "a supervisor can disable another, even the first, but not themselves" with
     ann.send(Server.people.set_disabled(id_of(ann, "sue"), true))
     expect first.send(Server.people.list()) fails e and e.kind is :signed_out
     expect ann.send(Server.people.set_disabled(ann_id, true)) fails e and e.kind is :forbidden
+  })
+}
+
+test "disabling or demoting a supervisor withdraws their open invitations for good" with scenarios {
+  play(() => {
+    (sue, (max, max_id)) = (supervisor(), invited("max", :supervisor))
+    pat = send_invitation(max, "pat", :supervisor)
+    expect link_works(send_invitation(max, "lee"))
+    _ = send_invitation(max, "kim")
+    (kim, jo) = (send_invitation(sue, "kim"), send_invitation(sue, "jo"))
+    kill()
+    start([])
+
+    (removal, comeback) = each(
+      (Server.people.set_disabled(max_id, true), Server.people.set_disabled(max_id, false)),
+      (Server.people.set_role(max_id, :worker), Server.people.set_role(max_id, :supervisor)),
+    )
+    sue.send(removal)
+    expect not link_works(pat)
+    expect sue.send(Server.people.list()).map(person => copy person.name).sorted()
+      == ["Supervisor", "jo", "kim", "lee", "max"]
+    expect signed_in("lee").send(Server.account.me()).name == "lee"
+    expect link_works(kim) and link_works(jo)
+
+    sue.send(comeback)
+    expect not link_works(pat)
   })
 }
