@@ -8,7 +8,6 @@
 - **Should a new reading on a closed case reopen it?** It's saved, and the screen says that the case is closed, so the household is on no list however low its fuel. The alternatives are to reopen the case or to refuse the reading.
 - **Should reopening a case ask for a new reading?** It keeps the old one, so a household that has had a delivery since can rank first until someone enters another.
 - **How should a household with no phone be recognized?** It isn't, so it can have two open cases, and a booking for each. The alternative is to go by its name and address.
-- **Should disabling a supervisor withdraw their invitations?** Those still work for their week, even for another supervisor's account. People lists them, to withdraw by hand.
 - **Should the page ask before a reload loses a form?** It doesn't. It would then have to ask at each link too, and Back would no longer refill the form.
 - **How long may a closed case be kept?** Nothing is erased today.
 
@@ -40,6 +39,7 @@ Nobody can join by themselves. A supervisor invites each person, in one of two r
 12. Every change to a case, its household or its slot adds to that case's history.
 13. Booking one household never ends another's booking.
 14. Only a booked interview that has begun is marked as attended or missed, and it then stays so. A slot that's over is never set free.
+15. An invitation works only while its sender is an enabled supervisor, unless it's from before senders were saved.
 
 ## Other rules
 - Dates and times are the office's. A new office is in America/New_York, and allows 2 calendar days for delivery.
@@ -66,3 +66,4 @@ Nobody can join by themselves. A supervisor invites each person, in one of two r
 - Closing or reopening a case is refused if anything was added to its history since the worker saw it. They can then try again.
 - No screen's title or address names a household, since a shared computer's history would keep it.
 - What's typed isn't kept on the device, so a reload loses a form that hasn't been saved.
+- An invitation belongs to whoever sent it last, even if the invitee has since asked for a new link. Disabling a supervisor, or making them a worker, withdraws all of theirs that haven't been accepted, and restoring the person brings none back.

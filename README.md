@@ -6,6 +6,8 @@ An appointment book for a winter assistance office. Intake workers enter each ca
 
 Open http://127.0.0.1:8081 and sign in as that supervisor. Check the time zone and the delivery time under Settings, open slots under Interviews, and invite workers under People. `stet run` prints the invitations that it would mail. It and `stet test` need Node 22.15 or later.
 
+Disabling a supervisor, or making them a worker, withdraws their invitations that haven't been accepted. Invitations from an earlier release, which didn't save who sent them, stay. Withdraw those by hand, under People.
+
 ## What's proved and what's tested
 These are about what the server's queries return, whatever is saved.
 
@@ -34,7 +36,7 @@ These are about changes. "No change" covers every route, even one that's added l
 
 The proofs take Stet's store on trust, and say nothing of a request that panics. They stop at each query's result, so nothing about the page is proved.
 
-Three rules are checked on every change, and aren't proved of every route: slots at one desk don't overlap, a case has at most one booking, and only a supervisor sets someone else's name.
+Four rules are checked on every change, and aren't proved of every route: slots at one desk don't overlap, a case has at most one booking, only a supervisor sets someone else's name, and an open invitation's saved sender is an enabled supervisor. That the sender is saved, and that a withdrawn link stops working, are only tested.
 
 That visitors and former workers learn nothing of the cases is tested, and so is that workers can't learn each other's email addresses, and that looking at a screen or typing in it leaves no household's details in the browser. The compiler checks that households and histories are only opened by one function that takes a signed-in user, and by the store's rules, which show nobody anything.
 

@@ -1,6 +1,8 @@
 // The tests that `State.rules` and `State.invariants` make of every change. Each compares the State
 // before the change with the State after it. A row is none before it's added and once it's removed.
+import server/members { Members }
 import server/private_rows { Reader }
+import ../share/roles { Role }
 import ./office
 import ./state { State }
 
@@ -158,4 +160,15 @@ pub fn only_open_cases_booked(before: State, after: State) -> Bool {
 
 fn is_open(db: State, number: Int) -> Bool {
   db.cases.get(number) is some(case) and case.outcome is none
+}
+
+// ## Invitations
+
+// This tests every row, since a change to an account isn't a change to the State.
+pub fn senders_are_supervisors(after: State, accounts: Members) -> Bool {
+  after.invited_by.all().values().all(id => {
+    accounts.get(id) is some(sender)
+      and not sender.disabled
+      and sender.role >= Role.supervisor.rank()
+  })
 }

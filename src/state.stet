@@ -60,6 +60,9 @@ pub SlotIndexes is store.Indexes<Text, Slot> {
 pub type State {
   // By user id. Show these to others, and not email addresses.
   pub names: store.Table<Text, UserName> = store.Table(),
+
+  // The id of whoever last sent each invitation that hasn't been accepted, by the invitee's id.
+  pub invited_by: store.Table<Text, Text> = store.Table(),
   pub delivery_days: DeliveryDays = 2,
   pub time_zone: Text = "America/New_York",
   pub weather: store.Table<Date, ExtraBurn> = store.Table(),  // only the cold days
@@ -197,6 +200,11 @@ pub State is saved_state.Stored {
 
     only_own_name = after.names.all_changes(before.names, (id, _, _) => id == tx.user_id)
     tx.guard_rule("only a supervisor can set someone else's name", only_own_name or is_supervisor)
+
+    tx.guard_rule(
+      "an open invitation's sender is an enabled supervisor",
+      rules.senders_are_supervisors(after, tx.members),
+    )
   }
 
   // This runs after every change too, and a new release tests it on the rows that it starts with.

@@ -85,6 +85,26 @@ test "only a supervisor can set someone else's name" {
   expect needs_supervisor(rule, current => current.names.put("bo", "Bo"))
 }
 
+test "an open invitation's sender is an enabled supervisor" {
+  (role, is_disabled) = (each(Role.worker, Role.supervisor), each(false, true))
+  var tx = saved_state.fake_tx("sue", today.start_of_day(), Role.supervisor.rank())
+  max = members.add_account(edit tx, "max@example.com", members.no_password(), database).id
+  members.set_role(edit tx, max, role.rank(), members.allowed_by_app(), database)
+  if is_disabled {
+    members.disable(edit tx, max, members.allowed_by_app(), database)
+  }
+
+  var current = State {}
+  current.invited_by.put("pat", max)
+  saved_state.run_rules(current, current, edit tx)
+  expect tx.broken_rule.map(rule => "{rule.text()}")
+    == if role is :supervisor and not is_disabled {
+      none
+    } else {
+      some("an open invitation's sender is an enabled supervisor")
+    }
+}
+
 test "a case is never deleted, and its history is never rewritten" {
   rule = "a case is never deleted, and its history is never rewritten"
   expect is_allowed(current => add_case(edit current, 5))
