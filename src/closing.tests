@@ -1,8 +1,13 @@
-import test_tabs
-import server/scenarios
+import test_tabs { css }
+import time { Date }
+import server/scenarios { TestClient, wait }
+import ../share/fuel { Reading }
+import ../share/household { Household }
 import ./account { supervisor, worker }
 import ./board
-import ./helpers { booking, closing_of, mornings, open_case, open_slots, refusal, seen_revision }
+import ./helpers {
+  booking, closing_of, fuel_for, mornings, open_case, open_slots, refusal, seen_revision,
+}
 import ./main { play }
 
 with scenarios
@@ -46,5 +51,54 @@ test "a household can call again after its case is closed, and the old case then
     _ = open_case(ann, "Ames", 2)
     reopening = Server.closing.reopen(first, seen_revision(ann, first))
     expect refusal(ann, reopening) == "Ames already has an open case, number 2."
+  })
+}
+
+// ## A household that calls back
+
+const old_reading = Reading { ..fuel_for(2), read_on: Date { year: 2027, month: 1, day: 20 } }
+const one_gallon = Reading { ..fuel_for(0), left: 1 }
+const reopen_first = "This case is closed. Reopen it to enter a new reading."
+
+fn old_case(staff: TestClient) -> Int {
+  staff.send(Server.cases.open(Household { name: "Ames" }, old_reading))
+}
+
+fn closed_case(staff: TestClient) -> Int {
+  number = old_case(staff)
+  staff.send(closing_of(staff, number, :interviewed))
+  number
+}
+
+test "a closed case takes no new reading, and its screen offers none" with test_tabs {
+  play(() => {
+    ann = worker("ann")
+    ames = closed_case(ann)
+    lines = ann.send(Server.history.of_case(ames))
+    expect refusal(ann, Server.cases.add_reading(ames, Seen.of(old_reading), one_gallon))
+      == reopen_first
+    expect ann.send(Server.cases.get(ames)).reading == old_reading
+    expect ann.send(Server.history.of_case(ames)) == lines
+
+    tab = ann.open_tab("/cases/1")
+    expect tab.is_visible("Reopen") and not tab.is_visible("New reading")
+  })
+}
+
+test "a reading stays on the screen if a colleague closes its case meanwhile" with test_tabs {
+  play(() => {
+    (ann, bo) = (worker("ann"), worker("bo"))
+    ames = old_case(ann)
+    tab = ann.open_tab("/cases/1")
+    tab.click("New reading")
+    tab.type("Fuel left (gal)", "1")
+    bo.send(closing_of(bo, ames, :interviewed))
+    lines = bo.send(Server.history.of_case(ames))
+    wait(each(0s, 10s))
+
+    tab.click("Save")
+    expect tab.has_text(css("dialog"), reopen_first) and tab.value("Fuel left (gal)") == "1"
+    expect bo.send(Server.cases.get(ames)).reading == old_reading
+    expect bo.send(Server.history.of_case(ames)) == lines
   })
 }
