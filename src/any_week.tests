@@ -309,17 +309,9 @@ fn Week.open_case(edit self, tank: Tank) -> Bool {
 }
 
 fn Week.take_reading(edit self, number: Int, tank: Tank) -> Bool {
-  read_on = @plain.today() - tank.days_ago
-  @plain.callers[number - 1] = Caller {
-    ..@plain.callers[number - 1],
-    left: tank.left,
-    daily_use: 1 + tank.extra_use,
-    read_on,
-  }
-
-  @plain.record(number)
+  is_accepted = @plain.take_reading(number, tank.left, 1 + tank.extra_use, tank.days_ago)
   seen = Seen.of(@ann.send(Server.cases.get(number)).reading)
-  agree(true, @ann, Server.cases.add_reading(number, seen, @reading(tank)))
+  agree(is_accepted, @ann, Server.cases.add_reading(number, seen, @reading(tank)))
 }
 
 fn Week.switch_risk(edit self, number: Int) -> Bool {

@@ -109,9 +109,8 @@ export mutation add_reading(
   replaces: Seen<Reading>,
   reading: Reading,
 ) {
-  claim if succeeds {
-    db.cases.row(number) == Case { reading, outcome: (old db).cases.row(number)?.outcome }
-  }
+  claim if succeeds { (old db).cases.row(number)?.outcome is none }
+  claim if succeeds { db.cases.row(number) == Case { reading } }
 
   case = access.case(db, user, number)
   replaces.check_unchanged(

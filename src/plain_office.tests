@@ -124,6 +124,14 @@ pub fn Office.phone(edit self, number: Int, declines: Bool) {
   }
 }
 
+pub fn Office.take_reading(edit self, number: Int, left: Int, daily_use: Int, days_ago: Int) -> Bool {
+  if not @callers[number - 1].is_open { return false }
+  read_on = @today() - days_ago
+  @callers[number - 1] = Caller { ..@callers[number - 1], left, daily_use, read_on }
+  @record(number)
+  true
+}
+
 pub fn Office.edit_details(edit self, number: Int, details: Details, is_supervisor: Bool) -> Bool {
   caller = copy @callers[number - 1]
   if details == caller.details { return true }

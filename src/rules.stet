@@ -110,6 +110,13 @@ pub fn records_are_kept(before: State, after: State) -> Bool {
     and after.history.all_old_rows(before.history, _ => false)
 }
 
+// Only an open case is booked or ranked, so a reading on any other would go unseen.
+pub fn new_readings_are_open(before: State, after: State) -> Bool {
+  after.cases.all_changes(before.cases, (_, was, case) => {
+    case?.reading == was?.reading or case?.outcome is none
+  })
+}
+
 // Closing a case relies on this and the next to notice a screen that's out of date.
 pub fn case_changes_are_recorded(before: State, after: State) -> Bool {
   after.cases.all_changes(before.cases, (number, _, _) => history_grew(before, after, number))

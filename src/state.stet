@@ -178,6 +178,12 @@ pub State is saved_state.Stored {
     )
     proved require kept_records
 
+    kept_readings_listed = tx.keeps_rule(
+      "a case that's given a reading is left open",
+      rules.new_readings_are_open(before, after),
+    )
+    proved require kept_readings_listed
+
     kept_case_history = tx.keeps_rule(
       "a change to a case or its household adds to its history",
       rules.case_changes_are_recorded(before, after),

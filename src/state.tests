@@ -23,10 +23,12 @@ fn add_case(edit current: State, number: Int) {
 }
 
 // Case 1 is waiting, after two earlier interviews. Case 2 is booked, case 3 is booked in an
-// emergency slot, and case 4 in one that's over.
+// emergency slot, and case 4 in one that's over. Case 6 is closed.
 fn sample_state() -> State {
   var sample = State {}
   for number in 1..=4 { add_case(edit sample, number) }
+  add_case(edit sample, 6)
+  sample.cases.put(6, Case { ..open_case, outcome: :interviewed })
   sample.weather.insert(last_week, 50)
   sample.history.insert((1, "a"), note("Has a dog."))
   sample.slots.insert("missed", Slot { ..slot_at(8), use: :missed(1) })
@@ -114,6 +116,14 @@ test "a case is never deleted, and its history is never rewritten" {
   expect is_allowed(current => current.history.put((1, "b"), note("Has a cat.")))
   expect is_refused_to_all(rule, current => current.history.put((1, "a"), note("Has a cat.")))
   expect is_refused_to_all(rule, current => current.history.remove((1, "a")))
+}
+
+test "a case that's given a reading is left open" {
+  rule = "a case that's given a reading is left open"
+  (number, reading) = (each(1, 5, 6), Reading { ..open_case.reading, left: 1 })
+  closed = Case { reading, outcome: :interviewed }
+  expect is_allowed(current => current.cases.put(number, Case { reading }))
+  expect is_refused_to_all(rule, current => current.cases.put(number, closed))
 }
 
 test "a change to a case or its household adds to its history" {
