@@ -5,7 +5,6 @@
 - **Does each fuel need its own delivery time?** There's one for the whole office, so that ranking by the day that fuel runs out and by the last useful date always agree.
 - **Should a household that's already too late go ahead of one that can still be reached in time?** It does, since it will be cold first, even if that costs the other its last slot in time.
 - **May a change of time zone turn the office's clock back?** It may, so that a wrong zone can be corrected. Rules 9, 10 and 14 go by the zone that's set at the time, so a move west can make yesterday today again, and its weather can then be changed. The alternative is to refuse a move west that would bring back a day or a slot that's over.
-- **Should a new reading on a closed case reopen it?** It's saved, and the screen says that the case is closed, so the household is on no list however low its fuel. The alternatives are to reopen the case or to refuse the reading.
 - **Should reopening a case ask for a new reading?** It keeps the old one, so a household that has had a delivery since can rank first until someone enters another.
 - **How should a household with no phone be recognized?** It isn't, so it can have two open cases, and a booking for each. The alternative is to go by its name and address.
 - **Should the page ask before a reload loses a form?** It doesn't. It would then have to ask at each link too, and Back would no longer refill the form.
@@ -40,6 +39,7 @@ Nobody can join by themselves. A supervisor invites each person, in one of two r
 13. Booking one household never ends another's booking.
 14. Only a booked interview that has begun is marked as attended or missed, and it then stays so. A slot that's over is never set free.
 15. An invitation works only while its sender is an enabled supervisor, unless it's from before senders were saved.
+16. Whenever a reading is saved, that household is then booked or on the ranked list.
 
 ## Other rules
 - Dates and times are the office's. A new office is in America/New_York, and allows 2 calendar days for delivery.
@@ -63,6 +63,7 @@ Nobody can join by themselves. A supervisor invites each person, in one of two r
 - A household that can't come sooner stays on the phone list, but gets no suggestion until it's phoned again or its case changes. That answer is also set aside while the weather or the delivery time makes its last useful date earlier than it was at the call, or if the call was saved without that date.
 - Recording a call is refused if the booking or the last useful date has changed since the worker saw it. They can then try again.
 - Closing a case frees its slot, unless that's over or the interview took place in it. A reopened case keeps its number, and so its place in a tie.
+- A new reading on a closed case is refused, saying to reopen it. If a colleague closes the case while the form is open, what was typed stays on the screen.
 - Closing or reopening a case is refused if anything was added to its history since the worker saw it. They can then try again.
 - No screen's title or address names a household, since a shared computer's history would keep it.
 - What's typed isn't kept on the device, so a reload loses a form that hasn't been saved.

@@ -33,6 +33,7 @@ These are about changes. "No change" covers every route, even one that's added l
 | A reading and a spell of weather are saved as they were entered, and no change alters a past day's weather. | That households, slots and settings are saved as they were entered. |
 | No change deletes a case or its household, or alters or removes a line of its history. Each change to a case, its household or its slot adds a line. | What the lines say, such as the details that an edit replaced. |
 | No change gives a closed case a booking, or closes one and leaves it booked. | |
+| No change alters a case's reading and leaves it closed, so that household is then booked or on the waiting list. | That a refused form keeps what was typed. |
 
 The proofs take Stet's store on trust, and say nothing of a request that panics. They stop at each query's result, so nothing about the page is proved.
 

@@ -113,6 +113,10 @@ export mutation add_reading(
   claim if succeeds { db.cases.row(number) == Case { reading } }
 
   case = access.case(db, user, number)
+  if case.outcome is not none {
+    fail calls.invalid("This case is closed. Reopen it to enter a new reading.")
+  }
+
   replaces.check_unchanged(
     case.reading,
     message: "Someone else has just entered a reading. Check theirs, and save again to replace it.",

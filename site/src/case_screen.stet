@@ -45,9 +45,11 @@ view CaseScreen(number: Int) at "/cases/{number}" in Shell {
       <section class="card stack">
         <header class="row">
           <hgroup><h2>{@case.reading.fuel.label}</h2><p>{@case.reading.amounts_text()}</p></hgroup>
-          <button class="end" on.click={@editor = :reading}>
-            <Icon name={icons.gauge}/>"New reading"
-          </button>
+          if @case.outcome is none {
+            <button class="end" on.click={@editor = :reading}>
+              <Icon name={icons.gauge}/>"New reading"
+            </button>
+          }
         </header>
         <Runway outlook={@case.outlook} today={@today}/>
       </section>
