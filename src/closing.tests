@@ -6,9 +6,11 @@ import ../share/household { Household }
 import ./account { supervisor, worker }
 import ./board
 import ./helpers {
-  booking, closing_of, fuel_for, mornings, open_case, open_slots, refusal, seen_revision,
+  booking, closing_of, fuel_for, mornings, o_clock, open_case, open_slots, refusal, seen_revision,
 }
 import ./main { play }
+import ./outlook { march }
+import ./slots { Hours }
 
 with scenarios
 
@@ -100,5 +102,25 @@ test "a reading stays on the screen if a colleague closes its case meanwhile" wi
     expect tab.has_text(css("dialog"), reopen_first) and tab.value("Fuel left (gal)") == "1"
     expect bo.send(Server.cases.get(ames)).reading == old_reading
     expect bo.send(Server.history.of_case(ames)) == lines
+  })
+}
+
+test "a reopened case ranks by the reading that it's reopened with" with test_tabs {
+  play(() => {
+    (sue, ann) = (supervisor(), worker("ann"))
+    open_slots(sue, Hours { ..mornings(2, 3), closes: o_clock(10) })
+    (ames, bell) = (closed_case(ann), open_case(ann, "Bell", 3))
+    tab = ann.open_tab("/cases/1")
+    tab.click("Reopen")
+    expect ann.send(Server.board.get()).waiting.map(row => row.case.number) == [bell]
+
+    tab.type("Fuel left (gal)", "100")
+    tab.click("Reopen the case")
+    expect tab.texts(css(".dates b")) == ["Fri, Mar 19", "Sun, Mar 21"]
+    expect tab.texts(css(".history li p"))[0]
+      == "Reopened the case. Heating oil: 100 gal on Mar 1, using 5 a day."
+    expect ann.send(Server.board.get()).waiting
+        .map(row => (row.case.number, row.case.outlook.last_useful, row.offer.open?.at.day))
+      == [(bell, march(2), some(march(2))), (ames, march(19), some(march(3)))]
   })
 }
