@@ -112,7 +112,7 @@ fn probe(outsider: TestClient, slot: ShownSlot, number: Int, name: Str) -> List<
     outsider.post_call(Server.bookings.book(number, unbooked, slot.id)),
     outsider.post_call(Server.bookings.mark_missed(number, booked)),
     outsider.post_call(Server.closing.close(number, Seen.of(5), :withdrew)),
-    outsider.post_call(Server.closing.reopen(number, Seen.of(6))),
+    outsider.post_call(Server.closing.reopen(number, Seen.of(6), fuel_for(5))),
     outsider.post_call(Server.history.add_call(number, told, :no_answer)),
     outsider.post_call(Server.slots.open(mornings(2, 2))),
     outsider.post_call(Server.cases.change_household(known_case, Edit.of(known, sought))),

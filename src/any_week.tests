@@ -11,9 +11,8 @@ import ./account { supervisor, worker }
 import ./board { Counts, Row }
 import ./bookings
 import ./cases
-import ./closing
 import ./diary { DayTotals }
-import ./helpers { call_to, closing_of, edit_to, seen_booking, seen_revision }
+import ./helpers { call_to, closing_of, edit_to, reopening, seen_booking }
 import ./history
 import ./main { play }
 import ./offers { Offer }
@@ -53,7 +52,7 @@ type Step =
   | cancel(case: Pick)
   | miss(case: Pick)
   | close(case: Pick, was_interviewed: Bool)
-  | reopen(case: Pick)
+  | reopen(case: Pick, Tank)
   | open_case(Tank)
   | take_reading(case: Pick, Tank)
   | switch_risk(case: Pick)
@@ -104,7 +103,7 @@ test "the server agrees with a plain office through a week in which every kind o
       :change_settings(0, :far),
       :pass_time(:long),
       :close(2, true),
-      :reopen(2),
+      :reopen(2, Tank { fuel: :kerosene, left: 12, extra_use: 1, days_ago: 1 }),
       :cancel(1),
       :take_suggestion(:ann, 4),
       :close(0, false),
@@ -217,9 +216,10 @@ fn Week.send(edit self, step: Step) -> Bool {
       call = closing_of(@ann, number, if was_interviewed { :interviewed } else { :withdrew })
       agree(@plain.close(number, was_interviewed), @ann, call)
     }
-    :reopen(case) => {
+    :reopen(case, tank) => {
       number = @number(case)
-      agree(@plain.reopen(number), @ann, Server.closing.reopen(number, seen_revision(@ann, number)))
+      is_accepted = @plain.reopen(number, tank.left, 1 + tank.extra_use, tank.days_ago)
+      agree(is_accepted, @ann, reopening(@ann, number, @reading(tank)))
     }
     :open_case(tank) => @open_case(tank)
     :take_reading(case, tank) => @take_reading(@number(case), tank)

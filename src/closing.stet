@@ -2,6 +2,7 @@
 // anything has happened to the case since the worker saw it.
 import calls { Seen }
 import server/backend { Tx, User }
+import ../share/fuel { Reading }
 import ../share/outcomes { Outcome }
 import ./access
 import ./bookings
@@ -49,12 +50,20 @@ export mutation close(
   history.record(edit db, edit tx, number, "Closed the case. {outcome.label}.")
 }
 
-export mutation reopen(user: User, edit db: State, edit tx: Tx, number: Int, revision: Seen<Int>) {
-  spec was = (old db).cases.row(number)
+// The household may have had a delivery since its last reading, so this takes a new one.
+export mutation reopen(
+  user: User,
+  edit db: State,
+  edit tx: Tx,
+  number: Int,
+  revision: Seen<Int>,
+  reading: Reading,
+) {
+  spec today = office.clock(old db, old tx.now).date
+  claim if succeeds { (old db).cases.row(number)?.outcome is not none }
   claim if succeeds { revision.value == (old db).history.count_in(:under(number)) }
-  claim if succeeds {
-    was is some(case) and db.cases.row(number) == Case { reading: case.reading }
-  }
+  claim if succeeds { db.cases.row(number) == Case { reading } }
+  claim if succeeds { 0 <= today.day_number() - reading.read_on.day_number() <= 60 }
 
   case = access.case(db, user, number)
   if case.outcome is none { fail calls.invalid("This case is already open.") }

@@ -6,7 +6,7 @@ import ../share/household { Household }
 import ./account { supervisor, worker }
 import ./board
 import ./helpers {
-  booking, closing_of, fuel_for, mornings, o_clock, open_case, open_slots, refusal, seen_revision,
+  booking, closing_of, fuel_for, mornings, o_clock, open_case, open_slots, refusal, reopening,
 }
 import ./main { play }
 import ./outlook { march }
@@ -51,8 +51,8 @@ test "a household can call again after its case is closed, and the old case then
     first = open_case(ann, "Ames", 5)
     ann.send(closing_of(ann, first, :interviewed))
     _ = open_case(ann, "Ames", 2)
-    reopening = Server.closing.reopen(first, seen_revision(ann, first))
-    expect refusal(ann, reopening) == "Ames already has an open case, number 2."
+    expect refusal(ann, reopening(ann, first, fuel_for(5)))
+      == "Ames already has an open case, number 2."
   })
 }
 

@@ -78,6 +78,10 @@ pub fn closing_of(staff: TestClient, number: Int, outcome: Outcome) -> ExportCal
   Server.closing.close(number, seen_revision(staff, number), outcome)
 }
 
+pub fn reopening(staff: TestClient, number: Int, reading: Reading) -> ExportCall<()> {
+  Server.closing.reopen(number, seen_revision(staff, number), reading)
+}
+
 pub fn call_to(staff: TestClient, number: Int, outcome: CallResult) -> ExportCall<()> {
   case = staff.send(Server.cases.get(number))
   seen = Seen.of(Situation { booking: case.booking, last_useful: case.outlook.last_useful })

@@ -4,10 +4,9 @@ import server/scenarios { TestClient, kill, start, wait }
 import ./account { supervisor, worker }
 import ./board
 import ./bookings
-import ./closing
 import ./diary
 import ./helpers {
-  booking, closing_of, mornings, open_case, open_slots, seen_booking, seen_revision,
+  booking, closing_of, fuel_for, mornings, open_case, open_slots, reopening, seen_booking,
 }
 import ./outlook { march }
 import ./weather
@@ -86,7 +85,7 @@ fn take_step(sue: TestClient, ann: TestClient, step: Step) {
     :cancel(number) => Server.bookings.cancel(number, seen_booking(ann, number))
     :miss(number) => Server.bookings.mark_missed(number, seen_booking(ann, number))
     :close(number) => closing_of(ann, number, :interviewed)
-    :reopen(number) => Server.closing.reopen(number, seen_revision(ann, number))
+    :reopen(number) => reopening(ann, number, fuel_for(5))
     :freeze =>
       return sue.send(Server.weather.set(200, sue.send(Server.board.get()).today, march(31)))
     :pass_time => return wait(10h)

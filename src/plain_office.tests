@@ -124,7 +124,13 @@ pub fn Office.phone(edit self, number: Int, declines: Bool) {
   }
 }
 
-pub fn Office.take_reading(edit self, number: Int, left: Int, daily_use: Int, days_ago: Int) -> Bool {
+pub fn Office.take_reading(
+  edit self,
+  number: Int,
+  left: Int,
+  daily_use: Int,
+  days_ago: Int,
+) -> Bool {
   if not @callers[number - 1].is_open { return false }
   read_on = @today() - days_ago
   @callers[number - 1] = Caller { ..@callers[number - 1], left, daily_use, read_on }
@@ -209,12 +215,11 @@ pub fn Office.close(edit self, number: Int, was_interviewed: Bool) -> Bool {
   true
 }
 
-pub fn Office.reopen(edit self, number: Int) -> Bool {
+pub fn Office.reopen(edit self, number: Int, left: Int, daily_use: Int, days_ago: Int) -> Bool {
   if @callers[number - 1].is_open { return false }
   if @has_other_case(number, @callers[number - 1].details) { return false }
   @callers[number - 1].is_open = true
-  @record(number)
-  true
+  @take_reading(number, left, daily_use, days_ago)
 }
 
 // Ends any booking that they have, and adds to their history either way.

@@ -18,6 +18,8 @@ pub view CloseOrReopen(case: Summary) {
       }
     </menus.Menu>
   } else {
-    <button on.click={await Server.closing.reopen(case.number, @decision.seen)}>"Reopen"</button>
+    <button on.click={await Server.closing.reopen(case.number, @decision.seen, case.reading)}>
+      "Reopen"
+    </button>
   }
 }
