@@ -5,7 +5,6 @@
 - **Does each fuel need its own delivery time?** There's one for the whole office, so that ranking by the day that fuel runs out and by the last useful date always agree.
 - **Should a household that's already too late go ahead of one that can still be reached in time?** It does, since it will be cold first, even if that costs the other its last slot in time.
 - **May a change of time zone turn the office's clock back?** It may, so that a wrong zone can be corrected. Rules 9, 10 and 14 go by the zone that's set at the time, so a move west can make yesterday today again, and its weather can then be changed. The alternative is to refuse a move west that would bring back a day or a slot that's over.
-- **Should reopening a case ask for a new reading?** It keeps the old one, so a household that has had a delivery since can rank first until someone enters another.
 - **How should a household with no phone be recognized?** It isn't, so it can have two open cases, and a booking for each. The alternative is to go by its name and address.
 - **Should the page ask before a reload loses a form?** It doesn't. It would then have to ask at each link too, and Back would no longer refill the form.
 - **How long may a closed case be kept?** Nothing is erased today.
@@ -64,6 +63,7 @@ Nobody can join by themselves. A supervisor invites each person, in one of two r
 - Recording a call is refused if the booking or the last useful date has changed since the worker saw it. They can then try again.
 - Closing a case frees its slot, unless that's over or the interview took place in it. A reopened case keeps its number, and so its place in a tie.
 - A new reading on a closed case is refused, saying to reopen it. If a colleague closes the case while the form is open, what was typed stays on the screen.
+- Reopening always takes a reading, under the usual limits. The two are saved together or not at all, and the history gives the reading. Its form starts with the old fuel and daily use, today's date and no amount left.
 - Closing or reopening a case is refused if anything was added to its history since the worker saw it. They can then try again.
 - No screen's title or address names a household, since a shared computer's history would keep it.
 - What's typed isn't kept on the device, so a reload loses a form that hasn't been saved.

@@ -26,7 +26,7 @@ These are about changes. "No change" covers every route, even one that's added l
 | Proved | Only tested |
 |-|-|
 | A booking is accepted just when the case is open, the worker has seen its present booking, and the slot is free, isn't over, and isn't held unless a supervisor gives it. The household then has that slot and no other. | That a worker who loses a race is told. |
-| Canceling is accepted just when the case is open and has the booking that the worker saw, and so is marking it as missed, once it has begun. Closing is accepted just when the case is open and the worker's screen had counted all of its history. Reopening needs that count too, and neither alters the reading. | That other valid changes are accepted, including reopening. |
+| Canceling is accepted just when the case is open and has the booking that the worker saw, and so is marking it as missed, once it has begun. Closing is accepted just when the case is open and the worker's screen had counted all of its history. It doesn't alter the reading. Reopening needs that count too, and a reading from today or the 60 days before, which the case then has. | That other valid changes are accepted, including reopening. |
 | No change passes a household's slot straight to another, moves it or removes it, or books one household while ending another's booking. Booking, canceling, marking as missed and closing leave every other household's slots alone. | |
 | No change marks an interview as attended or missed unless it was booked and has begun, alters it afterward, or books or frees a slot that's over. | Whether closing a case marks its slot as attended or missed, or frees it. |
 | Only a supervisor opens, holds, releases or removes a slot, gives an emergency one to a case, renames that case's household while it's booked there and the slot isn't over, or changes the weather or the settings. | That a worker can still change that household's other details. Signing in, and giving out roles. |

@@ -126,9 +126,9 @@ export mutation add_reading(
   history.record(edit db, edit tx, number, "Took a new reading. {describe(reading)}")
 }
 
-fn describe(reading: Reading) -> Text { "{reading.fuel.label}: {reading.amounts_text()}." }
+pub fn describe(reading: Reading) -> Text { "{reading.fuel.label}: {reading.amounts_text()}." }
 
-fn check_is_recent(reading: Reading, today: Date) {
+pub fn check_is_recent(reading: Reading, today: Date) {
   if reading.read_on > today { fail calls.invalid("A reading can't be from the future.") }
 
   if time.days_between(reading.read_on, today) > max_reading_age_days {

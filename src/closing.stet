@@ -68,9 +68,10 @@ export mutation reopen(
   case = access.case(db, user, number)
   if case.outcome is none { fail calls.invalid("This case is already open.") }
   check_revision(db, user, number, revision)
+  cases.check_is_recent(reading, office.clock(db, tx.now).date)
   cases.check_has_no_other_case(db, user, number, access.household_of(db, user, number))
-  db.cases.put(number, Case { ..case, outcome: none })
-  history.record(edit db, edit tx, number, "Reopened the case.")
+  db.cases.put(number, Case { ..case, reading, outcome: none })
+  history.record(edit db, edit tx, number, "Reopened the case. {cases.describe(reading)}")
 }
 
 fn check_revision(db: State, user: User, number: Int, seen: Seen<Int>) {

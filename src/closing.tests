@@ -1,3 +1,4 @@
+import tasks
 import test_tabs { css }
 import time { Date }
 import server/scenarios { TestClient, wait }
@@ -28,6 +29,8 @@ test "closing a case frees its slot, and reopening it puts it back on the list" 
     expect (closed.waiting.size, closed.booked, closed.open_slots) == (0, 0, 3)
 
     tab.click("Reopen")
+    tab.type("Fuel left (gal)", "25")
+    tab.click("Reopen the case")
     expect sue.send(Server.board.get()).waiting.size == 1
   })
 }
@@ -122,5 +125,76 @@ test "a reopened case ranks by the reading that it's reopened with" with test_ta
     expect ann.send(Server.board.get()).waiting
         .map(row => (row.case.number, row.case.outlook.last_useful, row.offer.open?.at.day))
       == [(bell, march(2), some(march(2))), (ames, march(19), some(march(3)))]
+  })
+}
+
+fn is_still_closed(staff: TestClient, number: Int) -> Bool {
+  case = staff.send(Server.cases.get(number))
+  case.outcome == :interviewed and case.reading == old_reading
+}
+
+test "reopening starts from the old fuel and daily use, and needs an amount that's recent"
+    with test_tabs {
+  play(() => {
+    ann = worker("ann")
+    coal = Reading { ..old_reading, fuel: :coal, daily_use: 30 }
+    ann.send(
+      closing_of(ann, ann.send(Server.cases.open(Household { name: "Bell" }, coal)), :withdrew)
+    )
+    tab = ann.open_tab("/cases/1")
+    tab.click("Reopen")
+    expect ["Fuel", "Checked on", "Fuel left (lb)", "Daily use (lb)"].map(field => tab.value(field))
+      == ["coal", "2027-03-01", "", "30.00"]
+
+    ames = closed_case(ann)
+    tab.visit("/cases/{ames}")
+    tab.click("Reopen")
+    tab.click("Reopen the case")
+    expect tab.is_focused("Fuel left (gal)") and is_still_closed(ann, ames)
+
+    tab.type("Fuel left (gal)", "100")
+    for (day, told) in [
+      ("2027-03-02", "A reading can't be from the future."),
+      ("2026-12-30", "Ask for a reading from the last 60 days."),
+    ] {
+      tab.type("Checked on", day)
+      tab.click("Reopen the case")
+      expect tab.has_text(css("dialog"), told) and is_still_closed(ann, ames)
+    }
+  })
+}
+
+test "a note that the worker hasn't seen stops a reopening once, and its reading with it"
+    with test_tabs {
+  play(() => {
+    (ann, bo) = (worker("ann"), worker("bo"))
+    ames = closed_case(ann)
+    (tab, unseen) = (ann.open_tab("/cases/1"), reopening(ann, ames, fuel_for(20)))
+    is_form_open = each(false, true)
+    if is_form_open { tab.click("Reopen") }
+    bo.send(Server.history.add_note(ames, "Has moved away."))
+    wait(each(0s, 10s))
+    expect ann.send(unseen) fails e and e.code == "changed_elsewhere"
+
+    if not is_form_open { tab.click("Reopen") }
+    tab.type("Fuel left (gal)", "100")
+    tab.click("Reopen the case")
+    expect is_still_closed(ann, ames) and tab.value("Fuel left (gal)") == "100"
+    tab.click("Reopen the case")
+    expect ann.send(Server.cases.get(ames)).reading == fuel_for(20)
+  })
+}
+
+test "of two workers who reopen a case at once, one saves their reading and the other is told" {
+  play(() => {
+    workers = [worker("ann"), worker("bo")]
+    ames = closed_case(workers[0])
+    attempts = [0, 1].map(i => reopening(workers[i], ames, fuel_for(10 + i)))
+    simulate(only: [], () => {
+      told = tasks.map_index(2, i => refusal(workers[i], attempts[i]))
+      winner = if told[0] is none { 0 } else { 1 }
+      expect told[winner] is none and told[1 - winner] == "This case is already open."
+      expect workers[0].send(Server.cases.get(ames)).reading == fuel_for(10 + winner)
+    })
   })
 }

@@ -11,7 +11,7 @@ import ./case_forms { HouseholdDialog }
 import ./case_parts { AtRiskBadge, PhoneLink }
 import ./interview_card { InterviewCard }
 import ./layout { Shell }
-import ./reading_forms { ReadingDialog }
+import ./reading_forms { NewReadingDialog }
 import ./runway { Runway }
 
 type Editor = household | reading
@@ -37,7 +37,7 @@ view CaseScreen(number: Int) at "/cases/{number}" in Shell {
       </p>
     </hgroup>
     <button on.click={@editor = :household}><Icon name={icons.pencil}/>"Edit details"</button>
-    <CloseOrReopen case={@case}/>
+    <CloseOrReopen case={@case} today={@today}/>
   </header>
   if @case.outcome is some(outcome) { <p class="alert">"This case is closed. {outcome.label}."</p> }
   <div class="case-columns">
@@ -66,7 +66,7 @@ view CaseScreen(number: Int) at "/cases/{number}" in Shell {
   </div>
   match @editor {
     some(:household) => <HouseholdDialog case={@case} on.close={@editor = none}/>
-    some(:reading) => <ReadingDialog case={@case} today={@today} on.close={@editor = none}/>
+    some(:reading) => <NewReadingDialog case={@case} today={@today} on.close={@editor = none}/>
     none => {}
   }
 }

@@ -1,4 +1,4 @@
-// The fields for a fuel reading, and the dialog that takes a new one.
+// The fields for a fuel reading, and the dialogs that take a new one.
 import calls
 import editing { Draft }
 import time { Date }
@@ -88,30 +88,49 @@ view Gauge(edit left: Draft<FuelLeft>) {
   </div>
 }
 
-// The amount starts blank, so that an old one can't be saved again under today's date.
-pub view ReadingDialog(case: Summary, today: Date, on.close) {
+pub view NewReadingDialog(case: Summary, today: Date, on.close) {
   live decision = calls.deciding_on(case.reading)
+
+  <ReadingDialog
+    title="New fuel reading"
+    accept="Save"
+    case={case}
+    today={today}
+    on.save={await Server.cases.add_reading(case.number, @decision.seen, value)}
+    on.close={on.close()}
+  />
+}
+
+// The amount starts blank, so that an old one can't be saved again under today's date.
+pub view ReadingDialog(
+  title: Str,
+  accept: Str,
+  case: Summary,
+  today: Date,
+  on.save: Reading,
+  on.close,
+) {
   var draft = Draft<Reading>.blank().preset((edit new) => {
     new.fuel.set(case.reading.fuel)
     new.daily_use.set(case.reading.daily_use)
     new.read_on.set(today)
   })
 
-  <dialog.Dialog aria-label="New fuel reading" on.close={on.close()}>
+  <dialog.Dialog aria-label={title} on.close={on.close()}>
     <form
       edits={edit @draft}
       key={case.number}
       on.submit={
-        await Server.cases.add_reading(case.number, @decision.seen, form)
+        await on.save(form)
         on.close()
       }
     >
-      <h2>"New fuel reading"</h2>
+      <h2>{title}</h2>
       <p class="muted">"The last one was {case.reading.amounts_text()}."</p>
       <ReadingFields reading={edit @draft}/>
       <footer>
         <button type="button" on.click={on.close()}>"Cancel"</button>
-        <button class="primary">"Save"</button>
+        <button class="primary">{accept}</button>
       </footer>
     </form>
   </dialog.Dialog>
