@@ -47,6 +47,26 @@ test "an extension or a second space doesn't get a household a second case" {
   })
 }
 
+test "a household is known by its name and address, whatever its phone" {
+  play(() => {
+    ann = worker("ann")
+    al = Household { name: "Al Dunn", address: "4 Pine Rd" }
+    expect ann.send(Server.cases.open(al, fuel_for(3))) == 1
+    told = "Al Dunn already has an open case, number 1."
+    for phone in ["", "555-0142"] {
+      again = Household { name: "al  dunn", phone, address: "4 PINE  RD" }
+      expect refusal(ann, Server.cases.open(again, fuel_for(3))) == told
+    }
+
+    expect ann.send(Server.cases.open(Household { ..al, address: "6 Pine Rd" }, fuel_for(3))) == 2
+    expect ann.send(Server.cases.open(Household { ..al, name: "Bea Dunn" }, fuel_for(3))) == 3
+    expect refusal(ann, edit_to(ann, 2, al)) == told
+    for number in [4, 5] {
+      expect ann.send(Server.cases.open(Household { name: "Cy Fox" }, fuel_for(3))) == number
+    }
+  })
+}
+
 test "a reading has to be recent, and doesn't replace one that the worker hasn't seen" {
   play(() => {
     ann = worker("ann")

@@ -59,6 +59,18 @@ test "a household can call again after its case is closed, and the old case then
   })
 }
 
+test "a case isn't reopened while one with the same name and address is open" {
+  play(() => {
+    (ann, al) = (worker("ann"), Household { name: "Al Dunn", address: "4 Pine Rd" })
+    first = ann.send(Server.cases.open(al, fuel_for(2)))
+    ann.send(closing_of(ann, first, :interviewed))
+    _ = ann.send(Server.cases.open(al, fuel_for(3)))
+    expect refusal(ann, reopening(ann, first, fuel_for(10)))
+      == "Al Dunn already has an open case, number 2."
+    expect ann.send(Server.cases.get(first)).reading == fuel_for(2)
+  })
+}
+
 // ## A household that calls back
 
 const old_reading = Reading { ..fuel_for(2), read_on: Date { year: 2027, month: 1, day: 20 } }
