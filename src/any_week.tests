@@ -53,7 +53,7 @@ type Step =
   | miss(case: Pick)
   | close(case: Pick, was_interviewed: Bool)
   | reopen(case: Pick, Tank)
-  | open_case(Tank)
+  | open_case(Tank, Details)
   | take_reading(case: Pick, Tank)
   | switch_risk(case: Pick)
   | edit_details(Who, case: Pick, Details)
@@ -87,7 +87,7 @@ test "the server agrees with a plain office through a week in which every kind o
       :set_weather(0, 4, 2),
       :phone(0, true),
       :add_note(0),
-      :open_case(Tank { fuel: :coal, left: 14, extra_use: 2, days_ago: 2 }),
+      :open_case(Tank { fuel: :coal, left: 14, extra_use: 2, days_ago: 2 }, Details { name: 1 }),
       :switch_risk(4),
       :edit_details(:ann, 4, Details { name: 1, phone: 1, address: 1 }),
       :switch_held(:sue, 0),
@@ -166,6 +166,32 @@ test "the server agrees with a plain office when households with emergency slots
   })
 }
 
+// Few generated weeks have two households that are alike, so this tries every way to differ.
+test "the server agrees with a plain office on which households are the same" {
+  set_time_limit(5m)
+  first = Details { name: 1, phone: each(0, 1), address: each(0, 1), is_sloppy: each(false, true) }
+  play(() => {
+    tank = Tank { left: 5 }
+    var week = Week([tank, tank])
+    expect week.take_step(:edit_details(:ann, 0, first))
+    for n in 0..36 {
+      other = Details { name: 1 + n % 2, phone: n / 2 % 3, address: n / 6 % 3, is_sloppy: n >= 18 }
+
+      // This edits and reopens the second case as that household, and then puts it back.
+      steps: List<Step> = [
+        :edit_details(:ann, 1, other),
+        :close(1, false),
+        :edit_details(:ann, 1, other),
+        :reopen(1, tank),
+        :edit_details(:ann, 1, Details {}),
+        :reopen(1, tank),
+      ]
+      for step in steps { _ = week.send(step) }
+      if week.send(:open_case(tank, other)) { expect week.close(week.plain.callers.size, false) }
+    }
+  })
+}
+
 // `zone` is the office's, and `moment` is the scene's time when the plain office's last moved.
 type Week { sue: TestClient, ann: TestClient, plain: Office, zone: Zone, moment: Moment }
 
@@ -174,7 +200,7 @@ fn Week.new(tanks: [Tank]) -> Week {
   moment = march(1).start_of_day() + 9h
   var week = Week { sue: supervisor(), ann: worker("ann"), plain: Office {}, zone: :east, moment }
   for day in [0, 1, 3, 4] { expect week.send(:open_slots(day, 0, day == 4, 1)) }
-  for tank in tanks { expect week.send(:open_case(tank)) }
+  for tank in tanks { expect week.send(:open_case(tank, Details {})) }
   for case in 0..2 { expect week.take_step(:book_last_free(case)) }
   week
 }
@@ -211,17 +237,13 @@ fn Week.send(edit self, step: Step) -> Bool {
       call = Server.bookings.mark_missed(number, seen_booking(@ann, number))
       agree(@plain.miss(number), @ann, call)
     }
-    :close(case, was_interviewed) => {
-      number = @number(case)
-      call = closing_of(@ann, number, if was_interviewed { :interviewed } else { :withdrew })
-      agree(@plain.close(number, was_interviewed), @ann, call)
-    }
+    :close(case, was_interviewed) => @close(@number(case), was_interviewed)
     :reopen(case, tank) => {
       number = @number(case)
       is_accepted = @plain.reopen(number, tank.left, 1 + tank.extra_use, tank.days_ago)
       agree(is_accepted, @ann, reopening(@ann, number, @reading(tank)))
     }
-    :open_case(tank) => @open_case(tank)
+    :open_case(tank, details) => @open_case(tank, details)
     :take_reading(case, tank) => @take_reading(@number(case), tank)
     :switch_risk(case) => @switch_risk(@number(case))
     :edit_details(who, case, details) => {
@@ -301,11 +323,15 @@ fn Week.book(edit self, who: Who, number: Int, wanted: Int?) -> Bool {
   agree(@plain.give(number, position, who is :sue), @client(who), call)
 }
 
-fn Week.open_case(edit self, tank: Tank) -> Bool {
+fn Week.close(edit self, number: Int, was_interviewed: Bool) -> Bool {
+  call = closing_of(@ann, number, if was_interviewed { :interviewed } else { :withdrew })
+  agree(@plain.close(number, was_interviewed), @ann, call)
+}
+
+fn Week.open_case(edit self, tank: Tank, details: Details) -> Bool {
   (number, read_on) = (@plain.callers.size + 1, @plain.today() - tank.days_ago)
-  caller = Caller { number, left: tank.left, daily_use: 1 + tank.extra_use, read_on }
-  @plain.callers.push(caller)
-  agree(true, @ann, Server.cases.open(household(caller), @reading(tank)))
+  caller = Caller { number, details, left: tank.left, daily_use: 1 + tank.extra_use, read_on }
+  agree(@plain.open_case(caller), @ann, Server.cases.open(household(caller), @reading(tank)))
 }
 
 fn Week.take_reading(edit self, number: Int, tank: Tank) -> Bool {
@@ -349,11 +375,25 @@ fn Week.reading(self, tank: Tank) -> Reading {
 }
 
 fn household(caller: Caller) -> Household {
-  Details { name, phone, address } = caller.details
+  Details { name, phone, address, is_sloppy } = caller.details
+  (names, phones, addresses) = if is_sloppy {
+    (
+      ["caller  {caller.number}", " al  DUNN", "BÉA\u{a0}dunn "],
+      [" ", "(207) 555 0101", "5550102 x3"],
+      ["  ", "4 PINE \u{a0}RD", " 6  pine rd "],
+    )
+  } else {
+    (
+      ["Caller {caller.number}", "Al Dunn", "Béa Dunn"],
+      ["", "555-0101", "555-0102"],
+      ["", "4 Pine Rd", "6 Pine Rd"],
+    )
+  }
+
   Household {
-    name: if name == 0 { "Caller {caller.number}" } else { ["Al Dunn", "Bea Dunn"][name - 1] },
-    phone: ["", "555-0101", "555-0102"][phone],
-    address: ["", "4 Pine Rd", "6 Pine Rd"][address],
+    name: names[name],
+    phone: phones[phone],
+    address: addresses[address],
     is_vulnerable: caller.is_vulnerable,
   }
 }

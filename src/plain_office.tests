@@ -6,7 +6,13 @@ const whole_day = 24 * 60
 pub type Choice = Int where 0 <= it <= 2
 
 // Each number stands for a text. Name 0 is one that nobody else has, and the other 0s are blanks.
-pub data Details { name: Choice = 0, phone: Choice = 0, address: Choice = 0 }
+// `is_sloppy` writes each of them with other capitals, spaces or punctuation.
+pub data Details {
+  name: Choice = 0,
+  phone: Choice = 0,
+  address: Choice = 0,
+  is_sloppy: Bool = false,
+}
 
 pub data Caller {
   number: Int,
@@ -124,6 +130,12 @@ pub fn Office.phone(edit self, number: Int, declines: Bool) {
   }
 }
 
+pub fn Office.open_case(edit self, caller: Caller) -> Bool {
+  if @has_other_case(caller.number, caller.details) { return false }
+  @callers.push(caller)
+  true
+}
+
 pub fn Office.take_reading(
   edit self,
   number: Int,
@@ -144,9 +156,8 @@ pub fn Office.edit_details(edit self, number: Int, details: Details, is_supervis
   if caller.is_open and @has_other_case(number, details) { return false }
 
   has_emergency_slot = @booking(number) is some(place) and place.is_held and not @is_over(place)
-  if has_emergency_slot and details.name != caller.details.name and not is_supervisor {
-    return false
-  }
+  is_renamed = details.name != caller.details.name or details.is_sloppy != caller.details.is_sloppy
+  if has_emergency_slot and is_renamed and not is_supervisor { return false }
 
   @callers[number - 1].details = details
   @record(number)
@@ -157,6 +168,7 @@ fn Office.has_other_case(self, number: Int, details: Details) -> Bool {
   others = @callers.filter(it => it.is_open and it.number != number).map(it => it.details)
   namesakes = others.filter(other => details.name != 0 and other.name == details.name)
   namesakes.any(other => details.phone != 0 and other.phone == details.phone)
+    or namesakes.any(other => details.address != 0 and other.address == details.address)
 }
 
 // Opens two hours at each desk.
