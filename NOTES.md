@@ -5,7 +5,6 @@
 - **Does each fuel need its own delivery time?** There's one for the whole office, so that ranking by the day that fuel runs out and by the last useful date always agree.
 - **Should a household that's already too late go ahead of one that can still be reached in time?** It does, since it will be cold first, even if that costs the other its last slot in time.
 - **May a change of time zone turn the office's clock back?** It may, so that a wrong zone can be corrected. Rules 9, 10 and 14 go by the zone that's set at the time, so a move west can make yesterday today again, and its weather can then be changed. The alternative is to refuse a move west that would bring back a day or a slot that's over.
-- **How should a household with no phone be recognized?** It isn't, so it can have two open cases, and a booking for each. The alternative is to go by its name and address.
 - **Should the page ask before a reload loses a form?** It doesn't. It would then have to ask at each link too, and Back would no longer refill the form.
 - **How long may a closed case be kept?** Nothing is erased today.
 
@@ -46,7 +45,8 @@ Nobody can join by themselves. A supervisor invites each person, in one of two r
 - The weather is set for a range of days, up to 180 days ahead, from 0% to 200% extra. The latest setting for a day wins, and a day with none burns the usual amount.
 - A reading is from today or the 60 days before. A household needs a name, but no phone or address.
 - An amount that came from the gauge follows the tank's size until it's typed over. Choosing a fuel that has another unit clears both amounts.
-- Two open cases can't have both the same name and the same phone number. Capitals and extra spaces in a name don't count.
+- Two open cases can't have the same name along with the same phone number or the same address. Capitals and extra spaces don't count, and a blank matches nothing. Opening, editing and reopening refuse it, giving the other case's number.
+- Two open cases that were saved before they counted as one household can be booked and closed. An edit to either is refused until it makes them differ, or one is closed.
 - A phone is the same, there and in a search, whatever its punctuation or extension, and with or without its area code. If it lists two numbers, either matches, and its link dials the first.
 - A search of all cases is up to 500 characters.
 - Slots are opened up to 180 days ahead and 2,000 at a time. Times that are over, or that overlap a slot at the same desk, are skipped. The last new slots of each day are the held ones.

@@ -6,6 +6,8 @@ An appointment book for a winter assistance office. Intake workers enter each ca
 
 Open http://127.0.0.1:8081 and sign in as that supervisor. Check the time zone and the delivery time under Settings, open slots under Interviews, and invite workers under People. `stet run` prints the invitations that it would mail. It and `stet test` need Node 22.15 or later.
 
+A household can't have two open cases, and is known by its name along with its phone or its address. Without a matching phone, a household whose address is blank or spelled differently isn't recognized.
+
 Disabling a supervisor, or making them a worker, withdraws their invitations that haven't been accepted. Invitations from an earlier release, which didn't save who sent them, stay. Withdraw those by hand, under People.
 
 ## What's proved and what's tested
@@ -26,7 +28,7 @@ These are about changes. "No change" covers every route, even one that's added l
 | Proved | Only tested |
 |-|-|
 | A booking is accepted just when the case is open, the worker has seen its present booking, and the slot is free, isn't over, and isn't held unless a supervisor gives it. The household then has that slot and no other. | That a worker who loses a race is told. |
-| Canceling is accepted just when the case is open and has the booking that the worker saw, and so is marking it as missed, once it has begun. Closing is accepted just when the case is open and the worker's screen had counted all of its history. It doesn't alter the reading. Reopening needs that count too, and a reading from today or the 60 days before, which the case then has. | That other valid changes are accepted, including reopening. |
+| Canceling is accepted just when the case is open and has the booking that the worker saw, and so is marking it as missed, once it has begun. Closing is accepted just when the case is open and the worker's screen had counted all of its history. It doesn't alter the reading. Reopening needs that count too, and a reading from today or the 60 days before, which the case then has. | That other valid changes are accepted, including reopening, and that a household's second open case is refused. |
 | No change passes a household's slot straight to another, moves it or removes it, or books one household while ending another's booking. Booking, canceling, marking as missed and closing leave every other household's slots alone. | |
 | No change marks an interview as attended or missed unless it was booked and has begun, alters it afterward, or books or frees a slot that's over. | Whether closing a case marks its slot as attended or missed, or frees it. |
 | Only a supervisor opens, holds, releases or removes a slot, gives an emergency one to a case, renames that case's household while it's booked there and the slot isn't over, or changes the weather or the settings. | That a worker can still change that household's other details. Signing in, and giving out roles. |
@@ -41,7 +43,7 @@ Four rules are checked on every change, and aren't proved of every route: slots 
 
 That visitors and former workers learn nothing of the cases is tested, and so is that workers can't learn each other's email addresses, and that looking at a screen or typing in it leaves no household's details in the browser. The compiler checks that households and histories are only opened by one function that takes a signed-in user, and by the store's rules, which show nobody anything.
 
-src/any_week.tests compares the server with a plain model of NOTES.md, through generated weeks of bookings, readings, calls, weather, settings and restarts. None of those weeks crosses a change to or from daylight saving time, though one scene in src/office.tests crosses the one in March.
+src/any_week.tests compares the server with a plain model of NOTES.md, through generated weeks of bookings, readings, edits, calls, weather, settings and restarts. None of those weeks crosses a change to or from daylight saving time, though one scene in src/office.tests crosses the one in March.
 
     stet prove --thorough
     stet test --thorough --scripts   # also runs the built server with 1,500 open cases

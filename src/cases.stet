@@ -136,16 +136,20 @@ pub fn check_is_recent(reading: Reading, today: Date) {
   }
 }
 
-// Neighbors may share a phone, and strangers a name, so it takes both to be the same household.
+// Neighbors may share a phone or an address, and strangers a name. So it takes the name and one of
+// the others to be the same household.
 pub fn check_has_no_other_case(db: State, user: User, number: Int, caller: Household) {
+  (name, address) = (text_key(caller.name), text_key(caller.address))
   for (other_number, _) in access.open_cases(db, user) {
     other = access.household_of(db, user, other_number)
-    if other_number != number
-        and is_same_phone(other.phone, caller.phone)
-        and name_key(other.name) == name_key(caller.name) {
+    if other_number == number or text_key(other.name) != name { continue }
+
+    is_same_address = not address.is_empty() and text_key(other.address) == address
+    if is_same_address or is_same_phone(other.phone, caller.phone) {
       fail calls.invalid("{other.name} already has an open case, number {other_number}.")
     }
   }
 }
 
-fn name_key(name: Str) -> Text { unicode.name_key(name.words().list().join(" ")) }
+// Capitals and extra spaces don't count.
+fn text_key(text: Str) -> Text { unicode.name_key(unicode.words(text).join(" ")) }

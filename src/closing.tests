@@ -1,9 +1,11 @@
 import tasks
 import test_tabs { css }
 import time { Date }
+import server/saved_state
 import server/scenarios { TestClient, wait }
 import ../share/fuel { Reading }
 import ../share/household { Household }
+import ../share/slot_time { SlotTime }
 import ./account { supervisor, worker }
 import ./board
 import ./helpers {
@@ -12,6 +14,7 @@ import ./helpers {
 import ./main { play }
 import ./outlook { march }
 import ./slots { Hours }
+import ./state { Slot }
 
 with scenarios
 
@@ -69,6 +72,32 @@ test "a case isn't reopened while one with the same name and address is open" {
       == "Al Dunn already has an open case, number 2."
     expect ann.send(Server.cases.get(first)).reading == fuel_for(2)
   })
+}
+
+// No call can make such a pair now, so this writes the rows itself.
+test "two saved cases that are the same household can each be booked and closed" {
+  var db = State {}, tx = saved_state.fake_tx("ann", march(1).start_of_day() + 9h)
+  for number in 1..=2 {
+    db.cases.insert(number, Case { reading: fuel_for(3) })
+    db.households.insert(number, access.seal(Household { name: "Al Dunn", address: "4 Pine Rd" }))
+    at = SlotTime { day: march(2), start: o_clock(9), minutes: 60, desk: number }
+    db.slots.insert("desk {number}", Slot { at })
+  }
+
+  ann = backend.fake_user("ann")
+  for number in 1..=2 {
+    before = copy db
+    bookings.book(ann, edit db, edit tx, number, Seen.of(none), "desk {number}")
+    saved_state.run_rules(before, db, edit tx)
+  }
+
+  for number in 1..=2 {
+    before = copy db
+    close(ann, edit db, edit tx, number, Seen.of(1), :mistaken)
+    saved_state.run_rules(before, db, edit tx)
+  }
+
+  expect tx.broken_rule is none and access.open_cases(db, ann).is_empty()
 }
 
 // ## A household that calls back
