@@ -77,6 +77,23 @@ def book_the_most_urgent():
     assert [row["case"]["number"] for row in lists["to_phone"]] == [row["case"]["number"] for row in late]
 
 
+def call_back_with_the_longest_details():
+    """Opening, editing and reopening each compare the household with every open case."""
+    household = dict(name="É" * 100, phone="", address="É " * 100, is_vulnerable=False)
+    reading = dict(fuel="oil", left=99_999, daily_use=9_999, read_on=call("office/today"))
+    number = timed("cases/open", household=household, reading=reading)
+    renamed = dict(household, name="Ö" * 100)
+    timed("cases/change_household", number=number, change=dict(was=household, now=renamed))
+    call("closing/close", number=number, revision=2, outcome="interviewed")
+    timed("closing/reopen", number=number, revision=3, reading=reading)
+    try:
+        call("cases/open", household=dict(renamed, address="é " * 100), reading=reading)
+    except urllib.error.HTTPError as refusal:
+        assert json.load(refusal)["message"].endswith(f"number {number}.")
+    else:
+        raise AssertionError("the household got a second case")
+
+
 def send_huge_texts():
     """These have no limit in their types, and mustn't keep the server busy."""
     for huge in ("5" * 1_500_000, ",".join(f"standing:{n}" for n in range(100_000))):
@@ -99,6 +116,7 @@ try:
     check_the_lists()
     send_huge_texts()
     book_the_most_urgent()
+    call_back_with_the_longest_details()
 finally:
     server.terminate()
     server.wait()
