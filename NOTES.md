@@ -1,12 +1,7 @@
 # Notes
 
 ## Open questions
-- **Is fuel that arrives on the day that it runs out in time?** We say yes. A supervisor who wants a day to spare adds one to the delivery time.
-- **Does each fuel need its own delivery time?** There's one for the whole office, so that ranking by the day that fuel runs out and by the last useful date always agree.
-- **Should a household that's already too late go ahead of one that can still be reached in time?** It does, since it will be cold first, even if that costs the other its last slot in time.
-- **May a change of time zone turn the office's clock back?** It may, so that a wrong zone can be corrected. Rules 9, 10 and 14 go by the zone that's set at the time, so a move west can make yesterday today again, and its weather can then be changed. The alternative is to refuse a move west that would bring back a day or a slot that's over.
-- **Should the page ask before a reload loses a form?** It doesn't. It would then have to ask at each link too, and Back would no longer refill the form.
-- **How long may a closed case be kept?** Nothing is erased today.
+- **Should an emergency booking be refused if the household was renamed after the supervisor last looked?** It isn't. A worker may rename a case until the moment that it's booked, so a supervisor who misses that gives the slot to the new name. The history shows both changes. The alternative is to refuse the booking once, as when a colleague has changed the interview.
 
 ## Rules that must always hold
 Nobody can join by themselves. A supervisor invites each person, in one of two roles.
@@ -41,19 +36,23 @@ Nobody can join by themselves. A supervisor invites each person, in one of two r
 
 ## Other rules
 - Dates and times are the office's. A new office is in America/New_York, and allows 2 calendar days for delivery.
+- A change of time zone may turn the office's clock back, so that a wrong zone can be corrected. Rules 9, 10 and 14 go by the zone that's set at the time, so a move west can make yesterday today again.
+- One delivery time serves all fuels.
+- Fuel that arrives on the day that it runs out is in time. A supervisor who wants a day to spare adds one to the delivery time.
 - The day of a reading counts as a whole day's burn. Fuel that would last over 365 days is treated as running out then.
 - The weather is set for a range of days, up to 180 days ahead, from 0% to 200% extra. The latest setting for a day wins, and a day with none burns the usual amount.
 - A reading is from today or the 60 days before. A household needs a name, but no phone or address.
 - An amount that came from the gauge follows the tank's size until it's typed over. Choosing a fuel that has another unit clears both amounts.
 - Two open cases can't have the same name along with the same phone number or the same address. Capitals and extra spaces don't count, and a blank matches nothing. Opening, editing and reopening refuse it, giving the other case's number.
-- Two open cases that were saved before they counted as one household can be booked and closed. An edit to either is refused until it makes them differ, or one is closed.
 - A phone is the same, there and in a search, whatever its punctuation or extension, and with or without its area code. If it lists two numbers, either matches, and its link dials the first.
+- Two open cases that were saved before they counted as one household can be booked and closed. An edit to either is refused until it makes them differ, or one is closed.
 - A search of all cases is up to 500 characters.
 - Slots are opened up to 180 days ahead and 2,000 at a time. Times that are over, or that overlap a slot at the same desk, are skipped. The last new slots of each day are the held ones.
 - A slot can be booked until it ends, for someone who walks in. An interview can be marked as missed once it has begun.
 - A worker may cancel or move a booking in an emergency slot, which is then still held.
 - While a case is booked in an emergency slot that isn't over, a worker's edit that changes its name at all is refused whole. They may still change its phone, address and risk.
 - If two households run out on the same day, one with someone elderly, very young or ill ranks first, and then the one that called first.
+- A household that's already too late goes first, even if that costs another its last slot in time.
 - If an interview's day ends and its case is still open, the household goes back on the waiting list.
 - Slots are suggested in order of rank, each to one household, and at least 30 minutes ahead. A suggestion reserves nothing.
 - A household gets the soonest slot, unless its last useful date is a week or more away. It then leaves today and the next two days free, if a later slot is in time.
@@ -62,9 +61,10 @@ Nobody can join by themselves. A supervisor invites each person, in one of two r
 - A household that can't come sooner stays on the phone list, but gets no suggestion until it's phoned again or its case changes. That answer is also set aside while the weather or the delivery time makes its last useful date earlier than it was at the call, or if the call was saved without that date.
 - Recording a call is refused if the booking or the last useful date has changed since the worker saw it. They can then try again.
 - Closing a case frees its slot, unless that's over or the interview took place in it. A reopened case keeps its number, and so its place in a tie.
+- Closed cases are kept, with no time limit.
 - A new reading on a closed case is refused, saying to reopen it. If a colleague closes the case while the form is open, what was typed stays on the screen.
 - Reopening always takes a reading, under the usual limits. The two are saved together or not at all, and the history gives the reading. Its form starts with the old fuel and daily use, today's date and no amount left.
 - Closing or reopening a case is refused if anything was added to its history since the worker saw it. They can then try again.
 - No screen's title or address names a household, since a shared computer's history would keep it.
-- What's typed isn't kept on the device, so a reload loses a form that hasn't been saved.
+- What's typed isn't kept on the device, so a reload loses a form that hasn't been saved, without asking.
 - An invitation belongs to whoever sent it last, even if the invitee has since asked for a new link. Disabling a supervisor, or making them a worker, withdraws all of theirs that haven't been accepted, and restoring the person brings none back.
