@@ -1,7 +1,7 @@
 # Notes
 
 ## Open questions
-- **Should an emergency booking be refused if the household was renamed after the supervisor last looked?** It isn't. A worker may rename a case until the moment that it's booked, so a supervisor who misses that gives the slot to the new name. The history shows both changes. The alternative is to refuse the booking once, as when a colleague has changed the interview.
+- **Should a household that's booked late in an emergency slot be offered a trade, if it has an ordinary suggestion that's late too?** It is. That suggestion is its fallback, so the helper never gets the emergency slot, which is freed and stays held. The alternative is to offer no trade to anyone who is booked in an emergency slot.
 
 ## Rules that must always hold
 Nobody can join by themselves. A supervisor invites each person, in one of two roles.
@@ -10,7 +10,7 @@ Nobody can join by themselves. A supervisor invites each person, in one of two r
 |-|-|-|-|
 | See households, the lists, the book and the weather | no | yes | yes |
 | Open, update, close and reopen cases, and record calls and notes | no | yes | yes |
-| Book, move and cancel interviews | no | yes | yes |
+| Book, move, trade and cancel interviews | no | yes | yes |
 | Release an emergency slot, or give one to a household | no | no | yes |
 | Rename a household that's booked in an emergency slot that isn't over | no | no | yes |
 | Open, hold and remove slots | no | no | yes |
@@ -19,7 +19,7 @@ Nobody can join by themselves. A supervisor invites each person, in one of two r
 
 1. Colder weather never makes a household's last useful date later.
 2. Every open case appears exactly once, either booked or on the ranked list.
-3. Two workers can never give away the same slot.
+3. Two workers can never give away the same slot. Only a trade passes one straight to another household.
 4. Only a supervisor can release a slot that's held for emergencies, or give one to a household.
 5. A household that's interviewed by its last useful date has fuel until the day of its delivery.
 6. Nobody is ranked behind a household whose fuel will last longer.
@@ -29,10 +29,14 @@ Nobody can join by themselves. A supervisor invites each person, in one of two r
 10. The weather of a day that has passed never changes, so fuel that was burned stays burned.
 11. A case is never deleted, and its history is never rewritten. It keeps the details that an edit replaces.
 12. Every change to a case, its household or its slot adds to that case's history.
-13. Booking one household never ends another's booking.
+13. Booking one household never ends another's booking, except that a trade moves its helper.
 14. Only a booked interview that has begun is marked as attended or missed, and it then stays so. A slot that's over is never set free.
 15. An invitation works only while its sender is an enabled supervisor, unless it's from before senders were saved.
 16. Whenever a reading is saved, that household is then booked or on the ranked list.
+17. A trade changes nothing, or leaves both households booked, the helper with two days to spare, and everyone else's booking as it was.
+18. No helper or slot is in two offered trades at once.
+19. No trade gives anyone an emergency slot, even when a supervisor confirms it.
+20. A case is moved as a trade's helper once at most, even if it's closed and reopened.
 
 ## Other rules
 - Dates and times are the office's. A new office is in America/New_York, and allows 2 calendar days for delivery.
@@ -51,6 +55,7 @@ Nobody can join by themselves. A supervisor invites each person, in one of two r
 - A slot can be booked until it ends, for someone who walks in. An interview can be marked as missed once it has begun.
 - A worker may cancel or move a booking in an emergency slot, which is then still held.
 - While a case is booked in an emergency slot that isn't over, a worker's edit that changes its name at all is refused whole. They may still change its phone, address and risk.
+- A worker may rename a case until the moment that it's booked in an emergency slot, and the booking isn't refused for that. The history shows both changes.
 - If two households run out on the same day, one with someone elderly, very young or ill ranks first, and then the one that called first.
 - A household that's already too late goes first, even if that costs another its last slot in time.
 - If an interview's day ends and its case is still open, the household goes back on the waiting list.
@@ -59,7 +64,15 @@ Nobody can join by themselves. A supervisor invites each person, in one of two r
 - If no open slot is in time, the soonest is still suggested, along with an emergency slot if there's one on an earlier day and the last useful date is less than a week away.
 - The phone list has each household that's booked for after its last useful date, unless it's coming today. It shares the suggestions with the waiting list, by the same ranking.
 - A household that can't come sooner stays on the phone list, but gets no suggestion until it's phoned again or its case changes. That answer is also set aside while the weather or the delivery time makes its last useful date earlier than it was at the call, or if the call was saved without that date.
-- Recording a call is refused if the booking or the last useful date has changed since the worker saw it. They can then try again.
+- Recording a call on the phone list is refused if the booking or the last useful date has changed since the worker saw it. They can then try again.
+- A listed household's *fallback* is its ordinary suggestion or, with none, its booking on the phone list, unless that's an emergency slot. If the fallback is after its last useful date, it's offered a trade: it takes a *helper's* slot, and the helper moves to the fallback. Trades don't affect the ranking or the suggestions, and an offer reserves nothing.
+- A household on the phone list that can't come sooner is offered no trade. As with suggestions, that answer stops counting if its booking lapses.
+- A helper is booked in an ordinary slot that's at least 30 minutes ahead, on an earlier day than the fallback, and its last useful date is at least two days after the fallback. It has a phone, isn't at risk, and hasn't helped before. It hasn't said "Can't come later" since its booking last changed, and has no "No answer" or "Left a message" from today, whether that call was about a trade or about coming sooner.
+- Households choose helpers in order of rank, across both lists. Each prefers the helpers whose slot is in time for it or, with none, those on the earliest day. Of those, it takes the one whose fuel lasts longest, and then the highest case number.
+- A household's row and its case's screen show its trade, and whether that's in time. An open trade has both names and phones, both old and new times, and the helper's days to spare. It stays as it was when it was opened, even if the list changes or the household leaves it.
+- Confirming a trade moves both households, and adds a line to each history with the old and new times and the other's case number. A slot that the household had, and the helper doesn't take, is given up as in any move.
+- Confirming is refused whole, saying why, if either case is closed, either booking has changed since the worker saw it, the fallback has been taken, held or removed, or the helper may no longer help. Otherwise it's saved, even if the list would by now offer another trade, or none.
+- A call to a helper is recorded from the open trade, and goes in the helper's history. It's refused if the helper's booking has changed since the worker saw it. It never counts as "Can't come sooner", and isn't shown on the phone list. Like any call, it ends an earlier "Can't come sooner".
 - Closing a case frees its slot, unless that's over or the interview took place in it. A reopened case keeps its number, and so its place in a tie.
 - Closed cases are kept, with no time limit.
 - A new reading on a closed case is refused, saying to reopen it. If a colleague closes the case while the form is open, what was typed stays on the screen.
