@@ -66,6 +66,7 @@ dialog.picker { width: 40rem; gap: 0 }
 .week [role=tab] { display: grid; grid-template-columns: minmax(0, 1fr); gap: .35rem; align-content: start; height: auto; padding: .6rem .5rem; text-align: start; white-space: normal }
 .week [aria-selected=true] { background: var(--muted) }
 .week small { color: var(--muted-foreground); font-size: .72rem; font-weight: 400 }
+.week small span { white-space: nowrap }
 .today { color: var(--primary-text); font-weight: 700 }
 .load { display: flex; height: 6px; overflow: hidden; border-radius: 3px; background: var(--border) }
 .load-booked { background: var(--primary) }

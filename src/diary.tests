@@ -32,6 +32,21 @@ test "the book shows each day's totals and slots" {
   })
 }
 
+test "a day's totals never wrap between a number and its word" {
+  set_time_limit(2m)
+  play(() => {
+    sue = supervisor()
+    open_slots(sue, mornings(1, 1, held: 1))
+    tab = sue.open_tab("/book")
+    expect tab.texts(css(".week small span")) == ["0 booked,", "2 open,", "1 held"]
+    for width in 800..=1400 by 50 {
+      tab.resize(width, 800)
+      heights = tab.bounding_boxes(css(".week small span")).map(box => box.height)
+      expect heights.size == 3 and heights.all(height => 0.0 < height < 20.0)
+    }
+  })
+}
+
 test "an interview closes its case, and a missed one puts the household back on the list" {
   play(() => {
     sue = supervisor()

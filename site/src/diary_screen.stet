@@ -86,5 +86,9 @@ view Load(totals: DayTotals) {
     <i style.flex-grow="{totals.open}"></i>
     <i class="load-held" style.flex-grow="{totals.held}"></i>
   </span>
-  <small class="wide-only">"{totals.booked} booked, {totals.open} open, {totals.held} held"</small>
+  <small class="wide-only">
+    <span>"{totals.booked} booked,"</span>" "
+    <span>"{totals.open} open,"</span>" "
+    <span>"{totals.held} held"</span>
+  </small>
 }
