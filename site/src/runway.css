@@ -10,6 +10,7 @@ li span { width: 100%; padding-block: .5rem; border-radius: 4px; font-size: .8re
 figcaption { display: flex; flex-wrap: wrap; gap: .25rem 1rem; margin-block-start: .5rem; font-size: inherit }
 i { display: inline-block; width: .7rem; height: .7rem; margin-inline-end: .35rem; border-radius: 2px }
 
-.stage-useful { background: #c2500a; color: white }
-.stage-late { background: color-mix(in srgb, var(--fuel) 28%, transparent) }
-.stage-unheated { background: color-mix(in srgb, var(--cold) 12%, transparent); outline: 1px dashed var(--cold); outline-offset: -1px }
+/* As on the lists, green is in time and red is trouble. The fills differ too, for those who can't tell the two apart. */
+.stage-useful { background: var(--success-soft); color: var(--success); outline: 1px solid var(--success-mark); outline-offset: -1px }
+.stage-late { background: var(--destructive-soft); color: var(--destructive); outline: 1px dashed var(--destructive); outline-offset: -1px }
+.stage-unheated { background: var(--destructive-fill); color: var(--destructive-foreground) }
