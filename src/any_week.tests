@@ -166,6 +166,19 @@ test "the server agrees with a plain office when households with emergency slots
   })
 }
 
+// Few generated weeks have a full book and households to spare, so these all do.
+test "the server agrees with a plain office when the book is full" (
+  needs: [Few; 3],
+  spares: [Few; 5],
+  steps: [Step; 12],
+) {
+  set_time_limit(5m)
+  play(() => {
+    var week = Week.full(needs, spares)
+    for step in steps { _ = week.take_step(step) }
+  })
+}
+
 // Few generated weeks have two households that are alike, so this tries every way to differ.
 test "the server agrees with a plain office on which households are the same" {
   set_time_limit(5m)
@@ -202,6 +215,21 @@ fn Week.new(tanks: [Tank]) -> Week {
   for day in [0, 1, 3, 4] { expect week.send(:open_slots(day, 0, day == 4, 1)) }
   for tank in tanks { expect week.send(:open_case(tank, Details {})) }
   for case in 0..2 { expect week.take_step(:book_last_free(case)) }
+  week
+}
+
+// Two households that are short of fuel are booked on day 5, and a third is waiting. Five that have
+// phones and more fuel have every ordinary slot on the days before.
+fn Week.full(needs: [Few], spares: [Few]) -> Week {
+  var week = Week(needs.map(need => Tank { left: 2 + need }))
+  expect week.send(:open_slots(1, 4, true, 2))
+  for position, spare in spares {
+    expect week.send(:open_case(Tank { left: 7 + spare }, Details { phone: 1 }))
+    first = week.plain.book.find_where(place => place.mark is :free and not place.is_held)
+    expect week.book(:ann, needs.size + position + 1, first.map(it => Int(it)))
+  }
+
+  week.compare_lists()
   week
 }
 
@@ -495,10 +523,18 @@ fn Week.caller_text(self, caller: Caller) -> Text {
     + "{last_useful} to {runs_out}, has {place_text(@plain.booking(caller.number))}"
 }
 
-fn offer_text(offer: Offer) -> Text { "{slot_text(offer.open)} or {slot_text(offer.emergency)}" }
+fn offer_text(offer: Offer) -> Text {
+  trade = offer.trade.map(
+    it => "{it.helper.case.number} from {slot_text(it.helper.slot)} to {slot_text(it.fallback)}"
+  )
+  "{slot_text(offer.open)} or {slot_text(offer.emergency)} or {trade else "none"}"
+}
 
 fn suggested_text(offer: Suggested) -> Text {
-  "{place_text(offer.open)} or {place_text(offer.emergency)}"
+  trade = offer.swap.map(
+    it => "{it.place.number} from {place_text(it.place)} to {place_text(it.fallback)}"
+  )
+  "{place_text(offer.open)} or {place_text(offer.emergency)} or {trade else "none"}"
 }
 
 fn slot_text(slot: ShownSlot?) -> Text {

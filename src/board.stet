@@ -16,6 +16,7 @@ import ./ranking
 import ./slots { ShownSlot }
 import ./state { State }
 import ./summary { Summary }
+import ./trade_offers { Trade }
 
 pub data Row { rank: Int, case: Summary, last_call: Call?, offer: Offer = Offer {} }
 
@@ -93,14 +94,16 @@ fn Board.new(db: State, user: User, conditions: Conditions) -> Board {
   proof board_rules.lists_are_apart(db, today, waiting, to_phone)
 
   free = slots.all_free(db, user, conditions.clock)
-  planned = plan_by_urgency(in_need(waiting, to_phone), free, conditions.clock)
+  needy = in_need(waiting, to_phone)
+  planned = plan_by_urgency(needy, free, conditions.clock)
   prove every _, offer in planned { can_be_booked(offer, db) }
+  trades = trade_offers.plan(needy.map(row => row.case), planned, lists.booked, conditions.clock)
 
   board = Board {
     today,
-    waiting: with_offers(waiting, planned),
+    waiting: with_offers(waiting, planned, trades),
     booked: lists.booked.size,
-    to_phone: with_offers(to_phone, planned),
+    to_phone: with_offers(to_phone, planned, trades),
     open_slots: free.count(slot => not slot.is_held),
     held_slots: free.count(slot => slot.is_held),
   }
@@ -189,9 +192,12 @@ fn plan_by_urgency(needy: [Row], free: [ShownSlot], clock: LocalTime) -> Map<Int
   offers.plan(queue, free, clock)
 }
 
-fn with_offers(listed: [Row], planned: Map<Int, Offer>) -> List<Row> {
+fn with_offers(listed: [Row], planned: Map<Int, Offer>, trades: Map<Int, Trade>) -> List<Row> {
   claim board_rules.shows_plan(result, listed, planned)
   claim result.map(row => row.case.number) == listed.map(row => row.case.number)
 
-  listed.map(row => Row { ..row, offer: planned.get(row.case.number) else Offer {} })
+  listed.map(row => {
+    suggested = planned.get(row.case.number) else Offer {}
+    Row { ..row, offer: Offer { ..suggested, trade: trades.get(row.case.number) } }
+  })
 }

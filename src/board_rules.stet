@@ -132,7 +132,8 @@ pub spec fn is_fair_plan(
 
 pub spec fn shows_plan(shown: [Row], listed: [Row], planned: Map<Int, Offer>) -> Bool {
   shown.size == listed.size and every i, row in shown {
-    row == Row { ..listed[i], offer: planned.get(row.case.number) else Offer {} }
+    suggested = planned.get(row.case.number) else Offer {}
+    row == Row { ..listed[i], offer: Offer { ..suggested, trade: row.offer.trade } }
   }
 }
 

@@ -2,15 +2,18 @@
 import calls { Edit, ExportCall, Seen }
 import time { TimeOfDay }
 import server/scenarios { TestClient }
+import ../share/dates
 import ../share/fuel { Quantity, Reading }
 import ../share/household { Household }
 import ../share/outcomes { CallResult, Outcome }
+import ./board
 import ./bookings
 import ./cases
 import ./closing
 import ./history { Situation }
 import ./outlook { march }
 import ./slots { Hours, ShownSlot }
+import ./trade_offers { Trade }
 
 // In the usual weather, this runs out on March `days + 1`, and its last useful date is March
 // `days - 1`.
@@ -86,4 +89,45 @@ pub fn call_to(staff: TestClient, number: Int, outcome: CallResult) -> ExportCal
   case = staff.send(Server.cases.get(number))
   seen = Seen.of(Situation { booking: case.booking, last_useful: case.outlook.last_useful })
   Server.history.add_call(number, seen, outcome)
+}
+
+// ## Trades
+
+pub fn open_one(supervisor: TestClient, day: Int, hour: Int = 9, is_held: Bool = false) {
+  hours = mornings(day, day, held: if is_held { 1 } else { 0 })
+  open_slots(supervisor, Hours { ..hours, opens: o_clock(hour), closes: o_clock(hour + 1) })
+}
+
+// Opens a case, and a slot at 9 that it's then booked in.
+pub fn open_booked(
+  supervisor: TestClient,
+  name: Str,
+  days: Int,
+  on: Int,
+  is_held: Bool = false,
+) -> Int {
+  number = open_case(supervisor, name, days)
+  open_one(supervisor, on, is_held: is_held)
+  supervisor.send(booking(supervisor, number, on, 9))
+  number
+}
+
+// These are cases 1 to 3. Their last useful dates are March 19, March 29 and April 8.
+pub fn open_three_helpers(supervisor: TestClient) {
+  for (name, days, day) in [("Ames", 20, 2), ("Bell", 30, 3), ("Cole", 40, 4)] {
+    _ = open_booked(supervisor, name, days, on: day)
+  }
+}
+
+// Returns Dunn's number. With 4 days of fuel, his last useful date is March 3.
+pub fn open_the_full_book(supervisor: TestClient, days: Int = 4) -> Int {
+  open_three_helpers(supervisor)
+  open_booked(supervisor, "Dunn", days, on: 8)
+}
+
+// Says who would be moved for this household, and how.
+pub fn trade_text(staff: TestClient, number: Int) -> Text? {
+  Trade { helper, fallback } = try staff.send(Server.board.offer_for(number))?.trade
+  (from, to) = (dates.month_and_day(helper.slot.at.day), dates.month_and_day(fallback.at.day))
+  "{helper.case.household.name} from {from} to {to}"
 }

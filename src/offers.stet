@@ -4,12 +4,14 @@ import zone { LocalTime }
 import ./matching { Need }
 import ./slots { ShownSlot }
 import ./summary { Summary }
+import ./trade_offers { Trade }
 
-// `emergency` is only there if `open` is too late, and a held slot is on an earlier day.
-pub data Offer { open: ShownSlot? = none, emergency: ShownSlot? = none }
+// `emergency` is only there if `open` is too late, and a held slot is on an earlier day. `trade`
+// is planned afterward, in trade_offers.stet.
+pub data Offer { open: ShownSlot? = none, emergency: ShownSlot? = none, trade: Trade? = none }
 
 // A household needs this long to get to the office.
-const minutes_of_notice = 30
+pub const minutes_of_notice = 30
 
 // Returns an offer for each case, by its number. The most urgent case comes first.
 pub fn plan(cases: [Summary], free: [ShownSlot], clock: LocalTime) -> Map<Int, Offer> {

@@ -89,11 +89,14 @@ fn Office.has_declined(self, caller: Caller) -> Bool {
 
 // ## Suggestions
 
-pub data Suggested { open: Place? = none, emergency: Place? = none }
+pub data Suggested { open: Place? = none, emergency: Place? = none, swap: Swap? = none }
+
+// A trade. `place` is the helper's, and has its number.
+pub data Swap { place: Place, fallback: Place }
 
 pub fn Office.suggestions(self) -> Map<Int, Suggested> {
   var spare = @book.filter(place => place.mark is :free and place.begins >= @now + 30)
-  var suggested = Map<Int, Suggested>()
+  var suggested = Map<Int, Suggested>(), unasked = copy @book
   for caller in @ranked() {
     if not @is_waiting(caller) and (@has_declined(caller) or not @needs_call(caller)) { continue }
 
@@ -109,10 +112,35 @@ pub fn Office.suggestions(self) -> Map<Int, Suggested> {
       spare.first_where(place => is_emergency and place.is_held and place.day() < best_day)
 
     spare.retain(place => open != place and emergency != place)
-    suggested[caller.number] = Suggested { open, emergency }
+    swap = @swap_for(caller, open, unasked)
+    unasked.retain(place => swap?.place != place)
+    suggested[caller.number] = Suggested { open, emergency, swap }
   }
 
   suggested
+}
+
+fn Office.swap_for(self, caller: Caller, open: Place?, unasked: [Place]) -> Swap? {
+  own: Place? = if @needs_call(caller) { @booking(caller.number) } else { none }
+  fallback = try (open else own)
+  if fallback.is_held or fallback.day() <= @last_useful(caller) { return none }
+
+  willing = unasked.filter(place => @may_help(place, fallback))
+  in_time = willing.filter(place => place.day() <= @last_useful(caller))
+  earliest = willing.filter(place => place.day() == willing[0].day())
+  preferred = if in_time.is_empty() { earliest } else { in_time }
+  by_fuel = preferred.sorted_by(place => (@runs_out(@callers[place.number - 1]), place.number))
+  Swap { place: try by_fuel.last(), fallback }
+}
+
+fn Office.may_help(self, place: Place, fallback: Place) -> Bool {
+  if place.mark is not :booked or place.is_held { return false }
+  helper = @callers[place.number - 1]
+  place.begins >= @now + 30
+    and place.day() < fallback.day()
+    and @last_useful(helper) >= fallback.day() + 2
+    and helper.details.phone != 0
+    and not helper.is_vulnerable
 }
 
 // ## Changes

@@ -1,0 +1,95 @@
+// The trades to offer. A household that would be seen too late takes a helper's slot, and the
+// helper moves to that household's fallback.
+import time { Date }
+import zone { LocalTime }
+import ./offers { Offer }
+import ./ranking
+import ./slots { ShownSlot }
+import ./summary { Summary }
+
+pub data Helper { case: Summary, slot: ShownSlot }
+
+pub data Trade { helper: Helper, fallback: ShownSlot }
+
+// ## Who may help
+
+// Each `reason` follows the helper's name.
+pub table Obstacle | reason: Str {
+  emergency_slot   | "is booked in an emergency slot"
+  too_soon         | "is due in less than 30 minutes, or was due already"
+  no_phone         | "has no phone"
+  at_risk          | "is at risk"
+}
+
+// What stops a household from helping with any trade.
+pub fn Helper.obstacle(self, clock: LocalTime) -> Obstacle? {
+  if @slot.is_held { return :emergency_slot }
+  if @slot.at.minutes_away(clock) < offers.minutes_of_notice { return :too_soon }
+  if @case.household.phone.is_blank() { return :no_phone }
+  if @case.household.is_vulnerable { return :at_risk }
+  none
+}
+
+const min_days_to_spare = 2
+
+pub fn Helper.can_wait_until(self, day: Date) -> Bool {
+  time.days_between(day, @case.outlook.last_useful) >= min_days_to_spare
+}
+
+fn helpers_among(booked: [Summary], clock: LocalTime) -> List<Helper> {
+  booked
+    .filter_map(case => case.booking.map(slot => Helper { case, slot }))
+    .filter(helper => helper.obstacle(clock) is none)
+}
+
+// ## Who gets which
+
+// Returns the trades by the number of the household that each is offered to. `suggested` has the
+// suggestions for those who are `listed`.
+pub fn plan(
+  listed: [Summary],
+  suggested: Map<Int, Offer>,
+  booked: [Summary],
+  clock: LocalTime,
+) -> Map<Int, Trade> {
+  var trades = Map<Int, Trade>(), asked = Set<Int>()
+  helpers = helpers_among(booked, clock)
+  for case in ranking.by_urgency(listed) {
+    fallback = fallback_of(case, suggested.get(case.number)?.open, clock.date) else continue
+    if fallback.at.day <= case.outlook.last_useful { continue }
+
+    position = choose(helpers, asked, case.outlook.last_useful, fallback.at.day) else continue
+    asked.add(helpers[position].case.number)
+    trades[case.number] = Trade { helper: helpers[position], fallback }
+  }
+
+  trades
+}
+
+// On the waiting list, a booking is one that has lapsed.
+fn fallback_of(case: Summary, suggestion: ShownSlot?, today: Date) -> ShownSlot? {
+  if suggestion is not none { return suggestion }
+  booking = try case.booking
+  if booking.is_held or booking.at.day < today { none } else { booking }
+}
+
+// Returns a position in `helpers`. `asked` has the case numbers of those who are in a trade.
+fn choose(helpers: [Helper], asked: Set<Int>, last_useful: Date, fallback_day: Date) -> Size? {
+  var best: Size? = none
+  for position, helper in helpers {
+    if helper.slot.at.day >= fallback_day or not helper.can_wait_until(fallback_day) { continue }
+    if asked.has(helper.case.number) { continue }
+    if best is not some(rival) or helper.is_better_than(helpers[rival], last_useful) {
+      best = position
+    }
+  }
+
+  best
+}
+
+// Every day that's in time is as good as the last.
+fn Helper.is_better_than(self, other: Helper, last_useful: Date) -> Bool {
+  (day, other_day) = (max(@slot.at.day, last_useful), max(other.slot.at.day, last_useful))
+  if day != other_day { return day < other_day }
+  (@case.outlook.runs_out, @case.number) > (other.case.outlook.runs_out, other.case.number)
+}
