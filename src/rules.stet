@@ -4,7 +4,7 @@ import server/members { Members }
 import server/private_rows { Reader }
 import ../share/roles { Role }
 import ./office
-import ./state { State }
+import ./state { SlotUse, State }
 
 // ## Settings and weather
 
@@ -100,6 +100,41 @@ pub fn no_past_slot_booked(before: State, after: State, now: Moment) -> Bool {
 pub fn slots_are_apart(before: State, after: State) -> Bool {
   // A slot overlaps itself.
   after.slots.all_new_values(before.slots, slot => slot.at, at => after.count_overlapping(at) == 1)
+}
+
+// ## Trades
+
+pub fn trades_are_whole(before: State, after: State) -> Bool {
+  after.trades.all_changes(before.trades, (helper, _, made) => {
+    trade = made else return true
+    had_fallback = before.slots.get(trade.fallback_id)?.use == :booked(trade.number)
+    fallback_use: SlotUse = if had_fallback { :booked(trade.number) } else { :free }
+
+    // Any other slot that changes is one that the household has given up.
+    moves_nobody_else = after.slots.all_changes(before.slots, (id, was, slot) => {
+      is_given_up = was?.use == :booked(trade.number)
+        and (slot?.use == :free or slot?.use == :missed(trade.number))
+      slot?.at == was?.at
+        and slot?.is_held == was?.is_held
+        and (id == trade.slot_id or id == trade.fallback_id or is_given_up)
+    })
+
+    trade.number != helper
+      and passes(before, after, trade.slot_id, from: :booked(helper), to: trade.number)
+      and passes(before, after, trade.fallback_id, from: fallback_use, to: helper)
+      and moves_nobody_else
+  })
+}
+
+// Whether this is an ordinary slot that the change has booked for case `to`.
+fn passes(before: State, after: State, id: Str, from: SlotUse, to: Int) -> Bool {
+  was = before.slots.get(id) else return false
+  not was.is_held and was.use == from and after.slots.get(id)?.use == :booked(to)
+}
+
+// A helper's number is its trade's key, so a second trade would have to replace the first.
+pub fn trades_are_kept(before: State, after: State) -> Bool {
+  after.trades.all_old_rows(before.trades, _ => false)
 }
 
 // ## Cases

@@ -57,6 +57,9 @@ pub SlotIndexes is store.Indexes<Text, Slot> {
   }
 }
 
+// Case `number` took the helper's slot, and the helper moved to the fallback.
+pub data MadeTrade { number: Int, slot_id: Text, fallback_id: Text }
+
 pub type State {
   // By user id. Show these to others, and not email addresses.
   pub names: store.Table<Text, UserName> = store.Table(),
@@ -68,6 +71,7 @@ pub type State {
   pub weather: store.Table<Date, ExtraBurn> = store.Table(),  // only the cold days
   pub cases: store.Table<Int, Case> = store.Table(),  // by number, counting from 1
   pub slots: store.Table<Text, Slot, store.InMemory, SlotIndexes> = store.Table(),  // by id
+  pub trades: store.Table<Int, MadeTrade> = store.Table(),  // by the helper's case number
 
   // These say who the households are, so they're private. Their keys start with a case's number.
   pub households: store.Table<Int, Private<Household>> = store.Table(),
@@ -105,17 +109,31 @@ pub State is saved_state.Stored {
   fn rules(before: State, after: State, edit tx: saved_state.Tx) {
     is_supervisor = tx.role >= Role.supervisor.rank()
 
+    // A trade is let off the next two rules, since the rule for trades covers each slot that
+    // changes.
+    is_trade = after.trades.size() > before.trades.size()
+
     kept_given_once = tx.keeps_rule(
       "a household's slot is never given to another, moved or removed",
-      rules.no_slot_taken_away(before, after),
+      is_trade or rules.no_slot_taken_away(before, after),
     )
     proved require kept_given_once
 
     kept_unbumped = tx.keeps_rule(
       "booking one household never ends another's booking",
-      rules.nobody_is_bumped(before, after),
+      is_trade or rules.nobody_is_bumped(before, after),
     )
     proved require kept_unbumped
+
+    kept_trades_whole = tx.keeps_rule(
+      "a trade books its two households in ordinary slots, and moves nobody else",
+      rules.trades_are_whole(before, after),
+    )
+    proved require kept_trades_whole
+
+    kept_helping_once =
+      tx.keeps_rule("a case helps in one trade at most", rules.trades_are_kept(before, after))
+    proved require kept_helping_once
 
     kept_attendance = tx.keeps_rule(
       "an interview that was attended or missed stays in the book as it is",

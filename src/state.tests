@@ -23,7 +23,7 @@ fn add_case(edit current: State, number: Int) {
 }
 
 // Case 1 is waiting, after two earlier interviews. Case 2 is booked, case 3 is booked in an
-// emergency slot, and case 4 in one that's over. Case 6 is closed.
+// emergency slot, and case 4 in one that's over. Case 6 is closed. Case 4 has helped in a trade.
 fn sample_state() -> State {
   var sample = State {}
   for number in 1..=4 { add_case(edit sample, number) }
@@ -39,6 +39,7 @@ fn sample_state() -> State {
   sample.slots.insert("held", Slot { ..slot_at(13), is_held: true })
   sample.slots.insert("booked", Slot { ..slot_at(14), use: :booked(2) })
   sample.slots.insert("emergency", Slot { ..slot_at(15), is_held: true, use: :booked(3) })
+  sample.trades.insert(4, MadeTrade { number: 1, slot_id: "attended", fallback_id: "over" })
   sample
 }
 
@@ -208,6 +209,66 @@ test "booking one household never ends another's booking" {
     set_use(edit current, "booked", :free)
     set_use(edit current, "free", :booked(1))
   })
+}
+
+// Case `number` takes the slot `slot_id` from `helper`, who is booked in `fallback_id`.
+fn trade(edit current: State, number: Int, helper: Int, slot_id: Str, fallback_id: Str) {
+  set_use(edit current, slot_id, :booked(number))
+  set_use(edit current, fallback_id, :booked(helper))
+  current.trades.put(helper, MadeTrade { number, slot_id, fallback_id })
+}
+
+const whole_trades = "a trade books its two households in ordinary slots, and moves nobody else"
+
+test "only a trade that's saved as one passes a slot straight to another household" {
+  expect is_allowed(current => trade(edit current, 1, 2, "booked", "free"))
+  expect is_refused_to_all(
+    "a household's slot is never given to another, moved or removed",
+    current => {
+      set_use(edit current, "booked", :booked(1))
+      set_use(edit current, "free", :booked(2))
+    },
+  )
+}
+
+test "a trade books both of its households" {
+  made = MadeTrade { number: 1, slot_id: "booked", fallback_id: "free" }
+  expect is_refused_to_all(whole_trades, current => current.trades.put(2, made))
+  expect is_refused_to_all(whole_trades, current => trade(edit current, 2, 2, "booked", "booked"))
+
+  unbooked = each("booked", "free")
+  expect is_refused_to_all(whole_trades, current => {
+    trade(edit current, 1, 2, "booked", "free")
+    set_use(edit current, unbooked, :free)
+  })
+}
+
+test "a trade gives nobody an emergency slot, though its household may give one up" {
+  expect is_refused_to_all(whole_trades, current => trade(edit current, 1, 2, "booked", "held"))
+  expect is_refused_to_all(whole_trades, current => trade(edit current, 1, 3, "emergency", "free"))
+  expect is_allowed(current => {
+    set_use(edit current, "emergency", :free)
+    trade(edit current, 3, 2, "booked", "free")
+  })
+}
+
+test "a trade moves nobody else, and changes no slot's time" {
+  expect is_refused_to_all(whole_trades, current => trade(edit current, 1, 5, "booked", "free"))
+
+  (id, slot) = each(
+    ("emergency", Slot { ..slot_at(15), is_held: true }),
+    ("emergency", Slot { ..slot_at(15), is_held: true, use: :booked(5) }),
+    ("booked", Slot { ..slot_at(16), use: :booked(1) }),
+    ("booked", Slot { ..slot_at(14), is_held: true, use: :booked(1) }),
+  )
+  expect is_refused_to_all(whole_trades, current => {
+    trade(edit current, 1, 2, "booked", "free")
+    current.slots.put(id, slot)
+  })
+}
+
+test "a case helps in one trade at most" {
+  expect is_refused_to_all("a case helps in one trade at most", current => current.trades.remove(4))
 }
 
 test "an interview that was attended or missed stays in the book as it is" {
