@@ -8,12 +8,15 @@ import ./account { supervisor, worker }
 import ./bookings
 import ./cases
 import ./closing
-import ./helpers { booking, free_at, fuel_for, mornings, open_slots }
+import ./helpers {
+  booking, free_at, fuel_for, mornings, open_booked, open_one, open_slots, seen_booking,
+}
 import ./history { Situation }
 import ./main { play }
 import ./outlook { march }
 import ./people { invited }
 import ./slots { ShownSlot }
+import ./trades
 
 // This finds each export by itself. Workers share the office's cases, so what it tests is that
 // visitors, leavers and workers are each kept to what their role allows.
@@ -28,14 +31,14 @@ test "only a supervisor can tell what a worker's email address is" with scenario
   set_time_limit(5m)
   two_worlds.run(play, worlds => {
     (sue, bo) = (supervisor(), worker("bo"))
-    slot = start_the_day(sue)
+    day = start_the_day(sue)
     _ = worlds.secretly_either(
       owner: sue,
       outsiders: [bo, anonymous()],
       () => sue.post_call(Server.people.invite("Ann", "ann@example.com", :worker)),
       () => sue.post_call(Server.people.invite("Ann", "amy@example.com", :worker)),
     )
-    for outsider in [anonymous(), bo] { _ = probe(outsider, slot, known_case, "Ann") }
+    for outsider in [anonymous(), bo] { _ = probe(outsider, day, known_case, "Ann") }
   })
 }
 
@@ -43,13 +46,13 @@ test "nobody outside the office can tell that a household has called" with scena
   set_time_limit(5m)
   two_worlds.run(play, worlds => {
     (sue, (leaver, leaver_id)) = (supervisor(), invited("bo"))
-    slot = start_the_day(sue)
+    day = start_the_day(sue)
     sue.send(Server.people.set_disabled(leaver_id, true))
     _ = worlds.secretly(owner: sue, outsiders: [leaver, anonymous()], () => {
       sue.post_call(Server.cases.open(Household { name: "Ames", phone: "555-0100" }, fuel_for(3)))
     })
 
-    for outsider in [anonymous(), leaver] { _ = probe(outsider, slot, known_case + 1, "Ames") }
+    for outsider in [anonymous(), leaver] { _ = probe(outsider, day, known_case + 1, "Ames") }
   })
 }
 
@@ -89,19 +92,30 @@ fn keeps_nothing(tab: BrowserTab) -> Bool {
   not ["Zwick", "555-0100", "Quarry"].any(detail => kept.contains(detail))
 }
 
-const known_case = 1
+const known_helper = 1
+const known_case = 2
 
-// Adds a case that's in both worlds, and returns a slot that has just begun.
-fn start_the_day(sue: TestClient) -> ShownSlot {
+// `slot` has just begun, and the other two would make a trade.
+type Day { slot: ShownSlot, helper_seen: Seen<ShownSlot?>, fallback: ShownSlot }
+
+// Adds two cases that are in both worlds.
+fn start_the_day(sue: TestClient) -> Day {
   open_slots(sue, mornings(1, 1))
+  open_one(sue, 4)
+  expect open_booked(sue, "Cole", 30, on: 3) == known_helper
   expect helpers.open_case(sue, "Bell", 5) == known_case
   wait(5h)
-  free_at(sue, 1, 9)
+  Day {
+    slot: free_at(sue, 1, 9),
+    helper_seen: seen_booking(sue, known_helper),
+    fallback: free_at(sue, 4, 9),
+  }
 }
 
 // Sends the calls whose arguments have to agree, which two_worlds can't make up. They're aimed at
 // the case `number` and a household called `name`. Returns each reply's status.
-fn probe(outsider: TestClient, slot: ShownSlot, number: Int, name: Str) -> List<Int> {
+fn probe(outsider: TestClient, day: Day, number: Int, name: Str) -> List<Int> {
+  Day { slot, helper_seen, fallback } = day
   (unbooked, booked) = (Seen<ShownSlot?>.of(none), Seen.of(some(slot)))
   (known, sought) =
     (Household { name: "Bell", phone: "555-0100" }, Household { name, phone: "555-0100" })
@@ -114,6 +128,9 @@ fn probe(outsider: TestClient, slot: ShownSlot, number: Int, name: Str) -> List<
     outsider.post_call(Server.closing.close(number, Seen.of(5), :withdrew)),
     outsider.post_call(Server.closing.reopen(number, Seen.of(6), fuel_for(5))),
     outsider.post_call(Server.history.add_call(number, told, :no_answer)),
+    outsider.post_call(
+      Server.trades.confirm(number, unbooked, known_helper, helper_seen, fallback.id)
+    ),
     outsider.post_call(Server.slots.open(mornings(2, 2))),
     outsider.post_call(Server.cases.change_household(known_case, Edit.of(known, sought))),
     outsider.post_call(Server.cases.change_household(known_case, Edit.of(sought, known))),

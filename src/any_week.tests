@@ -12,13 +12,13 @@ import ./board { Counts, Row }
 import ./bookings
 import ./cases
 import ./diary { DayTotals }
-import ./helpers { call_to, closing_of, edit_to, reopening, seen_booking }
+import ./helpers { call_to, closing_of, edit_to, reopening, seen_booking, trading }
 import ./history
 import ./main { play }
 import ./offers { Offer }
 import ./office { Settings }
 import ./outlook { march }
-import ./plain_office { Caller, Details, Office, Place, Suggested }
+import ./plain_office { Caller, Details, Office, Place, Suggested, Swap }
 import ./slots { Hours, ShownSlot }
 import ./summary { Summary }
 import ./weather
@@ -49,6 +49,8 @@ type Step =
   | book(Who, case: Pick, slot: Pick)
   | book_last_free(case: Pick)
   | take_suggestion(Who, case: Pick)
+  | open_trade(Pick)
+  | confirm_trade(Who)
   | cancel(case: Pick)
   | miss(case: Pick)
   | close(case: Pick, was_interviewed: Bool)
@@ -166,16 +168,34 @@ test "the server agrees with a plain office when households with emergency slots
   })
 }
 
-// Few generated weeks have a full book and households to spare, so these all do.
+// Few generated weeks have a full book and households to spare, so these all do. Something happens
+// while each trade is open.
 test "the server agrees with a plain office when the book is full" (
   needs: [Few; 3],
   spares: [Few; 5],
-  steps: [Step; 12],
+  rounds: [(Pick, Step, Who); 5],
 ) {
   set_time_limit(5m)
   play(() => {
     var week = Week.full(needs, spares)
-    for step in steps { _ = week.take_step(step) }
+    for (pick, meanwhile, who) in rounds {
+      _ = week.send(:open_trade(pick))
+      for step in [meanwhile, :confirm_trade(who)] { _ = week.take_step(step) }
+    }
+  })
+}
+
+test "the server agrees with a plain office through a full week in which each trade works" {
+  play(() => {
+    var week = Week.full([1, 2, 1], [4, 3, 4, 1, 0])
+    steps: List<Step> = [
+      :open_trade(1),
+      :confirm_trade(:ann),
+      :open_trade(1),
+      :restart_server,
+      :confirm_trade(:sue),
+    ]
+    for step in steps { expect week.take_step(step) }
   })
 }
 
@@ -206,7 +226,17 @@ test "the server agrees with a plain office on which households are the same" {
 }
 
 // `zone` is the office's, and `moment` is the scene's time when the plain office's last moved.
-type Week { sue: TestClient, ann: TestClient, plain: Office, zone: Zone, moment: Moment }
+type Week {
+  sue: TestClient,
+  ann: TestClient,
+  plain: Office,
+  zone: Zone,
+  moment: Moment,
+  opened: OpenTrade? = none,
+}
+
+// The trade that a worker last opened, as the plain office saw it and as a screen would send it.
+type OpenTrade { number: Int, had: Place?, swap: Swap, confirming: ExportCall<()> }
 
 // Starts with slots on four days, and the first two households booked on the last of them.
 fn Week.new(tanks: [Tank]) -> Week {
@@ -255,6 +285,11 @@ fn Week.send(edit self, step: Step) -> Bool {
       emergency: Place? = if who is :sue { suggested.emergency } else { none }
       best = emergency else suggested.open else return false
       @book(who, @number(case), @plain.book.find(best).map(position => Int(position)))
+    }
+    :open_trade(pick) => @open_trade(pick)
+    :confirm_trade(who) => {
+      OpenTrade { number, had, swap, confirming } = copy @opened else return false
+      agree(@plain.trade(number, had, swap), @client(who), confirming)
     }
     :cancel(case) => {
       number = @number(case)
@@ -349,6 +384,22 @@ fn Week.book(edit self, who: Who, number: Int, wanted: Int?) -> Bool {
   position = wanted else return false
   call = Server.bookings.book(number, seen_booking(@ann, number), @slot_id(position))
   agree(@plain.give(number, position, who is :sue), @client(who), call)
+}
+
+fn Week.open_trade(edit self, pick: Pick) -> Bool {
+  offered = @plain.suggestions()
+    .map((number, offer) => offer.swap.map(swap => (number, swap)))
+    .filter_map(it => it)
+  if offered.is_empty() { return false }
+  (number, swap) = offered[pick % offered.size]
+  @opened = OpenTrade {
+    number,
+    had: @plain.booking(number),
+    swap,
+    confirming: trading(@ann, number),
+  }
+
+  true
 }
 
 fn Week.close(edit self, number: Int, was_interviewed: Bool) -> Bool {

@@ -53,10 +53,13 @@ export mutation book(
 
   if earlier is some(booking) { give_up(edit db, number, booking, clock) }
   db.slots.put(slot_id, Slot { ..slot, use: :booked(number) })
+  history.record(edit db, edit tx, number, describe(ShownSlot(slot_id, slot), earlier))
+}
 
+pub fn describe(slot: ShownSlot, earlier: ShownSlot?) -> Text {
   kind = if slot.is_held { "the emergency slot on " } else { "" }
   instead = earlier.map(booking => ", in place of {booking.at.when()}") else ""
-  history.record(edit db, edit tx, number, "Booked {kind}{slot.at.when_and_where()}{instead}.")
+  "Booked {kind}{slot.at.when_and_where()}{instead}."
 }
 
 export mutation cancel(

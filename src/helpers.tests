@@ -14,6 +14,7 @@ import ./history { Situation }
 import ./outlook { march }
 import ./slots { Hours, ShownSlot }
 import ./trade_offers { Trade }
+import ./trades
 
 // In the usual weather, this runs out on March `days + 1`, and its last useful date is March
 // `days - 1`.
@@ -130,4 +131,12 @@ pub fn trade_text(staff: TestClient, number: Int) -> Text? {
   Trade { helper, fallback } = try staff.send(Server.board.offer_for(number))?.trade
   (from, to) = (dates.month_and_day(helper.slot.at.day), dates.month_and_day(fallback.at.day))
   "{helper.case.household.name} from {from} to {to}"
+}
+
+// The call that a screen would send to confirm this household's trade, if it were opened now.
+pub fn trading(staff: TestClient, number: Int) -> ExportCall<()> {
+  Trade { helper, fallback } =
+    staff.send(Server.board.offer_for(number))?.trade else panic("no trade is offered")
+  (seen, helper_seen) = (seen_booking(staff, number), Seen.of(some(helper.slot)))
+  Server.trades.confirm(number, seen, helper.case.number, helper_seen, fallback.id)
 }

@@ -23,6 +23,7 @@ pub data Caller {
   is_vulnerable: Bool = false,
   is_open: Bool = true,
   declined_deadline: Int? = none,  // their last useful day when they said that they couldn't come
+  has_helped: Bool = false,
   events: Int = 1,
 }
 
@@ -141,6 +142,7 @@ fn Office.may_help(self, place: Place, fallback: Place) -> Bool {
     and @last_useful(helper) >= fallback.day() + 2
     and helper.details.phone != 0
     and not helper.is_vulnerable
+    and not helper.has_helped
 }
 
 // ## Changes
@@ -233,6 +235,24 @@ pub fn Office.give(edit self, number: Int, position: Int, is_supervisor: Bool) -
   if wanted.is_held and not is_supervisor { return false }
   @end_booking(number)
   @book[position] = Place { ..wanted, mark: :booked, number }
+  true
+}
+
+// `had` is the household's booking when the worker opened the trade.
+pub fn Office.trade(edit self, number: Int, had: Place?, swap: Swap) -> Bool {
+  helper = swap.place.number
+  if not @callers[number - 1].is_open or not @callers[helper - 1].is_open { return false }
+  if @booking(number) != had or @booking(helper) != swap.place { return false }
+  if not @may_help(swap.place, swap.fallback) { return false }
+
+  // A fallback that has been taken, held or removed is no longer in the book as it was.
+  later = @book.find(swap.fallback) else return false
+  sooner = @book.find(swap.place) else panic("the helper is booked there")
+  @end_booking(number)
+  @end_booking(helper)
+  @book[sooner] = Place { ..swap.place, mark: :booked, number }
+  @book[later] = Place { ..swap.fallback, mark: :booked, number: helper }
+  @callers[helper - 1].has_helped = true
   true
 }
 

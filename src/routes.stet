@@ -15,6 +15,7 @@ import ./people
 import ./reset
 import ./slots
 import ./state { database }
+import ./trades
 import ./weather
 
 // To keep one user from filling the server, add `calls_per_tenant` (`stet doc OVERLOAD`).
@@ -38,6 +39,7 @@ pub fn add(edit router: backend.Router) {
   people.add_routes(edit router)
   reset.add_routes(edit router)
   slots.add_routes(edit router)
+  trades.add_routes(edit router)
   weather.add_routes(edit router)
   backend.add_sign_out(edit router, database)
   router.background(() => account_mail.send_links(database))

@@ -5,6 +5,7 @@ import zone { LocalTime }
 import ./offers { Offer }
 import ./ranking
 import ./slots { ShownSlot }
+import ./state { State }
 import ./summary { Summary }
 
 pub data Helper { case: Summary, slot: ShownSlot }
@@ -19,14 +20,16 @@ pub table Obstacle | reason: Str {
   too_soon         | "is due in less than 30 minutes, or was due already"
   no_phone         | "has no phone"
   at_risk          | "is at risk"
+  has_helped       | "has already moved once to help another household"
 }
 
 // What stops a household from helping with any trade.
-pub fn Helper.obstacle(self, clock: LocalTime) -> Obstacle? {
+pub fn Helper.obstacle(self, db: State, clock: LocalTime) -> Obstacle? {
   if @slot.is_held { return :emergency_slot }
   if @slot.at.minutes_away(clock) < offers.minutes_of_notice { return :too_soon }
   if @case.household.phone.is_blank() { return :no_phone }
   if @case.household.is_vulnerable { return :at_risk }
+  if db.trades.has(@case.number) { return :has_helped }
   none
 }
 
@@ -36,10 +39,10 @@ pub fn Helper.can_wait_until(self, day: Date) -> Bool {
   time.days_between(day, @case.outlook.last_useful) >= min_days_to_spare
 }
 
-fn helpers_among(booked: [Summary], clock: LocalTime) -> List<Helper> {
+fn helpers_among(db: State, booked: [Summary], clock: LocalTime) -> List<Helper> {
   booked
     .filter_map(case => case.booking.map(slot => Helper { case, slot }))
-    .filter(helper => helper.obstacle(clock) is none)
+    .filter(helper => helper.obstacle(db, clock) is none)
 }
 
 // ## Who gets which
@@ -47,13 +50,14 @@ fn helpers_among(booked: [Summary], clock: LocalTime) -> List<Helper> {
 // Returns the trades by the number of the household that each is offered to. `suggested` has the
 // suggestions for those who are `listed`.
 pub fn plan(
+  db: State,
   listed: [Summary],
   suggested: Map<Int, Offer>,
   booked: [Summary],
   clock: LocalTime,
 ) -> Map<Int, Trade> {
   var trades = Map<Int, Trade>(), asked = Set<Int>()
-  helpers = helpers_among(booked, clock)
+  helpers = helpers_among(db, booked, clock)
   for case in ranking.by_urgency(listed) {
     fallback = fallback_of(case, suggested.get(case.number)?.open, clock.date) else continue
     if fallback.at.day <= case.outlook.last_useful { continue }

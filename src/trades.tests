@@ -1,0 +1,277 @@
+// The ticket's cases, from the moment that a worker opens a trade.
+import tasks
+import server/scenarios { TestClient, wait }
+import ../share/household { Household }
+import ./account { supervisor, worker }
+import ./board
+import ./cases
+import ./diary
+import ./helpers {
+  booked_at, booking, call_to, closing_of, edit_to, free_at, fuel_for, open_booked, open_case,
+  open_one, open_the_full_book, open_three_helpers, refusal, reopening, seen_booking, trade_text,
+  trading,
+}
+import ./main { play }
+import ./outlook { march }
+import ./weather
+
+with scenarios
+
+// The day in March that each of the first `count` cases is booked on, or 0.
+fn booked_days(staff: TestClient, count: Int) -> List<Int> {
+  List.filled_by(count, i => Int(staff.send(Server.cases.get(i + 1)).booking?.at.day.day else 0))
+}
+
+// Each case's lines, with the newest first.
+fn histories(staff: TestClient, count: Int) -> List<List<Text>> {
+  List.filled_by(count, i => staff.send(Server.history.of_case(i + 1)).map(it => copy it.text))
+}
+
+// Ames is case 1, with just two days to spare, and Dunn is case 2.
+fn open_ames_and_dunn(sue: TestClient) -> (Int, Int) {
+  (open_booked(sue, "Ames", 11, on: 2), open_booked(sue, "Dunn", 4, on: 8))
+}
+
+test "a trade moves both households, and adds a line to each history" {
+  play(() => {
+    (sue, ann) = (supervisor(), worker("ann"))
+    ann.send(trading(ann, open_the_full_book(sue)))
+    expect booked_days(ann, 4) == [2, 8, 4, 3] and ann.send(Server.board.get()).to_phone == []
+
+    lines = histories(ann, 4)
+    expect lines.map(it => Int(it.size)) == [2, 3, 2, 3]
+    expect lines[3][0]
+      == "Traded with case 2. Booked Wed, Mar 3 at 9:00 AM, desk 1, in place of Mon, Mar 8 at 9:00 AM."
+    expect lines[1][0]
+      == "Traded to help case 4. Booked Mon, Mar 8 at 9:00 AM, desk 1, in place of Wed, Mar 3 at 9:00 AM."
+  })
+}
+
+test "when three workers confirm a trade at once, it's saved once and the others are told" {
+  play(() => {
+    sue = supervisor()
+    (attempt, workers) =
+      (trading(sue, open_the_full_book(sue)), ["ann", "bo", "cy"].map(it => worker(it)))
+    simulate(only: [], () => {
+      told = tasks.map_index(3, i => refusal(workers[i], attempt))
+      expect told.count(it => it is none) == 1
+      expect told.count(it => it == "Someone has just changed the interview for Dunn.") == 2
+      expect booked_days(sue, 4) == [2, 8, 4, 3]
+      expect histories(sue, 4).map(it => Int(it.size)) == [2, 3, 2, 3]
+    })
+  })
+}
+
+test "of a trade and a change that rules it out, sent at once, just one is made" {
+  play(() => {
+    (sue, ann) = (supervisor(), worker("ann"))
+    (ames, dunn) = open_ames_and_dunn(sue)
+    open_one(sue, 5)
+    fallback = free_at(sue, 5, 9)
+    rival = each(
+      Server.slots.set_held(fallback.id, true),
+      Server.slots.remove([fallback.id]),
+      booking(sue, open_case(sue, "Fox", 40), 5, 9),
+      Server.bookings.cancel(ames, seen_booking(sue, ames)),
+      closing_of(sue, dunn, :supplied),
+    )
+    attempts = [(ann, trading(ann, dunn)), (sue, rival)]
+    simulate(only: [], () => {
+      was_made = tasks.map_index(2, i => refusal(attempts[i].0, attempts[i].1) is none)
+      expect was_made[0] != was_made[1] and was_made[0] == (booked_days(sue, 2) == [5, 2])
+    })
+  })
+}
+
+test "a trade is made whole or not at all, even if the server crashes or its disk fails" {
+  play(() => {
+    sue = supervisor()
+    (_, dunn) = open_ames_and_dunn(sue)
+    (same_call, attempt) = (sue.with_header("idempotency-key", "trade"), trading(sue, dunn))
+    _ = simulate(() => same_call.post_call(attempt))
+    expect booked_days(sue, 2) == [2, 8] or booked_days(sue, 2) == [8, 2]
+    same_call.send(attempt)
+    expect booked_days(sue, 2) == [8, 2] and histories(sue, 2).all(lines => lines.size == 3)
+  })
+}
+
+test "a slot that the helper doesn't take is freed, and stays held if it was" {
+  play(() => {
+    (sue, ann, is_held) = (supervisor(), worker("ann"), each(false, true))
+    open_three_helpers(sue)
+    dunn = open_booked(sue, "Dunn", 4, on: 8, is_held: is_held)
+    open_one(sue, 5)
+    open_one(sue, 2, hour: 10, is_held: true)
+    ann.send(trading(ann, dunn))
+    expect booked_days(ann, 4) == [2, 5, 4, 3] and free_at(ann, 8, 9).is_held == is_held
+  })
+}
+
+test "a booking that has lapsed is no fallback, and a trade marks it as missed" {
+  play(() => {
+    sue = supervisor()
+    (_, dunn) = (open_booked(sue, "Ames", 20, on: 3), open_booked(sue, "Dunn", 1, on: 1))
+    wait(24h)
+    expect trade_text(sue, dunn) is none
+    open_one(sue, 8)
+    sue.send(trading(sue, dunn))
+    expect booked_days(sue, 2) == [8, 3]
+    expect sue.send(Server.diary.page(march(1))).lines[0].status is :missed
+  })
+}
+
+// Returns the numbers of Dunn and Eddy.
+fn open_two_waiting(sue: TestClient) -> (Int, Int) {
+  open_three_helpers(sue)
+  for day in [8, 9] { open_one(sue, day) }
+  (open_case(sue, "Dunn", 4), open_case(sue, "Eddy", 3))
+}
+
+test "two waiting households' trades can both be confirmed, in either order" {
+  play(() => {
+    sue = supervisor()
+    (dunn, eddy) = open_two_waiting(sue)
+    expect trade_text(sue, eddy) == "Ames from Mar 2 to Mar 8"
+    expect trade_text(sue, dunn) == "Bell from Mar 3 to Mar 9"
+    for attempt in each([dunn, eddy], [eddy, dunn]).map(number => trading(sue, number)) {
+      sue.send(attempt)
+    }
+
+    expect booked_days(sue, 5) == [8, 9, 4, 3, 2]
+  })
+}
+
+test "a trade is refused if its fallback is held, removed or taken, even for a supervisor" {
+  play(() => {
+    sue = supervisor()
+    (dunn, eddy) = open_two_waiting(sue)
+    (attempt, fallback) = (trading(sue, eddy), free_at(sue, 8, 9))
+    (change, why) = each(
+      (
+        Server.slots.set_held(fallback.id, true),
+        "Mon, Mar 8 at 9:00 AM, desk 1 is held for emergencies.",
+      ),
+      (Server.slots.remove([fallback.id]), "That slot has been removed."),
+      (booking(sue, dunn, 8, 9), "Someone has just booked Mon, Mar 8 at 9:00 AM, desk 1."),
+    )
+    sue.send(change)
+    expect refusal(sue, attempt) == why and booked_at(sue, eddy) is none
+    expect booked_days(sue, 3) == [2, 3, 4]
+  })
+}
+
+test "a trade is refused whole, saying why, if either case has changed since it was opened" {
+  play(() => {
+    (sue, ann) = (supervisor(), worker("ann"))
+    (ames, dunn) = open_ames_and_dunn(sue)
+    attempt = trading(ann, dunn)
+    open_one(sue, 9)
+    (change, why) = each(
+      (
+        Server.weather.set(10, march(1), march(1)),
+        "Ames wouldn't have two days to spare. Their last useful date is now Tue, Mar 9.",
+      ),
+      (
+        Server.bookings.cancel(ames, seen_booking(sue, ames)),
+        "Someone has just changed the interview for Ames.",
+      ),
+      (booking(sue, dunn, 9, 9), "Someone has just changed the interview for Dunn."),
+      (closing_of(sue, dunn, :supplied), "The case for Dunn has been closed."),
+      (closing_of(sue, ames, :supplied), "The case for Ames has been closed."),
+    )
+    sue.send(change)
+    before = (booked_days(sue, 2), histories(sue, 2))
+    expect refusal(ann, attempt) == why and (booked_days(sue, 2), histories(sue, 2)) == before
+  })
+}
+
+test "a trade is refused if its helper has lost their phone, or is now at risk" {
+  play(() => {
+    sue = supervisor()
+    (ames, dunn) = open_ames_and_dunn(sue)
+    attempt = trading(sue, dunn)
+    (changed, why) = each(
+      (Household { name: "Ames" }, "Ames has no phone."),
+      (Household { name: "Ames", phone: "555-0100", is_vulnerable: true }, "Ames is at risk."),
+    )
+    _ = sue.send(edit_to(sue, ames, changed))
+    expect refusal(sue, attempt) == why and booked_days(sue, 2) == [2, 8]
+  })
+}
+
+test "a trade is saved even if the list would by now offer another, or none" {
+  play(() => {
+    sue = supervisor()
+    dunn = open_the_full_book(sue)
+    attempt = trading(sue, dunn)
+    sue.send(
+      each(
+        Server.cases.add_reading(1, Seen.of(fuel_for(20)), fuel_for(50)),
+        Server.cases.add_reading(dunn, Seen.of(fuel_for(4)), fuel_for(50)),
+        call_to(sue, dunn, :declined),
+      )
+    )
+    expect trade_text(sue, dunn) != "Bell from Mar 3 to Mar 8"
+    sue.send(attempt)
+    expect booked_days(sue, 4) == [2, 8, 4, 3]
+  })
+}
+
+test "a household helps once, even if its case is closed and reopened" {
+  play(() => {
+    sue = supervisor()
+    (ames, dunn) = open_ames_and_dunn(sue)
+    sue.send(trading(sue, dunn))
+    if each(false, true) {
+      sue.send(closing_of(sue, ames, :mistaken))
+      sue.send(reopening(sue, ames, fuel_for(40)))
+      sue.send(booking(sue, ames, 8, 9))
+    } else {
+      sue.send(Server.cases.add_reading(ames, Seen.of(fuel_for(11)), fuel_for(40)))
+    }
+
+    open_one(sue, 15)
+    fox = open_case(sue, "Fox", 10)
+    expect sue.send(Server.board.offer_for(fox))?.open?.at.day == march(15)
+    expect trade_text(sue, fox) is none
+
+    (unbooked, fallback) = (seen_booking(sue, fox), free_at(sue, 15, 9))
+    expect refusal(
+      sue,
+      Server.trades.confirm(fox, unbooked, ames, seen_booking(sue, ames), fallback.id),
+    ) == "Ames has already moved once to help another household."
+  })
+}
+
+test "a helper needs 30 minutes' notice" {
+  play(() => {
+    sue = supervisor()
+    dunn = open_the_full_book(sue, days: 0)
+    wait(28h + 30m)
+    expect trade_text(sue, dunn) == "Ames from Mar 2 to Mar 8"
+    attempt = trading(sue, dunn)
+    wait(1m)
+    expect trade_text(sue, dunn) == "Bell from Mar 3 to Mar 8"
+    expect refusal(sue, attempt) == "Ames is due in less than 30 minutes, or was due already."
+  })
+}
+
+test "a trade that no list could have offered is refused" {
+  play(() => {
+    sue = supervisor()
+    (ames, dunn) = open_ames_and_dunn(sue)
+    (bell, cole) = (open_booked(sue, "Bell", 30, on: 3, is_held: true), open_case(sue, "Cole", 30))
+    open_one(sue, 2, hour: 10)
+    open_one(sue, 5)
+    for (number, helper, fallback, why) in [
+      (ames, ames, free_at(sue, 5, 9), "A household can't trade with itself."),
+      (dunn, bell, free_at(sue, 5, 9), "Bell is booked in an emergency slot."),
+      (dunn, cole, free_at(sue, 5, 9), "Cole has no interview booked."),
+      (dunn, ames, free_at(sue, 2, 10), "A trade has to move Ames to a later day."),
+    ] {
+      (seen, helper_seen) = (seen_booking(sue, number), seen_booking(sue, helper))
+      expect refusal(sue, Server.trades.confirm(number, seen, helper, helper_seen, fallback.id))
+        == why
+    }
+  })
+}
