@@ -6,6 +6,13 @@ pub table CallResult | label: Str {
   declined           | "Can't come sooner"
 }
 
+// This call asks a trade's helper to come later.
+pub table HelperCallResult | label: Str {
+  declined | "Can't come later"
+  no_answer | "No answer"
+  left_message | "Left a message"
+}
+
 pub table Outcome | label: Str {
   interviewed     | "Interviewed"
   supplied        | "Got fuel elsewhere"

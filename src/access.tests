@@ -131,6 +131,7 @@ fn probe(outsider: TestClient, day: Day, number: Int, name: Str) -> List<Int> {
     outsider.post_call(
       Server.trades.confirm(number, unbooked, known_helper, helper_seen, fallback.id)
     ),
+    outsider.post_call(Server.trades.add_call(number, helper_seen, :no_answer)),
     outsider.post_call(Server.slots.open(mornings(2, 2))),
     outsider.post_call(Server.cases.change_household(known_case, Edit.of(known, sought))),
     outsider.post_call(Server.cases.change_household(known_case, Edit.of(sought, known))),

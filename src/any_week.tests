@@ -7,6 +7,7 @@ import server/scenarios { TestClient, kill, start, wait }
 import ../share/dates
 import ../share/fuel { Fuel, Quantity, Reading }
 import ../share/household { Household }
+import ../share/outcomes { HelperCallResult }
 import ./account { supervisor, worker }
 import ./board { Counts, Row }
 import ./bookings
@@ -21,6 +22,7 @@ import ./outlook { march }
 import ./plain_office { Caller, Details, Office, Place, Suggested, Swap }
 import ./slots { Hours, ShownSlot }
 import ./summary { Summary }
+import ./trades
 import ./weather
 
 with scenarios
@@ -51,6 +53,7 @@ type Step =
   | take_suggestion(Who, case: Pick)
   | open_trade(Pick)
   | confirm_trade(Who)
+  | phone_helper(declines: Bool)
   | cancel(case: Pick)
   | miss(case: Pick)
   | close(case: Pick, was_interviewed: Bool)
@@ -169,29 +172,39 @@ test "the server agrees with a plain office when households with emergency slots
 }
 
 // Few generated weeks have a full book and households to spare, so these all do. Something happens
-// while each trade is open.
+// while each trade is open, and then it's confirmed or its helper is phoned.
 test "the server agrees with a plain office when the book is full" (
   needs: [Few; 3],
   spares: [Few; 5],
-  rounds: [(Pick, Step, Who); 5],
+  rounds: [(Pick, Step, Few); 5],
 ) {
   set_time_limit(5m)
   play(() => {
     var week = Week.full(needs, spares)
-    for (pick, meanwhile, who) in rounds {
+    endings: List<Step> = [
+      :confirm_trade(:ann), :confirm_trade(:sue), :phone_helper(true), :phone_helper(false),
+    ]
+    for (pick, meanwhile, ending) in rounds {
       _ = week.send(:open_trade(pick))
-      for step in [meanwhile, :confirm_trade(who)] { _ = week.take_step(step) }
+      for step in [meanwhile, endings[ending % 4]] { _ = week.take_step(step) }
     }
   })
 }
 
-test "the server agrees with a plain office through a full week in which each trade works" {
+test "the server agrees with a plain office through a full week in which every step of a trade works" {
   play(() => {
     var week = Week.full([1, 2, 1], [4, 3, 4, 1, 0])
     steps: List<Step> = [
+      :open_trade(0),
+      :phone_helper(true),
+      :open_trade(0),
+      :phone_helper(false),
+      :pass_time(:long),
+      :change_settings(2, :far),
+      :change_settings(2, :east),
       :open_trade(1),
       :confirm_trade(:ann),
-      :open_trade(1),
+      :open_trade(0),
       :restart_server,
       :confirm_trade(:sue),
     ]
@@ -236,7 +249,13 @@ type Week {
 }
 
 // The trade that a worker last opened, as the plain office saw it and as a screen would send it.
-type OpenTrade { number: Int, had: Place?, swap: Swap, confirming: ExportCall<()> }
+type OpenTrade {
+  number: Int,
+  had: Place?,
+  swap: Swap,
+  helper_seen: Seen<ShownSlot?>,
+  confirming: ExportCall<()>,
+}
 
 // Starts with slots on four days, and the first two households booked on the last of them.
 fn Week.new(tanks: [Tank]) -> Week {
@@ -288,8 +307,14 @@ fn Week.send(edit self, step: Step) -> Bool {
     }
     :open_trade(pick) => @open_trade(pick)
     :confirm_trade(who) => {
-      OpenTrade { number, had, swap, confirming } = copy @opened else return false
+      OpenTrade { number, had, swap, confirming, .. } = copy @opened else return false
       agree(@plain.trade(number, had, swap), @client(who), confirming)
+    }
+    :phone_helper(declines) => {
+      OpenTrade { swap, helper_seen, .. } = copy @opened else return false
+      outcome: HelperCallResult = if declines { :declined } else { :left_message }
+      call = Server.trades.add_call(swap.place.number, helper_seen, outcome)
+      agree(@plain.phone_helper(swap, declines), @ann, call)
     }
     :cancel(case) => {
       number = @number(case)
@@ -349,7 +374,7 @@ fn Week.send(edit self, step: Step) -> Bool {
     }
     :change_settings(delivery_days, zone) => {
       @plain.delivery_days = delivery_days
-      @plain.now += (zone.utc_hours - @zone.utc_hours) * 60
+      @plain.move_clock((zone.utc_hours - @zone.utc_hours) * 60)
       @zone = zone
       change =
         Edit.of(@sue.send(Server.office.settings()), Settings { delivery_days, time_zone: zone.id })
@@ -396,6 +421,7 @@ fn Week.open_trade(edit self, pick: Pick) -> Bool {
     number,
     had: @plain.booking(number),
     swap,
+    helper_seen: seen_booking(@ann, swap.place.number),
     confirming: trading(@ann, number),
   }
 

@@ -53,7 +53,7 @@ export mutation book(
 
   if earlier is some(booking) { give_up(edit db, number, booking, clock) }
   db.slots.put(slot_id, Slot { ..slot, use: :booked(number) })
-  history.record(edit db, edit tx, number, describe(ShownSlot(slot_id, slot), earlier))
+  history.record(edit db, edit tx, number, describe(ShownSlot(slot_id, slot), earlier), :booked)
 }
 
 pub fn describe(slot: ShownSlot, earlier: ShownSlot?) -> Text {

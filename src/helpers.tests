@@ -5,7 +5,7 @@ import server/scenarios { TestClient }
 import ../share/dates
 import ../share/fuel { Quantity, Reading }
 import ../share/household { Household }
-import ../share/outcomes { CallResult, Outcome }
+import ../share/outcomes { CallResult, HelperCallResult, Outcome }
 import ./board
 import ./bookings
 import ./cases
@@ -139,4 +139,8 @@ pub fn trading(staff: TestClient, number: Int) -> ExportCall<()> {
     staff.send(Server.board.offer_for(number))?.trade else panic("no trade is offered")
   (seen, helper_seen) = (seen_booking(staff, number), Seen.of(some(helper.slot)))
   Server.trades.confirm(number, seen, helper.case.number, helper_seen, fallback.id)
+}
+
+pub fn call_to_helper(staff: TestClient, number: Int, outcome: HelperCallResult) -> ExportCall<()> {
+  Server.trades.add_call(number, seen_booking(staff, number), outcome)
 }

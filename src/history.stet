@@ -78,3 +78,17 @@ pub fn last_call(db: State, user: User, case: Summary) -> Call? {
   author = account.name_of(db, event.author_id)
   Call { at: event.at, author, outcome, last_useful: event.last_useful }
 }
+
+// "Can't come later" stands until the household's booking changes. `events` has the newest first.
+pub fn has_declined_to_move(events: [Event]) -> Bool {
+  events.first_where(it => it.kind is :booked | :helper_call(:declined))?.kind
+    == :helper_call(:declined)
+}
+
+// It doesn't matter what the call was about.
+pub fn has_unanswered_call(db: State, events: [Event], day: Date) -> Bool {
+  events.any(event => {
+    event.kind is :call(:no_answer | :left_message) | :helper_call(:no_answer | :left_message)
+      and office.clock(db, event.at).date == day
+  })
+}

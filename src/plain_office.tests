@@ -24,6 +24,8 @@ pub data Caller {
   is_open: Bool = true,
   declined_deadline: Int? = none,  // their last useful day when they said that they couldn't come
   has_helped: Bool = false,
+  is_staying_put: Bool = false,  // they've said that they can't come later than they're booked
+  unanswered_at: List<Int> = [],
   events: Int = 1,
 }
 
@@ -143,6 +145,8 @@ fn Office.may_help(self, place: Place, fallback: Place) -> Bool {
     and helper.details.phone != 0
     and not helper.is_vulnerable
     and not helper.has_helped
+    and not helper.is_staying_put
+    and not helper.unanswered_at.any(time => time / whole_day == @today())
 }
 
 // ## Changes
@@ -157,6 +161,29 @@ pub fn Office.phone(edit self, number: Int, declines: Bool) {
   @record(number)
   if declines {
     @callers[number - 1].declined_deadline = @last_useful(@callers[number - 1])
+  } else {
+    @callers[number - 1].unanswered_at.push(@now)
+  }
+}
+
+pub fn Office.phone_helper(edit self, swap: Swap, declines: Bool) -> Bool {
+  number = swap.place.number
+  if @booking(number) != swap.place { return false }
+  @record(number)
+  if declines {
+    @callers[number - 1].is_staying_put = true
+  } else {
+    @callers[number - 1].unanswered_at.push(@now)
+  }
+
+  true
+}
+
+// The times of past calls are read by the new zone too.
+pub fn Office.move_clock(edit self, minutes: Int) {
+  @now += minutes
+  for edit caller in @callers {
+    for edit time in caller.unanswered_at { time += minutes }
   }
 }
 
@@ -285,6 +312,7 @@ pub fn Office.reopen(edit self, number: Int, left: Int, daily_use: Int, days_ago
 // Ends any booking that they have, and adds to their history either way.
 fn Office.end_booking(edit self, number: Int, if_begun: Mark? = none) {
   @record(number)
+  @callers[number - 1].is_staying_put = false
   position = @book.find_where(it => it.mark is :booked and it.number == number) else return
   place = copy @book[position]
   @book[position] = if if_begun is some(mark) and place.begins <= @now {

@@ -8,7 +8,7 @@ import server/store
 import ../share/forecast { DeliveryDays, ExtraBurn }
 import ../share/fuel { Reading }
 import ../share/household { Household }
-import ../share/outcomes { CallResult, Outcome }
+import ../share/outcomes { CallResult, HelperCallResult, Outcome }
 import ../share/roles { Role }
 import ../share/slot_time { SlotTime }
 import ./access
@@ -21,9 +21,10 @@ pub type UserName = Text
 // One household's request for help. It's open until it has an outcome.
 pub data Case { reading: Reading, outcome: Outcome? = none }
 
-pub type EventKind = change | note | call(CallResult)
+// `booked` is a change that gave the household a slot. Before there were trades, it was a `change`.
+pub type EventKind = change | note | call(CallResult) | booked | helper_call(HelperCallResult)
 
-// A call has the household's last useful date as it was then.
+// A `call` has the household's last useful date as it was then.
 pub data Event {
   at: Moment,
   author_id: Text,

@@ -2,6 +2,9 @@
 // helper moves to that household's fallback.
 import time { Date }
 import zone { LocalTime }
+import server/backend { User }
+import ./access
+import ./history
 import ./offers { Offer }
 import ./ranking
 import ./slots { ShownSlot }
@@ -21,15 +24,21 @@ pub table Obstacle | reason: Str {
   no_phone         | "has no phone"
   at_risk          | "is at risk"
   has_helped       | "has already moved once to help another household"
+  declined | "has said that they can't come later"
+  unanswered | "didn't answer a call today"
 }
 
 // What stops a household from helping with any trade.
-pub fn Helper.obstacle(self, db: State, clock: LocalTime) -> Obstacle? {
+pub fn Helper.obstacle(self, db: State, user: User, clock: LocalTime) -> Obstacle? {
   if @slot.is_held { return :emergency_slot }
   if @slot.at.minutes_away(clock) < offers.minutes_of_notice { return :too_soon }
   if @case.household.phone.is_blank() { return :no_phone }
   if @case.household.is_vulnerable { return :at_risk }
   if db.trades.has(@case.number) { return :has_helped }
+
+  events = access.history_of(db, user, @case.number)
+  if history.has_declined_to_move(events) { return :declined }
+  if history.has_unanswered_call(db, events, clock.date) { return :unanswered }
   none
 }
 
@@ -39,10 +48,10 @@ pub fn Helper.can_wait_until(self, day: Date) -> Bool {
   time.days_between(day, @case.outlook.last_useful) >= min_days_to_spare
 }
 
-fn helpers_among(db: State, booked: [Summary], clock: LocalTime) -> List<Helper> {
+fn helpers_among(db: State, user: User, booked: [Summary], clock: LocalTime) -> List<Helper> {
   booked
     .filter_map(case => case.booking.map(slot => Helper { case, slot }))
-    .filter(helper => helper.obstacle(db, clock) is none)
+    .filter(helper => helper.obstacle(db, user, clock) is none)
 }
 
 // ## Who gets which
@@ -51,13 +60,14 @@ fn helpers_among(db: State, booked: [Summary], clock: LocalTime) -> List<Helper>
 // suggestions for those who are `listed`.
 pub fn plan(
   db: State,
+  user: User,
   listed: [Summary],
   suggested: Map<Int, Offer>,
   booked: [Summary],
   clock: LocalTime,
 ) -> Map<Int, Trade> {
   var trades = Map<Int, Trade>(), asked = Set<Int>()
-  helpers = helpers_among(db, booked, clock)
+  helpers = helpers_among(db, user, booked, clock)
   for case in ranking.by_urgency(listed) {
     fallback = fallback_of(case, suggested.get(case.number)?.open, clock.date) else continue
     if fallback.at.day <= case.outlook.last_useful { continue }

@@ -1,9 +1,10 @@
-// Confirming a trade. It's given the bookings that the worker saw and read out, and is judged by
-// those, whatever the lists would offer by now.
+// Confirming a trade, and recording a call to its helper. Each is given the bookings that the
+// worker saw and read out, and is judged by those, whatever the lists would offer by now.
 import calls { Seen }
 import zone { LocalTime }
 import server/backend { Tx, User }
 import ../share/dates
+import ../share/outcomes { HelperCallResult }
 import ./access
 import ./bookings
 import ./history
@@ -30,7 +31,7 @@ export mutation confirm(
   earlier = case_as_seen(db, user, conditions, number, seen).booking
   helper = helper_as_seen(db, user, conditions, helper_number, helper_seen)
   fallback = fallback_slot(db, user, conditions.clock, number, fallback_id)
-  check_may_help(db, helper, fallback, conditions.clock)
+  check_may_help(db, user, helper, fallback, conditions.clock)
 
   // In this order, neither household ever has two slots.
   if earlier is some(booking) { bookings.give_up(edit db, number, booking, conditions.clock) }
@@ -40,8 +41,21 @@ export mutation confirm(
 
   (sooner, later) =
     (bookings.describe(helper.slot, earlier), bookings.describe(fallback, helper.slot))
-  history.record(edit db, edit tx, number, "Traded with case {helper_number}. {sooner}")
-  history.record(edit db, edit tx, helper_number, "Traded to help case {number}. {later}")
+  history.record(edit db, edit tx, number, "Traded with case {helper_number}. {sooner}", :booked)
+  history.record(edit db, edit tx, helper_number, "Traded to help case {number}. {later}", :booked)
+}
+
+export mutation add_call(
+  user: User,
+  edit db: State,
+  edit tx: Tx,
+  helper_number: Int,
+  helper_seen: Seen<ShownSlot?>,
+  outcome: HelperCallResult,
+) {
+  _ = helper_as_seen(db, user, Conditions(db, tx.now), helper_number, helper_seen)
+  text = "Phoned about coming later. {outcome.label}."
+  history.record(edit db, edit tx, helper_number, text, :helper_call(outcome))
 }
 
 // A trade has two cases, so these refusals say which.
@@ -86,9 +100,9 @@ fn fallback_slot(db: State, user: User, clock: LocalTime, number: Int, id: Str) 
   ShownSlot(id, slot)
 }
 
-fn check_may_help(db: State, helper: Helper, fallback: ShownSlot, clock: LocalTime) {
+fn check_may_help(db: State, user: User, helper: Helper, fallback: ShownSlot, clock: LocalTime) {
   name = helper.case.household.name
-  if helper.obstacle(db, clock) is some(obstacle) {
+  if helper.obstacle(db, user, clock) is some(obstacle) {
     fail calls.invalid("{name} {obstacle.reason}.")
   }
 

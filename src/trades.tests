@@ -1,15 +1,17 @@
 // The ticket's cases, from the moment that a worker opens a trade.
 import tasks
-import server/scenarios { TestClient, wait }
+import server/scenarios { TestClient, kill, start, wait }
+import ../share/fuel { Reading }
 import ../share/household { Household }
+import ../share/outcomes { CallResult, HelperCallResult }
 import ./account { supervisor, worker }
 import ./board
 import ./cases
 import ./diary
 import ./helpers {
-  booked_at, booking, call_to, closing_of, edit_to, free_at, fuel_for, open_booked, open_case,
-  open_one, open_the_full_book, open_three_helpers, refusal, reopening, seen_booking, trade_text,
-  trading,
+  booked_at, booking, call_to, call_to_helper, closing_of, edit_to, free_at, fuel_for, open_booked,
+  open_case, open_one, open_the_full_book, open_three_helpers, refusal, reopening, seen_booking,
+  trade_text, trading,
 }
 import ./main { play }
 import ./outlook { march }
@@ -178,6 +180,8 @@ test "a trade is refused whole, saying why, if either case has changed since it 
       (booking(sue, dunn, 9, 9), "Someone has just changed the interview for Dunn."),
       (closing_of(sue, dunn, :supplied), "The case for Dunn has been closed."),
       (closing_of(sue, ames, :supplied), "The case for Ames has been closed."),
+      (call_to_helper(sue, ames, :declined), "Ames has said that they can't come later."),
+      (call_to_helper(sue, ames, :left_message), "Ames didn't answer a call today."),
     )
     sue.send(change)
     before = (booked_days(sue, 2), histories(sue, 2))
@@ -273,5 +277,81 @@ test "a trade that no list could have offered is refused" {
       expect refusal(sue, Server.trades.confirm(number, seen, helper, helper_seen, fallback.id))
         == why
     }
+  })
+}
+
+// ## Calls to a helper
+
+test "a helper who doesn't answer is left for the day, and one who declines until they're moved" {
+  play(() => {
+    (sue, ann) = (supervisor(), worker("ann"))
+    (ames, bell, dunn) = (1, 2, open_the_full_book(sue))
+    ann.send(call_to_helper(ann, bell, :declined))
+    expect histories(ann, 2)[1][0] == "Phoned about coming later. Can't come later."
+    expect trade_text(ann, dunn) == "Ames from Mar 2 to Mar 8"
+    ann.send(call_to_helper(ann, ames, :no_answer))
+    expect trade_text(ann, dunn) == "Cole from Mar 4 to Mar 8"
+
+    kill()
+    start([])
+    wait(19h + 59m)
+    expect trade_text(ann, dunn) == "Cole from Mar 4 to Mar 8"
+    wait(4h + 1m)
+    expect trade_text(ann, dunn) == "Ames from Mar 2 to Mar 8"
+
+    reading = Reading { ..fuel_for(30), read_on: march(2) }
+    ann.send(Server.cases.add_reading(bell, Seen.of(fuel_for(30)), reading))
+    expect trade_text(ann, dunn) == "Ames from Mar 2 to Mar 8"
+
+    open_one(sue, 3, hour: 10)
+    ann.send(booking(ann, bell, 3, 10))
+    sue.send(Server.slots.remove([free_at(sue, 3, 9).id]))
+    expect trade_text(ann, dunn) == "Bell from Mar 3 to Mar 8"
+  })
+}
+
+test "a later call doesn't end “Can't come later”, but booking the same slot again does" {
+  play(() => {
+    sue = supervisor()
+    (ames, dunn) = (open_booked(sue, "Ames", 20, on: 3), open_booked(sue, "Dunn", 4, on: 8))
+    for outcome in HelperCallResult.all { sue.send(call_to_helper(sue, ames, outcome)) }
+    wait(24h)
+    expect trade_text(sue, dunn) is none
+    sue.send(Server.bookings.cancel(ames, seen_booking(sue, ames)))
+    sue.send(booking(sue, ames, 3, 9))
+    expect trade_text(sue, dunn) == "Ames from Mar 3 to Mar 8"
+  })
+}
+
+test "an unanswered call about coming sooner counts too, even once the booking has changed" {
+  play(() => {
+    (sue, outcome) = (supervisor(), each(CallResult.all))
+    (ames, dunn) = open_ames_and_dunn(sue)
+    sue.send(call_to(sue, ames, outcome))
+    sue.send(Server.bookings.cancel(ames, seen_booking(sue, ames)))
+    sue.send(booking(sue, ames, 2, 9))
+    expect (trade_text(sue, dunn) is not none) == (outcome is :declined)
+  })
+}
+
+test "a helper who can't come later is still suggested a sooner slot when a cold snap comes" {
+  play(() => {
+    sue = supervisor()
+    ames = open_booked(sue, "Ames", 11, on: 5)
+    sue.send(call_to_helper(sue, ames, each(HelperCallResult.all)))
+    open_one(sue, 1)
+    sue.send(Server.weather.set(200, march(1), march(31)))
+    row = sue.send(Server.board.get()).to_phone[0]
+    expect row.case.number == ames and row.last_call is none and row.offer.open?.at.day == march(1)
+  })
+}
+
+test "a call to a helper is refused if their booking has changed since the worker saw it" {
+  play(() => {
+    sue = supervisor()
+    (ames, dunn) = open_ames_and_dunn(sue)
+    call = call_to_helper(sue, ames, :declined)
+    sue.send(trading(sue, dunn))
+    expect refusal(sue, call) == "Someone has just changed the interview for Ames."
   })
 }
