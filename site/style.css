@@ -61,6 +61,17 @@ dialog.picker { width: 40rem; gap: 0 }
 .picker-day { display: grid; grid-template-columns: 7rem 1fr; gap: .5rem; align-items: center; margin: 0; padding-block: .5rem; border-block-start: 1px solid var(--border) }
 .picker-day .row { --gap: .35rem }
 
+/* Trades */
+.helper { max-width: 9rem; overflow: hidden; text-overflow: ellipsis; white-space: nowrap }
+dialog.trade-dialog { width: 44rem }
+.moves { display: grid; grid-template-columns: repeat(auto-fit, minmax(min(17rem, 100%), 1fr)); gap: .75rem }
+.move { display: grid; gap: .35rem; align-content: start; justify-items: start; overflow-wrap: anywhere }
+.move .who { font-size: 1.1rem }
+.move > *, .move dd { margin: 0 }
+.move .phone { white-space: normal }
+.move dl { display: grid; grid-template-columns: auto 1fr; gap: .25rem .75rem; align-items: baseline }
+.move dt { color: var(--muted-foreground); white-space: nowrap }
+
 /* The appointment book */
 .week { display: grid; grid-template-columns: repeat(7, minmax(0, 1fr)); gap: .5rem }
 .week [role=tab] { display: grid; grid-template-columns: minmax(0, 1fr); gap: .35rem; align-content: start; height: auto; padding: .6rem .5rem; text-align: start; white-space: normal }

@@ -97,7 +97,8 @@ fn Board.new(db: State, user: User, conditions: Conditions) -> Board {
   needy = in_need(waiting, to_phone)
   planned = plan_by_urgency(needy, free, conditions.clock)
   prove every _, offer in planned { can_be_booked(offer, db) }
-  trades = trade_offers.plan(db, user, needy.map(row => row.case), planned, lists.booked, conditions.clock)
+  trades =
+    trade_offers.plan(db, user, needy.map(row => row.case), planned, lists.booked, conditions.clock)
 
   board = Board {
     today,

@@ -1,5 +1,6 @@
 // The ticket's cases, from the moment that a worker opens a trade.
 import tasks
+import test_tabs { css }
 import server/scenarios { TestClient, kill, start, wait }
 import ../share/fuel { Reading }
 import ../share/household { Household }
@@ -353,5 +354,125 @@ test "a call to a helper is refused if their booking has changed since the worke
     call = call_to_helper(sue, ames, :declined)
     sue.send(trading(sue, dunn))
     expect refusal(sue, call) == "Someone has just changed the interview for Ames."
+  })
+}
+
+// ## Through the page
+
+test "a worker opens a trade from the phone list or the case, and confirms it" with test_tabs {
+  set_time_limit(2m)
+  play(() => {
+    sue = supervisor()
+    dunn = open_the_full_book(sue)
+    _ = sue.send(edit_to(sue, 2, Household { name: "Bell", phone: "555-0122" }))
+    tab = worker("ann").open_tab(each("/phone", "/cases/{dunn}"))
+    expect tab.texts(css(".trade :is(.when, .status, .helper)"))
+      == ["Wed, Mar 3 at 9:00 AM", "In time", "Bell's slot"]
+    expect tab.count(css(".suggestions > *")) == 1
+
+    tab.click("Trade for Dunn")
+    (sooner, later) = ("Wed, Mar 3 at 9:00 AM, desk 1", "Mon, Mar 8 at 9:00 AM, desk 1")
+    expect tab.texts(css(".move :is(.who, .phone, dd, .status)")) == [
+      "Dunn",
+      "555-0100",
+      later,
+      sooner,
+      "In time",
+      "Bell",
+      "555-0122",
+      sooner,
+      later,
+      "21 days to spare",
+    ]
+
+    tab.set_network(:lost_reply(1))
+    tab.click("Confirm the trade")
+    wait(4s)
+    expect tab.has_text(
+      css("body"),
+      "Dunn is booked for Wed, Mar 3 at 9:00 AM, and Bell for Mon, Mar 8",
+    )
+    expect tab.count(css(".move, .trade")) == 0 and booked_days(sue, 4) == [2, 8, 4, 3]
+  })
+}
+
+test "the waiting list shows each trade beside its suggestion, and confirms it" with test_tabs {
+  set_time_limit(2m)
+  play(() => {
+    sue = supervisor()
+    _ = open_two_waiting(sue)
+    tab = worker("ann").open_tab("/")
+    expect tab.texts(css(".suggestion .status"))
+      == ["6 days late", "In time", "6 days late", "In time"]
+    expect tab.texts(css(".helper")) == ["Ames's slot", "Bell's slot"]
+
+    tab.click("Trade for Dunn")
+    expect tab.texts(css(".move dd"))[0] == "Not booked"
+    tab.click("Confirm the trade")
+    expect tab.texts(css(".name")) == ["Eddy"] and booked_days(sue, 5) == [2, 9, 4, 3, 0]
+  })
+}
+
+test "recording a call closes the trade, and the next helper is offered" with test_tabs {
+  set_time_limit(2m)
+  play(() => {
+    sue = supervisor()
+    _ = open_the_full_book(sue)
+    tab = worker("ann").open_tab("/phone")
+    for (label, helper, status, next) in [
+      ("Can't come later", 2, "In time", "Ames's slot"),
+      ("No answer", 1, "1 day late", "Cole's slot"),
+    ] {
+      tab.click("Trade for Dunn")
+      tab.click(label)
+      expect tab.count(css(".move")) == 0
+        and tab.texts(css(".trade :is(.status, .helper)")) == [status, next]
+      expect histories(sue, 3)[helper - 1][0] == "Phoned about coming later. {label}."
+    }
+
+    tab.click("Trade for Dunn")
+    tab.click("Left a message")
+    expect tab.is_visible("Nothing sooner is left")
+    expect tab.texts(css(".last-call button")) == ["Record a call"]
+  })
+}
+
+test "an open trade keeps its helper when the list moves on, and is then refused" with test_tabs {
+  set_time_limit(2m)
+  play(() => {
+    sue = supervisor()
+    _ = open_the_full_book(sue, days: 0)
+    wait(28h + 20m)
+    tab = sue.open_tab("/phone")
+    tab.click("Trade for Dunn")
+    wait(11m)
+    expect sue.open_tab("/phone").texts(css(".helper")) == ["Bell's slot"]
+    wait(1m)
+    expect tab.has_text(css("table"), "Bell's slot") and tab.texts(css(".who")) == ["Dunn", "Ames"]
+
+    tab.click("Confirm the trade")
+    expect tab.has_text(css(".trade-dialog"), "Ames is due in less than 30 minutes")
+    expect booked_days(sue, 4) == [2, 3, 4, 8]
+  })
+}
+
+test "an open trade outlasts its row, and says why it's refused" with test_tabs {
+  set_time_limit(2m)
+  play(() => {
+    sue = supervisor()
+    (_, dunn) = open_ames_and_dunn(sue)
+    tab = worker("ann").open_tab(each("/phone", "/cases/{dunn}"))
+    tab.click("Trade for Dunn")
+    (change, button, why) = each(
+      (closing_of(sue, dunn, :supplied), "Confirm the trade", "The case for Dunn has been closed."),
+      (trading(sue, dunn), "Confirm the trade", "Someone has just changed the interview for Dunn."),
+      (trading(sue, dunn), "No answer", "Someone has just changed the interview for Ames."),
+    )
+    sue.send(change)
+    wait(3s)
+    tab.click(button)
+    expect tab.has_text(css(".trade-dialog"), why) and tab.texts(css(".who")) == ["Dunn", "Ames"]
+    tab.click("Close")
+    expect tab.count(css(".move, .trade")) == 0
   })
 }

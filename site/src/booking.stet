@@ -9,6 +9,8 @@ import ../../src/bookings
 import ../../src/offers { Offer }
 import ../../src/slots { ShownSlot }
 import ../../src/summary { Summary }
+import ../../src/trade_offers { Trade }
+import ./trade_dialog { OpenTrade }
 
 // This takes its own copies, since suggestions change as colleagues book. What's sent is then just
 // what the worker has read out and confirmed.
@@ -50,13 +52,17 @@ pub view Suggestions(
   offer: Offer,
   is_supervisor: Bool,
   nothing: Str = "No slot is free",
+  on.open_trade: OpenTrade,
 ) {
   <div class="suggestions">
     if offer.emergency is some(slot) {
       <Suggestion case={case} slot={slot} may_book={is_supervisor}/>
     }
     if offer.open is some(slot) { <Suggestion case={case} slot={slot} may_book={true}/> }
-    if offer.open is none and offer.emergency is none {
+    if offer.trade is some(trade) {
+      <OfferedTrade case={case} trade={trade} on.open={on.open_trade(OpenTrade { case, trade })}/>
+    }
+    if offer.open is none and offer.emergency is none and offer.trade is none {
       <span class="status warning">{nothing}</span>
     }
   </div>
@@ -82,6 +88,21 @@ view Suggestion(case: Summary, slot: ShownSlot, may_book: Bool) {
     } else {
       <small class="muted ask">"Ask the supervisor"</small>
     }
+  </div>
+}
+
+view OfferedTrade(case: Summary, trade: Trade, on.open) {
+  <div class="suggestion trade">
+    <div class="two-lines">
+      <span class="when">{trade.helper.slot.at.when()}</span>
+      <span>
+        <Timeliness case={case} slot={trade.helper.slot}/>
+        <small class="helper">"{trade.helper.case.household.name}'s slot"</small>
+      </span>
+    </div>
+    <button class="small" aria-label="Trade for {case.household.name}" on.click={on.open()}>
+      "Trade"
+    </button>
   </div>
 }
 

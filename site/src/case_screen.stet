@@ -13,6 +13,7 @@ import ./interview_card { InterviewCard }
 import ./layout { Shell }
 import ./reading_forms { NewReadingDialog }
 import ./runway { Runway }
+import ./trade_dialog { OpenTrade, TradeDialog }
 
 type Editor = household | reading
 
@@ -23,6 +24,7 @@ view CaseScreen(number: Int) at "/cases/{number}" in Shell {
   live offer = await Server.board.offer_for(number)
   live me = await Server.account.me()
   var editor: Editor? = none
+  var opened: OpenTrade? = none
 
   // A name here would stay in the browser's history after a sign-out.
   <title>"Case {number}"</title>
@@ -59,6 +61,7 @@ view CaseScreen(number: Int) at "/cases/{number}" in Shell {
           offer={@offer}
           today={@today}
           is_supervisor={@me.is_supervisor}
+          on.open_trade={@opened = value}
         />
       }
     </div>
@@ -69,6 +72,7 @@ view CaseScreen(number: Int) at "/cases/{number}" in Shell {
     some(:reading) => <NewReadingDialog case={@case} today={@today} on.close={@editor = none}/>
     none => {}
   }
+  if @opened is some(trade) { <TradeDialog opened={trade} on.close={@opened = none}/> }
 }
 
 view History(number: Int, entries: List<history.Entry>) {

@@ -8,9 +8,10 @@ import ../../src/slots { ShownSlot }
 import ../../src/summary { Summary }
 import ./booking { EmergencyBadge, Suggestions, Timeliness }
 import ./slot_picker { SlotPicker }
+import ./trade_dialog { OpenTrade }
 
 // `offer` is none if the household doesn't need another slot.
-pub view InterviewCard(case: Summary, offer: Offer?, today: Date, is_supervisor: Bool) {
+pub view InterviewCard(case: Summary, offer: Offer?, today: Date, is_supervisor: Bool, on.open_trade: OpenTrade) {
   var is_picking = false
 
   <section class="card stack">
@@ -28,6 +29,7 @@ pub view InterviewCard(case: Summary, offer: Offer?, today: Date, is_supervisor:
           offer={suggested}
           is_supervisor={is_supervisor}
           nothing="No slot is left to suggest"
+          on.open_trade={on.open_trade(value)}
         />
       </div>
     }

@@ -11,10 +11,12 @@ import ../../src/history { Situation }
 import ./booking { Suggestions, Timeliness }
 import ./case_parts { HouseholdCell, LastUsefulCell }
 import ./layout { Shell }
+import ./trade_dialog { OpenTrade, TradeDialog }
 
 view PhoneScreen() at "/phone" in Shell {
   live lists = await Server.board.get()
   live me = await Server.account.me()
+  var opened: OpenTrade? = none
 
   <title>"To phone"</title>
   <header>
@@ -30,11 +32,12 @@ view PhoneScreen() at "/phone" in Shell {
       "Nobody needs to come sooner. Colder weather or a new reading can change that."
     </p>
   } else {
-    <PhoneTable lists={@lists} is_supervisor={@me.is_supervisor}/>
+    <PhoneTable lists={@lists} is_supervisor={@me.is_supervisor} on.open_trade={@opened = value}/>
   }
+  if @opened is some(trade) { <TradeDialog opened={trade} on.close={@opened = none}/> }
 }
 
-view PhoneTable(lists: Board, is_supervisor: Bool) {
+view PhoneTable(lists: Board, is_supervisor: Bool, on.open_trade: OpenTrade) {
   live columns = [
     data_table.column("case.household.name", "Household", sortable: false, cell_class: "wrap"),
     data_table.column("last_useful", "Last useful date", has_data: false),
@@ -57,6 +60,7 @@ view PhoneTable(lists: Board, is_supervisor: Bool) {
           offer={row.offer}
           is_supervisor={is_supervisor}
           nothing="Nothing sooner is left"
+          on.open_trade={on.open_trade(value)}
         />
         "last_call" => <CallCell row={row}/>
         else => <HouseholdCell case={row.case}/>

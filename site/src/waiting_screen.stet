@@ -9,10 +9,12 @@ import ../../src/summary { Summary }
 import ./booking { Suggestions }
 import ./case_parts { HouseholdCell, LastUsefulCell }
 import ./layout { Shell }
+import ./trade_dialog { OpenTrade, TradeDialog }
 
 view WaitingScreen() at "/" in Shell {
   live lists = await Server.board.get()
   live me = await Server.account.me()
+  var opened: OpenTrade? = none
 
   <title>"Waiting list"</title>
   <header>
@@ -33,8 +35,9 @@ view WaitingScreen() at "/" in Shell {
   if @lists.waiting.is_empty() {
     <p class="empty">"Nobody is waiting. When a household calls, press New case."</p>
   } else {
-    <WaitingTable lists={@lists} is_supervisor={@me.is_supervisor}/>
+    <WaitingTable lists={@lists} is_supervisor={@me.is_supervisor} on.open_trade={@opened = value}/>
   }
+  if @opened is some(trade) { <TradeDialog opened={trade} on.close={@opened = none}/> }
 }
 
 view Totals(lists: Board) {
@@ -61,7 +64,7 @@ view Totals(lists: Board) {
   </dl>
 }
 
-view WaitingTable(lists: Board, is_supervisor: Bool) {
+view WaitingTable(lists: Board, is_supervisor: Bool, on.open_trade: OpenTrade) {
   // The table's own search would only find a phone as it was punctuated.
   var search = ""
   live words = @search.words().list().map(word => Text(word))
@@ -93,7 +96,7 @@ view WaitingTable(lists: Board, is_supervisor: Bool) {
           }
         </div>
         "case.outlook.runs_out" => <FuelCell case={row.case}/>
-        "offer" => <Suggestions case={row.case} offer={row.offer} is_supervisor={is_supervisor}/>
+        "offer" => <Suggestions case={row.case} offer={row.offer} is_supervisor={is_supervisor} on.open_trade={on.open_trade(value)}/>
         else => <LastUsefulCell case={row.case} today={lists.today}/>
       }
     }
