@@ -12,6 +12,7 @@ import uuid
 
 CASES = 1_500
 BOOKED = 500
+HELPERS = 600
 URL = os.environ["URL"].rstrip("/")
 browser = urllib.request.build_opener(
     urllib.request.ProxyHandler({}), urllib.request.HTTPCookieProcessor(http.cookiejar.CookieJar())
@@ -77,6 +78,39 @@ def book_the_most_urgent():
     assert [row["case"]["number"] for row in lists["to_phone"]] == [row["case"]["number"] for row in late]
 
 
+def trade_in_a_full_book():
+    """The least urgent take the rest of tomorrow, and the only other slots are three weeks away."""
+    for row in call("board/get")["waiting"][-HELPERS:]:
+        call("bookings/book", number=row["case"]["number"], seen=None, slot_id=row["offer"]["open"]["id"])
+    call("slots/remove", ids=[slot["id"] for slot in call("bookings/free_slots")])
+    day = str(datetime.date.fromisoformat(call("office/today")) + datetime.timedelta(21))
+    call("slots/open", hours=dict(first_day=day, last_day=day, includes_weekends=True, opens="06:00:00",
+                                  closes="22:40:00", minutes=10, desks=20))
+
+    waiting = timed("board/get")["waiting"]
+    rows = [row for row in waiting if row["offer"].get("trade")]
+    assert rows and rows == [row for row in waiting if row["case"]["outlook"]["last_useful"] < day]
+    trades = [row["offer"]["trade"] for row in rows]
+    slot_ids = {slot["id"] for trade in trades for slot in (trade["helper"]["slot"], trade["fallback"])}
+    assert len(slot_ids) == 2 * len(trades)
+    assert timed("board/offer_for", number=rows[0]["case"]["number"]) == rows[0]["offer"]
+
+    expected = bookings()
+    for row, trade in reversed(list(zip(rows, trades))):
+        number, helper, slot = row["case"]["number"], trade["helper"]["case"]["number"], trade["helper"]["slot"]
+        send = timed if row is rows[0] else call
+        send("trades/confirm", number=number, seen=None, helper_number=helper, helper_seen=slot,
+             fallback_id=trade["fallback"]["id"])
+        expected.update({number: slot["id"], helper: trade["fallback"]["id"]})
+    assert bookings() == expected
+    timed("trades/add_call", helper_number=helper, helper_seen=trade["fallback"], outcome="declined")
+
+
+def bookings():
+    cases = (call("cases/get", number=number) for number in range(1, CASES + 1))
+    return {case["number"]: case["booking"]["id"] for case in cases if case.get("booking")}
+
+
 def call_back_with_the_longest_details():
     """Opening, editing and reopening each compare the household with every open case."""
     household = dict(name="É" * 100, phone="", address="É " * 100, is_vulnerable=False)
@@ -116,6 +150,7 @@ try:
     check_the_lists()
     send_huge_texts()
     book_the_most_urgent()
+    trade_in_a_full_book()
     call_back_with_the_longest_details()
 finally:
     server.terminate()
