@@ -8,9 +8,9 @@ pub table CallResult | label: Str {
 
 // This call asks a trade's helper to come later.
 pub table HelperCallResult | label: Str {
-  declined | "Can't come later"
-  no_answer | "No answer"
-  left_message | "Left a message"
+  declined                 | "Can't come later"
+  no_answer                | "No answer"
+  left_message             | "Left a message"
 }
 
 pub table Outcome | label: Str {

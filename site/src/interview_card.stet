@@ -11,7 +11,13 @@ import ./slot_picker { SlotPicker }
 import ./trade_dialog { OpenTrade }
 
 // `offer` is none if the household doesn't need another slot.
-pub view InterviewCard(case: Summary, offer: Offer?, today: Date, is_supervisor: Bool, on.open_trade: OpenTrade) {
+pub view InterviewCard(
+  case: Summary,
+  offer: Offer?,
+  today: Date,
+  is_supervisor: Bool,
+  on.open_trade: OpenTrade,
+) {
   var is_picking = false
 
   <section class="card stack">

@@ -44,7 +44,9 @@ pub view TradeDialog(opened: OpenTrade, on.close) {
         </Move>
       </div>
       <div class="row" role="group" aria-label="Record a call to {@helper.case.household.name}">
-        <small class="muted">"If {@helper.case.household.name} hasn't agreed, record the call:"</small>
+        <small class="muted">
+          "If {@helper.case.household.name} hasn't agreed, record the call:"
+        </small>
         for outcome in HelperCallResult.all {
           <button
             type="button"

@@ -96,7 +96,12 @@ view WaitingTable(lists: Board, is_supervisor: Bool, on.open_trade: OpenTrade) {
           }
         </div>
         "case.outlook.runs_out" => <FuelCell case={row.case}/>
-        "offer" => <Suggestions case={row.case} offer={row.offer} is_supervisor={is_supervisor} on.open_trade={on.open_trade(value)}/>
+        "offer" => <Suggestions
+          case={row.case}
+          offer={row.offer}
+          is_supervisor={is_supervisor}
+          on.open_trade={on.open_trade(value)}
+        />
         else => <LastUsefulCell case={row.case} today={lists.today}/>
       }
     }
