@@ -17,6 +17,7 @@ import ./slots { ShownSlot }
 import ./state { State }
 import ./summary { Summary }
 import ./trade_offers { Trade }
+import ./trade_rules { has_sound_trades }
 
 pub data Row { rank: Int, case: Summary, last_call: Call?, offer: Offer = Offer {} }
 
@@ -41,6 +42,7 @@ export query get(user: User, db: State, now: Now) -> Board {
   claim succeeds and phones_each_late_case_once(result, db) and are_ranked(result.to_phone, db)
   claim succeeds and has_sound_offers(result, db)
   claim succeeds and has_fair_offers(result, slots.all_free(db, user, clock), clock)
+  claim succeeds and has_sound_trades(result, db, clock)
   claim succeeds and has_no_outdated_answer(result.to_phone)
 
   Board(db, user, Conditions(db, now))
@@ -84,6 +86,7 @@ fn Board.new(db: State, user: User, conditions: Conditions) -> Board {
   claim are_ranked(result.waiting, db) and are_ranked(result.to_phone, db)
   claim has_sound_offers(result, db)
   claim has_fair_offers(result, slots.all_free(db, user, conditions.clock), conditions.clock)
+  claim has_sound_trades(result, db, conditions.clock)
   claim has_no_outdated_answer(result.to_phone)
 
   today = conditions.clock.date
@@ -110,6 +113,8 @@ fn Board.new(db: State, user: User, conditions: Conditions) -> Board {
   }
 
   proof board_rules.fair_plan_is_shown(board, waiting, to_phone, planned, free, conditions.clock)
+  proof board_rules.sound_offers_are_shown(board, db, waiting, to_phone, planned)
+  proof trade_rules.sound_plan_is_shown(board, db, planned, trades, conditions.clock)
   board
 }
 
@@ -195,6 +200,7 @@ fn plan_by_urgency(needy: [Row], free: [ShownSlot], clock: LocalTime) -> Map<Int
 
 fn with_offers(listed: [Row], planned: Map<Int, Offer>, trades: Map<Int, Trade>) -> List<Row> {
   claim board_rules.shows_plan(result, listed, planned)
+  claim trade_rules.shows_trades(result, planned, trades)
   claim result.map(row => row.case.number) == listed.map(row => row.case.number)
 
   listed.map(row => {

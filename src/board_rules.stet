@@ -137,6 +137,23 @@ pub spec fn shows_plan(shown: [Row], listed: [Row], planned: Map<Int, Offer>) ->
   }
 }
 
+pub proof fn sound_offers_are_shown(
+  lists: Board,
+  db: State,
+  waiting: [Row],
+  to_phone: [Row],
+  planned: Map<Int, Offer>,
+) {
+  require offers.are_apart(planned), every _, offer in planned { can_be_booked(offer, db) }
+  require shows_plan(lists.waiting, waiting, planned), shows_plan(lists.to_phone, to_phone, planned)
+  claim has_sound_offers(lists, db)
+
+  prove every row in lists.waiting + lists.to_phone {
+    row.offer.open == planned.get(row.case.number)?.open
+      and row.offer.emergency == planned.get(row.case.number)?.emergency
+  }
+}
+
 pub proof fn fair_plan_is_shown(
   lists: Board,
   waiting: [Row],

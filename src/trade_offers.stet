@@ -10,6 +10,7 @@ import ./ranking
 import ./slots { ShownSlot }
 import ./state { State }
 import ./summary { Summary }
+import ./trade_rules
 
 pub data Helper { case: Summary, slot: ShownSlot }
 
@@ -24,8 +25,8 @@ pub table Obstacle | reason: Str {
   no_phone         | "has no phone"
   at_risk          | "is at risk"
   has_helped       | "has already moved once to help another household"
-  declined | "has said that they can't come later"
-  unanswered | "didn't answer a call today"
+  declined         | "has said that they can't come later"
+  unanswered       | "didn't answer a call today"
 }
 
 // What stops a household from helping with any trade.
@@ -49,6 +50,15 @@ pub fn Helper.can_wait_until(self, day: Date) -> Bool {
 }
 
 fn helpers_among(db: State, user: User, booked: [Summary], clock: LocalTime) -> List<Helper> {
+  proved require every case in booked { case.is_true_to(db) }
+  claim every helper in result {
+    helper.case.is_true_to(db)
+      and helper.case.booking == helper.slot
+      and not helper.slot.is_held
+      and helper.slot.at.minutes_away(clock) >= 30
+      and db.trades.row(helper.case.number) is none
+  }
+
   booked
     .filter_map(case => case.booking.map(slot => Helper { case, slot }))
     .filter(helper => helper.obstacle(db, user, clock) is none)
@@ -66,13 +76,22 @@ pub fn plan(
   booked: [Summary],
   clock: LocalTime,
 ) -> Map<Int, Trade> {
+  proved require every case in listed { case.is_true_to(db) }
+  proved require every case in booked { case.is_true_to(db) }
+  claim trade_rules.is_sound_plan(result, db, suggested, clock)
+
   var trades = Map<Int, Trade>(), asked = Set<Int>()
   helpers = helpers_among(db, user, booked, clock)
   for case in ranking.by_urgency(listed) {
+    invariant trade_rules.is_sound_plan(trades, db, suggested, clock)
+    invariant every _, trade in trades { asked.has(trade.helper.case.number) }
+
     fallback = fallback_of(case, suggested.get(case.number)?.open, clock.date) else continue
     if fallback.at.day <= case.outlook.last_useful { continue }
 
     position = choose(helpers, asked, case.outlook.last_useful, fallback.at.day) else continue
+    proof trade_rules.summary_tells_days_to_spare(db, case, fallback.at.day, 0)
+    proof trade_rules.summary_tells_days_to_spare(db, helpers[position].case, fallback.at.day, 2)
     asked.add(helpers[position].case.number)
     trades[case.number] = Trade { helper: helpers[position], fallback }
   }
@@ -89,16 +108,25 @@ fn fallback_of(case: Summary, suggestion: ShownSlot?, today: Date) -> ShownSlot?
 
 // Returns a position in `helpers`. `asked` has the case numbers of those who are in a trade.
 fn choose(helpers: [Helper], asked: Set<Int>, last_useful: Date, fallback_day: Date) -> Size? {
+  claim result is not some(found)
+    or (found < helpers.size and helpers[found].is_free_for(fallback_day, asked))
+
   var best: Size? = none
   for position, helper in helpers {
-    if helper.slot.at.day >= fallback_day or not helper.can_wait_until(fallback_day) { continue }
-    if asked.has(helper.case.number) { continue }
+    invariant best is not some(found)
+      or (found < helpers.size and helpers[found].is_free_for(fallback_day, asked))
+
+    if not helper.is_free_for(fallback_day, asked) { continue }
     if best is not some(rival) or helper.is_better_than(helpers[rival], last_useful) {
       best = position
     }
   }
 
   best
+}
+
+fn Helper.is_free_for(self, fallback_day: Date, asked: Set<Int>) -> Bool {
+  @slot.at.day < fallback_day and @can_wait_until(fallback_day) and not asked.has(@case.number)
 }
 
 // Every day that's in time is as good as the last.
