@@ -71,7 +71,7 @@ Nobody can join by themselves. A supervisor invites each person, in one of two r
 - Households choose helpers in order of rank, across both lists. Each prefers the helpers whose slot is in time for it or, with none, those on the earliest day. Of those, it takes the one whose fuel lasts longest, and then the highest case number.
 - A household's row and its case's screen show its trade, and whether that's in time. An open trade has both names and phones, both old and new times, and the helper's days to spare. It stays as it was when it was opened, even if the list changes or the household leaves it.
 - Confirming a trade moves both households, and adds a line to each history with the old and new times and the other's case number. A slot that the household had, and the helper doesn't take, is given up as in any move.
-- Confirming is refused whole, saying why, if either case is closed, either booking has changed since the worker saw it, the fallback has been taken, held or removed, or the helper may no longer help. Otherwise it's saved, even if the list would by now offer another trade, or none.
+- Confirming is refused whole, saying why, if either case is closed, either booking has changed since the worker saw it, the fallback has been taken, held or removed, or the helper may no longer help. Otherwise it's saved, even if the list would by now offer another trade, or none. A booking that has gone back to what the worker saw counts as unchanged.
 - A call to a helper is recorded from the open trade, and goes in the helper's history. It's refused if the helper's booking has changed since the worker saw it. It never counts as "Can't come sooner", and isn't shown on the phone list. Like any call, it ends an earlier "Can't come sooner".
 - Closing a case frees its slot, unless that's over or the interview took place in it. A reopened case keeps its number, and so its place in a tie.
 - Closed cases are kept, with no time limit.

@@ -1,6 +1,6 @@
 # Heating Aid Appointments
 
-An appointment book for a winter assistance office. Intake workers enter each caller's fuel, and the supervisor opens interview slots and says how much extra each cold day will burn. The app works out each household's last useful interview date, ranks those who are waiting, suggests a slot for each, and lists the booked households to phone about coming sooner. NOTES.md has the rules.
+An appointment book for a winter assistance office. Intake workers enter each caller's fuel, and the supervisor opens interview slots and says how much extra each cold day will burn. The app works out each household's last useful interview date, ranks those who are waiting, suggests a slot for each, and lists the booked households to phone about coming sooner. When no free slot is in time, it offers a trade with a household that has fuel to spare, and moves both at once. NOTES.md has the rules.
 
     ADMIN_EMAIL=you@example.com ADMIN_PASSWORD=choose-a-long-one stet run --watch
 
@@ -22,6 +22,7 @@ These are about what the server's queries return, whatever is saved.
 | Both lists are numbered from 1, by the day that fuel runs out, then by risk, and then by who called first. | |
 | Each suggestion on the lists is free in the book, and goes to one household. The ordinary one is never held, and the emergency one always is. | Who gets an emergency suggestion, and that a case's screen has the same suggestions as its row. |
 | Every free slot from today on that isn't over is found, and no ordinary one that's in time for a listed household, and 30 minutes ahead, is left spare or suggested to someone less urgent while that household is left late. This leaves out a booked household that can't come sooner. | Which of several slots is picked, and what's suggested if none is in time. |
+| No helper or slot is in two of the lists' trades. Each trade's fallback is too late for its household, and is that household's ordinary suggestion or, with none, its own ordinary slot. The helper has an ordinary slot on an earlier day, at least 30 minutes ahead, would have two days to spare, and has no saved trade as a helper. | That a trade is offered whenever it should be, and which helper is picked. That nobody is asked who has no phone, is at risk, has declined or didn't answer today, and that a household that can't come sooner gets no trade. That a case's screen has the same trade as its row. |
 
 These are about changes. "No change" covers every route, even one that's added later.
 
@@ -29,7 +30,9 @@ These are about changes. "No change" covers every route, even one that's added l
 |-|-|
 | A booking is accepted just when the case is open, the worker has seen its present booking, and the slot is free, isn't over, and isn't held unless a supervisor gives it. The household then has that slot and no other. | That a worker who loses a race is told. |
 | Canceling is accepted just when the case is open and has the booking that the worker saw, and so is marking it as missed, once it has begun. Closing is accepted just when the case is open and the worker's screen had counted all of its history. It doesn't alter the reading. Reopening needs that count too, and a reading from today or the 60 days before, which the case then has. | That other valid changes are accepted, including reopening, and that a household's second open case is refused. |
-| No change passes a household's slot straight to another, moves it or removes it, or books one household while ending another's booking. Booking, canceling, marking as missed and closing leave every other household's slots alone. | |
+| A trade is accepted just when its two cases are open and have the bookings that the worker saw, the fallback is an ordinary slot that's free or the household's own, and the helper may help. It changes nothing, or leaves the household with just the helper's slot, the helper with just the fallback and two days to spare, and every other household's slots alone. | Finding a helper's "Can't come later" and today's unanswered calls in its history, and recording them. What a refusal says, and that an open trade stays as it was. |
+| No change saves a trade unless it books both households in ordinary slots and moves nobody else. None alters or removes a saved trade, so a case helps once at most. | |
+| No change moves or removes a household's slot. Apart from a trade, none passes it straight to another, or books one household while ending another's booking. Booking, canceling, marking as missed and closing leave every other household's slots alone. | |
 | No change marks an interview as attended or missed unless it was booked and has begun, alters it afterward, or books or frees a slot that's over. | Whether closing a case marks its slot as attended or missed, or frees it. |
 | Only a supervisor opens, holds, releases or removes a slot, gives an emergency one to a case, renames that case's household while it's booked there and the slot isn't over, or changes the weather or the settings. | That a worker can still change that household's other details. Signing in, and giving out roles. |
 | A reading and a spell of weather are saved as they were entered, and no change alters a past day's weather. | That households, slots and settings are saved as they were entered. |
@@ -43,14 +46,15 @@ Four rules are checked on every change, and aren't proved of every route: slots 
 
 That visitors and former workers learn nothing of the cases is tested, and so is that workers can't learn each other's email addresses, and that looking at a screen or typing in it leaves no household's details in the browser. The compiler checks that households and histories are only opened by one function that takes a signed-in user, and by the store's rules, which show nobody anything.
 
-src/any_week.tests compares the server with a plain model of NOTES.md, through generated weeks of bookings, readings, edits, calls, weather, settings and restarts. None of those weeks crosses a change to or from daylight saving time, though one scene in src/office.tests crosses the one in March.
+src/any_week.tests compares the server with a plain model of NOTES.md, through generated weeks of bookings, trades, readings, edits, calls, weather, settings and restarts. None of those weeks crosses a change to or from daylight saving time, though one scene in src/office.tests crosses the one in March.
 
     stet prove --thorough
     stet test --thorough --scripts   # also runs the built server with 1,500 open cases
 
 ## The code
 - src/ is the server. Start with state.stet for the data and its rules, and then outlook.stet, ranking.stet and matching.stet for the dates, the lists and the suggestions.
-- saved_dates.stet and board_rules.stet define what the dates and the lists have to be. Only claims use them.
+- trade_offers.stet finds the helpers, and trades.stet confirms a trade.
+- saved_dates.stet, board_rules.stet and trade_rules.stet define what the dates, the lists and the trades have to be. Only claims use them.
 - site/ is the page, and share/ has what both sides use.
 - Run `stet accept` after changing a saved type, and commit saved/.
 

@@ -104,6 +104,7 @@ pub fn slots_are_apart(before: State, after: State) -> Bool {
 
 // ## Trades
 
+// `State.rules` lets a trade off the two rules against taking a slot, and relies on this instead.
 pub fn trades_are_whole(before: State, after: State) -> Bool {
   after.trades.all_changes(before.trades, (helper, _, made) => {
     trade = made else return true

@@ -65,7 +65,6 @@ export mutation confirm(
   helper = helper_as_seen(db, user, conditions, helper_number, helper_seen)
   fallback = fallback_slot(db, user, conditions.clock, number, fallback_id)
   check_may_help(db, user, helper, fallback, conditions.clock)
-
   prove can_spare(db, helper_number, fallback.at.day, 2)
 
   move_both(edit db, number, earlier, helper, fallback, conditions.clock)
