@@ -1,7 +1,7 @@
 # Notes
 
 ## Open questions
-- **Should a household that's booked late in an emergency slot be offered a trade, if it has an ordinary suggestion that's late too?** It is. That suggestion is its fallback, so the helper never gets the emergency slot, which is freed and stays held. The alternative is to offer no trade to anyone who is booked in an emergency slot.
+- **When dealers work weekdays only, should a weekend slot count as sooner than the Monday after?** It does, though both bring fuel on the same day. So a household that's late for Monday can be suggested a Saturday slot, even an emergency one, or be offered a trade for one, and get its fuel no sooner. The slot is shown as late. The alternative is to suggest a move only if it brings the delivery forward. This only matters in an office that opens weekend slots.
 
 ## Rules that must always hold
 Nobody can join by themselves. A supervisor invites each person, in one of two roles.
@@ -14,7 +14,7 @@ Nobody can join by themselves. A supervisor invites each person, in one of two r
 | Release an emergency slot, or give one to a household | no | no | yes |
 | Rename a household that's booked in an emergency slot that isn't over | no | no | yes |
 | Open, hold and remove slots | no | no | yes |
-| Set the weather, the delivery time and the time zone | no | no | yes |
+| Set the weather, the delivery time, whether dealers work weekdays only, and the time zone | no | no | yes |
 | Invite and disable people, give roles, and see their email addresses | no | no | yes |
 
 1. Colder weather never makes a household's last useful date later.
@@ -37,11 +37,15 @@ Nobody can join by themselves. A supervisor invites each person, in one of two r
 18. No helper or slot is in two offered trades at once.
 19. No trade gives anyone an emergency slot, even when a supervisor confirms it.
 20. A case is moved as a trade's helper once at most, even if it's closed and reopened.
+21. With "Dealers work weekdays only" off, the last useful date is the days for delivery before the fuel runs out, in calendar days.
+22. Turning "Dealers work weekdays only" on never makes a last useful date later.
 
 ## Other rules
-- Dates and times are the office's. A new office is in America/New_York, and allows 2 calendar days for delivery.
+- Dates and times are the office's. A new office is in America/New_York, and allows 2 days for delivery. "Dealers work weekdays only" is off until a supervisor turns it on.
 - A change of time zone may turn the office's clock back, so that a wrong zone can be corrected. Rules 9, 10 and 14 go by the zone that's set at the time, so a move west can make yesterday today again.
 - One delivery time serves all fuels.
+- When dealers work weekdays only, the days for delivery count Monday to Friday, holidays included, and an interview on a weekend counts as one on the Monday after. The last useful date is the last day on which an interview brings fuel in time, so it's never on a weekend. Even with 0 days for delivery, fuel that runs out on a weekend needs an interview by Friday.
+- Changing that checkbox changes every last useful date at once, and moves no booking. Intake and a case's screen say "2 weekdays for delivery" while it's on. Days late, days to spare and the week that suggestions go by are calendar days either way.
 - Fuel that arrives on the day that it runs out is in time. A supervisor who wants a day to spare adds one to the delivery time.
 - The day of a reading counts as a whole day's burn. Fuel that would last over 365 days is treated as running out then.
 - The weather is set for a range of days, up to 180 days ahead, from 0% to 200% extra. The latest setting for a day wins, and a day with none burns the usual amount.
@@ -63,13 +67,14 @@ Nobody can join by themselves. A supervisor invites each person, in one of two r
 - A household gets the soonest slot, unless its last useful date is a week or more away. It then leaves today and the next two days free, if a later slot is in time.
 - If no open slot is in time, the soonest is still suggested, along with an emergency slot if there's one on an earlier day and the last useful date is less than a week away.
 - The phone list has each household that's booked for after its last useful date, unless it's coming today. It shares the suggestions with the waiting list, by the same ranking.
-- A household that can't come sooner stays on the phone list, but gets no suggestion until it's phoned again or its case changes. That answer is also set aside while the weather or the delivery time makes its last useful date earlier than it was at the call, or if the call was saved without that date.
+- A household that can't come sooner stays on the phone list, but gets no suggestion until it's phoned again or its case changes. That answer is also set aside while the weather, the delivery time or "Dealers work weekdays only" makes its last useful date earlier than it was at the call, or if the call was saved without that date.
 - Recording a call on the phone list is refused if the booking or the last useful date has changed since the worker saw it. They can then try again.
 - A listed household's *fallback* is its ordinary suggestion or, with none, its booking on the phone list, unless that's an emergency slot. If the fallback is after its last useful date, it's offered a trade: it takes a *helper's* slot, and the helper moves to the fallback. Trades don't affect the ranking or the suggestions, and an offer reserves nothing.
+- A household that's booked late in an emergency slot is offered a trade if it has an ordinary suggestion that's late too. The helper gets that suggestion, and the emergency slot is freed and stays held.
 - A household on the phone list that can't come sooner is offered no trade. As with suggestions, that answer stops counting if its booking lapses.
 - A helper is booked in an ordinary slot that's at least 30 minutes ahead, on an earlier day than the fallback, and its last useful date is at least two days after the fallback. It has a phone, isn't at risk, and hasn't helped before. It hasn't said "Can't come later" since its booking last changed, and has no "No answer" or "Left a message" from today, whether that call was about a trade or about coming sooner.
 - Households choose helpers in order of rank, across both lists. Each prefers the helpers whose slot is in time for it or, with none, those on the earliest day. Of those, it takes the one whose fuel lasts longest, and then the highest case number.
-- A household's row and its case's screen show its trade, and whether that's in time. An open trade has both names and phones, both old and new times, and the helper's days to spare. It stays as it was when it was opened, even if the list changes or the household leaves it.
+- A household's row and its case's screen show its trade, and whether that's in time. They list its suggestions and its trade soonest first, and the trade comes first if two start together. An open trade has both names and phones, both old and new times, and the helper's days to spare. It stays as it was when it was opened, even if the list changes or the household leaves it.
 - Confirming a trade moves both households, and adds a line to each history with the old and new times and the other's case number. A slot that the household had, and the helper doesn't take, is given up as in any move.
 - Confirming is refused whole, saying why, if either case is closed, either booking has changed since the worker saw it, the fallback has been taken, held or removed, or the helper may no longer help. Otherwise it's saved, even if the list would by now offer another trade, or none. A booking that has gone back to what the worker saw counts as unchanged.
 - A call to a helper is recorded from the open trade, and goes in the helper's history. It's refused if the helper's booking has changed since the worker saw it. It never counts as "Can't come sooner", and isn't shown on the phone list. Like any call, it ends an earlier "Can't come sooner".
