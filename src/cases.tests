@@ -7,7 +7,7 @@ import ./helpers {
   booked_at, booking, edit_to, free_at, fuel_for, mornings, open_case, open_slots, refusal,
 }
 import ./main { play }
-import ./outlook { march }
+import ./outlook { calendar_days, march }
 import ./weather
 
 with scenarios
@@ -106,7 +106,7 @@ test "a longer delivery time brings the last useful date forward" {
     slower = office.Settings { ..settings, delivery_days: 5 }
     _ = sue.send(Server.office.change_settings(Edit.of(settings, slower)))
     expect sue.send(Server.cases.get(ames)).outlook
-      == Outlook { runs_out: march(11), last_useful: march(6) }
+      == Outlook { runs_out: march(11), last_useful: march(6), delivery: calendar_days(5) }
   })
 }
 

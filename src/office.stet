@@ -6,6 +6,7 @@ import zone { LocalTime }
 import server/backend { Now, Staff, User }
 import ../share/forecast { DeliveryDays }
 import ../share/fuel { Reading }
+import ./delivery_time { Delivery }
 import ./outlook { Outlook, Weather }
 import ./state { State }
 
@@ -22,17 +23,18 @@ pub fn clock(db: State, now: Moment) -> LocalTime {
 }
 
 // All that a case's dates depend on besides its fuel, read once for each request.
-pub data Conditions { clock: LocalTime, weather: Weather, delivery_days: DeliveryDays }
+pub data Conditions { clock: LocalTime, weather: Weather, delivery: Delivery }
 
 pub fn Conditions.new(db: State, now: Moment) -> Conditions {
   claim result.are_saved_in(db) and result.clock == clock(db, now)
 
   weather = Map.of(db.weather.all().to_list(), ((day, extra)) => (Int(day.day_number()), extra))
-  Conditions { clock: clock(db, now), weather, delivery_days: db.delivery_days }
+  delivery = Delivery { days: db.delivery_days, is_weekdays_only: false }
+  Conditions { clock: clock(db, now), weather, delivery }
 }
 
 pub fn Conditions.outlook(self, reading: Reading) -> Outlook {
-  Outlook(reading, @weather, @delivery_days)
+  Outlook(reading, @weather, @delivery)
 }
 
 const max_days_ahead = 180
@@ -74,6 +76,7 @@ export query time_zones(_: Staff, _db: State) -> List<Text> { tzdata.names() }
 // ## Proofs
 
 pub spec fn Conditions.are_saved_in(self, db: State) -> Bool {
-  @delivery_days == db.delivery_days
+  @delivery.days == db.delivery_days
+    and not @delivery.is_weekdays_only
     and every day: Date { @weather.get(day.day_number()) == db.weather.row(day) }
 }

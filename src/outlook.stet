@@ -1,7 +1,8 @@
 // Works out when a household's fuel runs out, and the last date on which an interview can help.
 import time { Date }
-import ../share/forecast { DeliveryDays, ExtraBurn }
+import ../share/forecast { ExtraBurn }
 import ../share/fuel { Reading }
+import ./delivery_time { Delivery }
 
 // Each cold day's extra burn, by its day number. Any other day burns the usual amount.
 pub type Weather = Map<Int, ExtraBurn>
@@ -11,23 +12,26 @@ const horizon = 365
 
 type DayCount = Int where 0 <= it <= horizon
 
-// `runs_out` is the first day that the fuel won't last through.
-pub data Outlook { runs_out: Date, last_useful: Date }
+// `runs_out` is the first day that the fuel won't last through, and `delivery` is what
+// `last_useful` allows for.
+pub data Outlook { runs_out: Date, last_useful: Date, delivery: Delivery }
 
-pub fn Outlook.new(reading: Reading, weather: Weather, delivery_days: DeliveryDays) -> Outlook {
+pub fn Outlook.new(reading: Reading, weather: Weather, delivery: Delivery) -> Outlook {
   spec days = result.runs_out.day_number() - reading.read_on.day_number()
 
   // The fuel lasts until `runs_out`, and not a day longer.
   claim 0 <= days <= horizon and lasts(reading, weather, days)
   claim days == horizon or not lasts(reading, weather, days + 1)
 
-  // A delivery that follows an interview on the last useful date comes on that very day.
-  claim result.last_useful.day_number() + delivery_days == result.runs_out.day_number()
+  // An interview brings fuel by that day just if it's on or before the last useful date.
+  claim result.delivery == delivery
+  claim delivery.is_last_in_time(result.last_useful.day_number(), result.runs_out.day_number())
 
   runs_out = reading.read_on.day_number() + days_of_fuel(reading, weather)
   Outlook {
     runs_out: Date.from_day_number(runs_out),
-    last_useful: Date.from_day_number(runs_out - delivery_days),
+    last_useful: Date.from_day_number(delivery.last_interview(runs_out)),
+    delivery,
   }
 }
 
@@ -71,15 +75,14 @@ pub proof fn colder_is_never_later(
   reading: Reading,
   mild: Weather,
   cold: Weather,
-  delivery_days: DeliveryDays,
+  delivery: Delivery,
 ) {
   require is_at_least_as_cold(cold, mild)
-  claim Outlook(reading, cold, delivery_days).last_useful
-    <= Outlook(reading, mild, delivery_days).last_useful
+  claim Outlook(reading, cold, delivery).last_useful <= Outlook(reading, mild, delivery).last_useful
 
   first_day = reading.read_on.day_number()
-  mild_days = Outlook(reading, mild, delivery_days).runs_out.day_number() - first_day
-  cold_days = Outlook(reading, cold, delivery_days).runs_out.day_number() - first_day
+  mild_days = Outlook(reading, mild, delivery).runs_out.day_number() - first_day
+  cold_days = Outlook(reading, cold, delivery).runs_out.day_number() - first_day
 
   // Fuel that lasted longer in the cold would have lasted another day in the mild weather too.
   if cold_days > mild_days {

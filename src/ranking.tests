@@ -1,13 +1,13 @@
 import ../share/household { Household }
 import ./helpers { fuel_for }
-import ./outlook { Outlook, march }
+import ./outlook { Outlook, calendar_days, march }
 
 pub fn waiting(number: Int, days: Int, is_vulnerable: Bool = false) -> Summary {
   Summary {
     number,
     household: Household { name: "Caller", is_vulnerable },
     reading: fuel_for(days),
-    outlook: Outlook(fuel_for(days), Map(), 2),
+    outlook: Outlook(fuel_for(days), Map(), calendar_days(2)),
     booking: none,
   }
 }
