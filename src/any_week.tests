@@ -377,7 +377,7 @@ fn Week.send(edit self, step: Step) -> Bool {
       @plain.move_clock((zone.utc_hours - @zone.utc_hours) * 60)
       @zone = zone
       change =
-        Edit.of(@sue.send(Server.office.settings()), Settings { delivery_days, time_zone: zone.id })
+        Edit.of(@sue.send(Server.office.settings()), Settings { delivery_days, is_weekdays_only: false, time_zone: zone.id })
       agree(true, @sue, Server.office.change_settings(change))
     }
     :pass_time(pause) => {

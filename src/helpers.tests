@@ -11,6 +11,7 @@ import ./bookings
 import ./cases
 import ./closing
 import ./history { Situation }
+import ./office { Settings }
 import ./outlook { march }
 import ./slots { Hours, ShownSlot }
 import ./trade_offers { Trade }
@@ -90,6 +91,12 @@ pub fn call_to(staff: TestClient, number: Int, outcome: CallResult) -> ExportCal
   case = staff.send(Server.cases.get(number))
   seen = Seen.of(Situation { booking: case.booking, last_useful: case.outlook.last_useful })
   Server.history.add_call(number, seen, outcome)
+}
+
+pub fn set_weekdays_only(supervisor: TestClient, is_weekdays_only: Bool) {
+  saved = supervisor.send(Server.office.settings())
+  change = Edit.of(saved, Settings { ..saved, is_weekdays_only })
+  _ = supervisor.send(Server.office.change_settings(change))
 }
 
 // ## Trades

@@ -10,10 +10,14 @@ import ./delivery_time { Delivery }
 import ./outlook { Outlook, Weather }
 import ./state { State }
 
-pub data Settings { delivery_days: DeliveryDays, time_zone: Text }
+pub data Settings { delivery_days: DeliveryDays, is_weekdays_only: Bool, time_zone: Text }
 
 fn Settings.new(db: State) -> Settings {
-  Settings { delivery_days: db.delivery_days, time_zone: db.time_zone }
+  Settings {
+    delivery_days: db.delivery_days,
+    is_weekdays_only: db.is_weekdays_only,
+    time_zone: db.time_zone,
+  }
 }
 
 // Every date and time in the app is the office's, wherever the server or the reader is.
@@ -29,7 +33,7 @@ pub fn Conditions.new(db: State, now: Moment) -> Conditions {
   claim result.are_saved_in(db) and result.clock == clock(db, now)
 
   weather = Map.of(db.weather.all().to_list(), ((day, extra)) => (Int(day.day_number()), extra))
-  delivery = Delivery { days: db.delivery_days, is_weekdays_only: false }
+  delivery = Delivery { days: db.delivery_days, is_weekdays_only: db.is_weekdays_only }
   Conditions { clock: clock(db, now), weather, delivery }
 }
 
@@ -67,6 +71,7 @@ export mutation change_settings(_: Staff, edit db: State, change: Edit<Settings>
   }
 
   db.delivery_days = changed.delivery_days
+  db.is_weekdays_only = changed.is_weekdays_only
   db.time_zone = changed.time_zone
   changed
 }
@@ -77,6 +82,6 @@ export query time_zones(_: Staff, _db: State) -> List<Text> { tzdata.names() }
 
 pub spec fn Conditions.are_saved_in(self, db: State) -> Bool {
   @delivery.days == db.delivery_days
-    and not @delivery.is_weekdays_only
+    and @delivery.is_weekdays_only == db.is_weekdays_only
     and every day: Date { @weather.get(day.day_number()) == db.weather.row(day) }
 }

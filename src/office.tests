@@ -42,13 +42,18 @@ test "the supervisor sets the delivery time and picks a time zone" with scenario
     tab.click(role(:option, "America/Los_Angeles"))
     tab.click("Save")
     expect sue.send(Server.office.settings())
-      == Settings { delivery_days: 3, time_zone: "America/Los_Angeles" }
+      == Settings { delivery_days: 3, is_weekdays_only: false, time_zone: "America/Los_Angeles" }
   })
 }
 
 test "a worker can't change the settings" with scenarios {
   play(() => {
-    change = Edit.of(Settings(State {}), Settings { delivery_days: 0, time_zone: "UTC" })
+    change = Edit.of(Settings(State {}), Settings {
+      delivery_days: 0,
+      is_weekdays_only: false,
+      time_zone: "UTC",
+    })
+
     expect worker("ann").send(Server.office.change_settings(change)) fails e
       and e.kind is :forbidden
   })

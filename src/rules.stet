@@ -9,7 +9,9 @@ import ./state { SlotUse, State }
 // ## Settings and weather
 
 pub fn same_settings(before: State, after: State) -> Bool {
-  after.delivery_days == before.delivery_days and after.time_zone == before.time_zone
+  after.delivery_days == before.delivery_days
+    and after.is_weekdays_only == before.is_weekdays_only
+    and after.time_zone == before.time_zone
 }
 
 pub fn same_weather(before: State, after: State) -> Bool {

@@ -2,17 +2,24 @@
 // is for claims, and is kept apart from the calculation in outlook.stet.
 import time { Date }
 import ../share/fuel { Reading }
+import ./delivery_time { Delivery }
 import ./office { Conditions }
 import ./outlook { Outlook }
 import ./state { State }
 
-// The fuel lasts until `runs_out` and not a day longer, unless that's a year after the reading.
+// The fuel lasts until `runs_out` and not a day longer, unless that's a year after the reading. The
+// last useful date is the last on which an interview brings fuel by then.
 pub spec fn are_right(db: State, reading: Reading, dates: Outlook) -> Bool {
   days = dates.runs_out.day_number() - reading.read_on.day_number()
   0 <= days <= 365
     and lasts(db, reading, days)
     and (days == 365 or not lasts(db, reading, days + 1))
-    and dates.last_useful.day_number() + db.delivery_days == dates.runs_out.day_number()
+    and dates.delivery == delivery_in(db)
+    and delivery_in(db).is_last_in_time(dates.last_useful.day_number(), dates.runs_out.day_number())
+}
+
+spec fn delivery_in(db: State) -> Delivery {
+  Delivery { days: db.delivery_days, is_weekdays_only: db.is_weekdays_only }
 }
 
 spec fn lasts(db: State, reading: Reading, days: Int) -> Bool {
@@ -42,6 +49,7 @@ pub proof fn colder_is_never_later(
   in_cold: Outlook,
 ) {
   require is_at_least_as_cold(cold, mild), cold.delivery_days >= mild.delivery_days
+  require cold.is_weekdays_only or not mild.is_weekdays_only
   require are_right(mild, reading, in_mild), are_right(cold, reading, in_cold)
   claim in_cold.last_useful <= in_mild.last_useful
 
@@ -55,9 +63,9 @@ pub proof fn colder_is_never_later(
 // A household that's interviewed by its last useful date has fuel until the day of its delivery.
 pub proof fn in_time_is_never_cold(db: State, reading: Reading, dates: Outlook, interview: Date) {
   require are_right(db, reading, dates), interview <= dates.last_useful
-  claim lasts(db, reading, interview.day_number() + db.delivery_days - reading.read_on.day_number())
+  claim lasts(db, reading, delivery_in(db).arrival(interview.day_number()) - reading.read_on.day_number())
 
-  until_delivery = interview.day_number() + db.delivery_days - reading.read_on.day_number()
+  until_delivery = delivery_in(db).arrival(interview.day_number()) - reading.read_on.day_number()
   until_empty = dates.runs_out.day_number() - reading.read_on.day_number()
   if until_delivery > 0 {
     more_cold_burns_more(reading, db, until_delivery, db, until_empty)

@@ -68,6 +68,7 @@ pub type State {
   // The id of whoever last sent each invitation that hasn't been accepted, by the invitee's id.
   pub invited_by: store.Table<Text, Text> = store.Table(),
   pub delivery_days: DeliveryDays = 2,
+  pub is_weekdays_only: Bool = false,  // whether the dealers skip Saturday and Sunday
   pub time_zone: Text = "America/New_York",
   pub weather: store.Table<Date, ExtraBurn> = store.Table(),  // only the cold days
   pub cases: store.Table<Int, Case> = store.Table(),  // by number, counting from 1

@@ -144,6 +144,7 @@ test "a change to a household's slot adds to its history" {
 test "only a supervisor changes the settings" {
   rule = "only a supervisor changes the settings"
   expect needs_supervisor(rule, current => { current.delivery_days = 5 })
+  expect needs_supervisor(rule, current => { current.is_weekdays_only = true })
   expect needs_supervisor(rule, current => { current.time_zone = "UTC" })
 }
 

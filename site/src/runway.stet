@@ -23,7 +23,11 @@ fn stage_on(day: Date, outlook: Outlook) -> Stage {
 }
 
 pub view Runway(outlook: Outlook, today: Date) {
-  live delivery_days = time.days_between(outlook.last_useful, outlook.runs_out)
+  live delivery_text = if outlook.delivery.is_weekdays_only {
+    outlook.delivery.days.with_noun("weekday", "weekdays")
+  } else {
+    outlook.delivery.days.with_noun("day", "days")
+  }
 
   <dl class="dates">
     <div>
@@ -50,7 +54,5 @@ pub view Runway(outlook: Outlook, today: Date) {
       }
     </figcaption>
   </figure>
-  <small>
-    "This allows for the weather, and {@delivery_days.with_noun("day", "days")} for delivery."
-  </small>
+  <small>"This allows for the weather, and {@delivery_text} for delivery."</small>
 }

@@ -6,6 +6,8 @@ import widgets/toasts
 import ../../src/office
 import ./layout { Field, Shell }
 
+const weekdays_hint = "If so, only Monday to Friday count as days for delivery. Otherwise every day does."
+
 view SettingsScreen() at "/settings" in Shell {
   live settings = await Server.office.settings()
   live zones = await Server.office.time_zones()
@@ -24,11 +26,18 @@ view SettingsScreen() at "/settings" in Shell {
   >
     <Field
       label="Days for delivery"
-      hint="From the interview until the fuel arrives, counting weekends. Add one for a day to spare."
+      hint="From the interview until the fuel arrives. Add one for a day to spare."
       inputmode="numeric"
       value={edit @draft.delivery_days}
       required
     />
+    <div>
+      <label>
+        <input type="checkbox" aria-description={weekdays_hint} checked={edit @draft.is_weekdays_only}/>
+        "Dealers work weekdays only"
+      </label>
+      <small class="hint">{weekdays_hint}</small>
+    </div>
     <TimeZoneField zones={@zones} zone={edit @draft.time_zone}/>
     <footer><button class="primary">"Save"</button></footer>
   </form>
