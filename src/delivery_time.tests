@@ -1,13 +1,20 @@
 import calls { Edit }
+import tasks
 import test_tabs { BrowserTab, css }
 import time { Date }
-import server/scenarios { kill, start, wait }
+import server/scenarios { TestClient, kill, start, wait }
 import ../share/dates
 import ./account { supervisor, worker }
-import ./helpers { open_case, set_weekdays_only }
+import ./board
+import ./cases
+import ./helpers {
+  booked_at, call_to, open_booked, open_case, open_one, refusal, set_weekdays_only, trade_text,
+  trading,
+}
 import ./main { play }
 import ./office { Settings }
 import ./outlook { march }
+import ./weather
 
 fn last_interview_for(needed_on: Date, days: DeliveryDays) -> Text {
   day = Delivery { days, is_weekdays_only: true }.last_interview(needed_on.day_number())
@@ -134,5 +141,145 @@ test "a case's screen counts the delivery in weekdays, and its strip has the wee
       wait(3s)
       expect dates_on(tab) == [last_useful, "Mon, Mar 8"] and allows_for(tab, delivery)
     }
+  })
+}
+
+// ## The lists
+
+fn phone_rows(tab: BrowserTab) -> List<Text> {
+  tab.texts(css(".name, .last-useful, .booked-for span, .when"))
+}
+
+test "a Friday booking is on the phone list while weekdays are on, and doesn't move"
+    with scenarios, test_tabs {
+  set_time_limit(2m)
+  play(() => {
+    sue = supervisor()
+    gray = open_booked(sue, "Gray", 7, on: 5)
+    open_one(sue, 4)
+    tab = worker("ann").open_tab("/phone")
+    expect tab.has_text(css(".empty"), "Nobody needs to come sooner.")
+
+    set_weekdays_only(sue, true)
+    wait(3s)
+    expect phone_rows(tab)
+      == ["Gray", "Thu, Mar 4", "Fri, Mar 5", "1 day late", "Thu, Mar 4 at 9:00 AM"]
+    expect booked_at(sue, gray) == "Fri, Mar 5 at 9:00 AM"
+
+    set_weekdays_only(sue, false)
+    wait(3s)
+    expect tab.has_text(css(".empty"), "Nobody needs to come sooner.")
+  })
+}
+
+test "a Saturday interview counts as Monday's, and a cold day can cost a weekend too"
+    with scenarios, test_tabs {
+  set_time_limit(2m)
+  play(() => {
+    sue = supervisor()
+    set_weekdays_only(sue, true)
+    _ = open_booked(sue, "Hale", 8, on: 6)
+    expect phone_rows(sue.open_tab("/phone")) == ["Hale", "Fri, Mar 5", "Sat, Mar 6", "1 day late"]
+
+    _ = open_case(sue, "Ives", 9)
+    waiting = sue.open_tab("/")
+    expect waiting.texts(css(".last-useful")) == ["Mon, Mar 8"]
+    sue.send(Server.weather.set(100, march(1), march(1)))
+    wait(3s)
+    expect waiting.texts(css(".last-useful")) == ["Fri, Mar 5"]
+  })
+}
+
+test "households that share a last useful date still rank by when their fuel runs out"
+    with scenarios {
+  play(() => {
+    sue = supervisor()
+    set_weekdays_only(sue, true)
+    for (name, days) in [("Ames", 6), ("Bell", 5), ("Cole", 4)] { _ = open_case(sue, name, days) }
+    expect sue.send(Server.board.get()).waiting
+        .map(row => (row.case.number, row.case.outlook.last_useful))
+      == [(3, march(3)), (2, march(3)), (1, march(3))]
+  })
+}
+
+fn suggested_day(staff: TestClient, number: Int) -> Date? {
+  staff.send(Server.board.offer_for(number))?.open?.at.day
+}
+
+test "“Can't come sooner” is set aside while weekdays make the last useful date earlier"
+    with scenarios {
+  play(() => {
+    sue = supervisor()
+    gray = open_booked(sue, "Gray", 7, on: 9)
+    open_one(sue, 4)
+    sue.send(call_to(sue, gray, :declined))
+    expect suggested_day(sue, gray) is none
+    set_weekdays_only(sue, true)
+    expect suggested_day(sue, gray) == march(4)
+    set_weekdays_only(sue, false)
+    expect suggested_day(sue, gray) is none
+  })
+}
+
+// ## Trades
+
+const no_days_to_spare =
+  "Ames wouldn't have two days to spare. Their last useful date is now Fri, Mar 12."
+
+test "an open trade is refused if weekdays have since cost its helper their days to spare"
+    with scenarios, test_tabs {
+  set_time_limit(2m)
+  play(() => {
+    sue = supervisor()
+    (dunn, ames) = (open_booked(sue, "Dunn", 4, on: 11), open_booked(sue, "Ames", 15, on: 2))
+    tab = worker("ann").open_tab("/phone")
+    tab.click("Trade for Dunn")
+    expect tab.is_visible("3 days to spare")
+
+    set_weekdays_only(sue, true)
+    expect sue.send(Server.cases.get(ames)).outlook.last_useful == march(12)
+    wait(3s)
+    tab.click("Confirm the trade")
+    expect tab.has_text(css(".trade-dialog"), no_days_to_spare)
+    expect trade_text(sue, dunn) is none and booked_at(sue, ames) == "Tue, Mar 2 at 9:00 AM"
+  })
+}
+
+test "a trade that's confirmed just as weekdays are turned on is made whole, or refused"
+    with scenarios {
+  play(() => {
+    (sue, ann) = (supervisor(), worker("ann"))
+    (dunn, ames) = (open_booked(sue, "Dunn", 4, on: 11), open_booked(sue, "Ames", 15, on: 2))
+    (attempt, saved) = (trading(ann, dunn), sue.send(Server.office.settings()))
+    turning_on =
+      Server.office.change_settings(Edit.of(saved, Settings { ..saved, is_weekdays_only: true }))
+    simulate(only: [], () => {
+      told = tasks.map_index(2, i => if i == 0 {
+        refusal(ann, attempt)
+      } else {
+        refusal(sue, turning_on)
+      })
+
+      (sooner, later) = (some("Tue, Mar 2 at 9:00 AM"), some("Thu, Mar 11 at 9:00 AM"))
+      expect told[1] is none and (told[0] is none or told[0] == no_days_to_spare)
+      expect (booked_at(sue, dunn), booked_at(sue, ames))
+        == if told[0] is none { (sooner, later) } else { (later, sooner) }
+    })
+  })
+}
+
+test "a helper's days to spare are calendar days, even over a weekend" with scenarios, test_tabs {
+  set_time_limit(2m)
+  play(() => {
+    sue = supervisor()
+    set_weekdays_only(sue, true)
+    (dunn, ames) = (open_booked(sue, "Dunn", 4, on: 12), open_booked(sue, "Ames", 16, on: 2))
+    expect sue.send(Server.cases.get(ames)).outlook.last_useful == march(15)
+    tab = worker("ann").open_tab("/phone")
+    tab.click("Trade for Dunn")
+    expect tab.is_visible("3 days to spare")
+    tab.click("Confirm the trade")
+    expect booked_at(sue, dunn) == "Tue, Mar 2 at 9:00 AM"
+    expect booked_at(sue, ames) == "Fri, Mar 12 at 9:00 AM"
   })
 }

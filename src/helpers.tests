@@ -103,7 +103,8 @@ pub fn set_weekdays_only(supervisor: TestClient, is_weekdays_only: Bool) {
 
 pub fn open_one(supervisor: TestClient, day: Int, hour: Int = 9, is_held: Bool = false) {
   hours = mornings(day, day, held: if is_held { 1 } else { 0 })
-  open_slots(supervisor, Hours { ..hours, opens: o_clock(hour), closes: o_clock(hour + 1) })
+  (opens, closes) = (o_clock(hour), o_clock(hour + 1))
+  open_slots(supervisor, Hours { ..hours, includes_weekends: true, opens, closes })
 }
 
 // Opens a case, and a slot at 9 that it's then booked in.
