@@ -13,7 +13,9 @@ import ./board { Counts, Row }
 import ./bookings
 import ./cases
 import ./diary { DayTotals }
-import ./helpers { call_to, closing_of, edit_to, reopening, seen_booking, trading }
+import ./helpers {
+  call_to, closing_of, edit_to, reopening, seen_booking, set_weekdays_only, trading,
+}
 import ./history
 import ./main { play }
 import ./offers { Offer }
@@ -69,6 +71,7 @@ type Step =
   | remove_slot(Who, slot: Pick)
   | set_weather(first_day: Few, more_days: Few, halves_extra: Few)
   | change_settings(delivery_days: Few, Zone)
+  | set_weekdays_only(Bool)
   | pass_time(Pause)
   | restart_server
 
@@ -90,6 +93,7 @@ test "the server agrees with a plain office through a week in which every kind o
     var week = Week([Tank { left: 9 }, Tank { left: 3 }, Tank { left: 2 }, Tank { left: 20 }])
     steps: List<Step> = [
       :set_weather(0, 4, 2),
+      :set_weekdays_only(true),
       :phone(0, true),
       :add_note(0),
       :open_case(Tank { fuel: :coal, left: 14, extra_use: 2, days_ago: 2 }, Details { name: 1 }),
@@ -109,6 +113,7 @@ test "the server agrees with a plain office through a week in which every kind o
       :pass_time(:long),
       :close(2, true),
       :reopen(2, Tank { fuel: :kerosene, left: 12, extra_use: 1, days_ago: 1 }),
+      :set_weekdays_only(false),
       :cancel(1),
       :take_suggestion(:ann, 4),
       :close(0, false),
@@ -137,7 +142,7 @@ test "the server agrees with a plain office when one household walks out, and an
 
 // Few generated weeks move a household's dates just after it has declined, so these all do.
 test "the server agrees with a plain office when dates move after households can't come sooner" (
-  changes: [(Few, Few); 3],
+  changes: [(Few, Few, Bool); 3],
 ) {
   set_time_limit(5m)
   play(() => {
@@ -146,9 +151,32 @@ test "the server agrees with a plain office when dates move after households can
       expect week.take_step(step)
     }
 
-    for (halves_extra, delivery_days) in changes {
+    for (halves_extra, delivery_days, is_weekdays_only) in changes {
       expect week.take_step(:set_weather(0, 4, halves_extra))
       expect week.take_step(:change_settings(delivery_days, :east))
+      expect week.take_step(:set_weekdays_only(is_weekdays_only))
+    }
+  })
+}
+
+// Few generated weeks reach a weekend with dealers who don't work it, so these all do. They start
+// at noon on Thursday, with slots until Monday.
+test "the server agrees with a plain office over a weekend that the dealers don't work" (
+  tanks: [Tank; 3],
+  rounds: [(Step, Step); 5],
+) {
+  set_time_limit(5m)
+  play(() => {
+    var week = Week([Tank { left: 7 }, Tank { left: 8 }])
+    expect week.send(:set_weekdays_only(true))
+    for _ in 0..8 { expect week.send(:pass_time(:long)) }
+    for day in 2..=4 { expect week.send(:open_slots(day, 0, false, 1)) }
+    for tank in tanks {
+      expect week.take_step(:open_case(tank, Details { phone: 1 }))
+    }
+
+    for (first, second) in rounds {
+      for step in [first, second, :pass_time(:long)] { _ = week.take_step(step) }
     }
   })
 }
@@ -177,10 +205,12 @@ test "the server agrees with a plain office when the book is full" (
   needs: [Few; 3],
   spares: [Few; 5],
   rounds: [(Pick, Step, Few); 5],
+  is_weekdays_only: Bool,
 ) {
   set_time_limit(5m)
   play(() => {
     var week = Week.full(needs, spares)
+    expect week.send(:set_weekdays_only(is_weekdays_only))
     endings: List<Step> = [
       :confirm_trade(:ann), :confirm_trade(:sue), :phone_helper(true), :phone_helper(false),
     ]
@@ -376,9 +406,14 @@ fn Week.send(edit self, step: Step) -> Bool {
       @plain.delivery_days = delivery_days
       @plain.move_clock((zone.utc_hours - @zone.utc_hours) * 60)
       @zone = zone
-      change =
-        Edit.of(@sue.send(Server.office.settings()), Settings { delivery_days, is_weekdays_only: false, time_zone: zone.id })
+      saved = @sue.send(Server.office.settings())
+      change = Edit.of(saved, Settings { ..saved, delivery_days, time_zone: zone.id })
       agree(true, @sue, Server.office.change_settings(change))
+    }
+    :set_weekdays_only(is_on) => {
+      @plain.is_weekdays_only = is_on
+      set_weekdays_only(@sue, is_on)
+      true
     }
     :pass_time(pause) => {
       @plain.now += pause.minutes

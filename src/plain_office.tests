@@ -39,6 +39,7 @@ pub fn Place.day(self) -> Int { @begins / whole_day }
 pub data Office {
   now: Int = whole_day + 4 * 60,
   delivery_days: Int = 2,
+  is_weekdays_only: Bool = false,
   extra_burn: Map<Int, Int> = Map(),
   callers: List<Caller> = [],
   book: List<Place> = [],  // soonest first
@@ -67,7 +68,28 @@ pub fn Office.runs_out(self, caller: Caller) -> Int {
   }
 }
 
-pub fn Office.last_useful(self, caller: Caller) -> Int { @runs_out(caller) - @delivery_days }
+// Days 6 and 7 are a weekend.
+fn Office.dealers_work_on(self, day: Int) -> Bool {
+  not @is_weekdays_only or day.floor_mod(7) is 1..=5
+}
+
+// The order is placed on the first day that the dealers work, and each one after that counts.
+fn Office.delivered_on(self, interview: Int) -> Int {
+  var day = interview - 1, worked = 0
+  while worked <= @delivery_days {
+    day += 1
+    if @dealers_work_on(day) { worked += 1 }
+  }
+
+  day
+}
+
+pub fn Office.last_useful(self, caller: Caller) -> Int {
+  runs_out = @runs_out(caller)
+  var day = runs_out
+  while @delivered_on(day) > runs_out { day -= 1 }
+  day
+}
 
 pub fn Office.coming_on(self, caller: Caller) -> Int? {
   day = (try @booking(caller.number)).day()
