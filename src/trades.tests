@@ -10,12 +10,13 @@ import ./board
 import ./cases
 import ./diary
 import ./helpers {
-  booked_at, booking, call_to, call_to_helper, closing_of, edit_to, free_at, fuel_for, open_booked,
-  open_case, open_one, open_the_full_book, open_three_helpers, refusal, reopening, seen_booking,
-  trade_text, trading,
+  booked_at, booking, call_to, call_to_helper, closing_of, edit_to, free_at, fuel_for, mornings,
+  o_clock, open_booked, open_case, open_one, open_slots, open_the_full_book, open_three_helpers,
+  refusal, reopening, seen_booking, trade_text, trading,
 }
 import ./main { play }
 import ./outlook { march }
+import ./slots { Hours }
 import ./weather
 
 with scenarios
@@ -403,13 +404,44 @@ test "the waiting list shows each trade beside its suggestion, and confirms it" 
     _ = open_two_waiting(sue)
     tab = worker("ann").open_tab("/")
     expect tab.texts(css(".suggestion .status"))
-      == ["6 days late", "In time", "6 days late", "In time"]
+      == ["In time", "6 days late", "In time", "6 days late"]
     expect tab.texts(css(".helper")) == ["Ames's slot", "Bell's slot"]
 
     tab.click("Trade for Dunn")
     expect tab.texts(css(".move dd"))[0] == "Not booked"
     tab.click("Confirm the trade")
     expect tab.texts(css(".name")) == ["Eddy"] and booked_days(sue, 5) == [2, 9, 4, 3, 0]
+  })
+}
+
+test "a household's suggestions and trade are listed soonest first, and the trade wins a tie"
+    with test_tabs {
+  set_time_limit(2m)
+  (trade, friday) = ("Tue, Mar 2 at 9:00 AM; Ames's slot", "Fri, Mar 5 at 9:00 AM")
+  (day, hour, expected) = each(
+    (2, 10, "{trade}; Tue, Mar 2 at 10:00 AM; Emergency; {friday}"),
+    (2, 9, "{trade}; Tue, Mar 2 at 9:00 AM; Emergency; {friday}"),
+    (2, 8, "Tue, Mar 2 at 8:00 AM; Emergency; {trade}; {friday}"),
+    (1, 10, "Mon, Mar 1 at 10:00 AM; Emergency; {trade}; {friday}"),
+  )
+  play(() => {
+    (sue, ann) = (supervisor(), worker("ann"))
+    (ames, eddy) = (open_case(sue, "Ames", 20), open_case(sue, "Eddy", 3))
+
+    // Ames is at desk 2, so that the emergency slot can start with hers at an earlier desk.
+    open_slots(sue, Hours { ..mornings(2, 2), closes: o_clock(10), desks: 2 })
+    sue.send(Server.slots.remove([free_at(sue, 2, 9).id]))
+    sue.send(booking(sue, ames, 2, 9))
+    open_one(sue, 5)
+    open_one(sue, day, hour: hour, is_held: true)
+    shown = css(".suggestion :is(.when, .helper, .badge)")
+    for path in ["/", "/cases/{eddy}"] {
+      expect ann.open_tab(path).texts(shown).join("; ") == expected
+    }
+
+    open_one(sue, 8)
+    sue.send(booking(sue, eddy, 8, 9))
+    expect ann.open_tab("/phone").texts(shown).join("; ") == expected
   })
 }
 

@@ -47,6 +47,19 @@ pub view Timeliness(case: Summary, slot: ShownSlot) {
   }
 }
 
+// A slot that a household could have, along with the trade that it takes, if it isn't free.
+data Choice { slot: ShownSlot, trade: Trade? = none }
+
+// Of two that start together, the trade comes first, whatever their desks.
+fn soonest_first(offer: Offer) -> List<Choice> {
+  choices = [
+    offer.trade.map(trade => Choice { slot: trade.helper.slot, trade }),
+    offer.emergency.map(slot => Choice { slot }),
+    offer.open.map(slot => Choice { slot }),
+  ].filter_map(it => it)
+  choices.sorted_by(choice => (choice.slot.at.day, choice.slot.at.start, choice.trade is none))
+}
+
 pub view Suggestions(
   case: Summary,
   offer: Offer,
@@ -54,17 +67,18 @@ pub view Suggestions(
   nothing: Str = "No slot is free",
   on.open_trade: OpenTrade,
 ) {
+  live choices = soonest_first(offer)
+
   <div class="suggestions">
-    if offer.emergency is some(slot) {
-      <Suggestion case={case} slot={slot} may_book={is_supervisor}/>
+    // Each kind keeps its row when its slot changes, so that a question that it has asked stays open.
+    for choice in @choices key (choice.trade is none, choice.slot.is_held) {
+      if choice.trade is some(trade) {
+        <OfferedTrade case={case} trade={trade} on.open={on.open_trade(OpenTrade { case, trade })}/>
+      } else {
+        <Suggestion case={case} slot={choice.slot} may_book={is_supervisor or not choice.slot.is_held}/>
+      }
     }
-    if offer.open is some(slot) { <Suggestion case={case} slot={slot} may_book={true}/> }
-    if offer.trade is some(trade) {
-      <OfferedTrade case={case} trade={trade} on.open={on.open_trade(OpenTrade { case, trade })}/>
-    }
-    if offer.open is none and offer.emergency is none and offer.trade is none {
-      <span class="status warning">{nothing}</span>
-    }
+    if @choices.is_empty() { <span class="status warning">{nothing}</span> }
   </div>
 }
 
