@@ -70,12 +70,17 @@ pub view Suggestions(
   live choices = soonest_first(offer)
 
   <div class="suggestions">
-    // Each kind keeps its row when its slot changes, so that a question that it has asked stays open.
+    // Each kind keeps its row when its slot changes, so that a question that it has asked stays
+    // open.
     for choice in @choices key (choice.trade is none, choice.slot.is_held) {
       if choice.trade is some(trade) {
         <OfferedTrade case={case} trade={trade} on.open={on.open_trade(OpenTrade { case, trade })}/>
       } else {
-        <Suggestion case={case} slot={choice.slot} may_book={is_supervisor or not choice.slot.is_held}/>
+        <Suggestion
+          case={case}
+          slot={choice.slot}
+          may_book={is_supervisor or not choice.slot.is_held}
+        />
       }
     }
     if @choices.is_empty() { <span class="status warning">{nothing}</span> }

@@ -6,7 +6,8 @@ import widgets/toasts
 import ../../src/office
 import ./layout { Field, Shell }
 
-const weekdays_hint = "If so, only Monday to Friday count as days for delivery. Otherwise every day does."
+const weekdays_hint =
+  "If so, only Monday to Friday count as days for delivery. Otherwise every day does."
 
 view SettingsScreen() at "/settings" in Shell {
   live settings = await Server.office.settings()
@@ -33,7 +34,11 @@ view SettingsScreen() at "/settings" in Shell {
     />
     <div>
       <label>
-        <input type="checkbox" aria-description={weekdays_hint} checked={edit @draft.is_weekdays_only}/>
+        <input
+          type="checkbox"
+          aria-description={weekdays_hint}
+          checked={edit @draft.is_weekdays_only}
+        />
         "Dealers work weekdays only"
       </label>
       <small class="hint">{weekdays_hint}</small>
