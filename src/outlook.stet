@@ -88,6 +88,12 @@ pub proof fn colder_is_never_later(
   if cold_days > mild_days {
     more_cold_burns_more(reading, mild, mild_days + 1, cold, cold_days)
   }
+
+  too_late = Outlook(reading, mild, delivery).last_useful.day_number() + 1
+  last_in_cold = Outlook(reading, cold, delivery).last_useful.day_number()
+  if too_late <= last_in_cold {
+    delivery_time.is_never_sooner(delivery, too_late, delivery, last_in_cold)
+  }
 }
 
 proof fn more_cold_burns_more(

@@ -58,15 +58,65 @@ pub proof fn colder_is_never_later(
   if cold_days > mild_days {
     more_cold_burns_more(reading, mild, mild_days + 1, cold, cold_days)
   }
+
+  // An interview that's too late in the mild weather is too late in the cold too.
+  if in_cold.last_useful > in_mild.last_useful {
+    delivery_time.is_never_sooner(
+      delivery_in(mild),
+      in_mild.last_useful.day_number() + 1,
+      delivery_in(cold),
+      in_cold.last_useful.day_number(),
+    )
+  }
+}
+
+// With the checkbox off, every day counts toward the delivery.
+pub proof fn off_counts_calendar_days(db: State, reading: Reading, dates: Outlook) {
+  require not db.is_weekdays_only, are_right(db, reading, dates)
+  claim dates.last_useful.day_number() + db.delivery_days == dates.runs_out.day_number()
+}
+
+// Turning it on leaves the day that fuel runs out, and never makes the last useful date later.
+pub proof fn weekdays_are_never_later(
+  reading: Reading,
+  off: State,
+  when_off: Outlook,
+  on: State,
+  when_on: Outlook,
+) {
+  require identical(on, State { ..off, is_weekdays_only: true })
+  require are_right(off, reading, when_off), are_right(on, reading, when_on)
+  claim when_on.runs_out == when_off.runs_out and when_on.last_useful <= when_off.last_useful
+
+  colder_is_never_later(reading, off, when_off, on, when_on)
+  off_days = when_off.runs_out.day_number() - reading.read_on.day_number()
+  on_days = when_on.runs_out.day_number() - reading.read_on.day_number()
+  if on_days > off_days {
+    more_cold_burns_more(reading, off, off_days + 1, on, on_days)
+  }
+
+  if off_days > on_days {
+    more_cold_burns_more(reading, on, on_days + 1, off, off_days)
+  }
 }
 
 // A household that's interviewed by its last useful date has fuel until the day of its delivery.
 pub proof fn in_time_is_never_cold(db: State, reading: Reading, dates: Outlook, interview: Date) {
   require are_right(db, reading, dates), interview <= dates.last_useful
-  claim lasts(db, reading, delivery_in(db).arrival(interview.day_number()) - reading.read_on.day_number())
+  claim lasts(
+    db,
+    reading,
+    delivery_in(db).arrival(interview.day_number()) - reading.read_on.day_number(),
+  )
 
   until_delivery = delivery_in(db).arrival(interview.day_number()) - reading.read_on.day_number()
   until_empty = dates.runs_out.day_number() - reading.read_on.day_number()
+  delivery_time.is_never_sooner(
+    delivery_in(db),
+    interview.day_number(),
+    delivery_in(db),
+    dates.last_useful.day_number(),
+  )
   if until_delivery > 0 {
     more_cold_burns_more(reading, db, until_delivery, db, until_empty)
   }
