@@ -111,6 +111,29 @@ def bookings():
     return {case["number"]: case["booking"]["id"] for case in cases if case.get("booking")}
 
 
+def skip_weekends():
+    """The longest delivery, with weekdays off, on and off again. No booking moves."""
+    booked, off = bookings(), set_delivery(is_weekdays_only=False)
+    on = set_delivery(is_weekdays_only=True)
+    assert on.keys() == off.keys() and bookings() == booked
+    for number, (runs_out, last_useful) in off.items():
+        assert (runs_out - last_useful).days == 30
+        days_back = (runs_out - datetime.timedelta(n) for n in range(50))
+        assert on[number] == (runs_out, [day for day in days_back if day.weekday() < 5][30])
+    assert set_delivery(is_weekdays_only=False) == off
+
+
+def set_delivery(is_weekdays_only):
+    """Returns each case's run-out date and last useful date."""
+    saved = call("office/settings")
+    timed("office/change_settings",
+          change=dict(was=saved, now=dict(saved, delivery_days=30, is_weekdays_only=is_weekdays_only)))
+    timed("board/get")
+    outlooks = {number: call("cases/get", number=number)["outlook"] for number in range(1, CASES + 1)}
+    return {number: tuple(datetime.date.fromisoformat(outlook[date]) for date in ("runs_out", "last_useful"))
+            for number, outlook in outlooks.items()}
+
+
 def call_back_with_the_longest_details():
     """Opening, editing and reopening each compare the household with every open case."""
     household = dict(name="É" * 100, phone="", address="É " * 100, is_vulnerable=False)
@@ -151,6 +174,7 @@ try:
     send_huge_texts()
     book_the_most_urgent()
     trade_in_a_full_book()
+    skip_weekends()
     call_back_with_the_longest_details()
 finally:
     server.terminate()
