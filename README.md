@@ -4,7 +4,7 @@ An appointment book for a winter assistance office. Intake workers enter each ca
 
     ADMIN_EMAIL=you@example.com ADMIN_PASSWORD=choose-a-long-one stet run --watch
 
-Open http://127.0.0.1:8081 and sign in as that supervisor. Check the time zone and the delivery time under Settings, open slots under Interviews, and invite workers under People. `stet run` prints the invitations that it would mail. It and `stet test` need Node 22.15 or later.
+Open http://127.0.0.1:8081 and sign in as that supervisor. Under Settings, check the time zone, the delivery time and whether dealers work weekdays only. Then open slots under Interviews, and invite workers under People. `stet run` prints the invitations that it would mail. It and `stet test` need Node 22.15 or later.
 
 A household can't have two open cases, and is known by its name along with its phone or its address. Without a matching phone, a household whose address is blank or spelled differently isn't recognized.
 
@@ -15,13 +15,14 @@ These are about what the server's queries return, whatever is saved.
 
 | Proved | Only tested |
 |-|-|
-| The dates on a case, on both lists and at intake follow from the reading and the saved weather and delivery time. The run-out date is the first day that the fuel can't last through, up to 365 days from the reading, and the last useful date is the delivery time before it. | That a case is shown with the right household's name, phone and risk. |
-| So saved weather that's at least as cold on every day never gives a later last useful date, and a household that's interviewed by that date has fuel until the day of its delivery, if the forecast is right. | |
+| The dates on a case, on both lists and at intake follow from the reading and the saved weather and delivery time. The run-out date is the first day that the fuel can't last through, up to 365 days from the reading, and the last useful date is the last day on which an interview brings fuel by then. | That a case is shown with the right household's name, phone and risk. |
+| With "Dealers work weekdays only" off, the last useful date is the days for delivery before the run-out date. With it on, only Monday to Friday count, a weekend interview counts as Monday's, and neither the last useful date nor a delivery falls on a weekend. Turning it on leaves the run-out date alone, and never makes the last useful date later. | That it's off in a new office, and that changing it moves no booking. |
+| Either way, saved weather that's at least as cold on every day never gives a later last useful date, and a household that's interviewed by that date has fuel until the day of its delivery, if the forecast is right. | |
 | An open case is counted as booked just when it has a slot in the book today or later. Every other open case has one row on the waiting list, and nothing else does. | Working out the office's date and time. The book's pages, and the search of all cases. |
 | The phone list has one row for each open case whose slot is after both today and its last useful date, and no others. The menu counts both lists rightly. A row only says "Can't come sooner" if its last useful date is no earlier than its call's. | Recording a call with the date that the worker saw, and finding the last one. |
 | Both lists are numbered from 1, by the day that fuel runs out, then by risk, and then by who called first. | |
 | Each suggestion on the lists is free in the book, and goes to one household. The ordinary one is never held, and the emergency one always is. | Who gets an emergency suggestion, and that a case's screen has the same suggestions as its row. |
-| Every free slot from today on that isn't over is found, and no ordinary one that's in time for a listed household, and 30 minutes ahead, is left spare or suggested to someone less urgent while that household is left late. This leaves out a booked household that can't come sooner. | Which of several slots is picked, and what's suggested if none is in time. |
+| Every free slot from today on that isn't over is found, and no ordinary one that's in time for a listed household, and 30 minutes ahead, is left spare or suggested to someone less urgent while that household is left late. This leaves out a booked household that can't come sooner. | Which of several slots is picked, and what's suggested if none is in time. That a household's suggestions and trade are listed soonest first. |
 | No helper or slot is in two of the lists' trades. Each trade's fallback is too late for its household, and is that household's ordinary suggestion or, with none, its own ordinary slot. The helper has an ordinary slot on an earlier day, at least 30 minutes ahead, would have two days to spare, and has no saved trade as a helper. | That a trade is offered whenever it should be, and which helper is picked. That nobody is asked who has no phone, is at risk, has declined or didn't answer today, and that a household that can't come sooner gets no trade. That a case's screen has the same trade as its row. |
 
 These are about changes. "No change" covers every route, even one that's added later.
@@ -34,7 +35,7 @@ These are about changes. "No change" covers every route, even one that's added l
 | No change saves a trade unless it books both households in ordinary slots and moves nobody else. None alters or removes a saved trade, so a case helps once at most. | |
 | No change moves or removes a household's slot. Apart from a trade, none passes it straight to another, or books one household while ending another's booking. Booking, canceling, marking as missed and closing leave every other household's slots alone. | |
 | No change marks an interview as attended or missed unless it was booked and has begun, alters it afterward, or books or frees a slot that's over. | Whether closing a case marks its slot as attended or missed, or frees it. |
-| Only a supervisor opens, holds, releases or removes a slot, gives an emergency one to a case, renames that case's household while it's booked there and the slot isn't over, or changes the weather or the settings. | That a worker can still change that household's other details. Signing in, and giving out roles. |
+| Only a supervisor opens, holds, releases or removes a slot, gives an emergency one to a case, renames that case's household while it's booked there and the slot isn't over, or changes the weather or the settings, including whether dealers work weekdays only. | That a worker can still change that household's other details. Signing in, and giving out roles. |
 | A reading and a spell of weather are saved as they were entered, and no change alters a past day's weather. | That households, slots and settings are saved as they were entered. |
 | No change deletes a case or its household, or alters or removes a line of its history. Each change to a case, its household or its slot adds a line. | What the lines say, such as the details that an edit replaced. |
 | No change gives a closed case a booking, or closes one and leaves it booked. | |
@@ -53,6 +54,7 @@ src/any_week.tests compares the server with a plain model of NOTES.md, through g
 
 ## The code
 - src/ is the server. Start with state.stet for the data and its rules, and then outlook.stet, ranking.stet and matching.stet for the dates, the lists and the suggestions.
+- delivery_time.stet counts the days for delivery, with or without weekends.
 - trade_offers.stet finds the helpers, and trades.stet confirms a trade.
 - saved_dates.stet, board_rules.stet and trade_rules.stet define what the dates, the lists and the trades have to be. Only claims use them.
 - site/ is the page, and share/ has what both sides use.
