@@ -11,38 +11,58 @@ A household can't have two open cases, and is known by its name along with its p
 Disabling a supervisor, or making them a worker, withdraws their invitations that haven't been accepted. Invitations from an earlier release, which didn't save who sent them, stay. Withdraw those by hand, under People.
 
 ## What's proved and what's tested
-These are about what the server's queries return, whatever is saved.
+The proofs are about the server's answers and what it saves. They share these limits:
+- Nothing about the page is proved, including how it reads a form and shows an answer.
+- Working out the office's date and time is only tested. "Today", "past", "begun" and "over" all go by the time zone that's set at the time, so a supervisor who moves it west can make yesterday today again.
+- That a case is shown with the right household's name, phone and risk is only tested.
+- So is recording phone calls, and finding which of them still count, such as "Can't come sooner".
+- The proofs take Stet's store on trust, and say nothing of a request that panics.
+
+### Dates
+| Proved | Only tested |
+|-|-|
+| The dates at intake, on a case and on both lists follow from the reading, the saved weather and the delivery time. | |
+| The run-out date is the first day that the fuel can't last through, up to 365 days from the reading. The last useful date is the last day on which an interview brings fuel by then. | |
+| Weather that's at least as cold on every day never gives a later last useful date. | |
+| A household that's interviewed by its last useful date has fuel until the day of its delivery, if the reading, the weather and the delivery time are right. | |
+| With "Dealers work weekdays only" off, the days for delivery are calendar days. With it on, only Monday to Friday count, a weekend interview counts as Monday's, and no last useful date or delivery falls on a weekend. | That it's off in a new office, and that changing it moves no booking. |
+| Turning it on never changes a run-out date, or makes a last useful date later. | |
+
+### Lists, suggestions and offered trades
+| Proved | Only tested |
+|-|-|
+| Each open case is either booked for today or later, or has one row on the waiting list. Nothing else is on that list. | The appointment book's pages, and both searches. |
+| The phone list has one row for each open case that's booked for after both today and its last useful date, and no others. The menu's counts of both lists are right. | |
+| Both lists are ranked by the day that fuel runs out, then by risk, and then by who called first. | |
+| "Can't come sooner" is set aside while the last useful date is earlier than it was at that call. | |
+| Each slot that the lists suggest is free, and is suggested to one household. An ordinary suggestion is never a held slot, and an emergency one always is. | Who gets an emergency suggestion. That a case's screen has the same suggestions and trade as its row, and that they're listed soonest first. |
+| If a free ordinary slot is in time for a listed household, and at least 30 minutes ahead, that household is suggested one in time, unless all such slots go to more urgent households. This leaves out a booked household that can't come sooner. | Which of several slots is picked, and what's suggested if none is in time. |
+| A trade is only offered to a household whose *fallback* is too late. That's its ordinary suggestion or, with none, the ordinary slot that it's booked in. | That a trade is offered whenever it should be, and never to a household that can't come sooner. |
+| The *helper*, who would move to the fallback, has an ordinary slot on an earlier day and at least 30 minutes ahead. It would have two calendar days to spare, and hasn't helped before. No helper or slot is in two offered trades. | Which helper is picked. That none is offered who has no phone, is at risk, has declined or didn't answer today. |
+
+### Changes
+"No change" covers every route, even one that's added later.
 
 | Proved | Only tested |
 |-|-|
-| The dates on a case, on both lists and at intake follow from the reading and the saved weather and delivery time. The run-out date is the first day that the fuel can't last through, up to 365 days from the reading, and the last useful date is the last day on which an interview brings fuel by then. | That a case is shown with the right household's name, phone and risk. |
-| With "Dealers work weekdays only" off, the last useful date is the days for delivery before the run-out date. With it on, only Monday to Friday count, a weekend interview counts as Monday's, and neither the last useful date nor a delivery falls on a weekend. Turning it on leaves the run-out date alone, and never makes the last useful date later. | That it's off in a new office, and that changing it moves no booking. |
-| Either way, saved weather that's at least as cold on every day never gives a later last useful date, and a household that's interviewed by that date has fuel until the day of its delivery, if the forecast is right. | |
-| An open case is counted as booked just when it has a slot in the book today or later. Every other open case has one row on the waiting list, and nothing else does. | Working out the office's date and time. The book's pages, and the search of all cases. |
-| The phone list has one row for each open case whose slot is after both today and its last useful date, and no others. The menu counts both lists rightly. A row only says "Can't come sooner" if its last useful date is no earlier than its call's. | Recording a call with the date that the worker saw, and finding the last one. |
-| Both lists are numbered from 1, by the day that fuel runs out, then by risk, and then by who called first. | |
-| Each suggestion on the lists is free in the book, and goes to one household. The ordinary one is never held, and the emergency one always is. | Who gets an emergency suggestion, and that a case's screen has the same suggestions as its row. |
-| Every free slot from today on that isn't over is found, and no ordinary one that's in time for a listed household, and 30 minutes ahead, is left spare or suggested to someone less urgent while that household is left late. This leaves out a booked household that can't come sooner. | Which of several slots is picked, and what's suggested if none is in time. That a household's suggestions and trade are listed soonest first. |
-| No helper or slot is in two of the lists' trades. Each trade's fallback is too late for its household, and is that household's ordinary suggestion or, with none, its own ordinary slot. The helper has an ordinary slot on an earlier day, at least 30 minutes ahead, would have two days to spare, and has no saved trade as a helper. | That a trade is offered whenever it should be, and which helper is picked. That nobody is asked who has no phone, is at risk, has declined or didn't answer today, and that a household that can't come sooner gets no trade. That a case's screen has the same trade as its row. |
-
-These are about changes. "No change" covers every route, even one that's added later.
-
-| Proved | Only tested |
-|-|-|
-| A booking is accepted just when the case is open, the worker has seen its present booking, and the slot is free, isn't over, and isn't held unless a supervisor gives it. The household then has that slot and no other. | That a worker who loses a race is told. |
-| Canceling is accepted just when the case is open and has the booking that the worker saw, and so is marking it as missed, once it has begun. Closing is accepted just when the case is open and the worker's screen had counted all of its history. It doesn't alter the reading. Reopening needs that count too, and a reading from today or the 60 days before, which the case then has. | That other valid changes are accepted, including reopening, and that a household's second open case is refused. |
-| A trade is accepted just when its two cases are open and have the bookings that the worker saw, the fallback is an ordinary slot that's free or the household's own, and the helper may help. It changes nothing, or leaves the household with just the helper's slot, the helper with just the fallback and two days to spare, and every other household's slots alone. | Finding a helper's "Can't come later" and today's unanswered calls in its history, and recording them. What a refusal says, and that an open trade stays as it was. |
-| No change saves a trade unless it books both households in ordinary slots and moves nobody else. None alters or removes a saved trade, so a case helps once at most. | |
-| No change moves or removes a household's slot. Apart from a trade, none passes it straight to another, or books one household while ending another's booking. Booking, canceling, marking as missed and closing leave every other household's slots alone. | |
-| No change marks an interview as attended or missed unless it was booked and has begun, alters it afterward, or books or frees a slot that's over. | Whether closing a case marks its slot as attended or missed, or frees it. |
-| Only a supervisor opens, holds, releases or removes a slot, gives an emergency one to a case, renames that case's household while it's booked there and the slot isn't over, or changes the weather or the settings, including whether dealers work weekdays only. | That a worker can still change that household's other details. Signing in, and giving out roles. |
-| A reading and a spell of weather are saved as they were entered, and no change alters a past day's weather. | That households, slots and settings are saved as they were entered. |
+| A booking is accepted exactly when the case is open, its booking is still as the worker saw it, and the slot is free and isn't over. A held slot also takes a supervisor. The household then has that slot and no other. | That a worker who loses a race is told. |
+| Canceling is accepted exactly when the case is open and has the booking that the worker saw. So is marking an interview as missed, once it has begun. | |
+| Closing is accepted exactly when the case is open and nothing was added to its history since the worker saw it. It leaves the reading alone. | Whether closing marks the slot as attended or missed, or frees it. |
+| Reopening is refused if anything was added to the history since the worker saw it. It takes a reading from today or the 60 days before, which the case then has. | That other valid changes are accepted, including reopening. That a household's second open case is refused. |
+| A trade is accepted exactly when both cases are open and booked as the worker saw them, the fallback is an ordinary slot that's free or the household's own, and the helper may still help. | What a refusal says, and that an open trade stays as it was. |
+| A trade changes nothing, or gives the household the helper's slot, and the helper the fallback with two days to spare. | |
+| No change saves a trade that uses an emergency slot or moves a third household. None alters or removes a saved trade, so a case helps once at most. | |
+| No change removes a slot that a household has, or alters its time. Apart from a trade, none passes a slot straight to another household, or books one while ending another's booking. | |
+| Booking, canceling, marking as missed and closing leave every other household's slots alone. | |
+| No change marks an interview as attended or missed unless it was booked and has begun, and none alters it afterward. None books or frees a slot that's over. | |
+| Only a supervisor opens, holds, releases or removes a slot, gives an emergency slot to a case, or changes the weather or any setting. | Signing in, and giving out roles. |
+| Only a supervisor renames a household while it's booked in an emergency slot that isn't over. | That a worker can still change its other details. |
+| Readings and weather are saved just as the server receives them, and no change alters a past day's weather. | That households, slots and settings are saved as they were entered. |
 | No change deletes a case or its household, or alters or removes a line of its history. Each change to a case, its household or its slot adds a line. | What the lines say, such as the details that an edit replaced. |
-| No change gives a closed case a booking, or closes one and leaves it booked. | |
+| No change leaves a closed case booked. | |
 | No change alters a case's reading and leaves it closed, so that household is then booked or on the waiting list. | That a refused form keeps what was typed. |
 
-The proofs take Stet's store on trust, and say nothing of a request that panics. They stop at each query's result, so nothing about the page is proved.
-
+### The rest
 Four rules are checked on every change, and aren't proved of every route: slots at one desk don't overlap, a case has at most one booking, only a supervisor sets someone else's name, and an open invitation's saved sender is an enabled supervisor. That the sender is saved, and that a withdrawn link stops working, are only tested.
 
 That visitors and former workers learn nothing of the cases is tested, and so is that workers can't learn each other's email addresses, and that looking at a screen or typing in it leaves no household's details in the browser. The compiler checks that households and histories are only opened by one function that takes a signed-in user, and by the store's rules, which show nobody anything.
