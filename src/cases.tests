@@ -1,13 +1,13 @@
 import test_tabs { css }
 import server/scenarios { kill, start, wait }
 import ../share/dates
-import ../share/fuel { Fuel }
 import ./account { supervisor, worker }
 import ./helpers {
   booked_at, booking, edit_to, free_at, fuel_for, mornings, open_case, open_slots, refusal,
 }
 import ./main { play }
 import ./outlook { calendar_days, march }
+import ./plain_form { FormStep, PlainForm }
 import ./weather
 
 with scenarios
@@ -345,46 +345,16 @@ test "intake is as it was after a look at a neighbor's case" with test_tabs {
   })
 }
 
-type FormStep = press_mark(Choice) | type_size(Choice) | type_amounts | choose(Fuel)
-
 test "in whatever order a reading is entered, its amounts are for the tank and the unit shown" (
   steps: [FormStep; 10],
 ) with test_tabs {
   set_time_limit(2m)
   play(() => {
     tab = worker("ann").open_tab("/intake")
-    var unit = Fuel.oil.unit, tank = 275, quarters: Int? = none, left = "", daily_use = ""
+    var plain = PlainForm("275")
     for step in steps {
-      match step {
-        :press_mark(_) | :type_size(_) if unit != "gal" => continue
-        :press_mark(_) if tank == 0 => continue
-        :press_mark(choice) => {
-          tab.click(["¼", "½", "¾"][choice])
-          quarters = choice + 1
-        }
-        :type_size(choice) => {
-          tank = 100 * choice
-          tab.type("Tank size (gal)", "{tank}")
-        }
-        :type_amounts => {
-          (left, daily_use, quarters) = ("7", "3", none)
-          tab.type("Fuel left ({unit})", left)
-          tab.type("Daily use ({unit})", daily_use)
-        }
-        :choose(fuel) => {
-          tab.type("Fuel", fuel.label)
-          if fuel.unit != unit {
-            (unit, tank, quarters, left, daily_use) = (fuel.unit, 275, none, "", "")
-          }
-        }
-      }
-
-      if quarters is some(count) {
-        left = if tank == 0 { "" } else { (F64(tank * count) / 4).to_fixed(2) }
-      }
-
-      expect tab.value("Fuel left ({unit})") == left
-      expect tab.value("Daily use ({unit})") == daily_use
+      plain.take_step(tab, step)
+      plain.compare(tab)
     }
   })
 }

@@ -1,9 +1,10 @@
 // The tank's size, which a gauge's mark is multiplied by.
 import test_tabs { BrowserTab, css }
-import server/scenarios { TestClient, kill, start }
+import server/scenarios { TestClient, kill, start, wait }
 import ./account { worker }
 import ./helpers { closing_of }
 import ./main { play }
+import ./plain_form { FormStep, PlainForm }
 
 with scenarios
 
@@ -68,4 +69,71 @@ test "with no size kept, the marks wait for one, and the next intake still start
     tab.click("New case")
     expect tab.value(size) == "275"
   })
+}
+
+// A worker takes a reading for one of two households.
+data Visit { is_second: Bool, closes_first: Bool, steps: [FormStep; 4], cancels: Bool }
+
+test "whatever readings are taken, a form only has a size that was saved for its case or typed" (
+  intakes: [[FormStep; 3]; 2],
+  visits: [Visit; 4],
+) with test_tabs {
+  set_time_limit(5m)
+  play(() => {
+    ann = worker("ann")
+    tab = ann.open_tab("/")
+
+    // How each case's next form should start.
+    var starts = List<PlainForm>()
+    for i, steps in intakes {
+      tab.click("New case")
+      tab.type("Name", "Caller {i + 1}")
+      filled = fill_in(tab, PlainForm("275"), steps)
+      tab.click("Open the case")
+      starts.push(start_after(filled, kept_size: ""))
+      tab.click("Heating Aid")
+    }
+
+    for Visit { is_second, closes_first, steps, cancels } in visits {
+      i = if is_second { 1 } else { 0 }
+      tab.visit("/cases/{i + 1}")
+      if closes_first and tab.is_visible("New reading") {
+        ann.send(closing_of(ann, i + 1, :withdrew))
+        wait(3s)
+      }
+
+      (opener, saver) = if tab.is_visible("Reopen") {
+        ("Reopen", "Reopen the case")
+      } else {
+        ("New reading", "Save")
+      }
+
+      tab.click(opener)
+      filled = fill_in(tab, starts[i], steps)
+      tab.click(if cancels { "Cancel" } else { saver })
+      if not cancels {
+        starts[i] = start_after(filled, kept_size: starts[i].first_size)
+      }
+
+      tab.click(if cancels { opener } else { "New reading" })
+      starts[i].compare(tab)
+      tab.click("Cancel")
+    }
+  })
+}
+
+// Takes the steps, and then types whatever is still needed to save the form.
+fn fill_in(tab: BrowserTab, start: PlainForm, steps: [FormStep]) -> PlainForm {
+  var plain = copy start
+  plain.compare(tab)
+  for step in steps { plain.take_step(tab, step) }
+  plain.compare(tab)
+  if plain.left == "" { plain.take_step(tab, :type_amounts) }
+  tab.type("Daily use ({plain.fuel.unit})", "4.25")
+  plain
+}
+
+fn start_after(saved: PlainForm, kept_size: Str) -> PlainForm {
+  first_size: Text = if saved.quarters is none { kept_size } else { saved.size }
+  PlainForm { ..PlainForm(first_size), fuel: saved.fuel, daily_use: "4.25" }
 }
