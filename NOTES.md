@@ -39,6 +39,7 @@ Nobody can join by themselves. A supervisor invites each person, in one of two r
 20. A case is moved as a trade's helper once at most, even if it's closed and reopened.
 21. With "Dealers work weekdays only" off, the last useful date is the days for delivery before the fuel runs out, in calendar days.
 22. Turning "Dealers work weekdays only" on never makes a last useful date later.
+23. "New reading" and "Reopen" never work out an amount from a tank size that wasn't saved for that case or typed there.
 
 ## Other rules
 - Dates and times are the office's. A new office is in America/New_York, and allows 2 days for delivery. "Dealers work weekdays only" is off until a supervisor turns it on.
@@ -50,7 +51,8 @@ Nobody can join by themselves. A supervisor invites each person, in one of two r
 - The day of a reading counts as a whole day's burn. Fuel that would last over 365 days is treated as running out then.
 - The weather is set for a range of days, up to 180 days ahead, from 0% to 200% extra. The latest setting for a day wins, and a day with none burns the usual amount.
 - A reading is from today or the 60 days before. A household needs a name, but no phone or address.
-- An amount that came from the gauge follows the tank's size until it's typed over. Choosing a fuel that has another unit clears both amounts.
+- An amount that came from the gauge follows the tank's size until it's typed over. Choosing a fuel that has another unit clears both amounts, and puts the size back to what the form started with.
+- When a saved amount came from the gauge, the case keeps that tank size, whatever its fuel is later. A typed amount leaves the kept size alone. "New reading" and "Reopen" start with it or, with none, with a blank, and the marks then wait for a size. Intake starts at 275 gallons.
 - Two open cases can't have the same name along with the same phone number or the same address. Capitals and extra spaces don't count, and a blank matches nothing. Opening, editing and reopening refuse it, giving the other case's number.
 - A phone is the same, there and in a search, whatever its punctuation or extension, and with or without its area code. If it lists two numbers, either matches, and its link dials the first.
 - Two open cases that were saved before they counted as one household can be booked and closed. An edit to either is refused until it makes them differ, or one is closed.

@@ -18,6 +18,8 @@ pub type Quantity = Decimal(2)
 pub type FuelLeft = Quantity where 0 <= it <= 99_999, "Enter an amount from 0 to 99,999."
 pub type DailyUse = Quantity where 0 < it <= 9_999, "Enter an amount above 0, up to 9,999."
 
+pub type TankSize = Int where 1 <= it <= 9_999  // in gallons
+
 pub type ReadingDate = Date where 2000 <= it.year <= 2999, "Check the year."
 
 // `left` is what there was on the day `read_on`. `daily_use` is for ordinary winter weather.

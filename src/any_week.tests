@@ -5,7 +5,7 @@ import json
 import time { Date, TimeOfDay }
 import server/scenarios { TestClient, kill, start, wait }
 import ../share/dates
-import ../share/fuel { Fuel, Quantity, Reading }
+import ../share/fuel { Fuel, Quantity, Reading, TankSize }
 import ../share/household { Household }
 import ../share/outcomes { HelperCallResult }
 import ./account { supervisor, worker }
@@ -35,7 +35,14 @@ type Few = Int where 0 <= it <= 4
 type Amount = Int where 0 <= it <= 24
 type Who = sue | ann
 
-data Tank { fuel: Fuel = :oil, left: Amount, extra_use: Few = 0, days_ago: Few = 0 }
+// It has a `size` if the amount came from its gauge.
+data Tank {
+  fuel: Fuel = :oil,
+  left: Amount,
+  extra_use: Few = 0,
+  days_ago: Few = 0,
+  size: TankSize? = none,
+}
 
 table Zone | id: Str               | utc_hours: Int {
   east     | "America/New_York"    | -5
@@ -107,12 +114,12 @@ test "the server agrees with a plain office through a week in which every kind o
       :pass_time(:morning),
       :pass_time(:short),
       :miss(4),
-      :take_reading(0, Tank { fuel: :propane, left: 5 }),
+      :take_reading(0, Tank { fuel: :propane, left: 5, size: 20 }),
       :restart_server,
       :change_settings(0, :far),
       :pass_time(:long),
       :close(2, true),
-      :reopen(2, Tank { fuel: :kerosene, left: 12, extra_use: 1, days_ago: 1 }),
+      :reopen(2, Tank { fuel: :kerosene, left: 12, extra_use: 1, days_ago: 1, size: 48 }),
       :set_weekdays_only(false),
       :cancel(1),
       :take_suggestion(:ann, 4),
@@ -358,8 +365,8 @@ fn Week.send(edit self, step: Step) -> Bool {
     :close(case, was_interviewed) => @close(@number(case), was_interviewed)
     :reopen(case, tank) => {
       number = @number(case)
-      is_accepted = @plain.reopen(number, tank.left, 1 + tank.extra_use, tank.days_ago)
-      agree(is_accepted, @ann, reopening(@ann, number, @reading(tank)))
+      is_accepted = @plain.reopen(number, tank.left, 1 + tank.extra_use, tank.days_ago, tank.size)
+      agree(is_accepted, @ann, reopening(@ann, number, @reading(tank), tank.size))
     }
     :open_case(tank, details) => @open_case(tank, details)
     :take_reading(case, tank) => @take_reading(@number(case), tank)
@@ -470,14 +477,26 @@ fn Week.close(edit self, number: Int, was_interviewed: Bool) -> Bool {
 
 fn Week.open_case(edit self, tank: Tank, details: Details) -> Bool {
   (number, read_on) = (@plain.callers.size + 1, @plain.today() - tank.days_ago)
-  caller = Caller { number, details, left: tank.left, daily_use: 1 + tank.extra_use, read_on }
-  agree(@plain.open_case(caller), @ann, Server.cases.open(household(caller), @reading(tank)))
+  caller = Caller {
+    number,
+    details,
+    left: tank.left,
+    daily_use: 1 + tank.extra_use,
+    read_on,
+    tank_size: tank.size,
+  }
+
+  agree(
+    @plain.open_case(caller),
+    @ann,
+    Server.cases.open(household(caller), @reading(tank), tank.size),
+  )
 }
 
 fn Week.take_reading(edit self, number: Int, tank: Tank) -> Bool {
-  is_accepted = @plain.take_reading(number, tank.left, 1 + tank.extra_use, tank.days_ago)
+  is_accepted = @plain.take_reading(number, tank.left, 1 + tank.extra_use, tank.days_ago, tank.size)
   seen = Seen.of(@ann.send(Server.cases.get(number)).reading)
-  agree(is_accepted, @ann, Server.cases.add_reading(number, seen, @reading(tank)))
+  agree(is_accepted, @ann, Server.cases.add_reading(number, seen, @reading(tank), tank.size))
 }
 
 fn Week.switch_risk(edit self, number: Int) -> Bool {
@@ -626,13 +645,15 @@ fn Week.plain_rows(self, callers: [Caller]) -> List<Text> {
 
 fn case_text(case: Summary) -> Text {
   "{case.number} {json.encode(case.household)}: open {case.outcome is none}, {case.revision} events, "
-    + "{case.outlook.last_useful} to {case.outlook.runs_out}, has {slot_text(case.booking)}"
+    + "{case.outlook.last_useful} to {case.outlook.runs_out}, has {slot_text(case.booking)}, "
+    + "tank {case.tank_size else 0}"
 }
 
 fn Week.caller_text(self, caller: Caller) -> Text {
   (last_useful, runs_out) = (date(@plain.last_useful(caller)), date(@plain.runs_out(caller)))
   "{caller.number} {json.encode(household(caller))}: open {caller.is_open}, {caller.events} events, "
-    + "{last_useful} to {runs_out}, has {place_text(@plain.booking(caller.number))}"
+    + "{last_useful} to {runs_out}, has {place_text(@plain.booking(caller.number))}, "
+    + "tank {caller.tank_size else 0}"
 }
 
 fn offer_text(offer: Offer) -> Text {

@@ -3,7 +3,7 @@ import calls { Edit, Seen }
 import time { Date }
 import unicode
 import server/backend { Now, Tx, User }
-import ../share/fuel { Reading }
+import ../share/fuel { Reading, TankSize }
 import ../share/household { Household, Phone, is_same_phone }
 import ./access
 import ./history
@@ -37,7 +37,7 @@ export query open_with_phone(user: User, db: State, now: Now, phone: Phone) -> L
   open_cases.filter(case => is_same_phone(case.household.phone, phone))
 }
 
-// Returns the new case's number.
+// Returns the new case's number. With any reading, `tank_size` is none if the amount was typed.
 // allow(mass-assignment): Every field of a Household or a Reading is the worker's to enter.
 export mutation open(
   user: User,
@@ -45,15 +45,16 @@ export mutation open(
   edit tx: Tx,
   household: Household,
   reading: Reading,
+  tank_size: TankSize? = none,
 ) -> Int {
   claim if succeeds {
-    (old db).cases.row(result) is none and db.cases.row(result) == Case { reading }
+    (old db).cases.row(result) is none and db.cases.row(result) == Case { reading, tank_size }
   }
 
   check_is_recent(reading, office.clock(db, tx.now).date)
   number = db.cases.size() + 1
   check_has_no_other_case(db, user, number, household)
-  db.cases.insert(number, Case { reading })
+  db.cases.insert(number, Case { reading, tank_size })
   db.households.insert(number, access.seal(household))
   history.record(edit db, edit tx, number, "Opened the case. {describe(reading)}")
   number
@@ -108,9 +109,13 @@ export mutation add_reading(
   number: Int,
   replaces: Seen<Reading>,
   reading: Reading,
+  tank_size: TankSize? = none,
 ) {
-  claim if succeeds { (old db).cases.row(number)?.outcome is none }
-  claim if succeeds { db.cases.row(number) == Case { reading } }
+  spec was = (old db).cases.row(number)
+  claim if succeeds { was?.outcome is none }
+  claim if succeeds {
+    db.cases.row(number) == Case { reading, tank_size: tank_size else was?.tank_size }
+  }
 
   case = access.case(db, user, number)
   if case.outcome is not none {
@@ -122,7 +127,7 @@ export mutation add_reading(
     message: "Someone else has just entered a reading. Check theirs, and save again to replace it.",
   )
   check_is_recent(reading, office.clock(db, tx.now).date)
-  db.cases.put(number, Case { ..case, reading })
+  db.cases.put(number, Case { ..case, reading, tank_size: tank_size else case.tank_size })
   history.record(edit db, edit tx, number, "Took a new reading. {describe(reading)}")
 }
 

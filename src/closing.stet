@@ -2,7 +2,7 @@
 // anything has happened to the case since the worker saw it.
 import calls { Seen }
 import server/backend { Tx, User }
-import ../share/fuel { Reading }
+import ../share/fuel { Reading, TankSize }
 import ../share/outcomes { Outcome }
 import ./access
 import ./bookings
@@ -27,7 +27,7 @@ export mutation close(
       and case.outcome is none
       and revision.value == (old db).history.count_in(:under(number)))
   claim if succeeds {
-    was is some(case) and db.cases.row(number) == Case { reading: case.reading, outcome }
+    was is some(case) and db.cases.row(number) == Case { ..case, outcome }
   }
 
   claim bookings.leaves_others_alone(old db, db, number)
@@ -58,11 +58,16 @@ export mutation reopen(
   number: Int,
   revision: Seen<Int>,
   reading: Reading,
+  tank_size: TankSize? = none,
 ) {
+  spec was = (old db).cases.row(number)
   spec today = office.clock(old db, old tx.now).date
-  claim if succeeds { (old db).cases.row(number)?.outcome is not none }
+  claim if succeeds { was?.outcome is not none }
   claim if succeeds { revision.value == (old db).history.count_in(:under(number)) }
-  claim if succeeds { db.cases.row(number) == Case { reading } }
+  claim if succeeds {
+    db.cases.row(number) == Case { reading, tank_size: tank_size else was?.tank_size }
+  }
+
   claim if succeeds { 0 <= today.day_number() - reading.read_on.day_number() <= 60 }
 
   case = access.case(db, user, number)
@@ -70,7 +75,13 @@ export mutation reopen(
   check_revision(db, user, number, revision)
   cases.check_is_recent(reading, office.clock(db, tx.now).date)
   cases.check_has_no_other_case(db, user, number, access.household_of(db, user, number))
-  db.cases.put(number, Case { ..case, reading, outcome: none })
+  db.cases.put(number, Case {
+    ..case,
+    reading,
+    outcome: none,
+    tank_size: tank_size else case.tank_size,
+  })
+
   history.record(edit db, edit tx, number, "Reopened the case. {cases.describe(reading)}")
 }
 

@@ -3,7 +3,7 @@ import calls { Edit, ExportCall, Seen }
 import time { TimeOfDay }
 import server/scenarios { TestClient }
 import ../share/dates
-import ../share/fuel { Quantity, Reading }
+import ../share/fuel { Quantity, Reading, TankSize }
 import ../share/household { Household }
 import ../share/outcomes { CallResult, HelperCallResult, Outcome }
 import ./board
@@ -83,8 +83,8 @@ pub fn closing_of(staff: TestClient, number: Int, outcome: Outcome) -> ExportCal
   Server.closing.close(number, seen_revision(staff, number), outcome)
 }
 
-pub fn reopening(staff: TestClient, number: Int, reading: Reading) -> ExportCall<()> {
-  Server.closing.reopen(number, seen_revision(staff, number), reading)
+pub fn reopening(staff: TestClient, number: Int, reading: Reading, tank_size: TankSize? = none) -> ExportCall<()> {
+  Server.closing.reopen(number, seen_revision(staff, number), reading, tank_size)
 }
 
 pub fn call_to(staff: TestClient, number: Int, outcome: CallResult) -> ExportCall<()> {

@@ -20,6 +20,7 @@ pub data Caller {
   left: Int,
   daily_use: Int,
   read_on: Int,
+  tank_size: Int? = none,
   is_vulnerable: Bool = false,
   is_open: Bool = true,
   declined_deadline: Int? = none,  // their last useful day when they said that they couldn't come
@@ -221,10 +222,12 @@ pub fn Office.take_reading(
   left: Int,
   daily_use: Int,
   days_ago: Int,
+  gauged_tank: Int?,
 ) -> Bool {
   if not @callers[number - 1].is_open { return false }
   read_on = @today() - days_ago
   @callers[number - 1] = Caller { ..@callers[number - 1], left, daily_use, read_on }
+  if gauged_tank is not none { @callers[number - 1].tank_size = gauged_tank }
   @record(number)
   true
 }
@@ -324,11 +327,11 @@ pub fn Office.close(edit self, number: Int, was_interviewed: Bool) -> Bool {
   true
 }
 
-pub fn Office.reopen(edit self, number: Int, left: Int, daily_use: Int, days_ago: Int) -> Bool {
+pub fn Office.reopen(edit self, number: Int, left: Int, daily_use: Int, days_ago: Int, gauged_tank: Int?) -> Bool {
   if @callers[number - 1].is_open { return false }
   if @has_other_case(number, @callers[number - 1].details) { return false }
   @callers[number - 1].is_open = true
-  @take_reading(number, left, daily_use, days_ago)
+  @take_reading(number, left, daily_use, days_ago, gauged_tank)
 }
 
 // Ends any booking that they have, and adds to their history either way.

@@ -6,7 +6,7 @@ import server/private_rows { Private }
 import server/saved_state
 import server/store
 import ../share/forecast { DeliveryDays, ExtraBurn }
-import ../share/fuel { Reading }
+import ../share/fuel { Reading, TankSize }
 import ../share/household { Household }
 import ../share/outcomes { CallResult, HelperCallResult, Outcome }
 import ../share/roles { Role }
@@ -18,8 +18,9 @@ import ./rules
 pub type UserName = Text
   where not it.is_blank() and it.char_count() <= 100, "Enter a name of up to 100 characters."
 
-// One household's request for help. It's open until it has an outcome.
-pub data Case { reading: Reading, outcome: Outcome? = none }
+// One household's request for help. It's open until it has an outcome. `tank_size` is the last one
+// that a saved amount was worked out from.
+pub data Case { reading: Reading, outcome: Outcome? = none, tank_size: TankSize? = none }
 
 // `booked` is a change that gave the household a slot. Before there were trades, it was a `change`.
 pub type EventKind = change | note | call(CallResult) | booked | helper_call(HelperCallResult)

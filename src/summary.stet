@@ -1,6 +1,6 @@
 // A case as the screens show it, with the dates that are worked out from today's forecast.
 import server/backend { User }
-import ../share/fuel { Reading }
+import ../share/fuel { Reading, TankSize }
 import ../share/household { Household }
 import ../share/outcomes { Outcome }
 import ./access
@@ -14,6 +14,7 @@ pub data Summary {
   key number: Int,
   household: Household,
   reading: Reading,
+  tank_size: TankSize? = none,
   outlook: Outlook,
   booking: ShownSlot?,
   outcome: Outcome? = none,
@@ -35,6 +36,7 @@ pub fn Summary.new(
     number,
     household: access.household_of(db, user, number),
     reading: case.reading,
+    tank_size: case.tank_size,
     outlook: conditions.outlook(case.reading),
     booking: slots.booking_of(db, user, number),
     outcome: case.outcome,
@@ -52,9 +54,9 @@ pub fn of_open_cases(db: State, user: User, conditions: Conditions) -> List<Summ
 
 // ## Proofs
 
-// It has its case's saved reading and outcome, the dates that follow, and its slot in the book.
+// It has its case's saved row, the dates that follow, and its slot in the book.
 pub spec fn Summary.is_true_to(self, db: State) -> Bool {
-  db.cases.row(@number) == Case { reading: @reading, outcome: @outcome }
+  db.cases.row(@number) == Case { reading: @reading, outcome: @outcome, tank_size: @tank_size }
     and saved_dates.are_right(db, @reading, @outlook)
     and slots.is_booking_of(db, @number, @booking)
 }

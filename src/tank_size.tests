@@ -1,6 +1,6 @@
 // The tank's size, which a gauge's mark is multiplied by.
 import test_tabs { BrowserTab, css }
-import server/scenarios { TestClient, kill, start, wait }
+import server/scenarios { TestClient, kill, start }
 import ./account { worker }
 import ./helpers { closing_of }
 import ./main { play }
@@ -98,8 +98,8 @@ test "whatever readings are taken, a form only has a size that was saved for its
       i = if is_second { 1 } else { 0 }
       tab.visit("/cases/{i + 1}")
       if closes_first and tab.is_visible("New reading") {
-        ann.send(closing_of(ann, i + 1, :withdrew))
-        wait(3s)
+        tab.click("Close the case")
+        tab.click("Withdrew")
       }
 
       (opener, saver) = if tab.is_visible("Reopen") {

@@ -29,7 +29,9 @@ pub view CloseOrReopen(case: Summary, today: Date) {
       accept="Reopen the case"
       case={case}
       today={today}
-      on.save={await Server.closing.reopen(case.number, @decision.seen, value)}
+      on.save={
+        await Server.closing.reopen(case.number, @decision.seen, value.reading, value.tank_size())
+      }
       on.close={@is_reopening = false}
     />
   }

@@ -8,17 +8,23 @@ import ../../src/cases
 import ../../src/office
 import ./case_forms { HouseholdFields }
 import ./layout { Shell }
-import ./reading_forms { ReadingFields }
+import ./reading_forms { ReadingEntry, ReadingFields }
 import ./runway { Runway }
 
-data Intake { household: Household, reading: Reading }
+data Intake { household: Household, entry: ReadingEntry }
+
+const usual_tank_size = "275"
 
 view IntakeScreen() at "/intake" in Shell {
   live today = await Server.office.today()
-  var draft = Draft<Intake>.blank().preset((edit new) => new.reading.read_on.set(@today))
+  var draft = Draft<Intake>.blank().preset((edit new) => {
+    new.entry.reading.read_on.set(@today)
+    new.entry.gauge.size.set(usual_tank_size)
+  })
 
   fn open_case(intake: Intake) {
-    number = await Server.cases.open(intake.household, intake.reading)
+    number =
+      await Server.cases.open(intake.household, intake.entry.reading, intake.entry.tank_size())
     router.push("/cases/{number}")
   }
 
@@ -30,12 +36,12 @@ view IntakeScreen() at "/intake" in Shell {
       <HouseholdFields household={edit @draft.household}/>
       if @draft.household.phone.value() is some(phone) { <SamePhone phone={phone}/> }
       <h2>"How much fuel do they have?"</h2>
-      <ReadingFields reading={edit @draft.reading}/>
+      <ReadingFields entry={edit @draft.entry} first_size={usual_tank_size}/>
       <footer><button class="primary">"Open the case"</button></footer>
     </form>
     <aside class="card stack" aria-live="polite">
       <h2>"How long it will last"</h2>
-      if @draft.reading.value() is some(reading) {
+      if @draft.entry.reading.value() is some(reading) {
         <Estimate reading={reading} today={@today}/>
       } else {
         <p class="muted">

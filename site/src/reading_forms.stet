@@ -3,13 +3,27 @@ import calls
 import editing { Draft }
 import time { Date }
 import widgets/dialog
-import ../../share/fuel { Fuel, FuelLeft, Quantity, Reading }
+import ../../share/fuel { Fuel, Quantity, Reading, TankSize }
 import ../../src/cases
 import ../../src/summary { Summary }
 import ./layout { Field }
 
-pub view ReadingFields(edit reading: Draft<Reading>) {
-  live fuel = @reading.fuel.value() else Fuel.oil
+// `size` is as it was typed, and needn't be valid if the amount is typed too. `eighths` is the mark
+// that the amount came from, if it did.
+pub data Gauge { size: Text, eighths: Int? }
+
+pub data ReadingEntry { reading: Reading, gauge: Gauge }
+
+// Returns none if the amount was typed.
+pub fn ReadingEntry.tank_size(self) -> TankSize? {
+  if @gauge.eighths is none { none } else { parse_size(@gauge.size) }
+}
+
+fn parse_size(typed: Str) -> TankSize? { TankSize.of(try typed.trim().to_int()) }
+
+// `first_size` is the tank size that the form started with.
+pub view ReadingFields(edit entry: Draft<ReadingEntry>, first_size: Str) {
+  live fuel = @entry.reading.fuel.value() else Fuel.oil
   var amounts_unit: Text = @fuel.unit
 
   // An amount means nothing in another unit, so it has to be asked for again.
@@ -18,62 +32,61 @@ pub view ReadingFields(edit reading: Draft<Reading>) {
     @amounts_unit = @fuel.unit
 
     // Back can't refill a form once a handler has edited its draft, so blanks are left alone.
-    if @reading.left.text() != "" { editing.enter(edit @reading.left, "") }
-    if @reading.daily_use.text() != "" { editing.enter(edit @reading.daily_use, "") }
+    gauge = Gauge { size: first_size, eighths: none }
+    if @entry.reading.left.text() != "" { editing.enter(edit @entry.reading.left, "") }
+    if @entry.reading.daily_use.text() != "" { editing.enter(edit @entry.reading.daily_use, "") }
+    if @entry.gauge.value() != gauge { @entry.gauge.set(gauge) }
   }
 
   <div class="fields">
     <label>
       "Fuel"
-      <select value={edit @reading.fuel} on.change={follow_unit()}>
+      <select value={edit @entry.reading.fuel} on.change={follow_unit()}>
         for choice in Fuel.all { <option value={choice.name}>{choice.label}</option> }
       </select>
     </label>
-    <Field label="Checked on" type="date" value={edit @reading.read_on} required/>
+    <Field label="Checked on" type="date" value={edit @entry.reading.read_on} required/>
   </div>
   <div class="fields">
     <Field
       label="Fuel left ({@fuel.unit})"
       inputmode="decimal"
-      value={edit @reading.left}
+      value={edit @entry.reading.left}
+      on.input={if @entry.gauge.eighths.value() is not none { @entry.gauge.eighths.set(none) }}
       required
     />
     <Field
       label="Daily use ({@fuel.unit})"
       hint="In ordinary winter weather."
       inputmode="decimal"
-      value={edit @reading.daily_use}
+      value={edit @entry.reading.daily_use}
       required
     />
   </div>
-  if @fuel is :oil | :propane | :kerosene { <Gauge left={edit @reading.left}/> }
+  if @fuel is :oil | :propane | :kerosene { <GaugeFields entry={edit @entry}/> }
 }
-
-type TankSize = Int where 1 <= it <= 9_999
 
 const gauge_marks: [(Str, Int); 5] = [("⅛", 1), ("¼", 2), ("⅜", 3), ("½", 4), ("¾", 6)]
 
 // Most callers know what their gauge says, and not how many gallons that is.
-view Gauge(edit left: Draft<FuelLeft>) {
-  var typed_size = "275"
-  live tank_size = TankSize.of(@typed_size.trim().to_int() else 0)
-  var last_read: (Int, Text)? = none  // the mark's eighths, and the amount that it gave
+view GaugeFields(edit entry: Draft<ReadingEntry>) {
+  live tank_size = parse_size(@entry.gauge.size.text())
 
   fn read_mark(eighths: Int) {
     amount = @tank_size.map(gallons => Quantity(gallons * eighths).div(8, :down).text()) else ""
-    editing.enter(edit @left, amount)
-    @last_read = (eighths, amount)
+    editing.enter(edit @entry.reading.left, amount)
+    @entry.gauge.eighths.set(eighths)
   }
 
   // The amount follows the tank's size, unless the worker has typed over it.
-  fn resize(typed: Str) {
-    @typed_size = typed
-    if @last_read is some((eighths, amount)) and @left.text() == amount { read_mark(eighths) }
+  fn follow_size() {
+    if @entry.gauge.eighths.value() is some(eighths) { read_mark(eighths) }
   }
 
   <div class="row gauge" role="group" aria-label="Work out the fuel left from a gauge">
     <label>
-      "Tank size (gal)" <input inputmode="numeric" value={@typed_size} on.input={resize(value)}/>
+      "Tank size (gal)"
+      <input inputmode="numeric" value={edit @entry.gauge.size} on.input={follow_size()}/>
     </label>
     <div>
       <small class="hint">"Only know the gauge? Press its mark."</small>
@@ -96,7 +109,9 @@ pub view NewReadingDialog(case: Summary, today: Date, on.close) {
     accept="Save"
     case={case}
     today={today}
-    on.save={await Server.cases.add_reading(case.number, @decision.seen, value)}
+    on.save={
+      await Server.cases.add_reading(case.number, @decision.seen, value.reading, value.tank_size())
+    }
     on.close={on.close()}
   />
 }
@@ -107,13 +122,15 @@ pub view ReadingDialog(
   accept: Str,
   case: Summary,
   today: Date,
-  on.save: Reading,
+  on.save: ReadingEntry,
   on.close,
 ) {
-  var draft = Draft<Reading>.blank().preset((edit new) => {
-    new.fuel.set(case.reading.fuel)
-    new.daily_use.set(case.reading.daily_use)
-    new.read_on.set(today)
+  live kept_size = case.tank_size.map(gallons => "{gallons}") else ""
+  var draft = Draft<ReadingEntry>.blank().preset((edit new) => {
+    new.reading.fuel.set(case.reading.fuel)
+    new.reading.daily_use.set(case.reading.daily_use)
+    new.reading.read_on.set(today)
+    new.gauge.size.set(@kept_size)
   })
 
   <dialog.Dialog aria-label={title} on.close={on.close()}>
@@ -127,7 +144,7 @@ pub view ReadingDialog(
     >
       <h2>{title}</h2>
       <p class="muted">"The last one was {case.reading.amounts_text()}."</p>
-      <ReadingFields reading={edit @draft}/>
+      <ReadingFields entry={edit @draft} first_size={@kept_size}/>
       <footer>
         <button type="button" on.click={on.close()}>"Cancel"</button>
         <button class="primary">{accept}</button>
