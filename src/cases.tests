@@ -345,6 +345,44 @@ test "intake is as it was after a look at a neighbor's case" with test_tabs {
   })
 }
 
+test "intake is as it was after a look at a neighbor's case, though the gauge or the fuel has set an amount"
+    with test_tabs {
+  is_coal = each(false, true)
+  play(() => {
+    ann = worker("ann")
+    _ = open_case(ann, "Ames", 4)
+    (tab, at_risk) = (ann.open_tab("/intake"), "Someone here is elderly, very young or ill")
+    details = [("Name", "Bell"), ("Phone", "555-0100"), ("Address", "4 Elm St")]
+    for (field, text) in details { tab.type(field, text) }
+    tab.type("Daily use (gal)", "5")
+    tab.click(at_risk)
+    if is_coal {
+      tab.type("Fuel", "Coal")
+    } else {
+      tab.type("Tank size (gal)", "100")
+      tab.click("¼")
+    }
+
+    tab.click("Ames")
+    expect tab.address() == "/cases/1"
+    tab.back()
+    for (field, text) in details { expect tab.value(field) == text }
+    expect tab.is_checked(at_risk) and not tab.has_text(css("body"), "may not have been saved")
+    if is_coal {
+      expect tab.value("Fuel") == "coal" and tab.value("Daily use (lb)") == ""
+      return
+    }
+
+    expect ["Fuel left (gal)", "Daily use (gal)", "Tank size (gal)"].map(field => tab.value(field))
+      == ["25.00", "5", "100"]
+    tab.click("Open the case")
+    bell = ann.send(Server.cases.get(2))
+    expect bell.household
+      == Household { name: "Bell", phone: "555-0100", address: "4 Elm St", is_vulnerable: true }
+    expect bell.reading == fuel_for(5) and bell.tank_size == 100
+  })
+}
+
 test "in whatever order a reading is entered, its amounts are for the tank and the unit shown" (
   steps: [FormStep; 10],
 ) with test_tabs {
