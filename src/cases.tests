@@ -396,3 +396,35 @@ test "in whatever order a reading is entered, its amounts are for the tank and t
     }
   })
 }
+
+// The links that lead away from intake.
+const detours: List<Text> = ["Ames", "Heating Aid", "Cases"]
+
+test "whatever has been entered at intake, Back returns to it as it was, and New case doesn't" (
+  rounds: [([FormStep; 2], Choice); 4],
+) with test_tabs {
+  set_time_limit(5m)
+  play(() => {
+    ann = worker("ann")
+    _ = open_case(ann, "Ames", 4)
+    tab = ann.open_tab("/intake")
+
+    // The name is left for later, and the date is too old, so this could never be saved.
+    details = [("Phone", "555-0100"), ("Address", "4 Elm St"), ("Checked on", "1999-03-01")]
+    for (field, text) in details { tab.type(field, text) }
+    var plain = PlainForm("275")
+    for (steps, detour) in rounds {
+      for step in steps { plain.take_step(tab, step) }
+      tab.click(detours[detour])
+      tab.back()
+      plain.compare(tab)
+      for (field, text) in details { expect tab.value(field) == text }
+      expect not tab.has_text(css("body"), "may not have been saved")
+    }
+
+    tab.click("Heating Aid")
+    tab.click("New case")
+    PlainForm("275").compare(tab)
+    expect details.map(((field, _)) => tab.value(field)) == ["", "", "2027-03-01"]
+  })
+}
