@@ -380,6 +380,11 @@ test "intake is as it was after a look at a neighbor's case, though the gauge or
     expect bell.household
       == Household { name: "Bell", phone: "555-0100", address: "4 Elm St", is_vulnerable: true }
     expect bell.reading == fuel_for(5) and bell.tank_size == 100
+
+    // A form that has been saved doesn't come back.
+    tab.back()
+    expect tab.value("Name") == ""
+    PlainForm("275").compare(tab)
   })
 }
 
@@ -394,6 +399,18 @@ test "in whatever order a reading is entered, its amounts are for the tank and t
       plain.take_step(tab, step)
       plain.compare(tab)
     }
+  })
+}
+
+test "amounts that a change of unit clears after Back stay cleared" with test_tabs {
+  play(() => {
+    tab = worker("ann").open_tab("/intake")
+    tab.type("Daily use (gal)", "5")
+    tab.click("Heating Aid")
+    tab.back()
+    tab.type("Fuel", "Coal")
+    tab.type("Fuel", "Propane")
+    expect tab.value("Daily use (gal)") == ""
   })
 }
 

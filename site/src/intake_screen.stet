@@ -15,23 +15,41 @@ data Intake { household: Household, entry: ReadingEntry }
 
 const usual_tank_size = "275"
 
+// The form as it was last left, for Back to return to. The page can't refill it by itself once a
+// handler has edited it, and `drafts.Autosave` would keep it on the device.
+var unsaved: Draft<Intake>? = none
+
 view IntakeScreen() at "/intake" in Shell {
   live today = await Server.office.today()
+  var resumed: Draft<Intake>? = if router.arrival is :back_forward { @unsaved } else { none }
   var draft = Draft<Intake>.blank().preset((edit new) => {
-    new.entry.reading.read_on.set(@today)
-    new.entry.gauge.size.set(usual_tank_size)
+    if @resumed is some(earlier) {
+      new = copy earlier
+    } else {
+      new.entry.reading.read_on.set(@today)
+      new.entry.gauge.size.set(usual_tank_size)
+    }
   })
+
+  // With a new key at each visit, the page doesn't also put back text that has since been cleared.
+  var visit = Clock.now()
+
+  task remember {
+    restart on @draft
+    @unsaved = @draft
+  }
 
   fn open_case(intake: Intake) {
     number =
       await Server.cases.open(intake.household, intake.entry.reading, intake.entry.tank_size())
+    @unsaved = none
     router.push("/cases/{number}")
   }
 
   <title>"New case"</title>
   <h1>"New case"</h1>
   <div class="case-columns">
-    <form class="card" edits={edit @draft} key={1} on.submit={await open_case(form)}>
+    <form class="card" edits={edit @draft} key={@visit} on.submit={await open_case(form)}>
       <h2>"Who is calling?"</h2>
       <HouseholdFields household={edit @draft.household}/>
       if @draft.household.phone.value() is some(phone) { <SamePhone phone={phone}/> }

@@ -30,12 +30,9 @@ pub view ReadingFields(edit entry: Draft<ReadingEntry>, first_size: Str) {
   fn follow_unit() {
     if @fuel.unit == @amounts_unit { return }
     @amounts_unit = @fuel.unit
-
-    // Back can't refill a form once a handler has edited its draft, so blanks are left alone.
-    gauge = Gauge { size: first_size, eighths: none }
-    if @entry.reading.left.text() != "" { editing.enter(edit @entry.reading.left, "") }
-    if @entry.reading.daily_use.text() != "" { editing.enter(edit @entry.reading.daily_use, "") }
-    if @entry.gauge.value() != gauge { @entry.gauge.set(gauge) }
+    editing.enter(edit @entry.reading.left, "")
+    editing.enter(edit @entry.reading.daily_use, "")
+    @entry.gauge.set(Gauge { size: first_size, eighths: none })
   }
 
   <div class="fields">
@@ -52,7 +49,7 @@ pub view ReadingFields(edit entry: Draft<ReadingEntry>, first_size: Str) {
       label="Fuel left ({@fuel.unit})"
       inputmode="decimal"
       value={edit @entry.reading.left}
-      on.input={if @entry.gauge.eighths.value() is not none { @entry.gauge.eighths.set(none) }}
+      on.input={@entry.gauge.eighths.set(none)}
       required
     />
     <Field
