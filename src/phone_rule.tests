@@ -2,7 +2,7 @@
 // of it.
 import test_tabs { css }
 import server/scenarios { wait }
-import ../share/household { Household }
+import ../share/household { Household, Phone, is_same_phone, phone_numbers }
 import ./account { worker }
 import ./cases
 import ./helpers { fuel_for, open_case, refusal }
@@ -92,4 +92,102 @@ test "both searches find a phone whatever extension or mark is typed after it" w
       expect tab.texts(css(".name")).sorted() == names
     }
   })
+}
+
+// ## Any phone
+
+type Choice = Int where 0 <= it <= 59
+type FourDigits = Int where 0 <= it <= 9_999
+
+fn pick(choices: [Text], choice: Choice) -> Text { choices[choice % choices.size] }
+
+// One number, in a way that the rule allows.
+data Written { start: Choice, gap: Choice, line: FourDigits, extension: Choice }
+
+const starts: List<(Text, Text)> = [
+  ("", ""),
+  ("207", "207"),
+  ("(207) ", "207"),
+  ("207/", "207"),
+  ("1-207-", "1207"),
+  ("+1 (207) ", "+1207"),
+  ("+52 207 ", "+52207"),
+  ("(+44) 20-", "+4420"),
+]
+
+fn Written.dialed(self) -> Text { "{starts[@start % starts.size].1}555{@line.zero_pad(4)}" }
+
+fn Written.is_abroad(self) -> Bool {
+  @dialed().starts_with("+") and not @dialed().starts_with("+1")
+}
+
+fn Written.text(self) -> Text {
+  gap = pick(["", "-", " ", ".", " - ", "–", "\u{a0}", "\u{2011}"], @gap)
+  extension =
+    pick(["", "x1", " X 12", " ext. 12", ", Ext 1234", " #7", " (extension 3)"], @extension)
+  "{starts[@start % starts.size].0}555{gap}{@line.zero_pad(4)}{extension}"
+}
+
+const joiners: List<Text> = [" or ", " OR ", ", ", ", or ", "/", " / ", ";"]
+
+test "a phone that follows the rule has just the numbers that were written, and is found by each" (
+  first: Written,
+  second: Written?,
+  joiner: Choice,
+  retyped: Written,
+) {
+  phone = first.text() + (second.map(it => pick(joiners, joiner) + it.text()) else "")
+  written = [some(first), second].filter_map(it => it)
+  expect phone_numbers(phone) == written.map(it => it.dialed())
+
+  ames = Household { name: "Ames", phone: Phone.of(phone) else return }
+  for number in written {
+    same = Written { ..retyped, start: number.start, line: number.line }.text()
+    expect is_same_phone(phone, same) and is_found(ames, "{same}, ames")
+    expect not is_found(ames, "{same} bell")
+  }
+
+  if written.all(it => it.line != retyped.line) {
+    expect not is_same_phone(phone, retyped.text()) and not is_found(ames, retyped.dialed())
+  }
+}
+
+fn is_found(household: Household, search: Str) -> Bool {
+  household.matches(search.words().list().map(word => Text(word)))
+}
+
+// Nothing could tell an area code from three other digits in its place, or a 1 from the country's.
+const stray_digits: List<Text> = ["2", "95", "9-5", "9-10", "8 to 5", "4417", "30-9-1", "11 4"]
+const stray_starts: List<Text> = ["", "(", "Apt ", "after ", "#", "*", "x"]
+const stray_gaps: List<Text> = [" ", ": ", ", ", ") ", " - ", " & ", " | ", " *", "/", " to ", "."]
+
+// Something that isn't a phone number, and the gap between it and one.
+data Stray { start: Choice, digits: Choice, gap: Choice }
+
+test "whatever else is in a phone, no number is read in it that wasn't written there" (
+  before: Stray?,
+  first: Written,
+  second: (Choice, Written)?,
+  after: Stray?,
+) {
+  var phone: Text = first.text(), written = [first.dialed()].list(), last = copy first
+  if before is some(Stray { start, digits, gap }) {
+    phone = pick(stray_starts, start) + pick(stray_digits, digits) + pick(stray_gaps, gap) + phone
+  }
+
+  if second is some((gap, number)) {
+    phone += pick(stray_gaps, gap) + number.text()
+    written.push(number.dialed())
+    last = number
+  }
+
+  if after is some(Stray { start, digits, gap }) {
+    between = pick(stray_gaps, gap) + pick(stray_starts, start)
+
+    // Numbers abroad have no one length, so nothing could tell such digits from their own.
+    if last.is_abroad() and between.bytes.all(byte => " -.()".has(byte)) { return }
+    phone += between + pick(stray_digits, digits)
+  }
+
+  expect phone_numbers(phone).is_empty() or phone_numbers(phone) == written
 }
