@@ -40,6 +40,7 @@ Nobody can join by themselves. A supervisor invites each person, in one of two r
 21. With "Dealers work weekdays only" off, the last useful date is the days for delivery before the fuel runs out, in calendar days.
 22. Turning "Dealers work weekdays only" on never makes a last useful date later.
 23. "New reading" and "Reopen" never work out an amount from a tank size that wasn't saved for that case or typed there.
+24. A phone's link dials a number that's written in it, or there's no link.
 
 ## Other rules
 - Dates and times are the office's. A new office is in America/New_York, and allows 2 days for delivery. "Dealers work weekdays only" is off until a supervisor turns it on.
@@ -54,7 +55,7 @@ Nobody can join by themselves. A supervisor invites each person, in one of two r
 - An amount that came from the gauge follows the tank's size until it's typed over. Choosing a fuel that has another unit clears both amounts, and puts the size back to what the form started with.
 - When a saved amount came from the gauge, the case keeps that tank size, whatever its fuel is later. A typed amount leaves the kept size alone. "New reading" and "Reopen" start with it or, with none, with a blank, and the marks then wait for a size. Intake starts at 275 gallons.
 - Two open cases can't have the same name along with the same phone number or the same address. Capitals and extra spaces don't count, and a blank matches nothing. Opening, editing and reopening refuse it, giving the other case's number.
-- A phone is the same, there and in a search, whatever its punctuation or extension, and with or without its area code. If it lists two numbers, either matches, and its link dials the first.
+- A phone that follows the rule in README.md is the same, there and in a search, whatever its punctuation or extension, and with or without its area code. If it lists two numbers, either matches.
 - Two open cases that were saved before they counted as one household can be booked and closed. An edit to either is refused until it makes them differ, or one is closed.
 - A search of all cases is up to 500 characters.
 - Slots are opened up to 180 days ahead and 2,000 at a time. Times that are over, or that overlap a slot at the same desk, are skipped. The last new slots of each day are the held ones.

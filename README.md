@@ -10,6 +10,22 @@ A household can't have two open cases, and is known by its name along with its p
 
 Disabling a supervisor, or making them a worker, withdraws their invitations that haven't been accepted. Invitations from an earlier release, which didn't save who sent them, stay. Withdraw those by hand, under People.
 
+## Writing a phone
+A phone is a number, which may have an extension, and then any further numbers written the same way. Intake and "Edit details" refuse anything else, such as `Apt 2: 555-0101` or `555-0101 cell`. Put such words in the address or a note.
+
+| Part | How it's written |
+|-|-|
+| A number | `555-0101`, `207-555-0101`, `1-207-555-0101` or `+1 207 555 0101`. Spaces, dashes, periods, slashes and parentheses may go between those groups of digits, but not inside one. |
+| A number abroad | A `+` and 8 to 15 digits, as in `+52 55 1234 5678`, with any spaces, dashes and periods. The country's code or the area's may be in parentheses, but a `(0)` is refused. |
+| An extension | `x`, `ext.`, `extension` or `#`, and then its digits. |
+| Another number | After `or`, a comma, a semicolon or a slash. |
+
+The link dials the first number, with its `+` and without its extension. The check for a second case and both searches go by the same numbers. The rule has these limits:
+- A phone is up to 40 characters, or blank.
+- It can't tell whether a number is real, and any three digits in an area code's place are taken for one. Numbers abroad have no one length, so an extension that has only a space or a dash before it is dialed as part of one.
+- Two numbers match if one is the end of the other, so `555-0101` matches it in any area code.
+- A phone from an earlier release that doesn't follow the rule is shown with no link, and doesn't count in the check for a second case. A search finds it only as it was written. Its case can be changed as usual, and the rule applies once that phone is edited.
+
 ## What's proved and what's tested
 The proofs are about the server's answers and what it saves. They share these limits:
 - Nothing about the page is proved, including how it reads a form and shows an answer.

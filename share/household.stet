@@ -1,14 +1,22 @@
 // Who a case is for. A form shows the message that follows each `where`.
 import json { Json }
 import text_search
+import ./phones { digits, phone_numbers, share_a_number }
 
 pub type Name = Text
   where not it.is_blank() and it.char_count() <= 100, "Enter a name of up to 100 characters."
 
-// This is blank for someone who has no phone.
+const max_phone_chars = 40
+
+// This is blank for someone who has no phone. It allows more than the rule in phones.stet, since a
+// phone may have been saved before there was one.
 pub type Phone = Text
-  where it.char_count() <= 40 and (it.is_blank() or digits(it).size >= 7),
-    "Enter a whole phone number, or leave it blank."
+  where it.char_count() <= max_phone_chars and (it.is_blank() or digits(it).size >= 7),
+    "Type a phone like “207-555-0101 x12 or 207-555-0199”, in up to 40 characters, or leave it blank."
+
+// Phone has to spell this out too, since a `where` can't take its message from a constant.
+pub const how_to_write_a_phone =
+  "Type a phone like “207-555-0101 x12 or 207-555-0199”, in up to 40 characters, or leave it blank."
 
 pub type Address = Text where it.char_count() <= 200, "Keep the address to 200 characters."
 
@@ -25,51 +33,40 @@ pub data Household {
 
 pub Household is Json
 
-pub fn digits(phone: Str) -> Text { phone.bytes.filter(byte => byte.is_digit()).utf8_lossy() }
+// ## Searching
 
-// The digits of each whole phone number in `text`. A word, such as the x before an extension, ends
-// a number. So does a mark that may also be inside one, if the number is whole by then.
-pub fn phone_numbers(text: Str) -> List<Text> {
-  var runs = List<Text>(), run: Text = ""
-  for byte in text.bytes {
-    is_whole = run.size >= if run.starts_with("1") { 11 } else { 7 }
-    if byte is '0'..='9' {
-      run.push(byte)
-    } else if byte is 'a'..='z' | 'A'..='Z' or (is_whole and byte is '/' | '(' | ',' | ';' | '#') {
-      runs.push(replace(edit run, ""))
+pub type Search { terms: List<Term> }
+
+// `numbers` are those of each phone that the word makes, alone or with the words beside it.
+type Term { word: Text, numbers: List<Text> = [] }
+
+pub fn Search.new(words: [Text]) -> Search {
+  var terms = words.map(word => Term { word })
+  for start in 0..words.size {
+    for end in start + 1..=words.size {
+      written = words[start..end].join(" ")
+      if written.char_count() > max_phone_chars { break }
+      numbers = phone_numbers(written)
+      for i in start..end { terms[i].numbers.extend(numbers) }
     }
   }
 
-  runs.push(run)
-  runs.filter(number => number.size >= 7)
+  Search { terms }
 }
 
-expect phone_numbers("+1 (207) 555/0100, #12") == ["12075550100"] and phone_numbers("") == []
-expect phone_numbers("555-0100/555-0199 after 5") == ["5550100", "5550199"]
-
-// A number is the same with or without its area code, however it's punctuated.
-pub fn is_same_phone(first: Str, second: Str) -> Bool {
-  others = phone_numbers(second)
-  phone_numbers(first).any(a => others.any(b => a.ends_with(b) or b.ends_with(a)))
-}
-
-expect is_same_phone("(207) 555-0101", "555 0101") and is_same_phone("5550101", "+1 207 555 0101")
-expect not is_same_phone("207-555-0101", "603-555-0101") and not is_same_phone("", "")
-expect is_same_phone("555-0101 or 555-0199", "555-0199")
-
-// Whether it has every word of a search.
-pub fn Household.matches(self, words: [Text]) -> Bool {
-  (written, has_phone) = ("{@name} {@address} {@phone}", is_same_phone(@phone, words.join(" ")))
-  numbers = phone_numbers(@phone)
-  words.all(word => {
-    text_search.contains(written, word)
-      or (could_be_phone(word)
-        and (has_phone or numbers.any(number => number.contains(digits(word)))))
+// Whether it has every word of the search. With a `case_number`, a word may be that instead.
+pub fn Household.matches(self, search: Search, case_number: Int? = none) -> Bool {
+  (written, numbers) = ("{@name} {@address} {@phone}", phone_numbers(@phone))
+  search.terms.all(term => {
+    text_search.contains(written, term.word)
+      or share_a_number(numbers, term.numbers)
+      or (could_be_phone(term.word) and numbers.any(number => number.contains(digits(term.word))))
+      or (case_number is some(number) and term.word == "{number}")
   })
 }
 
 fn could_be_phone(word: Str) -> Bool { word.bytes.all(byte => "0123456789+-./()".has(byte)) }
 
-expect Household { name: "Ames", phone: "5550101" }.matches(["555-01"])
-expect not Household { name: "Ames", phone: "207-555-0101" }.matches(["603", "555-0101"])
-expect not Household { name: "Ames", phone: "5550000 x123" }.matches(["555", "0001"])
+expect Household { name: "Ames", phone: "5550101" }.matches(Search(["555-01"]))
+expect not Household { name: "Ames", phone: "207-555-0101" }.matches(Search(["603", "555-0101"]))
+expect not Household { name: "Ames", phone: "5550000 x123" }.matches(Search(["555", "0001"]))

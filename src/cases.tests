@@ -289,7 +289,7 @@ test "intake explains each mistake, and points to a case with the same phone" wi
     tab.type("Daily use (bags)", "0")
     tab.click("Open the case")
     expect tab.texts(css(".field-error"))
-      == ["Enter a whole phone number, or leave it blank.", "Enter an amount above 0, up to 9,999."]
+      == [how_to_write_a_phone, "Enter an amount above 0, up to 9,999."]
 
     tab.type("Phone", "5550100")
     tab.type("Daily use (bags)", "1.5")

@@ -4,7 +4,7 @@ import fields
 import extra/data_table { Query, ServerPage }
 import extra/text_order
 import server/backend { Now, User }
-import ../share/household { Household }
+import ../share/household { Household, Search }
 import ./access
 import ./board
 import ./office { Conditions }
@@ -23,10 +23,10 @@ export query search(user: User, db: State, now: Now, query: Query) -> ServerPage
     fail calls.invalid("Keep the search to {max_query_chars} characters.")
   }
 
-  (words, standings) = (query.search_words(), query.filter_values("standing"))
+  (sought, standings) = (Search(query.search_words()), query.filter_values("standing"))
   var found = all_listings(db, user, Conditions(db, now))
   found.retain(listing => standings.is_empty() or standings.has(listing.standing.name))
-  found.retain(listing => listing.matches(words))
+  found.retain(listing => listing.household.matches(sought, case_number: listing.number))
 
   order = query.order("-number")
   if order.field == "household.name" {
@@ -37,10 +37,6 @@ export query search(user: User, db: State, now: Now, query: Query) -> ServerPage
 
   if order.is_descending { found.reverse() }
   query.page_of(found)
-}
-
-fn Listing.matches(self, words: [Text]) -> Bool {
-  @household.matches(words) or @household.matches(words.filter(word => word != "{@number}"))
 }
 
 fn all_listings(db: State, user: User, conditions: Conditions) -> List<Listing> {

@@ -1,5 +1,6 @@
 import test_tabs { css }
 import server/scenarios { TestClient, wait }
+import ../share/household { how_to_write_a_phone }
 import ./account { supervisor }
 import ./cases
 import ./helpers { booking, closing_of, fuel_for, mornings, open_case, open_slots, refusal }
@@ -49,7 +50,12 @@ test "a search may have all of a household's details, but no part of it may be f
     with test_tabs {
   play(() => {
     sue = supervisor()
-    longest = Household { name: "é".repeat(100), phone: "5".repeat(40), address: "ü".repeat(200) }
+    longest = Household {
+      name: "é".repeat(100),
+      phone: "555-5555 x" + "5".repeat(30),
+      address: "ü".repeat(200),
+    }
+
     _ = sue.send(Server.cases.open(longest, fuel_for(5)))
     search: Text = "1 {longest.name} {longest.phone} {longest.address}"
     (long, told) = ("5".repeat(501), "Keep the search to 500 characters.")
@@ -98,9 +104,15 @@ test "a phone is known by its number, however it was saved and however it's type
 ) {
   play(() => {
     sue = supervisor()
-    _ = sue.send(
-      Server.cases.open(Household { name: "Ames", phone: saved.phone(line) }, fuel_for(5))
-    )
+    opening = Server.cases.open(Household { name: "Ames", phone: saved.phone(line) }, fuel_for(5))
+
+    // The last start and the last end have words that the rule for phones doesn't allow.
+    if saved.start == 5 or saved.end == 5 {
+      expect refusal(sue, opening) == how_to_write_a_phone
+      return
+    }
+
+    _ = sue.send(opening)
     for start in 0..5 {
       for typed_line in [line, line +% 1] {
         (phone, is_theirs) = (Spelling { start, gap, end: 0 }.phone(typed_line), typed_line == line)

@@ -83,7 +83,12 @@ pub fn closing_of(staff: TestClient, number: Int, outcome: Outcome) -> ExportCal
   Server.closing.close(number, seen_revision(staff, number), outcome)
 }
 
-pub fn reopening(staff: TestClient, number: Int, reading: Reading, tank_size: TankSize? = none) -> ExportCall<()> {
+pub fn reopening(
+  staff: TestClient,
+  number: Int,
+  reading: Reading,
+  tank_size: TankSize? = none,
+) -> ExportCall<()> {
   Server.closing.reopen(number, seen_revision(staff, number), reading, tank_size)
 }
 

@@ -12,7 +12,17 @@ import ./outlook { march }
 import ./weather
 
 // Starts the server and runs a scene.
-pub fn play(scene: fn()) {
+pub fn play(scene: fn()) { play_on(main, scene) }
+
+// The server starts on what `prepare` has saved, as if an earlier release had.
+pub fn play_after(prepare: concurrent fn(), scene: fn()) {
+  play_on(() => {
+    prepare()
+    main()
+  }, scene)
+}
+
+fn play_on(program: concurrent fn() -> u8, scene: fn()) {
   settings: [Str] = [
     "ADMIN_EMAIL=sue@example.com",
     "ADMIN_PASSWORD=a-password",
@@ -21,7 +31,7 @@ pub fn play(scene: fn()) {
     "SITE_URL=https://app.example",
   ]
 
-  scenarios.run(main, settings: settings, scene)
+  scenarios.run(program, settings: settings, scene)
 }
 
 test "each item in the menu leads to its screen, and every link there has an address"

@@ -1,12 +1,20 @@
 // How a phone may be written, and what the links, the check for a second case and the searches make
 // of it.
+import calls { Seen }
 import test_tabs { css }
+import extra/data_table { Query }
+import server/rules
+import server/saved_state
 import server/scenarios { wait }
-import ../share/household { Household, Phone, is_same_phone, phone_numbers }
-import ./account { worker }
+import ../share/household { Household, Phone, Search, how_to_write_a_phone }
+import ../share/phones { is_same_phone, phone_numbers }
+import ./access
+import ./account { supervisor, worker }
 import ./cases
-import ./helpers { fuel_for, open_case, refusal }
-import ./main { play }
+import ./directory
+import ./helpers { booking, closing_of, edit_to, fuel_for, open_case, open_one, refusal, reopening }
+import ./main { play, play_after }
+import ./state { Case, Event, database }
 
 with scenarios
 
@@ -94,6 +102,53 @@ test "both searches find a phone whatever extension or mark is typed after it" w
   })
 }
 
+// ## A phone that was saved before there was a rule
+
+const old_phone = "Apt 2: 555-0101"
+
+// No call can save such a phone now, so this writes the rows itself.
+fn save_an_old_case() {
+  {
+    with saved_state.Store = database.open(state.store_options) {
+      database.change(rules.no_caller(), (db, tx) => {
+        opened = Event { at: tx.now, author_id: "", kind: :change, text: "Opened the case." }
+        db.cases.insert(1, Case { reading: fuel_for(4) })
+        db.households.insert(1, access.seal(Household { name: "Ames", phone: old_phone }))
+        db.history.insert((1, "0"), access.seal(opened))
+      })
+
+      database.close()
+    }
+  } catch e {
+    panic("the old case wasn't saved: {e}")
+  }
+}
+
+test "a saved phone that can't be read is shown with no link, and blocks no other change"
+    with test_tabs {
+  play_after(save_an_old_case, () => {
+    sue = supervisor()
+    tab = sue.open_tab("/cases/1")
+    expect tab.is_visible(old_phone) and tab.count(css("a.phone")) == 0
+    tab.click("Edit details")
+    tab.type("Address", "4 Elm St")
+    tab.click("Save")
+    expect sue.send(Server.cases.get(1)).household
+      == Household { name: "Ames", phone: old_phone, address: "4 Elm St" }
+
+    sue.send(Server.cases.add_reading(1, Seen.of(fuel_for(4)), fuel_for(3)))
+    open_one(sue, 2)
+    sue.send(booking(sue, 1, 2, 9))
+    sue.send(closing_of(sue, 1, :withdrew))
+    sue.send(reopening(sue, 1, fuel_for(2)))
+    expect sue.send(Server.directory.search(Query { search: "555-0101" })).total == 1
+
+    expect refusal(sue, edit_to(sue, 1, Household { name: "Ames", phone: "Apt 3: 555-0101" }))
+      == how_to_write_a_phone
+    _ = sue.send(edit_to(sue, 1, Household { name: "Ames", phone: "555-0101" }))
+  })
+}
+
 // ## Any phone
 
 type Choice = Int where 0 <= it <= 59
@@ -112,6 +167,7 @@ const starts: List<(Text, Text)> = [
   ("1-207-", "1207"),
   ("+1 (207) ", "+1207"),
   ("+52 207 ", "+52207"),
+  ("+52 (207) ", "+52207"),
   ("(+44) 20-", "+4420"),
 ]
 
@@ -153,7 +209,7 @@ test "a phone that follows the rule has just the numbers that were written, and 
 }
 
 fn is_found(household: Household, search: Str) -> Bool {
-  household.matches(search.words().list().map(word => Text(word)))
+  household.matches(Search(search.words().list().map(word => Text(word))))
 }
 
 // Nothing could tell an area code from three other digits in its place, or a 1 from the country's.
@@ -185,7 +241,7 @@ test "whatever else is in a phone, no number is read in it that wasn't written t
     between = pick(stray_gaps, gap) + pick(stray_starts, start)
 
     // Numbers abroad have no one length, so nothing could tell such digits from their own.
-    if last.is_abroad() and between.bytes.all(byte => " -.()".has(byte)) { return }
+    if last.is_abroad() and between.bytes.all(byte => " -.".has(byte)) { return }
     phone += between + pick(stray_digits, digits)
   }
 

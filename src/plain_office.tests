@@ -327,7 +327,14 @@ pub fn Office.close(edit self, number: Int, was_interviewed: Bool) -> Bool {
   true
 }
 
-pub fn Office.reopen(edit self, number: Int, left: Int, daily_use: Int, days_ago: Int, gauged_tank: Int?) -> Bool {
+pub fn Office.reopen(
+  edit self,
+  number: Int,
+  left: Int,
+  daily_use: Int,
+  days_ago: Int,
+  gauged_tank: Int?,
+) -> Bool {
   if @callers[number - 1].is_open { return false }
   if @has_other_case(number, @callers[number - 1].details) { return false }
   @callers[number - 1].is_open = true

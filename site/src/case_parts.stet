@@ -2,14 +2,21 @@
 import icons { Icon }
 import time { Date }
 import ../../share/dates
-import ../../share/household { Household, phone_numbers }
+import ../../share/household { Household }
+import ../../share/phones { digits, phone_numbers }
 import ../../src/summary { Summary }
 
 pub view PhoneLink(phone: Str) {
   if phone.is_blank() {
     "No phone"
   } else if phone_numbers(phone).first() is some(number) {
-    <a class="phone" href="tel:{number}">{phone}</a>
+    // A + in a hole would be written as %2B.
+    <a
+      class="phone"
+      href={if number.starts_with("+") { "tel:+{digits(number)}" } else { "tel:{number}" }}
+    >
+      {phone}
+    </a>
   } else {
     {phone}
   }

@@ -3,6 +3,7 @@ import icons { Icon }
 import extra/data_table
 import ../../share/dates
 import ../../share/fuel { quantity_text }
+import ../../share/household { Search }
 import ../../src/account
 import ../../src/board { Board }
 import ../../src/summary { Summary }
@@ -67,8 +68,8 @@ view Totals(lists: Board) {
 view WaitingTable(lists: Board, is_supervisor: Bool, on.open_trade: OpenTrade) {
   // The table's own search would only find a phone as it was punctuated.
   var search = ""
-  live words = @search.words().list().map(word => Text(word))
-  live found = lists.waiting.filter(row => row.case.household.matches(@words))
+  live sought = Search(@search.words().list().map(word => Text(word)))
+  live found = lists.waiting.filter(row => row.case.household.matches(@sought))
 
   // The order is the point of this list, so no column sorts it.
   live columns = [
