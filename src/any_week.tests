@@ -188,6 +188,33 @@ test "the server agrees with a plain office over a weekend that the dealers don'
   })
 }
 
+// Few generated weeks have late households and helpers on both sides of a weekend, so these all do.
+// They start at noon on Thursday, with slots from Friday to Tuesday.
+test "the server agrees with a plain office on which moves around a weekend are worth offering" (
+  callers: [(Bool, Pick); 5],
+  delivery_days: Few,
+  steps: [Step; 3],
+) {
+  set_time_limit(5m)
+  play(() => {
+    var week = Week([Tank { left: 4 }, Tank { left: 5 }])
+    expect week.send(:set_weekdays_only(true)) and week.send(:change_settings(delivery_days, :east))
+    for _ in 0..8 { expect week.send(:pass_time(:long)) }
+    for day in 2..=4 { expect week.send(:open_slots(day, 0, false, 1)) }
+    expect week.open_slots(9, 9 * 60, 1, 1)
+    for (can_help, pick) in callers {
+      expect week.send(
+        :open_case(Tank { left: if can_help { 24 } else { 2 } }, Details { phone: 1 })
+      )
+      coming = week.plain.book.count(place => place.day() > 4)
+      _ = week.book(:sue, week.plain.callers.size, week.plain.book.size - 1 - pick % coming)
+      week.compare_lists()
+    }
+
+    for step in steps { _ = week.take_step(step) }
+  })
+}
+
 // Few generated weeks edit a household that has an emergency slot, so these all do.
 test "the server agrees with a plain office when households with emergency slots are edited" (
   rounds: [(Who, Details, Step); 5],

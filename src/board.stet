@@ -6,8 +6,8 @@ import zone { LocalTime }
 import server/backend { Now, User }
 import ./board_rules {
   are_ranked, can_be_booked, has_each_case_once, has_fair_offers, has_interview,
-  has_no_outdated_answer, has_sound_offers, late_numbers, phones_each_late_case_once,
-  waiting_numbers,
+  has_no_outdated_answer, has_only_useful_moves, has_sound_offers, late_numbers,
+  phones_each_late_case_once, waiting_numbers,
 }
 import ./history { Call }
 import ./offers { Offer }
@@ -43,6 +43,7 @@ export query get(user: User, db: State, now: Now) -> Board {
   claim succeeds and has_sound_offers(result, db)
   claim succeeds and has_fair_offers(result, slots.all_free(db, user, clock), clock)
   claim succeeds and has_sound_trades(result, db, clock)
+  claim succeeds and has_only_useful_moves(result)
   claim succeeds and has_no_outdated_answer(result.to_phone)
 
   Board(db, user, Conditions(db, now))
@@ -87,6 +88,7 @@ fn Board.new(db: State, user: User, conditions: Conditions) -> Board {
   claim has_sound_offers(result, db)
   claim has_fair_offers(result, slots.all_free(db, user, conditions.clock), conditions.clock)
   claim has_sound_trades(result, db, conditions.clock)
+  claim has_only_useful_moves(result)
   claim has_no_outdated_answer(result.to_phone)
 
   today = conditions.clock.date

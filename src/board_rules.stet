@@ -86,6 +86,13 @@ pub spec fn has_sound_offers(lists: Board, db: State) -> Bool {
   }
 }
 
+// Nobody is offered a move that would get their fuel to them no sooner.
+pub spec fn has_only_useful_moves(lists: Board) -> Bool {
+  every row in lists.waiting + lists.to_phone {
+    row.offer.brings_fuel_forward(row.case, lists.today)
+  }
+}
+
 // Nobody is left too late while one of `free` that would do is spare, or goes to someone less
 // urgent. This leaves out a booked household that has said that it can't come sooner.
 pub spec fn has_fair_offers(lists: Board, free: [ShownSlot], clock: LocalTime) -> Bool {

@@ -117,6 +117,24 @@ pub spec fn Offer.is_drawn_from(self, free: [ShownSlot], clock: LocalTime) -> Bo
       or (free.has(held) and held.is_held and held.at.minutes_away(clock) >= 30))
 }
 
+// Each slot on offer brings fuel on an earlier day than the interview that the household has. So
+// does an emergency slot than the ordinary suggestion, and a helper's slot than the fallback.
+pub spec fn Offer.brings_fuel_forward(self, case: Summary, today: Date) -> Bool {
+  kept: ShownSlot? = if case.booking is some(slot) and slot.at.day >= today { slot } else { none }
+  is_sooner_for(case, @open, than: kept)
+    and is_sooner_for(case, @emergency, than: kept)
+    and is_sooner_for(case, @emergency, than: @open)
+    and is_sooner_for(case, @trade?.helper.slot, than: kept)
+    and is_sooner_for(case, @trade?.helper.slot, than: @trade?.fallback)
+}
+
+pub spec fn is_sooner_for(case: Summary, offered: ShownSlot?, than: ShownSlot?) -> Bool {
+  delivery = case.outlook.delivery
+  offered is not some(early)
+    or than is not some(late)
+    or delivery.arrival(early.at.day.day_number()) < delivery.arrival(late.at.day.day_number())
+}
+
 pub spec fn Offer.is_apart_from(self, other: Offer) -> Bool {
   (@open is none or @open?.id != other.open?.id)
     and (@emergency is none or @emergency?.id != other.emergency?.id)

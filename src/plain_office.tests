@@ -126,16 +126,17 @@ pub fn Office.suggestions(self) -> Map<Int, Suggested> {
   for caller in @ranked() {
     if not @is_waiting(caller) and (@has_declined(caller) or not @needs_call(caller)) { continue }
 
-    (deadline, coming) = (@last_useful(caller), @coming_on(caller) else Int.max_value())
+    (deadline, coming) = (@last_useful(caller), @coming_on(caller))
     can_wait = deadline >= @today() + 7
-    ordinary = spare.filter(place => not place.is_held and place.day() < coming)
+    ordinary = spare.filter(place => not place.is_held and @is_sooner(place, than: coming))
     unhurried = ordinary.filter(place => can_wait and @today() + 3 <= place.day() <= deadline)
     open: Place? = (unhurried + ordinary).first()
 
-    best_day = open.map(place => place.day()) else coming
-    is_emergency = not can_wait and best_day > deadline
-    emergency: Place? =
-      spare.first_where(place => is_emergency and place.is_held and place.day() < best_day)
+    best_day: Int? = if open is some(place) { place.day() } else { coming }
+    is_emergency = not can_wait and (best_day is not some(day) or day > deadline)
+    emergency: Place? = spare.first_where(
+      place => is_emergency and place.is_held and @is_sooner(place, than: best_day)
+    )
 
     spare.retain(place => open != place and emergency != place)
     swap = @swap_for(caller, open, unasked)
@@ -146,12 +147,18 @@ pub fn Office.suggestions(self) -> Map<Int, Suggested> {
   suggested
 }
 
+// Whether it brings fuel sooner than an interview on that day would, if there is one.
+fn Office.is_sooner(self, place: Place, than: Int?) -> Bool {
+  than is not some(day) or @delivered_on(place.day()) < @delivered_on(day)
+}
+
 fn Office.swap_for(self, caller: Caller, open: Place?, unasked: [Place]) -> Swap? {
   own: Place? = if @needs_call(caller) { @booking(caller.number) } else { none }
   fallback = try (open else own)
   if fallback.is_held or fallback.day() <= @last_useful(caller) { return none }
 
-  willing = unasked.filter(place => @may_help(place, fallback))
+  willing =
+    unasked.filter(place => @may_help(place, fallback) and @is_sooner(place, than: fallback.day()))
   in_time = willing.filter(place => place.day() <= @last_useful(caller))
   earliest = willing.filter(place => place.day() == willing[0].day())
   preferred = if in_time.is_empty() { earliest } else { in_time }
