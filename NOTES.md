@@ -1,7 +1,7 @@
 # Notes
 
 ## Open questions
-- **When dealers work weekdays only, should a weekend slot count as sooner than the Monday after?** It does, though both bring fuel on the same day. So a household that's late for Monday can be suggested a Saturday slot, even an emergency one, or be offered a trade for one, and get its fuel no sooner. The slot is shown as late. The alternative is to suggest a move only if it brings the delivery forward. This only matters in an office that opens weekend slots.
+None.
 
 ## Rules that must always hold
 Nobody can join by themselves. A supervisor invites each person, in one of two roles.
@@ -41,6 +41,7 @@ Nobody can join by themselves. A supervisor invites each person, in one of two r
 22. Turning "Dealers work weekdays only" on never makes a last useful date later.
 23. "New reading" and "Reopen" never work out an amount from a tank size that wasn't saved for that case or typed there.
 24. A phone's link dials a number that's written in it, or there's no link.
+25. Every move that's offered to a booked household brings its fuel on an earlier day.
 
 ## Other rules
 - Dates and times are the office's. A new office is in America/New_York, and allows 2 days for delivery. "Dealers work weekdays only" is off until a supervisor turns it on.
@@ -68,7 +69,8 @@ Nobody can join by themselves. A supervisor invites each person, in one of two r
 - If an interview's day ends and its case is still open, the household goes back on the waiting list.
 - Slots are suggested in order of rank, each to one household, and at least 30 minutes ahead. A suggestion reserves nothing.
 - A household gets the soonest slot, unless its last useful date is a week or more away. It then leaves today and the next two days free, if a later slot is in time.
-- If no open slot is in time, the soonest is still suggested, along with an emergency slot if there's one on an earlier day and the last useful date is less than a week away.
+- A move is only offered if it brings the delivery forward: a suggestion against the household's booking, an emergency slot against its ordinary suggestion or else its booking, and a helper's slot against the fallback. So when dealers work weekdays only, Saturday, Sunday and the Monday after are no sooner than each other. This doesn't limit what a worker may book, or which trade may be confirmed.
+- If no open slot is in time, the soonest is still suggested, along with an emergency slot if there's one that brings fuel sooner and the last useful date is less than a week away.
 - The phone list has each household that's booked for after its last useful date, unless it's coming today. It shares the suggestions with the waiting list, by the same ranking.
 - A household that can't come sooner stays on the phone list, but gets no suggestion until it's phoned again or its case changes. That answer is also set aside while the weather, the delivery time or "Dealers work weekdays only" makes its last useful date earlier than it was at the call, or if the call was saved without that date.
 - Recording a call on the phone list is refused if the booking or the last useful date has changed since the worker saw it. They can then try again.

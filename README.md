@@ -53,6 +53,7 @@ The proofs are about the server's answers and what it saves. They share these li
 | "Can't come sooner" is set aside while the last useful date is earlier than it was at that call. | |
 | Each slot that the lists suggest is free, and is suggested to one household. An ordinary suggestion is never a held slot, and an emergency one always is. | Who gets an emergency suggestion. That a case's screen has the same suggestions and trade as its row, and that they're listed soonest first. |
 | If a free ordinary slot is in time for a listed household, and at least 30 minutes ahead, that household is suggested one in time, unless all such slots go to more urgent households. This leaves out a booked household that can't come sooner. | Which of several slots is picked, and what's suggested if none is in time. |
+| Each slot that the lists offer a booked household, whether suggested or in a trade, brings its fuel on an earlier day than its booking does. So does an emergency slot than the ordinary suggestion beside it, and a trade than its fallback. | That a late slot is still offered whenever it does bring fuel sooner. |
 | A trade is only offered to a household whose *fallback* is too late. That's its ordinary suggestion or, with none, the ordinary slot that it's booked in. | That a trade is offered whenever it should be, and never to a household that can't come sooner. |
 | The *helper*, who would move to the fallback, has an ordinary slot on an earlier day and at least 30 minutes ahead. It would have two calendar days to spare, and hasn't helped before. No helper or slot is in two offered trades. | Which helper is picked. That none is offered who has no phone, is at risk, has declined or didn't answer today. |
 

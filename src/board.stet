@@ -100,6 +100,10 @@ fn Board.new(db: State, user: User, conditions: Conditions) -> Board {
 
   free = slots.all_free(db, user, conditions.clock)
   needy = in_need(waiting, to_phone)
+  prove every row in needy { offers.is_unbooked_or_late(row.case, today) } by {
+    board_rules.listed_is_unbooked_or_late(db, row.case, today)
+  }
+
   planned = plan_by_urgency(needy, free, conditions.clock)
   prove every _, offer in planned { can_be_booked(offer, db) }
   trades =
@@ -117,6 +121,9 @@ fn Board.new(db: State, user: User, conditions: Conditions) -> Board {
   proof board_rules.fair_plan_is_shown(board, waiting, to_phone, planned, free, conditions.clock)
   proof board_rules.sound_offers_are_shown(board, db, waiting, to_phone, planned)
   proof trade_rules.sound_plan_is_shown(board, db, planned, trades, conditions.clock)
+  proof board_rules.useful_moves_are_shown(
+    board, db, waiting, to_phone, needy, planned, trades, conditions.clock,
+  )
   board
 }
 
@@ -181,6 +188,15 @@ fn in_need(waiting: [Row], to_phone: [Row]) -> List<Row> {
 // Both lists want the same slots, so one plan serves them together.
 fn plan_by_urgency(needy: [Row], free: [ShownSlot], clock: LocalTime) -> Map<Int, Offer> {
   proved require needy.all_distinct(row => row.case.number)
+  proved require every row in needy { offers.is_unbooked_or_late(row.case, clock.date) }
+  claim every row in needy {
+    offers.is_within_limits(result.get(row.case.number), row.case, clock.date)
+  }
+
+  claim every number, _ in result {
+    any row in needy { row.case.number == number }
+  }
+
   claim every _, offer in result { offer.is_drawn_from(free, clock) }
   claim if free.all_distinct(slot => slot.id) { offers.are_apart(result) }
   claim board_rules.is_fair_plan(result, needy, free, clock)

@@ -2,6 +2,7 @@
 import time { Date }
 import zone { LocalTime }
 import ./board { Board, Row }
+import ./delivery_time
 import ./offers { Offer }
 import ./outlook { Outlook }
 import ./ranking
@@ -9,6 +10,8 @@ import ./saved_dates
 import ./slots { ShownSlot }
 import ./state { State }
 import ./summary { Summary }
+import ./trade_offers { Trade }
+import ./trade_rules
 
 // ## The waiting list
 
@@ -88,6 +91,8 @@ pub spec fn has_sound_offers(lists: Board, db: State) -> Bool {
 
 // Nobody is offered a move that would get their fuel to them no sooner.
 pub spec fn has_only_useful_moves(lists: Board) -> Bool {
+  opaque
+
   every row in lists.waiting + lists.to_phone {
     row.offer.brings_fuel_forward(row.case, lists.today)
   }
@@ -218,6 +223,88 @@ proof fn row_is_served(
   require shown.offer.open == planned.get(shown.case.number)?.open
   require any row in needy { row.case == shown.case }
   claim is_served(shown, rows, free, clock)
+}
+
+pub proof fn listed_is_unbooked_or_late(db: State, case: Summary, today: Date) {
+  require case.is_true_to(db)
+  require not has_interview(db, case.number, today) or ranking.is_late(case, today)
+  claim offers.is_unbooked_or_late(case, today)
+
+  if case.booking is some(slot) {
+    Outlook { last_useful, delivery, .. } = case.outlook
+    delivery_time.sooner_is_before_first_alike(delivery, last_useful, slot.at.day)
+    if slot.at.day > last_useful {
+      delivery_time.is_never_sooner(
+        delivery,
+        last_useful.day_number() + 1,
+        delivery,
+        slot.at.day.day_number(),
+      )
+    }
+  }
+}
+
+pub proof fn useful_moves_are_shown(
+  lists: Board,
+  db: State,
+  waiting: [Row],
+  to_phone: [Row],
+  needy: [Row],
+  planned: Map<Int, Offer>,
+  trades: Map<Int, Trade>,
+  clock: LocalTime,
+) {
+  require lists.today == clock.date, are_ranked(waiting, db), are_ranked(to_phone, db)
+  require (waiting + to_phone).all_distinct(row => row.case.number)
+  require needy == waiting + to_phone.filter(row => row.last_call?.outcome != :declined)
+  require shows_plan(lists.waiting, waiting, planned), shows_plan(lists.to_phone, to_phone, planned)
+  require trade_rules.shows_trades(lists.waiting, planned, trades),
+    trade_rules.shows_trades(lists.to_phone, planned, trades)
+  require every row in needy {
+    offers.is_within_limits(planned.get(row.case.number), row.case, clock.date)
+  }
+
+  require every number, _ in planned {
+    any row in needy { row.case.number == number }
+  }
+
+  require trade_rules.is_sound_plan(trades, db, planned, clock)
+  require every _, trade in trades { trade_rules.is_within_limit(trade, db) }
+  claim has_only_useful_moves(lists)
+
+  prove every row in needy { (waiting + to_phone).has(row) }
+  prove every row in waiting + to_phone {
+    offers.is_within_limits(planned.get(row.case.number), row.case, clock.date)
+  }
+
+  prove every i, row in lists.waiting { row.offer.brings_fuel_forward(row.case, clock.date) } by {
+    prove row.case == (waiting + to_phone)[i].case
+    row_is_useful(row, db, clock)
+  }
+
+  prove every i, row in lists.to_phone { row.offer.brings_fuel_forward(row.case, clock.date) } by {
+    prove row.case == (waiting + to_phone)[waiting.size + i].case
+    row_is_useful(row, db, clock)
+  }
+}
+
+proof fn row_is_useful(row: Row, db: State, clock: LocalTime) {
+  require row.case.is_true_to(db), offers.is_within_limits(row.offer, row.case, clock.date)
+  require row.offer.trade is not some(trade)
+    or (trade_rules.is_sound(trade, db, row.case.number, row.offer.open, clock)
+      and trade_rules.is_within_limit(trade, db))
+  claim row.offer.brings_fuel_forward(row.case, clock.date)
+
+  prove every early: Date {
+    every late: Date {
+      if early < row.case.outlook.delivery.first_alike(late) {
+        row.case.outlook.delivery.arrival(early.day_number())
+          < row.case.outlook.delivery.arrival(late.day_number())
+      }
+    }
+  } by {
+    delivery_time.sooner_is_before_first_alike(row.case.outlook.delivery, early, late)
+  }
 }
 
 pub proof fn lists_are_apart(db: State, today: Date, waiting: [Row], to_phone: [Row]) {

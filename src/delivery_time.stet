@@ -22,6 +22,13 @@ pub fn Delivery.last_interview(self, needed_on: Int) -> Int {
   day
 }
 
+// The first day on which an interview brings fuel no sooner than one on `interview` does. Only a
+// move to before then is worth making.
+pub fn Delivery.first_alike(self, interview: Date) -> Date {
+  if not @is_weekdays_only { return interview }
+  Date.from_day_number(weekday_on_or_before(interview.day_number() - 1) + 1)
+}
+
 // Day 4, January 5, 1970, was a Monday.
 fn weekday_on_or_before(day: Int) -> Int {
   match (day - 4).floor_mod(7) {
@@ -76,6 +83,27 @@ proof fn more_weekdays_end_later(early: Int, few: Int, late: Int, many: Int) {
     )
   } else if many > 0 {
     more_weekdays_end_later(early, 0, weekday_on_or_after(late) + 1, many - 1)
+  }
+}
+
+// An interview brings fuel sooner than `other` just if it's before the first day that's alike.
+pub proof fn sooner_is_before_first_alike(delivery: Delivery, day: Date, other: Date) {
+  claim (day < delivery.first_alike(other))
+    == (delivery.arrival(day.day_number()) < delivery.arrival(other.day_number()))
+
+  earlier_order_comes_sooner(day.day_number(), other.day_number(), delivery.days)
+}
+
+proof fn earlier_order_comes_sooner(day: Int, other: Int, count: Int) {
+  claim (weekday_on_or_after(day) < weekday_on_or_after(other))
+    == (weekdays_after(day, count) < weekdays_after(other, count))
+
+  if count > 0 {
+    earlier_order_comes_sooner(
+      weekday_on_or_after(day) + 1,
+      weekday_on_or_after(other) + 1,
+      count - 1,
+    )
   }
 }
 

@@ -2,7 +2,7 @@
 // the day of each, soonest first.
 import time { Date }
 
-// `before` is the day of the interview that the household could already have.
+// From the day `before` on, a slot is no better than one that the household could already have.
 pub data Need { last_useful: Date, before: Date? = none }
 
 fn Need.is_helped_by(self, day: Date) -> Bool {

@@ -1,12 +1,13 @@
 // The slots to suggest to each household.
 import time { Date }
 import zone { LocalTime }
+import ./delivery_time { Delivery }
 import ./matching { Need }
 import ./slots { ShownSlot }
 import ./summary { Summary }
 import ./trade_offers { Trade }
 
-// `emergency` is only there if `open` is too late, and a held slot is on an earlier day. `trade`
+// `emergency` is only there if `open` is too late, and a held slot brings fuel sooner. `trade`
 // is planned afterward, in trade_offers.stet.
 pub data Offer { open: ShownSlot? = none, emergency: ShownSlot? = none, trade: Trade? = none }
 
@@ -15,8 +16,17 @@ pub const minutes_of_notice = 30
 
 // Returns an offer for each case, by its number. The most urgent case comes first.
 pub fn plan(cases: [Summary], free: [ShownSlot], clock: LocalTime) -> Map<Int, Offer> {
+  proved require every case in cases { is_unbooked_or_late(case, clock.date) }
+  claim every number, _ in result {
+    any case in cases { case.number == number }
+  }
+
   claim every _, offer in result { offer.is_drawn_from(free, clock) }
   claim if free.all_distinct(slot => slot.id) { are_apart(result) }
+
+  claim if cases.all_distinct(case => case.number) {
+    every case in cases { is_within_limits(result.get(case.number), case, clock.date) }
+  }
 
   // Nobody is left too late while an ordinary slot that would do is spare, or goes to someone less
   // urgent.
@@ -31,15 +41,30 @@ pub fn plan(cases: [Summary], free: [ShownSlot], clock: LocalTime) -> Map<Int, O
   }
 
   reachable = free.filter(slot => slot.at.minutes_away(clock) >= minutes_of_notice)
+  spec are_distinct = free.all_distinct(slot => slot.id)
+  prove if are_distinct {
+    reachable.filter(slot => slot.is_held).all_distinct(slot => slot.id)
+  }
+
   needs = cases.map(case => Need {
     last_useful: case.outlook.last_useful,
-    before: booked_day(case, clock),
+    before: booked_day(case, clock).map(day => case.outlook.delivery.first_alike(day)),
   })
 
   open = share_out(needs, reachable.filter(slot => not slot.is_held), clock)
 
-  spec are_distinct = free.all_distinct(slot => slot.id)
   prove if are_distinct { has_no_repeats(open) }
+  prove every i, case in cases {
+    is_in_time(open[i], case.outlook.last_useful) or every slot in free {
+      if would_do(slot, case, clock) {
+        any j in 0..i { open[j] == slot }
+      }
+    }
+  }
+
+  prove every i, case in cases {
+    is_before_alike(case, open[i], coming_interview(case, clock.date))
+  }
 
   var offers = Map<Int, Offer>(), unmet = Map<Int, Need>()
   for i, case in cases {
@@ -52,16 +77,32 @@ pub fn plan(cases: [Summary], free: [ShownSlot], clock: LocalTime) -> Map<Int, O
       every j in 0..i { offers.get(cases[j].number)?.open == open[j] }
     }
 
+    invariant every number, need in unmet {
+      offers.has(number) and any j in 0..i {
+        cases[j].number == number and is_limited(need, cases[j], open[j], clock.date)
+      }
+    }
+
     offers[case.number] = Offer { open: open[i] }
-    if emergency_need(needs[i], open[i], clock.date) is some(need) { unmet[case.number] = need }
+    if emergency_need(needs[i], open[i], case.outlook.delivery, clock.date) is some(need) {
+      unmet[case.number] = need
+    }
   }
 
   held = share_out(unmet.values(), reachable.filter(slot => slot.is_held), clock)
   prove if are_distinct { has_no_repeats(held) }
+  prove every i, number in unmet.keys() {
+    any j in 0..cases.size {
+      cases[j].number == number
+        and is_before_alike(cases[j], held[i], open[j])
+        and is_before_alike(cases[j], held[i], coming_interview(cases[j], clock.date))
+    }
+  }
+
   for i, number in unmet.keys() {
+    invariant every waiting, _ in unmet { offers.has(waiting) }
     invariant every given_to, offer in offers {
-      offer.open is none
-        or any j in 0..cases.size { cases[j].number == given_to and offer.open == open[j] }
+      any j in 0..cases.size { cases[j].number == given_to and offer.open == open[j] }
     }
 
     invariant every given_to, offer in offers {
@@ -85,16 +126,20 @@ fn booked_day(case: Summary, clock: LocalTime) -> Date? {
 }
 
 // Returns none if the open slot is in time, or if the household can wait for more to be opened.
-fn emergency_need(need: Need, open: ShownSlot?, today: Date) -> Need? {
+fn emergency_need(need: Need, open: ShownSlot?, delivery: Delivery, today: Date) -> Need? {
   if need.can_wait(today) { return none }
   day = open?.at.day else return need
-  if day <= need.last_useful { none } else { Need { ..need, before: day } }
+  if day <= need.last_useful { none } else { Need { ..need, before: delivery.first_alike(day) } }
 }
 
 fn share_out(needs: [Need], free: [ShownSlot], clock: LocalTime) -> List<ShownSlot?> {
   claim result.size == needs.size
   claim every choice in result { choice is not some(slot) or free.has(slot) }
   claim if free.all_distinct(slot => slot.id) { has_no_repeats(result) }
+  claim every i, need in needs {
+    result[i] is not some(slot) or need.before is not some(limit) or slot.at.day < limit
+  }
+
   claim every i, need in needs {
     is_in_time(result[i], need.last_useful) or every slot in free {
       if matching.would_do(slot.at.day, need) {
@@ -120,12 +165,16 @@ pub spec fn Offer.is_drawn_from(self, free: [ShownSlot], clock: LocalTime) -> Bo
 // Each slot on offer brings fuel on an earlier day than the interview that the household has. So
 // does an emergency slot than the ordinary suggestion, and a helper's slot than the fallback.
 pub spec fn Offer.brings_fuel_forward(self, case: Summary, today: Date) -> Bool {
-  kept: ShownSlot? = if case.booking is some(slot) and slot.at.day >= today { slot } else { none }
+  kept = coming_interview(case, today)
   is_sooner_for(case, @open, than: kept)
     and is_sooner_for(case, @emergency, than: kept)
     and is_sooner_for(case, @emergency, than: @open)
     and is_sooner_for(case, @trade?.helper.slot, than: kept)
     and is_sooner_for(case, @trade?.helper.slot, than: @trade?.fallback)
+}
+
+pub spec fn coming_interview(case: Summary, today: Date) -> ShownSlot? {
+  if case.booking is some(slot) and slot.at.day >= today { slot } else { none }
 }
 
 pub spec fn is_sooner_for(case: Summary, offered: ShownSlot?, than: ShownSlot?) -> Bool {
@@ -166,4 +215,33 @@ pub spec fn would_do(slot: ShownSlot, case: Summary, clock: LocalTime) -> Bool {
     and (case.booking is not some(booked)
       or booked.at.day < clock.date
       or slot.at.day < booked.at.day)
+}
+
+// ## Lemmas
+
+// Any slot that's in time would bring its fuel sooner than the interview that it has.
+pub spec fn is_unbooked_or_late(case: Summary, today: Date) -> Bool {
+  coming_interview(case, today) is not some(slot)
+    or case.outlook.last_useful < case.outlook.delivery.first_alike(slot.at.day)
+}
+
+pub spec fn is_before_alike(case: Summary, offered: ShownSlot?, than: ShownSlot?) -> Bool {
+  offered is not some(early)
+    or than is not some(late)
+    or early.at.day < case.outlook.delivery.first_alike(late.at.day)
+}
+
+pub spec fn is_within_limits(offer: Offer?, case: Summary, today: Date) -> Bool {
+  is_before_alike(case, offer?.open, coming_interview(case, today))
+    and is_before_alike(case, offer?.emergency, coming_interview(case, today))
+    and is_before_alike(case, offer?.emergency, offer?.open)
+}
+
+spec fn is_limited(need: Need, case: Summary, open: ShownSlot?, today: Date) -> Bool {
+  ends_by(need, case, open) and ends_by(need, case, coming_interview(case, today))
+}
+
+spec fn ends_by(need: Need, case: Summary, rival: ShownSlot?) -> Bool {
+  rival is not some(slot)
+    or (need.before is some(limit) and limit <= case.outlook.delivery.first_alike(slot.at.day))
 }

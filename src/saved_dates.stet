@@ -18,7 +18,7 @@ pub spec fn are_right(db: State, reading: Reading, dates: Outlook) -> Bool {
     and delivery_in(db).is_last_in_time(dates.last_useful.day_number(), dates.runs_out.day_number())
 }
 
-spec fn delivery_in(db: State) -> Delivery {
+pub spec fn delivery_in(db: State) -> Delivery {
   Delivery { days: db.delivery_days, is_weekdays_only: db.is_weekdays_only }
 }
 

@@ -123,6 +123,10 @@ pub spec fn is_sound_plan(
   }
 }
 
+pub spec fn is_within_limit(trade: Trade, db: State) -> Bool {
+  trade.helper.slot.at.day < saved_dates.delivery_in(db).first_alike(trade.fallback.at.day)
+}
+
 pub proof fn sound_plan_is_shown(
   lists: Board,
   db: State,
