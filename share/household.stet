@@ -12,11 +12,11 @@ const max_phone_chars = 40
 // phone may have been saved before there was one.
 pub type Phone = Text
   where it.char_count() <= max_phone_chars and (it.is_blank() or digits(it).size >= 7),
-    "Type a phone like “207-555-0101 x12 or 207-555-0199”, in up to 40 characters, or leave it blank."
+    "Type a phone like “207-555-0123 x4 or 207-555-0156”, in up to 40 characters, or leave it blank."
 
 // Phone has to spell this out too, since a `where` can't take its message from a constant.
 pub const how_to_write_a_phone =
-  "Type a phone like “207-555-0101 x12 or 207-555-0199”, in up to 40 characters, or leave it blank."
+  "Type a phone like “207-555-0123 x4 or 207-555-0156”, in up to 40 characters, or leave it blank."
 
 pub type Address = Text where it.char_count() <= 200, "Keep the address to 200 characters."
 

@@ -46,15 +46,15 @@ test "intake and Edit details refuse a phone that they can't read, keep it and g
     for phone in unreadable {
       tab.type("Phone", phone)
       tab.click(saver)
-      expect tab.has_text(css(".field-error"), "207-555-0101 x12 or 207-555-0199")
+      expect tab.has_text(css(".field-error"), "207-555-0123 x4 or 207-555-0156")
       expect tab.value("Phone") == phone
     }
 
     expect ann.send(Server.cases.get(ames)).household.phone == "555-0100"
     expect refusal(ann, Server.cases.get(2)) is not none
-    tab.type("Phone", "207-555-0101 x12 or 207-555-0199")
+    tab.type("Phone", "207-555-0123 x4 or 207-555-0156")
     tab.click(saver)
-    expect tab.attribute(css("a.phone"), "href") == "tel:2075550101"
+    expect tab.attribute(css("a.phone"), "href") == "tel:2075550123"
   })
 }
 
