@@ -9,7 +9,8 @@ import ./bookings
 import ./cases
 import ./closing
 import ./helpers {
-  booking, free_at, fuel_for, mornings, open_booked, open_one, open_slots, seen_booking,
+  booking, closing_of, free_at, fuel_for, mornings, open_booked, open_one, open_slots,
+  open_the_full_book, seen_booking,
 }
 import ./history { Situation }
 import ./main { play }
@@ -90,6 +91,52 @@ fn keeps_nothing(tab: BrowserTab) -> Bool {
   }
 
   not ["Zwick", "555-0100", "Quarry"].any(detail => kept.contains(detail))
+}
+
+// A browser saves what's in any other field to its own files, for autofill and to restore a
+// session. test/shared_computer.py reads those files.
+const remembered_field = ":is(input, textarea, select):not([aria-label='Rows per page'])"
+  + ":not([autocomplete=off], form[autocomplete=off] :not([autocomplete]))"
+
+const not_about_households: List<Text> = ["/weather", "/people", "/settings"]
+
+test "no screen or dialog about households has a field that the browser would save"
+    with scenarios, test_tabs {
+  set_time_limit(2m)
+  play(() => {
+    sue = supervisor()
+    dunn = open_the_full_book(sue)
+    closed = helpers.open_case(sue, "Eddy", 3)
+    sue.send(closing_of(sue, closed, :withdrew))
+    _ = helpers.open_case(sue, "Fox", 3)
+
+    // This follows the menu, so that it finds any screen that's added there.
+    tab = sue.open_tab("/intake")
+    var saving = fields_saved(tab, "/intake")
+    for position in 1..=tab.count(css("header nav a")) {
+      tab.click(css("header nav a:nth-child({position})"))
+      if not not_about_households.has(tab.address()) { saving += fields_saved(tab, tab.address()) }
+    }
+
+    for (number, opener) in [
+      (dunn, "Edit details"),
+      (dunn, "New reading"),
+      (dunn, "Choose another time"),
+      (dunn, "Trade for Dunn"),
+      (closed, "Reopen"),
+    ] {
+      tab.visit("/cases/{number}")
+      tab.click(opener)
+      saving += fields_saved(tab, opener)
+    }
+
+    expect saving == []
+  })
+}
+
+fn fields_saved(tab: BrowserTab, place: Str) -> List<Text> {
+  count = tab.count(css(remembered_field))
+  if count == 0 { [] } else { ["{count} in {place}"] }
 }
 
 const known_helper = 1
