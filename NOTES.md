@@ -89,6 +89,6 @@ Nobody can join by themselves. A supervisor invites each person, in one of two r
 - Reopening always takes a reading, under the usual limits. The two are saved together or not at all, and the history gives the reading. Its form starts with the old fuel and daily use, today's date and no amount left.
 - Closing or reopening a case is refused if anything was added to its history since the worker saw it. They can then try again.
 - No screen's title or address names a household, since a shared computer's history would keep it.
-- What's typed isn't kept on the device, so a reload loses a form that hasn't been saved, without asking.
+- What's typed about a household isn't kept on the device, within the limits in README.md. So a reload loses a form that hasn't been saved, without asking.
 - Back and Forward return to intake as it was last left in that tab, until its case is opened, the page is reloaded or the worker signs out. "New case" always starts an empty form, which then takes its place.
 - An invitation belongs to whoever sent it last, even if the invitee has since asked for a new link. Disabling a supervisor, or making them a worker, withdraws all of theirs that haven't been accepted, and restoring the person brings none back.

@@ -26,6 +26,13 @@ The link dials the first number, with its `+` and without its extension. The che
 - Two numbers match if one is the end of the other, so `555-0101` matches it in any area code.
 - A phone from an earlier release that doesn't follow the rule is shown with no link, and doesn't count in the check for a second case. A search finds it only as it was written. Its case can be changed as usual, and the rule applies once that phone is edited.
 
+## Shared computers
+The page stores nothing that's typed about a household, and marks every such field so that the browser doesn't save it, whether for autofill or to restore a session. Chromium honors that mark. These are beyond the app's control:
+- Another browser, or an extension such as a password manager, may ignore the mark.
+- The browser or the computer may keep what's copied, printed, added to the spelling dictionary or dialed by a phone's link. Memory can also end up in a swap file or a crash report.
+- The browser's history has the addresses that were visited, which include case numbers but no names.
+- What a browser saved under an earlier release stays there. Clear its history and its autofill data once, on each shared computer.
+
 ## What's proved and what's tested
 The proofs are about the server's answers and what it saves. They share these limits:
 - Nothing about the page is proved, including how it reads a form and shows an answer.
@@ -82,12 +89,12 @@ The proofs are about the server's answers and what it saves. They share these li
 ### The rest
 Four rules are checked on every change, and aren't proved of every route: slots at one desk don't overlap, a case has at most one booking, only a supervisor sets someone else's name, and an open invitation's saved sender is an enabled supervisor. That the sender is saved, and that a withdrawn link stops working, are only tested.
 
-That visitors and former workers learn nothing of the cases is tested, and so is that workers can't learn each other's email addresses, and that looking at a screen or typing in it leaves no household's details in the browser. The compiler checks that households and histories are only opened by one function that takes a signed-in user, and by the store's rules, which show nobody anything.
+That visitors and former workers learn nothing of the cases is tested, and so is that workers can't learn each other's email addresses, and that looking at a screen or typing in it leaves no household's details in the page's storage or in Chromium's files. No other browser is tested. The compiler checks that households and histories are only opened by one function that takes a signed-in user, and by the store's rules, which show nobody anything.
 
 src/any_week.tests compares the server with a plain model of NOTES.md, through generated weeks of bookings, trades, readings, edits, calls, weather, settings and restarts. None of those weeks crosses a change to or from daylight saving time, though one scene in src/office.tests crosses the one in March.
 
     stet prove --thorough
-    stet test --thorough --scripts   # also runs the built server with 1,500 open cases
+    stet test --thorough --scripts   # also runs the built server, with 1,500 open cases and in Chromium
 
 ## The code
 - src/ is the server. Start with state.stet for the data and its rules, and then outlook.stet, ranking.stet and matching.stet for the dates, the lists and the suggestions.

@@ -23,6 +23,7 @@ fieldset[name=code] { display: contents }
 
 /* Forms */
 .short-form { max-width: 28rem }
+.search-form { display: block; max-width: none }
 .hint { display: block; margin-block-start: .25rem; color: var(--muted-foreground) }
 .fields { display: grid; grid-template-columns: repeat(auto-fit, minmax(9rem, 1fr)); gap: 1rem; align-items: start }
 

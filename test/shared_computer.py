@@ -50,7 +50,7 @@ class Browser:
         """Waits for a control or a heading with that label, and runs a script on it as `it`."""
         script = f"""{{
           const root = document.querySelector("dialog[open]") ?? document
-          const it = [...root.querySelectorAll("a, button, input, textarea, h1, p")].find(it =>
+          const it = [...root.querySelectorAll("a, button, input, textarea, h1, h2, p")].find(it =>
             (it.ariaLabel ?? it.labels?.[0]?.textContent ?? it.textContent).trim().startsWith({json.dumps(label)}))
           if (it) {{ {then}; true }}
         }}"""
@@ -109,6 +109,16 @@ def work_a_shift(browser):
     pause()
     browser.click("Open the case")
 
+    edits = {"Name": "Thistlewood", "Phone": "207-555-0177", "Address": "Marrowbone Lane"}
+    reading = {"Fuel left": "6420.97", "Daily use": "5319.86"}
+    for dialog, entries in [("Edit details", edits), ("New reading", reading)]:
+        browser.click(dialog)
+        for label, text in entries.items():
+            browser.type(label, text)
+        pause()
+        browser.click("Save")
+        browser.see("History")
+
     browser.type("Note", "Daughter has asthma")
     pause()
     browser.click("Add note")
@@ -117,11 +127,13 @@ def work_a_shift(browser):
     pause()
 
     browser.click("Waiting")
-    browser.see("Waiting list")
-    browser.click("Cases")
-    browser.type("Search", "Zorblatt 207-555-0101")
+    browser.type("Find a name", "Vexillary")
     pause()
-    return [*intake.values(), "Daughter has asthma", "Son is on oxygen", "Zorblatt", "207-555-0101"]
+    browser.click("Cases")
+    browser.type("Search", "Zorblatt 207-555-0101\r")
+    pause()
+    return [*intake.values(), *edits.values(), *reading.values(),
+            "Daughter has asthma", "Son is on oxygen", "Vexillary", "Zorblatt", "207-555-0101"]
 
 
 def files_with(text):

@@ -23,6 +23,7 @@ pub view HouseholdDialog(case: Summary, on.close) {
 
   <dialog.Dialog aria-label="Edit details" on.close={on.close()}>
     <form
+      autocomplete="off"
       edits={edit @draft}
       key={case.number}
       on.submit={

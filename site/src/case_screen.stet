@@ -79,6 +79,7 @@ view History(number: Int, entries: List<history.Entry>) {
   <section class="card stack history">
     <h2>"History"</h2>
     <form
+      autocomplete="off"
       key={number}
       on.submit={
         await Server.history.add_note(number, form)

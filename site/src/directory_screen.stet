@@ -40,18 +40,22 @@ view DirectoryScreen() at "/cases" in Shell {
     <h1>"Cases"</h1>
     <a class="button primary" href="/intake"><Icon name={icons.plus}/>"New case"</a>
   </header>
-  <data_table.DataTable table={@table} label="Cases" empty="No case has been opened yet.">
-    view cell(listing, field) {
-      match field {
-        "household.name" => <a class="name" href="/cases/{listing.number}">
-          {listing.household.name}
-        </a>
-        "household.phone" => <PhoneLink phone={listing.household.phone}/>
-        "standing" => <StandingCell listing={listing} label={@table.cell_text(listing, field)}/>
-        else => "{@table.cell_text(listing, field)}"
+
+  // The form is only here to tell the browser not to save what's in the table's search box.
+  <form class="search-form" autocomplete="off" on.submit={}>
+    <data_table.DataTable table={@table} label="Cases" empty="No case has been opened yet.">
+      view cell(listing, field) {
+        match field {
+          "household.name" => <a class="name" href="/cases/{listing.number}">
+            {listing.household.name}
+          </a>
+          "household.phone" => <PhoneLink phone={listing.household.phone}/>
+          "standing" => <StandingCell listing={listing} label={@table.cell_text(listing, field)}/>
+          else => "{@table.cell_text(listing, field)}"
+        }
       }
-    }
-  </data_table.DataTable>
+    </data_table.DataTable>
+  </form>
 }
 
 view StandingCell(listing: Listing, label: Str) {

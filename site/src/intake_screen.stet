@@ -49,7 +49,13 @@ view IntakeScreen() at "/intake" in Shell {
   <title>"New case"</title>
   <h1>"New case"</h1>
   <div class="case-columns">
-    <form class="card" edits={edit @draft} key={@visit} on.submit={await open_case(form)}>
+    <form
+      class="card"
+      autocomplete="off"
+      edits={edit @draft}
+      key={@visit}
+      on.submit={await open_case(form)}
+    >
       <h2>"Who is calling?"</h2>
       <HouseholdFields household={edit @draft.household}/>
       if @draft.household.phone.value() is some(phone) { <SamePhone phone={phone}/> }

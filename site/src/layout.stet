@@ -71,7 +71,8 @@ pub view Shell(children: view()) in Layout {
         </button>
       </div>
     </header>
-    // Office computers are shared, so what's typed about a household isn't kept on them.
+    // Office computers are shared, so what's typed about a household isn't kept on them. This stops
+    // the page from keeping it, and `autocomplete="off"` on each form stops the browser.
     <main class="flow" data-never-store="">children()</main>
   </div>
   <dialog.ConfirmDialog/>

@@ -132,6 +132,7 @@ pub view ReadingDialog(
 
   <dialog.Dialog aria-label={title} on.close={on.close()}>
     <form
+      autocomplete="off"
       edits={edit @draft}
       key={case.number}
       on.submit={
