@@ -151,6 +151,23 @@ def call_back_with_the_longest_details():
         raise AssertionError("the household got a second case")
 
 
+def search_for_the_most_phones():
+    """Each run of a search's words is read as a phone, and each phone is compared with every case's."""
+    having_52 = sum("52" in f"555{n:04}" for n in range(CASES))
+    for words, total in [("555-0001,", 1), ("5550001/5550002,", 2), ("+52" + " 5" * 13, having_52)]:
+        found = timed("directory/search", query=dict(search=" ".join([words] * (500 // (len(words) + 1)))))
+        assert found["total"] == total
+
+    phone = "555-0001, 555-0002, 555-0003, 5550004 x1"
+    assert len(timed("cases/open_with_phone", phone=phone)) == 4
+
+
+def keep_the_largest_tank():
+    reading = call("cases/get", number=1)["reading"]
+    timed("cases/add_reading", number=1, replaces=reading, reading=reading, tank_size=9_999)
+    assert call("cases/get", number=1)["tank_size"] == 9_999
+
+
 def send_huge_texts():
     """These have no limit in their types, and mustn't keep the server busy."""
     for huge in ("5" * 1_500_000, ",".join(f"standing:{n}" for n in range(100_000))):
@@ -171,6 +188,8 @@ try:
     call("account/sign_in", email=settings["ADMIN_EMAIL"], password=settings["ADMIN_PASSWORD"])
     fill_the_office()
     check_the_lists()
+    search_for_the_most_phones()
+    keep_the_largest_tank()
     send_huge_texts()
     book_the_most_urgent()
     trade_in_a_full_book()
