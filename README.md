@@ -38,6 +38,7 @@ The proofs are about the server's answers and what it saves. They share these li
 - Nothing about the page is proved, including how it reads a form and shows an answer.
 - Working out the office's date and time is only tested. "Today", "past", "begun" and "over" all go by the time zone that's set at the time, so a supervisor who moves it west can make yesterday today again.
 - That a case is shown with the right household's name, phone and risk is only tested.
+- So is reading a phone, whether for its link, the check for a second case or a search.
 - So is recording phone calls, and finding which of them still count, such as "Can't come sooner".
 - The proofs take Stet's store on trust, and say nothing of a request that panics.
 
@@ -72,7 +73,7 @@ The proofs are about the server's answers and what it saves. They share these li
 | A booking is accepted exactly when the case is open, its booking is still as the worker saw it, and the slot is free and isn't over. A held slot also takes a supervisor. The household then has that slot and no other. | That a worker who loses a race is told. |
 | Canceling is accepted exactly when the case is open and has the booking that the worker saw. So is marking an interview as missed, once it has begun. | |
 | Closing is accepted exactly when the case is open and nothing was added to its history since the worker saw it. It leaves the reading alone. | Whether closing marks the slot as attended or missed, or frees it. |
-| Reopening is refused if anything was added to the history since the worker saw it. It takes a reading from today or the 60 days before, which the case then has. | That other valid changes are accepted, including reopening. That a household's second open case is refused. |
+| Reopening is refused if anything was added to the history since the worker saw it. It takes a reading from today or the 60 days before, which the case then has. | That other valid changes are accepted, including reopening. That a household's second open case is refused, and so is a phone that doesn't follow the rule. |
 | A trade is accepted exactly when both cases are open and booked as the worker saw them, the fallback is an ordinary slot that's free or the household's own, and the helper may still help. | What a refusal says, and that an open trade stays as it was. |
 | A trade changes nothing, or gives the household the helper's slot, and the helper the fallback with two days to spare. | |
 | No change saves a trade that uses an emergency slot or moves a third household. None alters or removes a saved trade, so a case helps once at most. | |
@@ -82,6 +83,7 @@ The proofs are about the server's answers and what it saves. They share these li
 | Only a supervisor opens, holds, releases or removes a slot, gives an emergency slot to a case, or changes the weather or any setting. | Signing in, and giving out roles. |
 | Only a supervisor renames a household while it's booked in an emergency slot that isn't over. | That a worker can still change its other details. |
 | Readings and weather are saved just as the server receives them, and no change alters a past day's weather. | That households, slots and settings are saved as they were entered. |
+| Opening, a new reading and reopening keep the tank size that's sent with the reading or, with none, the one that the case had. Closing leaves it alone, and a case is shown with it. | That the page sends a size just when the amount came from the gauge, and starts the next form with it. |
 | No change deletes a case or its household, or alters or removes a line of its history. Each change to a case, its household or its slot adds a line. | What the lines say, such as the details that an edit replaced. |
 | No change leaves a closed case booked. | |
 | No change alters a case's reading and leaves it closed, so that household is then booked or on the waiting list. | That a refused form keeps what was typed. |
@@ -101,7 +103,7 @@ src/any_week.tests compares the server with a plain model of NOTES.md, through g
 - delivery_time.stet counts the days for delivery, with or without weekends.
 - trade_offers.stet finds the helpers, and trades.stet confirms a trade.
 - saved_dates.stet, board_rules.stet and trade_rules.stet define what the dates, the lists and the trades have to be. Only claims use them.
-- site/ is the page, and share/ has what both sides use.
+- site/ is the page, and share/ has what both sides use, such as the rule for phones in phones.stet.
 - Run `stet accept` after changing a saved type, and commit saved/.
 
 The page uses Stet's look, data tables, icons, dialogs, toasts, tabs, menus, tooltips and combobox. It leaves out extra/sortable because fuel decides the order and nobody should drag it, extra/panes because no screen needs resizing, and shortcuts because every screen is one click away. The waiting list has its own search box, since the table's only finds a phone as it was punctuated. The weather's calendar and the strip of fuel days are drawn by hand, since there's no part for charts.

@@ -414,6 +414,22 @@ test "amounts that a change of unit clears after Back stay cleared" with test_ta
   })
 }
 
+test "Back doesn't return to a caller's details after a sign-out" with test_tabs {
+  play(() => {
+    tab = supervisor().open_tab("/intake")
+    tab.type("Name", "Bell")
+    tab.click("¼")
+    tab.click("Heating Aid")
+    tab.click("Sign out")
+    tab.back()
+    tab.type("Email", "sue@example.com")
+    tab.type("Password", "a-password")
+    tab.click("Sign in")
+    expect tab.value("Name") == "" and not tab.has_text(css("body"), "Bell")
+    PlainForm("275").compare(tab)
+  })
+}
+
 // The links that lead away from intake.
 const detours: List<Text> = ["Ames", "Heating Aid", "Cases"]
 
