@@ -58,7 +58,7 @@ These add to what SPEC.md and README.md give.
 - In the check for a second case, capitals and extra spaces don't count, and a blank matches nothing. Opening, editing and reopening all make that check, and a refusal gives the other case's number.
 - If two open cases for one household are already saved, each can be booked and closed. An edit to either is refused until it makes them differ, or one is closed.
 - A worker may rename a case until the moment that it's booked in an emergency slot, and the booking isn't refused for that. From then until the slot is over, a worker's edit that changes the name at all is refused whole.
-- A search of all cases is up to 500 characters, and a word in it may be a case's number. On the waiting list, a case's number finds nothing.
+- A search of all cases is up to 500 characters, and a word in it may be a case's number. The waiting list's search doesn't go by those numbers.
 
 ### Readings
 - Every reading is from today or the 60 days before.

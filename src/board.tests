@@ -50,6 +50,22 @@ test "the list ranks the unbooked, and follows what colleagues do" {
   })
 }
 
+test "with no slots, each screen says so, and only the supervisor is asked to open some" {
+  play(() => {
+    (sue, ann) = (supervisor(), worker("ann"))
+    _ = open_case(ann, "Ames", 4)
+    for (staff, is_told) in [(sue, true), (ann, false)] {
+      tab = staff.open_tab("/")
+      expect tab.has_text(css("body"), "Workers have no slots to offer.") == is_told
+      expect tab.texts(css(".suggestions")) == ["No slot is free"]
+      tab.click("Ames")
+      expect tab.texts(css(".suggestions")) == ["No slot is left to suggest"]
+      tab.click("Choose another time")
+      expect tab.is_visible("No slot is free. The supervisor can open more.")
+    }
+  })
+}
+
 test "a household goes back on the list when its interview's day ends with nothing recorded" {
   play(() => {
     sue = supervisor()

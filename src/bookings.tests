@@ -3,7 +3,8 @@ import test_tabs { css }
 import server/scenarios { wait }
 import ./account { supervisor, worker }
 import ./helpers {
-  booked_at, booking, closing_of, free_at, mornings, open_case, open_slots, refusal, seen_booking,
+  booked_at, booking, closing_of, free_at, mornings, open_booked, open_case, open_one, open_slots,
+  refusal, seen_booking,
 }
 import ./main { play }
 
@@ -218,5 +219,34 @@ test "the picker locks held times for a worker, and warns of one that's too late
     expect tab.texts(css(".picker-day button:not([disabled])")) == ["9:00 AM", "10:00 AM"]
     tab.click("10:00 AM")
     expect tab.is_visible("Desk 1, for 60 minutes. It's after their last useful date, Mon, Mar 1.")
+  })
+}
+
+test "a move to an emergency slot and its canceling each ask first, and are told in the history"
+    with test_tabs {
+  play(() => {
+    sue = supervisor()
+    ames = open_booked(sue, "Ames", 4, on: 2)
+    open_one(sue, 1, hour: 10, is_held: true)
+    (tab, history) = (sue.open_tab("/cases/{ames}"), css(".history li p"))
+    tab.click("Choose another time")
+    tab.click(css(".picker-day button"))
+    expect tab.is_visible(
+      "Desk 1, for 60 minutes. This replaces Tue, Mar 2 at 9:00 AM. It's held for emergencies."
+    )
+    tab.click("Book it")
+    lines = tab.texts(history)
+    expect lines[0]
+      == "Booked the emergency slot on Mon, Mar 1 at 10:00 AM, desk 1, in place of Tue, Mar 2 at 9:00 AM."
+
+    tab.click("Cancel the interview")
+    tab.click("Keep it")
+    wait(3s)
+    expect booked_at(sue, ames) == "Mon, Mar 1 at 10:00 AM" and tab.texts(history) == lines
+
+    tab.click("Cancel the interview")
+    tab.click("Cancel it")
+    expect booked_at(sue, ames) is none
+    expect tab.texts(history) == ["Canceled the interview on Mon, Mar 1 at 10:00 AM."] + lines
   })
 }

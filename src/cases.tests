@@ -299,6 +299,23 @@ test "intake explains each mistake, and points to a case with the same phone" wi
   })
 }
 
+test "a household that has no phone and burns firewood is entered with no tank" with test_tabs {
+  play(() => {
+    tab = worker("ann").open_tab("/intake")
+    tab.type("Name", "Cole")
+    tab.type("Fuel", "Firewood")
+    expect not tab.is_visible("Tank size (gal)")
+    tab.type("Fuel left (cords)", "0.5")
+    tab.type("Daily use (cords)", "0.03")
+    expect tab.texts(css(".dates b")) == ["Mon, Mar 15", "Wed, Mar 17"]
+
+    tab.click("Open the case")
+    tab.click("Heating Aid")
+    expect tab.texts(css(".last-useful, .runs-out")) == ["Wed, Mar 17", "Mon, Mar 15"]
+    expect tab.texts(css("td small")) == ["No phone", "Firewood, 0.5 cords on Mar 1"]
+  })
+}
+
 test "a new reading is dated today, and moves the dates" with test_tabs {
   play(() => {
     ann = worker("ann")

@@ -2,7 +2,9 @@ import test_tabs { BrowserTab, css }
 import server/scenarios { wait }
 import ./account { supervisor, worker }
 import ./bookings
-import ./helpers { booking, closing_of, mornings, open_case, open_slots, seen_booking }
+import ./helpers {
+  booking, closing_of, mornings, open_booked, open_case, open_one, open_slots, seen_booking,
+}
 import ./main { play }
 
 with scenarios, test_tabs
@@ -61,6 +63,38 @@ test "an interview closes its case, and a missed one puts the household back on 
     expect statuses(tab) == ["Not used", "Interviewed", "Missed"]
     tab.visit("/")
     expect tab.texts(css(".name")) == ["Bell"]
+  })
+}
+
+test "a missed interview and the reading that's taken afterward are both told in the history" {
+  play(() => {
+    sue = supervisor()
+    _ = open_booked(sue, "Ames", 4, on: 1)
+    wait(5h)
+    tab = worker("ann").open_tab("/book")
+    tab.click("Ames didn't come")
+    tab.click("Ames")
+    tab.click("New reading")
+    tab.type("Fuel left (gal)", "12.5")
+    tab.click("Save")
+    expect tab.texts(css(".history li p"))[..2] == [
+      "Took a new reading. Heating oil: 12.5 gal on Mar 1, using 5 a day.",
+      "Missed the interview on Mon, Mar 1 at 9:00 AM.",
+    ]
+    expect tab.texts(css(".dates b")) == ["Mon, Mar 1", "Wed, Mar 3"]
+  })
+}
+
+test "the form for slots starts with a morning of half hours, and says how many it skipped" {
+  play(() => {
+    sue = supervisor()
+    open_one(sue, 1)
+    tab = sue.open_tab("/book")
+    tab.click("Open slots")
+    tab.click("Open them")
+    expect tab.is_visible("Opened 4 slots. Skipped 2 that had passed or overlapped another.")
+    expect tab.texts(css(".start")) == ["9:00 AM", "10:00 AM", "10:30 AM", "11:00 AM", "11:30 AM"]
+    expect statuses(tab) == ["Open", "Open", "Open", "Open", "Held", "Emergency"]
   })
 }
 

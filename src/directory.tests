@@ -46,6 +46,19 @@ test "cases can be filtered, sorted by name, and found by a phone's digits" {
   })
 }
 
+test "a case is found by its number under Cases, but not on the waiting list" with test_tabs {
+  play(() => {
+    sue = supervisor()
+    for name in ["Ames", "Bell"] { _ = open_case(sue, name, 4) }
+    (all, waiting) = (sue.open_tab("/cases"), sue.open_tab("/"))
+    all.type("Search", "2")
+    waiting.type("Find a name or phone", "2")
+    wait(1s)
+    expect all.texts(css(".name")) == ["Bell"] and waiting.count(css(".name")) == 0
+    expect waiting.is_visible("Nobody who is waiting matches that.")
+  })
+}
+
 test "a search may have all of a household's details, but no part of it may be far longer"
     with test_tabs {
   play(() => {

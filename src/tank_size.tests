@@ -71,6 +71,22 @@ test "with no size kept, the marks wait for one, and the next intake still start
   })
 }
 
+test "a size that no tank has empties the amount, and isn't kept when one is typed" with test_tabs {
+  play(() => {
+    tab = begin_intake(worker("ann"), "Ames")
+    tab.click("⅜")
+    expect tab.value(left) == "103.12"
+    tab.type(size, "10000")
+    expect tab.value(left) == "" and marks.all(mark => tab.is_disabled(mark))
+
+    tab.type(left, "40")
+    tab.click("Open the case")
+    expect tab.is_visible("40 gal on Mar 1, using 5 a day")
+    tab.click("New reading")
+    expect tab.value(size) == ""
+  })
+}
+
 // A worker takes a reading for one of two households.
 data Visit { is_second: Bool, closes_first: Bool, steps: [FormStep; 4], cancels: Bool }
 
