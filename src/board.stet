@@ -190,7 +190,7 @@ fn plan_by_urgency(needy: [Row], free: [ShownSlot], clock: LocalTime) -> Map<Int
   proved require needy.all_distinct(row => row.case.number)
   proved require every row in needy { offers.is_unbooked_or_late(row.case, clock.date) }
   claim every row in needy {
-    offers.is_within_limits(result.get(row.case.number), row.case, clock.date)
+    (result.get(row.case.number) else Offer {}).brings_fuel_forward(row.case, clock.date)
   }
 
   claim every number, _ in result {

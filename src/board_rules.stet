@@ -232,7 +232,6 @@ pub proof fn listed_is_unbooked_or_late(db: State, case: Summary, today: Date) {
 
   if case.booking is some(slot) {
     Outlook { last_useful, delivery, .. } = case.outlook
-    delivery_time.sooner_is_before_first_alike(delivery, last_useful, slot.at.day)
     if slot.at.day > last_useful {
       delivery_time.is_never_sooner(
         delivery,
@@ -261,7 +260,7 @@ pub proof fn useful_moves_are_shown(
   require trade_rules.shows_trades(lists.waiting, planned, trades),
     trade_rules.shows_trades(lists.to_phone, planned, trades)
   require every row in needy {
-    offers.is_within_limits(planned.get(row.case.number), row.case, clock.date)
+    (planned.get(row.case.number) else Offer {}).brings_fuel_forward(row.case, clock.date)
   }
 
   require every number, _ in planned {
@@ -269,41 +268,20 @@ pub proof fn useful_moves_are_shown(
   }
 
   require trade_rules.is_sound_plan(trades, db, planned, clock)
-  require every _, trade in trades { trade_rules.is_within_limit(trade, db) }
+  require every _, trade in trades { trade_rules.beats_its_fallback(trade, db) }
   claim has_only_useful_moves(lists)
 
   prove every row in needy { (waiting + to_phone).has(row) }
   prove every row in waiting + to_phone {
-    offers.is_within_limits(planned.get(row.case.number), row.case, clock.date)
+    (planned.get(row.case.number) else Offer {}).brings_fuel_forward(row.case, clock.date)
   }
 
   prove every i, row in lists.waiting { row.offer.brings_fuel_forward(row.case, clock.date) } by {
     prove row.case == (waiting + to_phone)[i].case
-    row_is_useful(row, db, clock)
   }
 
   prove every i, row in lists.to_phone { row.offer.brings_fuel_forward(row.case, clock.date) } by {
     prove row.case == (waiting + to_phone)[waiting.size + i].case
-    row_is_useful(row, db, clock)
-  }
-}
-
-proof fn row_is_useful(row: Row, db: State, clock: LocalTime) {
-  require row.case.is_true_to(db), offers.is_within_limits(row.offer, row.case, clock.date)
-  require row.offer.trade is not some(trade)
-    or (trade_rules.is_sound(trade, db, row.case.number, row.offer.open, clock)
-      and trade_rules.is_within_limit(trade, db))
-  claim row.offer.brings_fuel_forward(row.case, clock.date)
-
-  prove every early: Date {
-    every late: Date {
-      if early < row.case.outlook.delivery.first_alike(late) {
-        row.case.outlook.delivery.arrival(early.day_number())
-          < row.case.outlook.delivery.arrival(late.day_number())
-      }
-    }
-  } by {
-    delivery_time.sooner_is_before_first_alike(row.case.outlook.delivery, early, late)
   }
 }
 

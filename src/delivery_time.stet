@@ -22,11 +22,15 @@ pub fn Delivery.last_interview(self, needed_on: Int) -> Int {
   day
 }
 
-// The first day on which an interview brings fuel no sooner than one on `interview` does. Only a
-// move to before then is worth making.
-pub fn Delivery.first_alike(self, interview: Date) -> Date {
-  if not @is_weekdays_only { return interview }
-  Date.from_day_number(weekday_on_or_before(interview.day_number() - 1) + 1)
+// Moving an interview from the day `than` only brings its fuel sooner if it's to before this day.
+// If the dealers don't work weekends, that's Saturday for a Saturday, a Sunday or a Monday.
+pub fn Delivery.first_day_no_sooner(self, than: Date) -> Date {
+  claim every day: Date { (day < result) == @is_sooner(day, than) } by {
+    earlier_order_comes_sooner(day.day_number(), than.day_number(), @days)
+  }
+
+  if not @is_weekdays_only { return than }
+  Date.from_day_number(weekday_on_or_before(than.day_number() - 1) + 1)
 }
 
 // Day 4, January 5, 1970, was a Monday.
@@ -43,6 +47,11 @@ fn weekday_on_or_before(day: Int) -> Int {
 // The day that fuel comes after an interview. This counts forward, where the code counts back.
 pub spec fn Delivery.arrival(self, interview: Int) -> Int {
   if @is_weekdays_only { weekdays_after(interview, @days) } else { interview + @days }
+}
+
+// An interview on `day` brings fuel on an earlier day than one on `than` does.
+pub spec fn Delivery.is_sooner(self, day: Date, than: Date) -> Bool {
+  @arrival(day.day_number()) < @arrival(than.day_number())
 }
 
 pub spec fn Delivery.is_last_in_time(self, interview: Int, needed_on: Int) -> Bool {
@@ -84,14 +93,6 @@ proof fn more_weekdays_end_later(early: Int, few: Int, late: Int, many: Int) {
   } else if many > 0 {
     more_weekdays_end_later(early, 0, weekday_on_or_after(late) + 1, many - 1)
   }
-}
-
-// An interview brings fuel sooner than `other` just if it's before the first day that's alike.
-pub proof fn sooner_is_before_first_alike(delivery: Delivery, day: Date, other: Date) {
-  claim (day < delivery.first_alike(other))
-    == (delivery.arrival(day.day_number()) < delivery.arrival(other.day_number()))
-
-  earlier_order_comes_sooner(day.day_number(), other.day_number(), delivery.days)
 }
 
 proof fn earlier_order_comes_sooner(day: Int, other: Int, count: Int) {

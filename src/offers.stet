@@ -25,7 +25,9 @@ pub fn plan(cases: [Summary], free: [ShownSlot], clock: LocalTime) -> Map<Int, O
   claim if free.all_distinct(slot => slot.id) { are_apart(result) }
 
   claim if cases.all_distinct(case => case.number) {
-    every case in cases { is_within_limits(result.get(case.number), case, clock.date) }
+    every case in cases {
+      (result.get(case.number) else Offer {}).brings_fuel_forward(case, clock.date)
+    }
   }
 
   // Nobody is left too late while an ordinary slot that would do is spare, or goes to someone less
@@ -48,7 +50,7 @@ pub fn plan(cases: [Summary], free: [ShownSlot], clock: LocalTime) -> Map<Int, O
 
   needs = cases.map(case => Need {
     last_useful: case.outlook.last_useful,
-    before: booked_day(case, clock).map(day => case.outlook.delivery.first_alike(day)),
+    before: booked_day(case, clock).map(day => case.outlook.delivery.first_day_no_sooner(day)),
   })
 
   open = share_out(needs, reachable.filter(slot => not slot.is_held), clock)
@@ -63,7 +65,7 @@ pub fn plan(cases: [Summary], free: [ShownSlot], clock: LocalTime) -> Map<Int, O
   }
 
   prove every i, case in cases {
-    is_before_alike(case, open[i], coming_interview(case, clock.date))
+    is_sooner_for(case, open[i], coming_interview(case, clock.date))
   }
 
   var offers = Map<Int, Offer>(), unmet = Map<Int, Need>()
@@ -77,11 +79,7 @@ pub fn plan(cases: [Summary], free: [ShownSlot], clock: LocalTime) -> Map<Int, O
       every j in 0..i { offers.get(cases[j].number)?.open == open[j] }
     }
 
-    invariant every number, need in unmet {
-      offers.has(number) and any j in 0..i {
-        cases[j].number == number and is_limited(need, cases[j], open[j], clock.date)
-      }
-    }
+    invariant every number, _ in unmet { offers.has(number) }
 
     offers[case.number] = Offer { open: open[i] }
     if emergency_need(needs[i], open[i], case.outlook.delivery, clock.date) is some(need) {
@@ -94,8 +92,8 @@ pub fn plan(cases: [Summary], free: [ShownSlot], clock: LocalTime) -> Map<Int, O
   prove every i, number in unmet.keys() {
     any j in 0..cases.size {
       cases[j].number == number
-        and is_before_alike(cases[j], held[i], open[j])
-        and is_before_alike(cases[j], held[i], coming_interview(cases[j], clock.date))
+        and is_sooner_for(cases[j], held[i], open[j])
+        and is_sooner_for(cases[j], held[i], coming_interview(cases[j], clock.date))
     }
   }
 
@@ -129,7 +127,11 @@ fn booked_day(case: Summary, clock: LocalTime) -> Date? {
 fn emergency_need(need: Need, open: ShownSlot?, delivery: Delivery, today: Date) -> Need? {
   if need.can_wait(today) { return none }
   day = open?.at.day else return need
-  if day <= need.last_useful { none } else { Need { ..need, before: delivery.first_alike(day) } }
+  if day <= need.last_useful {
+    none
+  } else {
+    Need { ..need, before: delivery.first_day_no_sooner(day) }
+  }
 }
 
 fn share_out(needs: [Need], free: [ShownSlot], clock: LocalTime) -> List<ShownSlot?> {
@@ -178,10 +180,9 @@ pub spec fn coming_interview(case: Summary, today: Date) -> ShownSlot? {
 }
 
 pub spec fn is_sooner_for(case: Summary, offered: ShownSlot?, than: ShownSlot?) -> Bool {
-  delivery = case.outlook.delivery
   offered is not some(early)
     or than is not some(late)
-    or delivery.arrival(early.at.day.day_number()) < delivery.arrival(late.at.day.day_number())
+    or case.outlook.delivery.is_sooner(early.at.day, than: late.at.day)
 }
 
 pub spec fn Offer.is_apart_from(self, other: Offer) -> Bool {
@@ -222,26 +223,5 @@ pub spec fn would_do(slot: ShownSlot, case: Summary, clock: LocalTime) -> Bool {
 // Any slot that's in time would bring its fuel sooner than the interview that it has.
 pub spec fn is_unbooked_or_late(case: Summary, today: Date) -> Bool {
   coming_interview(case, today) is not some(slot)
-    or case.outlook.last_useful < case.outlook.delivery.first_alike(slot.at.day)
-}
-
-pub spec fn is_before_alike(case: Summary, offered: ShownSlot?, than: ShownSlot?) -> Bool {
-  offered is not some(early)
-    or than is not some(late)
-    or early.at.day < case.outlook.delivery.first_alike(late.at.day)
-}
-
-pub spec fn is_within_limits(offer: Offer?, case: Summary, today: Date) -> Bool {
-  is_before_alike(case, offer?.open, coming_interview(case, today))
-    and is_before_alike(case, offer?.emergency, coming_interview(case, today))
-    and is_before_alike(case, offer?.emergency, offer?.open)
-}
-
-spec fn is_limited(need: Need, case: Summary, open: ShownSlot?, today: Date) -> Bool {
-  ends_by(need, case, open) and ends_by(need, case, coming_interview(case, today))
-}
-
-spec fn ends_by(need: Need, case: Summary, rival: ShownSlot?) -> Bool {
-  rival is not some(slot)
-    or (need.before is some(limit) and limit <= case.outlook.delivery.first_alike(slot.at.day))
+    or case.outlook.delivery.is_sooner(case.outlook.last_useful, than: slot.at.day)
 }

@@ -6,6 +6,7 @@ import server/backend { User }
 import ./access
 import ./history
 import ./offers { Offer }
+import ./outlook { Outlook }
 import ./ranking
 import ./slots { ShownSlot }
 import ./state { State }
@@ -79,21 +80,19 @@ pub fn plan(
   proved require every case in listed { case.is_true_to(db) }
   proved require every case in booked { case.is_true_to(db) }
   claim trade_rules.is_sound_plan(result, db, suggested, clock)
-  claim every _, trade in result { trade_rules.is_within_limit(trade, db) }
+  claim every _, trade in result { trade_rules.beats_its_fallback(trade, db) }
 
   var trades = Map<Int, Trade>(), asked = Set<Int>()
   helpers = helpers_among(db, user, booked, clock)
   for case in ranking.by_urgency(listed) {
     invariant trade_rules.is_sound_plan(trades, db, suggested, clock)
-    invariant every _, trade in trades { trade_rules.is_within_limit(trade, db) }
+    invariant every _, trade in trades { trade_rules.beats_its_fallback(trade, db) }
     invariant every _, trade in trades { asked.has(trade.helper.case.number) }
 
     fallback = fallback_of(case, suggested.get(case.number)?.open, clock.date) else continue
     if fallback.at.day <= case.outlook.last_useful { continue }
 
-    before = case.outlook.delivery.first_alike(fallback.at.day)
-    position =
-      choose(helpers, asked, case.outlook.last_useful, before, fallback.at.day) else continue
+    position = choose(helpers, asked, case.outlook, fallback.at.day) else continue
     proof trade_rules.summary_tells_days_to_spare(db, case, fallback.at.day, 0)
     proof trade_rules.summary_tells_days_to_spare(db, helpers[position].case, fallback.at.day, 2)
     asked.add(helpers[position].case.number)
@@ -110,25 +109,24 @@ fn fallback_of(case: Summary, suggestion: ShownSlot?, today: Date) -> ShownSlot?
   if booking.is_held or booking.at.day < today { none } else { booking }
 }
 
-// Returns a position in `helpers`. `asked` has the case numbers of those who are in a trade. Only a
-// slot that's earlier than `before` brings fuel sooner than the fallback.
-fn choose(
-  helpers: [Helper],
-  asked: Set<Int>,
-  last_useful: Date,
-  before: Date,
-  fallback_day: Date,
-) -> Size? {
+// Returns a position in `helpers`. `asked` has the case numbers of those who are in a trade, and
+// `outlook` is that of the household that needs one.
+fn choose(helpers: [Helper], asked: Set<Int>, outlook: Outlook, fallback_day: Date) -> Size? {
   claim result is not some(found)
-    or (found < helpers.size and helpers[found].is_free_for(before, fallback_day, asked))
+    or (found < helpers.size
+      and helpers[found].is_free_for(fallback_day, asked)
+      and outlook.delivery.is_sooner(helpers[found].slot.at.day, than: fallback_day))
 
+  no_sooner = outlook.delivery.first_day_no_sooner(than: fallback_day)
   var best: Size? = none
   for position, helper in helpers {
     invariant best is not some(found)
-      or (found < helpers.size and helpers[found].is_free_for(before, fallback_day, asked))
+      or (found < helpers.size
+        and helpers[found].is_free_for(fallback_day, asked)
+        and helpers[found].slot.at.day < no_sooner)
 
-    if not helper.is_free_for(before, fallback_day, asked) { continue }
-    if best is not some(rival) or helper.is_better_than(helpers[rival], last_useful) {
+    if helper.slot.at.day >= no_sooner or not helper.is_free_for(fallback_day, asked) { continue }
+    if best is not some(rival) or helper.is_better_than(helpers[rival], outlook.last_useful) {
       best = position
     }
   }
@@ -136,8 +134,8 @@ fn choose(
   best
 }
 
-fn Helper.is_free_for(self, before: Date, fallback_day: Date, asked: Set<Int>) -> Bool {
-  @slot.at.day < before and @can_wait_until(fallback_day) and not asked.has(@case.number)
+fn Helper.is_free_for(self, fallback_day: Date, asked: Set<Int>) -> Bool {
+  @can_wait_until(fallback_day) and not asked.has(@case.number)
 }
 
 // Every day that's in time is as good as the last.

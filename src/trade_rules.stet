@@ -123,8 +123,8 @@ pub spec fn is_sound_plan(
   }
 }
 
-pub spec fn is_within_limit(trade: Trade, db: State) -> Bool {
-  trade.helper.slot.at.day < saved_dates.delivery_in(db).first_alike(trade.fallback.at.day)
+pub spec fn beats_its_fallback(trade: Trade, db: State) -> Bool {
+  saved_dates.delivery_in(db).is_sooner(trade.helper.slot.at.day, than: trade.fallback.at.day)
 }
 
 pub proof fn sound_plan_is_shown(
