@@ -32,6 +32,10 @@ pub fn SlotTime.is_over(self, clock: LocalTime) -> Bool {
   @minutes_away(clock) + @minutes <= 0
 }
 
+// A booking lapses at the end of its day, so that a household isn't forgotten if nobody records
+// that they didn't come.
+pub fn SlotTime.has_lapsed(self, today: Date) -> Bool { @day < today }
+
 pub fn SlotTime.overlaps(self, other: SlotTime) -> Bool {
   claim result
     == (@day == other.day
@@ -48,7 +52,7 @@ pub fn SlotTime.when_and_where(self) -> Text { "{@when()}, desk {@desk}" }
 
 // ## Proofs
 
-// The store's rules share the functions above with the code that they judge, so each has a claim.
+// The store's rules share some functions above with the code that they judge, so those have claims.
 spec fn minute_number(day: Date, at: TimeOfDay) -> Int {
   (day.day_number() * 24 + at.hour) * 60 + at.minute
 }

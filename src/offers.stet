@@ -50,7 +50,8 @@ pub fn plan(cases: [Summary], free: [ShownSlot], clock: LocalTime) -> Map<Int, O
 
   needs = cases.map(case => Need {
     last_useful: case.outlook.last_useful,
-    before: booked_day(case, clock).map(day => case.outlook.delivery.first_day_no_sooner(day)),
+    before: case.standing_booking(clock.date)
+      .map(slot => case.outlook.delivery.first_day_no_sooner(slot.at.day)),
   })
 
   open = share_out(needs, reachable.filter(slot => not slot.is_held), clock)
@@ -116,11 +117,6 @@ pub fn plan(cases: [Summary], free: [ShownSlot], clock: LocalTime) -> Map<Int, O
   }
 
   offers
-}
-
-fn booked_day(case: Summary, clock: LocalTime) -> Date? {
-  day = try case.booking?.at.day
-  if day >= clock.date { day } else { none }
 }
 
 // Returns none if the open slot is in time, or if the household can wait for more to be opened.

@@ -24,15 +24,9 @@ pub fn split(open_cases: [Summary], today: Date) -> Lists {
   claim is_in_order(result.waiting) and is_in_order(result.booked)
 
   Lists {
-    waiting: by_urgency(open_cases.filter(case => not is_booked(case, today))),
-    booked: by_urgency(open_cases.filter(case => is_booked(case, today))),
+    waiting: by_urgency(open_cases.filter(case => case.standing_booking(today) is none)),
+    booked: by_urgency(open_cases.filter(case => case.standing_booking(today) is not none)),
   }
-}
-
-// A booking lapses at the end of its day, so that a household isn't forgotten if nobody records
-// that they didn't come.
-fn is_booked(case: Summary, today: Date) -> Bool {
-  case.booking is some(slot) and slot.at.day >= today
 }
 
 // A tie goes to a household that's at risk, and then to the one that called first.

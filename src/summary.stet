@@ -1,4 +1,5 @@
 // A case as the screens show it, with the dates that are worked out from today's forecast.
+import time { Date }
 import server/backend { User }
 import ../share/fuel { Reading, TankSize }
 import ../share/household { Household }
@@ -42,6 +43,10 @@ pub fn Summary.new(
     outcome: case.outcome,
     revision: access.revision_of(db, user, number),
   }
+}
+
+pub fn Summary.standing_booking(self, today: Date) -> read ShownSlot? {
+  if @booking is some(slot) and not slot.at.has_lapsed(today) { slot } else { none }
 }
 
 pub fn of_open_cases(db: State, user: User, conditions: Conditions) -> List<Summary> {

@@ -102,11 +102,10 @@ pub fn plan(
   trades
 }
 
-// On the waiting list, a booking is one that has lapsed.
 fn fallback_of(case: Summary, suggestion: ShownSlot?, today: Date) -> ShownSlot? {
   if suggestion is not none { return suggestion }
-  booking = try case.booking
-  if booking.is_held or booking.at.day < today { none } else { booking }
+  booking = try case.standing_booking(today)
+  if booking.is_held { none } else { booking }
 }
 
 // Returns a position in `helpers`. `asked` has the case numbers of those who are in a trade, and

@@ -54,7 +54,7 @@ pub view InterviewCard(
 }
 
 view Booked(case: Summary, slot: ShownSlot, today: Date) {
-  if slot.at.day < today {
+  if slot.at.has_lapsed(today) {
     <p class="alert warning">
       "Nobody recorded whether they came on {slot.at.when()}, so they're back on the waiting list. If they did, close the case."
     </p>
