@@ -19,12 +19,15 @@ pub fn Need.can_wait(self, today: Date) -> Bool {
   time.days_between(today, @last_useful) >= days_to_spare
 }
 
-// Gives each need a slot, or none. The most urgent need comes first.
-pub fn assign(needs: [Need], days: [Date], today: Date) -> List<Size?> {
+// Gives each household a slot, or none. The most urgent comes first, and one with no need gets
+// none.
+pub fn assign(needs: [Need?], days: [Date], today: Date) -> List<Size?> {
   claim result.size == needs.size
   claim every i in 0..needs.size {
     if result[i] is some(slot) {
-      slot < days.size and (needs[i].before is not some(limit) or days[slot] < limit)
+      slot < days.size
+        and needs[i] is some(need)
+        and (need.before is not some(limit) or days[slot] < limit)
     }
   }
 
@@ -36,15 +39,15 @@ pub fn assign(needs: [Need], days: [Date], today: Date) -> List<Size?> {
   // Nobody is left too late while a slot that's in time for them is spare, or goes to someone less
   // urgent.
   claim every i in 0..needs.size {
-    is_in_time(result[i], needs[i], days) or every slot in 0..days.size {
-      if would_do(days[slot], needs[i]) {
+    needs[i] is not some(need) or is_in_time(result[i], need, days) or every slot in 0..days.size {
+      if would_do(days[slot], need) {
         any j in 0..i { result[j] == slot }
       }
     }
   }
 
   var chosen = List<Size?>(), taken = Set<Size>()
-  for done, need in needs {
+  for done, next in needs {
     invariant chosen.size == done
     invariant every slot in taken {
       any j in 0..done { chosen[j] == slot }
@@ -59,14 +62,16 @@ pub fn assign(needs: [Need], days: [Date], today: Date) -> List<Size?> {
     }
 
     invariant every i in 0..done {
-      is_in_time(chosen[i], needs[i], days) or every slot in 0..days.size {
-        if would_do(days[slot], needs[i]) {
-          any j in 0..i { chosen[j] == slot }
+      needs[i] is not some(need)
+        or is_in_time(chosen[i], need, days)
+        or every slot in 0..days.size {
+          if would_do(days[slot], need) {
+            any j in 0..i { chosen[j] == slot }
+          }
         }
-      }
     }
 
-    choice = choose(need, days, taken, today)
+    choice = if next is some(need) { choose(need, days, taken, today) } else { none }
     if choice is some(slot) { taken.add(slot) }
     chosen.push(choice)
   }

@@ -1,7 +1,7 @@
 import ./outlook { march }
 
 fn suggested_days(last_useful: [Int], free: [Int]) -> List<Int?> {
-  needs = last_useful.map(day => Need { last_useful: march(day) })
+  needs = last_useful.map(day => some(Need { last_useful: march(day) }))
   assign(needs, free.map(march), march(1)).map(choice => choice.map(slot => free[slot]))
 }
 
@@ -19,6 +19,10 @@ test "a household with a week to spare leaves the next three days, unless nothin
 test "a booked household is only offered an earlier day" {
   need = Need { last_useful: march(1), before: march(3) }
   expect assign([need, need], [march(2), march(3)], march(1)) == [0, none]
+}
+
+test "a household with no need is passed over" {
+  expect assign([none, Need { last_useful: march(2) }], [march(2)], march(1)) == [none, 0]
 }
 
 type MarchDay = Int where 1 <= it <= 20

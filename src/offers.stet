@@ -1,7 +1,6 @@
 // The slots to suggest to each household.
 import time { Date }
 import zone { LocalTime }
-import ./delivery_time { Delivery }
 import ./matching { Need }
 import ./slots { ShownSlot }
 import ./summary { Summary }
@@ -42,112 +41,96 @@ pub fn plan(cases: [Summary], free: [ShownSlot], clock: LocalTime) -> Map<Int, O
     }
   }
 
-  reachable = free.filter(slot => slot.at.minutes_away(clock) >= minutes_of_notice)
-  spec are_distinct = free.all_distinct(slot => slot.id)
-  prove if are_distinct {
-    reachable.filter(slot => slot.is_held).all_distinct(slot => slot.id)
-  }
-
-  needs = cases.map(case => Need {
-    last_useful: case.outlook.last_useful,
-    before: case.standing_booking(clock.date)
-      .map(slot => case.outlook.delivery.first_day_no_sooner(slot.at.day)),
-  })
-
-  open = share_out(needs, reachable.filter(slot => not slot.is_held), clock)
-
-  prove if are_distinct { has_no_repeats(open) }
-  prove every i, case in cases {
-    is_in_time(open[i], case.outlook.last_useful) or every slot in free {
-      if would_do(slot, case, clock) {
-        any j in 0..i { open[j] == slot }
-      }
-    }
-  }
-
-  prove every i, case in cases {
-    is_sooner_for(case, open[i], coming_interview(case, clock.date))
-  }
-
-  var offers = Map<Int, Offer>(), unmet = Map<Int, Need>()
+  open = ordinary_slots(cases, free, clock)
+  emergency = emergency_slots(cases, open, free, clock)
+  var offers = Map<Int, Offer>()
   for i, case in cases {
-    invariant every number, offer in offers {
-      offer.emergency is none
-        and any j in 0..i { cases[j].number == number and offer.open == open[j] }
-    }
-
-    invariant if cases.all_distinct(it => it.number) {
-      every j in 0..i { offers.get(cases[j].number)?.open == open[j] }
-    }
-
-    invariant every number, _ in unmet { offers.has(number) }
-
-    offers[case.number] = Offer { open: open[i] }
-    if emergency_need(needs[i], open[i], case.outlook.delivery, clock.date) is some(need) {
-      unmet[case.number] = need
-    }
-  }
-
-  held = share_out(unmet.values(), reachable.filter(slot => slot.is_held), clock)
-  prove if are_distinct { has_no_repeats(held) }
-  prove every i, number in unmet.keys() {
-    any j in 0..cases.size {
-      cases[j].number == number
-        and is_sooner_for(cases[j], held[i], open[j])
-        and is_sooner_for(cases[j], held[i], coming_interview(cases[j], clock.date))
-    }
-  }
-
-  for i, number in unmet.keys() {
-    invariant every waiting, _ in unmet { offers.has(waiting) }
-    invariant every given_to, offer in offers {
-      any j in 0..cases.size { cases[j].number == given_to and offer.open == open[j] }
-    }
-
-    invariant every given_to, offer in offers {
-      offer.emergency is none
-        or any j in 0..i { unmet.keys()[j] == given_to and offer.emergency == held[j] }
-    }
-
-    invariant if cases.all_distinct(it => it.number) {
-      every j, case in cases { offers.get(case.number)?.open == open[j] }
-    }
-
-    offers.get_or_insert(number, Offer {}).emergency = held[i]
+    offers[case.number] = Offer { open: open[i], emergency: emergency[i] }
   }
 
   offers
 }
 
-// Returns none if the open slot is in time, or if the household can wait for more to be opened.
-fn emergency_need(need: Need, open: ShownSlot?, delivery: Delivery, today: Date) -> Need? {
-  if need.can_wait(today) { return none }
-  day = open?.at.day else return need
-  if day <= need.last_useful {
-    none
-  } else {
-    Need { ..need, before: delivery.first_day_no_sooner(day) }
-  }
-}
+// ## Suggestions
+// Each of these returns a slot or none for each case, in the same order.
 
-fn share_out(needs: [Need], free: [ShownSlot], clock: LocalTime) -> List<ShownSlot?> {
-  claim result.size == needs.size
-  claim every choice in result { choice is not some(slot) or free.has(slot) }
-  claim if free.all_distinct(slot => slot.id) { has_no_repeats(result) }
-  claim every i, need in needs {
-    result[i] is not some(slot) or need.before is not some(limit) or slot.at.day < limit
+fn ordinary_slots(cases: [Summary], free: [ShownSlot], clock: LocalTime) -> List<ShownSlot?> {
+  proved require every case in cases { is_unbooked_or_late(case, clock.date) }
+  claim result.size == cases.size and are_drawn_from(result, free, clock, is_held: false)
+  claim every i, case in cases {
+    is_sooner_for(case, result[i], than: coming_interview(case, clock.date))
   }
 
-  claim every i, need in needs {
-    is_in_time(result[i], need.last_useful) or every slot in free {
-      if matching.would_do(slot.at.day, need) {
+  claim every i, case in cases {
+    is_in_time(result[i], case.outlook.last_useful) or every slot in free {
+      if would_do(slot, case, clock) {
         any j in 0..i { result[j] == slot }
       }
     }
   }
 
-  choices = matching.assign(needs, free.map(slot => slot.at.day), clock.date)
-  choices.map(choice => choice.map(position => copy free[position]))
+  needs = cases.map(case => some(need_to_beat(case, case.standing_booking(clock.date))))
+  share_out(needs, free, clock, is_held: false)
+}
+
+// `open` has the ordinary suggestions.
+fn emergency_slots(
+  cases: [Summary],
+  open: [ShownSlot?],
+  free: [ShownSlot],
+  clock: LocalTime,
+) -> List<ShownSlot?> {
+  proved require open.size == cases.size
+  claim result.size == cases.size and are_drawn_from(result, free, clock, is_held: true)
+  claim every i, case in cases {
+    is_sooner_for(case, result[i], than: open[i] else coming_interview(case, clock.date))
+  }
+
+  needs = List.filled_by(cases.size, i => emergency_need(cases[i], open[i], clock.date))
+  share_out(needs, free, clock, is_held: true)
+}
+
+// Returns none if the open slot is in time, or if the household can wait for more to be opened.
+fn emergency_need(case: Summary, open: ShownSlot?, today: Date) -> Need? {
+  if open is some(slot) and slot.at.day <= case.outlook.last_useful { return none }
+  need = need_to_beat(case, open else case.standing_booking(today))
+  if need.can_wait(today) { none } else { need }
+}
+
+// `rival` is the best slot that the household has without this one.
+fn need_to_beat(case: Summary, rival: ShownSlot?) -> Need {
+  Need {
+    last_useful: case.outlook.last_useful,
+    before: rival.map(slot => case.outlook.delivery.first_day_no_sooner(than: slot.at.day)),
+  }
+}
+
+// Shares out either the held slots or the others, of those that a household could get to.
+fn share_out(
+  needs: [Need?],
+  free: [ShownSlot],
+  clock: LocalTime,
+  is_held: Bool,
+) -> List<ShownSlot?> {
+  claim result.size == needs.size and are_drawn_from(result, free, clock, is_held)
+  claim every i, need in needs {
+    result[i] is not some(slot)
+      or (need is not none and (need?.before is not some(limit) or slot.at.day < limit))
+  }
+
+  claim every i in 0..needs.size {
+    needs[i] is not some(need) or is_in_time(result[i], need.last_useful) or every slot in free {
+      if can_be_suggested(slot, clock, is_held) and matching.would_do(slot.at.day, need) {
+        any j in 0..i { result[j] == slot }
+      }
+    }
+  }
+
+  usable = free.filter(
+    slot => slot.is_held == is_held and slot.at.minutes_away(clock) >= minutes_of_notice
+  )
+  choices = matching.assign(needs, usable.map(slot => slot.at.day), clock.date)
+  choices.map(choice => choice.map(position => copy usable[position]))
 }
 
 // ## Proofs
@@ -192,14 +175,6 @@ pub spec fn are_apart(planned: Map<Int, Offer>) -> Bool {
   }
 }
 
-spec fn has_no_repeats(choices: [ShownSlot?]) -> Bool {
-  every i in 0..choices.size {
-    every j in 0..choices.size {
-      i == j or choices[i] is none or choices[i]?.id != choices[j]?.id
-    }
-  }
-}
-
 pub spec fn is_in_time(choice: ShownSlot?, last_useful: Date) -> Bool {
   choice is some(slot) and slot.at.day <= last_useful
 }
@@ -220,4 +195,28 @@ pub spec fn would_do(slot: ShownSlot, case: Summary, clock: LocalTime) -> Bool {
 pub spec fn is_unbooked_or_late(case: Summary, today: Date) -> Bool {
   coming_interview(case, today) is not some(slot)
     or case.outlook.delivery.is_sooner(case.outlook.last_useful, than: slot.at.day)
+}
+
+spec fn can_be_suggested(slot: ShownSlot, clock: LocalTime, is_held: Bool) -> Bool {
+  slot.is_held == is_held and slot.at.minutes_away(clock) >= 30
+}
+
+// Each choice is one of `free`, and no two are the same.
+spec fn are_drawn_from(
+  choices: [ShownSlot?],
+  free: [ShownSlot],
+  clock: LocalTime,
+  is_held: Bool,
+) -> Bool {
+  (every choice in choices {
+    choice is not some(slot) or (free.has(slot) and can_be_suggested(slot, clock, is_held))
+  }) and if free.all_distinct(slot => slot.id) { has_no_repeats(choices) }
+}
+
+spec fn has_no_repeats(choices: [ShownSlot?]) -> Bool {
+  every i in 0..choices.size {
+    every j in 0..choices.size {
+      i == j or choices[i] is none or choices[i]?.id != choices[j]?.id
+    }
+  }
 }
