@@ -2,7 +2,6 @@
 // weather, the book or the clock.
 import fields
 import time { Date }
-import zone { LocalTime }
 import server/backend { Now, User }
 import ./board_rules {
   are_ranked, can_be_booked, has_each_case_once, has_fair_offers, has_interview,
@@ -16,7 +15,6 @@ import ./ranking
 import ./slots { ShownSlot }
 import ./state { State }
 import ./summary { Summary }
-import ./trade_offers { Trade }
 import ./trade_rules { has_sound_trades }
 
 pub data Row { rank: Int, case: Summary, last_call: Call?, offer: Offer = Offer {} }
@@ -99,31 +97,28 @@ fn Board.new(db: State, user: User, conditions: Conditions) -> Board {
   proof board_rules.lists_are_apart(db, today, waiting, to_phone)
 
   free = slots.all_free(db, user, conditions.clock)
-  needy = in_need(waiting, to_phone)
-  prove every row in needy { offers.is_unbooked_or_late(row.case, today) } by {
-    board_rules.listed_is_unbooked_or_late(db, row.case, today)
+  queue = queue_for_slots(waiting, to_phone)
+  prove every case in queue { offers.is_unbooked_or_late(case, today) } by {
+    board_rules.listed_is_unbooked_or_late(db, case, today)
   }
 
-  planned = plan_by_urgency(needy, free, conditions.clock)
-  prove every _, offer in planned { can_be_booked(offer, db) }
-  trades =
-    trade_offers.plan(db, user, needy.map(row => row.case), planned, lists.booked, conditions.clock)
-
+  planned = offers.plan(db, user, queue, lists.booked, free, conditions.clock)
   board = Board {
     today,
-    waiting: with_offers(waiting, planned, trades),
+    waiting: with_offers(waiting, planned),
     booked: lists.booked.size,
-    to_phone: with_offers(to_phone, planned, trades),
+    to_phone: with_offers(to_phone, planned),
     open_slots: free.count(slot => not slot.is_held),
     held_slots: free.count(slot => slot.is_held),
   }
 
-  proof board_rules.fair_plan_is_shown(board, waiting, to_phone, planned, free, conditions.clock)
-  proof board_rules.sound_offers_are_shown(board, db, waiting, to_phone, planned)
-  proof trade_rules.sound_plan_is_shown(board, db, planned, trades, conditions.clock)
-  proof board_rules.useful_moves_are_shown(
-    board, db, waiting, to_phone, needy, planned, trades, conditions.clock,
-  )
+  proof {
+    board_rules.sound_offers_are_shown(board, db, planned)
+    board_rules.sound_trades_are_shown(board, db, planned, conditions.clock)
+    board_rules.useful_moves_are_shown(board, queue, planned)
+    board_rules.fair_offers_are_shown(board, queue, planned, free, conditions.clock)
+  }
+
   board
 }
 
@@ -176,53 +171,22 @@ fn rows(db: State, user: User, cases: [Summary]) -> List<Row> {
 
 // A slot would be wasted on a household that has said that it can't come sooner.
 fn in_need(waiting: [Row], to_phone: [Row]) -> List<Row> {
-  claim if (waiting + to_phone).all_distinct(row => row.case.number) {
-    result.all_distinct(row => row.case.number)
-  }
-
-  claim result == waiting + to_phone.filter(row => row.last_call?.outcome != :declined)
-
   waiting + to_phone.filter(row => row.last_call?.outcome != :declined)
 }
 
-// Both lists want the same slots, so one plan serves them together.
-fn plan_by_urgency(needy: [Row], free: [ShownSlot], clock: LocalTime) -> Map<Int, Offer> {
-  proved require needy.all_distinct(row => row.case.number)
-  proved require every row in needy { offers.is_unbooked_or_late(row.case, clock.date) }
-  claim every row in needy {
-    (result.get(row.case.number) else Offer {}).brings_fuel_forward(row.case, clock.date)
-  }
+// Both lists want the same slots, so they queue for them together.
+fn queue_for_slots(waiting: [Row], to_phone: [Row]) -> List<Summary> {
+  proved require (waiting + to_phone).all_distinct(row => row.case.number)
+  claim result.all_distinct(case => case.number)
+  claim board_rules.is_queue_of(result, waiting, to_phone)
 
-  claim every number, _ in result {
-    any row in needy { row.case.number == number }
-  }
-
-  claim every _, offer in result { offer.is_drawn_from(free, clock) }
-  claim if free.all_distinct(slot => slot.id) { offers.are_apart(result) }
-  claim board_rules.is_fair_plan(result, needy, free, clock)
-
-  queue = ranking.by_urgency(needy.map(row => row.case))
-  proof permutation_distinct(queue, needy.map(row => row.case), case => case.number)
-  proof permutation_has_same_items(queue, needy.map(row => row.case))
-  prove queue.all_distinct(case => case.number)
-  prove every row in needy {
-    any case in queue { case == row.case }
-  }
-
-  prove every case in queue {
-    any row in needy { case == row.case }
-  }
-
-  offers.plan(queue, free, clock)
+  needy = in_need(waiting, to_phone).map(row => row.case)
+  queue = ranking.by_urgency(needy)
+  proof permutation_distinct(queue, needy, case => case.number)
+  proof permutation_has_same_items(queue, needy)
+  queue
 }
 
-fn with_offers(listed: [Row], planned: Map<Int, Offer>, trades: Map<Int, Trade>) -> List<Row> {
-  claim board_rules.shows_plan(result, listed, planned)
-  claim trade_rules.shows_trades(result, planned, trades)
-  claim result.map(row => row.case.number) == listed.map(row => row.case.number)
-
-  listed.map(row => {
-    suggested = planned.get(row.case.number) else Offer {}
-    Row { ..row, offer: Offer { ..suggested, trade: trades.get(row.case.number) } }
-  })
+fn with_offers(listed: [Row], planned: Map<Int, Offer>) -> List<Row> {
+  listed.map(row => Row { ..row, offer: planned.get(row.case.number) else Offer {} })
 }

@@ -10,7 +10,6 @@ import ./saved_dates
 import ./slots { ShownSlot }
 import ./state { State }
 import ./summary { Summary }
-import ./trade_offers { Trade }
 import ./trade_rules
 
 // ## The waiting list
@@ -121,108 +120,54 @@ pub spec fn is_served(row: Row, rows: [Row], free: [ShownSlot], clock: LocalTime
 
 // ## Lemmas
 
-pub spec fn is_fair_plan(
-  planned: Map<Int, Offer>,
-  needy: [Row],
-  free: [ShownSlot],
-  clock: LocalTime,
-) -> Bool {
-  opaque
+// `queue` has the listed cases in order of urgency, and only leaves out those that have declined.
+pub spec fn is_queue_of(queue: [Summary], waiting: [Row], to_phone: [Row]) -> Bool {
+  ranking.is_in_order(queue)
+    and (every case in queue { any row in waiting + to_phone { row.case == case } })
+    and (every row in waiting { queue.has(row.case) })
+    and every row in to_phone { row.last_call?.outcome == :declined or queue.has(row.case) }
+}
 
-  every row in needy {
-    offers.is_in_time(planned.get(row.case.number)?.open, row.case.outlook.last_useful)
-      or every slot in free {
-        if offers.would_do(slot, row.case, clock) {
-          any other in needy {
-            planned.get(other.case.number)?.open == slot
-              and not ranking.is_more_urgent(row.case, other.case)
-          }
-        }
-      }
+pub spec fn shows_plan(lists: Board, planned: Map<Int, Offer>) -> Bool {
+  every row in lists.waiting + lists.to_phone {
+    row.offer == (planned.get(row.case.number) else Offer {})
   }
 }
 
-pub spec fn shows_plan(shown: [Row], listed: [Row], planned: Map<Int, Offer>) -> Bool {
-  shown.size == listed.size and every i, row in shown {
-    suggested = planned.get(row.case.number) else Offer {}
-    row == Row { ..listed[i], offer: Offer { ..suggested, trade: row.offer.trade } }
-  }
+pub proof fn sound_offers_are_shown(lists: Board, db: State, planned: Map<Int, Offer>) {
+  require shows_plan(lists, planned)
+  require offers.are_apart(planned), every _, offer in planned { can_be_booked(offer, db) }
+  claim has_sound_offers(lists, db)
 }
 
-pub proof fn sound_offers_are_shown(
+pub proof fn sound_trades_are_shown(
   lists: Board,
   db: State,
-  waiting: [Row],
-  to_phone: [Row],
   planned: Map<Int, Offer>,
+  clock: LocalTime,
 ) {
-  require offers.are_apart(planned), every _, offer in planned { can_be_booked(offer, db) }
-  require shows_plan(lists.waiting, waiting, planned), shows_plan(lists.to_phone, to_phone, planned)
-  claim has_sound_offers(lists, db)
-
-  prove every row in lists.waiting + lists.to_phone {
-    row.offer.open == planned.get(row.case.number)?.open
-      and row.offer.emergency == planned.get(row.case.number)?.emergency
-  }
+  require shows_plan(lists, planned)
+  require trade_rules.is_sound_plan(planned, db, clock), has_sound_offers(lists, db)
+  claim trade_rules.has_sound_trades(lists, db, clock)
 }
 
-pub proof fn fair_plan_is_shown(
+pub proof fn useful_moves_are_shown(lists: Board, queue: [Summary], planned: Map<Int, Offer>) {
+  require shows_plan(lists, planned), is_queue_of(queue, lists.waiting, lists.to_phone)
+  require (lists.waiting + lists.to_phone).all_distinct(row => row.case.number)
+  require offers.are_useful(planned, queue, lists.today)
+  claim has_only_useful_moves(lists)
+}
+
+pub proof fn fair_offers_are_shown(
   lists: Board,
-  waiting: [Row],
-  to_phone: [Row],
+  queue: [Summary],
   planned: Map<Int, Offer>,
   free: [ShownSlot],
   clock: LocalTime,
 ) {
-  require is_fair_plan(
-    planned,
-    waiting + to_phone.filter(row => row.last_call?.outcome != :declined),
-    free,
-    clock,
-  )
-  require shows_plan(lists.waiting, waiting, planned), shows_plan(lists.to_phone, to_phone, planned)
+  require shows_plan(lists, planned), is_queue_of(queue, lists.waiting, lists.to_phone)
+  require offers.are_fair(planned, queue, free, clock)
   claim has_fair_offers(lists, free, clock)
-
-  needy = waiting + to_phone.filter(row => row.last_call?.outcome != :declined)
-  rows = lists.waiting + lists.to_phone
-  prove every i, row in waiting { rows[i].case == row.case }
-  prove every i, row in to_phone { rows[waiting.size + i].case == row.case }
-  prove every row in rows { row.offer.open == planned.get(row.case.number)?.open }
-  prove every row in needy {
-    any shown in rows { shown.case == row.case }
-  }
-
-  prove every i, shown in lists.waiting { is_served(shown, rows, free, clock) } by {
-    prove needy[i].case == shown.case
-    row_is_served(shown, rows, needy, planned, free, clock)
-  }
-
-  prove every i, shown in lists.to_phone {
-    if shown.last_call?.outcome != :declined { is_served(shown, rows, free, clock) }
-  } by {
-    prove needy.has(to_phone[i])
-    row_is_served(shown, rows, needy, planned, free, clock)
-  }
-}
-
-proof fn row_is_served(
-  shown: Row,
-  rows: [Row],
-  needy: [Row],
-  planned: Map<Int, Offer>,
-  free: [ShownSlot],
-  clock: LocalTime,
-) {
-  require is_fair_plan(planned, needy, free, clock)
-  require every row in needy {
-    any other in rows {
-      other.case == row.case and other.offer.open == planned.get(row.case.number)?.open
-    }
-  }
-
-  require shown.offer.open == planned.get(shown.case.number)?.open
-  require any row in needy { row.case == shown.case }
-  claim is_served(shown, rows, free, clock)
 }
 
 pub proof fn listed_is_unbooked_or_late(db: State, case: Summary, today: Date) {
@@ -240,48 +185,6 @@ pub proof fn listed_is_unbooked_or_late(db: State, case: Summary, today: Date) {
         slot.at.day.day_number(),
       )
     }
-  }
-}
-
-pub proof fn useful_moves_are_shown(
-  lists: Board,
-  db: State,
-  waiting: [Row],
-  to_phone: [Row],
-  needy: [Row],
-  planned: Map<Int, Offer>,
-  trades: Map<Int, Trade>,
-  clock: LocalTime,
-) {
-  require lists.today == clock.date, are_ranked(waiting, db), are_ranked(to_phone, db)
-  require (waiting + to_phone).all_distinct(row => row.case.number)
-  require needy == waiting + to_phone.filter(row => row.last_call?.outcome != :declined)
-  require shows_plan(lists.waiting, waiting, planned), shows_plan(lists.to_phone, to_phone, planned)
-  require trade_rules.shows_trades(lists.waiting, planned, trades),
-    trade_rules.shows_trades(lists.to_phone, planned, trades)
-  require every row in needy {
-    (planned.get(row.case.number) else Offer {}).brings_fuel_forward(row.case, clock.date)
-  }
-
-  require every number, _ in planned {
-    any row in needy { row.case.number == number }
-  }
-
-  require trade_rules.is_sound_plan(trades, db, planned, clock)
-  require every _, trade in trades { trade_rules.beats_its_fallback(trade, db) }
-  claim has_only_useful_moves(lists)
-
-  prove every row in needy { (waiting + to_phone).has(row) }
-  prove every row in waiting + to_phone {
-    (planned.get(row.case.number) else Offer {}).brings_fuel_forward(row.case, clock.date)
-  }
-
-  prove every i, row in lists.waiting { row.offer.brings_fuel_forward(row.case, clock.date) } by {
-    prove row.case == (waiting + to_phone)[i].case
-  }
-
-  prove every i, row in lists.to_phone { row.offer.brings_fuel_forward(row.case, clock.date) } by {
-    prove row.case == (waiting + to_phone)[waiting.size + i].case
   }
 }
 

@@ -1,54 +1,63 @@
-// The slots to suggest to each household.
+// What to offer each household that needs a slot.
 import time { Date }
 import zone { LocalTime }
+import server/backend { User }
 import ./matching { Need }
 import ./slots { ShownSlot }
+import ./state { State }
 import ./summary { Summary }
 import ./trade_offers { Trade }
+import ./trade_rules
 
-// `emergency` is only there if `open` is too late, and a held slot brings fuel sooner. `trade`
-// is planned afterward, in trade_offers.stet.
+// `emergency` and `trade` are only there if `open` is too late or missing, and they bring fuel
+// sooner.
 pub data Offer { open: ShownSlot? = none, emergency: ShownSlot? = none, trade: Trade? = none }
 
 // A household needs this long to get to the office.
 pub const minutes_of_notice = 30
 
-// Returns an offer for each case, by its number. The most urgent case comes first.
-pub fn plan(cases: [Summary], free: [ShownSlot], clock: LocalTime) -> Map<Int, Offer> {
-  proved require every case in cases { is_unbooked_or_late(case, clock.date) }
-  claim every number, _ in result {
-    any case in cases { case.number == number }
+// Returns an offer for each case in `queue`, by its number. The most urgent comes first there, and
+// the helpers for trades are found among `booked`.
+pub fn plan(
+  db: State,
+  user: User,
+  queue: [Summary],
+  booked: [Summary],
+  free: [ShownSlot],
+  clock: LocalTime,
+) -> Map<Int, Offer> {
+  proved require queue.all_distinct(case => case.number)
+  proved require every case in queue {
+    case.is_true_to(db) and is_unbooked_or_late(case, clock.date)
   }
 
+  proved require every case in booked { case.is_true_to(db) }
   claim every _, offer in result { offer.is_drawn_from(free, clock) }
   claim if free.all_distinct(slot => slot.id) { are_apart(result) }
+  claim are_useful(result, queue, clock.date)
+  claim are_fair(result, queue, free, clock)
+  claim trade_rules.is_sound_plan(result, db, clock)
 
-  claim if cases.all_distinct(case => case.number) {
-    every case in cases {
-      (result.get(case.number) else Offer {}).brings_fuel_forward(case, clock.date)
-    }
+  open = ordinary_slots(queue, free, clock)
+  emergency = emergency_slots(queue, open, free, clock)
+  trades = trade_offers.plan(db, user, queue, open, booked, clock)
+  by_number(queue, List.filled_by(queue.size, i => Offer {
+    open: open[i],
+    emergency: emergency[i],
+    trade: trades[i],
+  }))
+}
+
+fn by_number(queue: [Summary], offers: [Offer]) -> Map<Int, Offer> {
+  proved require offers.size == queue.size and queue.all_distinct(case => case.number)
+  claim every i, case in queue { result.get(case.number) == offers[i] }
+  claim every number, offer in result {
+    any i in 0..queue.size { queue[i].number == number and offers[i] == offer }
   }
 
-  // Nobody is left too late while an ordinary slot that would do is spare, or goes to someone less
-  // urgent.
-  claim if cases.all_distinct(case => case.number) {
-    every i, case in cases {
-      is_in_time(result.get(case.number)?.open, case.outlook.last_useful) or every slot in free {
-        if would_do(slot, case, clock) {
-          any j in 0..i { result.get(cases[j].number)?.open == slot }
-        }
-      }
-    }
-  }
-
-  open = ordinary_slots(cases, free, clock)
-  emergency = emergency_slots(cases, open, free, clock)
-  var offers = Map<Int, Offer>()
-  for i, case in cases {
-    offers[case.number] = Offer { open: open[i], emergency: emergency[i] }
-  }
-
-  offers
+  var found = Map<Int, Offer>()
+  for i, case in queue { found[case.number] = offers[i] }
+  found
 }
 
 // ## Suggestions
@@ -195,6 +204,36 @@ pub spec fn would_do(slot: ShownSlot, case: Summary, clock: LocalTime) -> Bool {
 pub spec fn is_unbooked_or_late(case: Summary, today: Date) -> Bool {
   coming_interview(case, today) is not some(slot)
     or case.outlook.delivery.is_sooner(case.outlook.last_useful, than: slot.at.day)
+}
+
+// Each offer is for a case in `queue`, and brings its fuel forward.
+pub spec fn are_useful(planned: Map<Int, Offer>, queue: [Summary], today: Date) -> Bool {
+  opaque
+
+  every number, offer in planned {
+    any case in queue {
+      case.number == number and offer.brings_fuel_forward(case, today)
+    }
+  }
+}
+
+// Nobody is left too late while an ordinary slot that would do is spare, or goes to someone who is
+// behind them in `queue`.
+pub spec fn are_fair(
+  planned: Map<Int, Offer>,
+  queue: [Summary],
+  free: [ShownSlot],
+  clock: LocalTime,
+) -> Bool {
+  opaque
+
+  every i, case in queue {
+    is_in_time(planned.get(case.number)?.open, case.outlook.last_useful) or every slot in free {
+      if would_do(slot, case, clock) {
+        any j in 0..i { planned.get(queue[j].number)?.open == slot }
+      }
+    }
+  }
 }
 
 spec fn can_be_suggested(slot: ShownSlot, clock: LocalTime, is_held: Bool) -> Bool {

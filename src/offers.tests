@@ -13,9 +13,9 @@ fn slot(id: Str, day: Int, is_held: Bool = false) -> ShownSlot {
 
 fn offered(cases: [Summary], free: [ShownSlot], after_eight: Duration = 0s) -> List<Text> {
   clock = LocalTime { date: march(1), time: o_clock(8).plus(after_eight) }
-  plan(cases, free, clock)
-    .values()
-    .map(offer => "{offer.open?.id else "-"} {offer.emergency?.id else "-"}")
+  open = ordinary_slots(cases, free, clock)
+  emergency = emergency_slots(cases, open, free, clock)
+  List.filled_by(cases.size, i => "{open[i]?.id else "-"} {emergency[i]?.id else "-"}")
 }
 
 test "an emergency slot is suggested only if it's sooner, and no open slot is in time" {

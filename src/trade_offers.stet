@@ -5,9 +5,8 @@ import zone { LocalTime }
 import server/backend { User }
 import ./access
 import ./history
-import ./offers { Offer }
+import ./offers
 import ./outlook { Outlook }
-import ./ranking
 import ./slots { ShownSlot }
 import ./state { State }
 import ./summary { Summary }
@@ -67,39 +66,53 @@ fn helpers_among(db: State, user: User, booked: [Summary], clock: LocalTime) -> 
 
 // ## Who gets which
 
-// Returns the trades by the number of the household that each is offered to. `suggested` has the
-// suggestions for those who are `listed`.
+// Returns a trade or none for each case in `queue`, where the most urgent comes first. `open` has
+// their ordinary suggestions.
 pub fn plan(
   db: State,
   user: User,
-  listed: [Summary],
-  suggested: Map<Int, Offer>,
+  queue: [Summary],
+  open: [ShownSlot?],
   booked: [Summary],
   clock: LocalTime,
-) -> Map<Int, Trade> {
-  proved require every case in listed { case.is_true_to(db) }
+) -> List<Trade?> {
+  proved require open.size == queue.size
+  proved require every case in queue { case.is_true_to(db) }
   proved require every case in booked { case.is_true_to(db) }
-  claim trade_rules.is_sound_plan(result, db, suggested, clock)
-  claim every _, trade in result { trade_rules.beats_its_fallback(trade, db) }
+  claim result.size == queue.size and trade_rules.are_sound(result, db, queue, open, clock)
 
-  var trades = Map<Int, Trade>(), asked = Set<Int>()
+  var trades = List<Trade?>(), asked = Set<Int>()
   helpers = helpers_among(db, user, booked, clock)
-  for case in ranking.by_urgency(listed) {
-    invariant trade_rules.is_sound_plan(trades, db, suggested, clock)
-    invariant every _, trade in trades { trade_rules.beats_its_fallback(trade, db) }
-    invariant every _, trade in trades { asked.has(trade.helper.case.number) }
+  for i, case in queue {
+    invariant trades.size == i and trade_rules.are_sound(trades, db, queue, open, clock)
+    invariant every made in trades {
+      made is not some(trade) or asked.has(trade.helper.case.number)
+    }
 
-    fallback = fallback_of(case, suggested.get(case.number)?.open, clock.date) else continue
-    if fallback.at.day <= case.outlook.last_useful { continue }
+    found = trade_for(case, open[i], helpers, asked, clock.date)
+    if found is some(trade) {
+      proof trade_rules.summary_tells_days_to_spare(db, case, trade.fallback.at.day, 0)
+      proof trade_rules.summary_tells_days_to_spare(db, trade.helper.case, trade.fallback.at.day, 2)
+      asked.add(trade.helper.case.number)
+    }
 
-    position = choose(helpers, asked, case.outlook, fallback.at.day) else continue
-    proof trade_rules.summary_tells_days_to_spare(db, case, fallback.at.day, 0)
-    proof trade_rules.summary_tells_days_to_spare(db, helpers[position].case, fallback.at.day, 2)
-    asked.add(helpers[position].case.number)
-    trades[case.number] = Trade { helper: helpers[position], fallback }
+    trades.push(found)
   }
 
   trades
+}
+
+// `asked` has the case numbers of the helpers who are already in a trade.
+fn trade_for(
+  case: Summary,
+  suggestion: ShownSlot?,
+  helpers: [Helper],
+  asked: Set<Int>,
+  today: Date,
+) -> Trade? {
+  fallback = try fallback_of(case, suggestion, today)
+  if fallback.at.day <= case.outlook.last_useful { return none }
+  Trade { helper: helpers[try choose(helpers, asked, case.outlook, fallback.at.day)], fallback }
 }
 
 fn fallback_of(case: Summary, suggestion: ShownSlot?, today: Date) -> ShownSlot? {
@@ -108,8 +121,7 @@ fn fallback_of(case: Summary, suggestion: ShownSlot?, today: Date) -> ShownSlot?
   if booking.is_held { none } else { booking }
 }
 
-// Returns a position in `helpers`. `asked` has the case numbers of those who are in a trade, and
-// `outlook` is that of the household that needs one.
+// Returns a position in `helpers`. `outlook` is that of the household that needs one.
 fn choose(helpers: [Helper], asked: Set<Int>, outlook: Outlook, fallback_day: Date) -> Size? {
   claim result is not some(found)
     or (found < helpers.size

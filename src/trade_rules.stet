@@ -4,8 +4,7 @@ import time { Date }
 import zone { LocalTime }
 import server/backend { User }
 import ./access
-import ./board { Board, Row }
-import ./board_rules
+import ./board { Board }
 import ./history
 import ./offers { Offer }
 import ./outlook { Outlook }
@@ -107,43 +106,32 @@ pub spec fn has_sound_trades(lists: Board, db: State, clock: LocalTime) -> Bool 
 
 // ## Lemmas
 
-pub spec fn is_sound_plan(
-  trades: Map<Int, Trade>,
+// Each of `trades` is for the case at its position in `queue`, and has a helper of its own.
+pub spec fn are_sound(
+  trades: [Trade?],
   db: State,
-  suggested: Map<Int, Offer>,
+  queue: [Summary],
+  open: [ShownSlot?],
   clock: LocalTime,
 ) -> Bool {
-  opaque
-
-  every number, trade in trades {
-    is_sound(trade, db, number, suggested.get(number)?.open, clock)
-      and every other_number, other in trades {
-        other_number == number or other.helper.case.number != trade.helper.case.number
-      }
+  every i, found in trades {
+    found is not some(trade)
+      or (i < queue.size
+        and i < open.size
+        and is_sound(trade, db, queue[i].number, open[i], clock)
+        and offers.is_sooner_for(queue[i], trade.helper.slot, than: trade.fallback)
+        and every j in 0..i { trades[j]?.helper.case.number != trade.helper.case.number })
   }
 }
 
-pub spec fn beats_its_fallback(trade: Trade, db: State) -> Bool {
-  saved_dates.delivery_in(db).is_sooner(trade.helper.slot.at.day, than: trade.fallback.at.day)
-}
+pub spec fn is_sound_plan(planned: Map<Int, Offer>, db: State, clock: LocalTime) -> Bool {
+  opaque
 
-pub proof fn sound_plan_is_shown(
-  lists: Board,
-  db: State,
-  suggested: Map<Int, Offer>,
-  trades: Map<Int, Trade>,
-  clock: LocalTime,
-) {
-  require is_sound_plan(trades, db, suggested, clock), board_rules.has_sound_offers(lists, db)
-  require shows_trades(lists.waiting, suggested, trades),
-    shows_trades(lists.to_phone, suggested, trades)
-  claim has_sound_trades(lists, db, clock)
-}
-
-pub spec fn shows_trades(rows: [Row], suggested: Map<Int, Offer>, trades: Map<Int, Trade>) -> Bool {
-  every row in rows {
-    row.offer.trade == trades.get(row.case.number)
-      and row.offer.open == suggested.get(row.case.number)?.open
+  every number, offer in planned {
+    offer.trade is not some(trade)
+      or (is_sound(trade, db, number, offer.open, clock) and every other_number, other in planned {
+        other_number == number or other.trade?.helper.case.number != trade.helper.case.number
+      })
   }
 }
 
