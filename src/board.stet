@@ -3,6 +3,7 @@
 import fields
 import time { Date }
 import server/backend { Now, User }
+import ./board_lemmas
 import ./board_rules {
   are_ranked, can_be_booked, has_each_case_once, has_fair_offers, has_interview,
   has_no_outdated_answer, has_only_useful_moves, has_sound_offers, late_numbers,
@@ -54,7 +55,7 @@ export query counts(user: User, db: State, now: Now) -> Counts {
 
   conditions = Conditions(db, now)
   lists = ranked_cases(db, user, conditions)
-  proof board_rules.late_cases_are_booked(db, lists, today)
+  proof board_lemmas.late_cases_are_booked(db, lists, today)
   Counts {
     waiting: lists.waiting.size,
     to_phone: ranking.to_phone(lists.booked, conditions.clock.date).size,
@@ -93,13 +94,13 @@ fn Board.new(db: State, user: User, conditions: Conditions) -> Board {
   lists = ranked_cases(db, user, conditions)
   waiting = rows(db, user, lists.waiting)
   to_phone = rows(db, user, ranking.to_phone(lists.booked, today))
-  proof board_rules.late_cases_are_booked(db, lists, today)
-  proof board_rules.lists_are_apart(db, today, waiting, to_phone)
+  proof board_lemmas.late_cases_are_booked(db, lists, today)
+  proof board_lemmas.lists_are_apart(db, today, waiting, to_phone)
 
   free = slots.all_free(db, user, conditions.clock)
   queue = queue_for_slots(waiting, to_phone)
   prove every case in queue { offers.is_unbooked_or_late(case, today) } by {
-    board_rules.listed_is_unbooked_or_late(db, case, today)
+    board_lemmas.listed_is_unbooked_or_late(db, case, today)
   }
 
   planned = offers.plan(db, user, queue, lists.booked, free, conditions.clock)
@@ -113,10 +114,10 @@ fn Board.new(db: State, user: User, conditions: Conditions) -> Board {
   }
 
   proof {
-    board_rules.sound_offers_are_shown(board, db, planned)
-    board_rules.sound_trades_are_shown(board, db, planned, conditions.clock)
-    board_rules.useful_moves_are_shown(board, queue, planned)
-    board_rules.fair_offers_are_shown(board, queue, planned, free, conditions.clock)
+    board_lemmas.sound_offers_are_shown(board, db, planned)
+    board_lemmas.sound_trades_are_shown(board, db, planned, conditions.clock)
+    board_lemmas.useful_moves_are_shown(board, queue, planned)
+    board_lemmas.fair_offers_are_shown(board, queue, planned, free, conditions.clock)
   }
 
   board
@@ -148,7 +149,7 @@ pub fn ranked_cases(db: State, user: User, conditions: Conditions) -> ranking.Li
   lists = ranking.split(cases, conditions.clock.date)
   prove every case in lists.waiting { not has_interview(db, case.number, today) }
   prove every case in lists.booked { has_interview(db, case.number, today) }
-  proof board_rules.splits_by(
+  proof board_lemmas.splits_by(
     lists.waiting.map(case => case.number),
     lists.booked.map(case => case.number),
     summary.open_numbers(db),
@@ -178,7 +179,7 @@ fn in_need(waiting: [Row], to_phone: [Row]) -> List<Row> {
 fn queue_for_slots(waiting: [Row], to_phone: [Row]) -> List<Summary> {
   proved require (waiting + to_phone).all_distinct(row => row.case.number)
   claim result.all_distinct(case => case.number)
-  claim board_rules.is_queue_of(result, waiting, to_phone)
+  claim board_lemmas.is_queue_of(result, waiting, to_phone)
 
   needy = in_need(waiting, to_phone).map(row => row.case)
   queue = ranking.by_urgency(needy)
