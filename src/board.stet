@@ -96,13 +96,12 @@ fn Board.new(db: State, user: User, conditions: Conditions) -> Board {
   to_phone = rows(db, user, ranking.to_phone(lists.booked, today))
   proof board_lemmas.late_cases_are_booked(db, lists, today)
   proof board_lemmas.lists_are_apart(db, today, waiting, to_phone)
+  prove every row in waiting + to_phone { offers.is_unbooked_or_late(row.case, today) } by {
+    board_lemmas.listed_is_unbooked_or_late(db, row.case, today)
+  }
 
   free = slots.all_free(db, user, conditions.clock)
   queue = queue_for_slots(waiting, to_phone)
-  prove every case in queue { offers.is_unbooked_or_late(case, today) } by {
-    board_lemmas.listed_is_unbooked_or_late(db, case, today)
-  }
-
   planned = offers.plan(db, user, queue, lists.booked, free, conditions.clock)
   board = Board {
     today,
@@ -172,6 +171,10 @@ fn rows(db: State, user: User, cases: [Summary]) -> List<Row> {
 
 // A slot would be wasted on a household that has said that it can't come sooner.
 fn in_need(waiting: [Row], to_phone: [Row]) -> List<Row> {
+  claim if (waiting + to_phone).all_distinct(row => row.case.number) {
+    result.all_distinct(row => row.case.number)
+  }
+
   waiting + to_phone.filter(row => row.last_call?.outcome != :declined)
 }
 

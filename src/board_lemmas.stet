@@ -117,7 +117,9 @@ pub proof fn late_cases_are_booked(db: State, lists: ranking.Lists, today: Date)
 // `queue` has the listed cases in order of urgency, and only leaves out those that have declined.
 pub spec fn is_queue_of(queue: [Summary], waiting: [Row], to_phone: [Row]) -> Bool {
   ranking.is_in_order(queue)
-    and (every case in queue { any row in waiting + to_phone { row.case == case } })
+    and (every case in queue {
+      any row in waiting + to_phone { row.case == case }
+    })
     and (every row in waiting { queue.has(row.case) })
     and every row in to_phone { row.last_call?.outcome == :declined or queue.has(row.case) }
 }

@@ -61,16 +61,16 @@ fn by_number(queue: [Summary], offers: [Offer]) -> Map<Int, Offer> {
 }
 
 // ## Suggestions
-// Each of these returns a slot or none for each case, in the same order.
+// Each of these returns a slot or none for each case in `queue`, in the same order.
 
-fn ordinary_slots(cases: [Summary], free: [ShownSlot], clock: LocalTime) -> List<ShownSlot?> {
-  proved require every case in cases { is_unbooked_or_late(case, clock.date) }
-  claim result.size == cases.size and are_drawn_from(result, free, clock, is_held: false)
-  claim every i, case in cases {
+fn ordinary_slots(queue: [Summary], free: [ShownSlot], clock: LocalTime) -> List<ShownSlot?> {
+  proved require every case in queue { is_unbooked_or_late(case, clock.date) }
+  claim result.size == queue.size and are_drawn_from(result, free, clock, is_held: false)
+  claim every i, case in queue {
     is_sooner_for(case, result[i], than: coming_interview(case, clock.date))
   }
 
-  claim every i, case in cases {
+  claim every i, case in queue {
     is_in_time(result[i], case.outlook.last_useful) or every slot in free {
       if would_do(slot, case, clock) {
         any j in 0..i { result[j] == slot }
@@ -78,24 +78,24 @@ fn ordinary_slots(cases: [Summary], free: [ShownSlot], clock: LocalTime) -> List
     }
   }
 
-  needs = cases.map(case => some(need_to_beat(case, case.standing_booking(clock.date))))
+  needs = queue.map(case => some(need_to_beat(case, case.standing_booking(clock.date))))
   share_out(needs, free, clock, is_held: false)
 }
 
 // `open` has the ordinary suggestions.
 fn emergency_slots(
-  cases: [Summary],
+  queue: [Summary],
   open: [ShownSlot?],
   free: [ShownSlot],
   clock: LocalTime,
 ) -> List<ShownSlot?> {
-  proved require open.size == cases.size
-  claim result.size == cases.size and are_drawn_from(result, free, clock, is_held: true)
-  claim every i, case in cases {
+  proved require open.size == queue.size
+  claim result.size == queue.size and are_drawn_from(result, free, clock, is_held: true)
+  claim every i, case in queue {
     is_sooner_for(case, result[i], than: open[i] else coming_interview(case, clock.date))
   }
 
-  needs = List.filled_by(cases.size, i => emergency_need(cases[i], open[i], clock.date))
+  needs = List.filled_by(queue.size, i => emergency_need(queue[i], open[i], clock.date))
   share_out(needs, free, clock, is_held: true)
 }
 
@@ -198,7 +198,7 @@ pub spec fn would_do(slot: ShownSlot, case: Summary, clock: LocalTime) -> Bool {
       or slot.at.day < booked.at.day)
 }
 
-// ## Lemmas
+// ## What the functions above tell each other and the board
 
 // Any slot that's in time would bring its fuel sooner than the interview that it has.
 pub spec fn is_unbooked_or_late(case: Summary, today: Date) -> Bool {

@@ -91,8 +91,11 @@ pub fn plan(
 
     found = trade_for(case, open[i], helpers, asked, clock.date)
     if found is some(trade) {
-      proof trade_rules.summary_tells_days_to_spare(db, case, trade.fallback.at.day, 0)
-      proof trade_rules.summary_tells_days_to_spare(db, trade.helper.case, trade.fallback.at.day, 2)
+      prove trade_rules.is_sound(trade, db, case.number, open[i], clock) by {
+        trade_rules.summary_tells_days_to_spare(db, case, trade.fallback.at.day, 0)
+        trade_rules.summary_tells_days_to_spare(db, trade.helper.case, trade.fallback.at.day, 2)
+      }
+
       asked.add(trade.helper.case.number)
     }
 
