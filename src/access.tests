@@ -9,12 +9,11 @@ import ./bookings
 import ./cases
 import ./closing
 import ./helpers {
-  booking, closing_of, free_at, fuel_for, mornings, open_booked, open_one, open_slots,
+  booking, closing_of, free_at, fuel_for, march, mornings, open_booked, open_one, open_slots,
   open_the_full_book, seen_booking,
 }
 import ./history { Situation }
 import ./main { play }
-import ./outlook { march }
 import ./people { invited }
 import ./slots { ShownSlot }
 import ./trades

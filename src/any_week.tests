@@ -14,13 +14,12 @@ import ./bookings
 import ./cases
 import ./diary { DayTotals }
 import ./helpers {
-  call_to, closing_of, edit_to, reopening, seen_booking, set_weekdays_only, trading,
+  call_to, closing_of, edit_to, march, reopening, seen_booking, set_weekdays_only, trading,
 }
 import ./history
 import ./main { play }
 import ./offers { Offer }
 import ./office { Settings }
-import ./outlook { march }
 import ./plain_office { Caller, Details, Office, Place, Suggested, Swap }
 import ./slots { Hours, ShownSlot }
 import ./summary { Summary }

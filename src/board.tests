@@ -3,9 +3,8 @@ import test_tabs { BrowserTab, css }
 import server/scenarios { wait }
 import ./account { supervisor, worker }
 import ./cases
-import ./helpers { booking, call_to, fuel_for, mornings, open_case, open_slots }
+import ./helpers { booking, call_to, fuel_for, march, mornings, open_case, open_slots }
 import ./main { play }
-import ./outlook { march }
 import ./weather
 
 with scenarios, test_tabs

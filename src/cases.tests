@@ -3,10 +3,10 @@ import server/scenarios { kill, start, wait }
 import ../share/dates
 import ./account { supervisor, worker }
 import ./helpers {
-  booked_at, booking, edit_to, free_at, fuel_for, mornings, open_case, open_slots, refusal,
+  booked_at, booking, calendar_days, dates_on, edit_to, free_at, fuel_for, march, mornings,
+  open_case, open_slots, refusal,
 }
 import ./main { play }
-import ./outlook { calendar_days, march }
 import ./plain_form { FormStep, PlainForm }
 import ./weather
 
@@ -187,7 +187,7 @@ test "a case's screen shows its dates, and draws them on the next two weeks" wit
     ann = worker("ann")
     tab = ann.open_tab("/cases/{open_case(ann, "Ames", 4)}")
     expect tab.is_visible("20 gal on Mar 1, using 5 a day") and tab.is_visible("in 2 days")
-    expect tab.texts(css(".dates b")) == ["Wed, Mar 3", "Fri, Mar 5"]
+    expect dates_on(tab) == ["Wed, Mar 3", "Fri, Mar 5"]
     expect tab.texts(css("li .stage-useful")) == ["1", "2", "3"]
     expect tab.texts(css("li .stage-late")) == ["4"]
     expect tab.count(css("li .stage-unheated")) == 10
@@ -267,7 +267,7 @@ test "intake shows the dates before saving, and saves once whatever the network 
     tab.click("⅛")
     tab.type("Daily use (gal)", "5")
     expect tab.value("Fuel left (gal)") == "34.37"
-    expect tab.texts(css(".dates b")) == ["Fri, Mar 5", "Sun, Mar 7"]
+    expect dates_on(tab) == ["Fri, Mar 5", "Sun, Mar 7"]
 
     tab.set_network(each(:ok, :lost_request(1), :lost_reply(1), :repeat(5s)))
     tab.click("Open the case")
@@ -307,7 +307,7 @@ test "a household that has no phone and burns firewood is entered with no tank" 
     expect not tab.is_visible("Tank size (gal)")
     tab.type("Fuel left (cords)", "0.5")
     tab.type("Daily use (cords)", "0.03")
-    expect tab.texts(css(".dates b")) == ["Mon, Mar 15", "Wed, Mar 17"]
+    expect dates_on(tab) == ["Mon, Mar 15", "Wed, Mar 17"]
 
     tab.click("Open the case")
     tab.click("Heating Aid")
@@ -326,7 +326,7 @@ test "a new reading is dated today, and moves the dates" with test_tabs {
     expect tab.value("Fuel left (gal)") == ""
     tab.type("Fuel left (gal)", "50")
     tab.click("Save")
-    expect tab.texts(css(".dates b")) == ["Wed, Mar 10", "Fri, Mar 12"]
+    expect dates_on(tab) == ["Wed, Mar 10", "Fri, Mar 12"]
   })
 }
 

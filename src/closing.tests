@@ -9,10 +9,10 @@ import ../share/slot_time { SlotTime }
 import ./account { supervisor, worker }
 import ./board
 import ./helpers {
-  booking, closing_of, fuel_for, mornings, o_clock, open_case, open_slots, refusal, reopening,
+  booking, closing_of, dates_on, fuel_for, march, mornings, o_clock, open_case, open_slots, refusal,
+  reopening,
 }
 import ./main { play }
-import ./outlook { march }
 import ./slots { Hours }
 import ./state { Slot }
 
@@ -160,7 +160,7 @@ test "a reopened case ranks by the reading that it's reopened with" with test_ta
 
     tab.type("Fuel left (gal)", "100")
     tab.click("Reopen the case")
-    expect tab.texts(css(".dates b")) == ["Fri, Mar 19", "Sun, Mar 21"]
+    expect dates_on(tab) == ["Fri, Mar 19", "Sun, Mar 21"]
     expect tab.texts(css(".history li p"))[0]
       == "Reopened the case. Heating oil: 100 gal on Mar 1, using 5 a day."
     expect ann.send(Server.board.get()).waiting

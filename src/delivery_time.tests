@@ -8,12 +8,11 @@ import ./account { supervisor, worker }
 import ./board
 import ./cases
 import ./helpers {
-  booked_at, booking, call_to, open_booked, open_case, open_one, refusal, set_weekdays_only,
-  trade_text, trading,
+  booked_at, booking, call_to, dates_on, march, open_booked, open_case, open_one, refusal,
+  set_weekdays_only, trade_text, trading,
 }
 import ./main { play }
 import ./office { Settings }
-import ./outlook { march }
 import ./weather
 
 fn last_interview_for(needed_on: Date, days: DeliveryDays) -> Text {
@@ -40,9 +39,6 @@ test "a holiday is an ordinary day" {
 // ## The setting
 
 const checkbox = "Dealers work weekdays only"
-
-// The last useful date, and then the day that the fuel runs out.
-fn dates_on(tab: BrowserTab) -> List<Text> { tab.texts(css(".dates b")) }
 
 fn allows_for(tab: BrowserTab, delivery: Str) -> Bool {
   tab.is_visible("This allows for the weather, and {delivery} for delivery.")

@@ -3,7 +3,8 @@ import server/scenarios { wait }
 import ./account { supervisor, worker }
 import ./bookings
 import ./helpers {
-  booking, closing_of, mornings, open_booked, open_case, open_one, open_slots, seen_booking,
+  booking, closing_of, dates_on, mornings, open_booked, open_case, open_one, open_slots,
+  seen_booking,
 }
 import ./main { play }
 
@@ -81,7 +82,7 @@ test "a missed interview and the reading that's taken afterward are both told in
       "Took a new reading. Heating oil: 12.5 gal on Mar 1, using 5 a day.",
       "Missed the interview on Mon, Mar 1 at 9:00 AM.",
     ]
-    expect tab.texts(css(".dates b")) == ["Mon, Mar 1", "Wed, Mar 3"]
+    expect dates_on(tab) == ["Mon, Mar 1", "Wed, Mar 3"]
   })
 }
 

@@ -1,8 +1,10 @@
 // What the scenes share. Each starts at 4:00 AM, office time, on Monday, March 1, 2027.
 import calls { Edit, ExportCall, Seen }
-import time { TimeOfDay }
+import test_tabs { BrowserTab, css }
+import time { Date, TimeOfDay }
 import server/scenarios { TestClient }
 import ../share/dates
+import ../share/forecast { DeliveryDays }
 import ../share/fuel { Quantity, Reading, TankSize }
 import ../share/household { Household }
 import ../share/outcomes { CallResult, HelperCallResult, Outcome }
@@ -10,12 +12,34 @@ import ./board
 import ./bookings
 import ./cases
 import ./closing
+import ./delivery_time { Delivery }
 import ./history { Situation }
 import ./office { Settings }
-import ./outlook { march }
 import ./slots { Hours, ShownSlot }
 import ./trade_offers { Trade }
 import ./trades
+
+// Returns what the caller is told, or none if the call works.
+pub fn refusal<T: Owned>(staff: TestClient, call: ExportCall<T>) -> Text? {
+  _ = staff.send(call) catch error { return error.message }
+  none
+}
+
+// ## Dates and settings
+
+pub fn march(day: Int) -> Date { Date { year: 2027, month: 3, day } }
+
+pub fn o_clock(hour: Int) -> TimeOfDay { TimeOfDay { hour, minute: 0, second: 0, ms: 0 } }
+
+pub fn calendar_days(days: DeliveryDays) -> Delivery { Delivery { days, is_weekdays_only: false } }
+
+pub fn set_weekdays_only(supervisor: TestClient, is_weekdays_only: Bool) {
+  saved = supervisor.send(Server.office.settings())
+  change = Edit.of(saved, Settings { ..saved, is_weekdays_only })
+  _ = supervisor.send(Server.office.change_settings(change))
+}
+
+// ## Cases
 
 // In the usual weather, this runs out on March `days + 1`, and its last useful date is March
 // `days - 1`.
@@ -25,49 +49,6 @@ pub fn fuel_for(days: Int) -> Reading {
 
 pub fn open_case(staff: TestClient, name: Str, days: Int) -> Int {
   staff.send(Server.cases.open(Household { name, phone: "555-0100" }, fuel_for(days)))
-}
-
-// Returns what the caller is told, or none if the call works.
-pub fn refusal<T: Owned>(staff: TestClient, call: ExportCall<T>) -> Text? {
-  _ = staff.send(call) catch error { return error.message }
-  none
-}
-
-pub fn o_clock(hour: Int) -> TimeOfDay { TimeOfDay { hour, minute: 0, second: 0, ms: 0 } }
-
-// Slots at 9, 10 and 11 on the weekdays between two days in March.
-pub fn mornings(first: Int, last: Int, held: Int = 0) -> Hours {
-  Hours {
-    first_day: march(first),
-    last_day: march(last),
-    opens: o_clock(9),
-    closes: o_clock(12),
-    minutes: 60,
-    held_each_day: held,
-  }
-}
-
-pub fn open_slots(supervisor: TestClient, hours: Hours) {
-  _ = supervisor.send(Server.slots.open(hours))
-}
-
-pub fn free_at(staff: TestClient, day: Int, hour: Int) -> ShownSlot {
-  free = staff.send(Server.bookings.free_slots())
-  free.first_where(slot => slot.at.day == march(day) and slot.at.start == o_clock(hour))
-    else panic("no slot is free then")
-}
-
-pub fn seen_booking(staff: TestClient, number: Int) -> Seen<ShownSlot?> {
-  Seen.of(staff.send(Server.cases.get(number)).booking)
-}
-
-// The call that a screen would send to book this time, if it were drawn now.
-pub fn booking(staff: TestClient, number: Int, day: Int, hour: Int) -> ExportCall<()> {
-  Server.bookings.book(number, seen_booking(staff, number), free_at(staff, day, hour).id)
-}
-
-pub fn booked_at(staff: TestClient, number: Int) -> Text? {
-  staff.send(Server.cases.get(number)).booking.map(slot => slot.at.when())
 }
 
 pub fn edit_to(staff: TestClient, number: Int, changed: Household) -> ExportCall<Household> {
@@ -98,18 +79,52 @@ pub fn call_to(staff: TestClient, number: Int, outcome: CallResult) -> ExportCal
   Server.history.add_call(number, seen, outcome)
 }
 
-pub fn set_weekdays_only(supervisor: TestClient, is_weekdays_only: Bool) {
-  saved = supervisor.send(Server.office.settings())
-  change = Edit.of(saved, Settings { ..saved, is_weekdays_only })
-  _ = supervisor.send(Server.office.change_settings(change))
+// The two dates that intake and a case's screen show: the last useful one, and then the day that
+// the fuel runs out.
+pub fn dates_on(tab: BrowserTab) -> List<Text> { tab.texts(css(".dates b")) }
+
+// ## Slots and bookings
+
+// Slots at 9, 10 and 11 on the weekdays between two days in March.
+pub fn mornings(first: Int, last: Int, held: Int = 0) -> Hours {
+  Hours {
+    first_day: march(first),
+    last_day: march(last),
+    opens: o_clock(9),
+    closes: o_clock(12),
+    minutes: 60,
+    held_each_day: held,
+  }
 }
 
-// ## Trades
+pub fn open_slots(supervisor: TestClient, hours: Hours) {
+  _ = supervisor.send(Server.slots.open(hours))
+}
 
+// Opens one slot of an hour, even on a weekend.
 pub fn open_one(supervisor: TestClient, day: Int, hour: Int = 9, is_held: Bool = false) {
   hours = mornings(day, day, held: if is_held { 1 } else { 0 })
   (opens, closes) = (o_clock(hour), o_clock(hour + 1))
   open_slots(supervisor, Hours { ..hours, includes_weekends: true, opens, closes })
+}
+
+pub fn free_at(staff: TestClient, day: Int, hour: Int) -> ShownSlot {
+  free = staff.send(Server.bookings.free_slots())
+  free.first_where(slot => slot.at.day == march(day) and slot.at.start == o_clock(hour))
+    else panic("no slot is free then")
+}
+
+pub fn seen_booking(staff: TestClient, number: Int) -> Seen<ShownSlot?> {
+  Seen.of(staff.send(Server.cases.get(number)).booking)
+}
+
+// The call that a screen would send to book this time, if it were drawn now.
+pub fn booking(staff: TestClient, number: Int, day: Int, hour: Int) -> ExportCall<()> {
+  Server.bookings.book(number, seen_booking(staff, number), free_at(staff, day, hour).id)
+}
+
+pub fn booked_at(staff: TestClient, number: Int) -> Text? {
+  staff.send(Server.cases.get(number)).booking.map(slot => slot.at.when())
 }
 
 // Opens a case, and a slot at 9 that it's then booked in.
@@ -125,6 +140,8 @@ pub fn open_booked(
   supervisor.send(booking(supervisor, number, on, 9))
   number
 }
+
+// ## Trades
 
 // These are cases 1 to 3. Their last useful dates are March 19, March 29 and April 8.
 pub fn open_three_helpers(supervisor: TestClient) {

@@ -6,9 +6,8 @@ import ./board
 import ./bookings
 import ./diary
 import ./helpers {
-  booking, closing_of, fuel_for, mornings, open_case, open_slots, reopening, seen_booking,
+  booking, closing_of, fuel_for, march, mornings, open_case, open_slots, reopening, seen_booking,
 }
-import ./outlook { march }
 import ./weather
 
 // Starts the server and runs a scene.

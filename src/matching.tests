@@ -1,4 +1,4 @@
-import ./outlook { march }
+import ./helpers { march }
 
 fn suggested_days(last_useful: [Int], free: [Int]) -> List<Int?> {
   needs = last_useful.map(day => some(Need { last_useful: march(day) }))

@@ -1,6 +1,5 @@
 import ../share/slot_time { SlotTime }
-import ./helpers { o_clock }
-import ./outlook { march }
+import ./helpers { march, o_clock }
 import ./ranking { waiting }
 
 fn slot(id: Str, day: Int, is_held: Bool = false) -> ShownSlot {

@@ -1,9 +1,6 @@
 import ../share/forecast { DeliveryDays }
 import ../share/fuel { DailyUse, FuelLeft }
-
-pub fn march(day: Int) -> Date { Date { year: 2027, month: 3, day } }
-
-pub fn calendar_days(days: DeliveryDays) -> Delivery { Delivery { days, is_weekdays_only: false } }
+import ./helpers { calendar_days, march }
 
 fn read_on_march_1(left: FuelLeft, daily_use: DailyUse) -> Reading {
   Reading { left, daily_use, read_on: march(1) }

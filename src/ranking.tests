@@ -1,6 +1,6 @@
 import ../share/household { Household }
-import ./helpers { fuel_for }
-import ./outlook { Outlook, calendar_days, march }
+import ./helpers { calendar_days, fuel_for, march }
+import ./outlook { Outlook }
 
 pub fn waiting(number: Int, days: Int, is_vulnerable: Bool = false) -> Summary {
   Summary {

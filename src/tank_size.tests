@@ -2,7 +2,7 @@
 import test_tabs { BrowserTab, css }
 import server/scenarios { TestClient, kill, start }
 import ./account { worker }
-import ./helpers { closing_of }
+import ./helpers { closing_of, dates_on }
 import ./main { play }
 import ./plain_form { FormStep, PlainForm }
 
@@ -20,8 +20,6 @@ fn begin_intake(staff: TestClient, name: Str) -> BrowserTab {
   tab
 }
 
-fn last_useful(tab: BrowserTab) -> Text { tab.texts(css(".dates b"))[0] }
-
 test "a case keeps its tank's size through a restart, a typed amount and closing" with test_tabs {
   play(() => {
     (ann, bo) = (worker("ann"), worker("bo"))
@@ -29,7 +27,7 @@ test "a case keeps its tank's size through a restart, a typed amount and closing
     intake.type(size, "100")
     intake.click("½")
     intake.click("Open the case")
-    expect last_useful(intake) == "Tue, Mar 9"
+    expect dates_on(intake)[0] == "Tue, Mar 9"
 
     kill()
     start([])
@@ -40,7 +38,7 @@ test "a case keeps its tank's size through a restart, a typed amount and closing
     expect tab.value(left) == "50.00"
     tab.type(left, "30")
     tab.click("Save")
-    expect last_useful(tab) == "Fri, Mar 5"
+    expect dates_on(tab)[0] == "Fri, Mar 5"
 
     ann.send(closing_of(ann, 1, :interviewed))
     tab.reload()

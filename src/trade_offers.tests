@@ -4,10 +4,9 @@ import ../share/household { Household }
 import ./account { supervisor }
 import ./board
 import ./helpers {
-  booking, call_to, edit_to, open_booked, open_case, open_one, open_the_full_book, trade_text,
+  call_to, edit_to, march, open_booked, open_case, open_one, open_the_full_book, trade_text,
 }
 import ./main { play }
-import ./outlook { march }
 
 with scenarios
 

@@ -10,12 +10,11 @@ import ./board
 import ./cases
 import ./diary
 import ./helpers {
-  booked_at, booking, call_to, call_to_helper, closing_of, edit_to, free_at, fuel_for, mornings,
-  o_clock, open_booked, open_case, open_one, open_slots, open_the_full_book, open_three_helpers,
-  refusal, reopening, seen_booking, trade_text, trading,
+  booked_at, booking, call_to, call_to_helper, closing_of, edit_to, free_at, fuel_for, march,
+  mornings, o_clock, open_booked, open_case, open_one, open_slots, open_the_full_book,
+  open_three_helpers, refusal, reopening, seen_booking, trade_text, trading,
 }
 import ./main { play }
-import ./outlook { march }
 import ./slots { Hours }
 import ./weather
 

@@ -1,8 +1,8 @@
 import test_tabs { css }
 import server/scenarios { wait }
 import ./account { supervisor, worker }
+import ./helpers { march }
 import ./main { play }
-import ./outlook { march }
 
 with scenarios
 
