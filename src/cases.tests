@@ -37,12 +37,12 @@ test "a household that calls again doesn't get a second case, but a neighbor doe
   })
 }
 
-test "an extension or a second space doesn't get a household a second case" {
+test "a second space doesn't get a household a second case" {
   play(() => {
     ann = worker("ann")
     _ = open_case(ann, "Mary Ames", 10)
-    (name, phone) = each(("Mary Ames", "555-0100 x123"), ("Mary  Ames", "555-0100"))
-    expect refusal(ann, Server.cases.open(Household { name, phone }, fuel_for(3)))
+    again = Household { name: "Mary  Ames", phone: "555-0100" }
+    expect refusal(ann, Server.cases.open(again, fuel_for(3)))
       == "Mary Ames already has an open case, number 1."
   })
 }
@@ -199,14 +199,6 @@ test "a case's title, which the browser's history keeps, doesn't name the househ
   play(() => {
     ann = worker("ann")
     expect ann.open_tab("/cases/{open_case(ann, "Ames", 4)}").title() == "Case 1"
-  })
-}
-
-test "a phone's link doesn't dial its extension as part of the number" with test_tabs {
-  play(() => {
-    ann = worker("ann")
-    _ = ann.send(Server.cases.open(Household { name: "Ames", phone: "555-0100 x123" }, fuel_for(4)))
-    expect ann.open_tab("/cases/1").attribute(css("a.phone"), "href") == "tel:5550100"
   })
 }
 

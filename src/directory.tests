@@ -86,58 +86,3 @@ test "a search may have all of a household's details, but no part of it may be f
     expect tab.texts(css(".name")) == [longest.name]
   })
 }
-
-test "a household that calls back is found by its phone, however that's typed" with test_tabs {
-  play(() => {
-    sue = supervisor()
-    _ = open_case(sue, "Ames", 5)
-    (address, field, typed) =
-      each(("/cases", "Search", "(207) 555-0100"), ("/", "Find a name or phone", "5550100"))
-    tab = sue.open_tab(address)
-    tab.type(field, typed)
-    wait(1s)
-    expect tab.texts(css(".name")) == ["Ames"]
-  })
-}
-
-type Choice = Int where 0 <= it <= 5
-data Spelling { start: Choice, gap: Choice, end: Choice }
-
-fn Spelling.phone(self, line: u8) -> Text {
-  start = ["", "207", "(207) ", "+1 207-", "207/", "apt 2, cell "][@start]
-  gap = ["", "-", " ", ".", " - ", "/"][@gap]
-  end = ["", " x123", " ext. 4", " or 555-9999", " / 555-9999", " (9 to 5)"][@end]
-  "{start}555{gap}{line.zero_pad(4)}{end}"
-}
-
-test "a phone is known by its number, however it was saved and however it's typed" (
-  line: u8,
-  saved: Spelling,
-  gap: Choice,
-) {
-  play(() => {
-    sue = supervisor()
-    opening = Server.cases.open(Household { name: "Ames", phone: saved.phone(line) }, fuel_for(5))
-
-    // The last start and the last end have words that the rule for phones doesn't allow.
-    if saved.start == 5 or saved.end == 5 {
-      expect refusal(sue, opening) == how_to_write_a_phone
-      return
-    }
-
-    _ = sue.send(opening)
-    for start in 0..5 {
-      for typed_line in [line, line +% 1] {
-        (phone, is_theirs) = (Spelling { start, gap, end: 0 }.phone(typed_line), typed_line == line)
-        expect (sue.send(Server.directory.search(Query { search: "ames {phone}" })).total == 1)
-          == is_theirs
-        expect sue.send(Server.directory.search(Query { search: "bell {phone}" })).total == 0
-        expect (sue.send(Server.cases.open_with_phone(phone)).size == 1) == is_theirs
-        if is_theirs {
-          expect refusal(sue, Server.cases.open(Household { name: "Ames", phone }, fuel_for(5)))
-            == "Ames already has an open case, number 1."
-        }
-      }
-    }
-  })
-}

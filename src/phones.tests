@@ -79,6 +79,37 @@ test "a link dials the first number with its +, and that household can't have a 
   })
 }
 
+test "a phone's link doesn't dial its extension as part of the number" with test_tabs {
+  play(() => {
+    ann = worker("ann")
+    _ = ann.send(Server.cases.open(Household { name: "Ames", phone: "555-0100 x123" }, fuel_for(4)))
+    expect ann.open_tab("/cases/1").attribute(css("a.phone"), "href") == "tel:5550100"
+  })
+}
+
+test "an extension doesn't get a household a second case" {
+  play(() => {
+    ann = worker("ann")
+    _ = open_case(ann, "Mary Ames", 10)
+    again = Household { name: "Mary Ames", phone: "555-0100 x123" }
+    expect refusal(ann, Server.cases.open(again, fuel_for(3)))
+      == "Mary Ames already has an open case, number 1."
+  })
+}
+
+test "a household that calls back is found by its phone, however that's typed" with test_tabs {
+  play(() => {
+    sue = supervisor()
+    _ = open_case(sue, "Ames", 5)
+    (address, field, typed) =
+      each(("/cases", "Search", "(207) 555-0100"), ("/", "Find a name or phone", "5550100"))
+    tab = sue.open_tab(address)
+    tab.type(field, typed)
+    wait(1s)
+    expect tab.texts(css(".name")) == ["Ames"]
+  })
+}
+
 test "both searches find a phone whatever extension or mark is typed after it" with test_tabs {
   (address, field) = each(("/cases", "Search"), ("/", "Find a name or phone"))
   play(() => {
@@ -156,32 +187,34 @@ type FourDigits = Int where 0 <= it <= 9_999
 
 fn pick(choices: [Text], choice: Choice) -> Text { choices[choice % choices.size] }
 
-// One number, in a way that the rule allows.
-data Written { start: Choice, gap: Choice, line: FourDigits, extension: Choice }
-
-const starts: List<(Text, Text)> = [
-  ("", ""),
-  ("207", "207"),
-  ("(207) ", "207"),
-  ("207/", "207"),
-  ("1-207-", "1207"),
-  ("+1 (207) ", "+1207"),
-  ("+52 207 ", "+52207"),
-  ("+52 (207) ", "+52207"),
-  ("(+44) 20-", "+4420"),
-]
-
-fn Written.dialed(self) -> Text { "{starts[@start % starts.size].1}555{@line.zero_pad(4)}" }
-
-fn Written.is_abroad(self) -> Bool {
-  @dialed().starts_with("+") and not @dialed().starts_with("+1")
+// What may come before a number's last seven digits.
+table Start                  | written: Str | dialed: Str | is_abroad: Bool {
+  local                      | ""           | ""          | false
+  area                       | "207"        | "207"       | false
+  area_in_parentheses        | "(207) "     | "207"       | false
+  area_and_slash             | "207/"       | "207"       | false
+  one                        | "1-207-"     | "1207"      | false
+  plus_one                   | "+1 207-"    | "+1207"     | false
+  plus_one_and_parentheses   | "+1 (207) "  | "+1207"     | false
+  abroad                     | "+52 207 "   | "+52207"    | true
+  abroad_area_in_parentheses | "+52 (207) " | "+52207"    | true
+  abroad_code_in_parentheses | "(+44) 20-"  | "+4420"     | true
 }
 
+const gaps: List<Text> = ["", "-", " ", ".", " - ", "–", "\u{a0}", "\u{2011}"]
+
+const extensions: List<Text> = [
+  "", "x1", " x123", " X 12", " ext. 12", ", Ext 1234", " #7", " (extension 3)",
+]
+
+// One number, in a way that the rule allows.
+data Written { start: Start, gap: Choice, line: FourDigits, extension: Choice }
+
+fn Written.dialed(self) -> Text { "{@start.dialed}555{@line.zero_pad(4)}" }
+
 fn Written.text(self) -> Text {
-  gap = pick(["", "-", " ", ".", " - ", "–", "\u{a0}", "\u{2011}"], @gap)
-  extension =
-    pick(["", "x1", " X 12", " ext. 12", ", Ext 1234", " #7", " (extension 3)"], @extension)
-  "{starts[@start % starts.size].0}555{gap}{@line.zero_pad(4)}{extension}"
+  gap = pick(if @start.is_abroad { gaps } else { gaps + ["/"] }, @gap)
+  "{@start.written}555{gap}{@line.zero_pad(4)}{pick(extensions, @extension)}"
 }
 
 const joiners: List<Text> = [" or ", " OR ", ", ", ", or ", "/", " / ", ";"]
@@ -210,6 +243,59 @@ test "a phone that follows the rule has just the numbers that were written, and 
 
 fn is_found(household: Household, search: Str) -> Bool {
   household.matches(Search(search.words().list().map(word => Text(word))))
+}
+
+// `line` is below 256, so that a search can't also find it in an extension or an area code.
+test "a phone is known by its number, however it was saved and however it's typed" (
+  line: u8,
+  spelling: Written,
+  joiner: Choice?,
+  gap: Choice,
+) {
+  set_time_limit(2m)
+  saved = Written { ..spelling, line }
+  other = joiner.map(choice => pick(joiners, choice) + "555-9999") else ""
+
+  // The second number is left off if there's no room for it.
+  ames = Household { name: "Ames", phone: Phone.of(saved.text() + other) else saved.text() }
+  play(() => {
+    sue = supervisor()
+    _ = sue.send(Server.cases.open(ames, fuel_for(5)))
+    for start in saved.start.alike() {
+      for typed_line in [line, line +% 1] {
+        phone = Written { start, gap, line: typed_line, extension: 0 }.text()
+        is_theirs = typed_line == line
+        expect (sue.send(Server.directory.search(Query { search: "ames {phone}" })).total == 1)
+          == is_theirs
+        expect sue.send(Server.directory.search(Query { search: "bell {phone}" })).total == 0
+        expect (sue.send(Server.cases.open_with_phone(phone)).size == 1) == is_theirs
+        if is_theirs {
+          expect refusal(sue, Server.cases.open(Household { name: "Ames", phone }, fuel_for(5)))
+            == "Ames already has an open case, number 1."
+        }
+      }
+    }
+  })
+}
+
+// The starts that make the same number as this one.
+fn Start.alike(self) -> List<Start> {
+  Start.all.filter(other => if @is_abroad { other.dialed == @dialed } else { not other.is_abroad })
+}
+
+test "words before a phone or after it get it refused, however its number is written" (
+  number: Written,
+) {
+  (before, after) = ("apt 2, cell ", " (9 to 5)")
+  play(() => {
+    sue = supervisor()
+    for text in [before + number.text(), number.text() + after, before + number.text() + after] {
+      // One that's too long for a Phone can't be sent at all.
+      phone = Phone.of(text) else continue
+      expect refusal(sue, Server.cases.open(Household { name: "Ames", phone }, fuel_for(5)))
+        == how_to_write_a_phone
+    }
+  })
 }
 
 // Nothing could tell an area code from three other digits in its place, or a 1 from the country's.
@@ -241,7 +327,7 @@ test "whatever else is in a phone, no number is read in it that wasn't written t
     between = pick(stray_gaps, gap) + pick(stray_starts, start)
 
     // Numbers abroad have no one length, so nothing could tell such digits from their own.
-    if last.is_abroad() and between.bytes.all(byte => " -.".has(byte)) { return }
+    if last.start.is_abroad and between.bytes.all(byte => " -.".has(byte)) { return }
     phone += between + pick(stray_digits, digits)
   }
 
