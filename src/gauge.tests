@@ -1,8 +1,9 @@
-// The tank's size, which a gauge's mark is multiplied by.
+// The fields for a reading: the gauge's marks, the tank's size that they're multiplied by, and the
+// fuel's unit.
 import test_tabs { BrowserTab, css }
 import server/scenarios { TestClient, kill, start }
 import ./account { worker }
-import ./helpers { closing_of, dates_on }
+import ./helpers { closing_of, dates_on, open_case }
 import ./main { play }
 import ./plain_form { FormStep, PlainForm }
 
@@ -19,6 +20,59 @@ fn begin_intake(staff: TestClient, name: Str) -> BrowserTab {
   tab.type("Daily use (gal)", "5")
   tab
 }
+
+// ## In one form
+
+test "the fuel left follows a tank size that's entered after the gauge's mark" with test_tabs {
+  play(() => {
+    tab = worker("ann").open_tab("/intake")
+    tab.click("¼")
+    tab.type("Tank size (gal)", "100")
+    expect tab.value("Fuel left (gal)") == "25.00"
+  })
+}
+
+test "a size that no tank has empties the amount, and isn't kept when one is typed" with test_tabs {
+  play(() => {
+    tab = begin_intake(worker("ann"), "Ames")
+    tab.click("⅜")
+    expect tab.value(left) == "103.12"
+    tab.type(size, "10000")
+    expect tab.value(left) == "" and marks.all(mark => tab.is_disabled(mark))
+
+    tab.type(left, "40")
+    tab.click("Open the case")
+    expect tab.is_visible("40 gal on Mar 1, using 5 a day")
+    tab.click("New reading")
+    expect tab.value(size) == ""
+  })
+}
+
+test "a daily use in gallons isn't carried over as pounds of coal" with test_tabs {
+  play(() => {
+    ann = worker("ann")
+    tab = ann.open_tab("/cases/{open_case(ann, "Ames", 4)}")
+    tab.click("New reading")
+    tab.type("Fuel", "Coal")
+    expect tab.value("Daily use (lb)") == ""
+  })
+}
+
+test "in whatever order a reading is entered, its amounts are for the tank and the unit shown" (
+  steps: [FormStep; 10],
+) with test_tabs {
+  set_time_limit(2m)
+  play(() => {
+    tab = worker("ann").open_tab("/intake")
+    var plain = PlainForm("275")
+    for step in steps {
+      plain.take_step(tab, step)
+      plain.compare(tab)
+    }
+  })
+}
+
+// ## From one reading to the next
 
 test "a case keeps its tank's size through a restart, a typed amount and closing" with test_tabs {
   play(() => {
@@ -66,22 +120,6 @@ test "with no size kept, the marks wait for one, and the next intake still start
     tab.click("Heating Aid")
     tab.click("New case")
     expect tab.value(size) == "275"
-  })
-}
-
-test "a size that no tank has empties the amount, and isn't kept when one is typed" with test_tabs {
-  play(() => {
-    tab = begin_intake(worker("ann"), "Ames")
-    tab.click("⅜")
-    expect tab.value(left) == "103.12"
-    tab.type(size, "10000")
-    expect tab.value(left) == "" and marks.all(mark => tab.is_disabled(mark))
-
-    tab.type(left, "40")
-    tab.click("Open the case")
-    expect tab.is_visible("40 gal on Mar 1, using 5 a day")
-    tab.click("New reading")
-    expect tab.value(size) == ""
   })
 }
 
