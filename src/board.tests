@@ -1,9 +1,12 @@
 import calls { Seen }
 import test_tabs { BrowserTab, css }
-import server/scenarios { wait }
+import server/scenarios { TestClient, wait }
 import ./account { supervisor, worker }
 import ./cases
-import ./helpers { booking, call_to, fuel_for, march, mornings, open_case, open_slots }
+import ./helpers {
+  booked_at, booking, call_to, fuel_for, march, mornings, open_booked, open_case, open_one,
+  open_slots, phone_rows, set_weekdays_only,
+}
 import ./main { play }
 import ./weather
 
@@ -186,5 +189,74 @@ test "a worker is told if the dates or the booking changed while they were on th
     tab.click("Record a call to Ames")
     tab.click("Can't come sooner")
     expect tab.is_visible("Keeping their time")
+  })
+}
+
+// ## Dealers who work weekdays only
+
+test "a Friday booking is on the phone list while weekdays are on, and doesn't move" {
+  set_time_limit(2m)
+  play(() => {
+    sue = supervisor()
+    gray = open_booked(sue, "Gray", 7, on: 5)
+    open_one(sue, 4)
+    tab = worker("ann").open_tab("/phone")
+    expect tab.has_text(css(".empty"), "Nobody needs to come sooner.")
+
+    set_weekdays_only(sue, true)
+    wait(3s)
+    expect phone_rows(tab)
+      == ["Gray", "Thu, Mar 4", "Fri, Mar 5", "1 day late", "Thu, Mar 4 at 9:00 AM"]
+    expect booked_at(sue, gray) == "Fri, Mar 5 at 9:00 AM"
+
+    set_weekdays_only(sue, false)
+    wait(3s)
+    expect tab.has_text(css(".empty"), "Nobody needs to come sooner.")
+  })
+}
+
+test "a Saturday interview counts as Monday's, and a cold day can cost a weekend too" {
+  set_time_limit(2m)
+  play(() => {
+    sue = supervisor()
+    set_weekdays_only(sue, true)
+    _ = open_booked(sue, "Hale", 8, on: 6)
+    expect phone_rows(sue.open_tab("/phone")) == ["Hale", "Fri, Mar 5", "Sat, Mar 6", "1 day late"]
+
+    _ = open_case(sue, "Ives", 9)
+    waiting = sue.open_tab("/")
+    expect waiting.texts(css(".last-useful")) == ["Mon, Mar 8"]
+    sue.send(Server.weather.set(100, march(1), march(1)))
+    wait(3s)
+    expect waiting.texts(css(".last-useful")) == ["Fri, Mar 5"]
+  })
+}
+
+test "households that share a last useful date still rank by when their fuel runs out" {
+  play(() => {
+    sue = supervisor()
+    set_weekdays_only(sue, true)
+    for (name, days) in [("Ames", 6), ("Bell", 5), ("Cole", 4)] { _ = open_case(sue, name, days) }
+    expect sue.send(Server.board.get()).waiting
+        .map(row => (row.case.number, row.case.outlook.last_useful))
+      == [(3, march(3)), (2, march(3)), (1, march(3))]
+  })
+}
+
+fn suggested_day(staff: TestClient, number: Int) -> Date? {
+  staff.send(Server.board.offer_for(number))?.open?.at.day
+}
+
+test "“Can't come sooner” is set aside while weekdays make the last useful date earlier" {
+  play(() => {
+    sue = supervisor()
+    gray = open_booked(sue, "Gray", 7, on: 9)
+    open_one(sue, 4)
+    sue.send(call_to(sue, gray, :declined))
+    expect suggested_day(sue, gray) is none
+    set_weekdays_only(sue, true)
+    expect suggested_day(sue, gray) == march(4)
+    set_weekdays_only(sue, false)
+    expect suggested_day(sue, gray) is none
   })
 }

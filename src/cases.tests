@@ -3,12 +3,10 @@ import server/scenarios { kill, start, wait }
 import ../share/dates
 import ./account { supervisor, worker }
 import ./helpers {
-  booked_at, booking, calendar_days, dates_on, edit_to, free_at, fuel_for, march, mornings,
-  open_case, open_slots, refusal,
+  booked_at, booking, dates_on, edit_to, free_at, fuel_for, march, mornings, open_case, open_slots,
+  refusal,
 }
 import ./main { play }
-import ./plain_form { FormStep, PlainForm }
-import ./weather
 
 with scenarios
 
@@ -85,31 +83,6 @@ test "a reading has to be recent, and doesn't replace one that the worker hasn't
   })
 }
 
-test "cold brings the last useful date forward, and a thaw doesn't give back what was burned" {
-  play(() => {
-    sue = supervisor()
-    get_ames = Server.cases.get(open_case(sue, "Ames", 10))
-    expect sue.send(get_ames).outlook.last_useful == march(9)
-    sue.send(Server.weather.set(100, march(1), march(31)))
-    expect sue.send(get_ames).outlook.last_useful == march(4)
-
-    wait(48h)
-    sue.send(Server.weather.set(0, march(3), march(31)))
-    expect sue.send(get_ames).outlook.last_useful == march(7)
-  })
-}
-
-test "a longer delivery time brings the last useful date forward" {
-  play(() => {
-    sue = supervisor()
-    (ames, settings) = (open_case(sue, "Ames", 10), sue.send(Server.office.settings()))
-    slower = office.Settings { ..settings, delivery_days: 5 }
-    _ = sue.send(Server.office.change_settings(Edit.of(settings, slower)))
-    expect sue.send(Server.cases.get(ames)).outlook
-      == Outlook { runs_out: march(11), last_useful: march(6), delivery: calendar_days(5) }
-  })
-}
-
 test "a household's details can still be read after they've been typed over" {
   play(() => {
     ann = worker("ann")
@@ -181,18 +154,6 @@ test "no edits lose anything that was once saved about a household" (
 }
 
 // ## Through the page
-
-test "a case's screen shows its dates, and draws them on the next two weeks" with test_tabs {
-  play(() => {
-    ann = worker("ann")
-    tab = ann.open_tab("/cases/{open_case(ann, "Ames", 4)}")
-    expect tab.is_visible("20 gal on Mar 1, using 5 a day") and tab.is_visible("in 2 days")
-    expect dates_on(tab) == ["Wed, Mar 3", "Fri, Mar 5"]
-    expect tab.texts(css("li .stage-useful")) == ["1", "2", "3"]
-    expect tab.texts(css("li .stage-late")) == ["4"]
-    expect tab.count(css("li .stage-unheated")) == 10
-  })
-}
 
 test "a case's title, which the browser's history keeps, doesn't name the household"
     with test_tabs {

@@ -1,6 +1,6 @@
 // The fields for a reading: the gauge's marks, the tank's size that they're multiplied by, and the
 // fuel's unit.
-import test_tabs { BrowserTab, css }
+import test_tabs { BrowserTab }
 import server/scenarios { TestClient, kill, start }
 import ./account { worker }
 import ./helpers { closing_of, dates_on, open_case }

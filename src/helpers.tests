@@ -141,6 +141,13 @@ pub fn open_booked(
   number
 }
 
+// ## The lists
+
+// Each household's name, last useful date, booking and suggestions on the phone list.
+pub fn phone_rows(tab: BrowserTab) -> List<Text> {
+  tab.texts(css(".name, .last-useful, .booked-for span, .when"))
+}
+
 // ## Trades
 
 // These are cases 1 to 3. Their last useful dates are March 19, March 29 and April 8.

@@ -1,9 +1,9 @@
 import test_tabs { role }
 import time
-import server/scenarios { wait }
+import server/scenarios { kill, start, wait }
 import ./account { supervisor, worker }
 import ./board
-import ./helpers { booking, mornings, open_case, open_slots }
+import ./helpers { booking, mornings, open_case, open_slots, set_weekdays_only }
 import ./main { play }
 
 test "the office's day ends at its own midnight" {
@@ -56,5 +56,46 @@ test "a worker can't change the settings" with scenarios {
 
     expect worker("ann").send(Server.office.change_settings(change)) fails e
       and e.kind is :forbidden
+  })
+}
+
+// ## Dealers who work weekdays only
+
+const checkbox = "Dealers work weekdays only"
+
+test "the supervisor turns weekdays on, a worker can't turn them off, and they outlast a restart"
+    with scenarios, test_tabs {
+  set_time_limit(2m)
+  play(() => {
+    (sue, ann) = (supervisor(), worker("ann"))
+    tab = sue.open_tab("/settings")
+    expect not tab.is_checked(checkbox)
+    tab.click(checkbox)
+    tab.click("Save")
+    saved = sue.send(Server.office.settings())
+    expect saved
+      == Settings { delivery_days: 2, is_weekdays_only: true, time_zone: "America/New_York" }
+
+    change = Edit.of(saved, Settings { ..saved, is_weekdays_only: false })
+    expect ann.send(Server.office.change_settings(change)) fails e and e.kind is :forbidden
+    kill()
+    start([])
+    tab.reload()
+    expect tab.is_checked(checkbox)
+
+    tab.click(checkbox)
+    tab.click("Save")
+    expect not sue.send(Server.office.settings()).is_weekdays_only
+  })
+}
+
+test "a save from a form that was opened earlier doesn't turn weekdays back off" with scenarios {
+  play(() => {
+    sue = supervisor()
+    seen = sue.send(Server.office.settings())
+    set_weekdays_only(sue, true)
+    change = Edit.of(seen, Settings { ..seen, delivery_days: 3 })
+    expect sue.send(Server.office.change_settings(change)) fails e and e.code == "changed_elsewhere"
+    expect sue.send(Server.office.settings()).is_weekdays_only
   })
 }

@@ -1,5 +1,5 @@
-// The ticket's cases, as far as who is offered what.
-import server/scenarios { TestClient }
+// Who is offered a trade, and with which helper. trades.tests has what happens once it's opened.
+import server/scenarios
 import ../share/household { Household }
 import ./account { supervisor }
 import ./board

@@ -1,4 +1,5 @@
-// The ticket's cases, from the moment that a worker opens a trade.
+// Confirming a trade, and phoning its helper. trade_offers.tests has who is offered one.
+import calls { Edit }
 import tasks
 import test_tabs { css }
 import server/scenarios { TestClient, kill, start, wait }
@@ -12,9 +13,10 @@ import ./diary
 import ./helpers {
   booked_at, booking, call_to, call_to_helper, closing_of, edit_to, free_at, fuel_for, march,
   mornings, o_clock, open_booked, open_case, open_one, open_slots, open_the_full_book,
-  open_three_helpers, refusal, reopening, seen_booking, trade_text, trading,
+  open_three_helpers, refusal, reopening, seen_booking, set_weekdays_only, trade_text, trading,
 }
 import ./main { play }
+import ./office { Settings }
 import ./slots { Hours }
 import ./weather
 
@@ -505,5 +507,67 @@ test "an open trade outlasts its row, and says why it's refused" with test_tabs 
     expect tab.has_text(css(".trade-dialog"), why) and tab.texts(css(".who")) == ["Dunn", "Ames"]
     tab.click("Close")
     expect tab.count(css(".move, .trade")) == 0
+  })
+}
+
+// ## Dealers who work weekdays only
+
+const no_days_to_spare =
+  "Ames wouldn't have two days to spare. Their last useful date is now Fri, Mar 12."
+
+test "an open trade is refused if weekdays have since cost its helper their days to spare"
+    with test_tabs {
+  set_time_limit(2m)
+  play(() => {
+    sue = supervisor()
+    (dunn, ames) = (open_booked(sue, "Dunn", 4, on: 11), open_booked(sue, "Ames", 15, on: 2))
+    tab = worker("ann").open_tab("/phone")
+    tab.click("Trade for Dunn")
+    expect tab.is_visible("3 days to spare")
+
+    set_weekdays_only(sue, true)
+    expect sue.send(Server.cases.get(ames)).outlook.last_useful == march(12)
+    wait(3s)
+    tab.click("Confirm the trade")
+    expect tab.has_text(css(".trade-dialog"), no_days_to_spare)
+    expect trade_text(sue, dunn) is none and booked_at(sue, ames) == "Tue, Mar 2 at 9:00 AM"
+  })
+}
+
+test "a trade that's confirmed just as weekdays are turned on is made whole, or refused" {
+  play(() => {
+    (sue, ann) = (supervisor(), worker("ann"))
+    (dunn, ames) = (open_booked(sue, "Dunn", 4, on: 11), open_booked(sue, "Ames", 15, on: 2))
+    (attempt, saved) = (trading(ann, dunn), sue.send(Server.office.settings()))
+    turning_on =
+      Server.office.change_settings(Edit.of(saved, Settings { ..saved, is_weekdays_only: true }))
+    simulate(only: [], () => {
+      told = tasks.map_index(2, i => if i == 0 {
+        refusal(ann, attempt)
+      } else {
+        refusal(sue, turning_on)
+      })
+
+      (sooner, later) = (some("Tue, Mar 2 at 9:00 AM"), some("Thu, Mar 11 at 9:00 AM"))
+      expect told[1] is none and (told[0] is none or told[0] == no_days_to_spare)
+      expect (booked_at(sue, dunn), booked_at(sue, ames))
+        == if told[0] is none { (sooner, later) } else { (later, sooner) }
+    })
+  })
+}
+
+test "a helper's days to spare are calendar days, even over a weekend" with test_tabs {
+  set_time_limit(2m)
+  play(() => {
+    sue = supervisor()
+    set_weekdays_only(sue, true)
+    (dunn, ames) = (open_booked(sue, "Dunn", 4, on: 12), open_booked(sue, "Ames", 16, on: 2))
+    expect sue.send(Server.cases.get(ames)).outlook.last_useful == march(15)
+    tab = worker("ann").open_tab("/phone")
+    tab.click("Trade for Dunn")
+    expect tab.is_visible("3 days to spare")
+    tab.click("Confirm the trade")
+    expect booked_at(sue, dunn) == "Tue, Mar 2 at 9:00 AM"
+    expect booked_at(sue, ames) == "Fri, Mar 12 at 9:00 AM"
   })
 }
