@@ -1,6 +1,5 @@
 import test_tabs { css }
 import server/scenarios { TestClient, wait }
-import ../share/household
 import ./account { supervisor }
 import ./cases
 import ./helpers { booking, closing_of, fuel_for, mornings, open_case, open_slots, refusal }
