@@ -55,6 +55,7 @@ fn days_of_fuel(reading: Reading, weather: Weather) -> DayCount {
 }
 
 // ## Proofs
+// What follows from these dates, such as that colder is never later, is proved in saved_dates.stet.
 
 // What's burned in the first `days` days from the reading, scaled by 100.
 pub spec fn burned(reading: Reading, weather: Weather, days: Int) -> Int {
@@ -65,48 +66,4 @@ pub spec fn burned(reading: Reading, weather: Weather, days: Int) -> Int {
 
 spec fn lasts(reading: Reading, weather: Weather, days: Int) -> Bool {
   burned(reading, weather, days) <= reading.left.units * 100
-}
-
-spec fn is_at_least_as_cold(cold: Weather, mild: Weather) -> Bool {
-  every day: Int { (cold.get(day) else 0) >= (mild.get(day) else 0) }
-}
-
-pub proof fn colder_is_never_later(
-  reading: Reading,
-  mild: Weather,
-  cold: Weather,
-  delivery: Delivery,
-) {
-  require is_at_least_as_cold(cold, mild)
-  claim Outlook(reading, cold, delivery).last_useful <= Outlook(reading, mild, delivery).last_useful
-
-  first_day = reading.read_on.day_number()
-  mild_days = Outlook(reading, mild, delivery).runs_out.day_number() - first_day
-  cold_days = Outlook(reading, cold, delivery).runs_out.day_number() - first_day
-
-  // Fuel that lasted longer in the cold would have lasted another day in the mild weather too.
-  if cold_days > mild_days {
-    more_cold_burns_more(reading, mild, mild_days + 1, cold, cold_days)
-  }
-
-  too_late = Outlook(reading, mild, delivery).last_useful.day_number() + 1
-  last_in_cold = Outlook(reading, cold, delivery).last_useful.day_number()
-  if too_late <= last_in_cold {
-    delivery_time.is_never_sooner(delivery, too_late, delivery, last_in_cold)
-  }
-}
-
-proof fn more_cold_burns_more(
-  reading: Reading,
-  mild: Weather,
-  mild_days: Int,
-  cold: Weather,
-  cold_days: Int,
-) {
-  require is_at_least_as_cold(cold, mild), 0 <= mild_days <= cold_days
-  claim burned(reading, mild, mild_days) <= burned(reading, cold, cold_days)
-
-  if cold_days > 0 {
-    more_cold_burns_more(reading, mild, min(mild_days, cold_days - 1), cold, cold_days - 1)
-  }
 }

@@ -14,13 +14,7 @@ pub fn split(open_cases: [Summary], today: Date) -> Lists {
     if case.booking is some(slot) { slot.at.day < today }
   }
 
-  // Nobody is behind a household whose fuel will last longer.
-  claim every behind in 0..result.waiting.size {
-    every ahead in 0..behind {
-      result.waiting[ahead].outlook.runs_out <= result.waiting[behind].outlook.runs_out
-    }
-  }
-
+  // Nobody is behind anyone less urgent, such as one whose fuel will last longer.
   claim is_in_order(result.waiting) and is_in_order(result.booked)
 
   Lists {

@@ -41,6 +41,7 @@ spec fn is_at_least_as_cold(cold: State, mild: State) -> Bool {
 
 // ## What follows for any dates that are right
 
+// This is rule 1 in NOTES.md. It holds too if the delivery has become slower meanwhile.
 pub proof fn colder_is_never_later(
   reading: Reading,
   mild: State,
