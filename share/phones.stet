@@ -1,5 +1,23 @@
-// The one rule for how a phone may be written, which README.md gives. Links, the check for a second
-// case and the searches all read a phone here.
+// The one rule for how a phone may be written, which README.md gives. What's accepted, the links,
+// the check for a second case and the searches all go by what's here.
+
+// ## What's accepted
+
+const max_phone_chars = 40
+
+// This is blank for someone who has no phone. It only asks for seven digits, since a phone may have
+// been saved before there was a rule. One that's entered now also has to pass `follows_the_rule`.
+pub type Phone = Text
+  where it.char_count() <= max_phone_chars and (it.is_blank() or digits(it).size >= 7),
+    "Type a phone like “207-555-0123 x4 or 207-555-0156”, in up to 40 characters, or leave it blank."
+
+// Phone has to spell this out too, since a `where` can't take its message from a constant.
+pub const how_to_write_a_phone =
+  "Type a phone like “207-555-0123 x4 or 207-555-0156”, in up to 40 characters, or leave it blank."
+
+pub fn follows_the_rule(phone: Phone) -> Bool {
+  phone.is_blank() or not phone_numbers(phone).is_empty()
+}
 
 pub fn digits(phone: Str) -> Text { phone.bytes.filter(byte => byte.is_digit()).utf8_lossy() }
 
@@ -25,6 +43,8 @@ expect ["555-010", "1-555-0100", "+1 555-0100", "+0 207 555 0100", "555-0100 x",
   phone => phone_numbers(phone) == []
 )
 
+// ## Which are the same
+
 // A number is the same with or without its area code, however it's punctuated.
 pub fn share_a_number(first: [Text], second: [Text]) -> Bool {
   first.any(a => second.any(b => a.ends_with(b) or b.ends_with(a)))
@@ -37,6 +57,32 @@ pub fn is_same_phone(first: Str, second: Str) -> Bool {
 expect is_same_phone("(207) 555-0101", "555 0101") and is_same_phone("5550101", "+1 207 555 0101")
 expect not is_same_phone("207-555-0101", "603-555-0101") and not is_same_phone("", "")
 expect is_same_phone("555-0101 x12, 555-0199", "207-555-0199")
+
+// ## Phones in a search
+
+// The words from `start` up to `end` are a phone that has these numbers.
+pub data PhoneInWords { start: Size, end: Size, numbers: List<Text> }
+
+// A phone may have spaces in it, so this tries each run of words that's short enough to be one.
+pub fn phones_among(words: [Text]) -> List<PhoneInWords> {
+  var found = List<PhoneInWords>()
+  for start in 0..words.size {
+    for end in start + 1..=words.size {
+      written = words[start..end].join(" ")
+      if written.char_count() > max_phone_chars { break }
+      numbers = phone_numbers(written)
+      if not numbers.is_empty() { found.push(PhoneInWords { start, end, numbers }) }
+    }
+  }
+
+  found
+}
+
+// Whether the word is a piece of one of the numbers, however it's punctuated, as "555-01" is.
+pub fn is_part_of_a_number(word: Str, numbers: [Text]) -> Bool {
+  word.bytes.all(byte => "0123456789+-./()".has(byte))
+    and numbers.any(number => number.contains(digits(word)))
+}
 
 // ## Reading
 

@@ -4,8 +4,8 @@ import time { Date }
 import unicode
 import server/backend { Now, Tx, User }
 import ../share/fuel { Reading, TankSize }
-import ../share/household { Household, Phone, how_to_write_a_phone }
-import ../share/phones { is_same_phone, phone_numbers }
+import ../share/household { Household }
+import ../share/phones { Phone, follows_the_rule, how_to_write_a_phone, is_same_phone }
 import ./access
 import ./history
 import ./office { Conditions }
@@ -52,7 +52,7 @@ export mutation open(
     (old db).cases.row(result) is none and db.cases.row(result) == Case { reading, tank_size }
   }
 
-  check_can_be_read(household.phone)
+  check_phone(household.phone)
   check_is_recent(reading, office.clock(db, tx.now).date)
   number = db.cases.size() + 1
   check_has_no_other_case(db, user, number, household)
@@ -75,7 +75,7 @@ export mutation change_household(
   changed = change.over(saved)
   if changed == saved { return changed }
 
-  if changed.phone != saved.phone { check_can_be_read(changed.phone) }
+  if changed.phone != saved.phone { check_phone(changed.phone) }
   if changed.name != saved.name { access.check_may_rename(db, user, tx, number) }
   if case.outcome is none { check_has_no_other_case(db, user, number, changed) }
   db.households.put(number, access.seal(changed))
@@ -83,10 +83,8 @@ export mutation change_household(
   changed
 }
 
-fn check_can_be_read(phone: Phone) {
-  if not phone.is_blank() and phone_numbers(phone).is_empty() {
-    fail calls.invalid(how_to_write_a_phone, field: "phone")
-  }
+fn check_phone(phone: Phone) {
+  if not follows_the_rule(phone) { fail calls.invalid(how_to_write_a_phone, field: "phone") }
 }
 
 // An edit overwrites the household's row, so the history is the only record of what it held.

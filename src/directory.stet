@@ -4,7 +4,8 @@ import fields
 import extra/data_table { Query, ServerPage }
 import extra/text_order
 import server/backend { Now, User }
-import ../share/household { Household, Search }
+import ../share/household { Household }
+import ../share/search { Search }
 import ./access
 import ./board
 import ./office { Conditions }
@@ -26,7 +27,7 @@ export query search(user: User, db: State, now: Now, query: Query) -> ServerPage
   (sought, standings) = (Search(query.search_words()), query.filter_values("standing"))
   var found = all_listings(db, user, Conditions(db, now))
   found.retain(listing => standings.is_empty() or standings.has(listing.standing.name))
-  found.retain(listing => listing.household.matches(sought, case_number: listing.number))
+  found.retain(listing => sought.finds(listing.household, case_number: listing.number))
 
   order = query.order("-number")
   if order.field == "household.name" {

@@ -1,7 +1,8 @@
 // The form for a new case. gauge.tests has its fields for a reading.
 import test_tabs { css }
 import server/scenarios { wait }
-import ../share/household { Household, how_to_write_a_phone }
+import ../share/household { Household }
+import ../share/phones { how_to_write_a_phone }
 import ./account { supervisor, worker }
 import ./cases
 import ./helpers { dates_on, fuel_for, open_case, refusal }

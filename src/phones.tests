@@ -6,8 +6,9 @@ import extra/data_table { Query }
 import server/rules
 import server/saved_state
 import server/scenarios { wait }
-import ../share/household { Household, Phone, Search, how_to_write_a_phone }
-import ../share/phones { is_same_phone, phone_numbers }
+import ../share/household { Household }
+import ../share/phones { Phone, how_to_write_a_phone, is_same_phone, phone_numbers }
+import ../share/search { Search }
 import ./access
 import ./account { supervisor, worker }
 import ./cases
@@ -241,8 +242,8 @@ test "a phone that follows the rule has just the numbers that were written, and 
   }
 }
 
-fn is_found(household: Household, search: Str) -> Bool {
-  household.matches(Search(search.words().list().map(word => Text(word))))
+fn is_found(household: Household, typed: Str) -> Bool {
+  Search(typed.words().list().map(word => Text(word))).finds(household)
 }
 
 // `line` is below 256, so that a search can't also find it in an extension or an area code.

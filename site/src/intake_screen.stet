@@ -3,7 +3,8 @@ import editing { Draft }
 import router
 import time { Date }
 import ../../share/fuel { Reading }
-import ../../share/household { Household, Phone }
+import ../../share/household { Household }
+import ../../share/phones { Phone }
 import ../../src/cases
 import ../../src/office
 import ./case_forms { HouseholdFields }

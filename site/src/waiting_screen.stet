@@ -3,7 +3,7 @@ import icons { Icon }
 import extra/data_table
 import ../../share/dates
 import ../../share/fuel { quantity_text }
-import ../../share/household { Search }
+import ../../share/search { Search }
 import ../../src/account
 import ../../src/board { Board }
 import ../../src/summary { Summary }
@@ -69,7 +69,7 @@ view WaitingTable(lists: Board, is_supervisor: Bool, on.open_trade: OpenTrade) {
   // The table's own search would only find a phone as it was punctuated.
   var search = ""
   live sought = Search(@search.words().list().map(word => Text(word)))
-  live found = lists.waiting.filter(row => row.case.household.matches(@sought))
+  live found = lists.waiting.filter(row => @sought.finds(row.case.household))
 
   // The order is the point of this list, so no column sorts it.
   live columns = [
