@@ -1,21 +1,18 @@
 // Opening a case, and keeping it up to date.
 import calls { Edit, Seen }
-import time { Date }
-import unicode
 import server/backend { Now, Tx, User }
 import ../share/fuel { Reading, TankSize }
 import ../share/household { Household }
 import ../share/phones { Phone, follows_the_rule, how_to_write_a_phone, is_same_phone }
 import ./access
+import ./duplicates
 import ./history
 import ./office { Conditions }
 import ./outlook { Outlook }
+import ./readings
 import ./saved_dates
 import ./state { Case, State }
 import ./summary { Summary }
-
-// An older reading says little about today's tank, and its date is probably a slip.
-const max_reading_age_days = 60
 
 export query get(user: User, db: State, now: Now, number: Int) -> Summary {
   claim succeeds == (db.cases.row(number) is not none)
@@ -53,12 +50,12 @@ export mutation open(
   }
 
   check_phone(household.phone)
-  check_is_recent(reading, office.clock(db, tx.now).date)
+  readings.check_is_recent(reading, office.clock(db, tx.now).date)
   number = db.cases.size() + 1
-  check_has_no_other_case(db, user, number, household)
+  duplicates.check_has_no_other_case(db, user, number, household)
   db.cases.insert(number, Case { reading, tank_size })
   db.households.insert(number, access.seal(household))
-  history.record(edit db, edit tx, number, "Opened the case. {describe(reading)}")
+  history.record(edit db, edit tx, number, "Opened the case. {readings.describe(reading)}")
   number
 }
 
@@ -77,7 +74,10 @@ export mutation change_household(
 
   if changed.phone != saved.phone { check_phone(changed.phone) }
   if changed.name != saved.name { access.check_may_rename(db, user, tx, number) }
-  if case.outcome is none { check_has_no_other_case(db, user, number, changed) }
+  if case.outcome is none {
+    duplicates.check_has_no_other_case(db, user, number, changed)
+  }
+
   db.households.put(number, access.seal(changed))
   history.record(edit db, edit tx, number, describe_edit(saved, changed))
   changed
@@ -133,35 +133,5 @@ export mutation add_reading(
     case.reading,
     message: "Someone else has just entered a reading. Check theirs, and save again to replace it.",
   )
-  check_is_recent(reading, office.clock(db, tx.now).date)
-  db.cases.put(number, Case { ..case, reading, tank_size: tank_size else case.tank_size })
-  history.record(edit db, edit tx, number, "Took a new reading. {describe(reading)}")
+  readings.save(edit db, edit tx, number, case, reading, tank_size, "Took a new reading.")
 }
-
-pub fn describe(reading: Reading) -> Text { "{reading.fuel.label}: {reading.amounts_text()}." }
-
-pub fn check_is_recent(reading: Reading, today: Date) {
-  if reading.read_on > today { fail calls.invalid("A reading can't be from the future.") }
-
-  if time.days_between(reading.read_on, today) > max_reading_age_days {
-    fail calls.invalid("Ask for a reading from the last {max_reading_age_days} days.")
-  }
-}
-
-// Neighbors may share a phone or an address, and strangers a name. So it takes the name and one of
-// the others to be the same household.
-pub fn check_has_no_other_case(db: State, user: User, number: Int, caller: Household) {
-  (name, address) = (text_key(caller.name), text_key(caller.address))
-  for (other_number, _) in access.open_cases(db, user) {
-    other = access.household_of(db, user, other_number)
-    if other_number == number or text_key(other.name) != name { continue }
-
-    is_same_address = not address.is_empty() and text_key(other.address) == address
-    if is_same_address or is_same_phone(other.phone, caller.phone) {
-      fail calls.invalid("{other.name} already has an open case, number {other_number}.")
-    }
-  }
-}
-
-// Capitals and extra spaces don't count.
-fn text_key(text: Str) -> Text { unicode.name_key(unicode.words(text).join(" ")) }

@@ -1,10 +1,8 @@
 import test_tabs { css }
-import server/scenarios { kill, start, wait }
-import ../share/dates
+import server/scenarios { kill, start }
 import ./account { supervisor, worker }
 import ./helpers {
-  booked_at, booking, dates_on, edit_to, free_at, fuel_for, march, mornings, open_case, open_slots,
-  refusal,
+  booked_at, booking, edit_to, free_at, fuel_for, mornings, open_case, open_slots, refusal,
 }
 import ./main { play }
 
@@ -19,67 +17,6 @@ test "a case is opened once, even if it's sent again after the server is killed"
     start([])
     expect open_case(same_call, "Ames", 10) == 1
     expect refusal(ann, Server.cases.get(2)) == "There's no case with that number."
-  })
-}
-
-test "a household that calls again doesn't get a second case, but a neighbor does" {
-  play(() => {
-    ann = worker("ann")
-    (_, neighbor) = (open_case(ann, "Ames", 10), open_case(ann, "Bell", 10))
-    again = Household { name: " AMES", phone: "(207) 555 0100" }
-    told = "Ames already has an open case, number 1."
-    expect refusal(ann, Server.cases.open(again, fuel_for(3))) == told
-
-    renaming = Edit.of(ann.send(Server.cases.get(neighbor)).household, again)
-    expect refusal(ann, Server.cases.change_household(neighbor, renaming)) == told
-  })
-}
-
-test "a second space doesn't get a household a second case" {
-  play(() => {
-    ann = worker("ann")
-    _ = open_case(ann, "Mary Ames", 10)
-    again = Household { name: "Mary  Ames", phone: "555-0100" }
-    expect refusal(ann, Server.cases.open(again, fuel_for(3)))
-      == "Mary Ames already has an open case, number 1."
-  })
-}
-
-test "a household is known by its name and address, whatever its phone" {
-  play(() => {
-    ann = worker("ann")
-    al = Household { name: "Al Dunn", address: "4 Pine Rd" }
-    expect ann.send(Server.cases.open(al, fuel_for(3))) == 1
-    told = "Al Dunn already has an open case, number 1."
-    for phone in ["", "555-0142"] {
-      again = Household { name: "al  dunn", phone, address: "4 PINE  RD" }
-      expect refusal(ann, Server.cases.open(again, fuel_for(3))) == told
-    }
-
-    expect ann.send(Server.cases.open(Household { ..al, address: "6 Pine Rd" }, fuel_for(3))) == 2
-    expect ann.send(Server.cases.open(Household { ..al, name: "Bea Dunn" }, fuel_for(3))) == 3
-    expect refusal(ann, edit_to(ann, 2, al)) == told
-    for number in [4, 5] {
-      expect ann.send(Server.cases.open(Household { name: "Cy Fox" }, fuel_for(3))) == number
-    }
-  })
-}
-
-test "a reading has to be recent, and doesn't replace one that the worker hasn't seen" {
-  play(() => {
-    ann = worker("ann")
-    (ames, seen) = (open_case(ann, "Ames", 10), Seen.of(fuel_for(10)))
-    early = Reading { ..fuel_for(3), read_on: march(2) }
-    stale = Reading { ..fuel_for(3), read_on: dates.days_after(march(1), -61) }
-    expect refusal(ann, Server.cases.add_reading(ames, seen, early))
-      == "A reading can't be from the future."
-    expect refusal(ann, Server.cases.add_reading(ames, seen, stale))
-      == "Ask for a reading from the last 60 days."
-
-    ann.send(Server.cases.add_reading(ames, seen, fuel_for(4)))
-    expect ann.send(Server.cases.add_reading(ames, seen, fuel_for(20))) fails e
-      and e.code == "changed_elsewhere"
-    expect ann.send(Server.cases.get(ames)).outlook.last_useful == march(3)
   })
 }
 
@@ -206,19 +143,5 @@ test "a form that was open before an emergency booking can't rename the househol
     ann.send(booking(ann, ida, 2, 9))
     tab.click("Save")
     expect tab.texts(css("h1")) == ["Bo Carr"] and free_at(ann, 2, 11).is_held
-  })
-}
-
-test "a new reading is dated today, and moves the dates" with test_tabs {
-  play(() => {
-    ann = worker("ann")
-    _ = open_case(ann, "Ames", 4)
-    wait(24h)
-    tab = ann.open_tab("/cases/1")
-    tab.click("New reading")
-    expect tab.value("Fuel left (gal)") == ""
-    tab.type("Fuel left (gal)", "50")
-    tab.click("Save")
-    expect dates_on(tab) == ["Wed, Mar 10", "Fri, Mar 12"]
   })
 }

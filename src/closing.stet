@@ -6,9 +6,10 @@ import ../share/fuel { Reading, TankSize }
 import ../share/outcomes { Outcome }
 import ./access
 import ./bookings
-import ./cases
+import ./duplicates
 import ./history
 import ./office
+import ./readings
 import ./slots
 import ./state { Case, State }
 
@@ -73,16 +74,10 @@ export mutation reopen(
   case = access.case(db, user, number)
   if case.outcome is none { fail calls.invalid("This case is already open.") }
   check_revision(db, user, number, revision)
-  cases.check_is_recent(reading, office.clock(db, tx.now).date)
-  cases.check_has_no_other_case(db, user, number, access.household_of(db, user, number))
-  db.cases.put(number, Case {
-    ..case,
-    reading,
-    outcome: none,
-    tank_size: tank_size else case.tank_size,
-  })
+  readings.save(edit db, edit tx, number, case, reading, tank_size, "Reopened the case.")
 
-  history.record(edit db, edit tx, number, "Reopened the case. {cases.describe(reading)}")
+  // This is last so that a worker hears of a bad reading first. A refusal still saves nothing.
+  duplicates.check_has_no_other_case(db, user, number, access.household_of(db, user, number))
 }
 
 fn check_revision(db: State, user: User, number: Int, seen: Seen<Int>) {

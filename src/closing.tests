@@ -15,6 +15,7 @@ import ./helpers {
 import ./main { play }
 import ./slots { Hours }
 import ./state { Slot }
+import ./cases
 
 with scenarios
 
@@ -70,7 +71,10 @@ test "a case isn't reopened while one with the same name and address is open" {
     _ = ann.send(Server.cases.open(al, fuel_for(3)))
     expect refusal(ann, reopening(ann, first, fuel_for(10)))
       == "Al Dunn already has an open case, number 2."
-    expect ann.send(Server.cases.get(first)).reading == fuel_for(2)
+    expect refusal(ann, reopening(ann, first, Reading { ..fuel_for(10), read_on: march(2) }))
+      == "A reading can't be from the future."
+    case = ann.send(Server.cases.get(first))
+    expect case.reading == fuel_for(2) and case.outcome == :interviewed and case.revision == 2
   })
 }
 
