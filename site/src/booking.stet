@@ -1,7 +1,5 @@
 // Booking a slot, from a suggestion or from all that are free.
 import calls { Seen }
-import icons { Icon }
-import time
 import widgets/dialog
 import widgets/toasts
 import ../../share/dates
@@ -10,6 +8,7 @@ import ../../src/offers { Offer }
 import ../../src/slots { ShownSlot }
 import ../../src/summary { Summary }
 import ../../src/trade_offers { Trade }
+import ./slot_badges { EmergencyBadge, Timeliness }
 import ./trade_dialog { OpenTrade }
 
 // This takes its own copies, since suggestions change as colleagues book. What's sent is then just
@@ -35,16 +34,6 @@ fn booking_details(case: Summary, slot: ShownSlot) -> Text {
   }
 
   details
-}
-
-pub view Timeliness(case: Summary, slot: ShownSlot) {
-  live days_late = time.days_between(case.outlook.last_useful, slot.at.day)
-
-  if @days_late > 0 {
-    <span class="status danger">"{@days_late.with_noun("day", "days")} late"</span>
-  } else {
-    <span class="status success">"In time"</span>
-  }
 }
 
 // A slot that a household could have, along with the trade that it takes, if it isn't free.
@@ -123,8 +112,4 @@ view OfferedTrade(case: Summary, trade: Trade, on.open) {
       "Trade"
     </button>
   </div>
-}
-
-pub view EmergencyBadge() {
-  <span class="badge warning"><Icon name={icons.lock}/>"Emergency"</span>
 }

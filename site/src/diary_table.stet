@@ -6,8 +6,8 @@ import ../../src/bookings
 import ../../src/closing
 import ../../src/diary { DiaryPage, Line }
 import ../../src/summary { Summary }
-import ./booking { EmergencyBadge, Timeliness }
 import ./case_parts { HouseholdCell }
+import ./slot_badges { EmergencyBadge, Timeliness }
 import ./slot_controls { FreeSlotButtons }
 
 pub view DiaryTable(page: DiaryPage, is_supervisor: Bool) {

@@ -6,7 +6,8 @@ import ../../src/bookings
 import ../../src/offers { Offer }
 import ../../src/slots { ShownSlot }
 import ../../src/summary { Summary }
-import ./booking { EmergencyBadge, Suggestions, Timeliness }
+import ./booking { Suggestions }
+import ./slot_badges { EmergencyBadge, Timeliness }
 import ./slot_picker { SlotPicker }
 import ./trade_dialog { OpenTrade }
 

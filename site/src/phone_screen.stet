@@ -8,9 +8,10 @@ import ../../share/outcomes { CallResult }
 import ../../src/account
 import ../../src/board { Board, Row }
 import ../../src/history { Situation }
-import ./booking { Suggestions, Timeliness }
+import ./booking { Suggestions }
 import ./case_parts { HouseholdCell, LastUsefulCell }
 import ./layout { Shell }
+import ./slot_badges { Timeliness }
 import ./trade_dialog { OpenTrade, TradeDialog }
 
 view PhoneScreen() at "/phone" in Shell {

@@ -6,7 +6,8 @@ import ../../share/dates
 import ../../src/bookings
 import ../../src/slots { ShownSlot }
 import ../../src/summary { Summary }
-import ./booking { Timeliness, confirm_and_book }
+import ./booking { confirm_and_book }
+import ./slot_badges { Timeliness }
 
 pub view SlotPicker(case: Summary, is_supervisor: Bool, on.close) {
   live free = Server.bookings.free_slots()

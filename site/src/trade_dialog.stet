@@ -9,8 +9,8 @@ import ../../src/slots { ShownSlot }
 import ../../src/summary { Summary }
 import ../../src/trade_offers { Trade }
 import ../../src/trades
-import ./booking { EmergencyBadge, Timeliness }
 import ./case_parts { PhoneLink }
+import ./slot_badges { EmergencyBadge, Timeliness }
 
 // The screen keeps this copy, and not the row, since offers change and rows go while the worker is
 // on the phone. What's sent is then just what they've read out.
