@@ -510,6 +510,24 @@ test "an open trade outlasts its row, and says why it's refused" with test_tabs 
   })
 }
 
+test "an open trade outlasts the whole waiting list, but not its screen" with test_tabs {
+  set_time_limit(2m)
+  play(() => {
+    sue = supervisor()
+    _ = open_booked(sue, "Ames", 20, on: 2)
+    open_one(sue, 8)
+    dunn = open_case(sue, "Dunn", 4)
+    tab = worker("ann").open_tab("/cases/{dunn}")
+    tab.click("Heating Aid")
+    tab.click("Trade for Dunn")
+    sue.send(closing_of(sue, dunn, :supplied))
+    wait(3s)
+    expect tab.count(css(".name")) == 0 and tab.texts(css(".who")) == ["Dunn", "Ames"]
+    tab.back()
+    expect tab.title() == "Case {dunn}" and tab.count(css(".move")) == 0
+  })
+}
+
 // ## Dealers who work weekdays only
 
 const no_days_to_spare =

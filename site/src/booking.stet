@@ -9,7 +9,7 @@ import ../../src/slots { ShownSlot }
 import ../../src/summary { Summary }
 import ../../src/trade_offers { Trade }
 import ./slot_badges { EmergencyBadge, Timeliness }
-import ./trade_dialog { OpenTrade }
+import ./trade_dialog { trade_opener }
 
 // This takes its own copies, since suggestions change as colleagues book. What's sent is then just
 // what the worker has read out and confirmed.
@@ -54,7 +54,7 @@ pub view Suggestions(
   offer: Offer,
   is_supervisor: Bool,
   nothing: Str = "No slot is free",
-  on.open_trade: OpenTrade,
+  opener: trade_opener,
 ) {
   live choices = soonest_first(offer)
 
@@ -63,7 +63,7 @@ pub view Suggestions(
     // open.
     for choice in @choices key (choice.trade is none, choice.slot.is_held) {
       if choice.trade is some(trade) {
-        <OfferedTrade case={case} trade={trade} on.open={on.open_trade(OpenTrade { case, trade })}/>
+        <OfferedTrade case={case} trade={trade} on.open={opener.open(case, trade)}/>
       } else {
         <Suggestion
           case={case}

@@ -13,7 +13,7 @@ import ./interview_card { InterviewCard }
 import ./layout { Shell }
 import ./reading_forms { NewReadingDialog }
 import ./runway { Runway }
-import ./trade_dialog { OpenTrade, TradeDialog }
+import ./trade_dialog { WithTrades }
 
 type Editor = household | reading
 
@@ -24,7 +24,6 @@ view CaseScreen(number: Int) at "/cases/{number}" in Shell {
   live offer = await Server.board.offer_for(number)
   live me = await Server.account.me()
   var editor: Editor? = none
-  var opened: OpenTrade? = none
 
   // A name here would stay in the browser's history after a sign-out.
   <title>"Case {number}"</title>
@@ -55,15 +54,19 @@ view CaseScreen(number: Int) at "/cases/{number}" in Shell {
         </header>
         <Runway outlook={@case.outlook} today={@today}/>
       </section>
-      if @case.outcome is none {
-        <InterviewCard
-          case={@case}
-          offer={@offer}
-          today={@today}
-          is_supervisor={@me.is_supervisor}
-          on.open_trade={@opened = value}
-        />
-      }
+      <WithTrades>
+        view content(opener) {
+          if @case.outcome is none {
+            <InterviewCard
+              case={@case}
+              offer={@offer}
+              today={@today}
+              is_supervisor={@me.is_supervisor}
+              opener={opener}
+            />
+          }
+        }
+      </WithTrades>
     </div>
     <History number={number} entries={@entries}/>
   </div>
@@ -72,7 +75,6 @@ view CaseScreen(number: Int) at "/cases/{number}" in Shell {
     some(:reading) => <NewReadingDialog case={@case} today={@today} on.close={@editor = none}/>
     none => {}
   }
-  if @opened is some(trade) { <TradeDialog opened={trade} on.close={@opened = none}/> }
 }
 
 view History(number: Int, entries: List<history.Entry>) {

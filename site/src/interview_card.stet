@@ -9,7 +9,7 @@ import ../../src/summary { Summary }
 import ./booking { Suggestions }
 import ./slot_badges { EmergencyBadge, Timeliness }
 import ./slot_picker { SlotPicker }
-import ./trade_dialog { OpenTrade }
+import ./trade_dialog { trade_opener }
 
 // `offer` is none if the household doesn't need another slot.
 pub view InterviewCard(
@@ -17,7 +17,7 @@ pub view InterviewCard(
   offer: Offer?,
   today: Date,
   is_supervisor: Bool,
-  on.open_trade: OpenTrade,
+  opener: trade_opener,
 ) {
   var is_picking = false
 
@@ -36,7 +36,7 @@ pub view InterviewCard(
           offer={suggested}
           is_supervisor={is_supervisor}
           nothing="No slot is left to suggest"
-          on.open_trade={on.open_trade(value)}
+          opener={opener}
         />
       </div>
     }

@@ -12,12 +12,11 @@ import ./booking { Suggestions }
 import ./case_parts { HouseholdCell, LastUsefulCell }
 import ./layout { Shell }
 import ./slot_badges { Timeliness }
-import ./trade_dialog { OpenTrade, TradeDialog }
+import ./trade_dialog { WithTrades, trade_opener }
 
 view PhoneScreen() at "/phone" in Shell {
   live lists = await Server.board.get()
   live me = await Server.account.me()
-  var opened: OpenTrade? = none
 
   <title>"To phone"</title>
   <header>
@@ -28,17 +27,20 @@ view PhoneScreen() at "/phone" in Shell {
       </p>
     </hgroup>
   </header>
-  if @lists.to_phone.is_empty() {
-    <p class="empty">
-      "Nobody needs to come sooner. Colder weather or a new reading can change that."
-    </p>
-  } else {
-    <PhoneTable lists={@lists} is_supervisor={@me.is_supervisor} on.open_trade={@opened = value}/>
-  }
-  if @opened is some(trade) { <TradeDialog opened={trade} on.close={@opened = none}/> }
+  <WithTrades>
+    view content(opener) {
+      if @lists.to_phone.is_empty() {
+        <p class="empty">
+          "Nobody needs to come sooner. Colder weather or a new reading can change that."
+        </p>
+      } else {
+        <PhoneTable lists={@lists} is_supervisor={@me.is_supervisor} opener={opener}/>
+      }
+    }
+  </WithTrades>
 }
 
-view PhoneTable(lists: Board, is_supervisor: Bool, on.open_trade: OpenTrade) {
+view PhoneTable(lists: Board, is_supervisor: Bool, opener: trade_opener) {
   live columns = [
     data_table.column("case.household.name", "Household", sortable: false, cell_class: "wrap"),
     data_table.column("last_useful", "Last useful date", has_data: false),
@@ -61,7 +63,7 @@ view PhoneTable(lists: Board, is_supervisor: Bool, on.open_trade: OpenTrade) {
           offer={row.offer}
           is_supervisor={is_supervisor}
           nothing="Nothing sooner is left"
-          on.open_trade={on.open_trade(value)}
+          opener={opener}
         />
         "last_call" => <CallCell row={row}/>
         else => <HouseholdCell case={row.case}/>

@@ -12,11 +12,30 @@ import ../../src/trades
 import ./case_parts { PhoneLink }
 import ./slot_badges { EmergencyBadge, Timeliness }
 
-// The screen keeps this copy, and not the row, since offers change and rows go while the worker is
-// on the phone. What's sent is then just what they've read out.
+// This is a copy of what was offered, so what's sent is just what the worker has read out.
 pub data OpenTrade { case: Summary, trade: Trade }
 
-pub view TradeDialog(opened: OpenTrade, on.close) {
+pub helper trade_opener() {
+  pub var opened: OpenTrade? = none
+
+  pub fn open(case: Summary, trade: Trade) { @opened = OpenTrade { case, trade } }
+
+  pub fn close() { @opened = none }
+}
+
+// Goes around the part of a screen that offers trades, and holds the one that's open. A row can't
+// hold it, since offers change and rows go while the worker is on the phone. So this belongs
+// outside any `if` that depends on the lists or the case.
+pub view WithTrades(content: view(trade_opener)) {
+  live opener = trade_opener()
+
+  content(@opener)
+  if @opener.opened is some(opened) {
+    <TradeDialog opened={opened} on.close={@opener.close()}/>
+  }
+}
+
+view TradeDialog(opened: OpenTrade, on.close) {
   live case = opened.case
   live helper = opened.trade.helper
   live fallback = opened.trade.fallback

@@ -10,12 +10,11 @@ import ../../src/summary { Summary }
 import ./booking { Suggestions }
 import ./case_parts { HouseholdCell, LastUsefulCell }
 import ./layout { Shell }
-import ./trade_dialog { OpenTrade, TradeDialog }
+import ./trade_dialog { WithTrades, trade_opener }
 
 view WaitingScreen() at "/" in Shell {
   live lists = await Server.board.get()
   live me = await Server.account.me()
-  var opened: OpenTrade? = none
 
   <title>"Waiting list"</title>
   <header>
@@ -33,12 +32,15 @@ view WaitingScreen() at "/" in Shell {
       </span>
     </p>
   }
-  if @lists.waiting.is_empty() {
-    <p class="empty">"Nobody is waiting. When a household calls, press New case."</p>
-  } else {
-    <WaitingTable lists={@lists} is_supervisor={@me.is_supervisor} on.open_trade={@opened = value}/>
-  }
-  if @opened is some(trade) { <TradeDialog opened={trade} on.close={@opened = none}/> }
+  <WithTrades>
+    view content(opener) {
+      if @lists.waiting.is_empty() {
+        <p class="empty">"Nobody is waiting. When a household calls, press New case."</p>
+      } else {
+        <WaitingTable lists={@lists} is_supervisor={@me.is_supervisor} opener={opener}/>
+      }
+    }
+  </WithTrades>
 }
 
 view Totals(lists: Board) {
@@ -65,7 +67,7 @@ view Totals(lists: Board) {
   </dl>
 }
 
-view WaitingTable(lists: Board, is_supervisor: Bool, on.open_trade: OpenTrade) {
+view WaitingTable(lists: Board, is_supervisor: Bool, opener: trade_opener) {
   // The table's own search would only find a phone as it was punctuated.
   var search = ""
   live sought = Search(@search.words().list().map(word => Text(word)))
@@ -101,7 +103,7 @@ view WaitingTable(lists: Board, is_supervisor: Bool, on.open_trade: OpenTrade) {
           case={row.case}
           offer={row.offer}
           is_supervisor={is_supervisor}
-          on.open_trade={on.open_trade(value)}
+          opener={opener}
         />
         else => <LastUsefulCell case={row.case} today={lists.today}/>
       }
