@@ -67,6 +67,8 @@ export query offer_for(user: User, db: State, now: Now, number: Int) -> Offer? {
   claim succeeds and (result is not some(offer) or can_be_booked(offer, db))
 
   Board { waiting, to_phone, .. } = Board(db, user, Conditions(db, now))
+
+  // The board's claim is about both lists joined, so these say where each row is in that.
   prove every i, row in waiting {
     row == (waiting + to_phone)[i] and can_be_booked(row.offer, db)
   }

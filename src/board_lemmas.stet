@@ -76,7 +76,6 @@ pub proof fn splits_by(failing: [Int], passing: [Int], all: [Int], passes: fn(In
   claim is_permutation(failing, all.filter(number => not passes(number)))
 
   permutation_filter(failing + passing, all, number => not passes(number))
-  filter_join(failing, passing, number => not passes(number))
   filter_all(failing, number => not passes(number))
   filter_none(passing, number => not passes(number))
 }

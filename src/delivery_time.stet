@@ -13,7 +13,6 @@ pub fn Delivery.last_interview(self, needed_on: Int) -> Int {
 
   var day = weekday_on_or_before(needed_on)
   for counted in 0..@days {
-    invariant weekday_on_or_after(day) == day
     invariant weekdays_after(day, counted) <= needed_on < weekdays_after(day + 1, counted)
 
     day = weekday_on_or_before(day - 1)

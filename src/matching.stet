@@ -48,7 +48,6 @@ pub fn assign(needs: [Need?], days: [Date], today: Date) -> List<Size?> {
 
   var chosen = List<Size?>(), taken = Set<Size>()
   for done, next in needs {
-    invariant chosen.size == done
     invariant every slot in taken {
       any j in 0..done { chosen[j] == slot }
     }
@@ -61,6 +60,7 @@ pub fn assign(needs: [Need?], days: [Date], today: Date) -> List<Size?> {
       every j in 0..i { chosen[i] is none or chosen[i] != chosen[j] }
     }
 
+    // Whoever has been left too late found every slot that would do already taken.
     invariant every i in 0..done {
       needs[i] is not some(need)
         or is_in_time(chosen[i], need, days)

@@ -56,6 +56,8 @@ pub proof fn colder_is_never_later(
 
   mild_days = in_mild.runs_out.day_number() - reading.read_on.day_number()
   cold_days = in_cold.runs_out.day_number() - reading.read_on.day_number()
+
+  // Fuel that lasted longer in the cold would have lasted another day in the mild weather too.
   if cold_days > mild_days {
     more_cold_burns_more(reading, mild, mild_days + 1, cold, cold_days)
   }
@@ -92,6 +94,8 @@ pub proof fn weekdays_are_never_later(
   colder_is_never_later(reading, off, when_off, on, when_on)
   off_days = when_off.runs_out.day_number() - reading.read_on.day_number()
   on_days = when_on.runs_out.day_number() - reading.read_on.day_number()
+
+  // The weather is the same, so neither can last longer than the other.
   if on_days > off_days {
     more_cold_burns_more(reading, off, off_days + 1, on, on_days)
   }
@@ -118,6 +122,8 @@ pub proof fn in_time_is_never_cold(db: State, reading: Reading, dates: Outlook, 
     delivery_in(db),
     dates.last_useful.day_number(),
   )
+
+  // The delivery comes by the day that the fuel runs out, and fewer days burn no more.
   if until_delivery > 0 {
     more_cold_burns_more(reading, db, until_delivery, db, until_empty)
   }
@@ -146,6 +152,8 @@ pub proof fn are_worked_out(db: State, conditions: Conditions, reading: Reading)
 
   days = conditions.outlook(reading).runs_out.day_number() - reading.read_on.day_number()
   burns_the_same(db, conditions, reading, days)
+
+  // The fuel also has to fall short of one more day.
   burns_the_same(db, conditions, reading, days + 1)
 }
 

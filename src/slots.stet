@@ -45,8 +45,6 @@ export mutation open(_: Staff, edit db: State, edit tx: Tx, hours: Hours) -> Ope
 
     // The day's last slots are the held ones, so that someone who calls that morning can get there.
     for position, at in times {
-      invariant only_free_slots_differ(old db, db)
-
       db.slots.insert(tx.new_id(), Slot {
         at,
         is_held: position >= times.size - hours.held_each_day,

@@ -113,6 +113,9 @@ fn trade_for(
   asked: Set<Int>,
   today: Date,
 ) -> Trade? {
+  claim result is not some(trade)
+    or (helpers.has(trade.helper) and trade.helper.is_free_for(trade.fallback.at.day, asked))
+
   fallback = try fallback_of(case, suggestion, today)
   if fallback.at.day <= case.outlook.last_useful { return none }
   Trade { helper: helpers[try choose(helpers, asked, case.outlook, fallback.at.day)], fallback }
