@@ -1,8 +1,8 @@
 // Scenes run the real main on a simulated network, disk and clock.
-import test_tabs { css }
+import test_tabs { css, open_tab }
 import server/scenarios
-import ./account { supervisor }
-import ./helpers { booking, mornings, open_case, open_slots }
+import ./account { sign_in_by_form, supervisor }
+import ./helpers { booking, dates_on, mornings, open_case, open_slots }
 
 // Starts the server and runs a scene.
 pub fn play(scene: fn()) { play_on(main, scene) }
@@ -45,5 +45,41 @@ test "each item in the menu leads to its screen, and every link there has an add
       tab.click(item)
       expect tab.attribute(item, "aria-current") == "page" and tab.texts(dead_link) == []
     }
+  })
+}
+
+test "the example in README.md runs as it's shown" with scenarios, test_tabs {
+  set_time_limit(2m)
+  play(() => {
+    tab = open_tab("/")
+    sign_in_by_form(tab, "sue", "a-password")
+    tab.click("Interviews")
+    tab.click("Open slots")
+    for field in ["First day", "Last day"] { tab.type(field, "2027-03-02") }
+    tab.click("Include weekends")
+    tab.click("Open them")
+    expect tab.is_visible("Opened 6 slots.")
+
+    tab.click("Waiting")
+    tab.click("New case")
+    entries = [
+      ("Name", "Ames"), ("Phone", "555-0100"), ("Fuel left (gal)", "20"), ("Daily use (gal)", "5"),
+    ]
+    for (field, text) in entries { tab.type(field, text) }
+    expect dates_on(tab) == ["Wed, Mar 3", "Fri, Mar 5"]
+    tab.click("Open the case")
+    expect tab.texts(css(".suggestion :is(.when, .status)")) == ["Tue, Mar 2 at 9:00 AM", "In time"]
+    tab.click("Book Ames for Tue, Mar 2 at 9:00 AM")
+    tab.click("Book it")
+    expect tab.is_visible("Tue, Mar 2 at 9:00 AM, desk 1") and tab.count(css("nav .badge")) == 0
+
+    tab.click("Weather")
+    tab.type("Extra fuel burned (%)", "100")
+    tab.type("First day", "2027-03-01")
+    tab.type("Last day", "2027-03-02")
+    tab.click("Set the weather")
+    tab.click(css("nav a[href='/phone']"))
+    tab.click("Ames")
+    expect dates_on(tab) == ["Mon, Mar 1", "Wed, Mar 3"]
   })
 }

@@ -1,6 +1,6 @@
-// The office as NOTES.md describes it, in plain lists and whole numbers, for any_week.tests to
-// compare the server with. It shares no code with the server, so that one slip can't be in both.
-// Day 1 is Monday, March 1, and a time is the minutes since the start of day 0.
+// The office as NOTES.md and README.md describe it, in plain lists and whole numbers, for
+// week.tests to compare the server with. It shares no code with the server, so that one slip can't
+// be in both. Day 1 is Monday, March 1, and a time is the minutes since the start of day 0.
 const whole_day = 24 * 60
 
 pub type Choice = Int where 0 <= it <= 2
