@@ -51,7 +51,7 @@ These add to what SPEC.md and README.md give.
 - The day of a reading counts as a whole day's burn.
 - One delivery time serves all fuels. Fuel that arrives on the day that it runs out is in time, so a supervisor who wants a day to spare adds one.
 - The weather is set for a range of days, up to 180 days ahead, from 0% to 200% extra. The latest setting for a day wins, and a day with none burns the usual amount.
-- "Dealers work weekdays only" takes effect at once, and counts holidays as weekdays. While it's on, intake and a case's screen say "2 weekdays for delivery", and fuel that runs out on a weekend needs an interview by Friday even with 0 days for delivery. Days late, days to spare and the week that suggestions go by are calendar days either way.
+- "Dealers work weekdays only" takes effect at once, and counts holidays as weekdays. While it's on, intake and a case's screen say "2 weekdays for delivery", no move is offered among a Saturday, a Sunday and the Monday after, and fuel that runs out on a weekend needs an interview by Friday even with 0 days for delivery. Days late, days to spare and the week that suggestions go by are calendar days either way.
 
 ### Households
 - A household needs a name, but no phone or address.
@@ -74,19 +74,19 @@ These add to what SPEC.md and README.md give.
 ### Suggestions
 - Slots are suggested in order of rank across both lists, so a household that's already too late goes first, even if that costs another its last slot in time. Neither a suggestion nor an offered trade reserves anything.
 - A household gets the soonest slot that's at least 30 minutes ahead, unless its last useful date is a week or more away. It then leaves today and the next two days free, if a later slot is in time.
-- If no open slot is in time, the soonest is still suggested. So is an emergency slot, if the last useful date is less than a week away.
-- Rule 25 limits all of these offers, so for dealers who work weekdays only, Saturday, Sunday and the Monday after are no sooner than each other. It doesn't limit what a worker may book, or which trade may be confirmed.
+- If no open slot is in time, the soonest is still suggested. So is an emergency slot, if one brings fuel sooner and the last useful date is less than a week away.
+- Rule 25 only limits what's offered, and not what a worker may book or which trade may be confirmed.
 
 ### Calls about coming sooner
 - A household that says "Can't come sooner" stays on the phone list, with no suggestion and no trade. That answer ends when it's phoned again about anything, when its case changes or when its booking lapses. It doesn't count if it was saved without the last useful date of the time.
 - Recording a call on the phone list is refused if the booking or the last useful date has changed since the worker saw it. They can then try again.
 
 ### Trades
-- Trades don't affect the ranking or the suggestions.
+- A listed household whose fallback is too late is offered a trade if there's a helper for it. That includes one that's booked in an emergency slot, if it has an ordinary suggestion. Trades don't affect the ranking or the suggestions.
 - A helper's "Can't come later" stands until its booking changes. "No answer" and "Left a message" rule it out for that day, whether the call was about a trade or about coming sooner.
 - Households choose helpers in order of rank, across both lists. Each prefers the helpers whose slot is in time for it or, with none, those on the earliest day. Of those, it takes the one whose fuel lasts longest, and then the highest case number.
 - A household's row and its case's screen show whether its trade is in time, and list the trade first if it starts together with a suggestion. An open trade has both names and phones, both old and new times, and the helper's days to spare. It stays as it was opened, even if the list changes or the household leaves it.
-- A trade can be confirmed even if the list would by now offer another, or none. A booking that has gone back to what the worker saw counts as unchanged.
+- A trade can be confirmed even if the list would by now offer another, or none. A booking that has gone back to what the worker saw counts as unchanged. A refusal says why.
 - Confirming adds a line to each history with the old and new times and the other's case number. A slot that the household had, and the helper doesn't take, is given up as in any move, so an emergency one stays held.
 - A call to a helper is recorded from the open trade, and goes in the helper's history. It's refused if the helper's booking has changed since the worker saw it. It never counts as "Can't come sooner", and isn't shown on the phone list.
 
