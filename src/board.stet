@@ -67,16 +67,6 @@ export query offer_for(user: User, db: State, now: Now, number: Int) -> Offer? {
   claim succeeds and (result is not some(offer) or can_be_booked(offer, db))
 
   Board { waiting, to_phone, .. } = Board(db, user, Conditions(db, now))
-
-  // The board's claim is about both lists joined, so these say where each row is in that.
-  prove every i, row in waiting {
-    row == (waiting + to_phone)[i] and can_be_booked(row.offer, db)
-  }
-
-  prove every i, row in to_phone {
-    row == (waiting + to_phone)[waiting.size + i] and can_be_booked(row.offer, db)
-  }
-
   in_need(waiting, to_phone).first_where(row => row.case.number == number)?.offer
 }
 
@@ -173,6 +163,10 @@ fn rows(db: State, user: User, cases: [Summary]) -> List<Row> {
 
 // A slot would be wasted on a household that has said that it can't come sooner.
 fn in_need(waiting: [Row], to_phone: [Row]) -> List<Row> {
+  claim every row in result {
+    any listed in waiting + to_phone { listed == row }
+  }
+
   claim if (waiting + to_phone).all_distinct(row => row.case.number) {
     result.all_distinct(row => row.case.number)
   }

@@ -92,6 +92,8 @@ pub fn plan(
     found = trade_for(case, open[i], helpers, asked, clock.date)
     if found is some(trade) {
       prove trade_rules.is_sound(trade, db, case.number, open[i], clock) by {
+        prove trade.helper.slot.at.day < trade.fallback.at.day
+        prove slots.is_in_book(db, trade.helper.slot, :booked(trade.helper.case.number))
         trade_rules.summary_tells_days_to_spare(db, case, trade.fallback.at.day, 0)
         trade_rules.summary_tells_days_to_spare(db, trade.helper.case, trade.fallback.at.day, 2)
       }
@@ -114,7 +116,9 @@ fn trade_for(
   today: Date,
 ) -> Trade? {
   claim result is not some(trade)
-    or (helpers.has(trade.helper) and trade.helper.is_free_for(trade.fallback.at.day, asked))
+    or (helpers.has(trade.helper)
+      and trade.helper.slot.at.day < trade.fallback.at.day
+      and trade.helper.is_free_for(trade.fallback.at.day, asked))
 
   fallback = try fallback_of(case, suggestion, today)
   if fallback.at.day <= case.outlook.last_useful { return none }
@@ -131,6 +135,7 @@ fn fallback_of(case: Summary, suggestion: ShownSlot?, today: Date) -> ShownSlot?
 fn choose(helpers: [Helper], asked: Set<Int>, outlook: Outlook, fallback_day: Date) -> Size? {
   claim result is not some(found)
     or (found < helpers.size
+      and helpers[found].slot.at.day < fallback_day
       and helpers[found].is_free_for(fallback_day, asked)
       and outlook.delivery.is_sooner(helpers[found].slot.at.day, than: fallback_day))
 
